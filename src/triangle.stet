@@ -1,0 +1,125 @@
+// A triangle, in the one form that every arrangement is read into.
+import ./amounts { Amount }
+import ./basis { Basis, to_running, to_yearly }
+import ./columns { Columns, Period }
+
+// What was paid in a period, and the running total at its end.
+pub data Figure { period: Period, paid: Amount, total: Amount }
+
+pub fn Figure.amount(self, basis: Basis) -> Amount {
+  match basis {
+    :running => @total
+    :yearly => @paid
+  }
+}
+
+// An accident year's figures, oldest first. A future cell has no Figure at all.
+pub data Row { accident_year: Int, figures: List<Figure> }
+
+pub spec fn Row.ends_by(self, year: Int) -> Bool {
+  every figure in @figures { figure.period.last <= year }
+}
+
+pub type Triangle {
+  pub readonly as_of: Int,  // the latest calendar year
+  pub readonly columns: Columns,
+  pub readonly rows: List<Row>,  // one for each accident year, oldest first
+}
+  // No figure lies in the future.
+  claim every row in @rows { row.ends_by(@as_of) }
+
+// A table's cells, with a row for each accident year from `first_year` on. A blank cell is none.
+pub data Staircase { columns: Columns, first_year: Int, cells: List<List<Amount?>> }
+
+// A cell that breaks the staircase.
+pub data Misfit { accident_year: Int, column: Int, kind: MisfitKind }
+pub type MisfitKind = blank_in_past(Period) | figure_in_future | figure_before_accident
+
+pub fn Triangle.new(staircase: Staircase, as_of: Int, basis: Basis) -> Triangle {
+  // Each row holds exactly the amounts that were written in it, so no blank has become a figure.
+  claim if succeeds {
+    result.rows.size == staircase.cells.size and every i, row in result.rows {
+      row.accident_year == staircase.first_year + i and holds(row, staircase.cells[i], basis)
+    }
+  }
+
+  var rows = List<Row>()
+  for i, cells in staircase.cells {
+    invariant rows.size == i
+    invariant every done, row in rows {
+      row.ends_by(as_of)
+        and row.accident_year == staircase.first_year + done
+        and holds(row, staircase.cells[done], basis)
+    }
+
+    rows.push(read_row(staircase.columns, staircase.first_year + i, cells, as_of, basis))
+  }
+
+  Triangle { as_of, columns: staircase.columns, rows }
+}
+
+spec fn holds(row: Row, cells: [Amount?], basis: Basis) -> Bool {
+  written = cells.filter_map(cell => cell)
+  row.figures.size == written.size
+    and every i, figure in row.figures { figure.amount(basis) == written[i] }
+}
+
+fn read_row(
+  columns: Columns,
+  accident_year: Int,
+  cells: [Amount?],
+  as_of: Int,
+  basis: Basis,
+) -> Row {
+  claim if succeeds {
+    result.accident_year == accident_year and result.ends_by(as_of) and holds(result, cells, basis)
+  }
+
+  periods = periods_of_figures(columns, accident_year, cells, as_of)
+  written = cells.filter_map(cell => cell)
+  (payments, totals) = match basis {
+    :running => (to_yearly(written), written)
+    :yearly => (written, to_running(written))
+  }
+
+  figures = List.filled_by(written.size, i => Figure {
+    period: periods[i],
+    paid: payments[i],
+    total: totals[i],
+  })
+
+  Row { accident_year, figures }
+}
+
+fn periods_of_figures(
+  columns: Columns,
+  accident_year: Int,
+  cells: [Amount?],
+  as_of: Int,
+) -> List<Period> {
+  // A row is accepted exactly when its past cells have figures and its other cells are blank.
+  claim succeeds == every column, cell in cells {
+    (cell is none) == (columns.period(column, accident_year, as_of) is none)
+  }
+
+  claim if succeeds {
+    every period in result { period.last <= as_of }
+  }
+
+  var periods = List<Period>()
+  for column, cell in cells {
+    if columns.period(column, accident_year, as_of) is some(period) {
+      if cell is none {
+        fail Misfit { accident_year, column, kind: :blank_in_past(period) }
+      }
+
+      periods.push(period)
+    } else if cell is not none {
+      is_future = columns.first_year(column, accident_year) > as_of
+      kind: MisfitKind = if is_future { :figure_in_future } else { :figure_before_accident }
+      fail Misfit { accident_year, column, kind }
+    }
+  }
+
+  periods
+}
