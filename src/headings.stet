@@ -1,0 +1,157 @@
+// The headings of rows and columns, and what a run of them can stand for.
+import ./columns { Columns }
+
+pub type Role = accident | age | calendar
+
+// `5` has both ends, `5+` has no last, and `2019 & prior` has no first.
+pub data Heading { first: Int?, last: Int?, role: Role? = none, is_in_months: Bool = false }
+
+// A run of headings can't stand for what it was asked to.
+pub data Unsuitable { reason: Text }
+
+// A name comes before any shorter one that it starts with.
+const role_names: List<(Text, Role?)> = [
+  ("accident year", :accident),
+  ("accident", :accident),
+  ("ay", :accident),
+  ("origin year", :accident),
+  ("origin", :accident),
+  ("development year", :age),
+  ("development", :age),
+  ("dev", :age),
+  ("dy", :age),
+  ("age", :age),
+  ("lag", :age),
+  ("calendar year", :calendar),
+  ("calendar", :calendar),
+  ("cy", :calendar),
+  ("year", none),
+]
+
+const month_units: List<Text> = ["months", "mo", "m"]
+const and_later: List<Text> = ["+", "& over", "& later", "& older"]
+const and_earlier: List<Text> = ["& prior", "& earlier", "& before"]
+
+pub fn role_named(name: Str) -> Role? {
+  (try role_names.first_where(entry => entry.0.equals_no_case_ascii(name.trim()))).1
+}
+
+pub fn parse(text: Str) -> Heading? {
+  plain = text.lower_ascii().replace(" and ", " & ").replace(" to ", "-").replace("–", "-")
+  name = role_names.first_where(entry => plain.starts_with(entry.0))
+  unnamed = plain[(name?.0.size else 0)..].trim()
+  without_unit = strip_any(unnamed, month_units)
+  Heading {
+    ..try parse_span(without_unit else unnamed),
+    role: name?.1,
+    is_in_months: without_unit is not none,
+  }
+}
+
+fn parse_span(text: Str) -> Heading? {
+  if (strip_any(text, and_later) else text.strip_prefix(">")) is some(first) {
+    return Heading { first: try parse_number(first), last: none }
+  }
+
+  if (strip_any(text, and_earlier) else text.strip_prefix("<=") else text.strip_prefix("≤"))
+      is some(last) {
+    return Heading { first: none, last: try parse_number(last) }
+  }
+
+  (from, to) = text.cut('-')
+  first = try parse_number(from)
+  last = try parse_number(to else from)
+  if first <= last { Heading { first, last } } else { none }
+}
+
+// No year or age has more than four digits.
+fn parse_number(text: Str) -> Int? {
+  if text.size <= 4 { Int(try text.parse_digits(10)) } else { none }
+}
+
+fn strip_any(text: Str, suffixes: [Text]) -> Str? {
+  suffix = try suffixes.first_where(each => text.ends_with(each))
+  text.trim_suffix(suffix).trim()
+}
+
+pub fn Heading.low(self) -> Int { @first else @last else panic("a heading has a number") }
+pub fn Heading.high(self) -> Int { @last else @low() }
+pub fn Heading.is_year(self) -> Bool { @low() >= 1000 }
+
+pub fn runs_backward(headings: [Heading]) -> Bool {
+  headings.size > 1 and headings[0].low() > headings[headings.size - 1].low()
+}
+
+// Only a name on every heading counts. In `AY 1 2 3`, AY is the corner, and names the rows.
+pub fn shared_role(headings: [Heading]) -> Role? {
+  if headings.any(heading => heading.is_in_months) { return :age }
+
+  role = try (try headings.first()).role
+  if headings.all(heading => heading.role == role) { role } else { none }
+}
+
+// Reads rising headings as accident years. Returns the first, or none if they're only numbered.
+pub fn first_accident_year(headings: [Heading]) -> Int? {
+  if headings.any(heading => heading.first != heading.last) {
+    fail Unsuitable { reason: "accident years can't be lumped together" }
+  }
+
+  for i in 1..headings.size {
+    (previous, next) = (headings[i - 1].low(), headings[i].low())
+    if next != previous + 1 {
+      fail Unsuitable { reason: "accident year {next} can't follow {previous}" }
+    }
+  }
+
+  if headings[0].is_year() { headings[0].low() } else { none }
+}
+
+// Reads rising headings as ages or calendar years.
+pub fn to_columns(headings: [Heading]) -> Columns {
+  if headings[0].is_year() { calendar_columns(headings) } else { age_columns(headings) }
+}
+
+fn calendar_columns(headings: [Heading]) -> Columns {
+  if headings.any(heading => heading.last is none) {
+    fail Unsuitable { reason: "a lump of calendar years has to give its last year" }
+  }
+
+  require_no_gaps(headings, 1, "calendar year")
+  Columns { axis: :calendar, ends: headings.map(heading => heading.high()) }
+}
+
+// Whether ages start at 0, 1 or 12 months, the first is the accident year itself.
+fn age_columns(headings: [Heading]) -> Columns {
+  start = headings[0].first else fail Unsuitable { reason: "the first age has to be given" }
+  step = if start == 12 or headings.any(heading => heading.is_in_months) { 12 } else { 1 }
+  if (start, step) is not (0, 1) | (1, 1) | (12, 12) {
+    fail Unsuitable { reason: "ages have to be in years from 0 or 1, or in months from 12" }
+  }
+
+  require_no_gaps(headings, step, "age")
+  ends = headings.filter_map(heading => heading.last)
+  if ends.any(end => end % step != 0) {
+    fail Unsuitable { reason: "ages in months have to be whole years" }
+  }
+
+  Columns {
+    axis: :age,
+    ends: ends.map(end => (end - start) / step + 1),
+    has_open_end: ends.size < headings.size,
+  }
+}
+
+fn require_no_gaps(headings: [Heading], step: Int, noun: Str) {
+  for i in 1..headings.size {
+    (previous, next) = (headings[i - 1], headings[i])
+    if not follows(previous, next, step) {
+      fail Unsuitable { reason: "{noun} {next.low()} can't follow {previous.high()}" }
+    }
+  }
+}
+
+// After 5, both 6+ and 5+ mean all that's later.
+pub fn follows(previous: Heading, next: Heading, step: Int) -> Bool {
+  end = previous.last else return false
+  next.first == end + step or (next.first == end and next.last is none)
+}
