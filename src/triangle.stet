@@ -77,16 +77,14 @@ fn read_row(
 
   periods = periods_of_figures(columns, accident_year, cells, as_of)
   written = cells.filter_map(cell => cell)
+  count = written.size
   (payments, totals) = match basis {
     :running => (to_yearly(written), written)
     :yearly => (written, to_running(written))
   }
 
-  figures = List.filled_by(written.size, i => Figure {
-    period: periods[i],
-    paid: payments[i],
-    total: totals[i],
-  })
+  figures =
+    List.filled_by(count, i => Figure { period: periods[i], paid: payments[i], total: totals[i] })
 
   Row { accident_year, figures }
 }
