@@ -1,0 +1,120 @@
+// Splits a text into its titles and a grid of cells, whatever separates them.
+import csv
+import unicode
+import ./amounts
+import ./headings
+
+// The text can't be read as a triangle.
+pub data BadTable { reason: Text }
+
+// A blank cell is empty, and a line has none at its end.
+pub data Line { number: Int, cells: List<Text> }
+
+pub data Grid { titles: List<Text>, lines: List<Line> }
+
+// A cell that isn't yet in a column, with the screen columns that it takes up.
+data Piece { text: Text, start: Int, end: Int }
+
+data SplitLine { number: Int, text: Text, pieces: List<Piece> }
+
+const rule_characters = ascii_set("-=_+|: \t")
+
+pub fn parse(text: Str) -> Grid {
+  var titles = List<Text>(), numbered = List<(Int, Str)>()
+  for index, line in text.trim_prefix("\u{feff}").lines() {
+    if line.trim().strip_prefix("#") is some(comment) {
+      titles.push(comment)
+    } else if not line.trim_chars(rule_characters).is_empty() {
+      numbered.push((index + 1, line))
+    }
+  }
+
+  separator = find_separator(numbered.map(entry => entry.1))
+  lines = numbered
+    .map(((number, line)) => SplitLine {
+      number,
+      text: line,
+      pieces: split_at(separator, number, line),
+    })
+    .filter(line => line.pieces.any(piece => not is_blank(piece.text)))
+
+  title_count = count_titles(lines)
+  titles.append(lines[..title_count].map(line => copy line.text))
+  body = lines[title_count..]
+  if body.is_empty() { fail BadTable { reason: "there's no table in it" } }
+
+  Grid { titles, lines: without_margins(in_order(body)) }
+}
+
+// These stand for a blank, and never for zero.
+fn is_blank(cell: Str) -> Bool {
+  cell.lower_ascii() is "" | "-" | "–" | "—" | "." | "na" | "n/a"
+}
+
+fn has_digit(text: Str) -> Bool { text.bytes.any(byte => byte.is_digit()) }
+
+// Whether a cell is neither a figure, a heading nor a blank.
+pub fn is_words(cell: Str) -> Bool {
+  not is_blank(cell) and amounts.parse(cell) is none and headings.parse(cell) is none
+}
+
+fn find_separator(lines: [Str]) -> csv.Separator {
+  with_digits = lines.filter(line => has_digit(line))
+  separators: [csv.Separator; 3] = ['\t', '|', ';']
+  for separator in separators {
+    count = with_digits.count(line => line.has(separator))
+    if count > 0 and count * 2 >= with_digits.size { return separator }
+  }
+
+  ','
+}
+
+fn split_at(separator: csv.Separator, number: Int, line: Str) -> List<Piece> {
+  repaired =
+    csv.repair(line, separator, csv.Leniency { quotes: :allow_stray, trim_around_quotes: true })
+  rows = csv.rows(repaired, separator) catch e {
+    fail BadTable { reason: "line {number}: {e.kind.message()}" }
+  }
+
+  cells = rows.flat_map(row => row)
+  List.filled_by(cells.size, i => Piece { text: unicode.trim(cells[i]), start: i, end: i + 1 })
+}
+
+// Titles come first and start with words, as the line of headings may too. But a title has few
+// numbers, such as a date, and the headings have one for each column.
+fn count_titles(lines: [SplitLine]) -> Int {
+  widest = lines.map(line => line.pieces.count(piece => has_digit(piece.text))).max() else 0
+  for i, line in lines {
+    if not starts_with_words(line) { return i }
+
+    numbers = filled(line)[1..].count(cell => has_digit(cell))
+    is_above_words = lines.get(i + 1) is some(next) and starts_with_words(next)
+    fewest_headings = if is_above_words { max(widest - 1, 2) } else { (widest - 1).clamp(1, 2) }
+    if numbers >= fewest_headings { return i }
+  }
+
+  lines.size
+}
+
+fn filled(line: SplitLine) -> List<Text> {
+  line.pieces.map(piece => copy piece.text).filter(cell => not is_blank(cell))
+}
+
+fn starts_with_words(line: SplitLine) -> Bool { is_words(filled(line)[0]) }
+
+fn in_order(lines: [SplitLine]) -> List<Line> {
+  lines.map(line => Line { number: line.number, cells: line.pieces.map(piece => copy piece.text) })
+}
+
+// Empties the blanks, and drops those that end a line, and columns of them on the left.
+fn without_margins(take lines: List<Line>) -> List<Line> {
+  margin = lines.filter_map(line => line.cells.find_where(cell => not is_blank(cell))).min() else 0
+  for edit line in lines {
+    last =
+      line.cells.find_last_where(cell => not is_blank(cell)) else panic("blank lines were dropped")
+    line.cells =
+      line.cells[margin..last + 1].map(cell => if is_blank(cell) { Text() } else { copy cell })
+  }
+
+  lines
+}
