@@ -3,6 +3,7 @@ import csv
 import unicode
 import ./amounts
 import ./headings
+import ./spacing { Piece }
 
 // The text can't be read as a triangle.
 pub data BadTable { reason: Text }
@@ -11,9 +12,6 @@ pub data BadTable { reason: Text }
 pub data Line { number: Int, cells: List<Text> }
 
 pub data Grid { titles: List<Text>, lines: List<Line> }
-
-// A cell that isn't yet in a column, with the screen columns that it takes up.
-data Piece { text: Text, start: Int, end: Int }
 
 data SplitLine { number: Int, text: Text, pieces: List<Piece> }
 
@@ -34,7 +32,7 @@ pub fn parse(text: Str) -> Grid {
     .map(((number, line)) => SplitLine {
       number,
       text: line,
-      pieces: split_at(separator, number, line),
+      pieces: split_line(separator, number, line),
     })
     .filter(line => line.pieces.any(piece => not is_blank(piece.text)))
 
@@ -43,7 +41,7 @@ pub fn parse(text: Str) -> Grid {
   body = lines[title_count..]
   if body.is_empty() { fail BadTable { reason: "there's no table in it" } }
 
-  Grid { titles, lines: without_margins(in_order(body)) }
+  Grid { titles, lines: without_margins(in_columns(body)) }
 }
 
 // These stand for a blank, and never for zero.
@@ -58,7 +56,8 @@ pub fn is_words(cell: Str) -> Bool {
   not is_blank(cell) and amounts.parse(cell) is none and headings.parse(cell) is none
 }
 
-fn find_separator(lines: [Str]) -> csv.Separator {
+// Returns none if only spaces separate the cells.
+fn find_separator(lines: [Str]) -> csv.Separator? {
   with_digits = lines.filter(line => has_digit(line))
   separators: [csv.Separator; 3] = ['\t', '|', ';']
   for separator in separators {
@@ -66,7 +65,25 @@ fn find_separator(lines: [Str]) -> csv.Separator {
     if count > 0 and count * 2 >= with_digits.size { return separator }
   }
 
-  ','
+  // Where spaces separate the numbers, a comma marks thousands.
+  spaced = with_digits.count(line => has_spaced_numbers(line))
+  with_commas = with_digits.count(line => line.has(',') and not has_spaced_numbers(line))
+  if with_commas > spaced { ',' } else { none }
+}
+
+fn has_spaced_numbers(line: Str) -> Bool {
+  words = line.words().map(word => word.trim_chars(ascii_set("()-")))
+  for i in 1..words.size {
+    if has_digit(words[i - 1].last_bytes(1)) and has_digit(words[i].first_bytes(1)) { return true }
+  }
+
+  false
+}
+
+fn split_line(separator: csv.Separator?, number: Int, line: Str) -> List<Piece> {
+  if separator is some(character) { return split_at(character, number, line) }
+
+  spacing.split(line, cell => not is_words(cell))
 }
 
 fn split_at(separator: csv.Separator, number: Int, line: Str) -> List<Piece> {
@@ -102,8 +119,9 @@ fn filled(line: SplitLine) -> List<Text> {
 
 fn starts_with_words(line: SplitLine) -> Bool { is_words(filled(line)[0]) }
 
-fn in_order(lines: [SplitLine]) -> List<Line> {
-  lines.map(line => Line { number: line.number, cells: line.pieces.map(piece => copy piece.text) })
+fn in_columns(lines: [SplitLine]) -> List<Line> {
+  cells = spacing.line_up(lines.map(line => copy line.pieces))
+  List.filled_by(lines.size, i => Line { number: lines[i].number, cells: cells[i] })
 }
 
 // Empties the blanks, and drops those that end a line, and columns of them on the left.

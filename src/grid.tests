@@ -39,3 +39,38 @@ test "text with no table is refused" {
     reason: "there's no table in it",
   }
 }
+
+test "spaces keep a figure under its heading" {
+  text = """
+    Accident year   Age 1   Age 2  3 and over
+    2021            1,000   1,500       1,750
+    2022                    1,100       1,600
+    2023            1,200                 (5)
+    """
+  expect parse(text).lines.map(line => line.cells.join("|")) == [
+    "Accident year|Age 1|Age 2|3 and over",
+    "2021|1,000|1,500|1,750",
+    "2022||1,100|1,600",
+    "2023|1,200||(5)",
+  ]
+}
+
+test "headings needn't line up with their figures" {
+  expect cells_of("Origin: 1 2\n2021   100   150\n2022         110")
+    == "Origin:,1,2/2021,100,150/2022,,110"
+}
+
+test "cells that don't line up are taken in order" {
+  expect cells_of("1 2 3\n2021 5 1500 1750\n2022 1100 16\n2023 1")
+    == "1,2,3/2021,5,1500,1750/2022,1100,16/2023,1"
+}
+
+test "a comma between spaced figures marks thousands" {
+  expect parse("1,000 1,500\n1,100").lines[0].cells == ["1,000", "1,500"]
+  expect parse("1,100,150\n2,110").lines[0].cells == ["1", "100", "150"]
+}
+
+test "a title above spaced figures may hold a date" {
+  grid = parse("Paid claims, as of 31 December 2023\nAY  1  2  3\n21  5  6  7\n22  5  6\n23  5")
+  expect grid.titles == ["Paid claims, as of 31 December 2023"]
+}
