@@ -104,10 +104,16 @@ fn count_titles(lines: [SplitLine]) -> Int {
   for i, line in lines {
     if not starts_with_words(line) { return i }
 
-    numbers = filled(line)[1..].count(cell => has_digit(cell))
+    cells = filled(line)
+    numbers = cells[1..].count(cell => has_digit(cell))
     is_above_words = lines.get(i + 1) is some(next) and starts_with_words(next)
-    fewest_headings = if is_above_words { max(widest - 1, 2) } else { (widest - 1).clamp(1, 2) }
-    if numbers >= fewest_headings { return i }
+    is_headings = if is_above_words {
+      numbers >= max(widest - 1, 2)
+    } else {
+      numbers >= 2 or (numbers == 1 and cells.size >= widest)
+    }
+
+    if is_headings { return i }
   }
 
   lines.size

@@ -1,0 +1,133 @@
+// Tells a grid's headings from its figures, without yet deciding what the headings stand for.
+import ./amounts { Amount }
+import ./grid { BadTable, Grid, Line }
+import ./headings { Heading, Role }
+
+// A figure or a blank, and where it was written.
+pub data Cell { amount: Amount?, line: Int, column: Int }
+
+// The headings down a table's side or across its top. There may be none.
+pub data Side { headings: List<Heading>, role: Role? }
+
+// The cells make a rectangle, and the headings of both sides rise.
+pub data Sheet { down: Side, across: Side, cells: List<List<Cell>> }
+
+// What stands above and beside the figures.
+data Frame { corner: Text = "", top: List<Text> = [], has_labels: Bool }
+
+pub fn Sheet.new(source: Grid) -> Sheet {
+  frame = find_frame(source.lines)
+  body = source.lines[if frame.top.is_empty() { 0 } else { 1 }..]
+  margin = if frame.has_labels { 1 } else { 0 }
+  if widest(body) <= margin { fail BadTable { reason: "there are no figures in it" } }
+
+  width = if frame.top.is_empty() { widest(body) - margin } else { frame.top.size }
+  var across = frame.top.map(text => read_heading(text, source.lines[0]))
+  var down = List<Heading>()
+  if frame.has_labels { down = body.map(line => read_heading(line.cells[0], line)) }
+  var cells = body.map(line => read_cells(line, margin, width))
+
+  if headings.runs_backward(down) {
+    down.reverse()
+    cells.reverse()
+  }
+
+  if headings.runs_backward(across) {
+    across.reverse()
+    for edit row in cells { row.reverse() }
+  }
+
+  (down_role, across_role) = corner_roles(frame.corner)
+  Sheet { down: side(down, down_role), across: side(across, across_role), cells }
+}
+
+pub fn Sheet.transposed(self) -> Sheet {
+  cells = List.filled_by(@cells[0].size, column => @cells.map(row => copy row[column]))
+  Sheet { down: @across, across: @down, cells }
+}
+
+fn side(take run: List<Heading>, named_in_corner: Role?) -> Side {
+  Side { role: headings.shared_role(run) else named_in_corner, headings: run }
+}
+
+// Only a corner such as `Origin\Age` counts. One name alone could be meant for either side.
+fn corner_roles(corner: Str) -> (Role?, Role?) {
+  (down, some(across)) = corner.cut('\\') else return (none, none)
+  (headings.role_named(down), headings.role_named(across))
+}
+
+fn find_frame(lines: [Line]) -> Frame {
+  first = lines[0].cells
+  if first[0].is_empty() or grid.is_words(first[0]) {
+    return Frame { corner: first[0], top: first[1..], has_labels: true }
+  }
+
+  // Headings with no corner could be figures, so they have to count the columns below them.
+  rest = lines[1..]
+  if looks_like_headings(first) and not rest.is_empty() {
+    has_labels = has_label_column(rest) or widest(rest) == first.size + 1
+    width = widest(rest) - if has_labels { 1 } else { 0 }
+    has_years = has_labels and headings.parse(rest[0].cells[0])?.is_year() == true
+    if first.size == width or has_years { return Frame { top: first, has_labels } }
+  }
+
+  Frame { has_labels: has_label_column(lines) }
+}
+
+fn widest(lines: [Line]) -> Int { lines.map(line => line.cells.size).max() else 0 }
+
+fn has_label_column(lines: [Line]) -> Bool {
+  column = lines.map(line => copy line.cells[0])
+  column.any(cell => is_label(cell)) or looks_like_headings(column)
+}
+
+fn is_label(cell: Str) -> Bool {
+  amounts.parse(cell) is none and headings.parse(cell) is not none
+}
+
+// Plain numbers are headings if they count years or ages. Half of the steps are enough, so that a
+// mistyped year is reported, and doesn't turn all the years into figures.
+fn looks_like_headings(cells: [Text]) -> Bool {
+  if cells.size == 1 { return is_label(cells[0]) }
+
+  run = cells.filter_map(cell => headings.parse(cell))
+  if run.size < 2 or headings.parse(cells[0]) is none { return false }
+
+  lowest = run.min_by(heading => heading.low()) else panic("there are two or more")
+  if not lowest.is_year() and lowest.low() is not 0 | 1 | 12 { return false }
+
+  step = if lowest.low() == 12 { 12 } else { 1 }
+  steps = List.filled_by(run.size - 1, i => {
+    headings.follows(run[i], run[i + 1], step) or headings.follows(run[i + 1], run[i], step)
+  })
+
+  // A year followed by the figures 1, 2 and 3 isn't a line of headings.
+  (steps[0] or run.all(heading => heading.is_year()))
+    and steps.count(is_even => is_even) * 2 >= cells.size - 1
+}
+
+fn read_heading(text: Str, line: Line) -> Heading {
+  headings.parse(text)
+    else fail BadTable { reason: "line {line.number}: \"{text}\" isn't a year or an age" }
+}
+
+fn read_cells(line: Line, margin: Int, width: Int) -> List<Cell> {
+  if line.cells.size > margin + width {
+    fail BadTable { reason: "line {line.number}: there are more cells than headings" }
+  }
+
+  List.filled_by(width, i => read_cell(line, margin + i))
+}
+
+fn read_cell(line: Line, at: Int) -> Cell {
+  var cell = Cell { amount: none, line: line.number, column: at + 1 }
+  if line.cells.get(at) is some(text) and not text.is_empty() {
+    cell.amount = amounts.parse(text) else fail BadTable {
+      reason: "{cell.place()}: \"{text}\" isn't an amount such as 1234, 1,234.50 or (12)",
+    }
+  }
+
+  cell
+}
+
+pub fn Cell.place(self) -> Text { "line {@line}, column {@column}" }

@@ -1,0 +1,67 @@
+// A slash ends a line.
+fn sheet(text: Str) -> Sheet { Sheet(grid.parse(text.replace("/", "\n"))) }
+
+fn numbers(side: Side) -> List<Int> { side.headings.map(heading => heading.low()) }
+
+fn figures(read: Sheet) -> Text {
+  read.cells
+    .map(row => row.map(cell => cell.amount.map(a => amounts.format(a)) else "-").join(","))
+    .join("/")
+}
+
+test "finds headings with or without a corner, in either order" {
+  found = sheet(
+    each(
+      "AY,1,2/2021,5,7/2022,6",
+      ",1,2/2021,5,7/2022,6",
+      "1,2/2021,5,7/2022,6",
+      "AY 1 2/2021 5 7/2022 6",
+      ",2,1/2022,,6/2021,7,5",
+    )
+  )
+  expect numbers(found.down) == [2021, 2022]
+  expect numbers(found.across) == [1, 2]
+  expect figures(found) == "5,7/6,-"
+}
+
+test "either side may have no headings" {
+  expect figures(sheet(each("2021,5,7/2022,6", "1,2/5,7/6", "5,7/6"))) == "5,7/6,-"
+}
+
+test "figures that happen to count aren't taken for headings" {
+  expect figures(sheet("2021,1,2,3/2022,4,5/2023,6")) == "1,2,3/4,5,-/6,-,-"
+  expect figures(sheet("1,2,3/4,5/6")) == "1,2,3/4,5,-/6,-,-"
+  expect figures(sheet("100,101/101")) == "100,101/101,-"
+}
+
+test "a mistyped year is still a heading" {
+  expect numbers(sheet("2021,5,7,8/2023,6,7/2024,9").down) == [2021, 2023, 2024]
+}
+
+test "a corner can name both sides" {
+  found = sheet("Dev\\Origin,1,2/1,5,7/2,6")
+  expect (found.down.role, found.across.role) == (:age, :accident)
+  expect sheet("Origin,1,2/1,5,7/2,6").down.role is none
+}
+
+test "a transposed cell remembers where it was written" {
+  turned = sheet("AY,1,2/2021,5,7/2022,6").transposed()
+  expect figures(turned) == "5,6/7,-"
+  expect turned.cells[1][0].place() == "line 2, column 3"
+}
+
+test "what can't be read is refused, and never skipped" {
+  expect sheet("AY,1,Total/2021,5,5") fails BadTable {
+    reason: "line 1: \"Total\" isn't a year or an age",
+  }
+
+  expect sheet("AY,1,2/2021,1,500,1,700/2022,6") fails BadTable {
+    reason: "line 2: there are more cells than headings",
+  }
+
+  expect sheet("AY,1,2/2021,5,7O/2022,6") fails BadTable {
+    reason: "line 2, column 3: \"7O\" isn't an amount such as 1234, 1,234.50 or (12)",
+  }
+
+  expect sheet("AY,1,2/2021/2022") fails BadTable { reason: "there are no figures in it" }
+}
