@@ -31,6 +31,22 @@ pub type Triangle {
 // A table's cells, with a row for each accident year from `first_year` on. A blank cell is none.
 pub data Staircase { columns: Columns, first_year: Int, cells: List<List<Amount?>> }
 
+// The latest calendar year in which a figure starts. The edition can't be older than that.
+pub fn Staircase.last_year_started(self) -> Int {
+  @first_years(is_blank: false).max() else @first_year
+}
+
+fn Staircase.first_years(self, is_blank: Bool) -> List<Int> {
+  var years = List<Int>()
+  for i, row in @cells {
+    for column, cell in row {
+      if (cell is none) == is_blank { years.push(@columns.first_year(column, @first_year + i)) }
+    }
+  }
+
+  years
+}
+
 // A cell that breaks the staircase.
 pub data Misfit { accident_year: Int, column: Int, kind: MisfitKind }
 pub type MisfitKind = blank_in_past(Period) | figure_in_future | figure_before_accident

@@ -1,0 +1,117 @@
+// Works out which orientations a table's shape and headings allow.
+import ./columns { Columns }
+import ./headings { Role, Unsuitable }
+import ./sheet { Cell, Sheet, Side }
+import ./triangle { Misfit, Staircase, Triangle }
+
+pub table Layout   | word: Str          | is_transposed: Bool | is_right: Bool | meaning: Str {
+  left             | "left"             | false               | false          | "accident years down, ages across"
+  right            | "right"            | false               | true           | "accident years down, calendar years across"
+  transposed_left  | "transposed-left"  | true                | false          | "accident years across, ages down"
+  transposed_right | "transposed-right" | true                | true           | "accident years across, calendar years down"
+}
+
+// A table in one orientation, with a row for each accident year.
+pub data Reading {
+  layout: Layout,
+  first_year: Int?,  // none if the accident years are only numbered, or have no headings
+  columns: Columns,
+  cells: List<List<Cell>>,
+}
+
+// Why a table doesn't have this layout.
+pub data Mismatch { layout: Layout, is_about_shape: Bool, reason: Text }
+
+pub fn Reading.staircase(self, first_year: Int) -> Staircase {
+  Staircase {
+    columns: @columns,
+    first_year,
+    cells: @cells.map(row => row.map(cell => copy cell.amount)),
+  }
+}
+
+// Fails unless the headings suit the layout, and the figures make a staircase in it.
+pub fn read_as(source: Sheet, layout: Layout) -> Reading {
+  reading = arrange(
+    if layout.is_transposed { source.transposed() } else { source },
+    layout,
+  ) catch Unsuitable(e) {
+    fail Mismatch { layout, is_about_shape: false, reason: e.reason }
+  }
+
+  // The shape depends neither on which year the first one is, nor on what the figures are.
+  first_year = reading.first_year else 1
+  staircase = reading.staircase(first_year)
+  _ = Triangle(staircase, staircase.last_year_started(), :running) catch misfit {
+    fail Mismatch { layout, is_about_shape: true, reason: reading.explain(misfit, first_year) }
+  }
+
+  reading
+}
+
+pub fn Reading.explain(self, misfit: Misfit, first_year: Int) -> Text {
+  place = @cells[misfit.accident_year - first_year][misfit.column].place()
+  match misfit.kind {
+    :blank_in_past(_) => "{place} is blank, but isn't in the future (write 0 for a zero)"
+    :figure_in_future => "{place} has a figure, but is in the future"
+    :figure_before_accident => "{place} has a figure, but is before its accident year"
+  }
+}
+
+fn arrange(take source: Sheet, layout: Layout) -> Reading {
+  require_role(source.down, :accident, "accident years")
+  years = source.down.headings
+  first_year = if years.is_empty() { none } else { headings.first_accident_year(years) }
+
+  has_headings = not source.across.headings.is_empty()
+  across = if has_headings {
+    headings.to_columns(source.across.headings)
+  } else {
+    columns.single_ages(source.cells[0].size)
+  }
+
+  match across.axis {
+    :calendar => {
+      require_role(source.across, :calendar, "calendar years")
+      if not layout.is_right { fail Unsuitable { reason: "years can't be ages" } }
+
+      // Numbers against years may as well be ages against calendar years.
+      if first_year is none {
+        fail Unsuitable { reason: "calendar years need accident years that are years too" }
+      }
+    }
+    :age => {
+      require_role(source.across, :age, "ages")
+      if layout.is_right { move_left(edit source.cells, has_headings) }
+    }
+  }
+
+  Reading { layout, first_year, columns: across, cells: take source.cells }
+}
+
+fn require_role(side: Side, role: Role, plural: Str) {
+  if side.role is some(named) and named != role {
+    fail Unsuitable { reason: "the headings aren't named as {plural}" }
+  }
+}
+
+// Where rows were pushed to the right without calendar headings, each starts at its first age.
+fn move_left(edit cells: List<List<Cell>>, has_ages: Bool) {
+  starts = cells.map(row => row.find_where(cell => cell.amount is not none))
+  ends = cells.filter_map(row => row.find_last_where(cell => cell.amount is not none))
+  is_pushed = starts[0] == 0 and starts.any(start => start is some(at) and at > 0)
+  if not is_pushed or ends.any(end => end != ends[0]) {
+    fail Unsuitable { reason: "the figures aren't aligned that way" }
+  }
+
+  // Of two full rows, the older has lost either its first years or its last.
+  if not has_ages and starts[1] == 0 {
+    fail Unsuitable {
+      reason: "without headings, it's unknown which years the oldest figures cover",
+    }
+  }
+
+  for i, start in starts {
+    if start is some(at) { cells[i] = cells[i][at..] + cells[i][..at] }
+  }
+}
