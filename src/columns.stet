@@ -28,6 +28,8 @@ pub fn Columns.count(self) -> Int {
   @ends.size + if @has_open_end { 1 } else { 0 }
 }
 
+pub fn Columns.are_single_ages(self) -> Bool { self == single_ages(@count()) }
+
 // Returns none for an open end.
 pub fn Columns.last_year(self, column: Int, accident_year: Int) -> Int? {
   end = try @ends.get(column)

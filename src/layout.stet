@@ -17,6 +17,7 @@ pub data Reading {
   first_year: Int?,  // none if the accident years are only numbered, or have no headings
   columns: Columns,
   cells: List<List<Cell>>,
+  starts_late: Bool,  // the first calendar years have no column, and aren't lumped into one
 }
 
 // Why a table doesn't have this layout.
@@ -32,6 +33,8 @@ pub fn Reading.staircase(self, first_year: Int) -> Staircase {
 
 // Fails unless the headings suit the layout, and the figures make a staircase in it.
 pub fn read_as(source: Sheet, layout: Layout) -> Reading {
+  claim if succeeds { result.layout == layout }
+
   reading = arrange(
     if layout.is_transposed { source.transposed() } else { source },
     layout,
@@ -86,7 +89,11 @@ fn arrange(take source: Sheet, layout: Layout) -> Reading {
     }
   }
 
-  Reading { layout, first_year, columns: across, cells: take source.cells }
+  starts_late = across.axis == :calendar
+    and source.across.headings[0].first is some(start)
+    and first_year is some(oldest)
+    and start > oldest
+  Reading { layout, first_year, starts_late, columns: across, cells: take source.cells }
 }
 
 fn require_role(side: Side, role: Role, plural: Str) {

@@ -36,6 +36,20 @@ pub fn Staircase.last_year_started(self) -> Int {
   @first_years(is_blank: false).max() else @first_year
 }
 
+// The latest calendar year, if the table shows it. A rectangle of ages with no blank doesn't: its
+// future cells may have been filled with zeros or forecasts.
+pub fn Staircase.evident_year(self) -> Int? {
+  year = @last_year_started()
+  match @columns.axis {
+    :calendar => @columns.ends.first_where(end => end >= year).map(end => end)
+    :age => {
+      has_step = @first_years(is_blank: true).has(year + 1)
+      is_one_line = (@cells.size == 1 or @columns.count() == 1) and @columns.are_single_ages()
+      if has_step or is_one_line { year } else { none }
+    }
+  }
+}
+
 fn Staircase.first_years(self, is_blank: Bool) -> List<Int> {
   var years = List<Int>()
   for i, row in @cells {

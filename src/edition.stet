@@ -1,0 +1,141 @@
+// Reads one edition of a triangle, and asks about whatever its text leaves open.
+import ./amounts
+import ./basis { Basis }
+import ./grid { BadTable }
+import ./layout { Layout, Mismatch, Reading }
+import ./sheet { Sheet }
+import ./titles
+import ./triangle { Triangle }
+
+pub type Year = Int where 1000 <= it <= 9999, "has to be a year of four digits"
+
+// What the user has said about a table.
+pub data Choices {
+  layout: Layout? = none,
+  amounts: Basis? = none,
+  first_year: Year? = none,
+  as_of: Year? = none,
+}
+
+pub table Topic | option: Str  | placeholder: Str {
+  layout        | "layout"     | "LAYOUT"
+  amounts       | "amounts"    | "running|yearly"
+  first_year    | "first-year" | "YEAR"
+  as_of         | "as-of"      | "YEAR"
+}
+
+// The table can't be read until the user has made a choice.
+pub data Question { topic: Topic, text: Text }
+
+pub data Edition { triangle: Triangle, layout: Layout, basis: Basis, is_basis_assumed: Bool }
+
+pub fn parse(text: Str, choices: Choices) -> Edition {
+  source = grid.parse(text)
+  reading = choose_reading(Sheet(source), choices.layout)
+  first_year = find_first_year(reading, choices.first_year)
+  staircase = reading.staircase(first_year)
+
+  as_of: Int = choices.as_of
+    else titles.as_of(source.titles)
+    else staircase.evident_year()
+    else fail Question {
+      topic: :as_of,
+      text: "Its shape doesn't show where the future starts. What is its latest calendar year?",
+    }
+
+  stated = choices.amounts else titles.basis(source.titles)
+  basis = stated else assumed_basis(reading)
+  triangle = Triangle(staircase, as_of, basis) catch misfit {
+    fail BadTable { reason: "as of {as_of}, {reading.explain(misfit, first_year)}" }
+  }
+
+  if basis == :yearly and reading.starts_late {
+    fail BadTable {
+      reason: "its yearly payments start after accident year {first_year} does, so the totals are unknown",
+    }
+  }
+
+  Edition { triangle, layout: reading.layout, basis, is_basis_assumed: stated is none }
+}
+
+fn allows(source: Sheet, wanted: Layout) -> Bool {
+  _ = layout.read_as(source, wanted) catch _ { return false }
+  true
+}
+
+fn choose_reading(source: Sheet, choice: Layout?) -> Reading {
+  // The reading is the one that the user chose, or else the only one that the table allows.
+  claim if succeeds and choice is some(chosen) { result.layout == chosen }
+  claim if succeeds and choice is none {
+    every other: Layout { allows(source, other) == (other == result.layout) }
+  }
+
+  if choice is some(chosen) {
+    return layout.read_as(source, chosen) catch mismatch { fail refusal([mismatch]) }
+  }
+
+  var readings = List<Reading>(), mismatches = List<Mismatch>()
+  for candidate in Layout.all {
+    readings.push(layout.read_as(source, candidate) catch mismatch {
+      mismatches.push(mismatch)
+      continue
+    })
+  }
+
+  if readings.size > 1 {
+    options = readings.map(each => "\n  {each.layout.word}: {describe(each)}").join("")
+    fail Question {
+      topic: :layout,
+      text: "Its shape and headings allow more than one layout. Which is it?{options}",
+    }
+  }
+
+  readings.pop() else fail refusal(mismatches)
+}
+
+// A layout that suits the headings is most likely the one that was meant.
+fn refusal(mismatches: [Mismatch]) -> BadTable {
+  has_shape_fault = mismatches.any(each => each.is_about_shape)
+  reasons = mismatches
+    .filter(each => each.is_about_shape == has_shape_fault)
+    .map(each => "\n  as {each.layout.word}: {each.reason}")
+  BadTable { reason: "it isn't a claim triangle{reasons.join("")}" }
+}
+
+// Shows the first few figures, by which the user can tell the readings apart.
+fn describe(reading: Reading) -> Text {
+  figures = reading.cells[0].filter_map(cell => cell.amount.map(amount => amounts.format(amount)))
+  more = if figures.size > 4 { ", ..." } else { "" }
+  "{reading.layout.meaning}; the oldest accident year has {figures.first_items(4).join(", ")}{more}"
+}
+
+fn find_first_year(reading: Reading, choice: Year?) -> Int {
+  written = reading.first_year else return choice else fail Question {
+    topic: :first_year,
+    text: "Its accident years aren't given. Which is the oldest?\n  {describe(reading)}",
+  }
+
+  if choice is some(chosen) and chosen != written {
+    fail BadTable { reason: "its oldest accident year is {written}, and not {chosen}" }
+  }
+
+  written
+}
+
+// Yearly payments tail off, so figures that never fall are taken for running totals. Those that do
+// fall may be either, since a recovery lowers a total.
+fn assumed_basis(reading: Reading) -> Basis {
+  for row in reading.cells {
+    figures = row.filter_map(cell => copy cell.amount)
+    for i in 1..figures.size {
+      if figures[i].compare(figures[i - 1]) < 0 {
+        fail Question {
+          topic: :amounts,
+          text: "Are its figures running totals or yearly payments?",
+        }
+      }
+    }
+  }
+
+  :running
+}

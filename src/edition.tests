@@ -1,0 +1,69 @@
+// A slash ends a line.
+fn edition(text: Str, choices: Choices = Choices {}) -> Edition {
+  parse(text.replace("/", "\n"), choices)
+}
+
+// Each figure's years and running total, with a slash between accident years.
+fn totals(read: Edition) -> Text {
+  read.triangle.rows
+    .map(row => row.figures.map(each => "{each.period}:{amounts.format(each.total)}").join(" "))
+    .join("/")
+}
+
+test "two orientations need a choice, and each gives its own figures" {
+  expect edition("5,7/6", Choices { first_year: 2021 }) fails Question { topic: :layout, .. }
+  expect totals(edition("5,7/6", Choices { layout: :left, first_year: 2021 }))
+    == "2021:5 2022:7/2022:6"
+  expect totals(edition("5,7/6", Choices { layout: :transposed_left, first_year: 2021 }))
+    == "2021:5 2022:6/2022:7"
+}
+
+test "a choice that the table rules out is refused" {
+  expect edition(",1,2/2021,5,7/2022,6", Choices { layout: :transposed_left }) fails BadTable { .. }
+  expect edition(",1,2/2021,5,7/2022,6", Choices { first_year: 2020 }) fails BadTable { .. }
+}
+
+test "numbered accident years need their first year" {
+  expect edition(",12,24/1,5,7/2,6") fails Question { topic: :first_year, .. }
+}
+
+test "figures that fall need to be named" {
+  expect edition(",1,2/2021,5,3/2022,6") fails Question { topic: :amounts, .. }
+  expect totals(edition("Incremental/,1,2/2021,5,3/2022,6")) == "2021:5 2022:8/2022:6"
+  expect totals(edition("Incremental/,1,2/2021,5,3/2022,6", Choices { amounts: :running }))
+    == "2021:5 2022:3/2022:6"
+  expect edition(",1,2/2021,5,7/2022,6").is_basis_assumed
+}
+
+test "zeros in future cells aren't taken for figures" {
+  expect edition(",1,2/2021,5,7/2022,6,0") fails Question { topic: :as_of, .. }
+  expect edition(",1,2/2021,5,7/2022,6,0", Choices {
+    as_of: 2022,
+    amounts: :yearly,
+  }) fails BadTable { reason: "as of 2022, line 3, column 3 has a figure, but is in the future" }
+}
+
+test "a lump ends with the edition" {
+  expect totals(edition(",1,2+/2020,4,9/2021,5,7/2022,6"))
+    == "2020:4 2021-2022:9/2021:5 2022:7/2022:6"
+  expect edition(",1,2+/2020,4,9/2021,5,7") fails Question { topic: :as_of, .. }
+  expect totals(edition("# as of 2023/,1,2+/2020,4,9/2021,5,7"))
+    == "2020:4 2021-2023:9/2021:5 2022-2023:7"
+}
+
+test "future rows and columns may be listed" {
+  expect totals(
+    edition(each(",1,2,3/2021,5,7/2022,6/2023", ",2021,2022,2023/2021,5,7/2022,,6/2023"))
+  ) == "2021:5 2022:7/2022:6/"
+}
+
+test "a first edition has one figure" { expect totals(edition("AY,1/2021,5")) == "2021:5" }
+
+test "calendar years that start late give totals, but not all payments" {
+  late = ",2021,2022/2020,4,9/2021,5,7/2022,,6"
+  expect totals(edition(late)) == "2020-2021:4 2022:9/2021:5 2022:7/2022:6"
+  expect edition(late, Choices { amounts: :yearly }) fails BadTable { .. }
+  expect totals(edition(",2021 & prior,2022/2020,4,9/2021,5,7/2022,,6", Choices {
+    amounts: :yearly,
+  })) == "2020-2021:4 2022:13/2021:5 2022:12/2022:6"
+}
