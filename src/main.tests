@@ -1,0 +1,79 @@
+// These tests run the real main on a simulated machine.
+import server/scenarios { CommandResult, run_command }
+
+const paid_2023 = """
+  Cumulative paid claims
+  Accident year    1    2    3
+  2021           100  150  175
+  2022           110  160
+  2023           120
+  """
+
+const records_2023 = """
+  accident_year,first_age,last_age,first_calendar_year,last_calendar_year,paid,running_total
+  2021,1,1,2021,2021,100,100
+  2021,2,2,2022,2022,50,150
+  2021,3,3,2023,2023,25,175
+  2022,1,1,2022,2022,110,110
+  2022,2,2,2023,2023,50,160
+  2023,1,1,2023,2023,120,120
+
+  """
+
+const bare = "100 150 175\n110 160\n120\n"
+
+fn with_tool(scene: fn()) {
+  scenarios.run(main, autostart: false, files: [("2023", paid_2023), ("bare", bare)], scene)
+}
+
+test "records has a line for each figure, and none for the future" with scenarios {
+  with_tool(() => {
+    expect run_command("records 2023") == CommandResult { stdout: records_2023 }
+    expect run_command("records -", input: paid_2023) == CommandResult { stdout: records_2023 }
+  })
+}
+
+test "no record is written until the layout is chosen" with scenarios {
+  question = """
+    triangle: bare: Its shape and headings allow more than one layout. Which is it?
+      left: accident years down, ages across; the oldest accident year has 100, 150, 175
+      transposed-left: accident years across, ages down; the oldest accident year has 100, 110, 120
+    Choose with --layout LAYOUT.
+
+    """
+  with_tool(() => {
+    expect run_command("records bare --first-year 2021")
+      == CommandResult { exit_code: 3, stderr: question }
+    expect run_command("records bare --first-year 2021 --layout left --amounts running")
+      == CommandResult { stdout: records_2023 }
+    expect run_command(
+      "records - --first-year 2021 --layout transposed-left --amounts running",
+      input: "100 110 120\n150 160\n175",
+    ) == CommandResult { stdout: records_2023 }
+  })
+}
+
+test "an assumption is reported" with scenarios {
+  note = "triangle: bare: read as running totals, since no figure falls. If that's wrong, add --amounts yearly.\n"
+  with_tool(() => {
+    expect run_command("records bare --first-year 2021 --layout left")
+      == CommandResult { stdout: records_2023, stderr: note }
+  })
+}
+
+test "bad input has its own exit codes" with scenarios {
+  hole = """
+    triangle: standard input: it isn't a claim triangle
+      as left: line 4, column 3 is blank, but isn't in the future (write 0 for a zero)
+
+    """
+  with_tool(() => {
+    expect run_command("records -", input: paid_2023.replace("160", ""))
+      == CommandResult { exit_code: 1, stderr: hole }
+    expect run_command("records -", input: [0xff])
+      == CommandResult { exit_code: 1, stderr: "triangle: standard input: it isn't UTF-8 text\n" }
+    expect run_command("records missing")
+      == CommandResult { exit_code: 2, stderr: "triangle: missing: no such file or folder\n" }
+    expect run_command("records 2023 --as-of 23").exit_code == 2
+  })
+}
