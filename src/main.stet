@@ -1,6 +1,7 @@
 import cli
 import io
 import ./basis { Basis }
+import ./drawing
 import ./edition { Choices, Year }
 import ./input { Stop }
 import ./layout { Layout }
@@ -9,6 +10,13 @@ import ./records
 // Reads triangles of insurance claim payments. For standard input, give - as a file.
 type Command =
   | records(file: cli.FileOrDash, Hints)  // write a CSV record for each figure
+  // write running totals or yearly payments as a triangle
+  | convert(file: cli.FileOrDash, Convert, Hints)
+
+data Convert {
+  to: Basis,  // which figures to write
+  csv: Bool,  // separate the cells with commas
+}
 
 data Hints {
   layout: Layout?,    // how the table is arranged
@@ -18,6 +26,7 @@ data Hints {
 }
 
 Command is cli.Cli
+Convert is cli.Cli { to as "--to" }
 
 Hints is cli.Cli {
   layout as "--layout",
@@ -34,6 +43,8 @@ fn Hints.choices(self) -> Choices {
 fn run(command: Command) -> Text {
   match command {
     :records(file, hints) => records.of_triangle(input.load(file, hints.choices(), "--").triangle)
+    :convert(file, convert, hints) =>
+      drawing.table(input.load(file, hints.choices(), "--").triangle, convert.to, convert.csv)
   }
 }
 

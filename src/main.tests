@@ -77,3 +77,27 @@ test "bad input has its own exit codes" with scenarios {
     expect run_command("records 2023 --as-of 23").exit_code == 2
   })
 }
+
+test "convert writes a triangle that converts back" with scenarios {
+  yearly = """
+    # Yearly payments as of 2023
+    Accident year\\Age    1   2   3
+    2021               100  50  25
+    2022               110  50
+    2023               120
+
+    """
+  running = """
+    # Running totals as of 2023
+    Accident year\\Age,1,2,3
+    2021,100,150,175
+    2022,110,160,
+    2023,120,,
+
+    """
+  with_tool(() => {
+    expect run_command("convert 2023 --to yearly") == CommandResult { stdout: yearly }
+    expect run_command("convert - --to running --csv", input: yearly)
+      == CommandResult { stdout: running }
+  })
+}
