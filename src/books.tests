@@ -1,0 +1,121 @@
+// A plain model of an insurer's books, and of the ways that analysts write them down. It calls none
+// of the program's code.
+
+pub const first_year = 2015
+
+pub type Few = Int where 0 <= it <= 5
+
+// What was paid for each accident year in each calendar year, whether or not that's past yet.
+pub data Book { payments: [[i32; 8]; 8], extra_accident_years: Few, runs_off: Bool }
+
+pub fn Book.last_accident_year(self) -> Int { first_year + @extra_accident_years }
+
+pub fn Book.as_of(self) -> Int {
+  @last_accident_year() + if @runs_off { 1 } else { 0 }
+}
+
+pub fn Book.paid(self, accident_year: Int, from: Int, to: Int) -> Int {
+  var sum = 0
+  for year in from..=to {
+    sum += @payments[accident_year - first_year][year - first_year]
+  }
+
+  sum
+}
+
+pub type Across = ages_from_0 | ages_from_1 | months | ages_pushed_right | calendar_years
+pub type Separator = comma | tab | bar | padding
+
+pub data Style {
+  across: Across,
+  lumped_columns: Few,  // how many more of the old columns go into the oldest
+  is_running: Bool,
+  is_transposed: Bool,
+  is_newest_first: Bool,
+  is_mirrored: Bool,
+  separator: Separator,
+}
+
+// A heading, and the ages from 0 or the calendar years under it.
+data Band { heading: Text, numbers: List<Int> }
+
+fn bands(book: Book, style: Style) -> List<Band> {
+  count = book.as_of() - first_year + 1
+  lumped = min(style.lumped_columns, count - 1)
+  var all = List<Band>()
+  if style.across == :calendar_years {
+    end = first_year + lumped
+    all.push(Band {
+      heading: if lumped > 0 { "{end} & prior" } else { "{end}" },
+      numbers: List.filled_by(lumped + 1, i => first_year + i),
+    })
+
+    for year in end + 1..=book.as_of() { all.push(Band { heading: "{year}", numbers: [year] }) }
+    return all
+  }
+
+  for age in 0..count - lumped {
+    number = match style.across {
+      :ages_from_0 => age
+      :months => 12 * (age + 1)
+      else => age + 1
+    }
+
+    is_lump = lumped > 0 and age == count - lumped - 1
+    all.push(
+      if is_lump {
+        Band { heading: "{number}+", numbers: List.filled_by(lumped + 1, i => age + i) }
+      } else {
+        Band { heading: "{number}", numbers: [age] }
+      }
+    )
+  }
+
+  all
+}
+
+// The first and last calendar year of each cell in a row, or none for a blank.
+pub fn spans(book: Book, style: Style, accident_year: Int) -> List<(Int, Int)?> {
+  bands(book, style).map(band => {
+    offset = if style.across == :calendar_years { 0 } else { accident_year }
+    years = band.numbers.map(n => n + offset).filter(year => accident_year <= year <= book.as_of())
+    if years.is_empty() { none } else { some((years[0], years[years.size - 1])) }
+  })
+}
+
+pub fn written(book: Book, style: Style) -> Text {
+  var rows = List<List<Text>>()
+  for year in first_year..=book.last_accident_year() {
+    var cells = spans(book, style, year).map(span => {
+      (from, to) = span else return Text()
+      "{book.paid(year, if style.is_running { year } else { from }, to)}"
+    })
+
+    if style.across == :ages_pushed_right { cells.sort_by(cell => not cell.is_empty()) }
+    if style.is_mirrored { cells.reverse() }
+    rows.push(["{year}"] + cells)
+  }
+
+  var top = bands(book, style).map(band => copy band.heading)
+  if style.is_mirrored { top.reverse() }
+  if style.is_newest_first { rows.reverse() }
+  rows.insert(0, ["Paid"] + top)
+  if style.is_transposed {
+    rows = List.filled_by(rows[0].size, i => rows.map(row => copy row[i]))
+  }
+
+  lines = rows.map(row => match style.separator {
+    :comma => row.join(",")
+    :tab => row.join("\t")
+    :bar => "| {row.join(" | ")} |"
+    :padding => row.map(cell => cell.pad_start(15)).join("")
+  })
+
+  kind = if style.is_running { "Cumulative" } else { "Incremental" }
+  "{kind} claims as of {book.as_of()}\n{lines.join("\n")}\n"
+}
+
+// Only a single figure between two years fits either way round.
+pub fn is_ambiguous(book: Book, style: Style) -> Bool {
+  style.across == :calendar_years and book.as_of() == first_year
+}
