@@ -88,6 +88,12 @@ pub fn Triangle.new(staircase: Staircase, as_of: Int, basis: Basis) -> Triangle 
   Triangle { as_of, columns: staircase.columns, rows }
 }
 
+// There are none for an accident year that the triangle leaves out.
+pub fn Triangle.figures_of(self, accident_year: Int) -> [Figure] {
+  row = @rows.first_where(each => each.accident_year == accident_year) else return []
+  row.figures
+}
+
 spec fn holds(row: Row, cells: [Amount?], basis: Basis) -> Bool {
   written = cells.filter_map(cell => cell)
   row.figures.size == written.size

@@ -1,0 +1,132 @@
+// Compares two editions: what moved in each accident year, and which figures changed.
+import ./alignment { Status, Stretch, earlier_paid, later_paid, new_paid, paid_in, paid_or_nothing }
+import ./amounts { Amount }
+import ./basis { Basis }
+import ./triangle { Figure, Triangle }
+
+pub data AccidentYear { year: Int, stretches: List<Stretch> }
+
+// The editions were given in the wrong order.
+pub data Backward {}
+
+// Returns each accident year that either edition has figures for, oldest first.
+pub fn compare(earlier: Triangle, later: Triangle) -> List<AccidentYear> {
+  claim fails == (later.as_of < earlier.as_of)
+
+  if later.as_of < earlier.as_of { fail Backward {} }
+
+  rows = (earlier.rows + later.rows).filter(row => not row.figures.is_empty())
+  var years = rows.map(row => row.accident_year).sorted()
+  years.dedup()
+  years.map(year => AccidentYear {
+    year,
+    stretches: alignment.align(earlier.figures_of(year), later.figures_of(year), earlier.as_of),
+  })
+}
+
+// How the total paid got from one edition to the next.
+pub data Movement {
+  earlier: Amount = amounts.zero(),
+  rewritten: Amount = amounts.zero(),
+  new_payments: Amount = amounts.zero(),
+  unseparated: Amount = amounts.zero(),
+  added_or_dropped: Amount = amounts.zero(),
+  later: Amount = amounts.zero(),
+}
+
+spec fn Movement.adds_up(self) -> Bool {
+  @later.value()
+    == @earlier.value()
+      + @rewritten.value()
+      + @new_payments.value()
+      + @unseparated.value()
+      + @added_or_dropped.value()
+}
+
+pub fn movement(stretches: [Stretch]) -> Movement {
+  claim result.adds_up()
+  claim result.earlier.value() == earlier_paid(stretches)
+    and result.later.value() == later_paid(stretches)
+  claim result.new_payments.value() == change_in(stretches, :new)
+  claim result.rewritten.value()
+    == change_in(stretches, :rewritten) + change_in(stretches, :unchanged)
+
+  var moved = Movement {}
+  for i, stretch in stretches {
+    invariant moved.adds_up()
+    invariant moved.earlier.value() == earlier_paid(stretches[..i])
+      and moved.later.value() == later_paid(stretches[..i])
+    invariant moved.new_payments.value() == change_in(stretches[..i], :new)
+    invariant moved.rewritten.value()
+      == change_in(stretches[..i], :rewritten) + change_in(stretches[..i], :unchanged)
+
+    if stretch.earlier is some(sum) { moved.earlier = moved.earlier.add(sum.paid) }
+    if stretch.later is some(sum) { moved.later = moved.later.add(sum.paid) }
+
+    step = change(stretch)
+    match stretch.status {
+      :unchanged | :rewritten => moved.rewritten = moved.rewritten.add(step)
+      :new => moved.new_payments = moved.new_payments.add(step)
+      :unseparated => moved.unseparated = moved.unseparated.add(step)
+      :added | :dropped => moved.added_or_dropped = moved.added_or_dropped.add(step)
+    }
+  }
+
+  moved
+}
+
+// How much a stretch moves the total paid.
+pub fn change(stretch: Stretch) -> Amount {
+  claim result.value() == paid_or_nothing(stretch.later) - paid_or_nothing(stretch.earlier)
+
+  (stretch.later?.paid else amounts.zero()).sub(stretch.earlier?.paid else amounts.zero())
+}
+
+spec fn change_in(stretches: [Stretch], status: Status) -> Int {
+  stretches.sum(each => if each.status == status {
+    paid_or_nothing(each.later) - paid_or_nothing(each.earlier)
+  } else {
+    0
+  })
+}
+
+pub table Mark | sign: Str {
+  same         | " "
+  changed      | "*"
+  new          | "+"
+  unmatched    | "?"
+}
+
+// Marks a figure of the later edition, given the earlier one's for the same accident year.
+pub fn mark(figure: Figure, earlier: [Figure], cutoff: Int, shown: Basis) -> Mark {
+  // A figure is marked as changed exactly if the earlier edition has another amount for its years.
+  claim (result == :changed) == any each in earlier {
+    covers_same_years(each, figure, shown) and each.amount(shown) != figure.amount(shown)
+  }
+
+  // It's left unmarked only if the earlier edition has that very amount.
+  claim if result == :same {
+    any each in earlier {
+      each.period.last == figure.period.last and each.amount(shown) == figure.amount(shown)
+    }
+  }
+
+  claim if result == :new { figure.period.first > cutoff }
+
+  counterparts = earlier.filter(each => covers_same_years(each, figure, shown))
+  if counterparts.any(each => each.amount(shown) != figure.amount(shown)) { return :changed }
+  if not counterparts.is_empty() { return :same }
+
+  if figure.period.first > cutoff { :new } else { :unmatched }
+}
+
+// A running total covers every year from the accident on.
+fn covers_same_years(a: Figure, b: Figure, shown: Basis) -> Bool {
+  claim result
+    == (a.period.last == b.period.last and (shown == :running or a.period.first == b.period.first))
+
+  match shown {
+    :running => a.period.last == b.period.last
+    :yearly => a.period == b.period
+  }
+}

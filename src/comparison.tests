@@ -1,0 +1,94 @@
+import big
+import ./books { Book, Few, Style }
+import ./edition { Choices }
+
+// The layout is given, so that a table with a single figure can be read too.
+fn published(book: Book, style: Style) -> Triangle {
+  choices = if books.is_ambiguous(book, style) { Choices { layout: :right } } else { Choices {} }
+  edition.parse(books.written(book, style), choices).triangle
+}
+
+fn whole(n: Int) -> Amount { big.Integer.from_int(n * 100) }
+
+data Restatement { accident_year: Few, year: Few, paid: i32 }
+
+fn next_edition(book: Book, has_new_year: Bool, restatements: [Restatement]) -> Book {
+  var next = copy book
+  for each in restatements { next.payments[each.accident_year][each.year] = each.paid }
+  if has_new_year and next.extra_accident_years < 5 { next.extra_accident_years += 1 }
+  next
+}
+
+test "a movement is the book's own, however each edition is arranged" (
+  book: Book,
+  has_new_year: Bool,
+  restatements: List<Restatement>,
+  old_style: Style,
+  new_style: Style,
+) {
+  next = next_edition(book, has_new_year, restatements)
+  years = compare(published(book, old_style), published(next, new_style))
+  expect years.map(each => each.year)
+    == List.filled_by(next.extra_accident_years + 1, i => books.first_year + i)
+
+  cutoff = book.as_of()
+  for AccidentYear { year, stretches } in years {
+    moved = movement(stretches)
+    is_in_both = year <= book.last_accident_year()
+    was = if is_in_both { book.paid(year, year, cutoff) } else { 0 }
+    expect moved.earlier == whole(was)
+    expect moved.later == whole(next.paid(year, year, next.as_of()))
+
+    spans = books.spans(next, new_style, year).filter_map(span => span)
+    is_lumped_across = spans.any(span => span.0 <= cutoff < span.1)
+    expect stretches.any(each => each.status == :unseparated) == is_lumped_across
+    if is_lumped_across { continue }
+
+    restated = whole(next.paid(year, year, cutoff) - was)
+    expect (moved.rewritten, moved.added_or_dropped)
+      == if is_in_both { (restated, whole(0)) } else { (whole(0), restated) }
+    expect moved.new_payments == whole(next.paid(year, max(year, cutoff + 1), next.as_of()))
+  }
+}
+
+test "a mark is the book's own, however each edition is arranged" (
+  book: Book,
+  restatements: List<Restatement>,
+  old_style: Style,
+  new_style: Style,
+  shown: Basis,
+) {
+  next = next_edition(book, true, restatements)
+  earlier = published(book, old_style)
+  for row in published(next, new_style).rows {
+    year = row.accident_year
+    old_spans = if year > book.last_accident_year() {
+      List()
+    } else {
+      books.spans(book, old_style, year).filter_map(span => span)
+    }
+
+    for figure in row.figures {
+      (first, last) = (figure.period.first, figure.period.last)
+      from = if shown == :running { year } else { first }
+      was_shown = old_spans.any(span => span.1 == last and (shown == :running or span.0 == first))
+      expected: Mark = if first > book.as_of() {
+        :new
+      } else if not was_shown {
+        :unmatched
+      } else if book.paid(year, from, last) == next.paid(year, from, last) {
+        :same
+      } else {
+        :changed
+      }
+
+      expect mark(figure, earlier.figures_of(year), earlier.as_of, shown) == expected
+    }
+  }
+}
+
+test "rearranging an edition rewrites nothing" (book: Book, one: Style, other: Style) {
+  for year in compare(published(book, one), published(book, other)) {
+    expect year.stretches.all(stretch => stretch.status == :unchanged)
+  }
+}
