@@ -1,17 +1,21 @@
 import cli
 import io
 import ./basis { Basis }
+import ./comparison
 import ./drawing
 import ./edition { Choices, Year }
 import ./input { Stop }
 import ./layout { Layout }
 import ./records
+import ./report
 
 // Reads triangles of insurance claim payments. For standard input, give - as a file.
 type Command =
   | records(file: cli.FileOrDash, Hints)  // write a CSV record for each figure
   // write running totals or yearly payments as a triangle
   | convert(file: cli.FileOrDash, Convert, Hints)
+  // separate new payments from rewritten history
+  | compare(earlier: cli.FileOrDash, later: cli.FileOrDash, Compare)
 
 data Convert {
   to: Basis,  // which figures to write
@@ -25,6 +29,18 @@ data Hints {
   as_of: Year?,       // its latest calendar year, if its shape doesn't show it
 }
 
+data Compare {
+  show: Basis?,               // which figures to mark (by default, those that LATER holds)
+  earlier_layout: Layout?,    // how EARLIER is arranged
+  earlier_amounts: Basis?,    // what EARLIER's figures are
+  earlier_first_year: Year?,  // EARLIER's oldest accident year
+  earlier_as_of: Year?,       // EARLIER's latest calendar year
+  later_layout: Layout?,      // how LATER is arranged
+  later_amounts: Basis?,      // what LATER's figures are
+  later_first_year: Year?,    // LATER's oldest accident year
+  later_as_of: Year?,         // LATER's latest calendar year
+}
+
 Command is cli.Cli
 Convert is cli.Cli { to as "--to" }
 
@@ -35,8 +51,54 @@ Hints is cli.Cli {
   as_of as "--as-of YEAR"
 }
 
+Compare is cli.Cli {
+  show as "--show",
+  earlier_layout as "--earlier-layout",
+  earlier_amounts as "--earlier-amounts",
+  earlier_first_year as "--earlier-first-year YEAR",
+  earlier_as_of as "--earlier-as-of YEAR",
+  later_layout as "--later-layout",
+  later_amounts as "--later-amounts",
+  later_first_year as "--later-first-year YEAR",
+  later_as_of as "--later-as-of YEAR"
+}
+
 fn Hints.choices(self) -> Choices {
   Choices { layout: @layout, amounts: @amounts, first_year: @first_year, as_of: @as_of }
+}
+
+fn Compare.earlier_choices(self) -> Choices {
+  Choices {
+    layout: @earlier_layout,
+    amounts: @earlier_amounts,
+    first_year: @earlier_first_year,
+    as_of: @earlier_as_of,
+  }
+}
+
+fn Compare.later_choices(self) -> Choices {
+  Choices {
+    layout: @later_layout,
+    amounts: @later_amounts,
+    first_year: @later_first_year,
+    as_of: @later_as_of,
+  }
+}
+
+fn compare(earlier_file: cli.FileOrDash, later_file: cli.FileOrDash, options: Compare) -> Text {
+  if earlier_file.path() is none and later_file.path() is none {
+    fail Stop.bad_file("only one edition can come from standard input")
+  }
+
+  earlier = input.load(earlier_file, options.earlier_choices(), "--earlier-").triangle
+  later = input.load(later_file, options.later_choices(), "--later-")
+  years = comparison.compare(earlier, later.triangle) catch _ {
+    fail Stop.bad_table(
+      "give the earlier edition first: these are as of {earlier.as_of} and {later.triangle.as_of}"
+    )
+  }
+
+  report.write(earlier, later.triangle, years, options.show else later.basis)
 }
 
 // Returns all that the command prints, so that one that stops has printed nothing.
@@ -45,10 +107,11 @@ fn run(command: Command) -> Text {
     :records(file, hints) => records.of_triangle(input.load(file, hints.choices(), "--").triangle)
     :convert(file, convert, hints) =>
       drawing.table(input.load(file, hints.choices(), "--").triangle, convert.to, convert.csv)
+    :compare(earlier, later, options) => compare(earlier, later, options)
   }
 }
 
-fn report(stop: Stop) -> u8 {
+fn explain(stop: Stop) -> u8 {
   (exit_code, message): (u8, Text) = match stop {
     :bad_table(text) => (1, text)
     :bad_file(text) => (2, text)
@@ -61,9 +124,9 @@ fn report(stop: Stop) -> u8 {
 
 fn main() -> u8 {
   command = cli.read<Command>("triangle") catch e { return cli.report(e) }
-  output = run(command) catch stop { return report(stop) }
+  output = run(command) catch stop { return explain(stop) }
   io.with_stdout(add => add(output)) catch e {
-    return report(:bad_file("the output is incomplete: {e.unquoted()}"))
+    return explain(:bad_file("the output is incomplete: {e.unquoted()}"))
   }
 
   0

@@ -20,10 +20,25 @@ const records_2023 = """
 
   """
 
+// Transposed, and with 10 of accident year 2021's payments moved from 2023 to 2022, and 5 added to
+// accident year 2023's.
+const paid_2024 = """
+  Incremental,2021,2022,2023,2024
+  12,100,110,125,130
+  24,60,50,70,
+  36,15,30,,
+  48,5,,,
+  """
+
 const bare = "100 150 175\n110 160\n120\n"
 
 fn with_tool(scene: fn()) {
-  scenarios.run(main, autostart: false, files: [("2023", paid_2023), ("bare", bare)], scene)
+  scenarios.run(
+    main,
+    autostart: false,
+    files: [("2023", paid_2023), ("2024", paid_2024), ("bare", bare)],
+    scene,
+  )
 }
 
 test "records has a line for each figure, and none for the future" with scenarios {
@@ -99,5 +114,82 @@ test "convert writes a triangle that converts back" with scenarios {
     expect run_command("convert 2023 --to yearly") == CommandResult { stdout: yearly }
     expect run_command("convert - --to running --csv", input: yearly)
       == CommandResult { stdout: running }
+  })
+}
+
+test "compare marks what changed, and separates it from new payments" with scenarios {
+  expected = """
+    Running totals as of 2024, against the edition of 2023
+    Accident year\\Age    1     2     3     4
+    2021               100   160*  175   180+
+    2022               110   160   190+
+    2023               125*  195+
+    2024               130+
+    * changed   + new   ? no earlier figure for the same years
+
+    Earlier payments that differ
+    Accident year  Paid in  Earlier  Later  Change     Status
+    2021              2022       50     60     +10  rewritten
+    2021              2023       25     15     -10  rewritten
+    2023              2023      120    125      +5  rewritten
+
+    Total paid
+    Accident year  Earlier  Rewritten  New payments  Later
+    2021               175          0            +5    180
+    2022               160          0           +30    190
+    2023               120         +5           +70    195
+    2024                            0          +130    130
+    All                455         +5          +235    695
+
+    """
+  with_tool(() => {
+    expect run_command("compare 2023 2024 --later-amounts yearly --show running")
+      == CommandResult { stdout: expected }
+    expect run_command("compare 2023 2024 --later-amounts yearly").stdout
+      .contains("100   60*  15*  5+\n")
+    expect run_command("compare 2023 2023").stdout.contains("\nNo earlier payment changed.\n")
+  })
+}
+
+const lumped_2024 = "Cumulative\nAY 1 2+\n2022 110 190\n2023 120 200\n2024 130\n"
+
+test "compare shows what a lump or a dropped year hides" with scenarios {
+  expected = """
+    Running totals as of 2024, against the edition of 2023
+    Accident year\\Age    1    2+
+    2022               110   190?
+    2023               120   200+
+    2024               130+
+    * changed   + new   ? no earlier figure for the same years
+
+    Earlier payments that differ
+    Accident year    Paid in  Earlier  Later  Change       Status
+    2021           2021-2023      175           -175      dropped
+    2022           2023-2024       50     80     +30  unseparated
+
+    Total paid
+    Accident year  Earlier  Rewritten  New payments  Unseparated  Added or dropped  Later
+    2021               175          0             0            0              -175
+    2022               160          0             0          +30                 0    190
+    2023               120          0           +80            0                 0    200
+    2024                            0          +130            0                 0    130
+    All                455          0          +210          +30              -175    520
+
+    """
+  with_tool(() => {
+    expect run_command("compare 2023 -", input: lumped_2024) == CommandResult { stdout: expected }
+  })
+}
+
+test "compare needs two editions, in order" with scenarios {
+  with_tool(() => {
+    expect run_command("compare - 2023", input: lumped_2024) == CommandResult {
+      exit_code: 1,
+      stderr: "triangle: give the earlier edition first: these are as of 2024 and 2023\n",
+    }
+
+    expect run_command("compare - -").exit_code == 2
+    expect run_command("compare bare 2023").stderr
+      .ends_with("Choose with --earlier-layout LAYOUT.\n")
   })
 }

@@ -1,0 +1,88 @@
+// The comparison of two editions, for a person to read.
+import ./alignment { Stretch, Sum }
+import ./amounts { Amount, format }
+import ./basis { Basis }
+import ./comparison { AccidentYear }
+import ./drawing
+import ./triangle { Triangle }
+
+pub fn write(earlier: Triangle, later: Triangle, years: [AccidentYear], shown: Basis) -> Text {
+  [marked_triangle(earlier, later, shown), history(years), summary(years)].join("\n")
+}
+
+fn marked_triangle(earlier: Triangle, later: Triangle, shown: Basis) -> Text {
+  var rows = drawing.cells(later, (row, figure) => {
+    mark = comparison.mark(figure, earlier.figures_of(row.accident_year), earlier.as_of, shown)
+    "{format(figure.amount(shown))}{mark.sign}"
+  })
+
+  for edit heading in rows[0][1..] { heading.add(" ") }  // to stand over the digits, not the marks
+
+  title = "{shown.title} as of {later.as_of}, against the edition of {earlier.as_of}"
+  "{title}\n{drawing.aligned(rows)}* changed   + new   ? no earlier figure for the same years\n"
+}
+
+// Lists every stretch of the past that the editions don't simply agree on.
+fn history(years: [AccidentYear]) -> Text {
+  var rows: List<List<Text>> = [
+    ["Accident year", "Paid in", "Earlier", "Later", "Change", "Status"],
+  ]
+  for AccidentYear { year, stretches } in years {
+    for stretch in stretches {
+      if stretch.status is :unchanged | :new { continue }
+
+      rows.push([
+        "{year}",
+        "{stretch.period}",
+        paid(stretch.earlier),
+        paid(stretch.later),
+        signed(comparison.change(stretch)),
+        stretch.status.name,
+      ])
+    }
+  }
+
+  if rows.size == 1 { return "No earlier payment changed.\n" }
+
+  "Earlier payments that differ\n{drawing.aligned(rows)}"
+}
+
+fn paid(sum: Sum?) -> Text { sum.map(known => format(known.paid)) else "" }
+
+fn signed(amount: Amount) -> Text {
+  if amount.sign() > 0 { "+{format(amount)}" } else { format(amount) }
+}
+
+// The two rarer kinds of movement get a column only if they occur.
+data RareColumns { unseparated: Bool, added_or_dropped: Bool }
+
+fn summary(years: [AccidentYear]) -> Text {
+  all = years.flat_map(each => copy each.stretches)
+  rare = RareColumns {
+    unseparated: all.any(stretch => stretch.status == :unseparated),
+    added_or_dropped: all.any(stretch => stretch.status is :added | :dropped),
+  }
+
+  var headings: List<Text> = ["Accident year", "Earlier", "Rewritten", "New payments"]
+  if rare.unseparated { headings.push("Unseparated") }
+  if rare.added_or_dropped { headings.push("Added or dropped") }
+  headings.push("Later")
+
+  rows = [headings]
+    + years.map(each => summary_row("{each.year}", each.stretches, rare))
+    + [summary_row("All", all, rare)]
+  "Total paid\n{drawing.aligned(rows)}"
+}
+
+// An edition that has no figures for the year gets a blank, and not a zero.
+fn summary_row(label: Str, stretches: [Stretch], rare: RareColumns) -> List<Text> {
+  moved = comparison.movement(stretches)
+  earlier = if stretches.any(each => each.earlier is not none) { format(moved.earlier) } else { "" }
+  later = if stretches.any(each => each.later is not none) { format(moved.later) } else { "" }
+
+  var row: List<Text> = [label, earlier, signed(moved.rewritten), signed(moved.new_payments)]
+  if rare.unseparated { row.push(signed(moved.unseparated)) }
+  if rare.added_or_dropped { row.push(signed(moved.added_or_dropped)) }
+  row.push(later)
+  row
+}
