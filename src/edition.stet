@@ -31,19 +31,21 @@ pub data Edition { triangle: Triangle, layout: Layout, basis: Basis, is_basis_as
 
 pub fn parse(text: Str, choices: Choices) -> Edition {
   source = grid.parse(text)
-  reading = choose_reading(Sheet(source), choices.layout)
+  contents = Sheet(source)
+  captions = source.titles + [contents.corner]
+  reading = choose_reading(contents, choices.layout)
   first_year = find_first_year(reading, choices.first_year)
   staircase = reading.staircase(first_year)
 
   as_of: Int = choices.as_of
-    else titles.as_of(source.titles)
+    else titles.as_of(captions)
     else staircase.evident_year()
     else fail Question {
       topic: :as_of,
       text: "Its shape doesn't show where the future starts. What is its latest calendar year?",
     }
 
-  stated = choices.amounts else titles.basis(source.titles)
+  stated = choices.amounts else titles.basis(captions)
   basis = stated else assumed_basis(reading)
   triangle = Triangle(staircase, as_of, basis) catch misfit {
     fail BadTable { reason: "as of {as_of}, {reading.explain(misfit, first_year)}" }

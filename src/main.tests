@@ -143,10 +143,8 @@ test "compare marks what changed, and separates it from new payments" with scena
 
     """
   with_tool(() => {
-    expect run_command("compare 2023 2024 --later-amounts yearly --show running")
-      == CommandResult { stdout: expected }
-    expect run_command("compare 2023 2024 --later-amounts yearly").stdout
-      .contains("100   60*  15*  5+\n")
+    expect run_command("compare 2023 2024 --show running") == CommandResult { stdout: expected }
+    expect run_command("compare 2023 2024").stdout.contains("100   60*  15*  5+\n")
     expect run_command("compare 2023 2023").stdout.contains("\nNo earlier payment changed.\n")
   })
 }

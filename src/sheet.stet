@@ -10,7 +10,7 @@ pub data Cell { amount: Amount?, line: Int, column: Int }
 pub data Side { headings: List<Heading>, role: Role? }
 
 // The cells make a rectangle, and the headings of both sides rise.
-pub data Sheet { down: Side, across: Side, cells: List<List<Cell>> }
+pub data Sheet { corner: Text, down: Side, across: Side, cells: List<List<Cell>> }
 
 // What stands above and beside the figures.
 data Frame { corner: Text = "", top: List<Text> = [], has_labels: Bool }
@@ -38,12 +38,17 @@ pub fn Sheet.new(source: Grid) -> Sheet {
   }
 
   (down_role, across_role) = corner_roles(frame.corner)
-  Sheet { down: side(down, down_role), across: side(across, across_role), cells }
+  Sheet {
+    corner: frame.corner,
+    down: side(down, down_role),
+    across: side(across, across_role),
+    cells,
+  }
 }
 
 pub fn Sheet.transposed(self) -> Sheet {
   cells = List.filled_by(@cells[0].size, column => @cells.map(row => copy row[column]))
-  Sheet { down: @across, across: @down, cells }
+  Sheet { corner: @corner, down: @across, across: @down, cells }
 }
 
 fn side(take run: List<Heading>, named_in_corner: Role?) -> Side {
