@@ -30,6 +30,7 @@ data Hints {
 }
 
 data Compare {
+  records: cli.FileOrDash?,   // also save CSV records, or with - print only them
   show: Basis?,               // which figures to mark (by default, those that LATER holds)
   earlier_layout: Layout?,    // how EARLIER is arranged
   earlier_amounts: Basis?,    // what EARLIER's figures are
@@ -52,6 +53,7 @@ Hints is cli.Cli {
 }
 
 Compare is cli.Cli {
+  records as "--records FILE",
   show as "--show",
   earlier_layout as "--earlier-layout",
   earlier_amounts as "--earlier-amounts",
@@ -98,7 +100,24 @@ fn compare(earlier_file: cli.FileOrDash, later_file: cli.FileOrDash, options: Co
     )
   }
 
+  if options.records is some(target) {
+    path = target.path() else return records.of_comparison(years)
+    save(path, records.of_comparison(years), inputs: [earlier_file, later_file]) catch io.Error(e) {
+      fail Stop.bad_file(e.unquoted())
+    }
+  }
+
   report.write(earlier, later.triangle, years, options.show else later.basis)
+}
+
+fn save(path: Path, text: Str, inputs: [cli.FileOrDash]) {
+  for file in inputs {
+    if file.path() is some(edition) and io.is_same_file(edition, path) {
+      fail Stop.bad_file("--records would overwrite {file.text()}")
+    }
+  }
+
+  io.save_or_print(path, add => add(text))
 }
 
 // Returns all that the command prints, so that one that stops has printed nothing.

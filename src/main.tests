@@ -1,5 +1,5 @@
 // These tests run the real main on a simulated machine.
-import server/scenarios { CommandResult, run_command }
+import server/scenarios { CommandResult, read_file, run_command }
 
 const paid_2023 = """
   Cumulative paid claims
@@ -189,5 +189,37 @@ test "compare needs two editions, in order" with scenarios {
     expect run_command("compare - -").exit_code == 2
     expect run_command("compare bare 2023").stderr
       .ends_with("Choose with --earlier-layout LAYOUT.\n")
+  })
+}
+
+test "compare writes records" with scenarios {
+  expected = """
+    accident_year,first_age,last_age,first_calendar_year,last_calendar_year,status,earlier_paid,earlier_total,later_paid,later_total,change
+    2021,1,1,2021,2021,unchanged,100,100,100,100,0
+    2021,2,2,2022,2022,rewritten,50,150,60,160,10
+    2021,3,3,2023,2023,rewritten,25,175,15,175,-10
+    2021,4,4,2024,2024,new,,,5,180,5
+    2022,1,1,2022,2022,unchanged,110,110,110,110,0
+    2022,2,2,2023,2023,unchanged,50,160,50,160,0
+    2022,3,3,2024,2024,new,,,30,190,30
+    2023,1,1,2023,2023,rewritten,120,120,125,125,5
+    2023,2,2,2024,2024,new,,,70,195,70
+    2024,1,1,2024,2024,new,,,130,130,130
+
+    """
+  with_tool(() => {
+    expect run_command("compare 2023 2024 --records -") == CommandResult { stdout: expected }
+    expect run_command("compare 2023 2024 --records out") == run_command("compare 2023 2024")
+    expect read_file("out") == expected
+  })
+}
+
+test "records are saved neither over an edition nor before a choice" with scenarios {
+  with_tool(() => {
+    expect run_command("compare 2023 2024 --records ./2023")
+      == CommandResult { exit_code: 2, stderr: "triangle: --records would overwrite 2023\n" }
+    expect read_file("2023") == paid_2023
+    expect run_command("compare bare 2024 --records out").exit_code == 3
+    expect read_file("out") is none
   })
 }

@@ -1,6 +1,8 @@
 // Uniform records, as CSV. Every field is a number or a plain word, so none needs quotes.
+import ./alignment { Sum }
 import ./amounts { format }
 import ./columns { Period }
+import ./comparison { AccidentYear }
 import ./triangle { Triangle }
 
 const place_fields = "accident_year,first_age,last_age,first_calendar_year,last_calendar_year"
@@ -17,6 +19,24 @@ pub fn of_triangle(source: Triangle) -> Text {
   }
 
   text
+}
+
+// One record for each stretch. An edition that has no figure for it leaves its fields empty.
+pub fn of_comparison(years: [AccidentYear]) -> Text {
+  var text = "{place_fields},status,earlier_paid,earlier_total,later_paid,later_total,change\n"
+  for AccidentYear { year, stretches } in years {
+    for stretch in stretches {
+      sums = "{sum_fields(stretch.earlier)},{sum_fields(stretch.later)}"
+      change = format(comparison.change(stretch))
+      text.add("{place(year, stretch.period)},{stretch.status.name},{sums},{change}\n")
+    }
+  }
+
+  text
+}
+
+fn sum_fields(sum: Sum?) -> Text {
+  sum.map(known => "{format(known.paid)},{format(known.total)}") else ","
 }
 
 fn place(accident_year: Int, period: Period) -> Text {
