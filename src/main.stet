@@ -5,12 +5,14 @@ import ./comparison
 import ./drawing
 import ./edition { Choices, Year }
 import ./input { Stop }
+import ./inspection
 import ./layout { Layout }
 import ./records
 import ./report
 
 // Reads triangles of insurance claim payments. For standard input, give - as a file.
 type Command =
+  | inspect(file: cli.FileOrDash, Hints)  // say how a table is read
   | records(file: cli.FileOrDash, Hints)  // write a CSV record for each figure
   // write running totals or yearly payments as a triangle
   | convert(file: cli.FileOrDash, Convert, Hints)
@@ -123,6 +125,7 @@ fn save(path: Path, text: Str, inputs: [cli.FileOrDash]) {
 // Returns all that the command prints, so that one that stops has printed nothing.
 fn run(command: Command) -> Text {
   match command {
+    :inspect(file, hints) => inspection.describe(input.load(file, hints.choices(), "--"))
     :records(file, hints) => records.of_triangle(input.load(file, hints.choices(), "--").triangle)
     :convert(file, convert, hints) =>
       drawing.table(input.load(file, hints.choices(), "--").triangle, convert.to, convert.csv)

@@ -223,3 +223,21 @@ test "records are saved neither over an edition nor before a choice" with scenar
     expect read_file("out") is none
   })
 }
+
+test "inspect says how a table is read" with scenarios {
+  expected = """
+    Layout:          transposed-left (accident years across, ages down)
+    Amounts:         yearly payments
+    Accident years:  2021-2024
+    As of:           2024
+    Lumped:          nothing
+    Figures:         10
+
+    """
+  with_tool(() => {
+    expect run_command("inspect 2024") == CommandResult { stdout: expected }
+    expect run_command("inspect -", input: lumped_2024).stdout.contains(" ages 2+\n")
+    expect run_command("inspect -", input: ",<=2021,2022\n2020,4,9\n2021,5,7\n2022,,6").stdout
+      .contains(" calendar years 2021 & prior\n")
+  })
+}
