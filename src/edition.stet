@@ -27,6 +27,16 @@ pub table Topic | option: Str  | placeholder: Str {
 // The table can't be read until the user has made a choice.
 pub data Question { topic: Topic, text: Text }
 
+// Returns none if the answer isn't one that the topic can have.
+pub fn Choices.answered(self, topic: Topic, answer: Str) -> Choices? {
+  match topic {
+    :layout => Choices { ..self, layout: try Layout.all.first_where(each => each.word == answer) }
+    :amounts => Choices { ..self, amounts: try Basis.from_name(answer) }
+    :first_year => Choices { ..self, first_year: try Year.of(try answer.to_int()) }
+    :as_of => Choices { ..self, as_of: try Year.of(try answer.to_int()) }
+  }
+}
+
 pub data Edition { triangle: Triangle, layout: Layout, basis: Basis, is_basis_assumed: Bool }
 
 pub fn parse(text: Str, choices: Choices) -> Edition {

@@ -1,7 +1,8 @@
 // Reads an edition from a file or standard input.
 import cli
 import io
-import ./edition { Choices, Edition, Question }
+import system
+import ./edition { Choices, Edition, Question, Topic }
 import ./grid { BadTable }
 
 // Why a command stopped, with the message for the user.
@@ -13,16 +14,7 @@ pub fn load(file: cli.FileOrDash, choices: Choices, prefix: Str) -> Edition {
   bytes = io.reader_or_stdin(file.path()).read_all() catch e { fail Stop.bad_file(e.unquoted()) }
   text = bytes.utf8() else fail Stop.bad_table("{name}: it isn't UTF-8 text")
 
-  loaded = edition.parse(text, choices) catch e {
-    match e {
-      BadTable(bad) => fail Stop.bad_table("{name}: {bad.reason}")
-      Question(question) => {
-        option = "{prefix}{question.topic.option} {question.topic.placeholder}"
-        fail Stop.needs_choice("{name}: {question.text}\nChoose with {option}.")
-      }
-    }
-  }
-
+  loaded = parse_asking(name, text, choices, prefix)
   if loaded.is_basis_assumed {
     tell(
       "{name}: read as running totals, since no figure falls. If that's wrong, add {prefix}amounts yearly."
@@ -30,6 +22,41 @@ pub fn load(file: cli.FileOrDash, choices: Choices, prefix: Str) -> Edition {
   }
 
   loaded
+}
+
+// At a terminal, a question is put to the user. Otherwise it stops the command.
+fn parse_asking(name: Str, text: Str, given: Choices, prefix: Str) -> Edition {
+  var choices = given
+  loop {
+    return edition.parse(text, choices) catch e {
+      match e {
+        BadTable(bad) => fail Stop.bad_table("{name}: {bad.reason}")
+        Question(question) => {
+          advice = "Choose with {prefix}{question.topic.option} {question.topic.placeholder}."
+          if not Terminal.is_terminal(:input) or not Terminal.is_terminal(:error) {
+            fail Stop.needs_choice("{name}: {question.text}\n{advice}")
+          }
+
+          tell("{name}: {question.text}")
+          choices =
+            ask(question.topic, choices) else fail Stop.needs_choice("Nothing was chosen. {advice}")
+          continue
+        }
+      }
+    }
+  }
+}
+
+// Asks until there's a valid answer. Returns none if the user ends the input or gives an empty
+// line.
+fn ask(topic: Topic, choices: Choices) -> Choices? {
+  loop {
+    io.print_error("Type {topic.placeholder}, or nothing to stop:")
+    line = try (io.read_stdin_line(system.no_limit) catch e { fail Stop.bad_file(e.unquoted()) })
+    answer = line.utf8_lossy().trim().lower_ascii()
+    if answer.is_empty() { return none }
+    if choices.answered(topic, answer) is some(updated) { return updated }
+  }
 }
 
 pub fn tell(message: Str) { io.print_error("triangle: {message}") }

@@ -1,5 +1,7 @@
 // These tests run the real main on a simulated machine.
-import server/scenarios { CommandResult, read_file, run_command }
+import server/scenarios {
+  CommandResult, HostProcess, becomes_true, read_file, run_command, start_command,
+}
 
 const paid_2023 = """
   Cumulative paid claims
@@ -239,5 +241,31 @@ test "inspect says how a table is read" with scenarios {
     expect run_command("inspect -", input: lumped_2024).stdout.contains(" ages 2+\n")
     expect run_command("inspect -", input: ",<=2021,2022\n2020,4,9\n2021,5,7\n2022,,6").stdout
       .contains(" calendar years 2021 & prior\n")
+  })
+}
+
+fn reply(tool: HostProcess, question: Str, answer: Str) {
+  expect becomes_true(1s, () => tool.terminal_output().contains(question))
+  expect tool.stdout() == ""
+  tool.type_text("{answer}\r")
+}
+
+test "at a terminal, the command asks and then goes on" with scenarios {
+  with_tool(() => {
+    tool = start_command("records bare", has_piped_output: true, has_terminal: true)
+    reply(tool, "Which is it?", "sideways")
+    reply(tool, "Which is it?", "left")
+    reply(tool, "Which is the oldest?", "2021")
+    expect tool.wait_for_exit(1s) == 0
+    expect tool.stdout() == records_2023
+  })
+}
+
+test "an empty answer stops the command" with scenarios {
+  with_tool(() => {
+    tool = start_command("records bare", has_piped_output: true, has_terminal: true)
+    reply(tool, "Which is it?", "")
+    expect tool.wait_for_exit(1s) == 3
+    expect tool.stdout() == ""
   })
 }
