@@ -1,0 +1,46 @@
+#!/bin/sh
+# Runs each command of the built program, $PROGRAM, on 400 accident years of 25-digit amounts.
+set -eu
+
+# Prints the edition with $1 accident years. $2 is the last digit of its very first figure.
+edition() {
+  awk -v years="$1" -v digit="$2" 'BEGIN {
+    print "# Running totals as of " 1599 + years
+    printf "Accident year\\Age"
+    for (age = 1; age <= years; age++) printf ",%d", age
+    print ""
+    for (row = 0; row < years; row++) {
+      printf "%d", 1600 + row
+      for (age = 1; age <= years; age++) {
+        if (row + age > years) printf ","
+        else printf ",9007199254740993%08d%d", age * 1000 + row, (row == 0 && age == 1) ? digit : 0
+      }
+      print ""
+    }
+  }'
+}
+
+edition 400 0 > earlier
+edition 401 7 > later
+
+"$PROGRAM" inspect earlier > out
+grep -q '^Figures: *80200$' out
+
+"$PROGRAM" records earlier > out
+[ "$(wc -l < out)" -eq 80201 ]
+
+"$PROGRAM" convert earlier --to yearly > yearly
+"$PROGRAM" convert - --to running --csv < yearly > restored
+cmp earlier restored
+
+"$PROGRAM" compare yearly later --records changes > out
+[ "$(grep -c ',rewritten,' changes)" -eq 2 ]
+[ "$(grep -c ',new,' changes)" -eq 401 ]
+[ "$(grep -o '[0-9]\*' out)" = '7*' ]
+
+# With no terminal, a question stops the command before it prints anything.
+code=0
+printf '5 7\n6\n' | "$PROGRAM" records - > out 2> err || code=$?
+[ "$code" -eq 3 ]
+[ ! -s out ]
+grep -q -- '--layout' err
