@@ -105,11 +105,11 @@ fn choose_reading(source: Sheet, choice: Layout?) -> Reading {
   readings.pop() else fail refusal(mismatches)
 }
 
-// A layout that suits the headings is most likely the one that was meant.
+// If there are near misses, the other layouts' reasons would only distract.
 fn refusal(mismatches: [Mismatch]) -> BadTable {
-  has_shape_fault = mismatches.any(each => each.is_about_shape)
+  has_near_miss = mismatches.any(each => each.is_near_miss)
   reasons = mismatches
-    .filter(each => each.is_about_shape == has_shape_fault)
+    .filter(each => each.is_near_miss == has_near_miss)
     .map(each => "\n  as {each.layout.word}: {each.reason}")
   BadTable { reason: "it isn't a claim triangle{reasons.join("")}" }
 }

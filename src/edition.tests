@@ -67,3 +67,11 @@ test "calendar years that start late give totals, but not all payments" {
     amounts: :yearly,
   })) == "2020-2021:4 2022:13/2021:5 2022:12/2022:6"
 }
+
+test "a lump of accident years is refused as such" {
+  reason = edition(",2021,2022/2020 & prior,3,4/2021,5,7/2022,,6").layout.word catch BadTable(bad) {
+    bad.reason
+  }
+
+  expect reason.contains("as right: accident years can't be lumped together")
+}

@@ -6,8 +6,8 @@ pub type Role = accident | age | calendar
 // `5` has both ends, `5+` has no last, and `2019 & prior` has no first.
 pub data Heading { first: Int?, last: Int?, role: Role? = none, is_in_months: Bool = false }
 
-// A run of headings can't stand for what it was asked to.
-pub data Unsuitable { reason: Text }
+// A run of headings can't stand for what it was asked to. In a near miss, it was likely meant to.
+pub data Unsuitable { reason: Text, is_near_miss: Bool = false }
 
 // A name comes before any shorter one that it starts with.
 const role_names: List<(Text, Role?)> = [
@@ -92,18 +92,22 @@ pub fn shared_role(headings: [Heading]) -> Role? {
 
 // Reads rising headings as accident years. Returns the first, or none if they're only numbered.
 pub fn first_accident_year(headings: [Heading]) -> Int? {
+  are_years = headings[0].is_year()
   if headings.any(heading => heading.first != heading.last) {
-    fail Unsuitable { reason: "accident years can't be lumped together" }
+    fail Unsuitable { reason: "accident years can't be lumped together", is_near_miss: are_years }
   }
 
   for i in 1..headings.size {
     (previous, next) = (headings[i - 1].low(), headings[i].low())
     if next != previous + 1 {
-      fail Unsuitable { reason: "accident year {next} can't follow {previous}" }
+      fail Unsuitable {
+        reason: "accident year {next} can't follow {previous}",
+        is_near_miss: are_years,
+      }
     }
   }
 
-  if headings[0].is_year() { headings[0].low() } else { none }
+  if are_years { headings[0].low() } else { none }
 }
 
 // Reads rising headings as ages or calendar years.

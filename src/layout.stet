@@ -20,8 +20,8 @@ pub data Reading {
   starts_late: Bool,  // the first calendar years have no column, and aren't lumped into one
 }
 
-// Why a table doesn't have this layout.
-pub data Mismatch { layout: Layout, is_about_shape: Bool, reason: Text }
+// Why a table doesn't have this layout. In a near miss, its headings suggest that it was meant to.
+pub data Mismatch { layout: Layout, is_near_miss: Bool, reason: Text }
 
 pub fn Reading.staircase(self, first_year: Int) -> Staircase {
   Staircase {
@@ -39,14 +39,14 @@ pub fn read_as(source: Sheet, layout: Layout) -> Reading {
     if layout.is_transposed { source.transposed() } else { source },
     layout,
   ) catch Unsuitable(e) {
-    fail Mismatch { layout, is_about_shape: false, reason: e.reason }
+    fail Mismatch { layout, is_near_miss: e.is_near_miss, reason: e.reason }
   }
 
   // The shape depends neither on which year the first one is, nor on what the figures are.
   first_year = reading.first_year else 1
   staircase = reading.staircase(first_year)
   _ = Triangle(staircase, staircase.last_year_started(), :running) catch misfit {
-    fail Mismatch { layout, is_about_shape: true, reason: reading.explain(misfit, first_year) }
+    fail Mismatch { layout, is_near_miss: true, reason: reading.explain(misfit, first_year) }
   }
 
   reading
