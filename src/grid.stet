@@ -19,7 +19,8 @@ const rule_characters = ascii_set("-=_+|: \t")
 
 pub fn parse(text: Str) -> Grid {
   var titles = List<Text>(), numbered = List<(Int, Str)>()
-  for index, line in text.trim_prefix("\u{feff}").lines() {
+  plain = text.trim_prefix("\u{feff}").replace("\r\n", "\n").replace("\r", "\n")
+  for index, line in plain.lines() {
     if line.trim().strip_prefix("#") is some(comment) {
       titles.push(comment)
     } else if not line.trim_chars(rule_characters).is_empty() {

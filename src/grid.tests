@@ -74,3 +74,8 @@ test "a title above spaced figures may hold a date" {
   grid = parse("Paid claims, as of 31 December 2023\nAY  1  2  3\n21  5  6  7\n22  5  6\n23  5")
   expect grid.titles == ["Paid claims, as of 31 December 2023"]
 }
+
+test "a line may end in LF, CR LF or CR" {
+  expect cells_of("AY,1,2\n2021,5,7\n2022,6\n".replace("\n", each("\r\n", "\r")))
+    == "AY,1,2/2021,5,7/2022,6"
+}
