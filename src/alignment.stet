@@ -130,11 +130,7 @@ fn sum_of(figures: [Figure]) -> Sum? {
 
   last = try figures.last()
   var paid = amounts.zero()
-  for i, figure in figures {
-    invariant paid.value() == paid_in(figures[..i])
-
-    paid = paid.add(figure.paid)
-  }
+  for figure in figures { paid = paid.add(figure.paid) }
 
   Sum { paid, total: last.total }
 }

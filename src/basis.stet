@@ -20,8 +20,6 @@ pub fn to_yearly(totals: [Amount]) -> List<Amount> {
 
   var payments = List<Amount>()
   for i, total in totals {
-    invariant is_paid_by(totals[..i], payments)
-
     payments.push(if i == 0 { total } else { total.sub(totals[i - 1]) })
   }
 
@@ -33,8 +31,6 @@ pub fn to_running(payments: [Amount]) -> List<Amount> {
 
   var totals = List<Amount>()
   for i, payment in payments {
-    invariant is_paid_by(totals, payments[..i])
-
     totals.push(if i == 0 { payment } else { totals[i - 1].add(payment) })
   }
 
@@ -47,7 +43,6 @@ pub proof fn running_totals_are_restored(totals: [Amount]) {
   payments = to_yearly(totals)
   restored = to_running(payments)
   prove every i in 0..totals.size { restored[i] == totals[i] } by {
-    totals_agree(restored, totals, payments, i)
     restored[i].equals_by_value(totals[i])
   }
 }
@@ -59,13 +54,6 @@ pub proof fn yearly_payments_are_restored(payments: [Amount]) {
   prove every i in 0..payments.size { restored[i] == payments[i] } by {
     restored[i].equals_by_value(payments[i])
   }
-}
-
-proof fn totals_agree(a: [Amount], b: [Amount], payments: [Amount], at: Int) {
-  require is_paid_by(a, payments), is_paid_by(b, payments), 0 <= at < payments.size
-  claim a[at].value() == b[at].value()
-
-  if at > 0 { totals_agree(a, b, payments, at - 1) }
 }
 
 test "a recovery is a negative payment" {

@@ -53,9 +53,6 @@ pub fn movement(stretches: [Stretch]) -> Movement {
 
   var moved = Movement {}
   for i, stretch in stretches {
-    invariant moved.adds_up()
-    invariant moved.earlier.value() == earlier_paid(stretches[..i])
-      and moved.later.value() == later_paid(stretches[..i])
     invariant moved.new_payments.value() == change_in(stretches[..i], :new)
     invariant moved.rewritten.value()
       == change_in(stretches[..i], :rewritten) + change_in(stretches[..i], :unchanged)

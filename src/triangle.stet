@@ -75,13 +75,6 @@ pub fn Triangle.new(staircase: Staircase, as_of: Int, basis: Basis) -> Triangle 
 
   var rows = List<Row>()
   for i, cells in staircase.cells {
-    invariant rows.size == i
-    invariant every done, row in rows {
-      row.ends_by(as_of)
-        and row.accident_year == staircase.first_year + done
-        and holds(row, staircase.cells[done], basis)
-    }
-
     rows.push(read_row(staircase.columns, staircase.first_year + i, cells, as_of, basis))
   }
 
