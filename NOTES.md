@@ -8,6 +8,8 @@
    ever fall, it's read as running totals, and a note says so. Otherwise the command asks.
 3. **Does a blank or a dash in a past year mean zero?** It may as well mean "unknown", so the table
    is refused until it says 0.
+4. **Are amounts with decimals wanted?** The spec speaks of whole amounts. Up to two places are kept
+   exactly. Three are refused, since `1.234` may mean 1234.
 
 ## Rules that must always hold
 1. A blank future cell is never read as zero, or as any other figure.
@@ -16,4 +18,27 @@
 4. Every figure is put in the calendar years it belongs to, however the table was arranged.
 5. Rewritten history is never reported as a new payment, and the parts of a comparison add up to the
    difference between the editions.
-6. An earlier figure is marked as changed exactly when the two editions disagree about it.
+6. An earlier figure is marked as changed exactly when the editions give different amounts for the
+   same years.
+
+## Other rules
+- The first age is the accident year itself, whether it's headed 0, 1 or 12. Output counts from 1.
+- Years and ages can't skip. Quarters and other parts of a year are refused.
+- After age 5, both `5+` and `6+` mean all later ages. A lump ends at the latest calendar year.
+- A side with no headings runs from oldest accident year, or first age, onward.
+- With no corner cell, plain numbers are headings if they count years, or count from 0, 1 or 12.
+- Names settle the orientation if they're on every heading (`AY1`, `Dev 1`), or if the corner names
+  both sides (`Origin\Age`). One name in the corner doesn't.
+- Calendar headings need accident years that are written as years. A table of calendar years against
+  ages is refused.
+- Right-aligned rows with no headings above them are refused if more than one is full.
+- If the calendar columns start after the oldest accident year, running totals are read as if the
+  first were a lump. Yearly payments are refused unless it's headed as one.
+- A row or column of totals, a footnote without `#` and a currency sign are refused, not skipped.
+- The corner cell counts as a title. "Running totals" and "yearly payments" are understood there too.
+- An option overrides a title. One that contradicts the headings or the shape is refused.
+- `convert` and `compare` draw accident years down and ages across, and keep lumps. Calendar years
+  that can't be redrawn as ages stay as they are.
+- `compare` marks the kind of figures that the later edition holds, unless `--show` says otherwise.
+- Editions of the same calendar year can be compared. Editions in the wrong order are refused.
+- `compare` exits with 0 whether or not anything changed, and won't save records over an edition.

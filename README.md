@@ -1,4 +1,100 @@
 # triangle
 
-Reads insurance claim triangles, converts between running totals and yearly payments, and compares
-editions. SPEC.md has the brief, and NOTES.md the rules.
+Reads staircase-shaped tables of insurance claim payments, however they're arranged. It converts
+between running totals and yearly payments, and compares two editions by calendar period, to
+separate new payments from rewritten history.
+
+Build it with `stet build`, which writes tmp/main, and put that on your PATH as `triangle`.
+
+    triangle inspect examples/2024.csv               # how the table is read
+    triangle records examples/2023.txt               # a CSV record for each figure
+    triangle convert examples/2023.txt --to yearly   # or --to running; add --csv for commas
+    triangle compare examples/2023.txt examples/2024.csv --show running
+
+The 2024 edition is transposed and holds yearly payments, and the last command prints:
+
+    Running totals as of 2024, against the edition of 2023
+    Accident year\Age    1     2     3     4
+    2021               100   160*  175   180+
+    2022               110   160   190+
+    2023               125*  195+
+    2024               130+
+    * changed   + new   ? no earlier figure for the same years
+
+    Earlier payments that differ
+    Accident year  Paid in  Earlier  Later  Change     Status
+    2021              2022       50     60     +10  rewritten
+    2021              2023       25     15     -10  rewritten
+    2023              2023      120    125      +5  rewritten
+
+    Total paid
+    Accident year  Earlier  Rewritten  New payments  Later
+    2021               175          0            +5    180
+    2022               160          0           +30    190
+    2023               120         +5           +70    195
+    2024                            0          +130    130
+    All                455         +5          +235    695
+
+`compare --records FILE` also saves the comparison as CSV, and `--records -` prints only that. Each
+record has one of these statuses:
+
+| Status | Meaning |
+|-|-|
+| `unchanged`, `rewritten` | Both editions cover these years. A lump is compared with the sum of the years in it. |
+| `new` | Paid after the earlier edition's latest calendar year. |
+| `unseparated` | A lump such as `5+` holds both history and other payments, so the change can't be split. |
+| `added`, `dropped` | History that only the later edition shows, or only the earlier one. |
+
+## What it reads
+
+A UTF-8 file, or `-` for standard input, with cells separated by spaces, commas, semicolons, tabs or
+bars. Titles may stand above the table, and a line that starts with `#` is a title anywhere.
+
+| Layout | Down | Across |
+|-|-|-|
+| `left` | accident years | ages |
+| `right` | accident years | calendar years, or rows of ages pushed to the right |
+| `transposed-left` | ages | accident years |
+| `transposed-right` | calendar years, or columns of ages pushed down | accident years |
+
+- **Headings** run in either direction, and may be missing. Ages count from 0, 1 or 12 months.
+  Old columns can be lumped, as in `4-6`, `7+` or `2019 & prior`.
+- **Amounts** look like `1234`, `1,234.50`, `-12` or `(12)`, and can be of any size.
+- **Blanks** are empty, a dash, `.`, `NA` or `n/a`. A future cell has to be blank, and gets no record.
+
+## When it asks
+
+If a table leaves something open, the command asks at a terminal. Elsewhere it prints the question,
+writes no records, and exits with 3. These options answer in advance. For `compare`, they start with
+`--earlier-` or `--later-`.
+
+| Option | Needed when |
+|-|-|
+| `--layout LAYOUT` | shape and headings allow two orientations |
+| `--first-year YEAR` | the accident years are only numbered, or have no headings |
+| `--as-of YEAR` | no blank shows where the future starts, and no title says "as of 2024" |
+| `--amounts running\|yearly` | some figures fall, and no title says "cumulative" or "incremental" |
+
+    triangle records examples/bare.txt --layout left --first-year 2021 --amounts running
+
+A table that can't be read or compared exits with 1, and a wrong option or a file that can't be read
+or written with 2.
+
+## What's proved, and what's tested
+
+Proved, for every input:
+- Converting an accident year's amounts to yearly payments and back restores them exactly, and so
+  does the reverse. Reading and printing the amounts is only tested.
+- A triangle holds just the amounts found in its cells, and none lies after its latest calendar year,
+  so a blank never becomes a figure. Finding the cells and that year is only tested.
+- In a table of single ages, every diagonal is one calendar year. The years under a lump or a
+  calendar heading are only tested.
+- Unless you chose a layout, a table is read only if exactly one fits. Which ones fit is only tested.
+- Aligning an accident year's figures loses no payment and counts none twice. Its new payments are
+  exactly those for the years after the earlier edition, and the parts of the change add up.
+- A figure is marked as changed exactly if one of the earlier figures for its accident year covers
+  the same years with another amount. Pairing up the accident years, and printing, are only tested.
+
+The tests write generated books in every arrangement, and check the records, conversions, marks and
+comparisons against a plain model. They also damage tables, run each command, and try 400 accident
+years in the built program.

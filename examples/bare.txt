@@ -1,0 +1,3 @@
+100 150 175
+110 160
+120
