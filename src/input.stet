@@ -8,7 +8,7 @@ import ./grid { BadTable }
 // Why a command stopped, with the message for the user.
 pub type Stop = bad_table(Text) | bad_file(Text) | needs_choice(Text)
 
-// `prefix` starts the names of the options that hold the choices, as in `--old-`.
+// `prefix` starts the names of the options that hold the choices, as in `--earlier-`.
 pub fn load(file: cli.FileOrDash, choices: Choices, prefix: Str) -> Edition {
   name = if file.path() is none { "standard input" } else { file.text() }
   bytes = io.reader_or_stdin(file.path()).read_all() catch e { fail Stop.bad_file(e.unquoted()) }
