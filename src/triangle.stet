@@ -7,9 +7,19 @@ import ./columns { Columns, Period }
 pub data Figure { period: Period, paid: Amount, total: Amount }
 
 pub fn Figure.amount(self, basis: Basis) -> Amount {
+  claim result == if basis == :running { @total } else { @paid }
+
   match basis {
     :running => @total
     :yearly => @paid
+  }
+}
+
+// Each payment is its running total less the one before it.
+pub spec fn totals_match_payments(figures: [Figure]) -> Bool {
+  every i, figure in figures {
+    figure.paid.value()
+      == figure.total.value() - if i == 0 { 0 } else { figures[i - 1].total.value() }
   }
 }
 
@@ -27,6 +37,8 @@ pub type Triangle {
 }
   // No figure lies in the future.
   claim every row in @rows { row.ends_by(@as_of) }
+  // Whichever kind of figure was written, the other kind agrees with it.
+  claim every row in @rows { totals_match_payments(row.figures) }
 
 // A table's cells, with a row for each accident year from `first_year` on. A blank cell is none.
 pub data Staircase { columns: Columns, first_year: Int, cells: List<List<Amount?>> }
@@ -81,6 +93,33 @@ pub fn Triangle.new(staircase: Staircase, as_of: Int, basis: Basis) -> Triangle 
   Triangle { as_of, columns: staircase.columns, rows }
 }
 
+// A row that's written as one kind of figure and read again has all of its amounts back, of both
+// kinds.
+pub proof fn conversion_restores_amounts(
+  original: Triangle,
+  reread: Triangle,
+  at: Int,
+  via: Basis,
+) {
+  require 0 <= at < original.rows.size, at < reread.rows.size
+  require has_same_amounts(original.rows[at].figures, reread.rows[at].figures, via)
+
+  claim every kind: Basis {
+    has_same_amounts(original.rows[at].figures, reread.rows[at].figures, kind)
+  }
+
+  (was, now) = (original.rows[at].figures, reread.rows[at].figures)
+  prove every i in 0..was.size { was[i].total.value() == now[i].total.value() }
+  prove every i in 0..was.size { was[i].total == now[i].total and was[i].paid == now[i].paid } by {
+    was[i].total.equals_by_value(now[i].total)
+    was[i].paid.equals_by_value(now[i].paid)
+  }
+}
+
+pub spec fn has_same_amounts(a: [Figure], b: [Figure], kind: Basis) -> Bool {
+  a.size == b.size and every i in 0..a.size { a[i].amount(kind) == b[i].amount(kind) }
+}
+
 // There are none for an accident year that the triangle leaves out.
 pub fn Triangle.figures_of(self, accident_year: Int) -> [Figure] {
   row = @rows.first_where(each => each.accident_year == accident_year) else return []
@@ -103,6 +142,8 @@ fn read_row(
   claim if succeeds {
     result.accident_year == accident_year and result.ends_by(as_of) and holds(result, cells, basis)
   }
+
+  claim if succeeds { totals_match_payments(result.figures) }
 
   periods = periods_of_figures(columns, accident_year, cells, as_of)
   written = cells.filter_map(cell => cell)
