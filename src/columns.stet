@@ -1,7 +1,9 @@
 // Which calendar years a column covers, for each accident year.
 
 // These calendar years and those between them.
-pub data Period { first: Int, last: Int }
+pub data Period { first: Int, last: Int } where first <= last
+
+pub spec fn Period.has(self, year: Int) -> Bool { @first <= year <= @last }
 
 pub Period is Shown {
   fn text(self) -> Text {
@@ -16,8 +18,35 @@ pub type Axis = age | calendar
 // year later. The first starts with the accident year.
 pub data Columns {
   axis: Axis,
-  ends: List<Int>,             // each column's last age or calendar year, rising
+  ends: List<Int>,             // each column's last age or calendar year
   has_open_end: Bool = false,  // one more column, such as 5+, holds all that's later
+} where every i in 1..ends.size { ends[i - 1] < ends[i] }
+
+// Whether what's paid for this accident year in a calendar year belongs in the column.
+pub spec fn Columns.covers(self, column: Int, accident_year: Int, year: Int) -> Bool {
+  position = if @axis == :age { year - accident_year + 1 } else { year }
+  (0 <= column < @ends.size or (@has_open_end and column == @ends.size))
+    and year >= accident_year
+    and (column == 0 or position > @ends[column - 1])
+    and (column == @ends.size or position <= @ends[column])
+}
+
+// Whether a cell covers any year up to `as_of`.
+pub spec fn Columns.is_past(self, column: Int, accident_year: Int, as_of: Int) -> Bool {
+  any year: Int { year <= as_of and @covers(column, accident_year, year) }
+}
+
+// Whether the period has each of a cell's years up to `as_of`, and no other.
+pub spec fn Columns.spans(
+  self,
+  column: Int,
+  accident_year: Int,
+  as_of: Int,
+  period: Period,
+) -> Bool {
+  every year: Int {
+    period.has(year) == (year <= as_of and @covers(column, accident_year, year))
+  }
 }
 
 pub fn single_ages(count: Size) -> Columns {
@@ -49,10 +78,14 @@ pub fn Columns.first_year(self, column: Int, accident_year: Int) -> Int {
 // The years that a cell covers in an edition whose latest calendar year is `as_of`. Returns none if
 // the cell lies in the future, or before the accident year.
 pub fn Columns.period(self, column: Int, accident_year: Int, as_of: Int) -> Period? {
+  require 0 <= column < @count()
   claim if result is some(period) { accident_year <= period.first <= period.last <= as_of }
+  claim (result is not none) == @is_past(column, accident_year, as_of)
+  claim if result is some(period) { @spans(column, accident_year, as_of, period) }
 
   first = @first_year(column, accident_year)
   last = min(@last_year(column, accident_year) else as_of, as_of)
+  prove if first <= last { @covers(column, accident_year, first) }
   if first <= last { Period { first, last } } else { none }
 }
 

@@ -26,6 +26,8 @@ pub spec fn totals_match_payments(figures: [Figure]) -> Bool {
 // An accident year's figures, oldest first. A future cell has no Figure at all.
 pub data Row { accident_year: Int, figures: List<Figure> }
 
+spec fn Row.periods(self) -> [Period] { @figures.map(figure => figure.period) }
+
 pub spec fn Row.ends_by(self, year: Int) -> Bool {
   every figure in @figures { figure.period.last <= year }
 }
@@ -42,6 +44,7 @@ pub type Triangle {
 
 // A table's cells, with a row for each accident year from `first_year` on. A blank cell is none.
 pub data Staircase { columns: Columns, first_year: Int, cells: List<List<Amount?>> }
+  where every row in cells { row.size == columns.count() }
 
 // The latest calendar year in which a figure starts. The edition can't be older than that.
 pub fn Staircase.last_year_started(self) -> Int {
@@ -78,11 +81,12 @@ pub data Misfit { accident_year: Int, column: Int, kind: MisfitKind }
 pub type MisfitKind = blank_in_past(Period) | figure_in_future | figure_before_accident
 
 pub fn Triangle.new(staircase: Staircase, as_of: Int, basis: Basis) -> Triangle {
-  // Each row holds exactly the amounts that were written in it, so no blank has become a figure.
+  claim succeeds == every i, cells in staircase.cells {
+    fits(cells, staircase.columns, staircase.first_year + i, as_of)
+  }
+
   claim if succeeds {
-    result.rows.size == staircase.cells.size and every i, row in result.rows {
-      row.accident_year == staircase.first_year + i and holds(row, staircase.cells[i], basis)
-    }
+    result.as_of == as_of and result.is_read_from(staircase, basis)
   }
 
   var rows = List<Row>()
@@ -91,6 +95,16 @@ pub fn Triangle.new(staircase: Staircase, as_of: Int, basis: Basis) -> Triangle 
   }
 
   Triangle { as_of, columns: staircase.columns, rows }
+}
+
+// Each row holds exactly the amounts that were written in it, so no blank has become a figure, and
+// each figure has the calendar years of its cell.
+pub spec fn Triangle.is_read_from(self, staircase: Staircase, basis: Basis) -> Bool {
+  @columns == staircase.columns and @rows.size == staircase.cells.size and every i, row in @rows {
+    row.accident_year == staircase.first_year + i
+      and holds(row, staircase.cells[i], basis)
+      and are_years_of(row.periods(), staircase.cells[i], @columns, row.accident_year, @as_of)
+  }
 }
 
 // A row that's written as one kind of figure and read again has all of its amounts back, of both
@@ -132,6 +146,29 @@ spec fn holds(row: Row, cells: [Amount?], basis: Basis) -> Bool {
     and every i, figure in row.figures { figure.amount(basis) == written[i] }
 }
 
+// There's a period for each cell that isn't blank, in order, and it has just that cell's years.
+spec fn are_years_of(
+  periods: [Period],
+  cells: [Amount?],
+  columns: Columns,
+  accident_year: Int,
+  as_of: Int,
+) -> Bool {
+  periods.size == cells.count(cell => cell is not none) and every column, cell in cells {
+    at = cells[..column].count(each => each is not none)
+    if cell is not none {
+      at < periods.size and columns.spans(column, accident_year, as_of, periods[at])
+    }
+  }
+}
+
+// A row's past cells have figures, and its other cells are blank.
+pub spec fn fits(cells: [Amount?], columns: Columns, accident_year: Int, as_of: Int) -> Bool {
+  every column, cell in cells {
+    (cell is not none) == columns.is_past(column, accident_year, as_of)
+  }
+}
+
 fn read_row(
   columns: Columns,
   accident_year: Int,
@@ -143,7 +180,12 @@ fn read_row(
     result.accident_year == accident_year and result.ends_by(as_of) and holds(result, cells, basis)
   }
 
+  claim if succeeds {
+    are_years_of(result.periods(), cells, columns, accident_year, as_of)
+  }
+
   claim if succeeds { totals_match_payments(result.figures) }
+  claim succeeds == fits(cells, columns, accident_year, as_of)
 
   periods = periods_of_figures(columns, accident_year, cells, as_of)
   written = cells.filter_map(cell => cell)
@@ -156,6 +198,7 @@ fn read_row(
   figures =
     List.filled_by(count, i => Figure { period: periods[i], paid: payments[i], total: totals[i] })
 
+  prove figures.map(figure => figure.period) == periods
   Row { accident_year, figures }
 }
 
@@ -165,17 +208,16 @@ fn periods_of_figures(
   cells: [Amount?],
   as_of: Int,
 ) -> List<Period> {
-  // A row is accepted exactly when its past cells have figures and its other cells are blank.
-  claim succeeds == every column, cell in cells {
-    (cell is none) == (columns.period(column, accident_year, as_of) is none)
-  }
-
+  claim succeeds == fits(cells, columns, accident_year, as_of)
+  claim if succeeds { are_years_of(result, cells, columns, accident_year, as_of) }
   claim if succeeds {
     every period in result { period.last <= as_of }
   }
 
   var periods = List<Period>()
   for column, cell in cells {
+    invariant are_years_of(periods, cells[..column], columns, accident_year, as_of)
+
     if columns.period(column, accident_year, as_of) is some(period) {
       if cell is none {
         fail Misfit { accident_year, column, kind: :blank_in_past(period) }
