@@ -23,13 +23,20 @@ pub spec fn totals_match_payments(figures: [Figure]) -> Bool {
   }
 }
 
+// The figures cover each year from `first_year` to their end once.
+pub spec fn are_unbroken(figures: [Figure], first_year: Int) -> Bool {
+  every i, figure in figures {
+    figure.period.first == if i == 0 { first_year } else { figures[i - 1].period.last + 1 }
+  }
+}
+
 // An accident year's figures, oldest first. A future cell has no Figure at all.
 pub data Row { accident_year: Int, figures: List<Figure> }
 
 spec fn Row.periods(self) -> [Period] { @figures.map(figure => figure.period) }
 
-pub spec fn Row.ends_by(self, year: Int) -> Bool {
-  every figure in @figures { figure.period.last <= year }
+pub spec fn end_by(figures: [Figure], year: Int) -> Bool {
+  every figure in figures { figure.period.last <= year }
 }
 
 pub type Triangle {
@@ -38,7 +45,10 @@ pub type Triangle {
   pub readonly rows: List<Row>,  // one for each accident year, oldest first
 }
   // No figure lies in the future.
-  claim every row in @rows { row.ends_by(@as_of) }
+  claim every row in @rows { end_by(row.figures, @as_of) }
+  // No accident year is skipped or repeated, and nor is any calendar year within one.
+  claim every i, row in @rows { row.accident_year == @rows[0].accident_year + i }
+  claim every row in @rows { are_unbroken(row.figures, row.accident_year) }
   // Whichever kind of figure was written, the other kind agrees with it.
   claim every row in @rows { totals_match_payments(row.figures) }
 
@@ -136,6 +146,13 @@ pub spec fn has_same_amounts(a: [Figure], b: [Figure], kind: Basis) -> Bool {
 
 // There are none for an accident year that the triangle leaves out.
 pub fn Triangle.figures_of(self, accident_year: Int) -> [Figure] {
+  claim every row in @rows {
+    if row.accident_year == accident_year { result == row.figures }
+  }
+
+  claim result.is_empty() or any row in @rows { row.accident_year == accident_year }
+  claim end_by(result, @as_of) and are_unbroken(result, accident_year)
+
   row = @rows.first_where(each => each.accident_year == accident_year) else return []
   row.figures
 }
@@ -176,15 +193,21 @@ fn read_row(
   as_of: Int,
   basis: Basis,
 ) -> Row {
+  require cells.size == columns.count()
   claim if succeeds {
-    result.accident_year == accident_year and result.ends_by(as_of) and holds(result, cells, basis)
+    result.accident_year == accident_year
+      and end_by(result.figures, as_of)
+      and holds(result, cells, basis)
   }
 
   claim if succeeds {
     are_years_of(result.periods(), cells, columns, accident_year, as_of)
   }
 
-  claim if succeeds { totals_match_payments(result.figures) }
+  claim if succeeds {
+    are_unbroken(result.figures, accident_year) and totals_match_payments(result.figures)
+  }
+
   claim succeeds == fits(cells, columns, accident_year, as_of)
 
   periods = periods_of_figures(columns, accident_year, cells, as_of)
@@ -202,21 +225,36 @@ fn read_row(
   Row { accident_year, figures }
 }
 
+spec fn year_after(periods: [Period], accident_year: Int) -> Int {
+  if periods.last() is some(period) { period.last + 1 } else { accident_year }
+}
+
 fn periods_of_figures(
   columns: Columns,
   accident_year: Int,
   cells: [Amount?],
   as_of: Int,
 ) -> List<Period> {
+  require cells.size == columns.count()
   claim succeeds == fits(cells, columns, accident_year, as_of)
   claim if succeeds { are_years_of(result, cells, columns, accident_year, as_of) }
   claim if succeeds {
-    every period in result { period.last <= as_of }
+    every i, period in result {
+      period.first == year_after(result[..i], accident_year) and period.last <= as_of
+    }
   }
 
   var periods = List<Period>()
   for column, cell in cells {
     invariant are_years_of(periods, cells[..column], columns, accident_year, as_of)
+    invariant every i, period in periods {
+      period.first == year_after(periods[..i], accident_year) and period.last <= as_of
+    }
+
+    // Until the future starts, the next column starts where the periods so far end.
+    invariant if columns.first_year(column, accident_year) returns start {
+      column == cells.size or start > as_of or start == year_after(periods, accident_year)
+    }
 
     if columns.period(column, accident_year, as_of) is some(period) {
       if cell is none {
