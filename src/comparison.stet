@@ -2,7 +2,7 @@
 import ./alignment { Status, Stretch, earlier_paid, later_paid, new_paid, paid_in, paid_or_nothing }
 import ./amounts { Amount }
 import ./basis { Basis }
-import ./triangle { Figure, Triangle }
+import ./triangle { Figure, Triangle, end_by }
 
 pub data AccidentYear { year: Int, stretches: List<Stretch> }
 
@@ -96,6 +96,8 @@ pub table Mark | sign: Str {
 
 // Marks a figure of the later edition, given the earlier one's for the same accident year.
 pub fn mark(figure: Figure, earlier: [Figure], cutoff: Int, shown: Basis) -> Mark {
+  proved require end_by(earlier, cutoff)
+
   // A figure is marked as changed exactly if the earlier edition has another amount for its years.
   claim (result == :changed) == any each in earlier {
     covers_same_years(each, figure, shown) and each.amount(shown) != figure.amount(shown)
@@ -104,11 +106,14 @@ pub fn mark(figure: Figure, earlier: [Figure], cutoff: Int, shown: Basis) -> Mar
   // It's left unmarked only if the earlier edition has that very amount.
   claim if result == :same {
     any each in earlier {
-      each.period.last == figure.period.last and each.amount(shown) == figure.amount(shown)
+      covers_same_years(each, figure, shown) and each.amount(shown) == figure.amount(shown)
     }
   }
 
-  claim if result == :new { figure.period.first > cutoff }
+  claim (result == :new) == (figure.period.first > cutoff)
+  claim if result == :unmatched {
+    every each in earlier { not covers_same_years(each, figure, shown) }
+  }
 
   counterparts = earlier.filter(each => covers_same_years(each, figure, shown))
   if counterparts.any(each => each.amount(shown) != figure.amount(shown)) { return :changed }

@@ -7,6 +7,13 @@ import ./drawing
 import ./triangle { Triangle }
 
 pub fn write(earlier: Triangle, later: Triangle, years: [AccidentYear], shown: Basis) -> Text {
+  // Each mark is for one of the later figures, against the earlier edition's same accident year.
+  claim before comparison.mark(figure, against, cutoff, kind) {
+    cutoff == earlier.as_of and kind == shown and any row in later.rows {
+      row.figures.has(figure) and against == earlier.figures_of(row.accident_year)
+    }
+  }
+
   [marked_triangle(earlier, later, shown), history(years), summary(years)].join("\n")
 }
 
