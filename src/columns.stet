@@ -5,6 +5,10 @@ pub data Period { first: Int, last: Int } where first <= last
 
 pub spec fn Period.has(self, year: Int) -> Bool { @first <= year <= @last }
 
+pub spec fn Period.contains(self, other: Period) -> Bool {
+  @first <= other.first and other.last <= @last
+}
+
 pub Period is Shown {
   fn text(self) -> Text {
     if @first == @last { "{@first}" } else { "{@first}-{@last}" }
