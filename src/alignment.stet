@@ -156,6 +156,9 @@ pub fn align(earlier: [Figure], later: [Figure], cutoff: Int) -> List<Stretch> {
 
   // The new payments are exactly those for the years after the cutoff.
   claim new_paid(result) == paid_after(later, cutoff)
+  claim every stretch in result {
+    if stretch.status == :new { stretch.earlier is none }
+  }
 
   spec start = first_year(earlier, later)
   proof figures_are_in_order(later, start)

@@ -1,10 +1,21 @@
 // Compares two editions: what moved in each accident year, and which figures changed.
-import ./alignment { Status, Stretch, earlier_paid, later_paid, new_paid, paid_in, paid_or_nothing }
+import ./alignment {
+  Status, Stretch, earlier_paid, later_paid, is_aligned, new_paid, paid_after, paid_in,
+  paid_or_nothing,
+}
 import ./amounts { Amount }
 import ./basis { Basis }
 import ./triangle { Figure, Triangle, end_by }
 
 pub data AccidentYear { year: Int, stretches: List<Stretch> }
+
+spec fn AccidentYear.compares(self, earlier: [Figure], later: [Figure], cutoff: Int) -> Bool {
+  is_aligned(@stretches, earlier, later, cutoff)
+    and earlier_paid(@stretches) == paid_in(earlier)
+    and later_paid(@stretches) == paid_in(later)
+    and new_paid(@stretches) == paid_after(later, cutoff)
+    and every stretch in @stretches { stretch.status != :new or stretch.earlier is none }
+}
 
 // The editions were given in the wrong order.
 pub data Backward {}
@@ -12,16 +23,40 @@ pub data Backward {}
 // Returns each accident year that either edition has figures for, oldest first.
 pub fn compare(earlier: Triangle, later: Triangle) -> List<AccidentYear> {
   claim fails == (later.as_of < earlier.as_of)
+  claim if succeeds {
+    every i in 1..result.size { result[i - 1].year < result[i].year }
+  }
+
+  claim if succeeds {
+    every year: Int {
+      result.any(each => each.year == year)
+        == (earlier.has_figures_for(year) or later.has_figures_for(year))
+    }
+  }
+
+  claim if succeeds {
+    every each in result {
+      each.compares(earlier.figures_of(each.year), later.figures_of(each.year), earlier.as_of)
+    }
+  }
 
   if later.as_of < earlier.as_of { fail Backward {} }
 
-  rows = (earlier.rows + later.rows).filter(row => not row.figures.is_empty())
-  var years = rows.map(row => row.accident_year).sorted()
-  years.dedup()
-  years.map(year => AccidentYear {
+  accident_years(earlier, later).map(year => AccidentYear {
     year,
     stretches: alignment.align(earlier.figures_of(year), later.figures_of(year), earlier.as_of),
   })
+}
+
+fn accident_years(earlier: Triangle, later: Triangle) -> List<Int> {
+  claim every i in 1..result.size { result[i - 1] < result[i] }
+  claim every year: Int {
+    result.has(year) == (earlier.has_figures_for(year) or later.has_figures_for(year))
+  }
+
+  var years = (earlier.years_with_figures() + later.years_with_figures()).sorted()
+  years.dedup()
+  years
 }
 
 // How the total paid got from one edition to the next.
@@ -50,12 +85,18 @@ pub fn movement(stretches: [Stretch]) -> Movement {
   claim result.new_payments.value() == change_in(stretches, :new)
   claim result.rewritten.value()
     == change_in(stretches, :rewritten) + change_in(stretches, :unchanged)
+  claim result.unseparated.value() == change_in(stretches, :unseparated)
+  claim result.added_or_dropped.value()
+    == change_in(stretches, :added) + change_in(stretches, :dropped)
 
   var moved = Movement {}
   for i, stretch in stretches {
     invariant moved.new_payments.value() == change_in(stretches[..i], :new)
     invariant moved.rewritten.value()
       == change_in(stretches[..i], :rewritten) + change_in(stretches[..i], :unchanged)
+    invariant moved.unseparated.value() == change_in(stretches[..i], :unseparated)
+    invariant moved.added_or_dropped.value()
+      == change_in(stretches[..i], :added) + change_in(stretches[..i], :dropped)
 
     if stretch.earlier is some(sum) { moved.earlier = moved.earlier.add(sum.paid) }
     if stretch.later is some(sum) { moved.later = moved.later.add(sum.paid) }
@@ -70,6 +111,17 @@ pub fn movement(stretches: [Stretch]) -> Movement {
   }
 
   moved
+}
+
+// However much history was rewritten, an accident year's new payments are just what the later
+// edition shows for the years after the earlier one, and its totals are the editions' own.
+pub proof fn only_later_years_are_new(earlier: Triangle, later: Triangle, at: Int) {
+  claim if compare(earlier, later) returns years and years.get(at) is some(each) {
+    moved = movement(each.stretches)
+    moved.new_payments.value() == paid_after(later.figures_of(each.year), earlier.as_of)
+      and moved.earlier.value() == paid_in(earlier.figures_of(each.year))
+      and moved.later.value() == paid_in(later.figures_of(each.year))
+  }
 }
 
 // How much a stretch moves the total paid.

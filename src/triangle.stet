@@ -144,6 +144,16 @@ pub spec fn has_same_amounts(a: [Figure], b: [Figure], kind: Basis) -> Bool {
   a.size == b.size and every i in 0..a.size { a[i].amount(kind) == b[i].amount(kind) }
 }
 
+pub spec fn Triangle.has_figures_for(self, accident_year: Int) -> Bool {
+  any row in @rows { row.accident_year == accident_year and row.figures.size > 0 }
+}
+
+pub fn Triangle.years_with_figures(self) -> List<Int> {
+  claim every year: Int { result.has(year) == @has_figures_for(year) }
+
+  @rows.filter_map(row => if row.figures.is_empty() { none } else { row.accident_year })
+}
+
 // There are none for an accident year that the triangle leaves out.
 pub fn Triangle.figures_of(self, accident_year: Int) -> [Figure] {
   claim every row in @rows {
