@@ -29,6 +29,9 @@ pub data Question { topic: Topic, text: Text }
 
 // Returns none if the answer isn't one that the topic can have.
 pub fn Choices.answered(self, topic: Topic, answer: Str) -> Choices? {
+  // Only an answer about the layout chooses one.
+  claim if result is some(updated) and topic != :layout { updated.layout == @layout }
+
   match topic {
     :layout => Choices { ..self, layout: try Layout.all.first_where(each => each.word == answer) }
     :amounts => Choices { ..self, amounts: try Basis.from_name(answer) }
@@ -40,6 +43,31 @@ pub fn Choices.answered(self, topic: Topic, answer: Str) -> Choices? {
 pub data Edition { triangle: Triangle, layout: Layout, basis: Basis, is_basis_assumed: Bool }
 
 pub fn parse(text: Str, choices: Choices) -> Edition {
+  // What the user has said holds.
+  claim if succeeds and choices.layout is some(chosen) { result.layout == chosen }
+  claim if succeeds and choices.amounts is some(chosen) { result.basis == chosen }
+  claim if succeeds and choices.as_of is some(chosen) { result.triangle.as_of == chosen }
+
+  // With no choice, a table that allows two layouts gets a question, and no triangle.
+  claim if choices.layout is none
+      and grid.parse(text) returns lines
+      and Sheet(lines) returns table {
+    every one: Layout {
+      every other: Layout {
+        if one != other and allows(table, one) and allows(table, other) {
+          fails Question { topic: :layout, .. }
+        }
+      }
+    }
+  }
+
+  // The triangle has the table's figures, in the layout and of the kind that the edition names.
+  claim if succeeds and grid.parse(text) returns lines and Sheet(lines) returns table {
+    reading = layout.read_as(table, result.layout)
+    cells = reading.staircase(find_first_year(reading, choices.first_year))
+    result.triangle.is_read_from(cells, result.basis)
+  }
+
   source = grid.parse(text)
   contents = Sheet(source)
   captions = source.titles + [contents.corner]
@@ -82,6 +110,14 @@ fn choose_reading(source: Sheet, choice: Layout?) -> Reading {
     every other: Layout { allows(source, other) == (other == result.layout) }
   }
 
+  claim if succeeds { result == layout.read_as(source, result.layout) }
+
+  // It asks exactly when there's a choice to make, and refuses only a table that has no reading.
+  claim (fails Question { topic: :layout, .. })
+    == (choice is none and Layout.all.count(each => allows(source, each)) > 1)
+  claim (fails BadTable)
+    == every each: Layout { (choice else each) != each or not allows(source, each) }
+
   if choice is some(chosen) {
     return layout.read_as(source, chosen) catch mismatch { fail refusal([mismatch]) }
   }
@@ -122,6 +158,13 @@ fn describe(reading: Reading) -> Text {
 }
 
 fn find_first_year(reading: Reading, choice: Year?) -> Int {
+  // It's never guessed, and it agrees with both the headings and the user.
+  claim if succeeds {
+    (reading.first_year is not none or choice is not none)
+      and (reading.first_year else result) == result
+      and (choice else result) == result
+  }
+
   written = reading.first_year else return choice else fail Question {
     topic: :first_year,
     text: "Its accident years aren't given. Which is the oldest?\n  {describe(reading)}",

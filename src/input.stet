@@ -10,6 +10,15 @@ pub type Stop = bad_table(Text) | bad_file(Text) | needs_choice(Text)
 
 // `prefix` starts the names of the options that hold the choices, as in `--earlier-`.
 pub fn load(file: cli.FileOrDash, choices: Choices, prefix: Str) -> Edition {
+  // A layout is chosen only by its option, or by an answer when the user is asked for one.
+  claim before edition.parse(_, used) {
+    used.layout == choices.layout or any ask(topic, _) returned some(answered) {
+      topic == :layout and answered.layout == used.layout
+    }
+  }
+
+  claim if succeeds { last edition.parse returned parsed and parsed == result }
+
   name = if file.path() is none { "standard input" } else { file.text() }
   bytes = io.reader_or_stdin(file.path()).read_all() catch e { fail Stop.bad_file(e.unquoted()) }
   text = bytes.utf8() else fail Stop.bad_table("{name}: it isn't UTF-8 text")

@@ -90,6 +90,13 @@ fn Compare.later_choices(self) -> Choices {
 }
 
 fn compare(earlier_file: cli.FileOrDash, later_file: cli.FileOrDash, options: Compare) -> Text {
+  // The report's marks and its sums come from the same two editions, in the same order.
+  claim before report.write(was, now, years, _) {
+    any comparison.compare(first, second) returned compared {
+      first == was and second == now and compared == years
+    }
+  }
+
   if earlier_file.path() is none and later_file.path() is none {
     fail Stop.bad_file("only one edition can come from standard input")
   }
@@ -145,6 +152,12 @@ fn explain(stop: Stop) -> u8 {
 }
 
 fn main() -> u8 {
+  // Nothing is printed or saved until every table has been read, with no question left open.
+  claim before io.with_stdout(_) { input.load returned _ and input.load never failed }
+  claim before io.save_or_print(_, _) { input.load.calls.size == 2 and input.load never failed }
+  claim never uses Stdout except [io.with_stdout, io.save_or_print, cli.read, cli.report]
+  claim never uses files except [files.read, io.save_or_print]
+
   command = cli.read<Command>("triangle") catch e { return cli.report(e) }
   output = run(command) catch stop { return explain(stop) }
   io.with_stdout(add => add(output)) catch e {
