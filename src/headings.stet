@@ -5,6 +5,11 @@ pub type Role = accident | age | calendar
 
 // `5` has both ends, `5+` has no last, and `2019 & prior` has no first.
 pub data Heading { first: Int?, last: Int?, role: Role? = none, is_in_months: Bool = false }
+  where not (first is some(low) and last is some(high) and low > high)
+
+spec fn Heading.has(self, number: Int) -> Bool {
+  (@first else number) <= number <= (@last else number)
+}
 
 // A run of headings can't stand for what it was asked to. In a near miss, it was likely meant to.
 pub data Unsuitable { reason: Text, is_near_miss: Bool = false }
@@ -92,6 +97,8 @@ pub fn shared_role(headings: [Heading]) -> Role? {
 
 // Reads rising headings as accident years. Returns the first, or none if they're only numbered.
 pub fn first_accident_year(headings: [Heading]) -> Int? {
+  claim if succeeds and result is some(oldest) { are_years_from(headings, oldest) }
+
   are_years = headings[0].is_year()
   if headings.any(heading => heading.first != heading.last) {
     fail Unsuitable { reason: "accident years can't be lumped together", is_near_miss: are_years }
@@ -110,9 +117,42 @@ pub fn first_accident_year(headings: [Heading]) -> Int? {
   if are_years { headings[0].low() } else { none }
 }
 
+pub spec fn are_years_from(headings: [Heading], oldest: Int) -> Bool {
+  every i, heading in headings {
+    heading.first is some(year) and year == oldest + i and heading.last == heading.first
+  }
+}
+
 // Reads rising headings as ages or calendar years.
 pub fn to_columns(headings: [Heading]) -> Columns {
+  claim if succeeds { are_headings_of(headings, result) }
+
   if headings[0].is_year() { calendar_columns(headings) } else { age_columns(headings) }
+}
+
+// Each column covers just the years that its heading names.
+pub spec fn are_headings_of(headings: [Heading], across: Columns) -> Bool {
+  headings.size == across.count() and every column in 0..headings.size {
+    every accident_year: Int {
+      every year: Int {
+        across.covers(column, accident_year, year)
+          == (year >= accident_year and names(headings, column, accident_year, year))
+      }
+    }
+  }
+}
+
+// The first calendar heading also stands for all the years before it. After 5, 5+ leaves out 5.
+spec fn names(headings: [Heading], column: Int, accident_year: Int, year: Int) -> Bool {
+  require 0 <= column < headings.size
+
+  start = headings[0].first else headings[0].last else 0
+  if start >= 1000 {
+    return headings[column].has(year) or (column == 0 and year < start)
+  }
+
+  age = if start == 12 { 12 * (year - accident_year + 1) } else { start + year - accident_year }
+  headings[column].has(age) and (column == 0 or not headings[column - 1].has(age))
 }
 
 fn calendar_columns(headings: [Heading]) -> Columns {
@@ -126,6 +166,8 @@ fn calendar_columns(headings: [Heading]) -> Columns {
 
 // Whether ages start at 0, 1 or 12 months, the first is the accident year itself.
 fn age_columns(headings: [Heading]) -> Columns {
+  claim if succeeds { are_headings_of(headings, result) }
+
   start = headings[0].first else fail Unsuitable { reason: "the first age has to be given" }
   step = if start == 12 or headings.any(heading => heading.is_in_months) { 12 } else { 1 }
   if (start, step) is not (0, 1) | (1, 1) | (12, 12) {
@@ -134,24 +176,60 @@ fn age_columns(headings: [Heading]) -> Columns {
 
   require_no_gaps(headings, step, "age")
   ends = headings.filter_map(heading => heading.last)
+  proof only_the_last_is_open(headings)
   if ends.any(end => end % step != 0) {
     fail Unsuitable { reason: "ages in months have to be whole years" }
   }
 
-  Columns {
-    axis: :age,
-    ends: ends.map(end => (end - start) / step + 1),
-    has_open_end: ends.size < headings.size,
+  ages = ends.map(end => (end - start) / step + 1)
+  prove every i in 0..ages.size {
+    headings[i].last is some(end)
+      and end == if start == 12 { 12 * ages[i] } else { start + ages[i] - 1 }
   }
+
+  prove every i in 1..headings.size {
+    headings[i].first is some(first)
+      and headings[i - 1].last is some(end)
+      and (first == end + (if start == 12 { 12 } else { 1 }) or (first == end and i == ages.size))
+  }
+
+  across = Columns { axis: :age, ends: ages, has_open_end: ends.size < headings.size }
+  prove every column in 0..headings.size {
+    every accident_year: Int {
+      every year: Int {
+        across.covers(column, accident_year, year)
+          == (year >= accident_year and names(headings, column, accident_year, year))
+      }
+    }
+  } by {
+    cases start == 12
+    cases column == 0
+    cases column == across.ends.size
+  }
+
+  across
 }
 
 fn require_no_gaps(headings: [Heading], step: Int, noun: Str) {
+  claim succeeds == every i in 1..headings.size { follows(headings[i - 1], headings[i], step) }
+
   for i in 1..headings.size {
     (previous, next) = (headings[i - 1], headings[i])
     if not follows(previous, next, step) {
       fail Unsuitable { reason: "{noun} {next.low()} can't follow {previous.high()}" }
     }
   }
+}
+
+proof fn only_the_last_is_open(headings: [Heading]) {
+  require every i in 1..headings.size { headings[i - 1].last is not none }
+
+  spec ends = headings.filter_map(heading => heading.last)
+  claim ends.size
+    == headings.size - if headings.last() is some(last) and last.last is none { 1 } else { 0 }
+  claim every i in 0..ends.size { headings[i].last == some(ends[i]) }
+
+  if headings.size > 0 { only_the_last_is_open(headings[..headings.size - 1]) }
 }
 
 // After 5, both 6+ and 5+ mean all that's later.
