@@ -1,6 +1,6 @@
 // Works out which orientations a table's shape and headings allow.
 import ./columns { Columns }
-import ./headings { Role, Unsuitable }
+import ./headings { Role, Unsuitable, are_headings_of, are_years_from }
 import ./sheet { Cell, Sheet, Side }
 import ./triangle { Misfit, Staircase, Triangle }
 
@@ -24,6 +24,9 @@ pub data Reading {
 pub data Mismatch { layout: Layout, is_near_miss: Bool, reason: Text }
 
 pub fn Reading.staircase(self, first_year: Int) -> Staircase {
+  claim result.columns == @columns and result.first_year == first_year
+  claim result.cells == @cells.map(row => row.map(cell => cell.amount))
+
   Staircase {
     columns: @columns,
     first_year,
@@ -31,9 +34,39 @@ pub fn Reading.staircase(self, first_year: Int) -> Staircase {
   }
 }
 
+// `source` has the accident years down its side. The reading has its headings' years, and its cells
+// where they were written, but that rows of ages which were pushed to the right are moved back.
+spec fn Reading.is_of(self, source: Sheet) -> Bool {
+  is_pushed = @layout.is_right and @columns.axis == :age
+  has_its_ages = if source.across.headings.size > 0 {
+    are_headings_of(source.across.headings, @columns)
+  } else {
+    @columns.axis == :age
+      and not @columns.has_open_end
+      and every i, end in @columns.ends { end == i + 1 }
+  }
+
+  has_its_ages
+    and (if @first_year is some(oldest) {
+      are_years_from(source.down.headings, oldest)
+    } else {
+      true
+    })
+    and if is_pushed { have_same_figures(@cells, source.cells) } else { @cells == source.cells }
+}
+
+spec fn have_same_figures(rows: [List<Cell>], others: [List<Cell>]) -> Bool {
+  rows.size == others.size and every i, row in rows { filled(row) == filled(others[i]) }
+}
+
+spec fn filled(row: [Cell]) -> [Cell] { row.filter(cell => cell.amount is not none) }
+
 // Fails unless the headings suit the layout, and the figures make a staircase in it.
 pub fn read_as(source: Sheet, layout: Layout) -> Reading {
   claim if succeeds { result.layout == layout }
+  claim if succeeds {
+    result.is_of(if layout.is_transposed { source.transposed() } else { source })
+  }
 
   reading = arrange(
     if layout.is_transposed { source.transposed() } else { source },
@@ -62,6 +95,8 @@ pub fn Reading.explain(self, misfit: Misfit, first_year: Int) -> Text {
 }
 
 fn arrange(take source: Sheet, layout: Layout) -> Reading {
+  claim if succeeds { result.layout == layout and result.is_of(old source) }
+
   require_role(source.down, :accident, "accident years")
   years = source.down.headings
   first_year = if years.is_empty() { none } else { headings.first_accident_year(years) }
@@ -104,6 +139,8 @@ fn require_role(side: Side, role: Role, plural: Str) {
 
 // Where rows were pushed to the right without calendar headings, each starts at its first age.
 fn move_left(edit cells: List<List<Cell>>, has_ages: Bool) {
+  claim have_same_figures(cells, old cells)
+
   starts = cells.map(row => row.find_where(cell => cell.amount is not none))
   ends = cells.filter_map(row => row.find_last_where(cell => cell.amount is not none))
   is_pushed = starts[0] == 0 and starts.any(start => start is some(at) and at > 0)
@@ -119,6 +156,24 @@ fn move_left(edit cells: List<List<Cell>>, has_ages: Bool) {
   }
 
   for i, start in starts {
-    if start is some(at) { cells[i] = cells[i][at..] + cells[i][..at] }
+    invariant have_same_figures(cells, old cells)
+    invariant every j in i..cells.size { cells[j] == (old cells)[j] }
+
+    if start is some(at) {
+      proof blanks_can_move(cells[i], at)
+      cells[i] = cells[i][at..] + cells[i][..at]
+    }
   }
+}
+
+proof fn blanks_can_move(row: [Cell], at: Int) {
+  require 0 <= at <= row.size, every i in 0..at { row[i].amount is none }
+
+  claim filled(row[at..] + row[..at]) == filled(row)
+
+  prove row == row[..at] + row[at..]
+
+  filter_none(row[..at], cell => cell.amount is not none)
+  filter_join(row[..at], row[at..], cell => cell.amount is not none)
+  filter_join(row[at..], row[..at], cell => cell.amount is not none)
 }

@@ -47,6 +47,11 @@ pub fn Sheet.new(source: Grid) -> Sheet {
 }
 
 pub fn Sheet.transposed(self) -> Sheet {
+  claim result.down == @across and result.across == @down and result.cells.size == @cells[0].size
+  claim every column, turned in result.cells {
+    turned.size == @cells.size and every i, row in @cells { row.get(column) == turned[i] }
+  }
+
   cells = List.filled_by(@cells[0].size, column => @cells.map(row => copy row[column]))
   Sheet { corner: @corner, down: @across, across: @down, cells }
 }
