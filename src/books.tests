@@ -24,22 +24,45 @@ pub fn Book.paid(self, accident_year: Int, from: Int, to: Int) -> Int {
 }
 
 pub type Across = ages_from_0 | ages_from_1 | months | ages_pushed_right | calendar_years
-pub type Separator = comma | tab | bar | padding
+pub type Separator = comma | semicolon | tab | bar | padding
+pub type Notation = plain | thousands | accounting
+
+pub table Blank | text: Str {
+  empty         | ""
+  dash          | "-"
+  dot           | "."
+  not_available | "n/a"
+}
 
 pub data Style {
   across: Across,
   lumped_columns: Few,  // how many more of the old columns go into the oldest
+  paired_column: Few?,  // this column and the next are lumped, as in 2-3, if both are single years
   is_running: Bool,
   is_transposed: Bool,
   is_newest_first: Bool,
   is_mirrored: Bool,
   separator: Separator,
+  notation: Notation,
+  blank: Blank,
 }
 
 // A heading, and the ages from 0 or the calendar years under it.
 data Band { heading: Text, numbers: List<Int> }
 
 fn bands(book: Book, style: Style) -> List<Band> {
+  var all = bands_before_pairing(book, style)
+  at = style.paired_column else return all
+  if at + 1 < all.size and all[at].numbers.size == 1 and all[at + 1].numbers.size == 1 {
+    next = all.remove(at + 1)
+    all[at].heading.add("-{next.heading}")
+    all[at].numbers.append(next.numbers)
+  }
+
+  all
+}
+
+fn bands_before_pairing(book: Book, style: Style) -> List<Band> {
   count = book.as_of() - first_year + 1
   lumped = min(style.lumped_columns, count - 1)
   var all = List<Band>()
@@ -83,16 +106,32 @@ pub fn spans(book: Book, style: Style, accident_year: Int) -> List<(Int, Int)?> 
   })
 }
 
+fn noted(amount: Int, notation: Notation) -> Text {
+  match notation {
+    :plain => "{amount}"
+    :thousands => amount.with_commas()
+    :accounting => if amount < 0 {
+      "({amount.abs().with_commas()}.00)"
+    } else {
+      "{amount.with_commas()}.00"
+    }
+  }
+}
+
 pub fn written(book: Book, style: Style) -> Text {
   var rows = List<List<Text>>()
   for year in first_year..=book.last_accident_year() {
     var cells = spans(book, style, year).map(span => {
       (from, to) = span else return Text()
-      "{book.paid(year, if style.is_running { year } else { from }, to)}"
+      noted(book.paid(year, if style.is_running { year } else { from }, to), style.notation)
     })
 
     if style.across == :ages_pushed_right { cells.sort_by(cell => not cell.is_empty()) }
     if style.is_mirrored { cells.reverse() }
+    for edit cell in cells {
+      if cell.is_empty() { cell.add(style.blank.text) }
+    }
+
     rows.push(["{year}"] + cells)
   }
 
@@ -105,10 +144,11 @@ pub fn written(book: Book, style: Style) -> Text {
   }
 
   lines = rows.map(row => match style.separator {
-    :comma => row.join(",")
+    :comma => row.map(cell => if cell.has(',') { "\"{cell}\"" } else { copy cell }).join(",")
+    :semicolon => row.join(";")
     :tab => row.join("\t")
     :bar => "| {row.join(" | ")} |"
-    :padding => row.map(cell => cell.pad_start(15)).join("")
+    :padding => row.map(cell => cell.pad_start(22)).join("")
   })
 
   kind = if style.is_running { "Cumulative" } else { "Incremental" }

@@ -68,8 +68,15 @@ fn find_separator(lines: [Str]) -> csv.Separator? {
 
   // Where spaces separate the numbers, a comma marks thousands.
   spaced = with_digits.count(line => has_spaced_numbers(line))
-  with_commas = with_digits.count(line => line.has(',') and not has_spaced_numbers(line))
+  with_commas = with_digits.count(line => is_split_by_commas(line))
   if with_commas > spaced { ',' } else { none }
+}
+
+// In `5+  1,000` or `2022  -  1,000`, a cut at the comma would leave two numbers in one cell.
+fn is_split_by_commas(line: Str) -> Bool {
+  line.has(',') and not has_spaced_numbers(line) and line.split(',').all(cell => {
+    cell.words().filter(word => has_digit(word)).size <= 1 or not is_words(cell.trim())
+  })
 }
 
 fn has_spaced_numbers(line: Str) -> Bool {

@@ -70,6 +70,16 @@ test "a comma between spaced figures marks thousands" {
   expect parse("1,100,150\n2,110").lines[0].cells == ["1", "100", "150"]
 }
 
+test "a comma marks thousands after a lump's heading or a blank too" {
+  for label in ["1+", "2016 & prior", "12 months"] {
+    expect parse("Paid  2015\n{label}  1,000").lines[1].cells == [label, "1,000"]
+  }
+
+  expect parse("AY  2022  2023\n2022  -  1,100\n2023  -  1,200").lines[1].cells
+    == ["2022", "", "1,100"]
+  expect parse("Paid,AY 1\n1 to 2,100\n3 to 4,150").lines[1].cells == ["1 to 2", "100"]
+}
+
 test "a title above spaced figures may hold a date" {
   grid = parse("Paid claims, as of 31 December 2023\nAY  1  2  3\n21  5  6  7\n22  5  6\n23  5")
   expect grid.titles == ["Paid claims, as of 31 December 2023"]
