@@ -118,7 +118,17 @@ fn noted(amount: Int, notation: Notation) -> Text {
   }
 }
 
-pub fn written(book: Book, style: Style) -> Text {
+// What a table leaves for its reader to work out.
+pub data Omissions {
+  title: Bool = false,
+  corner: Bool = false,
+  ages: Bool = false,  // or calendar years
+  accident_years: AccidentYears = :written,
+}
+
+pub type AccidentYears = written | numbered | left_out
+
+pub fn written(book: Book, style: Style, omitted: Omissions = Omissions {}) -> Text {
   var rows = List<List<Text>>()
   for year in first_year..=book.last_accident_year() {
     var cells = spans(book, style, year).map(span => {
@@ -132,18 +142,26 @@ pub fn written(book: Book, style: Style) -> Text {
       if cell.is_empty() { cell.add(style.blank.text) }
     }
 
-    rows.push(["{year}"] + cells)
+    number = if omitted.accident_years == :numbered { year - first_year + 1 } else { year }
+    rows.push(["{number}"] + cells)
   }
 
   var top = bands(book, style).map(band => copy band.heading)
   if style.is_mirrored { top.reverse() }
   if style.is_newest_first { rows.reverse() }
-  rows.insert(0, ["Paid"] + top)
+  rows.insert(0, [if omitted.corner { "" } else { "Paid" }] + top)
+  if omitted.ages { rows.remove(0) }
+  if omitted.accident_years == :left_out {
+    for edit row in rows { row.remove(0) }
+  }
+
   if style.is_transposed {
     rows = List.filled_by(rows[0].size, i => rows.map(row => copy row[i]))
   }
 
-  lines = rows.map(row => match style.separator {
+  // Alone on its line, 1,100 is two cells, so a single column needs its quotes.
+  separator = if rows[0].size == 1 { Separator.comma } else { style.separator }
+  lines = rows.map(row => match separator {
     :comma => row.map(cell => if cell.has(',') { "\"{cell}\"" } else { copy cell }).join(",")
     :semicolon => row.join(";")
     :tab => row.join("\t")
@@ -152,7 +170,8 @@ pub fn written(book: Book, style: Style) -> Text {
   })
 
   kind = if style.is_running { "Cumulative" } else { "Incremental" }
-  "{kind} claims as of {book.as_of()}\n{lines.join("\n")}\n"
+  title = if omitted.title { "" } else { "{kind} claims as of {book.as_of()}\n" }
+  "{title}{lines.join("\n")}\n"
 }
 
 // Only a single figure between two years fits either way round.

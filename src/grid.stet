@@ -118,7 +118,9 @@ fn count_titles(lines: [SplitLine]) -> Int {
     is_headings = if is_above_words {
       numbers >= max(widest - 1, 2)
     } else {
-      numbers >= 2 or (numbers == 1 and cells.size >= widest)
+      // Above a narrow table, "Paid as of 2024" would pass for a corner and one heading.
+      is_dated = cells[0].lower_ascii().ends_with("as of")
+      numbers >= 2 or (numbers == 1 and cells.size >= widest and not is_dated)
     }
 
     if is_headings { return i }

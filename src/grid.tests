@@ -85,6 +85,12 @@ test "a title above spaced figures may hold a date" {
   expect grid.titles == ["Paid claims, as of 31 December 2023"]
 }
 
+test "a dated title above two columns isn't taken for their headings" {
+  grid = parse("Paid claims as of 2016\n1  37\n2  74")
+  expect grid.titles == ["Paid claims as of 2016"]
+  expect grid.lines.size == 2
+}
+
 test "a line may end in LF, CR LF or CR" {
   expect cells_of("AY,1,2\n2021,5,7\n2022,6\n".replace("\n", each("\r\n", "\r")))
     == "AY,1,2/2021,5,7/2022,6"

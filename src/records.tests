@@ -1,7 +1,8 @@
 import ./basis { Basis }
-import ./books { Book, Style }
+import ./books { Book, Omissions, Style }
 import ./drawing
-import ./edition { Choices, Question }
+import ./edition { Choices, Question, Year }
+import ./layout { Layout }
 
 fn expected_records(book: Book, style: Style) -> List<Text> {
   var lines = List<Text>()
@@ -26,6 +27,81 @@ test "every arrangement gives the book's own figures" (book: Book, style: Style)
 
   expect of_triangle(read(text)).lines()[1..].map(line => copy line)
     == expected_records(book, style)
+}
+
+// What isn't headed has to be in the order that NOTES.md gives, and to have no lumps.
+fn writable(take style: Style, omitted: Omissions) -> Style {
+  if omitted.ages {
+    style = Style { ..style, lumped_columns: 0, paired_column: none, is_mirrored: false }
+  }
+
+  if omitted.accident_years == :left_out { style.is_newest_first = false }
+  if omitted.accident_years != :written and style.across == :calendar_years {
+    style.across = :ages_pushed_right
+  }
+
+  // Plain numbers that happen to count would be the missing headings.
+  if omitted.ages or omitted.accident_years == :left_out { style.notation = :accounting }
+  style
+}
+
+// With no corner, one plain number can't be told from a figure, as in `2015,5,7`.
+fn has_lone_heading(book: Book, style: Style, omitted: Omissions) -> Bool {
+  if omitted.accident_years != :left_out { return omitted.ages and book.extra_accident_years == 0 }
+
+  not omitted.ages and book.as_of() == books.first_year
+}
+
+fn true_layout(book: Book, style: Style, omitted: Omissions) -> Layout {
+  has_short_row = books.spans(book, style, book.last_accident_year()).has(none)
+  is_right = match style.across {
+    :calendar_years => has_short_row or not omitted.ages
+    :ages_pushed_right => has_short_row
+    :ages_from_0 | :ages_from_1 | :months => false
+  }
+
+  match (style.is_transposed, is_right) {
+    (false, false) => :left
+    (false, true) => :right
+    (true, false) => :transposed_left
+    (true, true) => :transposed_right
+  }
+}
+
+// Reads the text as a user would who knows the book, and says only what's asked.
+fn read_answering(text: Str, book: Book, style: Style, omitted: Omissions) -> Triangle {
+  var choices = Choices { amounts: if style.is_running { :running } else { :yearly } }
+  for _ in 0..3 {
+    return edition.parse(text, choices).triangle catch Question(question) {
+      match question.topic {
+        :layout => choices.layout = true_layout(book, style, omitted)
+        :first_year => choices.first_year = books.first_year
+        :as_of => choices.as_of = Year(book.as_of())
+        :amounts => panic("that was given")
+      }
+
+      continue
+    }
+  }
+
+  edition.parse(text, choices).triangle
+}
+
+test "whatever a table leaves out is worked out rightly or asked for" (
+  book: Book,
+  any_style: Style,
+  omitted: Omissions,
+) {
+  style = writable(any_style, omitted)
+  text = books.written(book, style, omitted)
+  if has_lone_heading(book, style, omitted) {
+    expect read(text) fails
+    return
+  }
+
+  source = read_answering(text, book, style, omitted)
+  expect source.as_of == book.as_of()
+  expect of_triangle(source).lines()[1..].map(line => copy line) == expected_records(book, style)
 }
 
 test "a table survives being written one way and then the other" (
