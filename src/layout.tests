@@ -47,3 +47,61 @@ test "a hole in the staircase is named" {
     ..,
   }
 }
+
+// Which cells have figures, with a row for each accident year.
+type Shape = List<List<Bool>>
+
+fn turned(shape: Shape) -> Shape {
+  List.filled_by(shape[0].size, column => shape.map(row => row[column]))
+}
+
+// Whether some edition would be drawn in this shape. `is_filled` takes a cell's row and column, and
+// the latest calendar year, all counted from 0.
+fn is_drawn_by(shape: Shape, is_filled: fn(Int, Int, Int) -> Bool) -> Bool {
+  for latest in 0..shape.size + shape[0].size {
+    drawn =
+      List.filled_by(shape.size, i => List.filled_by(shape[0].size, j => is_filled(i, j, latest)))
+    if drawn == shape { return true }
+  }
+
+  false
+}
+
+fn could_be(shape: Shape, is_right: Bool, has_years: Bool) -> Bool {
+  if has_years {
+    return is_right and is_drawn_by(shape, (i, j, latest) => i <= j <= latest)
+  }
+
+  is_left = is_drawn_by(shape, (i, j, latest) => i + j <= latest)
+  if not is_right { return is_left }
+
+  // Every row ends where the oldest does. If that moves nothing, the table is just left-aligned.
+  not is_left and is_drawn_by(shape, (i, j, latest) => {
+    end = min(latest, shape[0].size - 1)
+    j <= end and end - j <= latest - i
+  })
+}
+
+// A layout that's wrongly ruled out would let the other be read with no question.
+test "every small shape allows just the layouts that could have drawn it" {
+  (height, width) = each((2, 2), (2, 3), (3, 2), (3, 3), (2, 4), (3, 4))
+  has_years = each(false, true)
+  first = if has_years { 2021 } else { 1 }
+  for bits in 1..1 << (height * width) {
+    shape =
+      List.filled_by(height, i => List.filled_by(width, j => ((bits >> (i * width + j)) & 1) == 1))
+    var text = "Paid," + List.filled_by(width, j => "{first + j}").join(",")
+    for i, row in shape {
+      text.add("/{first + i}," + row.map(is_filled => if is_filled { "500" } else { "" }).join(","))
+    }
+
+    expected = Layout.all.filter(layout => match layout {
+      :left => could_be(shape, false, has_years)
+      :right => could_be(shape, true, has_years)
+      :transposed_left => could_be(turned(shape), false, has_years)
+      :transposed_right => could_be(turned(shape), true, has_years)
+    })
+
+    expect (text, allowed(text)) == (text, expected)
+  }
+}
