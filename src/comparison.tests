@@ -1,23 +1,8 @@
 import big
-import ./books { Book, Few, Style }
-import ./edition { Choices }
-
-// The layout is given, so that a table with a single figure can be read too.
-fn published(book: Book, style: Style) -> Triangle {
-  choices = if books.is_ambiguous(book, style) { Choices { layout: :right } } else { Choices {} }
-  edition.parse(books.written(book, style), choices).triangle
-}
+import ./books { Book, Style }
+import ./editions { Restatement, next_edition, published }
 
 fn whole(n: Int) -> Amount { big.Integer.from_int(n * 100) }
-
-data Restatement { accident_year: Few, year: Few, paid: i32 }
-
-fn next_edition(book: Book, has_new_year: Bool, restatements: [Restatement]) -> Book {
-  var next = copy book
-  for each in restatements { next.payments[each.accident_year][each.year] = each.paid }
-  if has_new_year and next.extra_accident_years < 5 { next.extra_accident_years += 1 }
-  next
-}
 
 test "a movement is the book's own, however each edition is arranged" (
   book: Book,

@@ -1,0 +1,150 @@
+// What compare prints and saves, against the model's books.
+import ./books { Book, Style }
+import ./editions { Restatement, next_edition, published }
+import ./records
+
+// Two editions of the same books.
+data Pair { book: Book, has_new_year: Bool, restatements: List<Restatement>, styles: [Style; 2] }
+
+fn Pair.next(self) -> Book { next_edition(@book, @has_new_year, @restatements) }
+fn Pair.earlier(self) -> Triangle { published(@book, @styles[0]) }
+fn Pair.later(self) -> Triangle { published(@next(), @styles[1]) }
+
+// What an edition says was paid from `first` to `last`, and in all by then.
+data Payment { paid: Int, total: Int }
+
+data Entry { year: Int, first: Int, last: Int, status: Text, was: Payment?, now: Payment }
+
+fn Entry.change(self) -> Int { @now.paid - (@was?.paid else 0) }
+
+fn last_years(book: Book, style: Style, year: Int) -> List<Int> {
+  if year > book.last_accident_year() { return [] }
+
+  books.spans(book, style, year).filter_map(span => span?.1)
+}
+
+fn payment(book: Book, year: Int, first: Int, last: Int) -> Payment {
+  Payment { paid: book.paid(year, first, last), total: book.paid(year, year, last) }
+}
+
+// Walks through the calendar years, and stops wherever neither edition is inside a lump.
+fn Pair.entries(self, year: Int) -> List<Entry> {
+  cutoff = @book.as_of()
+  old_ends = last_years(@book, @styles[0], year)
+  var entries = List<Entry>(), first = year
+  for last in last_years(@next(), @styles[1], year) {
+    if last <= cutoff and not old_ends.has(last) and (last < cutoff or not old_ends.is_empty()) {
+      continue
+    }
+
+    now = payment(@next(), year, first, last)
+    is_history = first <= cutoff
+    was = if is_history and not old_ends.is_empty() {
+      some(payment(@book, year, first, min(last, cutoff)))
+    } else {
+      none
+    }
+
+    status = match was {
+      _ if not is_history => "new"
+      _ if last > cutoff => "unseparated"
+      none => "added"
+      some(known) => if known.paid == now.paid { "unchanged" } else { "rewritten" }
+    }
+
+    entries.push(Entry { year, first, last, status, was, now })
+    first = last + 1
+  }
+
+  entries
+}
+
+fn Pair.years(self) -> List<Int> {
+  List.filled_by(@next().extra_accident_years + 1, i => books.first_year + i)
+}
+
+fn Pair.all_entries(self) -> List<Entry> { @years().flat_map(year => @entries(year)) }
+
+test "a comparison's records are the books' own" (pair: Pair) {
+  expected = pair.all_entries().map(each => {
+    place = "{each.year},{each.first - each.year + 1},{each.last - each.year + 1},{each.first},{each.last}"
+    was = each.was.map(known => "{known.paid},{known.total}") else ","
+    "{place},{each.status},{was},{each.now.paid},{each.now.total},{each.change()}"
+  })
+
+  written = records.of_comparison(comparison.compare(pair.earlier(), pair.later()))
+  expect written.lines()[1..].map(line => copy line) == expected
+}
+
+fn with_sign(n: Int) -> Text {
+  if n > 0 { "+{n}" } else { "{n}" }
+}
+
+// The report's three parts, each as its lines, with one space between words.
+fn Pair.report(self, kind: Basis) -> List<List<Text>> {
+  years = comparison.compare(@earlier(), @later())
+  write(@earlier(), @later(), years, kind)
+    .split_text("\n\n")
+    .map(part => part.lines().map(line => line.words().list().join(" ")))
+}
+
+test "the report lists each earlier payment that differs" (pair: Pair) {
+  expected = pair.all_entries().filter(each => each.status is not "unchanged" | "new").map(each => {
+    years = if each.first == each.last { "{each.first}" } else { "{each.first}-{each.last}" }
+    was = each.was.map(known => " {known.paid}") else ""
+    "{each.year} {years}{was} {each.now.paid} {with_sign(each.change())} {each.status}"
+  })
+
+  listed = pair.report(:running)[1]
+  if expected.is_empty() {
+    expect listed == ["No earlier payment changed."]
+  } else {
+    expect listed[2..] == expected
+  }
+}
+
+fn total_line(label: Str, entries: [Entry], statuses: [Text]) -> Text {
+  was = entries.filter_map(each => each.was?.paid)
+  parts = statuses.map(status => with_sign(entries.sum(each => if each.status == status {
+    each.change()
+  } else {
+    0
+  })))
+
+  earlier = if was.is_empty() { "" } else { " {was.sum()}" }
+  "{label}{earlier} {parts.join(" ")} {entries.sum(each => each.now.paid)}"
+}
+
+test "the report's totals are the books' own" (pair: Pair) {
+  all = pair.all_entries()
+  var statuses: List<Text> = ["rewritten", "new"]
+  for rare in ["unseparated", "added"] {
+    if all.any(each => each.status == rare) { statuses.push(rare) }
+  }
+
+  expected = pair.years().map(year => total_line("{year}", pair.entries(year), statuses))
+  expect pair.report(:running)[2][2..] == expected + [total_line("All", all, statuses)]
+}
+
+test "the marked triangle has the later figures, each with its own mark" (pair: Pair, kind: Basis) {
+  (earlier, later) = (pair.earlier(), pair.later())
+  expected = later.rows.map(row => {
+    year = row.accident_year
+    cells = row.figures.map(figure => {
+      amounts = payment(pair.next(), year, figure.period.first, figure.period.last)
+      sign = match comparison.mark(figure, earlier.figures_of(year), earlier.as_of, kind) {
+        :same => ""
+        :changed => "*"
+        :new => "+"
+        :unmatched => "?"
+      }
+
+      "{if kind == :running { amounts.total } else { amounts.paid }}{sign}"
+    })
+
+    "{year} {cells.join(" ")}"
+  })
+
+  drawn = pair.report(kind)[0]
+  expect drawn[2..drawn.size - 1] == expected
+}
