@@ -1,6 +1,6 @@
 // These tests run the real main on a simulated machine.
 import server/scenarios {
-  CommandResult, HostProcess, becomes_true, read_file, run_command, start_command,
+  CommandResult, HostProcess, becomes_true, read_file, run_command, start_command, write_file,
 }
 
 const paid_2023 = """
@@ -267,5 +267,70 @@ test "an empty answer stops the command" with scenarios {
     reply(tool, "Which is it?", "")
     expect tool.wait_for_exit(1s) == 3
     expect tool.stdout() == ""
+  })
+}
+
+// Yearly payments with no headings, and no blank to show where the future starts.
+const rectangle = "50 30\n70 20\n"
+
+test "at a terminal, each kind of question can be answered" with scenarios {
+  with_tool(() => {
+    write_file("rectangle", rectangle)
+    tool = start_command(
+      "convert rectangle --to running --csv",
+      has_piped_output: true,
+      has_terminal: true,
+    )
+    reply(tool, "Which is it?", "Transposed-Left")
+    reply(tool, "Which is the oldest?", "2021")
+    reply(tool, "What is its latest calendar year?", "2024")
+    reply(tool, "running totals or yearly payments?", "yearly")
+    expect tool.wait_for_exit(1s) == 0
+    expect tool.stdout()
+      == "# Running totals as of 2024\nAccident year\\Age,1,2\n2021,50,120\n2022,30,50\n"
+  })
+}
+
+test "each edition is read by its own options" with scenarios {
+  earlier =
+    "--earlier-layout left --earlier-amounts yearly --earlier-first-year 2021 --earlier-as-of 2023"
+  later = "--later-layout transposed-left --later-amounts running --later-first-year 2022 --later-as-of 2025"
+  with_tool(() => {
+    write_file("rectangle", rectangle)
+    compared = run_command("compare rectangle rectangle --records - {earlier} {later}")
+    expect compared.stdout.lines()[1..] == [
+      "2021,1,2,2021,2022,dropped,80,80,,,-80",
+      "2022,1,1,2022,2022,rewritten,70,70,50,50,-20",
+      "2022,2,2,2023,2023,unchanged,20,90,20,70,0",
+      "2023,1,1,2023,2023,added,,,30,30,30",
+      "2023,2,2,2024,2024,new,,,-10,20,-10",
+    ]
+  })
+}
+
+test "a question about the later edition stops compare too" with scenarios {
+  with_tool(() => {
+    stopped = run_command("compare 2023 bare --records {each("out", "-")}")
+    expect (stopped.exit_code, stopped.stdout) == (3, "")
+    expect stopped.stderr.ends_with("Choose with --later-layout LAYOUT.\n")
+    expect read_file("out") is none
+  })
+}
+
+test "--as-of refuses a future that's filled with zeros" with scenarios {
+  filled = "Incremental\nAY,1,2\n2021,5,7\n2022,6,0\n"
+  with_tool(() => {
+    expect run_command("records -", input: filled).exit_code == 3
+    expect run_command("records - --as-of 2022", input: filled) == CommandResult {
+      exit_code: 1,
+      stderr: "triangle: standard input: as of 2022, line 4, column 3 has a figure, but is in the future\n",
+    }
+  })
+}
+
+test "records that can't be saved stop the report" with scenarios {
+  with_tool(() => {
+    stopped = run_command("compare 2023 2024 --records missing/out")
+    expect (stopped.exit_code, stopped.stdout) == (2, "")
   })
 }
