@@ -340,9 +340,6 @@ pub proof fn only_lumps_are_unseparated(
   claim stretch.status != :unseparated
 
   figures_are_in_order(earlier, first_year(earlier, later))
-  figures_are_in_order(later, first_year(earlier, later))
   (was, now) = (within(earlier, stretch.period), within(later, stretch.period))
-  prove every figure in was { figure.period.first == figure.period.last }
   prove every figure in now { figure.period.first == figure.period.last }
-  prove if was.size > 0 and now.size > 0 { stretch.period.first == stretch.period.last }
 }

@@ -156,9 +156,6 @@ fn move_left(edit cells: List<List<Cell>>, has_ages: Bool) {
   }
 
   for i, start in starts {
-    invariant have_same_figures(cells, old cells)
-    invariant every j in i..cells.size { cells[j] == (old cells)[j] }
-
     if start is some(at) {
       proof blanks_can_move(cells[i], at)
       cells[i] = cells[i][at..] + cells[i][..at]
@@ -171,9 +168,5 @@ proof fn blanks_can_move(row: [Cell], at: Int) {
 
   claim filled(row[at..] + row[..at]) == filled(row)
 
-  prove row == row[..at] + row[at..]
-
   filter_none(row[..at], cell => cell.amount is not none)
-  filter_join(row[..at], row[at..], cell => cell.amount is not none)
-  filter_join(row[at..], row[..at], cell => cell.amount is not none)
 }

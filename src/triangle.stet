@@ -133,7 +133,6 @@ pub proof fn conversion_restores_amounts(
   }
 
   (was, now) = (original.rows[at].figures, reread.rows[at].figures)
-  prove every i in 0..was.size { was[i].total.value() == now[i].total.value() }
   prove every i in 0..was.size { was[i].total == now[i].total and was[i].paid == now[i].paid } by {
     was[i].total.equals_by_value(now[i].total)
     was[i].paid.equals_by_value(now[i].paid)
@@ -256,11 +255,6 @@ fn periods_of_figures(
 
   var periods = List<Period>()
   for column, cell in cells {
-    invariant are_years_of(periods, cells[..column], columns, accident_year, as_of)
-    invariant every i, period in periods {
-      period.first == year_after(periods[..i], accident_year) and period.last <= as_of
-    }
-
     // Until the future starts, the next column starts where the periods so far end.
     invariant if columns.first_year(column, accident_year) returns start {
       column == cells.size or start > as_of or start == year_after(periods, accident_year)

@@ -35,17 +35,8 @@ proof fn run_is_within(figures: [Figure], from: Int, to: Int, period: Period) {
 
   claim within(figures, period) == figures[from..to] and splits_none(period, figures)
 
-  prove figures == figures[..from] + figures[from..to] + figures[to..]
-
   filter_none(figures[..from], figure => period.contains(figure.period))
   filter_all(figures[from..to], figure => period.contains(figure.period))
-  filter_none(figures[to..], figure => period.contains(figure.period))
-  filter_join(figures[..from], figures[from..to], figure => period.contains(figure.period))
-  filter_join(
-    figures[..from] + figures[from..to],
-    figures[to..],
-    figure => period.contains(figure.period),
-  )
 }
 
 proof fn later_figures_are_ignored(
@@ -60,11 +51,7 @@ proof fn later_figures_are_ignored(
 
   claim stretch.is_true_to(earlier, later, cutoff)
 
-  prove later == later[..split] + later[split..]
-
   filter_none(later[split..], figure => stretch.period.contains(figure.period))
-  filter_join(later[..split], later[split..], figure => stretch.period.contains(figure.period))
-  prove within(later, stretch.period) == within(later[..split], stretch.period)
 }
 
 proof fn equal_sums_have_equal_values(was: Sum?, now: Sum?) {
@@ -99,12 +86,5 @@ proof fn shared_years_are_one_stretch(
 
   claim stretch.period == earlier[i].period
 
-  figures_are_in_order(earlier, first_year(earlier, later))
-  figures_are_in_order(later, first_year(earlier, later))
-  (was, now) = (within(earlier, stretch.period), within(later, stretch.period))
-  prove was.has(earlier[i]) and now.has(later[j])
-  if stretch.period.first < earlier[i].period.first {
-    prove i > 0 and j > 0
-    prove was.has(earlier[i - 1]) and now.has(later[j - 1])
-  }
+  if stretch.period.first < earlier[i].period.first { prove i > 0 and j > 0 }
 }
