@@ -27,6 +27,10 @@
 - After age 5, both `5+` and `6+` mean all later ages. A lump ends at the latest calendar year.
 - A side with no headings runs from oldest accident year, or first age, onward.
 - With no corner cell, plain numbers are headings if they count years, or count from 0, 1 or 12.
+  One number alone doesn't count, so `2021,5,7` is three figures.
+- A comma marks thousands in quotes, or where something else separates the cells. In a single column,
+  `1,100` is two cells.
+- A line such as `Paid as of 2024` is a title, however narrow the table is.
 - Names settle the orientation if they're on every heading (`AY1`, `Dev 1`), or if the corner names
   both sides (`Origin\Age`). One name in the corner doesn't.
 - Calendar headings need accident years that are written as years. A table of calendar years against
@@ -40,5 +44,7 @@
 - `convert` and `compare` draw accident years down and ages across, and keep lumps. Calendar years
   that can't be redrawn as ages stay as they are.
 - `compare` marks the kind of figures that the later edition holds, unless `--show` says otherwise.
+- A yearly payment gets `?` if the editions lump its years differently. The list of payments that
+  differ still compares their sums.
 - Editions of the same calendar year can be compared. Editions in the wrong order are refused.
 - `compare` exits with 0 whether or not anything changed, and won't save records over an edition.

@@ -82,19 +82,22 @@ or written with 2.
 
 ## What's proved, and what's tested
 
-Proved, for every input:
-- Converting an accident year's amounts to yearly payments and back restores them exactly, and so
-  does the reverse. Reading and printing the amounts is only tested.
-- A triangle holds just the amounts found in its cells, and none lies after its latest calendar year,
-  so a blank never becomes a figure. Finding the cells and that year is only tested.
-- In a table of single ages, every diagonal is one calendar year. The years under a lump or a
-  calendar heading are only tested.
-- Unless you chose a layout, a table is read only if exactly one fits. Which ones fit is only tested.
-- Aligning an accident year's figures loses no payment and counts none twice. Its new payments are
-  exactly those for the years after the earlier edition, and the parts of the change add up.
-- A figure is marked as changed exactly if one of the earlier figures for its accident year covers
-  the same years with another amount. Pairing up the accident years, and printing, are only tested.
+Proved, for every input on which the command doesn't crash or run out of memory:
 
-The tests write generated books in every arrangement, and check the records, conversions, marks and
-comparisons against a plain model. They also damage tables, run each command, and try 400 accident
-years in the built program.
+| What's proved | Where the proof stops |
+|-|-|
+| **Blanks.** A triangle holds just the amounts in its cells. It's accepted exactly when every past cell has a figure and every other cell is blank. | Finding the cells in the text, and the latest calendar year if you don't give it, is only tested. |
+| **Years.** Each figure has the calendar years that its headings name, under a lump or a calendar heading too. Transposed and right-aligned tables keep each accident year's figures in order. No year is skipped or counted twice. | Telling headings from figures, reading their words, and putting them in rising order are only tested. |
+| **Conversion.** Each payment is its running total less the one before. So a row that's read again from either kind of figure has all its amounts back. | Reading and printing amounts, and working out which kind a table holds, are only tested. |
+| **Asking.** If two layouts fit and you chose none, you're asked. A table is read only in your layout or the only one that fits. Nothing is printed or saved before every table has been read. | Which layouts fit, and passing on your options and answers, are only tested. |
+| **Comparing.** Every accident year that has figures is compared once. Its records follow one another, each with the right years, payments, running totals and status. Years that both editions tell apart are never merged. | Writing the records is only tested. |
+| **New and rewritten.** A payment that differs for the same years is reported as rewritten, and nothing is unseparated without a lump. An accident year's new payments are exactly its figures that start after the earlier edition, and the parts of its change add up. | Printing the report, and gathering its `All` line, are only tested. |
+| **Marks.** A figure is marked as changed exactly if the earlier edition has a figure for the same years with another amount, and as new exactly if it starts after that edition. | Drawing the triangle and its signs is only tested. |
+
+The proofs rely on four things that are checked as the command runs: a period or a heading doesn't
+end before it starts, columns rise, each row has a cell for each column, and no year overflows.
+
+The tests write generated books in every arrangement and notation, with and without titles and
+headings. They check the records, conversions, marks, comparisons and reports against a plain model.
+They also try every pattern of blanks up to three rows by four columns against a model of the
+layouts, damage tables, run each command, and try 400 accident years in the built program.
