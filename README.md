@@ -86,8 +86,8 @@ Proved, for every input on which the command doesn't crash or run out of memory:
 
 | What's proved | Where the proof stops |
 |-|-|
-| **Blanks.** A triangle holds just the amounts in its cells. It's accepted exactly when every past cell has a figure and every other cell is blank. | Finding the cells in the text, and the latest calendar year if you don't give it, is only tested. |
-| **Years.** Each figure has the calendar years that its headings name, under a lump or a calendar heading too. Transposed and right-aligned tables keep each accident year's figures in order. No year is skipped or counted twice. | Telling headings from figures, reading their words, and putting them in rising order are only tested. |
+| **Blanks.** A triangle holds just the amounts in its cells. Its shape is accepted exactly when every past cell has a figure and every other cell is blank. | Finding the cells in the text, and the latest calendar year if you don't give it, is only tested. |
+| **Years.** Each figure has the calendar years that its headings name, under a lump too, and the first calendar heading also takes any years before it. Transposed and right-aligned tables keep each accident year's figures in order. No year is skipped or counted twice. | Telling headings from figures, reading their words, and putting them in rising order are only tested. |
 | **Conversion.** Each payment is its running total less the one before. So a row that's read again from either kind of figure has all its amounts back. | Reading and printing amounts, and working out which kind a table holds, are only tested. |
 | **Asking.** If two layouts fit and you chose none, you're asked. A table is read only in your layout or the only one that fits. Nothing is printed or saved before every table has been read. | Which layouts fit, and passing on your options and answers, are only tested. |
 | **Comparing.** Every accident year that has figures is compared once. Its records follow one another, each with the right years, payments, running totals and status. Years that both editions tell apart are never merged. | Writing the records is only tested. |

@@ -46,12 +46,15 @@ spec fn Reading.is_of(self, source: Sheet) -> Bool {
       and every i, end in @columns.ends { end == i + 1 }
   }
 
+  has_its_years = match @first_year {
+    some(oldest) => are_years_from(source.down.headings, oldest)
+    none => not (source.down.headings.first() is some(heading)
+      and heading.first is some(year)
+      and year >= 1000)
+  }
+
   has_its_ages
-    and (if @first_year is some(oldest) {
-      are_years_from(source.down.headings, oldest)
-    } else {
-      true
-    })
+    and has_its_years
     and if is_pushed { have_same_figures(@cells, source.cells) } else { @cells == source.cells }
 }
 
