@@ -226,6 +226,17 @@ test "records are saved neither over an edition nor before a choice" with scenar
   })
 }
 
+test "records aren't saved over the edition on standard input" with scenarios {
+  with_tool(() => {
+    expect run_command("compare 2023 - --records 2024", input: paid_2024) == CommandResult {
+      exit_code: 2,
+      stderr: "triangle: --records would overwrite the edition in standard input\n",
+    }
+
+    expect read_file("2024") == paid_2024
+  })
+}
+
 test "inspect says how a table is read" with scenarios {
   expected = """
     Layout:          transposed-left (accident years across, ages down)
