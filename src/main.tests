@@ -237,6 +237,19 @@ test "records aren't saved over the edition on standard input" with scenarios {
   })
 }
 
+test "however the editions are given, records replace any file but theirs" with scenarios {
+  (editions, input) =
+    each(("2023 2024", ""), ("./2023 ./2024", ""), ("- 2024", paid_2023), ("2023 -", paid_2024))
+  target = each("2023", "2024", "other")
+  with_tool(() => {
+    write_file("other", "x".repeat(input.size))
+    expect run_command("compare {editions} --records {target}", input).exit_code
+      == if target == "other" { 0 } else { 2 }
+    expect read_file("2023") == paid_2023 and read_file("2024") == paid_2024
+    expect read_file("other")?.starts_with("accident_year,") == (target == "other")
+  })
+}
+
 test "inspect says how a table is read" with scenarios {
   expected = """
     Layout:          transposed-left (accident years across, ages down)
