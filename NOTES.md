@@ -47,4 +47,5 @@
 - A yearly payment gets `?` if the editions lump its years differently. The list of payments that
   differ still compares their sums.
 - Editions of the same calendar year can be compared. Editions in the wrong order are refused.
-- `compare` exits with 0 whether or not anything changed, and won't save records over an edition.
+- `compare` exits with 0 whether or not anything changed. It won't save records over a file that
+  holds either edition's text, even one that was piped in, or a copy.

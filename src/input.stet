@@ -8,8 +8,24 @@ import ./grid { BadTable }
 // Why a command stopped, with the message for the user.
 pub type Stop = bad_table(Text) | bad_file(Text) | needs_choice(Text)
 
+// An edition's text, and what messages call it.
+pub data Source { name: Text, text: Text }
+
+pub fn read(file: cli.FileOrDash) -> Source {
+  name = if file.path() is none { "standard input" } else { file.text() }
+  bytes = io.reader_or_stdin(file.path()).read_all() catch e { fail Stop.bad_file(e.unquoted()) }
+  text = bytes.into_text() else fail Stop.bad_table("{name}: it isn't UTF-8 text")
+  Source { name, text }
+}
+
+// Names can't tell which file was piped or redirected to standard input, so this goes by the text.
+pub fn Source.is_stored_at(self, path: Path) -> Bool {
+  found = io.stat(path) else return false
+  found.kind == :file and found.size == @text.size and io.read(path) == @text.bytes
+}
+
 // `prefix` starts the names of the options that hold the choices, as in `--earlier-`.
-pub fn load(file: cli.FileOrDash, choices: Choices, prefix: Str) -> Edition {
+pub fn load(source: Source, choices: Choices, prefix: Str) -> Edition {
   // A layout is chosen only by its option, or by an answer when the user is asked for one.
   claim before edition.parse(_, used) {
     used.layout == choices.layout or any ask(topic, _) returned some(answered) {
@@ -19,14 +35,10 @@ pub fn load(file: cli.FileOrDash, choices: Choices, prefix: Str) -> Edition {
 
   claim if succeeds { last edition.parse returned parsed and parsed == result }
 
-  name = if file.path() is none { "standard input" } else { file.text() }
-  bytes = io.reader_or_stdin(file.path()).read_all() catch e { fail Stop.bad_file(e.unquoted()) }
-  text = bytes.utf8() else fail Stop.bad_table("{name}: it isn't UTF-8 text")
-
-  loaded = parse_asking(name, text, choices, prefix)
+  loaded = parse_asking(source.name, source.text, choices, prefix)
   if loaded.is_basis_assumed {
     tell(
-      "{name}: read as running totals, since no figure falls. If that's wrong, add {prefix}amounts yearly."
+      "{source.name}: read as running totals, since no figure falls. If that's wrong, add {prefix}amounts yearly."
     )
   }
 

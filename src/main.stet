@@ -3,8 +3,8 @@ import io
 import ./basis { Basis }
 import ./comparison
 import ./drawing
-import ./edition { Choices, Year }
-import ./input { Stop }
+import ./edition { Choices, Edition, Year }
+import ./input { Source, Stop }
 import ./inspection
 import ./layout { Layout }
 import ./records
@@ -101,8 +101,10 @@ fn compare(earlier_file: cli.FileOrDash, later_file: cli.FileOrDash, options: Co
     fail Stop.bad_file("only one edition can come from standard input")
   }
 
-  earlier = input.load(earlier_file, options.earlier_choices(), "--earlier-").triangle
-  later = input.load(later_file, options.later_choices(), "--later-")
+  earlier_source = input.read(earlier_file)
+  earlier = input.load(earlier_source, options.earlier_choices(), "--earlier-").triangle
+  later_source = input.read(later_file)
+  later = input.load(later_source, options.later_choices(), "--later-")
   years = comparison.compare(earlier, later.triangle) catch _ {
     fail Stop.bad_table(
       "give the earlier edition first: these are as of {earlier.as_of} and {later.triangle.as_of}"
@@ -111,7 +113,7 @@ fn compare(earlier_file: cli.FileOrDash, later_file: cli.FileOrDash, options: Co
 
   if options.records is some(target) {
     path = target.path() else return records.of_comparison(years)
-    save(path, records.of_comparison(years), inputs: [earlier_file, later_file]) catch io.Error(e) {
+    save(path, records.of_comparison(years), [earlier_source, later_source]) catch io.Error(e) {
       fail Stop.bad_file(e.unquoted())
     }
   }
@@ -119,23 +121,27 @@ fn compare(earlier_file: cli.FileOrDash, later_file: cli.FileOrDash, options: Co
   report.write(earlier, later.triangle, years, options.show else later.basis)
 }
 
-fn save(path: Path, text: Str, inputs: [cli.FileOrDash]) {
-  for file in inputs {
-    if file.path() is some(edition) and io.is_same_file(edition, path) {
-      fail Stop.bad_file("--records would overwrite {file.text()}")
+fn save(path: Path, text: Str, editions: [Source]) {
+  for source in editions {
+    if source.is_stored_at(path) {
+      fail Stop.bad_file("--records would overwrite the edition in {source.name}")
     }
   }
 
   io.save_or_print(path, add => add(text))
 }
 
+fn load(file: cli.FileOrDash, hints: Hints) -> Edition {
+  input.load(input.read(file), hints.choices(), "--")
+}
+
 // Returns all that the command prints, so that one that stops has printed nothing.
 fn run(command: Command) -> Text {
   match command {
-    :inspect(file, hints) => inspection.describe(input.load(file, hints.choices(), "--"))
-    :records(file, hints) => records.of_triangle(input.load(file, hints.choices(), "--").triangle)
+    :inspect(file, hints) => inspection.describe(load(file, hints))
+    :records(file, hints) => records.of_triangle(load(file, hints).triangle)
     :convert(file, convert, hints) =>
-      drawing.table(input.load(file, hints.choices(), "--").triangle, convert.to, convert.csv)
+      drawing.table(load(file, hints).triangle, convert.to, convert.csv)
     :compare(earlier, later, options) => compare(earlier, later, options)
   }
 }

@@ -218,8 +218,11 @@ test "compare writes records" with scenarios {
 
 test "records are saved neither over an edition nor before a choice" with scenarios {
   with_tool(() => {
-    expect run_command("compare 2023 2024 --records ./2023")
-      == CommandResult { exit_code: 2, stderr: "triangle: --records would overwrite 2023\n" }
+    expect run_command("compare 2023 2024 --records ./2023") == CommandResult {
+      exit_code: 2,
+      stderr: "triangle: --records would overwrite the edition in 2023\n",
+    }
+
     expect read_file("2023") == paid_2023
     expect run_command("compare bare 2024 --records out").exit_code == 3
     expect read_file("out") is none
