@@ -75,3 +75,12 @@ test "a lump of accident years is refused as such" {
 
   expect reason.contains("as right: accident years can't be lumped together")
 }
+
+test "with no headings, a row or column of blanks isn't skipped" {
+  text = each("100,150|n/a,n/a|120,170|130", "100,150|,|120,170|130", "-  50  70|-  60|-")
+  expect parse(text.replace("|", "\n"), Choices {
+    layout: :left,
+    amounts: :running,
+    first_year: 2021,
+  }) fails BadTable { .. }
+}
