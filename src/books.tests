@@ -129,6 +129,13 @@ pub data Omissions {
 pub type AccidentYears = written | numbered | left_out
 
 pub fn written(book: Book, style: Style, omitted: Omissions = Omissions {}) -> Text {
+  kind = if style.is_running { "Cumulative" } else { "Incremental" }
+  title = if omitted.title { "" } else { "{kind} claims as of {book.as_of()}\n" }
+  title + laid_out(table_of(book, style, omitted), style)
+}
+
+// Each line's cells, headings included.
+pub fn table_of(book: Book, style: Style, omitted: Omissions) -> List<List<Text>> {
   var rows = List<List<Text>>()
   for year in first_year..=book.last_accident_year() {
     var cells = spans(book, style, year).map(span => {
@@ -159,6 +166,10 @@ pub fn written(book: Book, style: Style, omitted: Omissions = Omissions {}) -> T
     rows = List.filled_by(rows[0].size, i => rows.map(row => copy row[i]))
   }
 
+  rows
+}
+
+pub fn laid_out(rows: [List<Text>], style: Style) -> Text {
   // Alone on its line, 1,100 is two cells, so a single column needs its quotes.
   separator = if rows[0].size == 1 { Separator.comma } else { style.separator }
   lines = rows.map(row => match separator {
@@ -169,9 +180,7 @@ pub fn written(book: Book, style: Style, omitted: Omissions = Omissions {}) -> T
     :padding => row.map(cell => cell.pad_start(22)).join("")
   })
 
-  kind = if style.is_running { "Cumulative" } else { "Incremental" }
-  title = if omitted.title { "" } else { "{kind} claims as of {book.as_of()}\n" }
-  "{title}{lines.join("\n")}\n"
+  "{lines.join("\n")}\n"
 }
 
 // Only a single figure between two years fits either way round.

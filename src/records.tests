@@ -2,6 +2,7 @@ import ./basis { Basis }
 import ./books { Book, Omissions, Style }
 import ./drawing
 import ./edition { Choices, Question, Year }
+import ./grid { BadTable }
 import ./layout { Layout }
 
 fn expected_records(book: Book, style: Style) -> List<Text> {
@@ -102,6 +103,47 @@ test "whatever a table leaves out is worked out rightly or asked for" (
   source = read_answering(text, book, style, omitted)
   expect source.as_of == book.as_of()
   expect of_triangle(source).lines()[1..].map(line => copy line) == expected_records(book, style)
+}
+
+fn has_top_headings(style: Style, omitted: Omissions) -> Bool {
+  if style.is_transposed { omitted.accident_years != :left_out } else { not omitted.ages }
+}
+
+fn has_side_headings(style: Style, omitted: Omissions) -> Bool {
+  if style.is_transposed { not omitted.ages } else { omitted.accident_years != :left_out }
+}
+
+// The last row or column is left alone, since blanks there may be the future.
+test "blanks in place of a row or a column never move a figure to other years" (
+  book: Book,
+  any_style: Style,
+  omitted: Omissions,
+  is_row: Bool,
+  pick: u8,
+) {
+  var style = writable(any_style, omitted)
+  if has_lone_heading(book, style, omitted) { return }
+
+  // Empty cells at a table's edge, or among spaces, can't be told from a margin.
+  if style.blank == :empty { style.blank = :dash }
+
+  var rows = books.table_of(book, style, omitted)
+  top = if has_top_headings(style, omitted) { 1 } else { 0 }
+  side = if has_side_headings(style, omitted) { 1 } else { 0 }
+  count = if is_row { rows.size - top } else { rows[0].size - side }
+  if count == 1 { return }
+
+  at = Int(pick) % (count - 1)
+  for i, edit row in rows[top..] {
+    for j, edit cell in row[side..] {
+      if at == if is_row { i } else { j } { cell = style.blank.text }
+    }
+  }
+
+  text = books.laid_out(rows, style)
+  source = read_answering(text, book, style, omitted) catch BadTable(_) { return }
+  expected = expected_records(book, style)
+  for record in of_triangle(source).lines()[1..] { expect expected.has(record) }
 }
 
 test "a table survives being written one way and then the other" (
