@@ -26,6 +26,8 @@
 - Years and ages can't skip. Quarters and other parts of a year are refused.
 - After age 5, both `5+` and `6+` mean all later ages. A lump ends at the latest calendar year.
 - A side with no headings runs from oldest accident year, or first age, onward.
+- With no headings down the side, a row of blanks above a figure is refused, and so is a first column
+  of dashes. Empty lines, rules such as `-----` and empty cells above or left of the table are skipped.
 - With no corner cell, plain numbers are headings if they count years, or count from 0, 1 or 12.
   One number alone doesn't count, so `2021,5,7` is three figures.
 - A comma marks thousands in quotes, or where something else separates the cells. In a single column,

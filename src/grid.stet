@@ -11,7 +11,11 @@ pub data BadTable { reason: Text }
 // A blank cell is empty, and a line has none at its end.
 pub data Line { number: Int, cells: List<Text> }
 
-pub data Grid { titles: List<Text>, lines: List<Line> }
+pub data Grid {
+  titles: List<Text>,
+  lines: List<Line>,
+  dropped_blanks: List<Int>,  // the lines that lost blanks from above or left of a figure
+}
 
 data SplitLine { number: Int, text: Text, pieces: List<Piece> }
 
@@ -23,26 +27,47 @@ pub fn parse(text: Str) -> Grid {
   for index, line in plain.lines() {
     if line.trim().strip_prefix("#") is some(comment) {
       titles.push(comment)
-    } else if not line.trim_chars(rule_characters).is_empty() {
+    } else {
       numbered.push((index + 1, line))
     }
   }
 
   separator = find_separator(numbered.map(entry => entry.1))
-  lines = numbered
-    .map(((number, line)) => SplitLine {
-      number,
-      text: line,
-      pieces: split_line(separator, number, line),
-    })
-    .filter(line => line.pieces.any(piece => not is_blank(piece.text)))
+  all = numbered.map(((number, line)) => SplitLine {
+    number,
+    text: line,
+    pieces: split_line(separator, number, line),
+  })
 
+  lines = all.filter(line => not is_rule(line) and not filled(line).is_empty())
   title_count = count_titles(lines)
   titles.append(lines[..title_count].map(line => copy line.text))
   body = lines[title_count..]
   if body.is_empty() { fail BadTable { reason: "there's no table in it" } }
 
-  Grid { titles, lines: without_margins(in_columns(body)) }
+  last_title = lines[..title_count].last()?.number else 0
+  blank_rows = all.filter(line => {
+    last_title < line.number < body[body.size - 1].number and is_blank_row(line, body[0].number)
+  })
+
+  table = in_columns(body)
+  margin = table.filter_map(line => line.cells.find_where(cell => not is_blank(cell))).min() else 0
+  blank_margins = table.filter(line => line.cells[..margin].any(cell => not cell.is_empty()))
+  Grid {
+    titles,
+    dropped_blanks: blank_rows.map(line => line.number) + blank_margins.map(line => line.number),
+    lines: without_margins(table, margin),
+  }
+}
+
+fn is_rule(line: SplitLine) -> Bool { line.text.trim_chars(rule_characters).is_empty() }
+
+// Above the table's `top` line, empty cells are only a margin. Just below it, `|-|-|` is a rule.
+fn is_blank_row(line: SplitLine, top: Int) -> Bool {
+  is_written = line.pieces.any(piece => not piece.text.is_empty())
+  filled(line).is_empty()
+    and (is_written or (line.number > top and line.pieces.size > 1))
+    and not (line.number == top + 1 and line.text.starts_with("|-"))
 }
 
 // These stand for a blank, and never for zero.
@@ -140,9 +165,8 @@ fn in_columns(lines: [SplitLine]) -> List<Line> {
   List.filled_by(lines.size, i => Line { number: lines[i].number, cells: cells[i] })
 }
 
-// Empties the blanks, and drops those that end a line, and columns of them on the left.
-fn without_margins(take lines: List<Line>) -> List<Line> {
-  margin = lines.filter_map(line => line.cells.find_where(cell => not is_blank(cell))).min() else 0
+// Empties the blanks, and drops those that end a line, and `margin` columns of them on the left.
+fn without_margins(take lines: List<Line>, margin: Int) -> List<Line> {
   for edit line in lines {
     last =
       line.cells.find_last_where(cell => not is_blank(cell)) else panic("blank lines were dropped")

@@ -113,7 +113,7 @@ fn has_side_headings(style: Style, omitted: Omissions) -> Bool {
   if style.is_transposed { not omitted.ages } else { omitted.accident_years != :left_out }
 }
 
-// The last row or column is left alone, since blanks there may be the future.
+// The latest row or column is left alone, since blanks there may be the future.
 test "blanks in place of a row or a column never move a figure to other years" (
   book: Book,
   any_style: Style,
@@ -133,7 +133,13 @@ test "blanks in place of a row or a column never move a figure to other years" (
   count = if is_row { rows.size - top } else { rows[0].size - side }
   if count == 1 { return }
 
-  at = Int(pick) % (count - 1)
+  is_backward = if is_row == style.is_transposed {
+    style.is_mirrored
+  } else {
+    style.is_newest_first
+  }
+
+  at = Int(pick) % (count - 1) + if is_backward { 1 } else { 0 }
   for i, edit row in rows[top..] {
     for j, edit cell in row[side..] {
       if at == if is_row { i } else { j } { cell = style.blank.text }

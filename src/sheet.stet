@@ -21,6 +21,15 @@ pub fn Sheet.new(source: Grid) -> Sheet {
   margin = if frame.has_labels { 1 } else { 0 }
   if widest(body) <= margin { fail BadTable { reason: "there are no figures in it" } }
 
+  // With no headings down the side, only its place says which years a figure is for.
+  top_line = if frame.top.is_empty() { 0 } else { source.lines[0].number }
+  if not frame.has_labels
+      and source.dropped_blanks.first_where(number => number > top_line) is some(number) {
+    fail BadTable {
+      reason: "line {number} has blanks that aren't in the future (write 0 for a zero)",
+    }
+  }
+
   width = if frame.top.is_empty() { widest(body) - margin } else { frame.top.size }
   var across = frame.top.map(text => read_heading(text, source.lines[0]))
   var down = List<Heading>()

@@ -34,6 +34,19 @@ test "figures that happen to count aren't taken for headings" {
   expect figures(sheet("100,101/101")) == "100,101/101,-"
 }
 
+test "rules, margins and empty lines aren't rows" {
+  text = each(
+    ",,/,5,7/,6/,,",
+    "5 7//6/-",
+    "1 2/--- ---/5 7/6",
+    "- -/1 2/5 7/6",
+    "|1|2|/|-|-|/|5|7|/|6||",
+    "2021,5,7/-,-,-/2022,6",
+    "Motor/-/Paid/5 7/6",
+  )
+  expect figures(sheet(text)) == "5,7/6,-"
+}
+
 test "a mistyped year is still a heading" {
   expect numbers(sheet("2021,5,7,8/2023,6,7/2024,9").down) == [2021, 2023, 2024]
 }
