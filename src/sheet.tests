@@ -34,6 +34,11 @@ test "figures that happen to count aren't taken for headings" {
   expect figures(sheet("100,101/101")) == "100,101/101,-"
 }
 
+test "headings with no corner may list a future column" {
+  text = each("2021,2022,2023/500,700/600", "12,24,36/500,700/600", "1,2,3/500,700/600")
+  expect figures(sheet(text)) == "500,700,-/600,-,-"
+}
+
 test "rules, margins and empty lines aren't rows" {
   text = each(
     ",,/,5,7/,6/,,",
