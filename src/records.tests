@@ -152,6 +152,35 @@ test "blanks in place of a row or a column never move a figure to other years" (
   for record in of_triangle(source).lines()[1..] { expect expected.has(record) }
 }
 
+test "a heading for the future, with or without a corner, changes no record" (
+  book: Book,
+  any_style: Style,
+  any_omitted: Omissions,
+  has_corner: Bool,
+) {
+  // The headings count upward in ones, so that there's a next one.
+  omitted = Omissions { ..any_omitted, ages: false }
+  style = Style {
+    ..writable(any_style, omitted),
+    lumped_columns: 0,
+    paired_column: none,
+    is_mirrored: false,
+    is_newest_first: false,
+    notation: :accounting,
+  }
+
+  if book.extra_accident_years == 0 or not has_top_headings(style, omitted) { return }
+
+  var rows = books.table_of(book, style, omitted)
+  step = if style.across == :months and not style.is_transposed { 12 } else { 1 }
+  last = rows[0][rows[0].size - 1].to_int() else panic("it's a plain number")
+  rows[0].push("{last + step}")
+  if has_side_headings(style, omitted) and not has_corner { rows[0].remove(0) }
+
+  source = read_answering(books.laid_out(rows, style), book, style, omitted)
+  expect of_triangle(source).lines()[1..].map(line => copy line) == expected_records(book, style)
+}
+
 test "a table survives being written one way and then the other" (
   book: Book,
   style: Style,
