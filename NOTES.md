@@ -29,7 +29,8 @@
 - With no headings down the side, a row of blanks above a figure is refused, and so is a first column
   of dashes. Empty lines, rules such as `-----` and empty cells above or left of the table are skipped.
 - With no corner cell, plain numbers are headings if they count years, or count from 0, 1 or 12.
-  One number alone doesn't count, so `2021,5,7` is three figures.
+  One number alone doesn't count, so `2021,5,7` is three figures. Nor does a first line that's wider
+  than the rest, if no number in the table has more than two digits, as in `1 2 3`, `4 5`, `6`.
 - A comma marks thousands in quotes, or where something else separates the cells. In a single column,
   `1,100` is two cells.
 - A line such as `Paid as of 2024` is a title, however narrow the table is.

@@ -114,7 +114,7 @@ fn has_side_headings(style: Style, omitted: Omissions) -> Bool {
 }
 
 // The latest row or column is left alone, since blanks there may be the future.
-test "blanks in place of a row or a column never move a figure to other years" (
+test "blanks in place of a row or a column are refused" (
   book: Book,
   any_style: Style,
   omitted: Omissions,
@@ -146,10 +146,7 @@ test "blanks in place of a row or a column never move a figure to other years" (
     }
   }
 
-  text = books.laid_out(rows, style)
-  source = read_answering(text, book, style, omitted) catch BadTable(_) { return }
-  expected = expected_records(book, style)
-  for record in of_triangle(source).lines()[1..] { expect expected.has(record) }
+  expect read_answering(books.laid_out(rows, style), book, style, omitted) fails BadTable { .. }
 }
 
 test "a heading for the future, with or without a corner, changes no record" (
@@ -170,6 +167,7 @@ test "a heading for the future, with or without a corner, changes no record" (
   }
 
   if book.extra_accident_years == 0 or not has_top_headings(style, omitted) { return }
+  if style.is_transposed and book.runs_off { return }  // The next accident year isn't the future.
 
   var rows = books.table_of(book, style, omitted)
   step = if style.across == :months and not style.is_transposed { 12 } else { 1 }

@@ -81,16 +81,25 @@ fn find_frame(lines: [Line]) -> Frame {
     return Frame { corner: first[0], top: first[1..], has_labels: true }
   }
 
-  // Headings with no corner could be figures, so they have to count the columns below them.
+  // Headings with no corner could be figures, so they have to suit the columns below them.
   rest = lines[1..]
   if looks_like_headings(first) and not rest.is_empty() {
     has_labels = has_label_column(rest) or widest(rest) == first.size + 1
     width = widest(rest) - if has_labels { 1 } else { 0 }
     has_years = has_labels and headings.parse(rest[0].cells[0])?.is_year() == true
-    if first.size == width or has_years { return Frame { top: first, has_labels } }
+    if first.size == width or has_years or (first.size > width and lists_the_future(lines)) {
+      return Frame { top: first, has_labels }
+    }
   }
 
   Frame { has_labels: has_label_column(lines) }
+}
+
+// Whether a first line that's wider than the rest is headings, and not the oldest figures. Among
+// small numbers, as in `1 2 3` above `4 5` and `6`, figures may well happen to count.
+fn lists_the_future(lines: [Line]) -> Bool {
+  looks_like_headings(lines[0].cells, may_be_mistyped: false)
+    and lines.any(line => line.cells.any(cell => cell.size > 2))
 }
 
 fn widest(lines: [Line]) -> Int { lines.map(line => line.cells.size).max() else 0 }
@@ -106,7 +115,7 @@ fn is_label(cell: Str) -> Bool {
 
 // Plain numbers are headings if they count years or ages. Half of the steps are enough, so that a
 // mistyped year is reported, and doesn't turn all the years into figures.
-fn looks_like_headings(cells: [Text]) -> Bool {
+fn looks_like_headings(cells: [Text], may_be_mistyped: Bool = true) -> Bool {
   if cells.size == 1 { return is_label(cells[0]) }
 
   run = cells.filter_map(cell => headings.parse(cell))
@@ -122,7 +131,8 @@ fn looks_like_headings(cells: [Text]) -> Bool {
 
   // A year followed by the figures 1, 2 and 3 isn't a line of headings.
   (steps[0] or run.all(heading => heading.is_year()))
-    and steps.count(is_even => is_even) * 2 >= cells.size - 1
+    and steps.count(is_even => is_even)
+      >= if may_be_mistyped { cells.size / 2 } else { cells.size - 1 }
 }
 
 fn read_heading(text: Str, line: Line) -> Heading {

@@ -31,6 +31,7 @@ test "either side may have no headings" {
 test "figures that happen to count aren't taken for headings" {
   expect figures(sheet("2021,1,2,3/2022,4,5/2023,6")) == "1,2,3/4,5,-/6,-,-"
   expect figures(sheet("1,2,3/4,5/6")) == "1,2,3/4,5,-/6,-,-"
+  expect figures(sheet("0,1,500/0,400/0")) == "0,1,500/0,400,-/0,-,-"
   expect figures(sheet("100,101/101")) == "100,101/101,-"
 }
 
