@@ -40,6 +40,10 @@ test "headings with no corner may list a future column" {
   expect figures(sheet(text)) == "500,700,-/600,-,-"
 }
 
+test "a first row of blanks isn't taken for a lone heading" {
+  expect figures(sheet(each("12-24,-/36,500", "Age 1,-/Age 2,500"))) == "-/500"
+}
+
 test "rules, margins and empty lines aren't rows" {
   text = each(
     ",,/,5,7/,6/,,",
