@@ -83,7 +83,7 @@ fn find_frame(lines: [Line]) -> Frame {
 
   // Headings with no corner could be figures, so they have to suit the columns below them.
   rest = lines[1..]
-  if looks_like_headings(first) and not rest.is_empty() {
+  if looks_like_headings(first) and not rest.is_empty() and not starts_the_side(first, rest[0]) {
     has_labels = has_label_column(rest) or widest(rest) == first.size + 1
     width = widest(rest) - if has_labels { 1 } else { 0 }
     has_years = has_labels and headings.parse(rest[0].cells[0])?.is_year() == true
@@ -93,6 +93,14 @@ fn find_frame(lines: [Line]) -> Frame {
   }
 
   Frame { has_labels: has_label_column(lines) }
+}
+
+// Whether a lone heading belongs to a row of blanks, as `Age 1` does above `Age 2,500`.
+fn starts_the_side(first: [Text], below: Line) -> Bool {
+  ([lone], [label, _, ..]) = (first, below.cells[..]) else return false
+  heading = headings.parse(lone) else return false
+  next = headings.parse(label) else return false
+  [1, 12].any(step => headings.follows(heading, next, step))
 }
 
 // Whether a first line that's wider than the rest is headings, and not the oldest figures. Among
