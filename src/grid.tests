@@ -91,6 +91,30 @@ test "a dated title above two columns isn't taken for their headings" {
   expect grid.lines.size == 2
 }
 
+test "a line that may be a title or one heading is refused" {
+  text = each(
+    "Motor 2016\n2015  37\n2016  74",
+    "Paid as at 2016\n2015 37\n2016 74",
+    "Motor, 2016\n2015,37\n2016,74",
+    "Table 1\n5  7\n6",
+  )
+  expect parse(text) fails BadTable {
+    reason: "line 1 may be a title or part of the table (if it's a title, start it with #)",
+  }
+}
+
+test "a corner that's named or set apart may have one heading" {
+  expect parse(
+    each(
+      "Origin 1\n2015 37",
+      "AY, 1\n2015, 37",
+      "Origin\\Age 1\n2015 37",
+      "Motor  2015\n2015  37",
+      "Motor,2015\n2015,37",
+    )
+  ).titles.is_empty()
+}
+
 test "a line may end in LF, CR LF or CR" {
   expect cells_of("AY,1,2\n2021,5,7\n2022,6\n".replace("\n", each("\r\n", "\r")))
     == "AY,1,2/2021,5,7/2022,6"
