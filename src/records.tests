@@ -179,6 +179,40 @@ test "a heading for the future, with or without a corner, changes no record" (
   expect of_triangle(source).lines()[1..].map(line => copy line) == expected_records(book, style)
 }
 
+const other_titles: List<Text> = [
+  "Motor",
+  "Motor, gross",
+  "Motor 2016",
+  "Motor, 2015",
+  "Motor 2015 to 2016",
+  "Motor 2016 gross",
+  "Paid as at 2015",
+  "Paid after 12 months",
+  "Table 1",
+  "Paid claims, class 7",
+  "Printed on 31 March 2025",
+  "Printed March 31, 2025",
+]
+
+test "a title changes no record, though it may have to start with #" (
+  book: Book,
+  any_style: Style,
+  any_omitted: Omissions,
+  pick: u8,
+) {
+  omitted = Omissions { ..any_omitted, title: true }
+  style = writable(any_style, omitted)
+  if has_lone_heading(book, style, omitted) { return }
+
+  text = "{other_titles[Int(pick) % other_titles.size]}\n{books.written(book, style, omitted)}"
+  source = read_answering(text, book, style, omitted) catch BadTable(bad) {
+    expect bad.reason.starts_with("line 1") and bad.reason.ends_with("start it with #)")
+    read_answering("# {text}", book, style, omitted)
+  }
+
+  expect of_triangle(source).lines()[1..].map(line => copy line) == expected_records(book, style)
+}
+
 test "a table survives being written one way and then the other" (
   book: Book,
   style: Style,
