@@ -33,7 +33,9 @@
   than the rest, if no number in the table has more than two digits, as in `1 2 3`, `4 5`, `6`.
 - A comma marks thousands in quotes, or where something else separates the cells. In a single column,
   `1,100` is two cells.
-- A line such as `Paid as of 2024` is a title, however narrow the table is.
+- A line such as `Paid as of 2024` is a title, however narrow the table is. One that may be a title
+  or headings, such as `Motor 2016` above two columns, is refused until it starts with `#`, or its
+  cells are set apart by two spaces or a separator with no space after it.
 - Names settle the orientation if they're on every heading (`AY1`, `Dev 1`), or if the corner names
   both sides (`Origin\Age`). One name in the corner doesn't.
 - Calendar headings need accident years that are written as years. A table of calendar years against

@@ -93,7 +93,10 @@ fn find_separator(lines: [Str]) -> csv.Separator? {
 
   // Where spaces separate the numbers, a comma marks thousands.
   spaced = with_digits.count(line => has_spaced_numbers(line))
-  with_commas = with_digits.count(line => is_split_by_commas(line))
+  with_commas = with_digits.count(line => {
+    is_split_by_commas(line) and not (is_prose(line) and is_words(line.cut(',').0.trim()))
+  })
+
   if with_commas > spaced { ',' } else { none }
 }
 
@@ -102,6 +105,12 @@ fn is_split_by_commas(line: Str) -> Bool {
   line.has(',') and not has_spaced_numbers(line) and line.split(',').all(cell => {
     cell.words().filter(word => has_digit(word)).size <= 1 or not is_words(cell.trim())
   })
+}
+
+// Whether a line is spaced as a sentence is, and not set out in columns.
+fn is_prose(line: Str) -> Bool {
+  rest = line.trim().replace(", ", " ").replace("; ", " ")
+  not rest.contains("  ") and rest.find_in(ascii_set("\t|;,")) is none
 }
 
 fn has_spaced_numbers(line: Str) -> Bool {
@@ -139,8 +148,7 @@ fn count_titles(lines: [SplitLine]) -> Int {
 
     cells = filled(line)
     numbers = cells[1..].count(cell => has_digit(cell))
-    is_above_words = lines.get(i + 1) is some(next) and starts_with_words(next)
-    is_headings = if is_above_words {
+    is_headings = if starts_with_corner(lines[i + 1..]) {
       numbers >= max(widest - 1, 2)
     } else {
       // Above a narrow table, "Paid as of 2024" would pass for a corner and one heading.
@@ -148,17 +156,39 @@ fn count_titles(lines: [SplitLine]) -> Int {
       numbers >= 2 or (numbers == 1 and cells.size >= widest and not is_dated)
     }
 
-    if is_headings { return i }
+    if not is_headings { continue }
+
+    // "Motor 2016" may be either, and a wrong guess would move every figure.
+    if is_prose(line.text)
+        and headings.role_named(cells[0].cut('\\').0) is none
+        and (numbers == 1 or cells[1..].any(cell => is_words(cell))) {
+      fail BadTable {
+        reason: "line {line.number} may be a title or part of the table (if it's a title, start it with #)",
+      }
+    }
+
+    return i
   }
 
   lines.size
+}
+
+// Whether the first of these lines starts with words, or with a gap above the next one's start.
+fn starts_with_corner(lines: [SplitLine]) -> Bool {
+  line = lines.first() else return false
+  starts_with_words(line)
+    or (lines.get(1) is some(next) and first_piece(line).start >= first_piece(next).end)
+}
+
+fn first_piece(line: SplitLine) -> read Piece {
+  line.pieces.first_where(piece => not is_blank(piece.text)) else panic("blank lines were dropped")
 }
 
 fn filled(line: SplitLine) -> List<Text> {
   line.pieces.map(piece => copy piece.text).filter(cell => not is_blank(cell))
 }
 
-fn starts_with_words(line: SplitLine) -> Bool { is_words(filled(line)[0]) }
+fn starts_with_words(line: SplitLine) -> Bool { is_words(first_piece(line).text) }
 
 fn in_columns(lines: [SplitLine]) -> List<Line> {
   cells = spacing.line_up(lines.map(line => copy line.pieces))

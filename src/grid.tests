@@ -85,6 +85,16 @@ test "a title above spaced figures may hold a date" {
   expect grid.titles == ["Paid claims, as of 31 December 2023"]
 }
 
+test "a dated title may stand above a blank corner" {
+  title = "Paid claims, as of 31 December 2023"
+  table = each(",1,2,3\n2021,5,6,7", "      1  2  3\n2021  5  6  7")
+  expect parse("{title}\n{table}").titles == [title]
+}
+
+test "a title's comma doesn't split thousands" {
+  expect parse("Paid, as of 2022\n1,000  1,500\n1,100").lines[0].cells == ["1,000", "1,500"]
+}
+
 test "a dated title above two columns isn't taken for their headings" {
   grid = parse("Paid claims as of 2016\n1  37\n2  74")
   expect grid.titles == ["Paid claims as of 2016"]
