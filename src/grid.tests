@@ -34,6 +34,19 @@ test "headings that can't be read aren't taken for a title" {
   expect cells_of("AY,Q1,Q2\n2021,5,7\n2022,6") == "AY,Q1,Q2/2021,5,7/2022,6"
 }
 
+test "headings in words, or a row with a footnote's mark, aren't taken for a title" {
+  text = each(
+    "AY,First,Later\n2020,4,9\n2021,5,7\n2022,6",
+    ",First,Later\n2020,4,9\n2021,5,7\n2022,6",
+    "AY    Latest\n2021     175\n2022     160",
+    "2023*,120\n2022,110,160\n2021,100,150,175",
+    "2023* 120\n2022 110 160\n2021 100 150 175",
+  )
+  expect parse(text) fails BadTable {
+    reason: "line 1 may be a title or part of the table (if it's a title, start it with #)",
+  }
+}
+
 test "text with no table is refused" {
   expect parse(each("", "\n", "# 1,2", "Paid claims\n", ",,,")) fails BadTable {
     reason: "there's no table in it",
