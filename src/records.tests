@@ -213,6 +213,27 @@ test "a title changes no record, though it may have to start with #" (
   expect of_triangle(source).lines()[1..].map(line => copy line) == expected_records(book, style)
 }
 
+test "a first line that can't be read is refused, and never skipped" (
+  book: Book,
+  any_style: Style,
+  omitted: Omissions,
+) {
+  style = writable(any_style, omitted)
+  var rows = books.table_of(book, style, omitted)
+  if has_top_headings(style, omitted) {
+    for edit cell in rows[0][if has_side_headings(style, omitted) { 1 } else { 0 }..] {
+      cell = "Later"
+    }
+  } else {
+    rows[0][0].add("*")
+  }
+
+  // One cell alone is just what a title looks like.
+  if rows[0].count(cell => cell is not "" | "-" | "." | "n/a") < 2 { return }
+
+  expect read_answering(books.laid_out(rows, style), book, style, omitted) fails BadTable { .. }
+}
+
 test "a table survives being written one way and then the other" (
   book: Book,
   style: Style,
