@@ -36,6 +36,8 @@
 - A line such as `Paid as of 2024` is a title, however narrow the table is. One that may be a title
   or headings, such as `Motor 2016` above two columns, is refused until it starts with `#`, or its
   cells are set apart by two spaces or a separator with no space after it.
+- Just above a table, a line that's set out like its rows is refused, not skipped: `AY,First,Later`
+  or `2023*,120`. Above a line of headings with a corner, it's a title.
 - Names settle the orientation if they're on every heading (`AY1`, `Dev 1`), or if the corner names
   both sides (`Origin\Age`). One name in the corner doesn't.
 - Calendar headings need accident years that are written as years. A table of calendar years against

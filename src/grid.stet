@@ -19,6 +19,9 @@ pub data Grid {
 
 data SplitLine { number: Int, text: Text, pieces: List<Piece> }
 
+// What a line that starts with words is taken for.
+type Verdict = title | headings | unclear
+
 const rule_characters = ascii_set("-=_+|: \t")
 
 pub fn parse(text: Str) -> Grid {
@@ -116,7 +119,8 @@ fn is_prose(line: Str) -> Bool {
 fn has_spaced_numbers(line: Str) -> Bool {
   words = line.words().map(word => word.trim_chars(ascii_set("()-")))
   for i in 1..words.size {
-    if has_digit(words[i - 1].last_bytes(1)) and has_digit(words[i].first_bytes(1)) { return true }
+    is_after_number = has_digit(words[i - 1].cut_last(',').1 else words[i - 1])
+    if is_after_number and has_digit(words[i].first_bytes(1)) { return true }
   }
 
   false
@@ -139,38 +143,63 @@ fn split_at(separator: csv.Separator, number: Int, line: Str) -> List<Piece> {
   List.filled_by(cells.size, i => Piece { text: unicode.trim(cells[i]), start: i, end: i + 1 })
 }
 
-// Titles come first and start with words, as the line of headings may too. But a title has few
-// numbers, such as a date, and the headings have one for each column.
+// Titles come first and start with words, as the line of headings may too. A wrong guess either way
+// would move or lose figures, so a line that could be either is refused.
 fn count_titles(lines: [SplitLine]) -> Int {
   widest = lines.map(line => line.pieces.count(piece => has_digit(piece.text))).max() else 0
   for i, line in lines {
     if not starts_with_words(line) { return i }
 
-    cells = filled(line)
-    numbers = cells[1..].count(cell => has_digit(cell))
-    is_headings = if starts_with_corner(lines[i + 1..]) {
-      numbers >= max(widest - 1, 2)
-    } else {
-      // Above a narrow table, "Paid as of 2024" would pass for a corner and one heading.
-      is_dated = cells[0].lower_ascii().ends_with("as of")
-      numbers >= 2 or (numbers == 1 and cells.size >= widest and not is_dated)
-    }
-
-    if not is_headings { continue }
-
-    // "Motor 2016" may be either, and a wrong guess would move every figure.
-    if is_prose(line.text)
-        and headings.role_named(cells[0].cut('\\').0) is none
-        and (numbers == 1 or cells[1..].any(cell => is_words(cell))) {
-      fail BadTable {
+    match judge(line, lines[i + 1..], widest) {
+      :title => {}
+      :headings => return i
+      :unclear => fail BadTable {
         reason: "line {line.number} may be a title or part of the table (if it's a title, start it with #)",
       }
     }
-
-    return i
   }
 
   lines.size
+}
+
+// A title has few numbers, such as a date, and the headings have one for each column. `widest` is
+// the most numbers on any line.
+fn judge(line: SplitLine, below: [SplitLine], widest: Int) -> Verdict {
+  cells = filled(line)
+  numbers = cells[1..].count(cell => has_digit(cell))
+  if starts_with_corner(below) {
+    return if numbers >= max(widest - 1, 2) { judge_headings(line, numbers) } else { :title }
+  }
+
+  // Above a narrow table, "Paid as of 2024" would pass for a corner and one heading.
+  if numbers == 1 and cells[0].lower_ascii().ends_with("as of") { return :title }
+  if numbers >= 2 or (numbers == 1 and cells.size >= widest) {
+    return judge_headings(line, numbers)
+  }
+
+  if not below.is_empty() and looks_like_a_row(line, widest) { :unclear } else { :title }
+}
+
+// "Motor 2016" has as many numbers as the headings of one column would.
+fn judge_headings(line: SplitLine, numbers: Int) -> Verdict {
+  cells = filled(line)
+  has_named_corner = headings.role_named(cells[0].cut('\\').0) is not none
+  if has_named_corner or not is_prose(line.text) { return :headings }
+
+  if numbers == 1 or cells[1..].any(cell => is_words(cell)) { :unclear } else { :headings }
+}
+
+// Headings in words, such as `AY,First,Later`, span the table. `2023*,120` ends in a figure.
+fn looks_like_a_row(line: SplitLine, widest: Int) -> Bool {
+  cells = filled(line)
+  if cells.size < 2 { return false }
+
+  ends_in_figure = amounts.parse(cells[cells.size - 1]) is not none
+  if is_prose(line.text) {
+    cells.size >= widest or (ends_in_figure and has_digit(cells[0]))
+  } else {
+    cells.size >= widest - 1 or ends_in_figure
+  }
 }
 
 // Whether the first of these lines starts with words, or with a gap above the next one's start.

@@ -47,6 +47,11 @@ test "headings in words, or a row with a footnote's mark, aren't taken for a tit
   }
 }
 
+test "a title in a few cells may stand above a wider table with no headings" {
+  title = each("Motor,Cumulative", "Motor, gross, cumulative")
+  expect parse("{title}\n2021,5,6,7\n2022,5,6\n2023,5").titles == [title]
+}
+
 test "text with no table is refused" {
   expect parse(each("", "\n", "# 1,2", "Paid claims\n", ",,,")) fails BadTable {
     reason: "there's no table in it",
@@ -102,6 +107,10 @@ test "a dated title may stand above a blank corner" {
   title = "Paid claims, as of 31 December 2023"
   table = each(",1,2,3\n2021,5,6,7", "      1  2  3\n2021  5  6  7")
   expect parse("{title}\n{table}").titles == [title]
+}
+
+test "a footnote's mark doesn't hide the spaces between figures" {
+  expect parse("950*  900\n1,000").lines[1].cells == ["1,000"]
 }
 
 test "a title's comma doesn't split thousands" {
