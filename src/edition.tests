@@ -84,3 +84,12 @@ test "with no headings, a row or column of blanks isn't skipped" {
     first_year: 2021,
   }) fails BadTable { .. }
 }
+
+test "the latest calendar year can't be after the last calendar heading" {
+  table = ",2021,2022/2021,5,7/2022,,6"
+  (text, choices) =
+    each(("# as of 2023/{table}", Choices {}), (copy table, Choices { as_of: 2023 }))
+  expect edition(text, choices) fails BadTable {
+    reason: "it's said to be as of 2023, but its calendar years end with 2022",
+  }
+}
