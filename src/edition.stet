@@ -68,6 +68,11 @@ pub fn parse(text: Str, choices: Choices) -> Edition {
     result.triangle.is_read_from(cells, result.basis)
   }
 
+  // Calendar headings reach the latest year, or a comparison would take new payments for history.
+  claim if succeeds and result.triangle.columns.axis == :calendar {
+    any end in result.triangle.columns.ends { result.triangle.as_of <= end }
+  }
+
   source = grid.parse(text)
   contents = Sheet(source)
   captions = source.titles + [contents.corner]
