@@ -5,7 +5,7 @@ import ./grid { BadTable }
 import ./layout { Layout, Mismatch, Reading }
 import ./sheet { Sheet }
 import ./titles
-import ./triangle { Triangle }
+import ./triangle { Staircase, Triangle }
 
 pub type Year = Int where 1000 <= it <= 9999, "has to be a year of four digits"
 
@@ -80,13 +80,7 @@ pub fn parse(text: Str, choices: Choices) -> Edition {
   first_year = find_first_year(reading, choices.first_year)
   staircase = reading.staircase(first_year)
 
-  as_of: Int = choices.as_of
-    else titles.as_of(captions)
-    else staircase.evident_year()
-    else fail Question {
-      topic: :as_of,
-      text: "Its shape doesn't show where the future starts. What is its latest calendar year?",
-    }
+  as_of = find_as_of(staircase, choices.as_of, captions)
 
   stated = choices.amounts else titles.basis(captions)
   basis = stated else assumed_basis(reading)
@@ -180,6 +174,27 @@ fn find_first_year(reading: Reading, choice: Year?) -> Int {
   }
 
   written
+}
+
+fn find_as_of(staircase: Staircase, choice: Year?, captions: [Text]) -> Int {
+  claim if succeeds and choice is some(chosen) { result == chosen }
+  claim if succeeds and staircase.columns.axis == :calendar {
+    any end in staircase.columns.ends { result <= end }
+  }
+
+  as_of: Int = choice else titles.as_of(captions) else staircase.evident_year() else fail Question {
+    topic: :as_of,
+    text: "Its shape doesn't show where the future starts. What is its latest calendar year?",
+  }
+
+  ends = staircase.columns.ends
+  if staircase.columns.axis == :calendar and ends[ends.size - 1] < as_of {
+    fail BadTable {
+      reason: "it's said to be as of {as_of}, but its calendar years end with {ends[ends.size - 1]}",
+    }
+  }
+
+  as_of
 }
 
 // Yearly payments tail off, so figures that never fall are taken for running totals. Those that do
