@@ -35,6 +35,11 @@ test "figures that fall need to be named" {
   expect edition(",1,2/2021,5,7/2022,6").is_basis_assumed
 }
 
+test "a title that denies running totals doesn't give them" {
+  expect totals(edition("Paid (not running totals)/,1,2/2021,100,50/2022,110"))
+    == "2021:100 2022:150/2022:110"
+}
+
 test "zeros in future cells aren't taken for figures" {
   expect edition(",1,2/2021,5,7/2022,6,0") fails Question { topic: :as_of, .. }
   expect edition(",1,2/2021,5,7/2022,6,0", Choices {
