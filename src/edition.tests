@@ -40,6 +40,33 @@ test "a title that denies running totals doesn't give them" {
     == "2021:100 2022:150/2022:110"
 }
 
+test "figures that a title denies or only mentions are never assumed" {
+  (name, kind): (Str, Basis) = each(
+    ("cumulative", :running),
+    ("Running totals", :running),
+    ("INCREMENTAL", :yearly),
+    ("yearly payments", :yearly),
+  )
+  title = each(
+    "Paid (not _)",
+    "Non-_",
+    "Non - _",
+    "These aren't _",
+    "Not yet _",
+    "No longer _",
+    "Derived from _ data",
+    "Paid rather than _",
+    "Paid instead of _",
+    "_: no",
+  ).replace("_", name)
+  read = edition("# {title}/,1,2/2021,5,{each(3, 7)}/2022,6") catch Question(question) {
+    expect question.topic == :amounts
+    return
+  }
+
+  expect read.basis != kind and not read.is_basis_assumed
+}
+
 test "zeros in future cells aren't taken for figures" {
   expect edition(",1,2/2021,5,7/2022,6,0") fails Question { topic: :as_of, .. }
   expect edition(",1,2/2021,5,7/2022,6,0", Choices {
