@@ -47,6 +47,8 @@
   first were a lump. Yearly payments are refused unless it's headed as one.
 - A row or column of totals, a footnote without `#` and a currency sign are refused, not skipped.
 - The corner cell counts as a title. "Running totals" and "yearly payments" are understood there too.
+- `Not` or `non` just before a kind of figure means the other kind. Titles that name both, or say
+  something like "derived from cumulative", get a question.
 - An option overrides a title. One that contradicts the headings or the shape is refused, and so is
   a title's year, as when it's after the last calendar heading.
 - `convert` and `compare` draw accident years down and ages across, and keep lumps. Calendar years

@@ -73,7 +73,7 @@ writes no records, and exits with 3. These options answer in advance. For `compa
 | `--layout LAYOUT` | shape and headings allow two orientations |
 | `--first-year YEAR` | the accident years are only numbered, or have no headings |
 | `--as-of YEAR` | no blank shows where the future starts, and no title says "as of 2024" |
-| `--amounts running\|yearly` | some figures fall, and no title says "cumulative" or "incremental" |
+| `--amounts running\|yearly` | the titles are unclear, or some figures fall and no title says "cumulative" or "incremental" |
 
     triangle records examples/bare.txt --layout left --first-year 2021 --amounts running
 

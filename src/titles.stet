@@ -2,6 +2,14 @@
 import ./basis { Basis }
 
 const punctuation = ascii_set(" \t,;|:.()[]\"\\/")
+const clause_ends = ascii_set("\t,;|:.()[]")
+
+const basis_names: List<(Text, Basis)> = [
+  (" cumulative ", :running),
+  (" running total", :running),
+  (" incremental ", :yearly),
+  (" yearly payment", :yearly),
+]
 
 // Returns the titles in lower case, with one space before and after each word.
 fn normalized(titles: [Text]) -> Text {
@@ -9,16 +17,50 @@ fn normalized(titles: [Text]) -> Text {
   " {words.filter(word => not word.is_empty()).join(" ")} "
 }
 
-// Returns none if they name neither kind of figure, or both.
+// Returns none unless they name a kind of figure, and leave no doubt about it.
 pub fn basis(titles: [Text]) -> Basis? {
-  var text = normalized(titles)
-  for negated in [" non-cumulative ", " noncumulative ", " non cumulative ", " not cumulative "] {
-    text = text.replace(negated, " incremental ")
+  said = mentions(titles)
+  first = try said.first()
+  if said.all(each => each == first) { first } else { none }
+}
+
+pub fn mention_basis(titles: [Text]) -> Bool { not mentions(titles).is_empty() }
+
+// What each name of a kind of figure says that the table holds, or none where that's in doubt.
+fn mentions(titles: [Text]) -> List<Basis?> {
+  var said = List<Basis?>()
+  for title in titles {
+    is_answered_no = normalized([title]).words().last() is some("no" | "false")
+    for clause in title.split_in(clause_ends) {
+      text = normalized([clause])
+        .replace(" non-", " non ")
+        .replace(" noncumulative ", " non cumulative ")
+      for (name, kind) in basis_names {
+        parts = text.split_text(name)
+        for before in parts[..parts.size - 1] {
+          said.push(if is_answered_no { none } else { meaning_after(before, kind) })
+        }
+      }
+    }
   }
 
-  is_running = text.contains(" cumulative ") or text.contains(" running total")
-  is_yearly = text.contains(" incremental ") or text.contains(" yearly payment")
-  if is_running == is_yearly { none } else if is_running { :running } else { :yearly }
+  said
+}
+
+// What a name means after these words of its clause. "Non-life cumulative" is still cumulative.
+fn meaning_after(before: Str, named: Basis) -> Basis? {
+  words = before.words().filter(word => word is not "-" | "–")
+  if words.last() is some("not" | "non") {
+    return if named == :running { :yearly } else { :running }
+  }
+
+  is_in_doubt = words.any(word => {
+    word is "not" | "no" | "never" | "neither" | "nor" | "from" | "than" | "instead"
+      or word.ends_with("n't")
+      or word.ends_with("n’t")
+  })
+
+  if is_in_doubt { none } else { named }
 }
 
 // Finds the year in "as of 2024". A full date doesn't count, since it may be when the table was
@@ -34,6 +76,14 @@ test "titles say what the figures are" {
   expect basis([each("Paid (CUMULATIVE)", "Running totals")]) == :running
   expect basis([each("Incremental, paid", "Yearly payments", "Non-cumulative", "not cumulative")])
     == :yearly
+  expect basis([
+    each(
+      "Non-life cumulative",
+      "Cumulative from 2021",
+      "Not audited: cumulative",
+      "Cumulative, not incremental",
+    ),
+  ]) == :running
   expect basis([each("Paid", "Decumulative", "Cumulative, from incremental")]) is none
 }
 
