@@ -83,6 +83,10 @@ test "a lump ends with the edition" {
     == "2020:4 2021-2023:9/2021:5 2022-2023:7"
 }
 
+test "a title's full date isn't taken for the latest calendar year" {
+  expect edition("# as of 2025.03.31/,1,2+/2020,4,9/2021,5,7") fails Question { topic: :as_of, .. }
+}
+
 test "future rows and columns may be listed" {
   expect totals(
     edition(each(",1,2,3/2021,5,7/2022,6/2023", ",2021,2022,2023/2021,5,7/2022,,6/2023"))
