@@ -92,3 +92,8 @@ test "titles give the latest calendar year" {
   expect as_of([each("2024", "as of 2025-03-31", "as of 31 March 2025", "as of 2023, as of 2024")])
     is none
 }
+
+test "a date or a span of years gives no year, whatever joins its parts" {
+  date = each("2025_03_31", "2025_3", "31_03_2025", "2024_25", "2024_2025")
+  expect as_of(["Paid as of {date.replace("_", each("-", "/", ".", " "))}"]) is none
+}
