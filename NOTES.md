@@ -49,6 +49,7 @@
 - The corner cell counts as a title. "Running totals" and "yearly payments" are understood there too.
 - `Not` or `non` just before a kind of figure means the other kind. Titles that name both, or say
   something like "derived from cumulative", get a question.
+- Only a year alone counts after "as of". A full date may be when the table was printed.
 - An option overrides a title. One that contradicts the headings or the shape is refused, and so is
   a title's year, as when it's after the last calendar heading.
 - `convert` and `compare` draw accident years down and ages across, and keep lumps. Calendar years

@@ -68,7 +68,9 @@ fn meaning_after(before: Str, named: Basis) -> Basis? {
 pub fn as_of(titles: [Text]) -> Int? {
   text = normalized(titles)
   [_, after] = text.split_text(" as of ") else return none
-  (year, _) = after.cut(' ')
+  [year, next, ..] = after.split(' ').list() else return none
+  if next.parse_digits(10) is not none { return none }
+
   if year.size == 4 { Int(try year.parse_digits(10)) } else { none }
 }
 
