@@ -88,3 +88,9 @@ test "what can't be read is refused, and never skipped" {
 
   expect sheet("AY,1,2/2021/2022") fails BadTable { reason: "there are no figures in it" }
 }
+
+test "a row that lacks its heading doesn't replace the headings above it" {
+  expect sheet("AY,1/,2074/2022,1501") fails BadTable {
+    reason: "line 2: \"\" isn't a year or an age",
+  }
+}
