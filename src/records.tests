@@ -234,6 +234,13 @@ test "a first line that can't be read is refused, and never skipped" (
   expect read_answering(books.laid_out(rows, style), book, style, omitted) fails BadTable { .. }
 }
 
+test "a row that lacks its heading is refused" (book: Book, style: Style, pick: u8) {
+  var rows = books.table_of(book, style, Omissions {})
+  at = 1 + Int(pick) % (rows.size - 1)
+  rows[at][0] = style.blank.text
+  expect edition.parse(books.laid_out(rows, style), Choices {}) fails BadTable { .. }
+}
+
 test "a table survives being written one way and then the other" (
   book: Book,
   style: Style,
