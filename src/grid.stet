@@ -95,7 +95,10 @@ fn find_separator(lines: [Str]) -> csv.Separator? {
   }
 
   // Where spaces separate the numbers, a comma marks thousands.
-  spaced = with_digits.count(line => has_spaced_numbers(line))
+  spaced = with_digits.count(line => {
+    has_spaced_numbers(line) or (line.trim().contains("  ") and not line.has(','))
+  })
+
   with_commas = with_digits.count(line => {
     is_split_by_commas(line) and not (is_prose(line) and is_words(line.cut(',').0.trim()))
   })
@@ -167,12 +170,16 @@ fn count_titles(lines: [SplitLine]) -> Int {
 fn judge(line: SplitLine, below: [SplitLine], widest: Int) -> Verdict {
   cells = filled(line)
   numbers = cells[1..].count(cell => has_digit(cell))
-  if starts_with_corner(below) {
-    return if numbers >= max(widest - 1, 2) { judge_headings(line, numbers) } else { :title }
-  }
 
   // Above a narrow table, "Paid as of 2024" would pass for a corner and one heading.
   if numbers == 1 and cells[0].lower_ascii().ends_with("as of") { return :title }
+
+  if starts_with_corner(below) {
+    // What looks like a blank corner may be a row that lacks its heading.
+    fewest = max(widest - 1, if starts_with_words(below[0]) { 2 } else { 1 })
+    return if numbers >= fewest { judge_headings(line, numbers) } else { :title }
+  }
+
   if numbers >= 2 or (numbers == 1 and cells.size >= widest) {
     return judge_headings(line, numbers)
   }

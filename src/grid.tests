@@ -113,6 +113,10 @@ test "a footnote's mark doesn't hide the spaces between figures" {
   expect parse("950*  900\n1,000").lines[1].cells == ["1,000"]
 }
 
+test "spaced headings show that a comma below them marks thousands" {
+  expect parse("Paid      1\n      1,000").lines[1].cells == ["", "1,000"]
+}
+
 test "a title's comma doesn't split thousands" {
   expect parse("Paid, as of 2022\n1,000  1,500\n1,100").lines[0].cells == ["1,000", "1,500"]
 }
