@@ -10,6 +10,21 @@
    is refused until it says 0.
 4. **Are amounts with decimals wanted?** The spec speaks of whole amounts. Up to two places are kept
    exactly. Three are refused, since `1.234` may mean 1234.
+5. **Should a table have to have a corner cell and headings?** Without them, some text has two
+   meanings, and the command picks one. Its questions show the first figures that it read, but options
+   skip those, and then a wrong pick gives wrong records with no warning:
+   - `2021,5,7` is three payments, and two-digit years such as `21`, `22` are payments too.
+   - A single column of `1,100` and `1,200` is two columns. So is `1 100`.
+   - A first column of payments that count, such as 1200 and 1201, is accident years.
+   - A row that starts with `#N/A` is a title, so later rows move up a year.
+
+   Refusing such tables would end this, but also the reading of bare staircases.
+6. **Should a lumped yearly payment be marked `*` when its sum changed?** If one edition has 50 and 25
+   and the next lumps them as 80, the 80 gets `?`, just as an unchanged 75 would. The list of payments
+   that differ does show it as rewritten. The mark could follow that list instead.
+7. **Should every table have to say its latest year?** A table with calendar headings, or with one row
+   or column of ages, is taken to end with its last figure. So future cells that were filled with
+   zeros, as in a lone row of `5,0,0`, are read as figures unless a title or `--as-of` gives the year.
 
 ## Rules that must always hold
 1. A blank future cell is never read as zero, or as any other figure.
@@ -24,15 +39,15 @@
 ## Other rules
 - The first age is the accident year itself, whether it's headed 0, 1 or 12. Output counts from 1.
 - Years and ages can't skip. Quarters and other parts of a year are refused.
-- After age 5, both `5+` and `6+` mean all later ages. A lump ends at the latest calendar year.
+- After age 5, both `5+` and `6+` mean all later ages, and `>` is read as `+` is. A lump ends at the
+  latest calendar year. A span of ages, even `1-12`, is in years unless the ages start at 12.
 - A side with no headings runs from oldest accident year, or first age, onward.
 - With no headings down the side, a row of blanks above a figure is refused, and so is a first column
   of dashes. Empty lines, rules such as `-----` and empty cells above or left of the table are skipped.
 - With no corner cell, plain numbers are headings if they count years, or count from 0, 1 or 12.
-  One number alone doesn't count, so `2021,5,7` is three figures. Nor does a first line that's wider
-  than the rest, if no number in the table has more than two digits, as in `1 2 3`, `4 5`, `6`.
-- A comma marks thousands in quotes, or where something else separates the cells. In a single column,
-  `1,100` is two cells.
+  One number alone doesn't count. Nor does a first line that's wider than the rest, if no number in
+  the table has more than two digits, as in `1 2 3`, `4 5`, `6`.
+- A comma marks thousands in quotes, or where something else separates the cells.
 - A line such as `Paid as of 2024` is a title, however narrow the table is. One that may be a title
   or headings, such as `Motor 2016` above two columns, is refused until it starts with `#`, or its
   cells are set apart by two spaces or a separator with no space after it.
@@ -55,8 +70,6 @@
 - `convert` and `compare` draw accident years down and ages across, and keep lumps. Calendar years
   that can't be redrawn as ages stay as they are.
 - `compare` marks the kind of figures that the later edition holds, unless `--show` says otherwise.
-- A yearly payment gets `?` if the editions lump its years differently. The list of payments that
-  differ still compares their sums.
 - Editions of the same calendar year can be compared. Editions in the wrong order are refused.
 - `compare` exits with 0 whether or not anything changed. It won't save records over a file that
   holds either edition's text, even one that was piped in, or a copy.

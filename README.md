@@ -48,7 +48,8 @@ record has one of these statuses:
 ## What it reads
 
 A UTF-8 file, or `-` for standard input, with cells separated by spaces, commas, semicolons, tabs or
-bars. Titles may stand above the table, and a line that starts with `#` is a title anywhere.
+bars. Titles may stand above the table, and a line that starts with `#` is a title anywhere. A
+title that could pass for part of the table needs its `#`.
 
 | Layout | Down | Across |
 |-|-|-|
@@ -72,7 +73,7 @@ writes no records, and exits with 3. These options answer in advance. For `compa
 |-|-|
 | `--layout LAYOUT` | shape and headings allow two orientations |
 | `--first-year YEAR` | the accident years are only numbered, or have no headings |
-| `--as-of YEAR` | no blank shows where the future starts, and no title says "as of 2024" |
+| `--as-of YEAR` | in a table of several ages and accident years, no blank shows where the future starts, and no title says "as of 2024" |
 | `--amounts running\|yearly` | the titles are unclear, or some figures fall and no title says "cumulative" or "incremental" |
 
     triangle records examples/bare.txt --layout left --first-year 2021 --amounts running
@@ -87,7 +88,7 @@ Proved, for every input on which the command doesn't crash or run out of memory:
 | What's proved | Where the proof stops |
 |-|-|
 | **Blanks.** A triangle holds just the amounts in its cells. Its shape is accepted exactly when every past cell has a figure and every other cell is blank. | Finding the cells in the text, and the latest calendar year if you don't give it, is only tested. |
-| **Years.** Each figure has the calendar years that its headings name, under a lump too, and the first calendar heading also takes any years before it. Transposed and right-aligned tables keep each accident year's figures in order. No year is skipped or counted twice. | Telling headings from figures, reading their words, and putting them in rising order are only tested. |
+| **Years.** Each figure has the calendar years that its headings name, under a lump too, and the first calendar heading also takes any years before it. Transposed and right-aligned tables keep each accident year's figures in order. No year is skipped or counted twice, and calendar headings reach the edition's latest year. | Telling titles, headings and figures apart, reading the headings' words, and putting them in rising order are only tested. So is refusing yearly payments whose first years are missing. |
 | **Conversion.** Each payment is its running total less the one before. So a row that's read again from either kind of figure has all its amounts back. | Reading and printing amounts, and working out which kind a table holds, are only tested. |
 | **Asking.** If two layouts fit and you chose none, you're asked. A table is read only in your layout or the only one that fits. Nothing is printed or saved before every table has been read. | Which layouts fit, and passing on your options and answers, are only tested. |
 | **Comparing.** Every accident year that has figures is compared once. Its records follow one another, each with the right years, payments, running totals and status. Years that both editions tell apart are never merged. | Writing the records is only tested. |
@@ -100,4 +101,5 @@ end before it starts, columns rise, each row has a cell for each column, and no 
 The tests write generated books in every arrangement and notation, with and without titles and
 headings. They check the records, conversions, marks, comparisons and reports against a plain model.
 They also try every pattern of blanks up to three rows by four columns against a model of the
-layouts, damage tables, run each command, and try 400 accident years in the built program.
+layouts, add titles and future headings, blank out rows and headings, damage tables, run each command,
+and try 400 accident years in the built program.
