@@ -361,3 +361,33 @@ test "records that can't be saved stop the report" with scenarios {
     expect (stopped.exit_code, stopped.stdout) == (2, "")
   })
 }
+
+test "a row that starts with #N/A is read" with scenarios {
+  table = each(
+    "Cumulative paid\nAY2023,AY2022,AY2021\n120,110,100\n#N/A,160,150\n#N/A,#N/A,175\n",
+    """
+      Cumulative paid
+      # N/A means not yet known
+      AY      1     2     3
+      2021  100   150   175
+      2022  110   160  #N/A
+      2023  120  #n/a  #N/A
+      """,
+  )
+  with_tool(() => {
+    read = run_command("records -", input: table)
+    expect (read.exit_code, read.stdout) == (0, records_2023)
+  })
+}
+
+test "#N/A in a past year is refused" with scenarios {
+  table = "Cumulative paid as of 2023\nAY,1,2,3\n2021,100,#N/A,175\n2022,110,160,#N/A\n2023,120,#N/A,#N/A\n"
+  hole = """
+    triangle: standard input: it isn't a claim triangle
+      as left: line 3, column 3 is blank, but isn't in the future (write 0 for a zero)
+
+    """
+  with_tool(() => {
+    expect run_command("records -", input: table) == CommandResult { exit_code: 1, stderr: hole }
+  })
+}
