@@ -32,6 +32,7 @@ pub table Blank | text: Str {
   dash          | "-"
   dot           | "."
   not_available | "n/a"
+  spreadsheet   | "#N/A"
 }
 
 pub data Style {

@@ -149,6 +149,44 @@ test "blanks in place of a row or a column are refused" (
   expect read_answering(books.laid_out(rows, style), book, style, omitted) fails BadTable { .. }
 }
 
+// Any cell may be overwritten, even a heading or the corner.
+data Overwrite { row: u8, column: u8, with_text: Filler }
+
+table Filler | text: Str {
+  blank      | "n/a"
+  empty      | ""
+  words      | "to come"
+}
+
+// The records, or why there are none.
+fn outcome(text: Str, book: Book, style: Style, omitted: Omissions) -> Text {
+  of_triangle(read_answering(text, book, style, omitted)) catch e {
+    match e {
+      BadTable(bad) => bad.reason
+      Question(question) => question.text
+    }
+  }
+}
+
+test "#N/A is read just as n/a is, in a sound table or a broken one" (
+  book: Book,
+  any_style: Style,
+  omitted: Omissions,
+  overwrites: [Overwrite?; 3],
+) {
+  style = Style { ..writable(any_style, omitted), blank: :not_available }
+  var rows = books.table_of(book, style, omitted)
+  for change in overwrites.filter_map(each => each) {
+    edit row = rows[Int(change.row) % rows.size]
+    row[Int(change.column) % row.size] = change.with_text.text
+  }
+
+  spelling = each("#N/A", "#n/a")
+  respelled = rows.map(row => row.map(cell => cell.replace("n/a", spelling)))
+  expect outcome(books.laid_out(respelled, style), book, style, omitted)
+    == outcome(books.laid_out(rows, style), book, style, omitted)
+}
+
 test "a heading for the future, with or without a corner, changes no record" (
   book: Book,
   any_style: Style,
@@ -229,7 +267,7 @@ test "a first line that can't be read is refused, and never skipped" (
   }
 
   // One cell alone is just what a title looks like.
-  if rows[0].count(cell => cell is not "" | "-" | "." | "n/a") < 2 { return }
+  if rows[0].count(cell => cell is not "" | "-" | "." | "n/a" | "#N/A") < 2 { return }
 
   expect read_answering(books.laid_out(rows, style), book, style, omitted) fails BadTable { .. }
 }
