@@ -16,7 +16,6 @@
    - `2021,5,7` is three payments, and two-digit years such as `21`, `22` are payments too.
    - A single column of `1,100` and `1,200` is two columns. So is `1 100`.
    - A first column of payments that count, such as 1200 and 1201, is accident years.
-   - A row that starts with `#N/A` is a title, so later rows move up a year.
 
    Refusing such tables would end this, but also the reading of bare staircases.
 6. **Should a lumped yearly payment be marked `*` when its sum changed?** If one edition has 50 and 25
@@ -35,6 +34,7 @@
    difference between the editions.
 6. An earlier figure is marked as changed exactly when the editions give different amounts for the
    same years.
+7. Writing a table's blanks as `#N/A` or as `n/a` never changes how it's read.
 
 ## Other rules
 - The first age is the accident year itself, whether it's headed 0, 1 or 12. Output counts from 1.
@@ -47,6 +47,8 @@
 - With no corner cell, plain numbers are headings if they count years, or count from 0, 1 or 12.
   One number alone doesn't count. Nor does a first line that's wider than the rest, if no number in
   the table has more than two digits, as in `1 2 3`, `4 5`, `6`.
+- Where spaces separate the cells, `#N/A means unknown` starts with a blank cell, so below the table
+  it needs a `#` of its own. `#N/A` and figures with the wrong separator are refused, not skipped.
 - A comma marks thousands in quotes, or where something else separates the cells.
 - A line such as `Paid as of 2024` is a title, however narrow the table is. One that may be a title
   or headings, such as `Motor 2016` above two columns, is refused until it starts with `#`, or its

@@ -48,8 +48,8 @@ record has one of these statuses:
 ## What it reads
 
 A UTF-8 file, or `-` for standard input, with cells separated by spaces, commas, semicolons, tabs or
-bars. Titles may stand above the table, and a line that starts with `#` is a title anywhere. A
-title that could pass for part of the table needs its `#`.
+bars. Titles may stand above the table, and a line that starts with `#` is a title anywhere, unless
+its first cell is `#N/A`. A title that could pass for part of the table needs its `#`.
 
 | Layout | Down | Across |
 |-|-|-|
@@ -61,7 +61,8 @@ title that could pass for part of the table needs its `#`.
 - **Headings** run in either direction, and may be missing. Ages count from 0, 1 or 12 months.
   Old columns can be lumped, as in `4-6`, `7+` or `2019 & prior`.
 - **Amounts** look like `1234`, `1,234.50`, `-12` or `(12)`, and can be of any size.
-- **Blanks** are empty, a dash, `.`, `NA` or `n/a`. A future cell has to be blank, and gets no record.
+- **Blanks** are empty, a dash, `.`, `NA`, `n/a` or `#N/A`, in capitals or not. A future cell has to
+  be blank, and gets no record.
 
 ## When it asks
 

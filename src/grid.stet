@@ -23,12 +23,14 @@ data SplitLine { number: Int, text: Text, pieces: List<Piece> }
 type Verdict = title | headings | unclear
 
 const rule_characters = ascii_set("-=_+|: \t")
+const cell_ends = ascii_set(",;|\t ")
 
 pub fn parse(text: Str) -> Grid {
   var titles = List<Text>(), numbered = List<(Int, Str)>()
   plain = text.trim_prefix("\u{feff}").replace("\r\n", "\n").replace("\r", "\n")
+  na_rows = rows_starting_with_na(plain.lines())
   for index, line in plain.lines() {
-    if line.trim().strip_prefix("#") is some(comment) {
+    if line.trim().strip_prefix("#") is some(comment) and not na_rows.has(index) {
       titles.push(comment)
     } else {
       numbered.push((index + 1, line))
@@ -63,6 +65,33 @@ pub fn parse(text: Str) -> Grid {
   }
 }
 
+// The indexes of the lines whose # starts a blank cell, and not a title.
+fn rows_starting_with_na(lines: [Str]) -> Set<Int> {
+  var rows = Set<Int>()
+  if not lines.any(line => starts_like_na(line)) { return rows }
+
+  // Where the first cell ends depends on the separator, which these lines may be needed to show.
+  separator =
+    find_separator(lines.filter(line => starts_like_na(line) or not line.trim().starts_with("#")))
+  for index, line in lines {
+    if starts_like_na(line) and is_row(line.trim(), separator) { rows.add(index) }
+  }
+
+  rows
+}
+
+fn starts_like_na(line: Str) -> Bool { line.trim().first_bytes(4).equals_no_case_ascii("#n/a") }
+
+// A row with the wrong separator counts too, so that it's refused and not skipped.
+fn is_row(line: Str, separator: csv.Separator?) -> Bool {
+  first_cell = match separator {
+    some(character) => unicode.trim(line.cut(character).0)
+    none => spacing.split(line, cell => not is_words(cell))[0].text
+  }
+
+  is_blank(first_cell) or not line.split_in(cell_ends).any(cell => is_words(cell))
+}
+
 fn is_rule(line: SplitLine) -> Bool { line.text.trim_chars(rule_characters).is_empty() }
 
 // Above the table's `top` line, empty cells are only a margin. Just below it, `|-|-|` is a rule.
@@ -75,7 +104,7 @@ fn is_blank_row(line: SplitLine, top: Int) -> Bool {
 
 // These stand for a blank, and never for zero.
 fn is_blank(cell: Str) -> Bool {
-  cell.lower_ascii() is "" | "-" | "–" | "—" | "." | "na" | "n/a"
+  cell.lower_ascii() is "" | "-" | "–" | "—" | "." | "na" | "n/a" | "#n/a"
 }
 
 fn has_digit(text: Str) -> Bool { text.bytes.any(byte => byte.is_digit()) }

@@ -20,7 +20,7 @@ test "reads a spreadsheet's export" {
 }
 
 test "dashes and the like are blank" {
-  blank = each("-", "–", ".", "NA", "n/a")
+  blank = each("-", "–", ".", "NA", "n/a", "#N/A")
   expect cells_of("2021,5,7,8\n2022,{blank},6,{blank}") == "2021,5,7,8/2022,,6"
 }
 
@@ -28,6 +28,18 @@ test "titles and comments are set aside" {
   grid = parse("Motor, 2021 to 2022\n# Cumulative\nAY,1,2\n2021,5,7\n2022,6\n# In euros\n")
   expect grid.titles == [" Cumulative", " In euros", "Motor, 2021 to 2022"]
   expect grid.lines.map(line => line.number) == [3, 4, 5]
+}
+
+test "a line that starts with # is a title, unless its first cell is #N/A" {
+  title = each("# N/A means not yet known", "#N/A: unknown; 0: nil", "#N/Atlantic", "#N/A, or -")
+  table = each("5 7 9", "5;7;9", "5\t7\t9")
+  expect cells_of(each("{title}\n{table}", "{table}\n{title}")) == "5,7,9"
+  expect cells_of("5,7\n#N/A means not yet known\n6") == "5,7/6"
+}
+
+test "a row that starts with #N/A is kept, however it's set out" {
+  row = each("#N/A,6", " #N/A , 6", "#N/A,to come", "#N/A;6", "#N/A 6")
+  expect parse("5,7,8\n4,7,8\n{row}").lines.size == 3
 }
 
 test "headings that can't be read aren't taken for a title" {
