@@ -391,3 +391,105 @@ test "#N/A in a past year is refused" with scenarios {
     expect run_command("records -", input: table) == CommandResult { exit_code: 1, stderr: hole }
   })
 }
+
+test "a lump is marked by the sum of the earlier payments in it" with scenarios {
+  earlier = """
+    Incremental paid as of 2023
+    AY,1,2,3,4
+    2020,100,50,25,5
+    2021,110,60,30
+    2022,120,70
+    2023,130
+    """
+  later = """
+    Incremental paid as of 2024
+    AY,1,2-3,4,5
+    2020,100,80,5,2
+    2021,110,90,6
+    2022,120,100
+    2023,130,75
+    2024,140
+    """
+  expected = """
+    Yearly payments as of 2024, against the edition of 2023
+    Accident year\\Age    1   2-3   4   5
+    2020               100    80*  5   2+
+    2021               110    90   6+
+    2022               120   100?
+    2023               130    75+
+    2024               140+
+    * changed   + new   ? no earlier figure for the same years
+
+    Earlier payments that differ
+    Accident year    Paid in  Earlier  Later  Change       Status
+    2020           2021-2022       75     80      +5    rewritten
+    2022           2023-2024       70    100     +30  unseparated
+
+    Total paid
+    Accident year  Earlier  Rewritten  New payments  Unseparated  Later
+    2020               180         +5            +2            0    187
+    2021               200          0            +6            0    206
+    2022               190          0             0          +30    220
+    2023               130          0           +75            0    205
+    2024                            0          +140            0    140
+    All                700         +5          +223          +30    958
+
+    """
+  with_tool(() => {
+    write_file("earlier", earlier)
+    expect run_command("compare earlier -", input: later) == CommandResult { stdout: expected }
+  })
+}
+
+test "a figure that starts or ends inside an earlier lump is marked ?" with scenarios {
+  earlier = """
+    Incremental paid as of 2023
+    AY,1-2,3,4,5
+    2019,150,25,5,3
+    2020,170,30,6
+    2021,190,35
+    2022,200
+    2023,130
+    """
+  later = """
+    Incremental paid as of 2024
+    AY,1,2,3-4,5,6
+    2019,100,50,30,3,1
+    2020,110,60,38,4
+    2021,120,70,42
+    2022,125,75,40
+    2023,130,80
+    2024,140
+    """
+  expected = """
+    Yearly payments as of 2024, against the edition of 2023
+    Accident year\\Age    1    2   3-4   5   6
+    2019               100?  50?   30   3   1+
+    2020               110?  60?   38*  4+
+    2021               120?  70?   42?
+    2022               125?  75?   40+
+    2023               130   80+
+    2024               140+
+    * changed   + new   ? no earlier figure for the same years
+
+    Earlier payments that differ
+    Accident year    Paid in  Earlier  Later  Change       Status
+    2020           2022-2023       36     38      +2    rewritten
+    2021           2023-2024       35     42      +7  unseparated
+
+    Total paid
+    Accident year  Earlier  Rewritten  New payments  Unseparated  Later
+    2019               183          0            +1            0    184
+    2020               206         +2            +4            0    212
+    2021               225          0             0           +7    232
+    2022               200          0           +40            0    240
+    2023               130          0           +80            0    210
+    2024                            0          +140            0    140
+    All                944         +2          +265           +7   1218
+
+    """
+  with_tool(() => {
+    write_file("earlier", earlier)
+    expect run_command("compare earlier -", input: later) == CommandResult { stdout: expected }
+  })
+}
