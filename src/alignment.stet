@@ -48,6 +48,10 @@ pub spec fn are_comparable(earlier: [Figure], later: [Figure], cutoff: Int) -> B
     and end_by(earlier, cutoff)
 }
 
+pub spec fn follow_one_another(figures: [Figure]) -> Bool {
+  are_unbroken(figures, first_year(figures, []))
+}
+
 // With no figures there are no stretches, so any year will do.
 spec fn first_year(earlier: [Figure], later: [Figure]) -> Int {
   earlier.first()?.period.first else later.first()?.period.first else 0
@@ -87,8 +91,17 @@ spec fn Stretch.is_true_to(self, earlier: [Figure], later: [Figure], cutoff: Int
     and @has_true_status(was, now, cutoff)
 }
 
-spec fn within(figures: [Figure], period: Period) -> [Figure] {
+pub spec fn within(figures: [Figure], period: Period) -> [Figure] {
   figures.filter(figure => period.contains(figure.period))
+}
+
+// Each of the period's years is in a figure that has no years outside it.
+pub spec fn fill(figures: [Figure], period: Period) -> Bool {
+  every year: Int {
+    if period.has(year) {
+      any figure in figures { figure.period.has(year) and period.contains(figure.period) }
+    }
+  }
 }
 
 spec fn splits_none(period: Period, figures: [Figure]) -> Bool {

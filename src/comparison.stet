@@ -1,10 +1,11 @@
 // Compares two editions: what moved in each accident year, and which figures changed.
 import ./alignment {
-  Status, Stretch, earlier_paid, later_paid, is_aligned, new_paid, paid_after, paid_in,
-  paid_or_nothing,
+  Status, Stretch, earlier_paid, later_paid, fill, follow_one_another, is_aligned, new_paid,
+  paid_after, paid_in, paid_or_nothing, within,
 }
 import ./amounts { Amount }
 import ./basis { Basis }
+import ./columns { Period }
 import ./triangle { Figure, Triangle, end_by }
 
 pub data AccidentYear { year: Int, stretches: List<Stretch> }
@@ -148,23 +149,21 @@ pub table Mark | sign: Str {
 
 // Marks a figure of the later edition, given the earlier one's for the same accident year.
 pub fn mark(figure: Figure, earlier: [Figure], cutoff: Int, shown: Basis) -> Mark {
-  proved require end_by(earlier, cutoff)
+  proved require end_by(earlier, cutoff), follow_one_another(earlier)
 
-  // A figure is marked as changed exactly if the earlier edition has another amount for its years.
-  claim (result == :changed) == any each in earlier {
-    covers_same_years(each, figure, shown) and each.amount(shown) != figure.amount(shown)
-  }
-
-  // It's left unmarked only if the earlier edition has that very amount.
-  claim if result == :same {
-    any each in earlier {
-      covers_same_years(each, figure, shown) and each.amount(shown) == figure.amount(shown)
-    }
-  }
-
+  // A figure is marked as changed exactly if the earlier edition gives another amount for its
+  // years, and is left unmarked exactly if it gives that very amount.
+  spec given = amount_given(earlier, figure.period, shown)
+  claim (result == :changed) == (given is some(was) and was != figure.amount(shown).value())
+  claim (result == :same) == (given is some(was) and was == figure.amount(shown).value())
   claim (result == :new) == (figure.period.first > cutoff)
-  claim if result == :unmatched {
-    every each in earlier { not covers_same_years(each, figure, shown) }
+
+  // Where one earlier figure has the same years, no other affects the mark.
+  claim every each in earlier {
+    if each.period.last == figure.period.last
+        and (shown == :running or each.period.first == figure.period.first) {
+      result == if each.amount(shown) == figure.amount(shown) { :same } else { :changed }
+    }
   }
 
   counterparts = earlier.filter(each => covers_same_years(each, figure, shown))
@@ -172,6 +171,15 @@ pub fn mark(figure: Figure, earlier: [Figure], cutoff: Int, shown: Basis) -> Mar
   if not counterparts.is_empty() { return :same }
 
   if figure.period.first > cutoff { :new } else { :unmatched }
+}
+
+// What the figures give for just these years, in one figure or in several. A running total covers
+// every year from the accident on.
+spec fn amount_given(figures: [Figure], period: Period, shown: Basis) -> Int? {
+  match shown {
+    :running => (try figures.first_where(each => each.period.last == period.last)).total.value()
+    :yearly => if fill(figures, period) { paid_in(within(figures, period)) } else { none }
+  }
 }
 
 // A running total covers every year from the accident on.

@@ -56,10 +56,11 @@ test "a mark is the book's own, however each edition is arranged" (
     for figure in row.figures {
       (first, last) = (figure.period.first, figure.period.last)
       from = if shown == :running { year } else { first }
-      was_shown = old_spans.any(span => span.1 == last and (shown == :running or span.0 == first))
+      is_past_edition = last > book.as_of() or old_spans.is_empty()
+      cuts_a_lump = old_spans.any(span => span.0 < from <= span.1 or span.0 <= last < span.1)
       expected: Mark = if first > book.as_of() {
         :new
-      } else if not was_shown {
+      } else if is_past_edition or cuts_a_lump {
         :unmatched
       } else if book.paid(year, from, last) == next.paid(year, from, last) {
         :same

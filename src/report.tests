@@ -148,3 +148,17 @@ test "the marked triangle has the later figures, each with its own mark" (pair: 
   drawn = pair.report(kind)[0]
   expect drawn[2..drawn.size - 1] == expected
 }
+
+test "a payment is marked as changed exactly when it's listed as rewritten" (pair: Pair) {
+  (earlier, later) = (pair.earlier(), pair.later())
+  for row in later.rows {
+    year = row.accident_year
+    rewritten = pair.entries(year).filter(each => each.status == "rewritten")
+    for figure in row.figures {
+      mark = comparison.mark(figure, earlier.figures_of(year), earlier.as_of, :yearly)
+      expect (mark == :changed) == rewritten.any(
+        each => (each.first, each.last) == (figure.period.first, figure.period.last)
+      )
+    }
+  }
+}
