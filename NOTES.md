@@ -18,10 +18,7 @@
    - A first column of payments that count, such as 1200 and 1201, is accident years.
 
    Refusing such tables would end this, but also the reading of bare staircases.
-6. **Should a lumped yearly payment be marked `*` when its sum changed?** If one edition has 50 and 25
-   and the next lumps them as 80, the 80 gets `?`, just as an unchanged 75 would. The list of payments
-   that differ does show it as rewritten. The mark could follow that list instead.
-7. **Should every table have to say its latest year?** A table with calendar headings, or with one row
+6. **Should every table have to say its latest year?** A table with calendar headings, or with one row
    or column of ages, is taken to end with its last figure. So future cells that were filled with
    zeros, as in a lone row of `5,0,0`, are read as figures unless a title or `--as-of` gives the year.
 
@@ -32,8 +29,8 @@
 4. Every figure is put in the calendar years it belongs to, however the table was arranged.
 5. Rewritten history is never reported as a new payment, and the parts of a comparison add up to the
    difference between the editions.
-6. An earlier figure is marked as changed exactly when the editions give different amounts for the
-   same years.
+6. A figure is marked as changed exactly when the earlier edition gives another amount for the same
+   years, in one figure or in several.
 7. Writing a table's blanks as `#N/A` or as `n/a` never changes how it's read.
 
 ## Other rules

@@ -35,6 +35,9 @@ The 2024 edition is transposed and holds yearly payments, and the last command p
     2024                            0          +130    130
     All                455         +5          +235    695
 
+A lumped yearly payment is marked by the sum of the earlier payments in it. It gets `?` if it reaches
+past the earlier edition. So does any yearly payment that starts or ends inside an earlier lump.
+
 `compare --records FILE` also saves the comparison as CSV, and `--records -` prints only that. Each
 record has one of these statuses:
 
@@ -94,7 +97,7 @@ Proved, for every input on which the command doesn't crash or run out of memory:
 | **Asking.** If two layouts fit and you chose none, you're asked. A table is read only in your layout or the only one that fits. Nothing is printed or saved before every table has been read. | Which layouts fit, and passing on your options and answers, are only tested. |
 | **Comparing.** Every accident year that has figures is compared once. Its records follow one another, each with the right years, payments, running totals and status. Years that both editions tell apart are never merged. | Writing the records is only tested. |
 | **New and rewritten.** A payment that differs for the same years is reported as rewritten, and nothing is unseparated without a lump. An accident year's new payments are exactly its figures that start after the earlier edition, and the parts of its change add up. | Printing the report, and gathering its `All` line, are only tested. |
-| **Marks.** A figure is marked as changed exactly if the earlier edition has a figure for the same years with another amount, and as new exactly if it starts after that edition. | Drawing the triangle and its signs is only tested. |
+| **Marks.** A figure is marked as changed exactly if the earlier edition gives another amount for the same years, in one figure or in several. It's unmarked exactly if that's the same amount, and new exactly if it starts after that edition. | Drawing the triangle and its signs is only tested. |
 
 The proofs rely on four things that are checked as the command runs: a period or a heading doesn't
 end before it starts, columns rise, each row has a cell for each column, and no year overflows.

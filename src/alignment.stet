@@ -306,6 +306,24 @@ fn sum_of(figures: [Figure]) -> Sum? {
   Sum { paid, total: last.total }
 }
 
+// What was paid in just these years. Returns none if they cut a lump, or go beyond the figures.
+pub fn paid_for(figures: [Figure], period: Period) -> Amount? {
+  proved require follow_one_another(figures)
+  claim (result is not none) == fill(figures, period)
+  claim if result is some(paid) { paid.value() == paid_in(within(figures, period)) }
+  claim every figure in figures {
+    if figure.period == period { result is some(paid) and paid.value() == figure.paid.value() }
+  }
+
+  proof figures_are_in_order(figures, first_year(figures, []))
+  prove period.has(period.first) and period.has(period.last)
+  from = try figures.find_where(each => each.period.first == period.first)
+  to = try figures.find_where(each => each.period.last == period.last)
+  proof run_is_within(figures, from, to + 1, period)
+  proof run_fills(figures, from, to, period)
+  sum_of(figures[from..to + 1])?.paid
+}
+
 // If both editions have a figure for the same years, and the payments differ, that's reported as
 // rewritten, with both payments.
 pub proof fn rewritten_history_is_reported(

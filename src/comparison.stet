@@ -166,11 +166,20 @@ pub fn mark(figure: Figure, earlier: [Figure], cutoff: Int, shown: Basis) -> Mar
     }
   }
 
-  counterparts = earlier.filter(each => covers_same_years(each, figure, shown))
-  if counterparts.any(each => each.amount(shown) != figure.amount(shown)) { return :changed }
-  if not counterparts.is_empty() { return :same }
+  counterpart = match shown {
+    :running => copy earlier.first_where(each => each.period.last == figure.period.last)?.total
+    :yearly => alignment.paid_for(earlier, figure.period)
+  }
 
-  if figure.period.first > cutoff { :new } else { :unmatched }
+  amount = counterpart else return if figure.period.first > cutoff { :new } else { :unmatched }
+  proof amount.equals_by_value(figure.amount(shown))
+  prove every each in earlier {
+    if shown == :yearly and each.period == figure.period { each.paid == amount }
+  } by {
+    each.paid.equals_by_value(amount)
+  }
+
+  if amount == figure.amount(shown) { :same } else { :changed }
 }
 
 // What the figures give for just these years, in one figure or in several. A running total covers
@@ -179,16 +188,5 @@ spec fn amount_given(figures: [Figure], period: Period, shown: Basis) -> Int? {
   match shown {
     :running => (try figures.first_where(each => each.period.last == period.last)).total.value()
     :yearly => if fill(figures, period) { paid_in(within(figures, period)) } else { none }
-  }
-}
-
-// A running total covers every year from the accident on.
-fn covers_same_years(a: Figure, b: Figure, shown: Basis) -> Bool {
-  claim result
-    == (a.period.last == b.period.last and (shown == :running or a.period.first == b.period.first))
-
-  match shown {
-    :running => a.period.last == b.period.last
-    :yearly => a.period == b.period
   }
 }

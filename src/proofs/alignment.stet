@@ -39,6 +39,18 @@ proof fn run_is_within(figures: [Figure], from: Int, to: Int, period: Period) {
   filter_all(figures[from..to], figure => period.contains(figure.period))
 }
 
+proof fn run_fills(figures: [Figure], from: Int, to: Int, period: Period) {
+  require follow_one_another(figures), 0 <= from <= to < figures.size
+  require figures[from].period.first == period.first, figures[to].period.last == period.last
+
+  claim fill(figures, period)
+
+  figures_are_in_order(figures, first_year(figures, []))
+  if from < to {
+    run_fills(figures, from, to - 1, Period { ..period, last: figures[to - 1].period.last })
+  }
+}
+
 proof fn later_figures_are_ignored(
   stretch: Stretch,
   earlier: [Figure],
