@@ -493,3 +493,17 @@ test "a figure that starts or ends inside an earlier lump is marked ?" with scen
     expect run_command("compare earlier -", input: later) == CommandResult { stdout: expected }
   })
 }
+
+const bare_options = "--layout left --first-year 2021 --amounts running"
+
+test "a first figure with a footnote's star is refused, unless # makes it a title" with scenarios {
+  with_tool(() => {
+    expect run_command("records - {bare_options}", input: "100*\n110\n120\n") == CommandResult {
+      exit_code: 1,
+      stderr: "triangle: standard input: line 1 may be a title or part of the table (if it's a title, start it with #)\n",
+    }
+
+    expect run_command("records - {bare_options}", input: "#100*\n110\n120\n").stdout.lines()[1..]
+      == ["2021,1,1,2021,2021,110,110", "2022,1,1,2022,2022,120,120"]
+  })
+}
