@@ -107,7 +107,7 @@ pub fn spans(book: Book, style: Style, accident_year: Int) -> List<(Int, Int)?> 
   })
 }
 
-fn noted(amount: Int, notation: Notation) -> Text {
+pub fn noted(amount: Int, notation: Notation) -> Text {
   match notation {
     :plain => "{amount}"
     :thousands => amount.with_commas()

@@ -266,10 +266,44 @@ test "a first line that can't be read is refused, and never skipped" (
     rows[0][0].add("*")
   }
 
-  // One cell alone is just what a title looks like.
-  if rows[0].count(cell => cell is not "" | "-" | "." | "n/a" | "#N/A") < 2 { return }
+  // One word alone, or a starred heading, is just what a title looks like.
+  is_figure = not has_top_headings(style, omitted) and not has_side_headings(style, omitted)
+  if not is_figure and rows[0].count(cell => cell is not "" | "-" | "." | "n/a" | "#N/A") < 2 {
+    return
+  }
 
   expect read_answering(books.laid_out(rows, style), book, style, omitted) fails BadTable { .. }
+}
+
+type Stars = one | two | spaced | leading
+
+test "an amount with stars just above any table is refused, and with # changes no record" (
+  book: Book,
+  any_style: Style,
+  any_omitted: Omissions,
+  amount: i32,
+  stars: Stars,
+  has_blank: Bool,
+) {
+  omitted = Omissions { ..any_omitted, title: true }
+  style = writable(any_style, omitted)
+  if has_lone_heading(book, style, omitted) { return }
+
+  figure = books.noted(amount, style.notation)
+  starred = match stars {
+    :one => "{figure}*"
+    :two => "{figure}**"
+    :spaced => "{figure} *"
+    :leading => "*{figure}"
+  }
+
+  rows = books.table_of(book, style, omitted)
+  var first = List.filled(if has_blank { rows[0].size } else { 1 }, Text(style.blank.text))
+  first[0] = starred
+  text = books.laid_out([first] + rows, style)
+  expect outcome("Motor\n{text}", book, style, omitted).starts_with("line 2")
+  expect outcome("#{text}", book, style, omitted).lines()[1..].map(line => copy line)
+    == expected_records(book, style)
 }
 
 test "a row that lacks its heading is refused" (book: Book, style: Style, pick: u8) {
