@@ -52,6 +52,8 @@
   cells are set apart by two spaces or a separator with no space after it.
 - Just above a table, a line that's set out like its rows is refused, not skipped: `AY,First,Later`
   or `2023*,120`. Above a line of headings with a corner, it's a title.
+- Just above any table, even one with a corner, a line of only an amount and stars is refused until
+  it starts with `#`: `100*`, or `** 2023 **`. With another footnote's mark, it's a title.
 - Names settle the orientation if they're on every heading (`AY1`, `Dev 1`), or if the corner names
   both sides (`Origin\Age`). One name in the corner doesn't.
 - Calendar headings need accident years that are written as years. A table of calendar years against

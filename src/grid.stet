@@ -50,6 +50,10 @@ pub fn parse(text: Str) -> Grid {
   body = lines[title_count..]
   if body.is_empty() { fail BadTable { reason: "there's no table in it" } }
 
+  if lines[..title_count].last() is some(above) and is_starred_amount(above) {
+    fail unclear_line(above)
+  }
+
   last_title = lines[..title_count].last()?.number else 0
   blank_rows = all.filter(line => {
     last_title < line.number < body[body.size - 1].number and is_blank_row(line, body[0].number)
@@ -185,13 +189,23 @@ fn count_titles(lines: [SplitLine]) -> Int {
     match judge(line, lines[i + 1..], widest) {
       :title => {}
       :headings => return i
-      :unclear => fail BadTable {
-        reason: "line {line.number} may be a title or part of the table (if it's a title, start it with #)",
-      }
+      :unclear => fail unclear_line(line)
     }
   }
 
   lines.size
+}
+
+fn unclear_line(line: SplitLine) -> BadTable {
+  BadTable {
+    reason: "line {line.number} may be a title or part of the table (if it's a title, start it with #)",
+  }
+}
+
+// A figure with a footnote's mark, such as `100*`. The line may have been cut at its thousands.
+fn is_starred_amount(line: SplitLine) -> Bool {
+  text = filled(line).join(",")
+  text.has('*') and amounts.parse(text.trim_chars(ascii_set("*(), "))) is not none
 }
 
 // A title has few numbers, such as a date, and the headings have one for each column. `widest` is
@@ -219,6 +233,8 @@ fn judge(line: SplitLine, below: [SplitLine], widest: Int) -> Verdict {
 // "Motor 2016" has as many numbers as the headings of one column would.
 fn judge_headings(line: SplitLine, numbers: Int) -> Verdict {
   cells = filled(line)
+  if has_digit(cells[0]) and is_starred_amount(line) { return :unclear }  // as in `(1,000)*`
+
   has_named_corner = headings.role_named(cells[0].cut('\\').0) is not none
   if has_named_corner or not is_prose(line.text) { return :headings }
 

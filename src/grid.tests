@@ -59,6 +59,16 @@ test "headings in words, or a row with a footnote's mark, aren't taken for a tit
   }
 }
 
+test "a starred amount is refused just above the table, and is a title higher up" {
+  (starred, table) =
+    (each("100*", "(100*)", "(1,000)*", "*1,000"), each("110\n120", "AY,1,2,3\n2021,5,6,7"))
+  expect parse("{starred}\n# Motor\n\n{table}") fails BadTable {
+    reason: "line 1 may be a title or part of the table (if it's a title, start it with #)",
+  }
+
+  expect parse("100*\nMotor*\n{table}").titles == ["100*", "Motor*"]
+}
+
 test "a title in a few cells may stand above a wider table with no headings" {
   title = each("Motor,Cumulative", "Motor, gross, cumulative")
   expect parse("{title}\n2021,5,6,7\n2022,5,6\n2023,5").titles == [title]
