@@ -188,3 +188,34 @@ pub fn laid_out(rows: [List<Text>], style: Style) -> Text {
 pub fn is_ambiguous(book: Book, style: Style) -> Bool {
   style.across == :calendar_years and book.as_of() == first_year
 }
+
+// What isn't headed has to be in the order that NOTES.md gives, and to have no lumps.
+pub fn writable(take style: Style, omitted: Omissions) -> Style {
+  if omitted.ages {
+    style = Style { ..style, lumped_columns: 0, paired_column: none, is_mirrored: false }
+  }
+
+  if omitted.accident_years == :left_out { style.is_newest_first = false }
+  if omitted.accident_years != :written and style.across == :calendar_years {
+    style.across = :ages_pushed_right
+  }
+
+  // Plain numbers that happen to count would be the missing headings.
+  if omitted.ages or omitted.accident_years == :left_out { style.notation = :accounting }
+  style
+}
+
+// With no corner, one plain number can't be told from a figure, as in `2015,5,7`.
+pub fn has_lone_heading(book: Book, style: Style, omitted: Omissions) -> Bool {
+  if omitted.accident_years != :left_out { return omitted.ages and book.extra_accident_years == 0 }
+
+  not omitted.ages and book.as_of() == first_year
+}
+
+pub fn has_top_headings(style: Style, omitted: Omissions) -> Bool {
+  if style.is_transposed { omitted.accident_years != :left_out } else { not omitted.ages }
+}
+
+pub fn has_side_headings(style: Style, omitted: Omissions) -> Bool {
+  if style.is_transposed { not omitted.ages } else { omitted.accident_years != :left_out }
+}

@@ -1,6 +1,7 @@
 // Editions of the model's books, as the program reads them.
-import ./books { Book, Few, Style }
+import ./books { Book, Few, Omissions, Style }
 import ./edition { Choices }
+import ./layout { Layout }
 import ./triangle { Triangle }
 
 // The layout is given, so that a table with a single figure can be read too.
@@ -16,4 +17,20 @@ pub fn next_edition(book: Book, has_new_year: Bool, restatements: [Restatement])
   for each in restatements { next.payments[each.accident_year][each.year] = each.paid }
   if has_new_year and next.extra_accident_years < 5 { next.extra_accident_years += 1 }
   next
+}
+
+pub fn true_layout(book: Book, style: Style, omitted: Omissions) -> Layout {
+  has_short_row = books.spans(book, style, book.last_accident_year()).has(none)
+  is_right = match style.across {
+    :calendar_years => has_short_row or not omitted.ages
+    :ages_pushed_right => has_short_row
+    :ages_from_0 | :ages_from_1 | :months => false
+  }
+
+  match (style.is_transposed, is_right) {
+    (false, false) => :left
+    (false, true) => :right
+    (true, false) => :transposed_left
+    (true, true) => :transposed_right
+  }
 }

@@ -1,9 +1,11 @@
 import ./basis { Basis }
-import ./books { Book, Omissions, Style }
+import ./books {
+  Book, Omissions, Style, has_lone_heading, has_side_headings, has_top_headings, writable,
+}
 import ./drawing
 import ./edition { Choices, Question, Year }
+import ./editions { true_layout }
 import ./grid { BadTable }
-import ./layout { Layout }
 
 fn expected_records(book: Book, style: Style) -> List<Text> {
   var lines = List<Text>()
@@ -28,45 +30,6 @@ test "every arrangement gives the book's own figures" (book: Book, style: Style)
 
   expect of_triangle(read(text)).lines()[1..].map(line => copy line)
     == expected_records(book, style)
-}
-
-// What isn't headed has to be in the order that NOTES.md gives, and to have no lumps.
-fn writable(take style: Style, omitted: Omissions) -> Style {
-  if omitted.ages {
-    style = Style { ..style, lumped_columns: 0, paired_column: none, is_mirrored: false }
-  }
-
-  if omitted.accident_years == :left_out { style.is_newest_first = false }
-  if omitted.accident_years != :written and style.across == :calendar_years {
-    style.across = :ages_pushed_right
-  }
-
-  // Plain numbers that happen to count would be the missing headings.
-  if omitted.ages or omitted.accident_years == :left_out { style.notation = :accounting }
-  style
-}
-
-// With no corner, one plain number can't be told from a figure, as in `2015,5,7`.
-fn has_lone_heading(book: Book, style: Style, omitted: Omissions) -> Bool {
-  if omitted.accident_years != :left_out { return omitted.ages and book.extra_accident_years == 0 }
-
-  not omitted.ages and book.as_of() == books.first_year
-}
-
-fn true_layout(book: Book, style: Style, omitted: Omissions) -> Layout {
-  has_short_row = books.spans(book, style, book.last_accident_year()).has(none)
-  is_right = match style.across {
-    :calendar_years => has_short_row or not omitted.ages
-    :ages_pushed_right => has_short_row
-    :ages_from_0 | :ages_from_1 | :months => false
-  }
-
-  match (style.is_transposed, is_right) {
-    (false, false) => :left
-    (false, true) => :right
-    (true, false) => :transposed_left
-    (true, true) => :transposed_right
-  }
 }
 
 // Reads the text as a user would who knows the book, and says only what's asked.
@@ -103,14 +66,6 @@ test "whatever a table leaves out is worked out rightly or asked for" (
   source = read_answering(text, book, style, omitted)
   expect source.as_of == book.as_of()
   expect of_triangle(source).lines()[1..].map(line => copy line) == expected_records(book, style)
-}
-
-fn has_top_headings(style: Style, omitted: Omissions) -> Bool {
-  if style.is_transposed { omitted.accident_years != :left_out } else { not omitted.ages }
-}
-
-fn has_side_headings(style: Style, omitted: Omissions) -> Bool {
-  if style.is_transposed { not omitted.ages } else { omitted.accident_years != :left_out }
 }
 
 // The latest row or column is left alone, since blanks there may be the future.
