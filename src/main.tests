@@ -507,3 +507,39 @@ test "a first figure with a footnote's star is refused, unless # makes it a titl
       == ["2021,1,1,2021,2021,110,110", "2022,1,1,2022,2022,120,120"]
   })
 }
+
+test "a wrong guess about headings gets a note, though options skip the questions" with scenarios {
+  yearly = "# Yearly payments as of 2024\nAccident year\\Age,1,2,3,4\n2021,21,79,50,25\n2022,22,88,50,\n2023,23,97,,\n"
+  records = """
+    accident_year,first_age,last_age,first_calendar_year,last_calendar_year,paid,running_total
+    2021,1,1,2021,2021,150,150
+    2021,2,2,2022,2022,25,175
+    2022,1,1,2022,2022,160,160
+
+    """
+  with_tool(() => {
+    expect run_command(
+      "convert - --to yearly --csv {bare_options}",
+      input: "21,100,150,175\n22,110,160\n23,120\n",
+    )
+      == CommandResult {
+        stdout: yearly,
+        stderr: "triangle: standard input: read with no headings down the side or across the top; the oldest accident year has 21, 100, 150, 175\n",
+      }
+
+    expect run_command("records - {bare_options}", input: "1 150 175\n2 160\n3\n")
+      == CommandResult {
+        stdout: records,
+        stderr: "triangle: standard input: read with no headings across the top; the oldest accident year has 150, 175\n",
+      }
+
+    expect run_command(
+      "records - {bare_options}",
+      input: "AY Second First\n2021 150 175\n2022 160\n",
+    )
+      == CommandResult {
+        stdout: records,
+        stderr: "triangle: standard input: read with no headings across the top; the oldest accident year has 150, 175\n",
+      }
+  })
+}
