@@ -2,6 +2,8 @@
 import server/scenarios {
   CommandResult, HostProcess, becomes_true, read_file, run_command, start_command, write_file,
 }
+import ./books { Book, Omissions, Style }
+import ./editions
 
 const paid_2023 = """
   Cumulative paid claims
@@ -541,5 +543,54 @@ test "a wrong guess about headings gets a note, though options skip the question
         stdout: records,
         stderr: "triangle: standard input: read with no headings across the top; the oldest accident year has 150, 175\n",
       }
+  })
+}
+
+// The note that a table called `name` should get. It's empty if both sides have headings.
+fn headings_note(name: Str, book: Book, style: Style, omitted: Omissions) -> Text {
+  var sides = List<Text>()
+  if not books.has_side_headings(style, omitted) { sides.push("down the side") }
+  if not books.has_top_headings(style, omitted) { sides.push("across the top") }
+  if sides.is_empty() { return "" }
+
+  oldest = books.first_year
+  var figures = books.spans(book, style, oldest).filter_map(span => span).map(((from, to)) => {
+    "{book.paid(oldest, if style.is_running { oldest } else { from }, to)}"
+  })
+
+  if figures.size > 4 { figures = figures[..4] + ["..."] }
+  "triangle: {name}: read with no headings {sides.join(" or ")}; the oldest accident year has {figures.join(", ")}\n"
+}
+
+test "every command writes one note for each table that lacks headings, and no other" (
+  book: Book,
+  any_style: Style,
+  any_omitted: Omissions,
+  pick: u8,
+) with scenarios {
+  omitted = Omissions { ..any_omitted, title: false }
+  style = books.writable(any_style, omitted)
+  if books.has_lone_heading(book, style, omitted) { return }
+
+  layout = editions.true_layout(book, style, omitted)
+  options = "--layout {layout.word} --first-year {books.first_year}"
+  both = "{options.replace("--", "--earlier-")} {options.replace("--", "--later-")}"
+  commands: [Text; 5] = [
+    "inspect one {options}",
+    "records one {options}",
+    "convert one --to yearly {options}",
+    "compare one two {both}",
+    "compare one two --records - {both}",
+  ]
+  command = commands[Int(pick) % commands.size]
+  with_tool(() => {
+    var notes = ""
+    for name in ["one", "two"] {
+      write_file(name, books.written(book, style, omitted))
+      if command.contains(name) { notes.add(headings_note(name, book, style, omitted)) }
+    }
+
+    ran = run_command(command)
+    expect (ran.exit_code, ran.stderr) == (0, notes)
   })
 }
