@@ -10,15 +10,7 @@
    is refused until it says 0.
 4. **Are amounts with decimals wanted?** The spec speaks of whole amounts. Up to two places are kept
    exactly. Three are refused, since `1.234` may mean 1234.
-5. **Should a table have to have a corner cell and headings?** Without them, some text has two
-   meanings, and the command picks one. Its questions show the first figures that it read, but options
-   skip those, and then a wrong pick gives wrong records with no warning:
-   - `2021,5,7` is three payments, and two-digit years such as `21`, `22` are payments too.
-   - A single column of `1,100` and `1,200` is two columns. So is `1 100`.
-   - A first column of payments that count, such as 1200 and 1201, is accident years.
-
-   Refusing such tables would end this, but also the reading of bare staircases.
-6. **Should every table have to say its latest year?** A table with calendar headings, or with one row
+5. **Should every table have to say its latest year?** A table with calendar headings, or with one row
    or column of ages, is taken to end with its last figure. So future cells that were filled with
    zeros, as in a lone row of `5,0,0`, are read as figures unless a title or `--as-of` gives the year.
 
@@ -44,9 +36,12 @@
 - With no corner cell, plain numbers are headings if they count years, or count from 0, 1 or 12.
   One number alone doesn't count. Nor does a first line that's wider than the rest, if no number in
   the table has more than two digits, as in `1 2 3`, `4 5`, `6`.
+- So `2021,5,7` is three payments, and two-digit years such as `21`, `22` are payments too. A first
+  column of payments that count, such as 1200 and 1201, is accident years.
+- A comma marks thousands in quotes, or where something else separates the cells. A single column of
+  `1,100` and `1,200` is two columns.
 - Where spaces separate the cells, `#N/A means unknown` starts with a blank cell, so below the table
   it needs a `#` of its own. `#N/A` and figures with the wrong separator are refused, not skipped.
-- A comma marks thousands in quotes, or where something else separates the cells.
 - A line such as `Paid as of 2024` is a title, however narrow the table is. One that may be a title
   or headings, such as `Motor 2016` above two columns, is refused until it starts with `#`, or its
   cells are set apart by two spaces or a separator with no space after it.

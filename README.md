@@ -67,6 +67,10 @@ its first cell is `#N/A`. A title that could pass for part of the table needs it
 - **Blanks** are empty, a dash, `.`, `NA`, `n/a` or `#N/A`, in capitals or not. A future cell has to
   be blank, and gets no record.
 
+Without a corner and headings, a heading can pass for a figure and a figure for a heading. So for a
+table that's read with no headings down the side, or none across the top, every command writes a note
+on standard error. It gives the oldest accident year's first figures, for you to check.
+
 ## When it asks
 
 If a table leaves something open, the command asks at a terminal. Elsewhere it prints the question,

@@ -1,5 +1,5 @@
 // Reads one edition of a triangle, and asks about whatever its text leaves open.
-import ./amounts
+import ./amounts { Amount }
 import ./basis { Basis }
 import ./grid { BadTable }
 import ./layout { Layout, Mismatch, Reading }
@@ -40,7 +40,28 @@ pub fn Choices.answered(self, topic: Topic, answer: Str) -> Choices? {
   }
 }
 
-pub data Edition { triangle: Triangle, layout: Layout, basis: Basis, is_basis_assumed: Bool }
+pub data Edition {
+  triangle: Triangle,
+  layout: Layout,
+  basis: Basis,
+  is_basis_assumed: Bool,
+  has_side_headings: Bool,  // as the table was written, whatever its layout
+  has_top_headings: Bool,
+}
+
+// A heading may have passed for a figure, or a figure for a heading, so this shows what was read.
+// Returns none if both sides have headings.
+pub fn Edition.headings_note(self) -> Text? {
+  sides = match (@has_side_headings, @has_top_headings) {
+    (true, true) => return none
+    (false, true) => "down the side"
+    (true, false) => "across the top"
+    (false, false) => "down the side or across the top"
+  }
+
+  oldest = @triangle.rows[0].figures.map(figure => figure.amount(@basis))
+  "read with no headings {sides}; {first_figures(oldest)}"
+}
 
 pub fn parse(text: Str, choices: Choices) -> Edition {
   // What the user has said holds.
@@ -94,7 +115,14 @@ pub fn parse(text: Str, choices: Choices) -> Edition {
     }
   }
 
-  Edition { triangle, layout: reading.layout, basis, is_basis_assumed: stated is none }
+  Edition {
+    triangle,
+    layout: reading.layout,
+    basis,
+    is_basis_assumed: stated is none,
+    has_side_headings: not contents.down.headings.is_empty(),
+    has_top_headings: not contents.across.headings.is_empty(),
+  }
 }
 
 fn allows(source: Sheet, wanted: Layout) -> Bool {
@@ -151,9 +179,14 @@ fn refusal(mismatches: [Mismatch]) -> BadTable {
 
 // Shows the first few figures, by which the user can tell the readings apart.
 fn describe(reading: Reading) -> Text {
-  figures = reading.cells[0].filter_map(cell => cell.amount.map(amount => amounts.format(amount)))
-  more = if figures.size > 4 { ", ..." } else { "" }
-  "{reading.layout.meaning}; the oldest accident year has {figures.first_items(4).join(", ")}{more}"
+  oldest = reading.cells[0].filter_map(cell => copy cell.amount)
+  "{reading.layout.meaning}; {first_figures(oldest)}"
+}
+
+fn first_figures(oldest: [Amount]) -> Text {
+  figures = oldest.first_items(4).map(amount => amounts.format(amount))
+  more = if oldest.size > 4 { ", ..." } else { "" }
+  "the oldest accident year has {figures.join(", ")}{more}"
 }
 
 fn find_first_year(reading: Reading, choice: Year?) -> Int {

@@ -36,6 +36,7 @@ pub fn load(source: Source, choices: Choices, prefix: Str) -> Edition {
   claim if succeeds { last edition.parse returned parsed and parsed == result }
 
   loaded = parse_asking(source.name, source.text, choices, prefix)
+  if loaded.headings_note() is some(note) { tell("{source.name}: {note}") }
   if loaded.is_basis_assumed {
     tell(
       "{source.name}: read as running totals, since no figure falls. If that's wrong, add {prefix}amounts yearly."

@@ -35,6 +35,7 @@ const paid_2024 = """
   """
 
 const bare = "100 150 175\n110 160\n120\n"
+const bare_note = "read with no headings down the side or across the top; the oldest accident year has 100, 150, 175\n"
 
 fn with_tool(scene: fn()) {
   scenarios.run(
@@ -64,11 +65,11 @@ test "no record is written until the layout is chosen" with scenarios {
     expect run_command("records bare --first-year 2021")
       == CommandResult { exit_code: 3, stderr: question }
     expect run_command("records bare --first-year 2021 --layout left --amounts running")
-      == CommandResult { stdout: records_2023 }
+      == CommandResult { stdout: records_2023, stderr: "triangle: bare: {bare_note}" }
     expect run_command(
       "records - --first-year 2021 --layout transposed-left --amounts running",
       input: "100 110 120\n150 160\n175",
-    ) == CommandResult { stdout: records_2023 }
+    ) == CommandResult { stdout: records_2023, stderr: "triangle: standard input: {bare_note}" }
   })
 }
 
@@ -76,7 +77,7 @@ test "an assumption is reported" with scenarios {
   note = "triangle: bare: read as running totals, since no figure falls. If that's wrong, add --amounts yearly.\n"
   with_tool(() => {
     expect run_command("records bare --first-year 2021 --layout left")
-      == CommandResult { stdout: records_2023, stderr: note }
+      == CommandResult { stdout: records_2023, stderr: "triangle: bare: {bare_note}{note}" }
   })
 }
 
@@ -287,6 +288,7 @@ test "at a terminal, the command asks and then goes on" with scenarios {
     reply(tool, "Which is the oldest?", "2021")
     expect tool.wait_for_exit(1s) == 0
     expect tool.stdout() == records_2023
+    expect tool.terminal_output().count("read with no headings") == 1
   })
 }
 
