@@ -1,18 +1,7 @@
 # Notes
 
 ## Open questions
-1. **Are lumped accident years wanted?** "Old columns lumped together" is read as old ages (`5+`,
-   `4-6`) or old calendar years (`2019 & prior`). The spec has a row for each accident year, and an
-   age of several accident years isn't one calendar year, so a lump of accident years is refused.
-2. **What if a table doesn't say whether it holds running totals?** If no accident year's figures
-   ever fall, it's read as running totals, and a note says so. Otherwise the command asks.
-3. **Does a blank or a dash in a past year mean zero?** It may as well mean "unknown", so the table
-   is refused until it says 0.
-4. **Are amounts with decimals wanted?** The spec speaks of whole amounts. Up to two places are kept
-   exactly. Three are refused, since `1.234` may mean 1234.
-5. **Should every table have to say its latest year?** A table with calendar headings, or with one row
-   or column of ages, is taken to end with its last figure. So future cells that were filled with
-   zeros, as in a lone row of `5,0,0`, are read as figures unless a title or `--as-of` gives the year.
+None.
 
 ## Rules that must always hold
 1. A blank future cell is never read as zero, or as any other figure.
@@ -28,8 +17,15 @@
 ## Other rules
 - The first age is the accident year itself, whether it's headed 0, 1 or 12. Output counts from 1.
 - Years and ages can't skip. Quarters and other parts of a year are refused.
+- Old ages and old calendar years can be lumped. A lump of accident years is refused.
 - After age 5, both `5+` and `6+` mean all later ages, and `>` is read as `+` is. A lump ends at the
   latest calendar year. A span of ages, even `1-12`, is in years unless the ages start at 12.
+- A blank or a dash in a past year may mean "unknown", so the table is refused until it says 0.
+- Up to two decimal places are kept exactly. Three are refused, since `1.234` may mean 1234.
+- If a table doesn't say what it holds, and no accident year's figures ever fall, it's read as
+  running totals, and a note says so.
+- A table with calendar headings, or with one row or column of ages, is taken to end with its last
+  figure, unless a title or `--as-of` gives the year.
 - A side with no headings runs from oldest accident year, or first age, onward.
 - With no headings down the side, a row of blanks above a figure is refused, and so is a first column
   of dashes. Empty lines, rules such as `-----` and empty cells above or left of the table are skipped.

@@ -66,6 +66,7 @@ its first cell is `#N/A`. A title that could pass for part of the table needs it
 - **Amounts** look like `1234`, `1,234.50`, `-12` or `(12)`, and can be of any size.
 - **Blanks** are empty, a dash, `.`, `NA`, `n/a` or `#N/A`, in capitals or not. A future cell has to
   be blank, and gets no record.
+- **A written 0** is a figure, unless a title or `--as-of` puts it in the future, where it's refused.
 
 Without a corner and headings, a heading can pass for a figure and a figure for a heading. So for a
 table that's read with no headings down the side, or none across the top, every command writes a note

@@ -75,6 +75,18 @@ test "zeros in future cells aren't taken for figures" {
   }) fails BadTable { reason: "as of 2022, line 3, column 3 has a figure, but is in the future" }
 }
 
+test "a written 0 is a figure, unless a title or a choice puts it in the future" {
+  choices = Choices { layout: :left, amounts: :yearly, first_year: 2021 }
+  expect totals(edition("5,0,0", choices)) == "2021:5 2022:5 2023:5"
+  expect edition("5,0,0", Choices { ..choices, as_of: 2021 }) fails BadTable {
+    reason: "as of 2021, line 1, column 2 has a figure, but is in the future",
+  }
+
+  expect edition("# as of 2022/5,0,0", choices) fails BadTable {
+    reason: "as of 2022, line 2, column 3 has a figure, but is in the future",
+  }
+}
+
 test "a lump ends with the edition" {
   expect totals(edition(",1,2+/2020,4,9/2021,5,7/2022,6"))
     == "2020:4 2021-2022:9/2021:5 2022:7/2022:6"
