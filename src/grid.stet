@@ -54,6 +54,11 @@ pub fn parse(text: Str) -> Grid {
     fail unclear_line(above)
   }
 
+  // Cut into cells, `100 *` or `(1,000)*` passes for the table's first line. A lone * is a corner.
+  if is_starred_amount(body[0]) and has_digit(first_piece(body[0]).text) {
+    fail unclear_line(body[0])
+  }
+
   last_title = lines[..title_count].last()?.number else 0
   blank_rows = all.filter(line => {
     last_title < line.number < body[body.size - 1].number and is_blank_row(line, body[0].number)
@@ -233,8 +238,6 @@ fn judge(line: SplitLine, below: [SplitLine], widest: Int) -> Verdict {
 // "Motor 2016" has as many numbers as the headings of one column would.
 fn judge_headings(line: SplitLine, numbers: Int) -> Verdict {
   cells = filled(line)
-  if has_digit(cells[0]) and is_starred_amount(line) { return :unclear }  // as in `(1,000)*`
-
   has_named_corner = headings.role_named(cells[0].cut('\\').0) is not none
   if has_named_corner or not is_prose(line.text) { return :headings }
 

@@ -60,13 +60,16 @@ test "headings in words, or a row with a footnote's mark, aren't taken for a tit
 }
 
 test "a starred amount is refused just above the table, and is a title higher up" {
-  (starred, table) =
-    (each("100*", "(100*)", "(1,000)*", "*1,000"), each("110\n120", "AY,1,2,3\n2021,5,6,7"))
+  (starred, table) = (
+    each("100*", "100 *", "(100*)", "(1,000)*", "*1,000"),
+    each("110\n120", "AY,1,2,3\n2021,5,6,7"),
+  )
   expect parse("{starred}\n# Motor\n\n{table}") fails BadTable {
     reason: "line 1 may be a title or part of the table (if it's a title, start it with #)",
   }
 
   expect parse("100*\nMotor*\n{table}").titles == ["100*", "Motor*"]
+  expect cells_of("*,1\n2021,5") == "*,1/2021,5"
 }
 
 test "a title in a few cells may stand above a wider table with no headings" {
