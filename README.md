@@ -110,5 +110,5 @@ end before it starts, columns rise, each row has a cell for each column, and no 
 The tests write generated books in every arrangement and notation, with and without titles and
 headings. They check the records, conversions, marks, comparisons and reports against a plain model.
 They also try every pattern of blanks up to three rows by four columns against a model of the
-layouts, add titles and future headings, blank out rows and headings, damage tables, run each command,
-and try 400 accident years in the built program.
+layouts, add titles, stars and future headings, blank out rows and headings, write `#N/A` for `n/a`,
+damage tables, run each command and check its notes, and try 400 accident years in the built program.

@@ -38,6 +38,22 @@ cmp earlier restored
 [ "$(grep -c ',new,' changes)" -eq 401 ]
 [ "$(grep -o '[0-9]\*' out)" = '7*' ]
 
+# Each accident year's running total as one lump. Only the oldest differs from its payments' sum.
+awk -F, 'NR == 1 { print } NR == 2 { print $1 ",1+" }
+  NR > 2 { for (i = NF; $i == ""; i--); print $1 "," $i (NR == 3 ? 1 : "") }' earlier > lumped
+"$PROGRAM" compare yearly lumped --show yearly > out
+[ "$(grep -c '[0-9][*?]' out)" -eq 1 ]
+grep -q '^1600 .*1\*$' out
+
+# Right-aligned with no headings, so that every row but the first starts with #N/A.
+awk -F, 'NR == 1 { print } NR > 2 {
+  for (i = 3; i < NR; i++) printf "#N/A,"
+  sub(/^[0-9]*,/, ""); sub(/,*$/, ""); print
+}' earlier > bare
+"$PROGRAM" convert bare --to running --csv --layout right --first-year 1600 > restored 2> err
+cmp earlier restored
+[ "$(grep -c headings err)" -eq 1 ]
+
 # With no terminal, a question stops the command before it prints anything.
 code=0
 printf '5 7\n6\n' | "$PROGRAM" records - > out 2> err || code=$?
