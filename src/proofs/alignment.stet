@@ -45,7 +45,6 @@ proof fn run_fills(figures: [Figure], from: Int, to: Int, period: Period) {
 
   claim fill(figures, period)
 
-  figures_are_in_order(figures, first_year(figures, []))
   if from < to {
     run_fills(figures, from, to - 1, Period { ..period, last: figures[to - 1].period.last })
   }
