@@ -36,6 +36,8 @@ None.
   column of payments that count, such as 1200 and 1201, is accident years.
 - A comma marks thousands in quotes, or where something else separates the cells. A single column of
   `1,100` and `1,200` is two columns.
+- Among spaces, an empty cell is known by its place. So a table with both empty cells and written
+  blanks has to line up, though `#N/A` is wider than `n/a`.
 - Where spaces separate the cells, `#N/A means unknown` starts with a blank cell, so below the table
   it needs a `#` of its own. `#N/A` and figures with the wrong separator are refused, not skipped.
 - A line such as `Paid as of 2024` is a title, however narrow the table is. One that may be a title
