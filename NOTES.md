@@ -1,23 +1,31 @@
 # Notes
 
 ## Open questions
-None.
+1. What should `compare` say when the earlier edition shows only some of what moved into the Prior row?
+   Its ages may stop before its latest calendar year, or its accident years before the Prior row's
+   do. Adding up what's there would show the missing payments as rewritten, against rule 8. So for
+   those calendar years, a sum that differs is `unseparated` and marked `?`. One that agrees is
+   `unchanged`.
 
 ## Rules that must always hold
 1. A blank future cell is never read as zero, or as any other figure.
-2. Converting to yearly payments and back restores every amount exactly.
+2. Converting to yearly payments and back restores every amount exactly, and a Prior row and its
+   restart too.
 3. When shape and headings allow two orientations, I'm asked to choose before any record is written.
 4. Every figure is put in the calendar years it belongs to, however the table was arranged.
 5. Rewritten history is never reported as a new payment, and the parts of a comparison add up to the
    difference between the editions.
 6. A figure is marked as changed exactly when the earlier edition gives another amount for the same
    years, in one figure or in several.
-7. Writing a table's blanks as `#N/A` or as `n/a` never changes how it's read.
+7. Writing a table's blanks as `#N/A`, `XXX` or `n/a` never changes how it's read.
+8. Moving accident years into the Prior row, with or without a restart, never by itself shows as
+   rewritten history or marks a figure as changed.
 
 ## Other rules
 - The first age is the accident year itself, whether it's headed 0, 1 or 12. Output counts from 1.
 - Years and ages can't skip. Quarters and other parts of a year are refused.
-- Old ages and old calendar years can be lumped. A lump of accident years is refused.
+- Old ages and old calendar years can be lumped. The only lump of accident years that's read is a
+  Prior row, so `2017-2019` is refused.
 - After age 5, both `5+` and `6+` mean all later ages, and `>` is read as `+` is. A lump ends at the
   latest calendar year. A span of ages, even `1-12`, is in years unless the ages start at 12.
 - A blank or a dash in a past year may mean "unknown", so the table is refused until it says 0.
@@ -62,8 +70,25 @@ None.
 - An option overrides a title. One that contradicts the headings or the shape is refused, and so is
   a title's year, as when it's after the last calendar heading.
 - `convert` and `compare` draw accident years down and ages across, and keep lumps. Calendar years
-  that can't be redrawn as ages stay as they are.
+  that can't be redrawn as ages stay as they are, and so do those of a triangle with a Prior row.
 - `compare` marks the kind of figures that the later edition holds, unless `--show` says otherwise.
 - Editions of the same calendar year can be compared. Editions in the wrong order are refused.
 - `compare` exits with 0 whether or not anything changed. It won't save records over a file that
   holds either edition's text, even one that was piped in, or a copy.
+
+## The Prior row
+- It has to end before the latest calendar year. So one column of figures under `2021 & prior`,
+  beside 2020 and 2021, is a lump of calendar years.
+- `Prior` alone needs a year beside it, and is never a calendar heading. `2019 & prior` may be the
+  only row. `--first-year` is the row's own year, here 2019.
+- At the start of a line of headings, `Prior` is the corner unless the rows below need it as a
+  heading. A title may have the word too, unless it could be a line of accident years.
+- Yearly payments need a first column that takes in all earlier years, as `2020 & prior` does and
+  `2018-2020` doesn't. A restart lifts that for the Prior row alone.
+- A restart isn't a figure, so a negative total just after it doesn't count as a fall.
+- It's drawn with `& prior` on the first heading only if a figure under that is a lump.
+- In a comparison's records, `earlier_total` is the sum of the earlier rows' own running totals, even
+  after the later row's restart.
+- A later Prior row's figures that end before any of its earlier rows starts are `added`, and marked
+  `?`. So is all of its history, if the earlier edition has none of its accident years.
+- Editions in the wrong order are refused as such, whatever their Prior rows.
