@@ -64,8 +64,8 @@ its first cell is `#N/A`. A title that could pass for part of the table needs it
 - **Headings** run in either direction, and may be missing. Ages count from 0, 1 or 12 months.
   Old columns can be lumped, as in `4-6`, `7+` or `2019 & prior`.
 - **Amounts** look like `1234`, `1,234.50`, `-12` or `(12)`, and can be of any size.
-- **Blanks** are empty, a dash, `.`, `NA`, `n/a` or `#N/A`, in capitals or not. A future cell has to
-  be blank, and gets no record.
+- **Blanks** are empty, a dash, `.`, `NA`, `n/a`, `#N/A` or `XXX`, in capitals or not. A future cell
+  has to be blank, and gets no record.
 - **A written 0** is a figure, unless a title or `--as-of` puts it in the future, where it's refused.
 
 Without a corner and headings, a heading can pass for a figure and a figure for a heading. So for a

@@ -113,7 +113,7 @@ fn is_blank_row(line: SplitLine, top: Int) -> Bool {
 
 // These stand for a blank, and never for zero.
 fn is_blank(cell: Str) -> Bool {
-  cell.lower_ascii() is "" | "-" | "–" | "—" | "." | "na" | "n/a" | "#n/a"
+  cell.lower_ascii() is "" | "-" | "–" | "—" | "." | "na" | "n/a" | "#n/a" | "xxx"
 }
 
 fn has_digit(text: Str) -> Bool { text.bytes.any(byte => byte.is_digit()) }

@@ -20,7 +20,7 @@ test "reads a spreadsheet's export" {
 }
 
 test "dashes and the like are blank" {
-  blank = each("-", "–", ".", "NA", "n/a", "#N/A")
+  blank = each("-", "–", ".", "NA", "n/a", "#N/A", "XXX", "xxx")
   expect cells_of("2021,5,7,8\n2022,{blank},6,{blank}") == "2021,5,7,8/2022,,6"
 }
 

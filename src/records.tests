@@ -123,7 +123,7 @@ fn outcome(text: Str, book: Book, style: Style, omitted: Omissions) -> Text {
   }
 }
 
-test "#N/A is read just as n/a is, in a sound table or a broken one" (
+test "#N/A and XXX are read just as n/a is, in a sound table or a broken one" (
   book: Book,
   any_style: Style,
   omitted: Omissions,
@@ -136,7 +136,7 @@ test "#N/A is read just as n/a is, in a sound table or a broken one" (
     row[Int(change.column) % row.size] = change.with_text.text
   }
 
-  spelling = each("#N/A", "#n/a")
+  spelling = each("#N/A", "#n/a", "XXX", "xxx")
   respelled = rows.map(row => row.map(cell => cell.replace("n/a", spelling)))
   expect outcome(books.laid_out(respelled, style), book, style, omitted)
     == outcome(books.laid_out(rows, style), book, style, omitted)
