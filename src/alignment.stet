@@ -1,7 +1,7 @@
 // Aligns one accident year's figures in two editions by calendar period.
 import ./amounts { Amount }
 import ./columns { Period }
-import ./triangle { Figure, are_unbroken, end_by }
+import ./triangle { Figure, are_unbroken, end_by, follow_one_another }
 
 part proofs/alignment
 
@@ -46,10 +46,6 @@ pub spec fn are_comparable(earlier: [Figure], later: [Figure], cutoff: Int) -> B
   are_unbroken(earlier, first_year(earlier, later))
     and are_unbroken(later, first_year(earlier, later))
     and end_by(earlier, cutoff)
-}
-
-pub spec fn follow_one_another(figures: [Figure]) -> Bool {
-  are_unbroken(figures, first_year(figures, []))
 }
 
 // With no figures there are no stretches, so any year will do.

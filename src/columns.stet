@@ -1,5 +1,8 @@
 // Which calendar years a column covers, for each accident year.
 
+// Where a Prior row's first figure starts. It's before any year that a table can name.
+pub const distant_past = 0
+
 // These calendar years and those between them.
 pub data Period { first: Int, last: Int } where first <= last
 
@@ -9,8 +12,14 @@ pub spec fn Period.contains(self, other: Period) -> Bool {
   @first <= other.first and other.last <= @last
 }
 
+pub fn Period.has_known_start(self) -> Bool { @first != distant_past }
+
+pub fn and_prior(year: Int) -> Text { "{year} & prior" }
+
 pub Period is Shown {
   fn text(self) -> Text {
+    if not @has_known_start() { return and_prior(@last) }
+
     if @first == @last { "{@first}" } else { "{@first}-{@last}" }
   }
 }
@@ -19,7 +28,8 @@ pub Period is Shown {
 pub type Axis = age | calendar
 
 // Each column starts where the one before it ends, so a column is lumped if it ends more than a
-// year later. The first starts with the accident year.
+// year later. The first starts with the accident year. For a Prior row, which only calendar columns
+// can have, the year that it's counted from serves as its accident year.
 pub data Columns {
   axis: Axis,
   ends: List<Int>,             // each column's last age or calendar year

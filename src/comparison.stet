@@ -1,12 +1,12 @@
 // Compares two editions: what moved in each accident year, and which figures changed.
 import ./alignment {
-  Status, Stretch, earlier_paid, later_paid, fill, follow_one_another, is_aligned, new_paid,
-  paid_after, paid_in, paid_or_nothing, within,
+  Status, Stretch, earlier_paid, later_paid, fill, is_aligned, new_paid, paid_after, paid_in,
+  paid_or_nothing, within,
 }
 import ./amounts { Amount }
 import ./basis { Basis }
 import ./columns { Period }
-import ./triangle { Figure, Triangle, end_by }
+import ./triangle { Figure, Triangle, end_by, follow_one_another }
 
 pub data AccidentYear { year: Int, stretches: List<Stretch> }
 

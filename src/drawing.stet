@@ -2,7 +2,7 @@
 import unicode
 import ./amounts
 import ./basis { Basis }
-import ./columns { Columns }
+import ./columns { Columns, and_prior }
 import ./triangle { Figure, Row, Triangle }
 
 // The title is a comment, and tells a later reading all that the cells don't.
@@ -15,11 +15,11 @@ pub fn table(source: Triangle, shown: Basis, is_csv: Bool) -> Text {
 // Returns the headings and then each row. `show` is only asked about figures: the rest stay blank.
 pub fn cells(source: Triangle, show: fn(Row, Figure) -> Text) -> List<List<Text>> {
   across = columns_to_draw(source)
-  var rows: List<List<Text>> = [heading_row(across, source.rows[0].accident_year)]
+  var rows: List<List<Text>> = [heading_row(across, source.rows[0].start())]
   for row in source.rows {
-    var line: List<Text> = ["{row.accident_year}"], next = 0
+    var line: List<Text> = [row.name()], next = 0
     for column in 0..across.count() {
-      if across.period(column, row.accident_year, source.as_of) is none {
+      if across.period(column, row.start(), source.as_of) is none {
         line.push("")
       } else {
         line.push(show(row, row.figures[next]))
@@ -39,8 +39,10 @@ pub fn aligned(rows: [List<Text>]) -> Text {
   unicode.format_table(rows, alignments).lines().map(line => "{line.trim_end()}\n").join("")
 }
 
-// Calendar years are redrawn as ages, unless a lump or a missing year prevents it.
+// Calendar years are redrawn as ages, unless a Prior row, a lump or a missing year prevents it.
 fn columns_to_draw(source: Triangle) -> Columns {
+  if source.prior_row() is not none { return source.columns }
+
   has_every_year =
     source.rows.all(row => row.figures.size == max(source.as_of - row.accident_year + 1, 0))
   if source.columns.axis == :calendar and has_every_year {
@@ -62,7 +64,7 @@ fn heading_row(across: Columns, oldest_year: Int) -> List<Text> {
 pub fn heading(across: Columns, column: Int, oldest_year: Int) -> Text {
   if across.axis == :calendar and column == 0 {
     end = across.ends[0]
-    return if end > oldest_year { "{end} & prior" } else { "{end}" }
+    return if end > oldest_year { and_prior(end) } else { "{end}" }
   }
 
   first = if column == 0 { 1 } else { across.ends[column - 1] + 1 }

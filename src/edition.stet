@@ -5,7 +5,7 @@ import ./grid { BadTable }
 import ./layout { Layout, Mismatch, Reading }
 import ./sheet { Cell, Sheet }
 import ./titles
-import ./triangle { Staircase, Triangle }
+import ./triangle { Staircase, Triangle, row_name }
 
 pub type Year = Int where 1000 <= it <= 9999, "has to be a year of four digits"
 
@@ -109,9 +109,11 @@ pub fn parse(text: Str, choices: Choices) -> Edition {
     fail BadTable { reason: "as of {as_of}, {reading.explain(misfit, first_year)}" }
   }
 
-  if basis == :yearly and reading.starts_late {
+  if basis == :yearly
+      and reading.first_calendar_year is some(first)
+      and triangle.rows.first_where(row => row.start() < first) is some(late) {
     fail BadTable {
-      reason: "its yearly payments start after accident year {first_year} does, so the totals are unknown",
+      reason: "its yearly payments start after accident year {late.name()} does, so the totals are unknown",
     }
   }
 
@@ -203,7 +205,8 @@ fn find_first_year(reading: Reading, choice: Year?) -> Int {
   }
 
   if choice is some(chosen) and chosen != written {
-    fail BadTable { reason: "its oldest accident year is {written}, and not {chosen}" }
+    oldest = row_name(written, is_prior: reading.oldest != :one_year)
+    fail BadTable { reason: "its oldest accident year is {oldest}, and not {chosen}" }
   }
 
   written

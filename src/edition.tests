@@ -116,12 +116,43 @@ test "calendar years that start late give totals, but not all payments" {
   })) == "2020-2021:4 2022:13/2021:5 2022:12/2022:6"
 }
 
-test "a lump of accident years is refused as such" {
-  reason = edition(",2021,2022/2020 & prior,3,4/2021,5,7/2022,,6").layout.word catch BadTable(bad) {
-    bad.reason
-  }
+fn why_refused(text: Str, choices: Choices = Choices {}) -> Text {
+  edition(text, choices).layout.word catch BadTable(bad) { bad.reason }
+}
 
-  expect reason.contains("as right: accident years can't be lumped together")
+test "a lump of accident years is refused as such, unless it's a Prior row" {
+  expect why_refused(",2021,2022/2019-2020,3,4/2021,5,7/2022,,6")
+    .contains("as right: accident years can't be lumped together")
+  expect totals(edition(",2021,2022/2020 & prior,3,4/2021,5,7/2022,,6"))
+    == "2021 & prior:3 2022:4/2021:5 2022:7/2022:6"
+}
+
+test "a Prior row's year has to agree with the next heading, and with a choice" {
+  expect why_refused(",2021,2022/{each(2019, 2021)} & prior,3,4/2021,5,7/2022,,6")
+    .contains("as right: accident year 2021 can't follow")
+  expect why_refused(",2021/2020 & prior,3/2021,5", Choices { first_year: 2021 })
+    == "its oldest accident year is 2020 & prior, and not 2021"
+}
+
+test "a Prior row is refused without calendar headings" {
+  text = each(
+    "AY,1,2,3/<=2020,3,4,5/2021,5,7/2022,6",
+    "AY,12,24,36/<=2020,3,4,5/2021,,5,7/2022,,,6",
+    "Age,<=2020,2021,2022/1,3,5,6/2,4,7/3,5",
+    "<=2020,300,400/2021,500,700/2022,,600",
+  )
+  expect why_refused(text).contains("a Prior row has no ages, so it needs calendar headings")
+}
+
+test "a Prior row's yearly payments need a first column that holds all earlier years" {
+  expect why_refused("Incremental/,{each("2021", "2015-2021")},2022/<=2020,3,4/2021,5,7/2022,,6")
+    == "its yearly payments start after accident year 2020 & prior does, so the totals are unknown"
+}
+
+test "one column of lumped calendar years isn't taken for a Prior row" {
+  expect totals(edition(each(",2021 & prior/2020,4/2021,5", ",2021 & prior,2022/2020,4/2021,5")))
+    == "2020-2021:4/2021:5"
+  expect totals(edition(",2021 & prior/2021,4/2022,5")) == "2021 & prior:4 2022:5"
 }
 
 test "with no headings, a row or column of blanks isn't skipped" {

@@ -95,12 +95,19 @@ pub fn shared_role(headings: [Heading]) -> Role? {
   if headings.all(heading => heading.role == role) { role } else { none }
 }
 
-// Reads rising headings as accident years. Returns the first, or none if they're only numbered.
+// Whether the first of these rising headings stands for all the years up to its own.
+pub fn starts_with_prior(headings: [Heading]) -> Bool {
+  headings.first() is some(oldest) and oldest.first is none
+}
+
+// Reads rising headings as accident years. Returns the first, or none if they're only numbered. For
+// `2019 & prior`, that's 2019.
 pub fn first_accident_year(headings: [Heading]) -> Int? {
   claim if succeeds and result is some(oldest) { are_years_from(headings, oldest) }
 
   are_years = headings[0].is_year()
-  if headings.any(heading => heading.first != heading.last) {
+  single = headings[if are_years and starts_with_prior(headings) { 1 } else { 0 }..]
+  if single.any(heading => heading.first != heading.last) {
     fail Unsuitable { reason: "accident years can't be lumped together", is_near_miss: are_years }
   }
 
@@ -119,7 +126,9 @@ pub fn first_accident_year(headings: [Heading]) -> Int? {
 
 pub spec fn are_years_from(headings: [Heading], oldest: Int) -> Bool {
   every i, heading in headings {
-    heading.first is some(year) and year == oldest + i and heading.last == heading.first
+    heading.last is some(year)
+      and year == oldest + i
+      and (heading.first == heading.last or (i == 0 and heading.first is none))
   }
 }
 

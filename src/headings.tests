@@ -49,9 +49,20 @@ test "columns that skip, repeat or split a year are refused" {
 
 test "accident years follow one another" {
   expect first_accident_year(run("2021,2022")) == 2021
+  expect first_accident_year(run("2020 & prior,2021")) == 2020
   expect first_accident_year(run("1,2")) is none
   expect first_accident_year(
-    run(each("2021,2023", "2021,2021", "2020 & prior,2021", "12,24"))
+    run(
+      each(
+        "2021,2023",
+        "2021,2021",
+        "2019-2020,2021",
+        "2019 & prior,2021",
+        "2020,2021 & prior",
+        "<=1,2",
+        "12,24",
+      )
+    )
   ) fails Unsuitable { .. }
 }
 

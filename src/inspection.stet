@@ -2,15 +2,14 @@
 import ./columns { Period }
 import ./drawing
 import ./edition { Edition }
-import ./triangle { Triangle }
+import ./triangle { Row, Triangle }
 
 pub fn describe(source: Edition) -> Text {
   rows = source.triangle.rows
-  years = Period { first: rows[0].accident_year, last: rows[rows.size - 1].accident_year }
   """
     Layout:          {source.layout.word} ({source.layout.meaning})
     Amounts:         {source.basis.title.lower_ascii()}
-    Accident years:  {years}
+    Accident years:  {accident_years(rows)}
     As of:           {source.triangle.as_of}
     Lumped:          {lumps(source.triangle)}
     Figures:         {rows.sum(row => row.figures.size)}
@@ -18,9 +17,17 @@ pub fn describe(source: Edition) -> Text {
     """
 }
 
+fn accident_years(rows: [Row]) -> Text {
+  match rows {
+    [only] => only.name()
+    [oldest, ..] if oldest.is_prior() => "{oldest.name()}, {accident_years(rows[1..])}"
+    else => "{Period { first: rows[0].accident_year, last: rows[rows.size - 1].accident_year }}"
+  }
+}
+
 fn lumps(source: Triangle) -> Text {
   across = source.columns
-  oldest = source.rows[0].accident_year
+  oldest = source.rows[0].start()
   var names = List<Text>()
   for column in 0..across.count() {
     if across.last_year(column, oldest) is some(last)

@@ -2,7 +2,7 @@
 import ./columns { Columns }
 import ./headings { Role, Unsuitable, are_headings_of, are_years_from }
 import ./sheet { Cell, Sheet, Side }
-import ./triangle { Misfit, Staircase, Triangle }
+import ./triangle { Misfit, RowKind, Staircase, Triangle }
 
 pub table Layout   | word: Str          | is_transposed: Bool | is_right: Bool | meaning: Str {
   left             | "left"             | false               | false          | "accident years down, ages across"
@@ -15,21 +15,23 @@ pub table Layout   | word: Str          | is_transposed: Bool | is_right: Bool |
 pub data Reading {
   layout: Layout,
   first_year: Int?,  // none if the accident years are only numbered, or have no headings
+  oldest: RowKind,
   columns: Columns,
   cells: List<List<Cell>>,
-  starts_late: Bool,  // the first calendar years have no column, and aren't lumped into one
+  first_calendar_year: Int?,  // none for ages, or if the first column takes in all earlier years
 }
 
 // Why a table doesn't have this layout. In a near miss, its headings suggest that it was meant to.
 pub data Mismatch { layout: Layout, is_near_miss: Bool, reason: Text }
 
 pub fn Reading.staircase(self, first_year: Int) -> Staircase {
-  claim result.columns == @columns and result.first_year == first_year
+  claim result.columns == @columns and result.first_year == first_year and result.oldest == @oldest
   claim result.cells == @cells.map(row => row.map(cell => cell.amount))
 
   Staircase {
     columns: @columns,
     first_year,
+    oldest: @oldest,
     cells: @cells.map(row => row.map(cell => copy cell.amount)),
   }
 }
@@ -53,8 +55,15 @@ spec fn Reading.is_of(self, source: Sheet) -> Bool {
       and year >= 1000)
   }
 
+  has_prior = source.down.headings.first() is some(heading) and heading.first is none
+  has_its_kind = match @oldest {
+    :one_year => not has_prior
+    :prior => has_prior and @columns.axis == :calendar
+  }
+
   has_its_ages
     and has_its_years
+    and has_its_kind
     and if is_pushed { have_same_figures(@cells, source.cells) } else { @cells == source.cells }
 }
 
@@ -85,6 +94,15 @@ pub fn read_as(source: Sheet, layout: Layout) -> Reading {
     fail Mismatch { layout, is_near_miss: true, reason: reading.explain(misfit, first_year) }
   }
 
+  // Otherwise a table with one column of figures, under `2021 & prior`, could be read both ways.
+  if reading.oldest != :one_year and staircase.evident_year() is some(year) and year <= first_year {
+    fail Mismatch {
+      layout,
+      is_near_miss: true,
+      reason: "a Prior row has to end before the latest calendar year",
+    }
+  }
+
   reading
 }
 
@@ -103,6 +121,7 @@ fn arrange(take source: Sheet, layout: Layout) -> Reading {
   require_role(source.down, :accident, "accident years")
   years = source.down.headings
   first_year = if years.is_empty() { none } else { headings.first_accident_year(years) }
+  has_prior = headings.starts_with_prior(years)
 
   has_headings = not source.across.headings.is_empty()
   across = if has_headings {
@@ -123,15 +142,29 @@ fn arrange(take source: Sheet, layout: Layout) -> Reading {
     }
     :age => {
       require_role(source.across, :age, "ages")
+      if has_prior {
+        fail Unsuitable {
+          reason: "a Prior row has no ages, so it needs calendar headings",
+          is_near_miss: true,
+        }
+      }
+
       if layout.is_right { move_left(edit source.cells, has_headings) }
     }
   }
 
-  starts_late = across.axis == :calendar
-    and source.across.headings[0].first is some(start)
-    and first_year is some(oldest)
-    and start > oldest
-  Reading { layout, first_year, starts_late, columns: across, cells: take source.cells }
+  Reading {
+    layout,
+    first_year,
+    oldest: if has_prior { :prior } else { :one_year },
+    first_calendar_year: if across.axis == :calendar {
+      source.across.headings[0].first
+    } else {
+      none
+    },
+    columns: across,
+    cells: take source.cells,
+  }
 }
 
 fn require_role(side: Side, role: Role, plural: Str) {

@@ -596,3 +596,24 @@ test "every command writes one note for each table that lacks headings, and no o
     expect (ran.exit_code, ran.stderr) == (0, notes)
   })
 }
+
+test "a Prior row across the top is drawn down the side" with scenarios {
+  table = "Incremental paid\nPaid in,2023,2022,2021 and earlier\n2022 & prior,,600,7000\n2023,640,480,430\n"
+  drawn = """
+    # Running totals as of 2023
+    Accident year\\Calendar year,2022 & prior,2023
+    2021 & prior,7000,7430
+    2022,600,1080
+    2023,,640
+
+    """
+  with_tool(() => {
+    expect run_command("convert - --to running --csv", input: table)
+      == CommandResult { stdout: drawn }
+    expect run_command("inspect -", input: table).stdout.lines()[2..5] == [
+      "Accident years:  2021 & prior, 2022-2023",
+      "As of:           2023",
+      "Lumped:          calendar years 2022 & prior",
+    ]
+  })
+}

@@ -3,7 +3,7 @@ import ./alignment { Sum }
 import ./amounts { format }
 import ./columns { Period }
 import ./comparison { AccidentYear }
-import ./triangle { Triangle }
+import ./triangle { Triangle, row_name }
 
 const place_fields = "accident_year,first_age,last_age,first_calendar_year,last_calendar_year"
 
@@ -12,9 +12,8 @@ pub fn of_triangle(source: Triangle) -> Text {
   var text = "{place_fields},paid,running_total\n"
   for row in source.rows {
     for figure in row.figures {
-      text.add(
-        "{place(row.accident_year, figure.period)},{format(figure.paid)},{format(figure.total)}\n"
-      )
+      years = place(row.accident_year, row.is_prior(), figure.period)
+      text.add("{years},{format(figure.paid)},{format(figure.total)}\n")
     }
   }
 
@@ -28,7 +27,7 @@ pub fn of_comparison(years: [AccidentYear]) -> Text {
     for stretch in stretches {
       sums = "{sum_fields(stretch.earlier)},{sum_fields(stretch.later)}"
       change = format(comparison.change(stretch))
-      text.add("{place(year, stretch.period)},{stretch.status.name},{sums},{change}\n")
+      text.add("{place(year, false, stretch.period)},{stretch.status.name},{sums},{change}\n")
     }
   }
 
@@ -39,7 +38,12 @@ fn sum_fields(sum: Sum?) -> Text {
   sum.map(known => "{format(known.paid)},{format(known.total)}") else ","
 }
 
-fn place(accident_year: Int, period: Period) -> Text {
+fn place(accident_year: Int, is_prior: Bool, period: Period) -> Text {
+  if is_prior {
+    first = if period.has_known_start() { "{period.first}" } else { "" }
+    return "{row_name(accident_year, is_prior)},,,{first},{period.last}"
+  }
+
   first_age = period.first - accident_year + 1
   last_age = period.last - accident_year + 1
   "{accident_year},{first_age},{last_age},{period.first},{period.last}"

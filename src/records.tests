@@ -6,6 +6,7 @@ import ./drawing
 import ./edition { Choices, Question, Year }
 import ./editions { true_layout }
 import ./grid { BadTable }
+import ./priors { Prior, Printing }
 
 fn expected_records(book: Book, style: Style) -> List<Text> {
   var lines = List<Text>()
@@ -314,4 +315,36 @@ test "a damaged table is read or refused, and never crashes" (
   damaged = "{text[..at]}{new}{text[if is_added { at } else { at + 1 }..]}"
   source = read(damaged) catch _ { return }
   expect read(drawing.table(source, :yearly, is_csv: false)).rows == source.rows
+}
+
+test "every arrangement with a Prior row gives the book's own figures" (
+  book: Book,
+  style: Style,
+  prior: Prior,
+) {
+  printing = Printing { book, style, prior }
+  if printing.prior_year() is none { return }
+
+  expected = printing.lines().flat_map(line => line.spans.map(((from, to)) => {
+    "{line.place(from, to)},{line.paid(book, from, to)},{line.total(book, to)}"
+  }))
+
+  expect of_triangle(read(printing.text())).lines()[1..].map(line => copy line) == expected
+}
+
+test "a Prior row survives being written one way and then the other" (
+  book: Book,
+  style: Style,
+  prior: Prior,
+  via: Basis,
+  is_csv: Bool,
+) {
+  printing = Printing { book, style, prior }
+  if printing.prior_year() is none { return }
+
+  original = read(printing.text())
+  converted = read(drawing.table(original, via, is_csv))
+  restored = read(drawing.table(converted, if via == :yearly { :running } else { :yearly }, is_csv))
+  expect restored.rows == original.rows
+  expect restored.as_of == original.as_of
 }

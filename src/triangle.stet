@@ -1,7 +1,7 @@
 // A triangle, in the one form that every arrangement is read into.
 import ./amounts { Amount }
 import ./basis { Basis, to_running, to_yearly }
-import ./columns { Columns, Period }
+import ./columns { Columns, Period, and_prior, distant_past }
 
 // What was paid in a period, and the running total at its end.
 pub data Figure { period: Period, paid: Amount, total: Amount }
@@ -30,8 +30,32 @@ pub spec fn are_unbroken(figures: [Figure], first_year: Int) -> Bool {
   }
 }
 
+pub spec fn follow_one_another(figures: [Figure]) -> Bool {
+  every i in 1..figures.size { figures[i].period.first == figures[i - 1].period.last + 1 }
+}
+
+pub type RowKind =
+  | one_year
+  | prior  // holds all older accident years too
+
+// The first calendar year that a row's figures count.
+fn RowKind.start(self, accident_year: Int) -> Int {
+  match self {
+    :one_year => accident_year
+    :prior => distant_past
+  }
+}
+
+pub fn row_name(accident_year: Int, is_prior: Bool) -> Text {
+  if is_prior { and_prior(accident_year) } else { "{accident_year}" }
+}
+
 // An accident year's figures, oldest first. A future cell has no Figure at all.
-pub data Row { accident_year: Int, figures: List<Figure> }
+pub data Row { accident_year: Int, kind: RowKind, figures: List<Figure> }
+
+pub fn Row.is_prior(self) -> Bool { @kind != :one_year }
+pub fn Row.name(self) -> Text { row_name(@accident_year, @is_prior()) }
+pub fn Row.start(self) -> Int { @kind.start(@accident_year) }
 
 spec fn Row.periods(self) -> [Period] { @figures.map(figure => figure.period) }
 
@@ -48,13 +72,25 @@ pub type Triangle {
   claim every row in @rows { end_by(row.figures, @as_of) }
   // No accident year is skipped or repeated, and nor is any calendar year within one.
   claim every i, row in @rows { row.accident_year == @rows[0].accident_year + i }
-  claim every row in @rows { are_unbroken(row.figures, row.accident_year) }
+  claim every row in @rows { are_unbroken(row.figures, row.start()) }
+  // Only the oldest row can be a Prior row.
+  claim every i, row in @rows { i == 0 or not row.is_prior() }
   // Whichever kind of figure was written, the other kind agrees with it.
   claim every row in @rows { totals_match_payments(row.figures) }
 
 // A table's cells, with a row for each accident year from `first_year` on. A blank cell is none.
-pub data Staircase { columns: Columns, first_year: Int, cells: List<List<Amount?>> }
-  where every row in cells { row.size == columns.count() }
+pub data Staircase {
+  columns: Columns,
+  first_year: Int,
+  oldest: RowKind = :one_year,
+  cells: List<List<Amount?>>,
+} where every row in cells { row.size == columns.count() }
+
+fn Staircase.kind(self, row: Int) -> RowKind {
+  if row == 0 { @oldest } else { :one_year }
+}
+
+fn Staircase.start(self, row: Int) -> Int { @kind(row).start(@first_year + row) }
 
 // The latest calendar year in which a figure starts. The edition can't be older than that.
 pub fn Staircase.last_year_started(self) -> Int {
@@ -79,7 +115,7 @@ fn Staircase.first_years(self, is_blank: Bool) -> List<Int> {
   var years = List<Int>()
   for i, row in @cells {
     for column, cell in row {
-      if (cell is none) == is_blank { years.push(@columns.first_year(column, @first_year + i)) }
+      if (cell is none) == is_blank { years.push(@columns.first_year(column, @start(i))) }
     }
   }
 
@@ -92,7 +128,7 @@ pub type MisfitKind = blank_in_past(Period) | figure_in_future | figure_before_a
 
 pub fn Triangle.new(staircase: Staircase, as_of: Int, basis: Basis) -> Triangle {
   claim succeeds == every i, cells in staircase.cells {
-    fits(cells, staircase.columns, staircase.first_year + i, as_of)
+    fits(cells, staircase.columns, staircase.start(i), as_of)
   }
 
   claim if succeeds {
@@ -101,7 +137,8 @@ pub fn Triangle.new(staircase: Staircase, as_of: Int, basis: Basis) -> Triangle 
 
   var rows = List<Row>()
   for i, cells in staircase.cells {
-    rows.push(read_row(staircase.columns, staircase.first_year + i, cells, as_of, basis))
+    (year, kind) = (staircase.first_year + i, staircase.kind(i))
+    rows.push(read_row(staircase.columns, year, kind, cells, as_of, basis))
   }
 
   Triangle { as_of, columns: staircase.columns, rows }
@@ -112,8 +149,9 @@ pub fn Triangle.new(staircase: Staircase, as_of: Int, basis: Basis) -> Triangle 
 pub spec fn Triangle.is_read_from(self, staircase: Staircase, basis: Basis) -> Bool {
   @columns == staircase.columns and @rows.size == staircase.cells.size and every i, row in @rows {
     row.accident_year == staircase.first_year + i
+      and row.kind == staircase.kind(i)
       and holds(row, staircase.cells[i], basis)
-      and are_years_of(row.periods(), staircase.cells[i], @columns, row.accident_year, @as_of)
+      and are_years_of(row.periods(), staircase.cells[i], @columns, row.start(), @as_of)
   }
 }
 
@@ -143,6 +181,11 @@ pub spec fn has_same_amounts(a: [Figure], b: [Figure], kind: Basis) -> Bool {
   a.size == b.size and every i in 0..a.size { a[i].amount(kind) == b[i].amount(kind) }
 }
 
+pub fn Triangle.prior_row(self) -> read Row? {
+  oldest = try @rows.first()
+  if oldest.is_prior() { oldest } else { none }
+}
+
 pub spec fn Triangle.has_figures_for(self, accident_year: Int) -> Bool {
   any row in @rows { row.accident_year == accident_year and row.figures.size > 0 }
 }
@@ -160,7 +203,7 @@ pub fn Triangle.figures_of(self, accident_year: Int) -> [Figure] {
   }
 
   claim result.is_empty() or any row in @rows { row.accident_year == accident_year }
-  claim end_by(result, @as_of) and are_unbroken(result, accident_year)
+  claim end_by(result, @as_of) and follow_one_another(result)
 
   row = @rows.first_where(each => each.accident_year == accident_year) else return []
   row.figures
@@ -177,27 +220,26 @@ spec fn are_years_of(
   periods: [Period],
   cells: [Amount?],
   columns: Columns,
-  accident_year: Int,
+  start: Int,
   as_of: Int,
 ) -> Bool {
   periods.size == cells.count(cell => cell is not none) and every column, cell in cells {
     at = cells[..column].count(each => each is not none)
     if cell is not none {
-      at < periods.size and columns.spans(column, accident_year, as_of, periods[at])
+      at < periods.size and columns.spans(column, start, as_of, periods[at])
     }
   }
 }
 
 // A row's past cells have figures, and its other cells are blank.
-pub spec fn fits(cells: [Amount?], columns: Columns, accident_year: Int, as_of: Int) -> Bool {
-  every column, cell in cells {
-    (cell is not none) == columns.is_past(column, accident_year, as_of)
-  }
+pub spec fn fits(cells: [Amount?], columns: Columns, start: Int, as_of: Int) -> Bool {
+  every column, cell in cells { (cell is not none) == columns.is_past(column, start, as_of) }
 }
 
 fn read_row(
   columns: Columns,
   accident_year: Int,
+  kind: RowKind,
   cells: [Amount?],
   as_of: Int,
   basis: Basis,
@@ -205,21 +247,22 @@ fn read_row(
   require cells.size == columns.count()
   claim if succeeds {
     result.accident_year == accident_year
+      and result.kind == kind
       and end_by(result.figures, as_of)
       and holds(result, cells, basis)
   }
 
   claim if succeeds {
-    are_years_of(result.periods(), cells, columns, accident_year, as_of)
+    are_years_of(result.periods(), cells, columns, result.start(), as_of)
   }
 
   claim if succeeds {
-    are_unbroken(result.figures, accident_year) and totals_match_payments(result.figures)
+    are_unbroken(result.figures, result.start()) and totals_match_payments(result.figures)
   }
 
-  claim succeeds == fits(cells, columns, accident_year, as_of)
+  claim succeeds == fits(cells, columns, kind.start(accident_year), as_of)
 
-  periods = periods_of_figures(columns, accident_year, cells, as_of)
+  periods = periods_of_figures(columns, accident_year, kind.start(accident_year), cells, as_of)
   written = cells.filter_map(cell => cell)
   count = written.size
   (payments, totals) = match basis {
@@ -231,43 +274,44 @@ fn read_row(
     List.filled_by(count, i => Figure { period: periods[i], paid: payments[i], total: totals[i] })
 
   prove figures.map(figure => figure.period) == periods
-  Row { accident_year, figures }
+  Row { accident_year, kind, figures }
 }
 
-spec fn year_after(periods: [Period], accident_year: Int) -> Int {
-  if periods.last() is some(period) { period.last + 1 } else { accident_year }
+spec fn year_after(periods: [Period], start: Int) -> Int {
+  if periods.last() is some(period) { period.last + 1 } else { start }
 }
 
 fn periods_of_figures(
   columns: Columns,
   accident_year: Int,
+  start: Int,
   cells: [Amount?],
   as_of: Int,
 ) -> List<Period> {
   require cells.size == columns.count()
-  claim succeeds == fits(cells, columns, accident_year, as_of)
-  claim if succeeds { are_years_of(result, cells, columns, accident_year, as_of) }
+  claim succeeds == fits(cells, columns, start, as_of)
+  claim if succeeds { are_years_of(result, cells, columns, start, as_of) }
   claim if succeeds {
     every i, period in result {
-      period.first == year_after(result[..i], accident_year) and period.last <= as_of
+      period.first == year_after(result[..i], start) and period.last <= as_of
     }
   }
 
   var periods = List<Period>()
   for column, cell in cells {
     // Until the future starts, the next column starts where the periods so far end.
-    invariant if columns.first_year(column, accident_year) returns start {
-      column == cells.size or start > as_of or start == year_after(periods, accident_year)
+    invariant if columns.first_year(column, start) returns first {
+      column == cells.size or first > as_of or first == year_after(periods, start)
     }
 
-    if columns.period(column, accident_year, as_of) is some(period) {
+    if columns.period(column, start, as_of) is some(period) {
       if cell is none {
         fail Misfit { accident_year, column, kind: :blank_in_past(period) }
       }
 
       periods.push(period)
     } else if cell is not none {
-      is_future = columns.first_year(column, accident_year) > as_of
+      is_future = columns.first_year(column, start) > as_of
       kind: MisfitKind = if is_future { :figure_in_future } else { :figure_before_accident }
       fail Misfit { accident_year, column, kind }
     }
