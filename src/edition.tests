@@ -140,7 +140,7 @@ test "a Prior row is refused without calendar headings" {
     "AY,12,24,36/<=2020,3,4,5/2021,,5,7/2022,,,6",
     "Age,<=2020,2021,2022/1,3,5,6/2,4,7/3,5",
     "<=2020,300,400/2021,500,700/2022,,600",
-  )
+  ).replace("<=2020", each("<=2020", "Prior"))
   expect why_refused(text).contains("a Prior row has no ages, so it needs calendar headings")
 }
 
@@ -171,4 +171,44 @@ test "the latest calendar year can't be after the last calendar heading" {
   expect edition(text, choices) fails BadTable {
     reason: "it's said to be as of 2023, but its calendar years end with 2022",
   }
+}
+
+test "Prior alone takes its year from the heading beside it, however narrow the table is" {
+  text = each(
+    "AY,2021,2022/Prior,300,400/2021,500,700",
+    "AY 2021 2022/2021 500 700/prior 300 400",
+    "AY,CY2021,CY2022/Prior,300,400/AY2021,500,700",
+    "Paid Prior 2021/2021 300 500/2022 400 700",
+    "Paid, 2021, Prior/2021, 500, 300/2022, 700, 400",
+    "2021 & prior,2022/Prior,300,400/2021,500,700",
+    "Prior 2021/2021 300 500/2022 400 700",
+    "Accident year Prior  2021/2021            300   500/2022            400   700",
+  )
+  expect totals(edition(text)) == "2021 & prior:300 2022:400/2021:500 2022:700"
+  expect totals(edition("AY,2021/Prior,1/2021,5")) == "2021 & prior:1/2021:5"
+}
+
+test "Prior is refused anywhere but beside the oldest accident year" {
+  expect edition(
+    each(
+      "AY,2021,2022/Prior,3,4",
+      "AY,2021,2022/2020,3,4/Prior,3,4/2021,5,7",
+      "AY,2021,2022/2020,3,4/2021,5,7/Prior,3,4",
+      "AY,2021,2022/Prior,3,4/Prior,3,4/2021,5,7",
+      "AY,2021,2022/Prior,3,4/2020 & prior,3,4/2021,5,7",
+      "AY,1,2/Prior,3,4/1,5,7/2,6",
+      "AY,Prior,2022/2020,4,9/2021,5,7/2022,,6",
+      "AY,2021,2022/Prior,3,4/CY2021,5,7/CY2022,,6",
+    )
+  ) fails BadTable { .. }
+}
+
+test "a title or a corner may still say Prior" {
+  title = each("Prior", "Prior year's claims", "Prior 2023", "Paid prior to 2023", "Motor, prior")
+  top = each("AY 1 2 3", "Prior 1 2 3", "Paid prior 1 2 3", "     1 2 3")
+  expect totals(edition("{title}/{top}/2021 5 7 8/2022 6 9/2023 4"))
+    == "2021:5 2022:7 2023:8/2022:6 2023:9/2023:4"
+  expect totals(
+    edition("{title}/{each("Prior", "AY", "    ")}  2021  2022/2021     5     7/2022           6")
+  ) == "2021:5 2022:7/2022:6"
 }

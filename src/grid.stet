@@ -118,9 +118,19 @@ fn is_blank(cell: Str) -> Bool {
 
 fn has_digit(text: Str) -> Bool { text.bytes.any(byte => byte.is_digit()) }
 
-// Whether a cell is neither a figure, a heading nor a blank.
+// Whether a cell is neither a figure, a heading nor a blank. `Prior` counts as words, since a title
+// or a corner may have it, and only its place makes it a heading.
 pub fn is_words(cell: Str) -> Bool {
   not is_blank(cell) and amounts.parse(cell) is none and headings.parse(cell) is none
+}
+
+// What stands before a cell's last word, if that's `Prior`. One space may have joined it to a
+// corner.
+pub fn before_prior(cell: Str) -> Str? {
+  if headings.is_prior(cell) { return "" }
+
+  (before, some(last)) = cell.cut_last(' ') else return none
+  if headings.is_prior(last) and is_words(cell) { before } else { none }
 }
 
 // Returns none if only spaces separate the cells.
@@ -222,9 +232,12 @@ fn judge(line: SplitLine, below: [SplitLine], widest: Int) -> Verdict {
   // Above a narrow table, "Paid as of 2024" would pass for a corner and one heading.
   if numbers == 1 and cells[0].lower_ascii().ends_with("as of") { return :title }
 
+  if heads_a_prior_column(line, below, widest) { return :headings }
+
   if starts_with_corner(below) {
-    // What looks like a blank corner may be a row that lacks its heading.
-    fewest = max(widest - 1, if starts_with_words(below[0]) { 2 } else { 1 })
+    // What looks like a blank corner may be a row that lacks its heading, or a Prior row.
+    is_corner = starts_with_words(below[0]) and not headings.is_prior(first_piece(below[0]).text)
+    fewest = max(widest - 1, if is_corner { 2 } else { 1 })
     return if numbers >= fewest { judge_headings(line, numbers) } else { :title }
   }
 
@@ -234,6 +247,22 @@ fn judge(line: SplitLine, below: [SplitLine], widest: Int) -> Verdict {
 
   if not below.is_empty() and looks_like_a_row(line, widest) { :unclear } else { :title }
 }
+
+// With `Prior` among them, the accident years across the top have one number fewer. "Prior 2023" is
+// still a title, unless calendar years run down the side just below it.
+fn heads_a_prior_column(line: SplitLine, below: [SplitLine], widest: Int) -> Bool {
+  next = below.first() else return false
+  cells = filled(line)
+  years = cells[1..].filter(cell => not headings.is_prior(cell))
+  cells.any(cell => before_prior(cell) is not none)
+    and years.size >= max(widest - 2, 1)
+    and years.all(cell => is_year(cell))
+    and not starts_with_words(next)
+    and (not is_prose(line.text)
+      or (is_year(first_piece(next).text) and not starts_with_corner(below)))
+}
+
+fn is_year(cell: Str) -> Bool { headings.parse(cell)?.is_year() == true }
 
 // "Motor 2016" has as many numbers as the headings of one column would.
 fn judge_headings(line: SplitLine, numbers: Int) -> Verdict {

@@ -4,8 +4,13 @@ import ./columns { Columns }
 pub type Role = accident | age | calendar
 
 // `5` has both ends, `5+` has no last, and `2019 & prior` has no first.
-pub data Heading { first: Int?, last: Int?, role: Role? = none, is_in_months: Bool = false }
-  where not (first is some(low) and last is some(high) and low > high)
+pub data Heading {
+  first: Int?,
+  last: Int?,
+  role: Role? = none,
+  is_in_months: Bool = false,
+  is_year_implied: Bool = false,  // it was written as `Prior` alone
+} where not (first is some(low) and last is some(high) and low > high)
 
 spec fn Heading.has(self, number: Int) -> Bool {
   (@first else number) <= number <= (@last else number)
@@ -51,6 +56,19 @@ pub fn parse(text: Str) -> Heading? {
     role: name?.1,
     is_in_months: without_unit is not none,
   }
+}
+
+pub fn is_prior(text: Str) -> Bool { text.equals_no_case_ascii("prior") }
+
+// Reads one of a run of headings. At either end, `Prior` takes its year from the one beside it.
+pub fn parse_at(run: [Text], at: Int) -> Heading? {
+  if not is_prior(run[at]) { return parse(run[at]) }
+  if 0 < at < run.size - 1 { return none }
+
+  next = try parse(try run.get(if at == 0 { 1 } else { at - 1 }))
+  if not next.is_year() { return none }
+
+  Heading { first: none, last: next.low() - 1, role: next.role, is_year_implied: true }
 }
 
 fn parse_span(text: Str) -> Heading? {

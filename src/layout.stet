@@ -139,6 +139,13 @@ fn arrange(take source: Sheet, layout: Layout) -> Reading {
       if first_year is none {
         fail Unsuitable { reason: "calendar years need accident years that are years too" }
       }
+
+      if source.across.headings[0].is_year_implied {
+        fail Unsuitable {
+          reason: "a lump of calendar years has to give its last year",
+          is_near_miss: true,
+        }
+      }
     }
     :age => {
       require_role(source.across, :age, "ages")

@@ -597,6 +597,51 @@ test "every command writes one note for each table that lacks headings, and no o
   })
 }
 
+const prior_2023 = """
+  Cumulative paid
+  AY      2020   2021   2022   2023
+  Prior  4,100  4,600  4,850  4,950
+  2020     500    900  1,100  1,200
+  2021            550  1,000  1,230
+  2022                   600  1,080
+  2023                          640
+  """
+
+test "a Prior row's records have no ages, and no first year that isn't known" with scenarios {
+  expected = """
+    accident_year,first_age,last_age,first_calendar_year,last_calendar_year,paid,running_total
+    2019 & prior,,,,2020,4100,4100
+    2019 & prior,,,2021,2021,500,4600
+    2019 & prior,,,2022,2022,250,4850
+    2019 & prior,,,2023,2023,100,4950
+    2020,1,1,2020,2020,500,500
+    2020,2,2,2021,2021,400,900
+    2020,3,3,2022,2022,200,1100
+    2020,4,4,2023,2023,100,1200
+    2021,1,1,2021,2021,550,550
+    2021,2,2,2022,2022,450,1000
+    2021,3,3,2023,2023,230,1230
+    2022,1,1,2022,2022,600,600
+    2022,2,2,2023,2023,480,1080
+    2023,1,1,2023,2023,640,640
+
+    """
+  with_tool(() => {
+    expect run_command("records -", input: prior_2023) == CommandResult { stdout: expected }
+  })
+}
+
+test "a Prior row against ages is refused" with scenarios {
+  table = "Cumulative paid\nAY,12,24,36,48\nPrior,900,1400,1600,1700\n2021,550,1000,1230\n2022,600,1080\n2023,640\n"
+  with_tool(() => {
+    refused = run_command("records -", input: table)
+    expect (refused.exit_code, refused.stdout) == (1, "")
+    expect refused.stderr.contains(
+      "as left: a Prior row has no ages, so it needs calendar headings"
+    )
+  })
+}
+
 test "a Prior row across the top is drawn down the side" with scenarios {
   table = "Incremental paid\nPaid in,2023,2022,2021 and earlier\n2022 & prior,,600,7000\n2023,640,480,430\n"
   drawn = """

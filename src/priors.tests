@@ -3,6 +3,8 @@ import ./books { Book, Few, Omissions, Style, first_year }
 
 // A star stands for the year.
 pub table Spelling | pattern: Str {
+  word             | "Prior"
+  capitals         | "PRIOR"
   ampersand        | "* & prior"
   earlier          | "* and earlier"
   before           | "* & Before"
@@ -10,10 +12,13 @@ pub table Spelling | pattern: Str {
   sign             | "≤*"
 }
 
+pub type Corner = named | empty | left_out
+
 pub data Prior {
   years: Few,  // how many accident years it holds besides the book's first, if there are so many
   spelling: Spelling,
   is_lump_headed: Bool,  // the first column has `& prior`, even if it needn't
+  corner: Corner,
 }
 
 // An edition of a book.
@@ -100,6 +105,13 @@ pub fn Printing.text(self) -> Text {
 
   if @style.is_transposed {
     rows = List.filled_by(rows[0].size, i => rows.map(row => copy row[i]))
+  }
+
+  match prior.corner {
+    :named => {}
+    :empty => rows[0][0] = ""
+    // One plain number can't be told from a figure.
+    :left_out => if rows[0].size > 2 { rows[0].remove(0) }
   }
 
   kind = if @style.is_running { "Cumulative" } else { "Incremental" }

@@ -31,9 +31,9 @@ pub fn Sheet.new(source: Grid) -> Sheet {
   }
 
   width = if frame.top.is_empty() { widest(body) - margin } else { frame.top.size }
-  var across = frame.top.map(text => read_heading(text, source.lines[0]))
-  var down = List<Heading>()
-  if frame.has_labels { down = body.map(line => read_heading(line.cells[0], line)) }
+  labels = if frame.has_labels { first_column(body) } else { List() }
+  var across = List.filled_by(frame.top.size, i => read_heading(frame.top, i, source.lines[0]))
+  var down = List.filled_by(labels.size, i => read_heading(labels, i, body[i]))
   var cells = body.map(line => read_cells(line, margin, width))
 
   if headings.runs_backward(down) {
@@ -76,23 +76,36 @@ fn corner_roles(corner: Str) -> (Role?, Role?) {
 }
 
 fn find_frame(lines: [Line]) -> Frame {
-  first = lines[0].cells
+  (first, rest) = (lines[0].cells, lines[1..])
+  if frame_around_prior(first, rest) is some(frame) { return frame }
+
   if first[0].is_empty() or grid.is_words(first[0]) {
     return Frame { corner: first[0], top: first[1..], has_labels: true }
   }
 
   // Headings with no corner could be figures, so they have to suit the columns below them.
-  rest = lines[1..]
   if looks_like_headings(first) and not rest.is_empty() and not starts_the_side(first, rest[0]) {
     has_labels = has_label_column(rest) or widest(rest) == first.size + 1
     width = widest(rest) - if has_labels { 1 } else { 0 }
-    has_years = has_labels and headings.parse(rest[0].cells[0])?.is_year() == true
+    has_years = has_labels and headings.parse_at(first_column(rest), 0)?.is_year() == true
     if first.size == width or has_years or (first.size > width and lists_the_future(lines)) {
       return Frame { top: first, has_labels }
     }
   }
 
   Frame { has_labels: has_label_column(lines) }
+}
+
+// `Prior` in the first cell is the corner, or part of it, unless it has to be a heading.
+fn frame_around_prior(first: [Text], rest: [Line]) -> Frame? {
+  corner = try grid.before_prior(first[0])
+  top = [Text("Prior")] + first[1..]
+  if widest(rest) > first.size and looks_like_headings(top) {
+    return Frame { corner, top, has_labels: true }
+  }
+
+  is_row = corner.is_empty() and first.size > 2 and not looks_like_headings(first[1..])
+  if is_row { Frame { has_labels: true } } else { none }
 }
 
 // Whether a lone heading belongs to a row of blanks, as `Age 1` does above `Age 2,500`.
@@ -112,9 +125,11 @@ fn lists_the_future(lines: [Line]) -> Bool {
 
 fn widest(lines: [Line]) -> Int { lines.map(line => line.cells.size).max() else 0 }
 
+fn first_column(lines: [Line]) -> List<Text> { lines.map(line => copy line.cells[0]) }
+
 fn has_label_column(lines: [Line]) -> Bool {
-  column = lines.map(line => copy line.cells[0])
-  column.any(cell => is_label(cell)) or looks_like_headings(column)
+  column = first_column(lines)
+  column.any(cell => is_label(cell) or headings.is_prior(cell)) or looks_like_headings(column)
 }
 
 fn is_label(cell: Str) -> Bool {
@@ -126,8 +141,8 @@ fn is_label(cell: Str) -> Bool {
 fn looks_like_headings(cells: [Text], may_be_mistyped: Bool = true) -> Bool {
   if cells.size == 1 { return is_label(cells[0]) }
 
-  run = cells.filter_map(cell => headings.parse(cell))
-  if run.size < 2 or headings.parse(cells[0]) is none { return false }
+  run = List.filled_by(cells.size, i => headings.parse_at(cells, i)).filter_map(each => each)
+  if run.size < 2 or headings.parse_at(cells, 0) is none { return false }
 
   lowest = run.min_by(heading => heading.low()) else panic("there are two or more")
   if not lowest.is_year() and lowest.low() is not 0 | 1 | 12 { return false }
@@ -143,9 +158,16 @@ fn looks_like_headings(cells: [Text], may_be_mistyped: Bool = true) -> Bool {
       >= if may_be_mistyped { cells.size / 2 } else { cells.size - 1 }
 }
 
-fn read_heading(text: Str, line: Line) -> Heading {
-  headings.parse(text)
-    else fail BadTable { reason: "line {line.number}: \"{text}\" isn't a year or an age" }
+fn read_heading(run: [Text], at: Int, line: Line) -> Heading {
+  if headings.parse_at(run, at) is some(heading) { return heading }
+
+  fault = if headings.is_prior(run[at]) {
+    "has to come just before the oldest accident year, written as a year, and needs calendar headings"
+  } else {
+    "isn't a year or an age"
+  }
+
+  fail BadTable { reason: "line {line.number}: \"{run[at]}\" {fault}" }
 }
 
 fn read_cells(line: Line, margin: Int, width: Int) -> List<Cell> {
