@@ -12,15 +12,16 @@ pub fn table(source: Triangle, shown: Basis, is_csv: Bool) -> Text {
   "# {shown.title} as of {source.as_of}\n{body}"
 }
 
-// Returns the headings and then each row. `show` is only asked about figures: the rest stay blank.
+// Returns the headings and then each row. `show` is only asked about figures: the rest stay blank,
+// but for a restart.
 pub fn cells(source: Triangle, show: fn(Row, Figure) -> Text) -> List<List<Text>> {
   across = columns_to_draw(source)
-  var rows: List<List<Text>> = [heading_row(across, source.rows[0].start())]
+  var rows: List<List<Text>> = [heading_row(across, source.start())]
   for row in source.rows {
     var line: List<Text> = [row.name()], next = 0
     for column in 0..across.count() {
       if across.period(column, row.start(), source.as_of) is none {
-        line.push("")
+        line.push(if column == 0 and row.restarts() { "000" } else { "" })
       } else {
         line.push(show(row, row.figures[next]))
         next += 1

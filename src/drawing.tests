@@ -16,3 +16,12 @@ test "lumps are kept" {
   expect as_yearly(",<=2021,2022/2020,4,9/2021,5,7/2022,,6")
     == `Accident year\Calendar year,2021 & prior,2022/2020,4,5/2021,5,2/2022,,6`
 }
+
+test "a Prior row keeps calendar years, and the first has & prior only above a lump" {
+  expect as_yearly(",2021,2022/Prior,3,4/2021,5,7")
+    == `Accident year\Calendar year,2021 & prior,2022/2020 & prior,3,1/2021,5,2`
+  expect as_yearly(",<=2021,2022/Prior,0,4/2021,5,7")
+    == `Accident year\Calendar year,2021,2022/2020 & prior,000,4/2021,5,2`
+  expect as_yearly(",2021,2022/Prior,0,4/2020,5,7")
+    == `Accident year\Calendar year,2021 & prior,2022/2019 & prior,000,4/2020,5,2`
+}

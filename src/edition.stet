@@ -3,7 +3,7 @@ import ./amounts { Amount }
 import ./basis { Basis }
 import ./grid { BadTable }
 import ./layout { Layout, Mismatch, Reading }
-import ./sheet { Cell, Sheet }
+import ./sheet { Sheet }
 import ./titles
 import ./triangle { Staircase, Triangle, row_name }
 
@@ -104,7 +104,7 @@ pub fn parse(text: Str, choices: Choices) -> Edition {
   as_of = find_as_of(staircase, choices.as_of, captions)
 
   stated = choices.amounts else titles.basis(captions)
-  basis = stated else assumed_basis(reading, captions)
+  basis = stated else assumed_basis(staircase, captions)
   triangle = Triangle(staircase, as_of, basis) catch misfit {
     fail BadTable { reason: "as of {as_of}, {reading.explain(misfit, first_year)}" }
   }
@@ -235,16 +235,16 @@ fn find_as_of(staircase: Staircase, choice: Year?, captions: [Text]) -> Int {
 
 // Yearly payments tail off, so figures that never fall are taken for running totals. Those that do
 // fall may be either, since a recovery lowers a total. Nothing is assumed against an unclear title.
-fn assumed_basis(reading: Reading, captions: [Text]) -> Basis {
-  if titles.mention_basis(captions) or reading.cells.any(row => has_a_fall(row)) {
+fn assumed_basis(staircase: Staircase, captions: [Text]) -> Basis {
+  if titles.mention_basis(captions) or staircase.cells.any(row => has_a_fall(row)) {
     fail Question { topic: :amounts, text: "Are its figures running totals or yearly payments?" }
   }
 
   :running
 }
 
-fn has_a_fall(row: [Cell]) -> Bool {
-  figures = row.filter_map(cell => copy cell.amount)
+fn has_a_fall(row: [Amount?]) -> Bool {
+  figures = row.filter_map(cell => copy cell)
   for i in 1..figures.size {
     if figures[i].compare(figures[i - 1]) < 0 { return true }
   }

@@ -152,6 +152,7 @@ test "a Prior row's yearly payments need a first column that holds all earlier y
 test "one column of lumped calendar years isn't taken for a Prior row" {
   expect totals(edition(each(",2021 & prior/2020,4/2021,5", ",2021 & prior,2022/2020,4/2021,5")))
     == "2020-2021:4/2021:5"
+  expect totals(edition(",2021 & prior/2020,0")) == "2020-2021:0"
   expect totals(edition(",2021 & prior/2021,4/2022,5")) == "2021 & prior:4 2022:5"
 }
 
@@ -211,4 +212,22 @@ test "a title or a corner may still say Prior" {
   expect totals(
     edition("{title}/{each("Prior", "AY", "    ")}  2021  2022/2021     5     7/2022           6")
   ) == "2021:5 2022:7/2022:6"
+}
+
+test "a zero in a Prior row's first cell is a restart, and any other zero is a figure" {
+  zero = each("000", "0", "0.00", "(0)", "-0")
+  expect totals(edition(",2021,2022,2023/Prior,{zero},0,4/2021,0,7,8"))
+    == "2022:0 2023:4/2021:0 2022:7 2023:8"
+  expect edition(",2021,2022/Prior,XXX,4/2021,5,7") fails BadTable { .. }
+}
+
+test "a restart needs no lumped heading, though the next row's payments may" {
+  expect totals(edition("Incremental/,2021,2022,2023/Prior,000,3,4/2021,5,2,1"))
+    == "2022:3 2023:7/2021:5 2022:7 2023:8"
+  expect why_refused("Incremental/,2021,2022/Prior,000,3/2020,4,1/2021,5,2")
+    == "its yearly payments start after accident year 2020 does, so the totals are unknown"
+}
+
+test "a recovery just after a restart isn't a fall" {
+  expect edition(",2021,2022/Prior,000,-4/2021,5,7").is_basis_assumed
 }

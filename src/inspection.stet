@@ -9,7 +9,7 @@ pub fn describe(source: Edition) -> Text {
   """
     Layout:          {source.layout.word} ({source.layout.meaning})
     Amounts:         {source.basis.title.lower_ascii()}
-    Accident years:  {accident_years(rows)}
+    Accident years:  {accident_years(rows)}{restart(rows[0])}
     As of:           {source.triangle.as_of}
     Lumped:          {lumps(source.triangle)}
     Figures:         {rows.sum(row => row.figures.size)}
@@ -25,9 +25,15 @@ fn accident_years(rows: [Row]) -> Text {
   }
 }
 
+fn restart(oldest: Row) -> Text {
+  if not oldest.restarts() { return "" }
+
+  "\nRestart:         {oldest.name()} restarts from 000 at the end of {oldest.start() - 1}"
+}
+
 fn lumps(source: Triangle) -> Text {
   across = source.columns
-  oldest = source.rows[0].start()
+  oldest = source.start()
   var names = List<Text>()
   for column in 0..across.count() {
     if across.last_year(column, oldest) is some(last)

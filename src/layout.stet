@@ -26,14 +26,16 @@ pub data Mismatch { layout: Layout, is_near_miss: Bool, reason: Text }
 
 pub fn Reading.staircase(self, first_year: Int) -> Staircase {
   claim result.columns == @columns and result.first_year == first_year and result.oldest == @oldest
-  claim result.cells == @cells.map(row => row.map(cell => cell.amount))
-
-  Staircase {
-    columns: @columns,
-    first_year,
-    oldest: @oldest,
-    cells: @cells.map(row => row.map(cell => copy cell.amount)),
+  claim result.cells.size == @cells.size and every i, row in @cells {
+    result.cells[i].size == row.size and every column, cell in row {
+      is_restart = @oldest is :restarted(_) and i == 0 and column == 0
+      result.cells[i][column] == if is_restart { none } else { cell.amount }
+    }
   }
+
+  var cells = @cells.map(row => row.map(cell => copy cell.amount))
+  if @oldest is :restarted(_) { cells[0][0] = none }
+  Staircase { columns: @columns, first_year, oldest: @oldest, cells }
 }
 
 // `source` has the accident years down its side. The reading has its headings' years, and its cells
@@ -56,9 +58,18 @@ spec fn Reading.is_of(self, source: Sheet) -> Bool {
   }
 
   has_prior = source.down.headings.first() is some(heading) and heading.first is none
+  starts_with_zero = source.cells.first() is some(row)
+    and row.first() is some(cell)
+    and cell.amount is some(amount)
+    and amount.value() == 0
   has_its_kind = match @oldest {
     :one_year => not has_prior
-    :prior => has_prior and @columns.axis == :calendar
+    :prior => has_prior and @columns.axis == :calendar and not starts_with_zero
+    :restarted(start) => has_prior
+      and @columns.axis == :calendar
+      and starts_with_zero
+      and @columns.ends.first() is some(end)
+      and start == end + 1
   }
 
   has_its_ages
@@ -95,7 +106,8 @@ pub fn read_as(source: Sheet, layout: Layout) -> Reading {
   }
 
   // Otherwise a table with one column of figures, under `2021 & prior`, could be read both ways.
-  if reading.oldest != :one_year and staircase.evident_year() is some(year) and year <= first_year {
+  if reading.oldest != :one_year
+      and not (staircase.evident_year() is some(year) and year > first_year) {
     fail Mismatch {
       layout,
       is_near_miss: true,
@@ -163,7 +175,7 @@ fn arrange(take source: Sheet, layout: Layout) -> Reading {
   Reading {
     layout,
     first_year,
-    oldest: if has_prior { :prior } else { :one_year },
+    oldest: if has_prior { prior_kind(source.cells[0][0], across) } else { :one_year },
     first_calendar_year: if across.axis == :calendar {
       source.across.headings[0].first
     } else {
@@ -171,6 +183,15 @@ fn arrange(take source: Sheet, layout: Layout) -> Reading {
     },
     columns: across,
     cells: take source.cells,
+  }
+}
+
+// A zero in a Prior row's first cell is a restart: only what's paid after that column counts.
+fn prior_kind(first: Cell, across: Columns) -> RowKind {
+  if first.amount is some(amount) and amount.is_zero() {
+    :restarted(across.ends[0] + 1)
+  } else {
+    :prior
   }
 }
 

@@ -662,3 +662,43 @@ test "a Prior row across the top is drawn down the side" with scenarios {
     ]
   })
 }
+
+const statutory_2023 = """
+  Cumulative paid
+  Year,2020,2021,2022,2023
+  Prior,000,500,750,850
+  2020,500,900,1100,1200
+  2021,XXX,550,1000,1230
+  2022,XXX,XXX,600,1080
+  2023,XXX,XXX,xxx,640
+  """
+
+test "a restart is drawn as 000 and shown by inspect, and has no record" with scenarios {
+  yearly = """
+    # Yearly payments as of 2023
+    Accident year\\Calendar year,2020,2021,2022,2023
+    2019 & prior,000,500,250,100
+    2020,500,400,200,100
+    2021,,550,450,230
+    2022,,,600,480
+    2023,,,,640
+
+    """
+  inspected = """
+    Layout:          right (accident years down, calendar years across)
+    Amounts:         running totals
+    Accident years:  2019 & prior, 2020-2023
+    Restart:         2019 & prior restarts from 000 at the end of 2020
+    As of:           2023
+    Lumped:          nothing
+    Figures:         13
+
+    """
+  with_tool(() => {
+    expect run_command("convert - --to yearly --csv", input: statutory_2023)
+      == CommandResult { stdout: yearly }
+    expect run_command("inspect -", input: statutory_2023) == CommandResult { stdout: inspected }
+    expect run_command("records -", input: yearly).stdout.lines()[1]
+      == "2019 & prior,,,2021,2021,500,500"
+  })
+}

@@ -12,11 +12,18 @@ pub table Spelling | pattern: Str {
   sign             | "≤*"
 }
 
+pub table Zero | text: Str {
+  statutory    | "000"
+  plain        | "0"
+  cents        | "(0.00)"
+}
+
 pub type Corner = named | empty | left_out
 
 pub data Prior {
   years: Few,  // how many accident years it holds besides the book's first, if there are so many
   spelling: Spelling,
+  restart: Zero?,
   is_lump_headed: Bool,  // the first column has `& prior`, even if it needn't
   corner: Corner,
 }
@@ -68,11 +75,18 @@ fn Printing.spans(self, year: Int) -> List<(Int, Int)> {
   books.spans(@book, @upright(), year).filter_map(span => span)
 }
 
+// A first figure that happens to be zero is a restart too.
+pub fn Printing.restarts(self) -> Bool {
+  newest = @prior_year() else return false
+  row = Line { oldest: first_year, newest, is_prior: true, spans: [] }
+  @prior?.restart is not none or row.paid(@book, 0, @spans(first_year)[0].1) == 0
+}
+
 pub fn Printing.lines(self) -> List<Line> {
   var lines = List<Line>()
   if @prior_year() is some(newest) {
     var spans = @spans(first_year)
-    spans[0].0 = 0
+    if @restarts() { _ = spans.remove(0) } else { spans[0].0 = 0 }
     lines.push(Line { oldest: first_year, newest, is_prior: true, spans })
   }
 
@@ -86,17 +100,20 @@ pub fn Printing.lines(self) -> List<Line> {
 pub fn Printing.text(self) -> Text {
   (some(prior), some(year)) = (@prior, @prior_year()) else return books.written(@book, @style)
   line = copy @lines()[0]
-  figures = line.spans.map(((from, to)) => {
+  var figures = line.spans.map(((from, to)) => {
     amount = if @style.is_running { line.total(@book, to) } else { line.paid(@book, from, to) }
     books.noted(amount, @style.notation)
   })
+
+  if @restarts() { figures.insert(0, prior.restart?.text else "0") }
 
   plain = books.table_of(@book, @upright(), Omissions {})
   var rows: List<List<Text>> = [plain[0], [prior.spelling.pattern.replace("*", "{year}")] + figures]
   rows.extend(plain[2 + year - first_year..])
 
-  needs_lump = not @style.is_running
-  rows[0][1] = "{line.spans[0].1}{if prior.is_lump_headed or needs_lump { " & prior" } else { "" }}"
+  end = @spans(first_year)[0].1
+  needs_lump = not @style.is_running and (not @restarts() or end > year + 1)
+  rows[0][1] = "{end}{if prior.is_lump_headed or needs_lump { " & prior" } else { "" }}"
 
   if @style.is_newest_first { rows[1..].reverse() }
   if @style.is_mirrored {

@@ -36,13 +36,15 @@ pub spec fn follow_one_another(figures: [Figure]) -> Bool {
 
 pub type RowKind =
   | one_year
-  | prior  // holds all older accident years too
+  | prior           // holds all older accident years too
+  | restarted(Int)  // a Prior row that counts only what's paid from this calendar year on
 
 // The first calendar year that a row's figures count.
 fn RowKind.start(self, accident_year: Int) -> Int {
   match self {
     :one_year => accident_year
     :prior => distant_past
+    :restarted(start) => start
   }
 }
 
@@ -54,6 +56,7 @@ pub fn row_name(accident_year: Int, is_prior: Bool) -> Text {
 pub data Row { accident_year: Int, kind: RowKind, figures: List<Figure> }
 
 pub fn Row.is_prior(self) -> Bool { @kind != :one_year }
+pub fn Row.restarts(self) -> Bool { @kind is :restarted(_) }
 pub fn Row.name(self) -> Text { row_name(@accident_year, @is_prior()) }
 pub fn Row.start(self) -> Int { @kind.start(@accident_year) }
 
@@ -78,7 +81,8 @@ pub type Triangle {
   // Whichever kind of figure was written, the other kind agrees with it.
   claim every row in @rows { totals_match_payments(row.figures) }
 
-// A table's cells, with a row for each accident year from `first_year` on. A blank cell is none.
+// A table's cells, with a row for each accident year from `first_year` on. A blank cell is none,
+// and so is a restart.
 pub data Staircase {
   columns: Columns,
   first_year: Int,
@@ -184,6 +188,11 @@ pub spec fn has_same_amounts(a: [Figure], b: [Figure], kind: Basis) -> Bool {
 pub fn Triangle.prior_row(self) -> read Row? {
   oldest = try @rows.first()
   if oldest.is_prior() { oldest } else { none }
+}
+
+// The first calendar year that any row counts.
+pub fn Triangle.start(self) -> Int {
+  @rows.map(row => row.start()).min() else panic("a table has a row")
 }
 
 pub spec fn Triangle.has_figures_for(self, accident_year: Int) -> Bool {
