@@ -1,7 +1,7 @@
-// Aligns one accident year's figures in two editions by calendar period.
+// Aligns one row's figures in two editions by calendar period.
 import ./amounts { Amount }
 import ./columns { Period }
-import ./triangle { Figure, are_unbroken, end_by, follow_one_another }
+import ./triangle { Figure, end_by, follow_one_another, totals_match_payments }
 
 part proofs/alignment
 
@@ -41,16 +41,11 @@ pub spec fn new_paid(stretches: [Stretch]) -> Int {
   stretches.sum(each => if each.status == :new { paid_or_nothing(each.later) } else { 0 })
 }
 
-// Both editions' figures are for the same accident year, and the earlier has none after the cutoff.
+// Both editions' figures are for the same row, and the earlier has none after the cutoff. Only a
+// Prior row's figures start in different years: the later ones start later after a restart, and
+// sooner if the earlier edition has no such old accident years.
 pub spec fn are_comparable(earlier: [Figure], later: [Figure], cutoff: Int) -> Bool {
-  are_unbroken(earlier, first_year(earlier, later))
-    and are_unbroken(later, first_year(earlier, later))
-    and end_by(earlier, cutoff)
-}
-
-// With no figures there are no stretches, so any year will do.
-spec fn first_year(earlier: [Figure], later: [Figure]) -> Int {
-  earlier.first()?.period.first else later.first()?.period.first else 0
+  follow_one_another(earlier) and follow_one_another(later) and end_by(earlier, cutoff)
 }
 
 // The stretches follow one another through all the years of both editions, and each is true.
@@ -60,21 +55,29 @@ pub spec fn is_aligned(
   later: [Figure],
   cutoff: Int,
 ) -> Bool {
-  start = first_year(earlier, later)
-  are_consecutive(stretches, start)
-    and end_by(earlier, year_after(stretches, start) - 1)
-    and end_by(later, year_after(stretches, start) - 1)
+  are_in_order(stretches)
+    and cover(stretches, earlier)
+    and cover(stretches, later)
     and every stretch in stretches { stretch.is_true_to(earlier, later, cutoff) }
 }
 
-spec fn are_consecutive(stretches: [Stretch], start: Int) -> Bool {
-  every i, stretch in stretches {
-    stretch.period.first == if i == 0 { start } else { stretches[i - 1].period.last + 1 }
+spec fn are_in_order(stretches: [Stretch]) -> Bool {
+  every j in 0..stretches.size {
+    every i in 0..j { stretches[i].period.last < stretches[j].period.first }
   }
 }
 
-spec fn year_after(stretches: [Stretch], start: Int) -> Int {
-  if stretches.last() is some(stretch) { stretch.period.last + 1 } else { start }
+spec fn cover(stretches: [Stretch], figures: [Figure]) -> Bool {
+  every figure in figures {
+    any stretch in stretches { stretch.period.contains(figure.period) }
+  }
+}
+
+// The figures all come after the stretches.
+spec fn precede(stretches: [Stretch], figures: [Figure]) -> Bool {
+  every stretch in stretches {
+    every figure in figures { stretch.period.last < figure.period.first }
+  }
 }
 
 spec fn Stretch.is_true_to(self, earlier: [Figure], later: [Figure], cutoff: Int) -> Bool {
@@ -91,13 +94,9 @@ pub spec fn within(figures: [Figure], period: Period) -> [Figure] {
   figures.filter(figure => period.contains(figure.period))
 }
 
-// Each of the period's years is in a figure that has no years outside it.
-pub spec fn fill(figures: [Figure], period: Period) -> Bool {
-  every year: Int {
-    if period.has(year) {
-      any figure in figures { figure.period.has(year) and period.contains(figure.period) }
-    }
-  }
+// The figures reach the period's end, and none has years both in it and outside it.
+pub spec fn tell_apart(figures: [Figure], period: Period) -> Bool {
+  splits_none(period, figures) and any figure in figures { figure.period.has(period.last) }
 }
 
 spec fn splits_none(period: Period, figures: [Figure]) -> Bool {
@@ -110,19 +109,27 @@ spec fn splits_none(period: Period, figures: [Figure]) -> Bool {
 
 // Years that both editions tell apart stay apart, so one change can't cancel another.
 spec fn is_shortest(period: Period, was: [Figure], now: [Figure]) -> Bool {
-  every a in was {
+  start_together(was, now) and every a in was {
     every b in now {
       if a.period.last == b.period.last { a.period.last == period.last }
     }
   }
 }
 
+// Neither run has a figure that's over before the other run starts.
+spec fn start_together(was: [Figure], now: [Figure]) -> Bool {
+  was.size == 0
+    or now.size == 0
+    or (was[0].period.first <= now[0].period.last and now[0].period.first <= was[0].period.last)
+}
+
 // `was` and `now` are each edition's figures for the stretch's years.
 spec fn Stretch.sums_up(self, was: [Figure], now: [Figure]) -> Bool {
   is_sum_of(@earlier, was)
     and is_sum_of(@later, now)
-    and lie_at_start_of(was, @period)
-    and lie_at_start_of(now, @period)
+    and lie_in(was, @period)
+    and lie_in(now, @period)
+    and (starts_in(was, @period.first) or starts_in(now, @period.first))
     and (ends_in(was, @period.last) or ends_in(now, @period.last))
 }
 
@@ -131,9 +138,13 @@ spec fn is_sum_of(sum: Sum?, figures: [Figure]) -> Bool {
   sum is some(known) and known.paid.value() == paid_in(figures) and known.total == last.total
 }
 
-spec fn lie_at_start_of(figures: [Figure], period: Period) -> Bool {
+spec fn lie_in(figures: [Figure], period: Period) -> Bool {
   last = figures.last() else return true
-  figures[0].period.first == period.first and last.period.last <= period.last
+  figures[0].period.first >= period.first and last.period.last <= period.last
+}
+
+spec fn starts_in(figures: [Figure], year: Int) -> Bool {
+  figures.first() is some(first) and first.period.first == year
 }
 
 spec fn ends_in(figures: [Figure], year: Int) -> Bool {
@@ -142,7 +153,8 @@ spec fn ends_in(figures: [Figure], year: Int) -> Bool {
 
 // No two of these cases overlap, so they leave a stretch only one status.
 spec fn Stretch.has_true_status(self, was: [Figure], now: [Figure], cutoff: Int) -> Bool {
-  is_in_both = ends_in(was, @period.last) and ends_in(now, @period.last)
+  is_in_both =
+    ends_in(was, @period.last) and ends_in(now, @period.last) and starts_in(now, @period.first)
   match @status {
     :unchanged => is_in_both and paid_in(was) == paid_in(now)
     :rewritten => is_in_both and paid_in(was) != paid_in(now)
@@ -169,21 +181,17 @@ pub fn align(earlier: [Figure], later: [Figure], cutoff: Int) -> List<Stretch> {
     if stretch.status == :new { stretch.earlier is none }
   }
 
-  spec start = first_year(earlier, later)
-  proof figures_are_in_order(later, start)
+  proof figures_are_in_order(later)
 
   split = later.find_where(figure => figure.period.first > cutoff) else later.size
   var stretches = align_history(earlier, later[..split], cutoff)
   prove every stretch in stretches { stretch.is_true_to(earlier, later, cutoff) } by {
-    stretches_are_in_order(stretches, start)
     later_figures_are_ignored(stretch, earlier, later, split, cutoff)
   }
 
   for i in split..later.size {
-    invariant are_consecutive(stretches, start)
-    invariant end_by(earlier, year_after(stretches, start) - 1)
-    invariant end_by(later[..i], year_after(stretches, start) - 1)
-    invariant i == later.size or later[i].period.first == year_after(stretches, start)
+    invariant are_in_order(stretches) and precede(stretches, later[i..])
+    invariant cover(stretches, earlier) and cover(stretches, later[..i])
     invariant every stretch in stretches { stretch.is_true_to(earlier, later, cutoff) }
     invariant earlier_paid(stretches) == paid_in(earlier)
     invariant later_paid(stretches) == paid_in(later[..i])
@@ -210,39 +218,38 @@ fn align_history(earlier: [Figure], later: [Figure], cutoff: Int) -> List<Stretc
   proved require are_comparable(earlier, later, cutoff)
   proved require every figure in later { figure.period.first <= cutoff }
   claim is_aligned(result, earlier, later, cutoff)
-  claim if result.last() is some(last) {
-    ends_in(earlier, last.period.last) or ends_in(later, last.period.last)
-  }
-
   claim earlier_paid(result) == paid_in(earlier) and later_paid(result) == paid_in(later)
   claim new_paid(result) == 0
 
-  spec start = first_year(earlier, later)
-  proof figures_are_in_order(earlier, start)
-  proof figures_are_in_order(later, start)
+  proof figures_are_in_order(earlier)
+  proof figures_are_in_order(later)
 
-  var stretches = List<Stretch>(), earlier_done = 0, later_done = 0
-  for i, figure in later {
+  // What one edition shows before the other starts is a stretch by itself.
+  (dropped, added) = (count_before(earlier, later), count_before(later, earlier))
+  var stretches = List<Stretch>(), earlier_done = dropped, later_done = added
+  if dropped > 0 or added > 0 {
+    stretch = stretch_of(earlier[..dropped], later[..added], cutoff)
+    proof run_is_within(earlier, 0, dropped, stretch.period)
+    proof run_is_within(later, 0, added, stretch.period)
+    stretches.push(stretch)
+  }
+
+  for i in added..later.size {
     invariant 0 <= earlier_done <= earlier.size and 0 <= later_done <= i
     invariant earlier_paid(stretches) == paid_in(earlier[..earlier_done])
     invariant later_paid(stretches) == paid_in(later[..later_done])
     invariant new_paid(stretches) == 0
     invariant every stretch in stretches { stretch.is_true_to(earlier, later, cutoff) }
-    invariant are_consecutive(stretches, start)
-    invariant if stretches.last() is some(last) {
-      earlier_done > 0
-        and earlier[earlier_done - 1].period.last == last.period.last
-        and later_done > 0
-        and later[later_done - 1].period.last == last.period.last
-    } else {
-      earlier_done == 0 and later_done == 0
-    }
-
+    invariant are_in_order(stretches)
+    invariant cover(stretches, earlier[..earlier_done]) and cover(stretches, later[..later_done])
+    invariant precede(stretches, earlier[earlier_done..])
+      and precede(stretches, later[later_done..])
+    invariant start_together(earlier[earlier_done..], later[later_done..])
     invariant every j in later_done..i {
       every k in earlier_done..earlier.size { earlier[k].period.last != later[j].period.last }
     }
 
-    offset = earlier[earlier_done..].find_where(each => each.period.last == figure.period.last)
+    offset = earlier[earlier_done..].find_where(each => each.period.last == later[i].period.last)
       else continue
     end = earlier_done + offset + 1
     stretch = stretch_of(earlier[earlier_done..end], later[later_done..i + 1], cutoff)
@@ -263,12 +270,14 @@ fn align_history(earlier: [Figure], later: [Figure], cutoff: Int) -> List<Stretc
   stretches
 }
 
-// The two runs of figures start in the same year, unless one is empty.
+// How many of the figures end before the others start. It's 0 if there are no others.
+fn count_before(figures: [Figure], others: [Figure]) -> Int {
+  other = others.first() else return 0
+  figures.find_where(each => each.period.last >= other.period.first) else figures.size
+}
+
 fn stretch_of(earlier: [Figure], later: [Figure], cutoff: Int) -> Stretch {
   require not earlier.is_empty() or not later.is_empty()
-  proved require earlier.size == 0
-    or later.size == 0
-    or earlier[0].period.first == later[0].period.first
   proved require every figure in later { figure.period.first <= cutoff }
   claim result.sums_up(earlier, later) and result.has_true_status(earlier, later, cutoff)
   claim result.status != :new
@@ -276,10 +285,13 @@ fn stretch_of(earlier: [Figure], later: [Figure], cutoff: Int) -> Stretch {
   (was, now) = (sum_of(earlier), sum_of(later))
   proof equal_sums_have_equal_values(was, now)
   (status, period): (Status, Period) = match (span_of(earlier), span_of(later)) {
-    (some(before), some(after)) if before != after => {
-      (:unseparated, Period { first: before.first, last: max(before.last, after.last) })
+    (some(before), some(after)) if before.last != after.last or before.first < after.first => {
+      (
+        :unseparated,
+        Period { first: min(before.first, after.first), last: max(before.last, after.last) },
+      )
     }
-    (some(both), some(_)) => (if was?.paid == now?.paid { :unchanged } else { :rewritten }, both)
+    (some(_), some(both)) => (if was?.paid == now?.paid { :unchanged } else { :rewritten }, both)
     (some(before), none) => (:dropped, before)
     (none, some(after)) => (if after.last <= cutoff { :added } else { :unseparated }, after)
     (none, none) => panic("one edition has figures")
@@ -302,22 +314,33 @@ fn sum_of(figures: [Figure]) -> Sum? {
   Sum { paid, total: last.total }
 }
 
-// What was paid in just these years. Returns none if they cut a lump, or go beyond the figures.
+// What was paid in just these years. Returns none if they cut a lump, or end where no figure
+// does. Nothing was paid before the figures start.
 pub fn paid_for(figures: [Figure], period: Period) -> Amount? {
-  proved require follow_one_another(figures)
-  claim (result is not none) == fill(figures, period)
+  proved require follow_one_another(figures), totals_match_payments(figures)
+  claim (result is not none) == tell_apart(figures, period)
   claim if result is some(paid) { paid.value() == paid_in(within(figures, period)) }
   claim every figure in figures {
     if figure.period == period { result is some(paid) and paid.value() == figure.paid.value() }
   }
 
-  proof figures_are_in_order(figures, first_year(figures, []))
-  prove period.has(period.first) and period.has(period.last)
-  from = try figures.find_where(each => each.period.first == period.first)
+  proof figures_are_in_order(figures)
+  from = try figures.find_where(each => each.period.last >= period.first)
   to = try figures.find_where(each => each.period.last == period.last)
+  if figures[from].period.first < period.first { return none }
+
   proof run_is_within(figures, from, to + 1, period)
-  proof run_fills(figures, from, to, period)
-  sum_of(figures[from..to + 1])?.paid
+  total_of(figures, to + 1).sub(total_of(figures, from))
+}
+
+// The running total after the first `count` figures.
+pub fn total_of(figures: [Figure], count: Int) -> Amount {
+  require 0 <= count <= figures.size
+  proved require totals_match_payments(figures)
+  claim result.value() == paid_in(figures[..count])
+
+  proof totals_are_sums(figures, count)
+  if count == 0 { amounts.zero() } else { figures[count - 1].total }
 }
 
 // If both editions have a figure for the same years, and the payments differ, that's reported as
@@ -341,11 +364,9 @@ pub proof fn rewritten_history_is_reported(
       and paid_or_nothing(stretch.later) == now.paid.value()
   }
 
-  start = first_year(earlier, later)
-  figures_are_in_order(earlier, start)
-  figures_are_in_order(later, start)
-  some_stretch_has(stretches, start, was.period.last)
-  if stretches.find_where(each => each.period.has(was.period.last)) is some(at)
+  figures_are_in_order(earlier)
+  figures_are_in_order(later)
+  if stretches.find_where(each => each.period.contains(was.period)) is some(at)
       and earlier.find(was) is some(i)
       and later.find(now) is some(j) {
     shared_years_are_one_stretch(stretches[at], earlier, i, later, j, cutoff)
@@ -366,7 +387,7 @@ pub proof fn only_lumps_are_unseparated(
 
   claim stretch.status != :unseparated
 
-  figures_are_in_order(earlier, first_year(earlier, later))
+  figures_are_in_order(earlier)
   (was, now) = (within(earlier, stretch.period), within(later, stretch.period))
   prove every figure in now { figure.period.first == figure.period.last }
 }

@@ -1,8 +1,8 @@
 import big
 
-// Makes accident year 2020's figures from each one's last year and payment.
-fn figures(payments: [(Int, Int)]) -> List<Figure> {
-  var made = List<Figure>(), first = 2020, total = 0
+// Makes a row's figures from each one's last year and payment.
+fn figures(payments: [(Int, Int)], start: Int = 2020) -> List<Figure> {
+  var made = List<Figure>(), first = start, total = 0
   for (last, paid) in payments {
     total += paid
     made.push(Figure {
@@ -17,8 +17,13 @@ fn figures(payments: [(Int, Int)]) -> List<Figure> {
   made
 }
 
-fn statuses(earlier: [(Int, Int)], later: [(Int, Int)], cutoff: Int) -> Text {
-  align(figures(earlier), figures(later), cutoff)
+fn statuses(
+  earlier: [(Int, Int)],
+  later: [(Int, Int)],
+  cutoff: Int,
+  later_start: Int = 2020,
+) -> Text {
+  align(figures(earlier), figures(later, later_start), cutoff)
     .map(each => "{each.period} {each.status.name}")
     .join(", ")
 }
@@ -49,4 +54,35 @@ test "history that one edition leaves out isn't read as zero" {
   expect statuses([(2020, 5), (2021, 3)], [(2020, 5)], 2021) == "2020 unchanged, 2021 dropped"
   expect statuses([], [(2020, 5), (2021, 3), (2022, 1)], 2021) == "2020-2021 added, 2022 new"
   expect statuses([], [], 2021) == ""
+}
+
+test "what ends before the later row starts is dropped in one stretch" {
+  earlier = [(2020, 5), (2021, 3), (2022, 1)]
+  expect statuses(earlier, [(2022, 1), (2023, 2)], 2022, later_start: 2022)
+    == "2020-2021 dropped, 2022 unchanged, 2023 new"
+  expect statuses(earlier, [(2024, 2)], 2022, later_start: 2024) == "2020-2022 dropped, 2024 new"
+}
+
+test "a lump across the later row's start is unseparated, even if the amounts agree" {
+  expect statuses(
+    [(2020, 5), (2022, 3), (2023, 1)],
+    [(2022, 3), (2023, 1)],
+    2023,
+    later_start: 2022,
+  ) == "2020 dropped, 2021-2022 unseparated, 2023 unchanged"
+}
+
+test "nothing was paid before the earlier row starts" {
+  earlier = [(2020, 5), (2021, 3)]
+  expect statuses(earlier, [(2021, 8)], 2021, later_start: 0) == "2021 & prior unchanged"
+  expect statuses(earlier, [(2018, 1), (2019, 1), (2020, 5), (2021, 4)], 2021, later_start: 0)
+    == "2019 & prior added, 2020 unchanged, 2021 rewritten"
+}
+
+test "the payments for some years are known only if no lump is cut" {
+  row = figures([(2020, 5), (2022, 3), (2023, 1)])
+  expect paid_for(row, Period { first: 0, last: 2022 }) == big.Integer.from_int(8)
+  expect paid_for(row, Period { first: 2021, last: 2023 }) == big.Integer.from_int(4)
+  (first, last) = each((2022, 2023), (2020, 2021), (2023, 2024), (0, 2019))
+  expect paid_for(row, Period { first, last }) is none
 }

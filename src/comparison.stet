@@ -1,12 +1,12 @@
 // Compares two editions: what moved in each accident year, and which figures changed.
 import ./alignment {
-  Status, Stretch, earlier_paid, later_paid, fill, is_aligned, new_paid, paid_after, paid_in,
+  Status, Stretch, earlier_paid, later_paid, tell_apart, is_aligned, new_paid, paid_after, paid_in,
   paid_or_nothing, within,
 }
 import ./amounts { Amount }
 import ./basis { Basis }
 import ./columns { Period }
-import ./triangle { Figure, Triangle, end_by, follow_one_another }
+import ./triangle { Figure, Triangle, end_by, follow_one_another, totals_match_payments }
 
 pub data AccidentYear { year: Int, stretches: List<Stretch> }
 
@@ -147,13 +147,17 @@ pub table Mark | sign: Str {
   unmatched    | "?"
 }
 
-// Marks a figure of the later edition, given the earlier one's for the same accident year.
-pub fn mark(figure: Figure, earlier: [Figure], cutoff: Int, shown: Basis) -> Mark {
-  proved require end_by(earlier, cutoff), follow_one_another(earlier)
+// Marks a figure of the later edition, given the earlier one's for the same row. The later row's
+// running totals count from `start`.
+pub fn mark(figure: Figure, start: Int, earlier: [Figure], cutoff: Int, shown: Basis) -> Mark {
+  require start <= figure.period.first
+  proved require end_by(earlier, cutoff),
+    follow_one_another(earlier),
+    totals_match_payments(earlier)
 
   // A figure is marked as changed exactly if the earlier edition gives another amount for its
   // years, and is left unmarked exactly if it gives that very amount.
-  spec given = amount_given(earlier, figure.period, shown)
+  spec given = amount_given(earlier, figure.period, start, shown)
   claim (result == :changed) == (given is some(was) and was != figure.amount(shown).value())
   claim (result == :same) == (given is some(was) and was == figure.amount(shown).value())
   claim (result == :new) == (figure.period.first > cutoff)
@@ -161,16 +165,17 @@ pub fn mark(figure: Figure, earlier: [Figure], cutoff: Int, shown: Basis) -> Mar
   // Where one earlier figure has the same years, no other affects the mark.
   claim every each in earlier {
     if each.period.last == figure.period.last
-        and (shown == :running or each.period.first == figure.period.first) {
+        and if shown == :running {
+          start <= earlier[0].period.first
+        } else {
+          each.period == figure.period
+        } {
       result == if each.amount(shown) == figure.amount(shown) { :same } else { :changed }
     }
   }
 
-  counterpart = match shown {
-    :running => copy earlier.first_where(each => each.period.last == figure.period.last)?.total
-    :yearly => alignment.paid_for(earlier, figure.period)
-  }
-
+  first = if shown == :running { start } else { figure.period.first }
+  counterpart = alignment.paid_for(earlier, Period { ..figure.period, first })
   amount = counterpart else return if figure.period.first > cutoff { :new } else { :unmatched }
   proof amount.equals_by_value(figure.amount(shown))
   prove every each in earlier {
@@ -183,10 +188,13 @@ pub fn mark(figure: Figure, earlier: [Figure], cutoff: Int, shown: Basis) -> Mar
 }
 
 // What the figures give for just these years, in one figure or in several. A running total covers
-// every year from the accident on.
-spec fn amount_given(figures: [Figure], period: Period, shown: Basis) -> Int? {
-  match shown {
-    :running => (try figures.first_where(each => each.period.last == period.last)).total.value()
-    :yearly => if fill(figures, period) { paid_in(within(figures, period)) } else { none }
+// every year from the row's start on.
+spec fn amount_given(figures: [Figure], period: Period, start: Int, shown: Basis) -> Int? {
+  years = if shown == :running and start <= period.first {
+    Period { ..period, first: start }
+  } else {
+    period
   }
+
+  if tell_apart(figures, years) { paid_in(within(figures, years)) } else { none }
 }

@@ -68,7 +68,7 @@ test "a mark is the book's own, however each edition is arranged" (
         :changed
       }
 
-      expect mark(figure, earlier.figures_of(year), earlier.as_of, shown) == expected
+      expect mark(figure, year, earlier.figures_of(year), earlier.as_of, shown) == expected
     }
   }
 }

@@ -8,9 +8,11 @@ import ./triangle { Triangle }
 
 pub fn write(earlier: Triangle, later: Triangle, years: [AccidentYear], shown: Basis) -> Text {
   // Each mark is for one of the later figures, against the earlier edition's same accident year.
-  claim before comparison.mark(figure, against, cutoff, kind) {
+  claim before comparison.mark(figure, start, against, cutoff, kind) {
     cutoff == earlier.as_of and kind == shown and any row in later.rows {
-      row.figures.has(figure) and against == earlier.figures_of(row.accident_year)
+      row.figures.has(figure)
+        and start == row.start()
+        and against == earlier.figures_of(row.accident_year)
     }
   }
 
@@ -19,7 +21,13 @@ pub fn write(earlier: Triangle, later: Triangle, years: [AccidentYear], shown: B
 
 fn marked_triangle(earlier: Triangle, later: Triangle, shown: Basis) -> Text {
   var rows = drawing.cells(later, (row, figure) => {
-    mark = comparison.mark(figure, earlier.figures_of(row.accident_year), earlier.as_of, shown)
+    mark = comparison.mark(
+      figure,
+      row.start(),
+      earlier.figures_of(row.accident_year),
+      earlier.as_of,
+      shown,
+    )
     "{format(figure.amount(shown))}{mark.sign}"
   })
 

@@ -132,7 +132,7 @@ test "the marked triangle has the later figures, each with its own mark" (pair: 
     year = row.accident_year
     cells = row.figures.map(figure => {
       amounts = payment(pair.next(), year, figure.period.first, figure.period.last)
-      sign = match comparison.mark(figure, earlier.figures_of(year), earlier.as_of, kind) {
+      sign = match comparison.mark(figure, year, earlier.figures_of(year), earlier.as_of, kind) {
         :same => ""
         :changed => "*"
         :new => "+"
@@ -155,7 +155,7 @@ test "a payment is marked as changed exactly when it's listed as rewritten" (pai
     year = row.accident_year
     rewritten = pair.entries(year).filter(each => each.status == "rewritten")
     for figure in row.figures {
-      mark = comparison.mark(figure, earlier.figures_of(year), earlier.as_of, :yearly)
+      mark = comparison.mark(figure, year, earlier.figures_of(year), earlier.as_of, :yearly)
       expect (mark == :changed) == rewritten.any(
         each => (each.first, each.last) == (figure.period.first, figure.period.last)
       )

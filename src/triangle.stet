@@ -212,7 +212,7 @@ pub fn Triangle.figures_of(self, accident_year: Int) -> [Figure] {
   }
 
   claim result.is_empty() or any row in @rows { row.accident_year == accident_year }
-  claim end_by(result, @as_of) and follow_one_another(result)
+  claim end_by(result, @as_of) and follow_one_another(result) and totals_match_payments(result)
 
   row = @rows.first_where(each => each.accident_year == accident_year) else return []
   row.figures

@@ -1,20 +1,19 @@
 part of alignment
 
-proof fn figures_are_in_order(figures: [Figure], start: Int) {
-  require are_unbroken(figures, start)
+proof fn figures_are_in_order(figures: [Figure]) {
+  require follow_one_another(figures)
 
   claim every j in 0..figures.size {
-    figures[j].period.first >= start
-      and every i in 0..j { figures[i].period.last < figures[j].period.first }
+    every i in 0..j { figures[i].period.last < figures[j].period.first }
   }
 }
 
-proof fn stretches_are_in_order(stretches: [Stretch], start: Int) {
-  require are_consecutive(stretches, start)
+proof fn totals_are_sums(figures: [Figure], count: Int) {
+  require totals_match_payments(figures), 0 <= count <= figures.size
 
-  claim every j in 0..stretches.size {
-    every i in 0..j { stretches[i].period.last < stretches[j].period.first }
-  }
+  claim paid_in(figures[..count]) == if count == 0 { 0 } else { figures[count - 1].total.value() }
+
+  if count > 0 { totals_are_sums(figures, count - 1) }
 }
 
 // The figures in `from..to` lie in the period, and the others lie before it or after it.
@@ -39,17 +38,6 @@ proof fn run_is_within(figures: [Figure], from: Int, to: Int, period: Period) {
   filter_all(figures[from..to], figure => period.contains(figure.period))
 }
 
-proof fn run_fills(figures: [Figure], from: Int, to: Int, period: Period) {
-  require follow_one_another(figures), 0 <= from <= to < figures.size
-  require figures[from].period.first == period.first, figures[to].period.last == period.last
-
-  claim fill(figures, period)
-
-  if from < to {
-    run_fills(figures, from, to - 1, Period { ..period, last: figures[to - 1].period.last })
-  }
-}
-
 proof fn later_figures_are_ignored(
   stretch: Stretch,
   earlier: [Figure],
@@ -71,16 +59,6 @@ proof fn equal_sums_have_equal_values(was: Sum?, now: Sum?) {
   }
 
   if was is some(a) and now is some(b) { a.paid.equals_by_value(b.paid) }
-}
-
-proof fn some_stretch_has(stretches: [Stretch], start: Int, year: Int) {
-  require are_consecutive(stretches, start), start <= year < year_after(stretches, start)
-
-  claim any stretch in stretches { stretch.period.has(year) }
-
-  if stretches.last() is some(last) and year < last.period.first {
-    some_stretch_has(stretches[..stretches.size - 1], start, year)
-  }
 }
 
 proof fn shared_years_are_one_stretch(
