@@ -6,9 +6,13 @@ import ./alignment {
 import ./amounts { Amount }
 import ./basis { Basis }
 import ./columns { Period }
-import ./triangle { Figure, Triangle, end_by, follow_one_another, totals_match_payments }
+import ./prior { is_taken_apart }
+import ./triangle { row_name, Figure, Triangle, end_by, follow_one_another, totals_match_payments }
 
-pub data AccidentYear { year: Int, stretches: List<Stretch> }
+// As a Prior row, it holds all older accident years too.
+pub data AccidentYear { year: Int, is_prior: Bool, stretches: List<Stretch> }
+
+pub fn AccidentYear.name(self) -> Text { row_name(@year, @is_prior) }
 
 spec fn AccidentYear.compares(self, earlier: [Figure], later: [Figure], cutoff: Int) -> Bool {
   is_aligned(@stretches, earlier, later, cutoff)
@@ -21,41 +25,63 @@ spec fn AccidentYear.compares(self, earlier: [Figure], later: [Figure], cutoff: 
 // The editions were given in the wrong order.
 pub data Backward {}
 
-// Returns each accident year that either edition has figures for, oldest first.
+// Returns each accident year that either edition has figures for, oldest first. Those that the
+// later Prior row holds are one.
 pub fn compare(earlier: Triangle, later: Triangle) -> List<AccidentYear> {
-  claim fails == (later.as_of < earlier.as_of)
+  claim fails == (later.as_of < earlier.as_of or is_taken_apart(earlier, later))
   claim if succeeds {
     every i in 1..result.size { result[i - 1].year < result[i].year }
   }
 
   claim if succeeds {
     every year: Int {
-      result.any(each => each.year == year)
-        == (earlier.has_figures_for(year) or later.has_figures_for(year))
+      result.any(each => each.year == year) == is_compared(earlier, later, year)
     }
   }
 
   claim if succeeds {
     every each in result {
-      each.compares(earlier.figures_of(each.year), later.figures_of(each.year), earlier.as_of)
+      was = counterparts(earlier, later, prior.gather(earlier, later), each.year)
+      each.compares(was, later.figures_of(each.year), earlier.as_of)
     }
   }
 
   if later.as_of < earlier.as_of { fail Backward {} }
+  prior.require_whole(earlier, later)
 
-  accident_years(earlier, later).map(year => AccidentYear {
-    year,
-    stretches: alignment.align(earlier.figures_of(year), later.figures_of(year), earlier.as_of),
+  gathered = prior.gather(earlier, later)
+  prior_year = later.prior_year() else earlier.prior_year()
+  accident_years(earlier, later).map(year => {
+    was = counterparts(earlier, later, gathered, year)
+    stretches = alignment.align(was, later.figures_of(year), earlier.as_of)
+    AccidentYear { year, is_prior: year == prior_year, stretches }
   })
+}
+
+// The earlier figures that a row of the later edition is compared with. `gathered` has those for
+// its Prior row.
+pub fn counterparts(earlier: Triangle, later: Triangle, gathered: [Figure], year: Int) -> [Figure] {
+  claim result == if later.prior_year() == year { gathered } else { earlier.figures_of(year) }
+
+  if later.prior_year() == year { gathered } else { earlier.figures_of(year) }
+}
+
+spec fn is_compared(earlier: Triangle, later: Triangle, year: Int) -> Bool {
+  later.has_figures_for(year) or match later.prior_year() {
+    some(last) if year < last => false
+    some(last) if year == last => any older: Int {
+      older <= last and earlier.has_figures_for(older)
+    }
+    else => earlier.has_figures_for(year)
+  }
 }
 
 fn accident_years(earlier: Triangle, later: Triangle) -> List<Int> {
   claim every i in 1..result.size { result[i - 1] < result[i] }
-  claim every year: Int {
-    result.has(year) == (earlier.has_figures_for(year) or later.has_figures_for(year))
-  }
+  claim every year: Int { result.has(year) == is_compared(earlier, later, year) }
 
-  var years = (earlier.years_with_figures() + later.years_with_figures()).sorted()
+  followed = earlier.years_with_figures().map(year => max(year, later.prior_year() else year))
+  var years = (followed + later.years_with_figures()).sorted()
   years.dedup()
   years
 }
@@ -120,7 +146,8 @@ pub proof fn only_later_years_are_new(earlier: Triangle, later: Triangle, at: In
   claim if compare(earlier, later) returns years and years.get(at) is some(each) {
     moved = movement(each.stretches)
     moved.new_payments.value() == paid_after(later.figures_of(each.year), earlier.as_of)
-      and moved.earlier.value() == paid_in(earlier.figures_of(each.year))
+      and moved.earlier.value()
+        == paid_in(counterparts(earlier, later, prior.gather(earlier, later), each.year))
       and moved.later.value() == paid_in(later.figures_of(each.year))
   }
 }

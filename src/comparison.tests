@@ -17,7 +17,7 @@ test "a movement is the book's own, however each edition is arranged" (
     == List.filled_by(next.extra_accident_years + 1, i => books.first_year + i)
 
   cutoff = book.as_of()
-  for AccidentYear { year, stretches } in years {
+  for AccidentYear { year, stretches, .. } in years {
     moved = movement(stretches)
     is_in_both = year <= book.last_accident_year()
     was = if is_in_both { book.paid(year, year, cutoff) } else { 0 }

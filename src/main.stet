@@ -7,6 +7,7 @@ import ./edition { Choices, Edition, Year }
 import ./input { Source, Stop }
 import ./inspection
 import ./layout { Layout }
+import ./prior
 import ./records
 import ./report
 
@@ -105,14 +106,12 @@ fn compare(earlier_file: cli.FileOrDash, later_file: cli.FileOrDash, options: Co
   earlier = input.load(earlier_source, options.earlier_choices(), "--earlier-").triangle
   later_source = input.read(later_file)
   later = input.load(later_source, options.later_choices(), "--later-")
-  if earlier.prior_row() is not none or later.triangle.prior_row() is not none {
-    fail Stop.bad_table("a Prior row can't be compared yet")
-  }
-
-  years = comparison.compare(earlier, later.triangle) catch _ {
-    fail Stop.bad_table(
-      "give the earlier edition first: these are as of {earlier.as_of} and {later.triangle.as_of}"
-    )
+  years = comparison.compare(earlier, later.triangle) catch e {
+    fail Stop.bad_table(match e {
+      comparison.Backward(_) =>
+        "give the earlier edition first: these are as of {earlier.as_of} and {later.triangle.as_of}"
+      prior.TakenApart(row) => row.reason
+    })
   }
 
   if options.records is some(target) {

@@ -82,6 +82,11 @@ pub fn Printing.restarts(self) -> Bool {
   @prior?.restart is not none or row.paid(@book, 0, @spans(first_year)[0].1) == 0
 }
 
+// The last year that the Prior row leaves out, or 0.
+pub fn Printing.restart_year(self) -> Int {
+  if @restarts() { @spans(first_year)[0].1 } else { 0 }
+}
+
 pub fn Printing.lines(self) -> List<Line> {
   var lines = List<Line>()
   if @prior_year() is some(newest) {

@@ -23,11 +23,11 @@ pub fn of_triangle(source: Triangle) -> Text {
 // One record for each stretch. An edition that has no figure for it leaves its fields empty.
 pub fn of_comparison(years: [AccidentYear]) -> Text {
   var text = "{place_fields},status,earlier_paid,earlier_total,later_paid,later_total,change\n"
-  for AccidentYear { year, stretches } in years {
+  for AccidentYear { year, is_prior, stretches } in years {
     for stretch in stretches {
       sums = "{sum_fields(stretch.earlier)},{sum_fields(stretch.later)}"
       change = format(comparison.change(stretch))
-      text.add("{place(year, false, stretch.period)},{stretch.status.name},{sums},{change}\n")
+      text.add("{place(year, is_prior, stretch.period)},{stretch.status.name},{sums},{change}\n")
     }
   }
 

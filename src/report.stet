@@ -2,17 +2,18 @@
 import ./alignment { Stretch, Sum }
 import ./amounts { Amount, format }
 import ./basis { Basis }
-import ./comparison { AccidentYear }
+import ./comparison { AccidentYear, counterparts }
 import ./drawing
+import ./prior
 import ./triangle { Triangle }
 
 pub fn write(earlier: Triangle, later: Triangle, years: [AccidentYear], shown: Basis) -> Text {
-  // Each mark is for one of the later figures, against the earlier edition's same accident year.
+  // Each mark is for one of the later figures, against the earlier edition's same accident years.
   claim before comparison.mark(figure, start, against, cutoff, kind) {
     cutoff == earlier.as_of and kind == shown and any row in later.rows {
       row.figures.has(figure)
         and start == row.start()
-        and against == earlier.figures_of(row.accident_year)
+        and against == counterparts(earlier, later, prior.gather(earlier, later), row.accident_year)
     }
   }
 
@@ -20,18 +21,15 @@ pub fn write(earlier: Triangle, later: Triangle, years: [AccidentYear], shown: B
 }
 
 fn marked_triangle(earlier: Triangle, later: Triangle, shown: Basis) -> Text {
+  gathered = prior.gather(earlier, later)
   var rows = drawing.cells(later, (row, figure) => {
-    mark = comparison.mark(
-      figure,
-      row.start(),
-      earlier.figures_of(row.accident_year),
-      earlier.as_of,
-      shown,
-    )
+    was = counterparts(earlier, later, gathered, row.accident_year)
+    mark = comparison.mark(figure, row.start(), was, earlier.as_of, shown)
     "{format(figure.amount(shown))}{mark.sign}"
   })
 
   for edit heading in rows[0][1..] { heading.add(" ") }  // to stand over the digits, not the marks
+  if later.rows[0].restarts() { rows[1][1].add(" ") }
 
   title = "{shown.title} as of {later.as_of}, against the edition of {earlier.as_of}"
   "{title}\n{drawing.aligned(rows)}* changed   + new   ? no earlier figure for the same years\n"
@@ -42,12 +40,12 @@ fn history(years: [AccidentYear]) -> Text {
   var rows: List<List<Text>> = [
     ["Accident year", "Paid in", "Earlier", "Later", "Change", "Status"],
   ]
-  for AccidentYear { year, stretches } in years {
-    for stretch in stretches {
+  for year in years {
+    for stretch in year.stretches {
       if stretch.status is :unchanged | :new { continue }
 
       rows.push([
-        "{year}",
+        year.name(),
         "{stretch.period}",
         paid(stretch.earlier),
         paid(stretch.later),
@@ -84,7 +82,7 @@ fn summary(years: [AccidentYear]) -> Text {
   headings.push("Later")
 
   rows = [headings]
-    + years.map(each => summary_row("{each.year}", each.stretches, rare))
+    + years.map(each => summary_row(each.name(), each.stretches, rare))
     + [summary_row("All", all, rare)]
   "Total paid\n{drawing.aligned(rows)}"
 }

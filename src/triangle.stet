@@ -190,6 +190,9 @@ pub fn Triangle.prior_row(self) -> read Row? {
   if oldest.is_prior() { oldest } else { none }
 }
 
+// The latest accident year that the Prior row holds.
+pub fn Triangle.prior_year(self) -> Int? { @prior_row()?.accident_year }
+
 // The first calendar year that any row counts.
 pub fn Triangle.start(self) -> Int {
   @rows.map(row => row.start()).min() else panic("a table has a row")

@@ -1,0 +1,178 @@
+// Comparisons with a Prior row, against the model's books.
+import ./basis { Basis }
+import ./books { Book, Style }
+import ./comparison
+import ./edition { Choices }
+import ./editions { Restatement, next_edition }
+import ./priors { Line, Prior, Printing }
+import ./records
+import ./report
+
+// Two editions of the same books. The later has a Prior row, unless it has one accident year.
+data Pair {
+  was: Printing,
+  has_new_year: Bool,
+  restatements: List<Restatement>,
+  style: Style,
+  prior: Prior,
+}
+
+fn Pair.now(self) -> Printing {
+  Printing {
+    book: next_edition(@was.book, @has_new_year, @restatements),
+    style: @style,
+    prior: @prior,
+  }
+}
+
+fn published(printing: Printing) -> Triangle {
+  is_ambiguous = books.is_ambiguous(printing.book, printing.style)
+  edition.parse(printing.text(), Choices {
+    layout: if is_ambiguous { :right } else { none },
+  }).triangle
+}
+
+fn Pair.is_refused(self) -> Bool {
+  year = @was.prior_year() else return false
+  @now().lines().any(line => not line.is_prior and line.newest <= year)
+    or @now().restart_year() < @was.restart_year()
+}
+
+fn Pair.has_prior_to_compare(self) -> Bool { @now().prior_year() is not none and not @is_refused() }
+
+// The earlier edition's rows that moved into the later Prior row.
+fn Pair.moved(self) -> List<Line> {
+  newest = @now().lines()[0].newest
+  @was.lines().filter(line => line.newest <= newest)
+}
+
+fn Pair.moved_spans(self) -> List<(Int, Int)> { @moved().flat_map(line => copy line.spans) }
+
+fn Pair.moved_paid(self, from: Int, to: Int) -> Int {
+  @moved().sum(line => line.spans.sum(span => if from <= span.0 and span.1 <= to {
+    line.paid(@was.book, span.0, span.1)
+  } else {
+    0
+  }))
+}
+
+// Whether none of the moved rows lumps this year with the next.
+fn Pair.is_cut(self, year: Int) -> Bool { not @moved_spans().any(span => span.0 <= year < span.1) }
+
+fn Pair.records(self) -> List<Text> {
+  years = comparison.compare(published(@was), published(@now()))
+  records.of_comparison(years).lines()[1..].map(line => copy line)
+}
+
+// Walks through the calendar years, and stops wherever neither edition is inside a lump.
+fn Pair.expected_prior_records(self) -> List<Text> {
+  (now, restart) = (@now(), @now().restart_year())
+  line = copy now.lines()[0]
+  end = @moved_spans().map(span => span.1).max() else 0
+  var expected = List<Text>(), first = 0
+  if now.restarts() {
+    first = @moved_spans().map(span => span.0).min() else restart + 1
+    if @moved_spans().map(span => span.1).filter(last => last <= restart and @is_cut(last)).max()
+        is some(last) {
+      paid = @moved_paid(0, last)
+      expected.push("{line.place(first, last)},dropped,{paid},{paid},,,{-paid}")
+      first = if last == end { restart + 1 } else { last + 1 }
+    }
+  }
+
+  for (_, last) in line.spans {
+    if not @is_cut(last) { continue }
+
+    (was, paid) = (@moved_paid(first, last), line.paid(now.book, max(first, line.spans[0].0), last))
+    status = if first > end {
+      "new"
+    } else if last > end or first < line.spans[0].0 {
+      "unseparated"
+    } else if was == paid {
+      "unchanged"
+    } else {
+      "rewritten"
+    }
+
+    earlier = if first > end { "," } else { "{was},{@moved_paid(0, last)}" }
+    expected.push(
+      "{line.place(first, last)},{status},{earlier},{paid},{line.total(now.book, last)},{paid - was}"
+    )
+    first = last + 1
+  }
+
+  expected
+}
+
+// The report's parts, each as its lines, with one space between words.
+fn Pair.report(self, kind: Basis) -> List<List<Text>> {
+  (earlier, later) = (published(@was), published(@now()))
+  report.write(earlier, later, comparison.compare(earlier, later), kind)
+    .split_text("\n\n")
+    .map(part => part.lines().map(line => line.words().list().join(" ")))
+}
+
+test "a comparison is refused just when it would take a Prior row apart" (pair: Pair) {
+  if pair.is_refused() {
+    expect pair.records() fails TakenApart { .. }
+  } else {
+    expect not pair.records().is_empty()
+  }
+}
+
+test "a Prior row's records are the books' own, and the years in it have none" (pair: Pair) {
+  if not pair.has_prior_to_compare() { return }
+
+  singles = pair.now().lines()[1..].map(line => "{line.newest},")
+  expect pair.records().filter(record => not singles.any(year => record.starts_with(year)))
+    == pair.expected_prior_records()
+}
+
+test "a Prior row's marks are the books' own" (pair: Pair, kind: Basis) {
+  if not pair.has_prior_to_compare() { return }
+
+  now = pair.now()
+  line = copy now.lines()[0]
+  cells = line.spans.map(((first, last)) => {
+    from = if kind == :running { line.spans[0].0 } else { first }
+    amount = line.paid(now.book, from, last)
+    is_given =
+      pair.is_cut(from - 1) and pair.is_cut(last) and pair.moved_spans().any(span => span.1 == last)
+    sign = if first > pair.was.book.as_of() {
+      "+"
+    } else if not is_given {
+      "?"
+    } else if amount == pair.moved_paid(from, last) {
+      ""
+    } else {
+      "*"
+    }
+
+    " {amount}{sign}"
+  })
+
+  expect pair.report(kind)[0][2]
+    == "{line.name()}{if now.restarts() { " 000" } else { "" }}{cells.join("")}"
+}
+
+fn all_paid(printing: Printing) -> Int {
+  printing.lines().sum(line => line.spans.sum(span => line.paid(printing.book, span.0, span.1)))
+}
+
+test "the parts of a comparison lead from one edition's total to the other's" (pair: Pair) {
+  if pair.is_refused() { return }
+
+  totals = copy pair.report(:running)[2]
+  parts = totals[totals.size - 1].words().filter_map(word => word.to_int())
+  expect (parts[0], parts[parts.size - 1]) == (all_paid(pair.was), all_paid(pair.now()))
+  expect parts[..parts.size - 1].sum() == all_paid(pair.now())
+}
+
+test "moving accident years into the Prior row rewrites nothing" (any_pair: Pair, kind: Basis) {
+  pair = Pair { ..any_pair, restatements: [] }
+  if pair.is_refused() { return }
+
+  expect not pair.records().any(record => record.contains("rewritten"))
+  drawn = copy pair.report(kind)[0]
+  expect not drawn[..drawn.size - 1].any(line => line.has('*'))
+}
