@@ -9,7 +9,7 @@ pub type Status =
   | unchanged
   | rewritten    // both editions cover these years, and disagree about what was paid
   | new          // paid after the earlier edition
-  | unseparated  // a lump keeps rewritten history from being told from other payments
+  | unseparated  // a lump or a partial sum keeps rewritten history from being told from the rest
   | added        // history that only the later edition shows
   | dropped      // history that only the earlier edition shows
 
@@ -155,12 +155,17 @@ spec fn ends_in(figures: [Figure], year: Int) -> Bool {
 spec fn Stretch.has_true_status(self, was: [Figure], now: [Figure], cutoff: Int) -> Bool {
   is_in_both =
     ends_in(was, @period.last) and ends_in(now, @period.last) and starts_in(now, @period.first)
+  is_partial = was.last() is some(last) and last.is_partial
   match @status {
     :unchanged => is_in_both and paid_in(was) == paid_in(now)
-    :rewritten => is_in_both and paid_in(was) != paid_in(now)
+    :rewritten => is_in_both and paid_in(was) != paid_in(now) and not is_partial
     :new => was.size == 0 and now.size == 1 and @period.first > cutoff
     :unseparated => now.last() is some(last)
-      and if was.size > 0 { not is_in_both } else { last.period.first <= cutoff < @period.last }
+      and if was.size > 0 {
+        not is_in_both or (is_partial and paid_in(was) != paid_in(now))
+      } else {
+        last.period.first <= cutoff < @period.last
+      }
     :added => was.size == 0 and now.size > 0 and @period.last <= cutoff
     :dropped => was.size > 0 and now.size == 0
   }
@@ -291,7 +296,9 @@ fn stretch_of(earlier: [Figure], later: [Figure], cutoff: Int) -> Stretch {
         Period { first: min(before.first, after.first), last: max(before.last, after.last) },
       )
     }
-    (some(_), some(both)) => (if was?.paid == now?.paid { :unchanged } else { :rewritten }, both)
+    (some(_), some(both)) if was?.paid == now?.paid => (:unchanged, both)
+    (some(_), some(both)) =>
+      (if earlier[earlier.size - 1].is_partial { :unseparated } else { :rewritten }, both)
     (some(before), none) => (:dropped, before)
     (none, some(after)) => (if after.last <= cutoff { :added } else { :unseparated }, after)
     (none, none) => panic("one edition has figures")
@@ -355,7 +362,7 @@ pub proof fn rewritten_history_is_reported(
 ) {
   require are_comparable(earlier, later, cutoff), is_aligned(stretches, earlier, later, cutoff)
   require earlier.has(was), later.has(now), was.period == now.period
-  require was.paid.value() != now.paid.value()
+  require was.paid.value() != now.paid.value(), not was.is_partial
 
   claim any stretch in stretches {
     stretch.period == was.period
@@ -375,7 +382,7 @@ pub proof fn rewritten_history_is_reported(
   }
 }
 
-// Editions that lump no years together leave nothing unseparated.
+// Editions that lump no years together leave nothing unseparated, unless a sum is partial.
 pub proof fn only_lumps_are_unseparated(
   stretch: Stretch,
   earlier: [Figure],
@@ -384,6 +391,7 @@ pub proof fn only_lumps_are_unseparated(
 ) {
   require are_comparable(earlier, later, cutoff), stretch.is_true_to(earlier, later, cutoff)
   require every figure in earlier + later { figure.period.first == figure.period.last }
+  require every figure in earlier { not figure.is_partial }
 
   claim stretch.status != :unseparated
 

@@ -183,9 +183,13 @@ pub fn mark(figure: Figure, start: Int, earlier: [Figure], cutoff: Int, shown: B
     totals_match_payments(earlier)
 
   // A figure is marked as changed exactly if the earlier edition gives another amount for its
-  // years, and is left unmarked exactly if it gives that very amount.
+  // years, and is left unmarked exactly if it gives that very amount. A partial sum isn't another
+  // amount.
   spec given = amount_given(earlier, figure.period, start, shown)
-  claim (result == :changed) == (given is some(was) and was != figure.amount(shown).value())
+  claim (result == :changed)
+    == (given is some(was)
+      and was != figure.amount(shown).value()
+      and not any each in earlier { each.is_partial and each.period.last == figure.period.last })
   claim (result == :same) == (given is some(was) and was == figure.amount(shown).value())
   claim (result == :new) == (figure.period.first > cutoff)
 
@@ -197,7 +201,14 @@ pub fn mark(figure: Figure, start: Int, earlier: [Figure], cutoff: Int, shown: B
         } else {
           each.period == figure.period
         } {
-      result == if each.amount(shown) == figure.amount(shown) { :same } else { :changed }
+      result
+        == if each.amount(shown) == figure.amount(shown) {
+          :same
+        } else if each.is_partial {
+          :unmatched
+        } else {
+          :changed
+        }
     }
   }
 
@@ -211,7 +222,10 @@ pub fn mark(figure: Figure, start: Int, earlier: [Figure], cutoff: Int, shown: B
     each.paid.equals_by_value(amount)
   }
 
-  if amount == figure.amount(shown) { :same } else { :changed }
+  if amount == figure.amount(shown) { return :same }
+
+  is_partial = earlier.any(each => each.is_partial and each.period.last == figure.period.last)
+  if is_partial { :unmatched } else { :changed }
 }
 
 // What the figures give for just these years, in one figure or in several. A running total covers

@@ -52,7 +52,7 @@ pub fn gather(earlier: Triangle, later: Triangle) -> List<Figure> {
   claim if later.prior_year() is some(year) { add_up(held(earlier.rows, year), result) }
 
   year = later.prior_year() else return []
-  add_rows(earlier.rows.filter(row => row.accident_year <= year))
+  add_rows(earlier.rows.filter(row => row.accident_year <= year), year)
 }
 
 // The figures have all that the rows paid, each payment in its own years. A figure ends in each of
@@ -61,7 +61,7 @@ spec fn add_up(rows: [Row], figures: [Figure]) -> Bool {
   paid_in(figures) == rows.sum(row => paid_in(row.figures))
 }
 
-fn add_rows(rows: [Row]) -> List<Figure> {
+fn add_rows(rows: [Row], prior_year: Int) -> List<Figure> {
   start = rows.filter_map(row => row.figures.first()?.period.first).min() else return []
   end = rows.filter_map(row => row.figures.last()?.period.last).max() else return []
 
@@ -70,10 +70,22 @@ fn add_rows(rows: [Row]) -> List<Figure> {
     total = total_by(rows, last) else continue
     first = if figures.last() is some(previous) { previous.period.last + 1 } else { start }
     paid = total.sub(alignment.total_of(figures, figures.size))
-    figures.push(Figure { period: Period { first, last }, paid, total })
+    figures.push(Figure {
+      period: Period { first, last },
+      paid,
+      total,
+      is_partial: lacks_a_row(rows, prior_year, last),
+    })
   }
 
   figures
+}
+
+// Whether one of the Prior row's accident years may have payments in this year that the rows don't
+// show. Its ages may stop short, or it may be newer than all of them.
+fn lacks_a_row(rows: [Row], prior_year: Int, year: Int) -> Bool {
+  rows.any(row => (row.figures.last()?.period.last else year) < year)
+    or rows.all(row => row.accident_year < min(prior_year, year))
 }
 
 // All that the rows paid up to the end of a year. Returns none if one lumps that year with the

@@ -59,6 +59,11 @@ fn Pair.moved_paid(self, from: Int, to: Int) -> Int {
 // Whether none of the moved rows lumps this year with the next.
 fn Pair.is_cut(self, year: Int) -> Bool { not @moved_spans().any(span => span.0 <= year < span.1) }
 
+// Whether all of the moved rows reach this year.
+fn Pair.is_complete(self, year: Int) -> Bool {
+  @moved().all(line => (line.spans.last()?.1 else year) >= year)
+}
+
 fn Pair.records(self) -> List<Text> {
   years = comparison.compare(published(@was), published(@now()))
   records.of_comparison(years).lines()[1..].map(line => copy line)
@@ -81,17 +86,22 @@ fn Pair.expected_prior_records(self) -> List<Text> {
   }
 
   for (_, last) in line.spans {
-    if not @is_cut(last) { continue }
+    is_history = last < @was.book.as_of()
+    if not @is_cut(last) or (last > end and is_history) { continue }
 
     (was, paid) = (@moved_paid(first, last), line.paid(now.book, max(first, line.spans[0].0), last))
-    status = if first > end {
+    status = if first > @was.book.as_of() {
       "new"
+    } else if first > end and last == @was.book.as_of() {
+      "added"
     } else if last > end or first < line.spans[0].0 {
       "unseparated"
     } else if was == paid {
       "unchanged"
-    } else {
+    } else if @is_complete(last) {
       "rewritten"
+    } else {
+      "unseparated"
     }
 
     earlier = if first > end { "," } else { "{was},{@moved_paid(0, last)}" }
@@ -144,8 +154,10 @@ test "a Prior row's marks are the books' own" (pair: Pair, kind: Basis) {
       "?"
     } else if amount == pair.moved_paid(from, last) {
       ""
-    } else {
+    } else if pair.is_complete(last) {
       "*"
+    } else {
+      "?"
     }
 
     " {amount}{sign}"
@@ -175,4 +187,22 @@ test "moving accident years into the Prior row rewrites nothing" (any_pair: Pair
   expect not pair.records().any(record => record.contains("rewritten"))
   drawn = copy pair.report(kind)[0]
   expect not drawn[..drawn.size - 1].any(line => line.has('*'))
+}
+
+// A slash ends a line.
+fn statuses(earlier: Str, later: Str) -> List<Text> {
+  editions = [earlier, later].map(text => {
+    edition.parse(text.replace("/", "\n"), Choices { amounts: :yearly, as_of: 2023 }).triangle
+  })
+
+  comparison.compare(editions[0], editions[1])[0].stretches
+    .map(each => "{each.period} {each.status.name}")
+}
+
+test "payments that the earlier edition never showed aren't rewritten by moving their year" {
+  later = "AY,<=2020,2021,2022,2023/Prior,10,27,8,1/2022,,,30,9"
+  expect statuses("AY,1,2/2020,10,7/2021,20,6/2022,30,9", later)
+    == ["2020 & prior unchanged", "2021 unchanged", "2022 unseparated", "2023 added"]
+  expect statuses("AY,1,2,3,4/2020,11,7,2,1", later)
+    == ["2020 & prior rewritten", "2021 unseparated", "2022 unseparated", "2023 unchanged"]
 }

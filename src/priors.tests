@@ -29,7 +29,12 @@ pub data Prior {
 }
 
 // An edition of a book.
-pub data Printing { book: Book, style: Style, prior: Prior? }
+pub data Printing {
+  book: Book,
+  style: Style,
+  prior: Prior?,
+  ages_shown: Few? = none,  // a left-aligned table stops after this column, counted from 0
+}
 
 // A row holds the accident years from `oldest` to `newest`. A span that isn't known to start in any
 // year starts in 0.
@@ -71,8 +76,14 @@ fn Printing.upright(self) -> Style {
   }
 }
 
+fn Printing.width(self) -> Int {
+  all = books.spans(@book, @upright(), first_year).size
+  is_left = @upright().across is :ages_from_0 | :ages_from_1 | :months
+  if is_left and @ages_shown is some(last) { min(last + 1, all) } else { all }
+}
+
 fn Printing.spans(self, year: Int) -> List<(Int, Int)> {
-  books.spans(@book, @upright(), year).filter_map(span => span)
+  books.spans(@book, @upright(), year)[..@width()].filter_map(span => span)
 }
 
 // A first figure that happens to be zero is a restart too.
@@ -102,8 +113,9 @@ pub fn Printing.lines(self) -> List<Line> {
   lines
 }
 
-pub fn Printing.text(self) -> Text {
-  (some(prior), some(year)) = (@prior, @prior_year()) else return books.written(@book, @style)
+fn Printing.upright_rows(self) -> List<List<Text>> {
+  plain = books.table_of(@book, @upright(), Omissions {}).map(row => copy row[..@width() + 1])
+  (some(prior), some(year)) = (@prior, @prior_year()) else return plain
   line = copy @lines()[0]
   var figures = line.spans.map(((from, to)) => {
     amount = if @style.is_running { line.total(@book, to) } else { line.paid(@book, from, to) }
@@ -112,14 +124,17 @@ pub fn Printing.text(self) -> Text {
 
   if @restarts() { figures.insert(0, prior.restart?.text else "0") }
 
-  plain = books.table_of(@book, @upright(), Omissions {})
   var rows: List<List<Text>> = [plain[0], [prior.spelling.pattern.replace("*", "{year}")] + figures]
   rows.extend(plain[2 + year - first_year..])
 
   end = @spans(first_year)[0].1
   needs_lump = not @style.is_running and (not @restarts() or end > year + 1)
   rows[0][1] = "{end}{if prior.is_lump_headed or needs_lump { " & prior" } else { "" }}"
+  rows
+}
 
+pub fn Printing.text(self) -> Text {
+  var rows = @upright_rows()
   if @style.is_newest_first { rows[1..].reverse() }
   if @style.is_mirrored {
     for edit row in rows { row[1..].reverse() }
@@ -129,7 +144,7 @@ pub fn Printing.text(self) -> Text {
     rows = List.filled_by(rows[0].size, i => rows.map(row => copy row[i]))
   }
 
-  match prior.corner {
+  match if @prior_year() is none { Corner.named } else { @prior?.corner else :named } {
     :named => {}
     :empty => rows[0][0] = ""
     // One plain number can't be told from a figure.

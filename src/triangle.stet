@@ -4,7 +4,13 @@ import ./basis { Basis, to_running, to_yearly }
 import ./columns { Columns, Period, and_prior, distant_past }
 
 // What was paid in a period, and the running total at its end.
-pub data Figure { period: Period, paid: Amount, total: Amount }
+pub data Figure {
+  period: Period,
+  paid: Amount,
+  total: Amount,
+  // it sums several accident years, and the edition lacks some of them here
+  is_partial: Bool = false,
+}
 
 pub fn Figure.amount(self, basis: Basis) -> Amount {
   claim result == if basis == :running { @total } else { @paid }
@@ -76,6 +82,10 @@ pub type Triangle {
   // No accident year is skipped or repeated, and nor is any calendar year within one.
   claim every i, row in @rows { row.accident_year == @rows[0].accident_year + i }
   claim every row in @rows { are_unbroken(row.figures, row.start()) }
+  // Only a sum of rows can be partial.
+  claim every row in @rows {
+    every figure in row.figures { not figure.is_partial }
+  }
   // Only the oldest row can be a Prior row.
   claim every i, row in @rows { i == 0 or not row.is_prior() }
   // Whichever kind of figure was written, the other kind agrees with it.
@@ -223,8 +233,9 @@ pub fn Triangle.figures_of(self, accident_year: Int) -> [Figure] {
 
 spec fn holds(row: Row, cells: [Amount?], basis: Basis) -> Bool {
   written = cells.filter_map(cell => cell)
-  row.figures.size == written.size
-    and every i, figure in row.figures { figure.amount(basis) == written[i] }
+  row.figures.size == written.size and every i, figure in row.figures {
+    figure.amount(basis) == written[i] and not figure.is_partial
+  }
 }
 
 // There's a period for each cell that isn't blank, in order, and it has just that cell's years.
