@@ -25,6 +25,14 @@ pub spec fn paid_after(figures: [Figure], year: Int) -> Int {
   paid_in(figures.filter(figure => figure.period.first > year))
 }
 
+pub spec fn paid_by(figures: [Figure], year: Int) -> Int {
+  paid_in(figures.filter(figure => figure.period.last <= year))
+}
+
+pub spec fn lump_with_next(figures: [Figure], year: Int) -> Bool {
+  any figure in figures { figure.period.first <= year < figure.period.last }
+}
+
 pub spec fn paid_or_nothing(sum: Sum?) -> Int {
   if sum is some(known) { known.paid.value() } else { 0 }
 }
@@ -223,6 +231,11 @@ fn align_history(earlier: [Figure], later: [Figure], cutoff: Int) -> List<Stretc
   proved require are_comparable(earlier, later, cutoff)
   proved require every figure in later { figure.period.first <= cutoff }
   claim is_aligned(result, earlier, later, cutoff)
+  claim every stretch in result {
+    stretch.period.last <= cutoff
+      or (later.last() is some(last) and stretch.period.last <= last.period.last)
+  }
+
   claim earlier_paid(result) == paid_in(earlier) and later_paid(result) == paid_in(later)
   claim new_paid(result) == 0
 
@@ -331,13 +344,36 @@ pub fn paid_for(figures: [Figure], period: Period) -> Amount? {
     if figure.period == period { result is some(paid) and paid.value() == figure.paid.value() }
   }
 
+  claim every figure in figures {
+    if figure.period.last == period.last and period.first <= figures[0].period.first {
+      result is some(paid) and paid.value() == figure.total.value()
+    }
+  }
+
   proof figures_are_in_order(figures)
   from = try figures.find_where(each => each.period.last >= period.first)
   to = try figures.find_where(each => each.period.last == period.last)
   if figures[from].period.first < period.first { return none }
 
   proof run_is_within(figures, from, to + 1, period)
+  proof sum_join(figures[..from], figures[from..to + 1], figure => figure.paid.value())
+  prove figures[..from] + figures[from..to + 1] == figures[..to + 1]
   total_of(figures, to + 1).sub(total_of(figures, from))
+}
+
+// All that was paid up to the end of a year. Returns none if a lump has that year and the next.
+pub fn total_by(figures: [Figure], year: Int) -> Amount? {
+  proved require follow_one_another(figures), totals_match_payments(figures)
+  claim (result is none) == lump_with_next(figures, year)
+  claim if result is some(total) { total.value() == paid_by(figures, year) }
+
+  proof figures_are_in_order(figures)
+  count = figures.partition_point(figure => figure.period.last <= year)
+  if figures.get(count) is some(next) and next.period.first <= year { return none }
+
+  proof filter_all(figures[..count], figure => figure.period.last <= year)
+  proof filter_none(figures[count..], figure => figure.period.last <= year)
+  total_of(figures, count)
 }
 
 // The running total after the first `count` figures.
@@ -345,6 +381,7 @@ pub fn total_of(figures: [Figure], count: Int) -> Amount {
   require 0 <= count <= figures.size
   proved require totals_match_payments(figures)
   claim result.value() == paid_in(figures[..count])
+  claim result.value() == if count == 0 { 0 } else { figures[count - 1].total.value() }
 
   proof totals_are_sums(figures, count)
   if count == 0 { amounts.zero() } else { figures[count - 1].total }

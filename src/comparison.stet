@@ -69,8 +69,8 @@ pub fn counterparts(earlier: Triangle, later: Triangle, gathered: [Figure], year
 spec fn is_compared(earlier: Triangle, later: Triangle, year: Int) -> Bool {
   later.has_figures_for(year) or match later.prior_year() {
     some(last) if year < last => false
-    some(last) if year == last => any older: Int {
-      older <= last and earlier.has_figures_for(older)
+    some(last) if year == last => any row in earlier.rows {
+      row.accident_year <= last and row.figures.size > 0
     }
     else => earlier.has_figures_for(year)
   }
@@ -221,6 +221,18 @@ pub fn mark(figure: Figure, start: Int, earlier: [Figure], cutoff: Int, shown: B
   } by {
     each.paid.equals_by_value(amount)
   }
+
+  prove every each in earlier {
+    if shown == :running
+        and each.period.last == figure.period.last
+        and start <= earlier[0].period.first {
+      each.total == amount
+    }
+  } by {
+    each.total.equals_by_value(amount)
+  }
+
+  proof alignment.figures_are_in_order(earlier)
 
   if amount == figure.amount(shown) { return :same }
 

@@ -1,5 +1,5 @@
 // Follows an earlier edition's old accident years into a later edition's Prior row.
-import ./alignment { paid_in }
+import ./alignment { lump_with_next, paid_by, paid_in }
 import ./amounts { Amount }
 import ./columns { Period }
 import ./triangle { Figure, Row, Triangle, end_by, follow_one_another, totals_match_payments }
@@ -39,45 +39,110 @@ pub fn require_whole(earlier: Triangle, later: Triangle) {
   }
 }
 
-// The rows that a Prior row of this year holds.
-spec fn held(rows: [Row], prior_year: Int) -> [Row] {
-  rows.filter(row => row.accident_year <= prior_year)
-}
-
 // The earlier rows that the later Prior row holds, as one row. With no such row it's empty.
 pub fn gather(earlier: Triangle, later: Triangle) -> List<Figure> {
   claim follow_one_another(result)
     and totals_match_payments(result)
     and end_by(result, earlier.as_of)
-  claim if later.prior_year() is some(year) { add_up(held(earlier.rows, year), result) }
+  claim if later.prior_year() is some(year) {
+    add_up(result, earlier.rows.filter(row => row.accident_year <= year), year)
+  }
 
   year = later.prior_year() else return []
   add_rows(earlier.rows.filter(row => row.accident_year <= year), year)
 }
 
-// The figures have all that the rows paid, each payment in its own years. A figure ends in each of
-// their years that no row lumps with the next, and in no other.
-spec fn add_up(rows: [Row], figures: [Figure]) -> Bool {
-  paid_in(figures) == rows.sum(row => paid_in(row.figures))
+// The figures have all that the rows paid, in just the rows' years.
+spec fn add_up(figures: [Figure], rows: [Row], prior_year: Int) -> Bool {
+  spans_rows = match (figures.first(), figures.last()) {
+    (some(first), some(last)) =>
+      starts_with(rows, first.period.first) and ends_with(rows, last.period.last)
+    else => every row in rows { row.figures.size == 0 }
+  }
+
+  spans_rows
+    and paid_in(figures) == rows.sum(row => paid_in(row.figures))
+    and every figure in figures { adds_up(figure, rows, prior_year) }
+}
+
+spec fn starts_with(rows: [Row], year: Int) -> Bool {
+  (any row in rows { row.figures.first()?.period.first == year })
+    and every row in rows { (row.figures.first()?.period.first else year) >= year }
+}
+
+spec fn ends_with(rows: [Row], year: Int) -> Bool {
+  (any row in rows { row.figures.last()?.period.last == year })
+    and every row in rows { (row.figures.last()?.period.last else year) <= year }
+}
+
+// The figure lumps just the years that some row does, and has the sum of the rows' running totals.
+spec fn adds_up(figure: Figure, rows: [Row], prior_year: Int) -> Bool {
+  last = figure.period.last
+  figure.total.value() == rows.sum(row => paid_by(row.figures, last))
+    and figure.is_partial == not show_every_payment(rows, prior_year, last)
+    and not any_lumps_with_next(rows, last)
+    and every year in figure.period.first..last { any_lumps_with_next(rows, year) }
+}
+
+spec fn any_lumps_with_next(rows: [Row], year: Int) -> Bool {
+  any row in rows { lump_with_next(row.figures, year) }
+}
+
+// The rows go up to the newest accident year that could have been paid for, and none stops too
+// soon.
+spec fn show_every_payment(rows: [Row], prior_year: Int, year: Int) -> Bool {
+  (any row in rows { row.accident_year >= prior_year or row.accident_year >= year })
+    and every row in rows {
+      if row.figures.last() is some(last) { last.period.last >= year }
+    }
+}
+
+spec fn are_sound(rows: [Row]) -> Bool {
+  every row in rows {
+    follow_one_another(row.figures) and totals_match_payments(row.figures)
+  }
 }
 
 fn add_rows(rows: [Row], prior_year: Int) -> List<Figure> {
+  proved require are_sound(rows)
+  claim follow_one_another(result) and totals_match_payments(result)
+  claim add_up(result, rows, prior_year)
+
   start = rows.filter_map(row => row.figures.first()?.period.first).min() else return []
   end = rows.filter_map(row => row.figures.last()?.period.last).max() else return []
 
-  var figures = List<Figure>()
+  prove starts_with(rows, start) and ends_with(rows, end) and start <= end by {
+    every_row_is_in_order(rows)
+  }
+
+  proof nothing_is_paid_after_the_end(rows, end)
+  prove not any_lumps_with_next(rows, end)
+
+  var figures = List<Figure>(), first = start
   for last in start..end + 1 {
+    invariant follow_one_another(figures) and totals_match_payments(figures)
+    invariant every figure in figures { adds_up(figure, rows, prior_year) }
+    invariant every year in first..last { any_lumps_with_next(rows, year) }
+    invariant first <= last
+    invariant if figures.last() is some(previous) {
+      first == previous.period.last + 1 and figures[0].period.first == start
+    } else {
+      first == start
+    }
+
     total = total_by(rows, last) else continue
-    first = if figures.last() is some(previous) { previous.period.last + 1 } else { start }
-    paid = total.sub(alignment.total_of(figures, figures.size))
     figures.push(Figure {
       period: Period { first, last },
-      paid,
+      paid: total.sub(alignment.total_of(figures, figures.size)),
       total,
       is_partial: lacks_a_row(rows, prior_year, last),
     })
+
+    first = last + 1
   }
 
+  prove first == end + 1
+  proof alignment.totals_are_sums(figures, figures.size)
   figures
 }
 
@@ -91,13 +156,39 @@ fn lacks_a_row(rows: [Row], prior_year: Int, year: Int) -> Bool {
 // All that the rows paid up to the end of a year. Returns none if one lumps that year with the
 // next.
 fn total_by(rows: [Row], year: Int) -> Amount? {
-  var total = amounts.zero()
-  for row in rows {
-    started = row.figures.partition_point(figure => figure.period.first <= year)
-    if started > 0 and row.figures[started - 1].period.last > year { return none }
+  proved require are_sound(rows)
+  claim (result is none) == any_lumps_with_next(rows, year)
+  claim if result is some(sum) { sum.value() == rows.sum(row => paid_by(row.figures, year)) }
 
-    total = total.add(alignment.total_of(row.figures, started))
-  }
+  var total = amounts.zero()
+  for row in rows { total = total.add(try alignment.total_by(row.figures, year)) }
 
   total
+}
+
+proof fn every_row_is_in_order(rows: [Row]) {
+  require are_sound(rows)
+
+  claim every row in rows {
+    every figure in row.figures { row.figures[0].period.first <= figure.period.first }
+  } by {
+    alignment.figures_are_in_order(row.figures)
+  }
+}
+
+proof fn nothing_is_paid_after_the_end(rows: [Row], end: Int) {
+  require are_sound(rows), ends_with(rows, end)
+
+  claim every row in rows { end_by(row.figures, end) }
+  claim rows.sum(row => paid_by(row.figures, end)) == rows.sum(row => paid_in(row.figures))
+
+  prove every row in rows { end_by(row.figures, end) } by {
+    alignment.figures_are_in_order(row.figures)
+  }
+
+  prove every row in rows { paid_by(row.figures, end) == paid_in(row.figures) } by {
+    filter_all(row.figures, figure => figure.period.last <= end)
+  }
+
+  sum_same(rows, row => paid_by(row.figures, end), row => paid_in(row.figures))
 }

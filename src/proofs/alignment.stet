@@ -1,6 +1,6 @@
 part of alignment
 
-proof fn figures_are_in_order(figures: [Figure]) {
+pub proof fn figures_are_in_order(figures: [Figure]) {
   require follow_one_another(figures)
 
   claim every j in 0..figures.size {
@@ -8,7 +8,7 @@ proof fn figures_are_in_order(figures: [Figure]) {
   }
 }
 
-proof fn totals_are_sums(figures: [Figure], count: Int) {
+pub proof fn totals_are_sums(figures: [Figure], count: Int) {
   require totals_match_payments(figures), 0 <= count <= figures.size
 
   claim paid_in(figures[..count]) == if count == 0 { 0 } else { figures[count - 1].total.value() }
@@ -75,5 +75,16 @@ proof fn shared_years_are_one_stretch(
 
   claim stretch.period == earlier[i].period
 
-  if stretch.period.first < earlier[i].period.first { prove i > 0 and j > 0 }
+  figures_are_in_order(earlier)
+  figures_are_in_order(later)
+  (was, now) = (within(earlier, stretch.period), within(later, stretch.period))
+  prove was.has(earlier[i]) and now.has(later[j])
+  prove stretch.period.last == earlier[i].period.last
+  if stretch.period.first < earlier[i].period.first {
+    prove was[0].period.first < earlier[i].period.first
+      or now[0].period.first < earlier[i].period.first
+    prove earlier.has(was[0]) and later.has(now[0])
+    prove i > 0 and j > 0
+    prove was.has(earlier[i - 1]) and now.has(later[j - 1])
+  }
 }
