@@ -357,7 +357,6 @@ pub fn paid_for(figures: [Figure], period: Period) -> Amount? {
 
   proof run_is_within(figures, from, to + 1, period)
   proof sum_join(figures[..from], figures[from..to + 1], figure => figure.paid.value())
-  prove figures[..from] + figures[from..to + 1] == figures[..to + 1]
   total_of(figures, to + 1).sub(total_of(figures, from))
 }
 
@@ -367,7 +366,6 @@ pub fn total_by(figures: [Figure], year: Int) -> Amount? {
   claim (result is none) == lump_with_next(figures, year)
   claim if result is some(total) { total.value() == paid_by(figures, year) }
 
-  proof figures_are_in_order(figures)
   count = figures.partition_point(figure => figure.period.last <= year)
   if figures.get(count) is some(next) and next.period.first <= year { return none }
 

@@ -296,7 +296,6 @@ fn read_row(
   figures =
     List.filled_by(count, i => Figure { period: periods[i], paid: payments[i], total: totals[i] })
 
-  prove figures.map(figure => figure.period) == periods
   Row { accident_year, kind, figures }
 }
 

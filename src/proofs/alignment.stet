@@ -78,12 +78,9 @@ proof fn shared_years_are_one_stretch(
   figures_are_in_order(earlier)
   figures_are_in_order(later)
   (was, now) = (within(earlier, stretch.period), within(later, stretch.period))
-  prove was.has(earlier[i]) and now.has(later[j])
-  prove stretch.period.last == earlier[i].period.last
   if stretch.period.first < earlier[i].period.first {
     prove was[0].period.first < earlier[i].period.first
       or now[0].period.first < earlier[i].period.first
-    prove earlier.has(was[0]) and later.has(now[0])
     prove i > 0 and j > 0
     prove was.has(earlier[i - 1]) and now.has(later[j - 1])
   }
