@@ -282,6 +282,10 @@ fn align_history(earlier: [Figure], later: [Figure], cutoff: Int) -> List<Stretc
     stretch = stretch_of(earlier[earlier_done..], later[later_done..], cutoff)
     proof run_is_within(earlier, earlier_done, earlier.size, stretch.period)
     proof run_is_within(later, later_done, later.size, stretch.period)
+
+    // These two only make the proof of the sums quick and steady.
+    proof sum_join(earlier[..earlier_done], earlier[earlier_done..], each => each.paid.value())
+    proof sum_join(later[..later_done], later[later_done..], each => each.paid.value())
     stretches.push(stretch)
   }
 

@@ -54,6 +54,43 @@ awk -F, 'NR == 1 { print } NR > 2 {
 cmp earlier restored
 [ "$(grep -c headings err)" -eq 1 ]
 
+# Prints the edition with $1 accident years by calendar year, each paying 1 a year. The oldest $2 are
+# a Prior row, which restarts if $3 is 1.
+with_prior() {
+  awk -v years="$1" -v held="$2" -v restarts="$3" 'BEGIN {
+    print "# Running totals as of " 1599 + years
+    printf "Accident year\\Calendar year"
+    for (year = held; year < years; year++)
+      printf ",%d%s", 1600 + year, (year == held && !restarts) ? " & prior" : ""
+    printf "\n%d & prior", 1599 + held
+    for (year = held; year < years; year++) {
+      if (restarts && year == held) printf ",000"
+      else printf ",%d", held * (year - held) + (restarts ? 0 : held * (held + 3) / 2)
+    }
+    print ""
+    for (row = held; row < years; row++) {
+      printf "%d", 1600 + row
+      for (year = held; year < years; year++) printf ",%s", year < row ? "" : year - row + 1
+      print ""
+    }
+  }'
+}
+
+# All but ten accident years move into the Prior row, and nothing is rewritten.
+for restarts in 0 1; do
+  with_prior 400 1 "$restarts" > detailed
+  with_prior 401 391 "$restarts" > folded
+  "$PROGRAM" convert detailed --to yearly | "$PROGRAM" convert - --to running --csv > restored
+  cmp detailed restored
+
+  "$PROGRAM" compare detailed folded --records changes > out
+  [ "$(grep -c ',unchanged,' changes)" -eq $((54 - restarts)) ]
+  [ "$(grep -c ',dropped,' changes)" -eq "$restarts" ]
+  [ "$(grep -c ',new,' changes)" -eq 11 ]
+  [ "$(wc -l < changes)" -eq 66 ]
+  [ "$(grep -c '[0-9][*?]' out)" -eq 0 ]
+done
+
 # With no terminal, a question stops the command before it prints anything.
 code=0
 printf '5 7\n6\n' | "$PROGRAM" records - > out 2> err || code=$?
