@@ -231,3 +231,12 @@ test "a restart needs no lumped heading, though the next row's payments may" {
 test "a recovery just after a restart isn't a fall" {
   expect edition(",2021,2022/Prior,000,-4/2021,5,7").is_basis_assumed
 }
+
+test "Prior in a title or a corner of a narrow table isn't taken for a heading" {
+  expect totals(
+    edition(each("Prior 2023/AY 2021 2022/1 5 6/2 7 -", "Prior 2023/2021 5 7/2022 6 -"))
+  ) == "2021:5 2022:7/2022:6"
+  expect totals(edition("Motor 2016/Prior  <=2022/2021        5/2022        6"))
+    == "2021-2022:5/2022:6"
+  expect why_refused("Paid prior 2021/2021 5/2022 7").starts_with("line 1 may be a title")
+}

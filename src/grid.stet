@@ -236,7 +236,7 @@ fn judge(line: SplitLine, below: [SplitLine], widest: Int) -> Verdict {
 
   if starts_with_corner(below) {
     // What looks like a blank corner may be a row that lacks its heading, or a Prior row.
-    is_corner = starts_with_words(below[0]) and not headings.is_prior(first_piece(below[0]).text)
+    is_corner = starts_with_words(below[0]) and not is_prior_and_one_figure(below[0])
     fewest = max(widest - 1, if is_corner { 2 } else { 1 })
     return if numbers >= fewest { judge_headings(line, numbers) } else { :title }
   }
@@ -248,21 +248,35 @@ fn judge(line: SplitLine, below: [SplitLine], widest: Int) -> Verdict {
   if not below.is_empty() and looks_like_a_row(line, widest) { :unclear } else { :title }
 }
 
-// With `Prior` among them, the accident years across the top have one number fewer. "Prior 2023" is
-// still a title, unless calendar years run down the side just below it.
+// With `Prior` among them, the accident years across the top have one number fewer.
 fn heads_a_prior_column(line: SplitLine, below: [SplitLine], widest: Int) -> Bool {
   next = below.first() else return false
   cells = filled(line)
-  years = cells[1..].filter(cell => not headings.is_prior(cell))
-  cells.any(cell => before_prior(cell) is not none)
-    and years.size >= max(widest - 2, 1)
-    and years.all(cell => is_year(cell))
-    and not starts_with_words(next)
-    and (not is_prose(line.text)
-      or (is_year(first_piece(next).text) and not starts_with_corner(below)))
+  labels = cells[1..].filter(cell => not headings.is_prior(cell))
+  years = labels.filter_map(cell => year_in(cell))
+  if years.is_empty() or years.size < labels.size or starts_with_words(next) { return false }
+
+  // In the first cell it's the corner, unless the rows need it as a heading.
+  has_prior = if labels.size < cells.size - 1 {
+    years.size >= widest - 2
+  } else {
+    before_prior(cells[0]) is not none and years.size == widest - 2
+  }
+
+  // "Prior 2023" is still a title, unless calendar years from 2023 on run down the side below it.
+  is_above_years =
+    years.size > 1 or (year_in(first_piece(next).text) is some(year) and year >= years[0])
+  has_prior and (not is_prose(line.text) or (is_above_years and not starts_with_corner(below)))
 }
 
-fn is_year(cell: Str) -> Bool { headings.parse(cell)?.is_year() == true }
+fn year_in(cell: Str) -> Int? {
+  heading = try headings.parse(cell)
+  if heading.is_year() { heading.low() } else { none }
+}
+
+fn is_prior_and_one_figure(line: SplitLine) -> Bool {
+  filled(line) is [label, figure] and headings.is_prior(label) and amounts.parse(figure) is not none
+}
 
 // "Motor 2016" has as many numbers as the headings of one column would.
 fn judge_headings(line: SplitLine, numbers: Int) -> Verdict {
