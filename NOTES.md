@@ -82,11 +82,11 @@
 - `Prior` alone needs a year beside it, and is never a calendar heading. `2019 & prior` may be the
   only row. `--first-year` is the row's own year, here 2019.
 - At the start of a line of headings, `Prior` is the corner unless the rows below need it as a
-  heading. A title may have the word too, unless it could be a line of accident years.
+  heading. A title may have the word too, unless it could be a line of accident years. Below a title
+  with a number, `Prior` and one more number may be a Prior row, so that title needs its `#`.
 - Yearly payments need a first column that takes in all earlier years, as `2020 & prior` does and
   `2018-2020` doesn't. A restart lifts that for the Prior row alone.
 - A restart isn't a figure, so a negative total just after it doesn't count as a fall.
-- It's drawn with `& prior` on the first heading only if a figure under that is a lump.
 - In a comparison's records, `earlier_total` is the sum of the earlier rows' own running totals, even
   after the later row's restart.
 - A later Prior row's figures that end before any of its earlier rows starts are `added`, and marked

@@ -45,7 +45,7 @@ record has one of these statuses:
 |-|-|
 | `unchanged`, `rewritten` | Both editions cover these years. A lump is compared with the sum of the years in it. |
 | `new` | Paid after the earlier edition's latest calendar year. |
-| `unseparated` | A lump such as `5+` holds both history and other payments, so the change can't be split. |
+| `unseparated` | A lump such as `5+` holds both history and other payments, so the change can't be split. A Prior row has two more cases, given below. |
 | `added`, `dropped` | History that only the later edition shows, or only the earlier one. |
 
 ## What it reads
@@ -66,11 +66,37 @@ its first cell is `#N/A`. A title that could pass for part of the table needs it
 - **Amounts** look like `1234`, `1,234.50`, `-12` or `(12)`, and can be of any size.
 - **Blanks** are empty, a dash, `.`, `NA`, `n/a`, `#N/A` or `XXX`, in capitals or not. A future cell
   has to be blank, and gets no record.
-- **A written 0** is a figure, unless a title or `--as-of` puts it in the future, where it's refused.
+- **A written 0** is a figure, unless it restarts a Prior row, or a title or `--as-of` puts it in the
+  future, where it's refused.
 
 Without a corner and headings, a heading can pass for a figure and a figure for a heading. So for a
 table that's read with no headings down the side, or none across the top, every command writes a note
 on standard error. It gives the oldest accident year's first figures, for you to check.
+
+## The Prior row
+
+The oldest accident year may be headed `Prior` or `2019 & prior`, and then stands for all the years
+before the next heading. It needs calendar headings. Its first figure is all that was paid up to the
+end of the first column, so yearly payments need that column headed as a lump, such as `2020 & prior`.
+
+A zero in that first cell, such as a statutory table's `000`, is a restart: the row counts only what's
+paid after that column. A restart has no record and no mark, is drawn as `000`, and needs no lump.
+
+The row is always written as `2019 & prior`, with calendar years across. Its records have no ages, and
+no first calendar year where that isn't known.
+
+`compare` adds up, by calendar year, all the earlier rows that the later Prior row holds, and compares
+that one row with it. Years that any of those rows lumps stay together.
+
+- **After a restart,** the earlier figures that end by then are one `dropped` record, and a lump that
+  crosses it is `unseparated`. A running total is marked against the earlier payments since then.
+- **An edition with no Prior row is taken to have no older accident years.** If it only left them out,
+  their payments show as rewritten once the later Prior row holds any year that it does show.
+- **If the earlier edition lacks part of a year's sum,** as when its ages stop short, a sum that differs
+  is `unseparated` and gets `?`.
+- **A Prior row can't be taken apart.** `compare` exits with 1 if the later edition shows one of its
+  accident years alone, or if it restarts and the later Prior row restarts sooner or not at all. If the
+  later edition has no Prior row and none of its years, it's `dropped` whole.
 
 ## When it asks
 
@@ -96,19 +122,22 @@ Proved, for every input on which the command doesn't crash or run out of memory:
 
 | What's proved | Where the proof stops |
 |-|-|
-| **Blanks.** A triangle holds just the amounts in its cells. Its shape is accepted exactly when every past cell has a figure and every other cell is blank. | Finding the cells in the text, and the latest calendar year if you don't give it, is only tested. |
-| **Years.** Each figure has the calendar years that its headings name, under a lump too, and the first calendar heading also takes any years before it. Transposed and right-aligned tables keep each accident year's figures in order. No year is skipped or counted twice, and calendar headings reach the edition's latest year. | Telling titles, headings and figures apart, reading the headings' words, and putting them in rising order are only tested. So is refusing yearly payments whose first years are missing. |
-| **Conversion.** Each payment is its running total less the one before. So a row that's read again from either kind of figure has all its amounts back. | Reading and printing amounts, and working out which kind a table holds, are only tested. |
+| **Blanks.** A triangle holds just the amounts in its cells, but for a restart, which is exactly a zero in a Prior row's first cell. Its shape is accepted exactly when every past cell has a figure and every other cell is blank. | Finding the cells in the text, and the latest calendar year if you don't give it, is only tested. |
+| **Years.** Each figure has the calendar years that its headings name, under a lump too, and the first calendar heading also takes any years before it. A Prior row counts every year, or just those after its restart. Transposed and right-aligned tables keep each accident year's figures in order. No year is skipped or counted twice, and calendar headings reach the edition's latest year. | Telling titles, headings and figures apart, reading the headings' words, giving `Prior` its year, and putting them in rising order are only tested. So is refusing yearly payments whose first years are missing. |
+| **Conversion.** Each payment is its running total less the one before. So a row that's read again from either kind of figure has all its amounts back. | Reading and printing amounts and restarts, and working out which kind a table holds, are only tested. |
 | **Asking.** If two layouts fit and you chose none, you're asked. A table is read only in your layout or the only one that fits. Nothing is printed or saved before every table has been read. | Which layouts fit, and passing on your options and answers, are only tested. |
-| **Comparing.** Every accident year that has figures is compared once. Its records follow one another, each with the right years, payments, running totals and status. Years that both editions tell apart are never merged. | Writing the records is only tested. |
-| **New and rewritten.** A payment that differs for the same years is reported as rewritten, and nothing is unseparated without a lump. An accident year's new payments are exactly its figures that start after the earlier edition, and the parts of its change add up. | Printing the report, and gathering its `All` line, are only tested. |
-| **Marks.** A figure is marked as changed exactly if the earlier edition gives another amount for the same years, in one figure or in several. It's unmarked exactly if that's the same amount, and new exactly if it starts after that edition. | Drawing the triangle and its signs is only tested. |
+| **Comparing.** Every accident year that has figures is compared once, alone or in the later Prior row. Its records are in order and cover every figure, each with the right years, payments, running totals and status. Years that both editions tell apart are never merged. | Writing the records, and that all that's dropped before a restart is in one of them, are only tested. |
+| **Prior row.** The earlier rows that it holds are added up with no payment lost or put in another year, and lump just the years that one of them lumps. Editions in the right order are refused exactly if a Prior row would be taken apart. | That moving years into it never shows as rewritten or changed, from the text to the report, is only tested. |
+| **New and rewritten.** A payment that differs for the same years is reported as rewritten, and nothing is unseparated without a lump, unless the earlier edition lacks part of a Prior row's sum. An accident year's new payments are exactly its figures that start after the earlier edition, and the parts of its change add up. | Printing the report, and gathering its `All` line, are only tested. |
+| **Marks.** A figure is marked as changed exactly if the earlier edition gives another amount for the same years, in one figure or in several, and lacks no part of it. It's unmarked exactly if that's the same amount, and new exactly if it starts after that edition. | Drawing the triangle and its signs is only tested. |
 
-The proofs rely on four things that are checked as the command runs: a period or a heading doesn't
-end before it starts, columns rise, each row has a cell for each column, and no year overflows.
+The proofs rely on five things that are checked as the command runs: a period or a heading doesn't
+end before it starts, columns rise, each row has a cell for each column, a marked figure doesn't start
+before its row, and no year overflows.
 
-The tests write generated books in every arrangement and notation, with and without titles and
-headings. They check the records, conversions, marks, comparisons and reports against a plain model.
-They also try every pattern of blanks up to three rows by four columns against a model of the
-layouts, add titles, stars and future headings, blank out rows and headings, write `#N/A` for `n/a`,
-damage tables, run each command and check its notes, and try 400 accident years in the built program.
+The tests write generated books in every arrangement and notation, with and without titles,
+headings, a Prior row and a restart. They check the records, conversions, marks, comparisons and
+reports against a plain model. They also try every pattern of blanks up to three rows by four
+columns against a model of the layouts, add titles, stars and future headings, blank out rows and
+headings, write `#N/A` or `XXX` for `n/a`, damage tables, run each command and check its notes, and
+try 400 accident years in the built program.
