@@ -361,7 +361,8 @@ pub fn paid_for(figures: [Figure], period: Period) -> Amount? {
 
   proof run_is_within(figures, from, to + 1, period)
   proof sum_join(figures[..from], figures[from..to + 1], figure => figure.paid.value())
-  total_of(figures, to + 1).sub(total_of(figures, from))
+  total = total_of(figures, to + 1)
+  if from == 0 { total } else { total.sub(total_of(figures, from)) }
 }
 
 // All that was paid up to the end of a year. Returns none if a lump has that year and the next.
