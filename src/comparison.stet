@@ -81,6 +81,14 @@ fn accident_years(earlier: Triangle, later: Triangle) -> List<Int> {
   claim every year: Int { result.has(year) == is_compared(earlier, later, year) }
 
   followed = earlier.years_with_figures().map(year => max(year, later.prior_year() else year))
+  prove every row in earlier.rows {
+    if row.figures.size > 0 {
+      followed.has(max(row.accident_year, later.prior_year() else row.accident_year))
+    }
+  } by {
+    prove if row.figures.size > 0 { earlier.has_figures_for(row.accident_year) }
+  }
+
   var years = (followed + later.years_with_figures()).sorted()
   years.dedup()
   years

@@ -47,6 +47,10 @@ pub type RowKind =
 
 // The first calendar year that a row's figures count.
 fn RowKind.start(self, accident_year: Int) -> Int {
+  claim if self == :one_year { result == accident_year }
+  claim if self == :prior { result < 1000 }  // before every year that a heading can name
+  claim if self is :restarted(start) { result == start }
+
   match self {
     :one_year => accident_year
     :prior => distant_past
@@ -201,7 +205,13 @@ pub fn Triangle.prior_row(self) -> read Row? {
 }
 
 // The latest accident year that the Prior row holds.
-pub fn Triangle.prior_year(self) -> Int? { @prior_row()?.accident_year }
+pub fn Triangle.prior_year(self) -> Int? {
+  claim every year: Int {
+    (result == year) == any row in @rows { row.kind != :one_year and row.accident_year == year }
+  }
+
+  @prior_row()?.accident_year
+}
 
 // The first calendar year that any row counts.
 pub fn Triangle.start(self) -> Int {
