@@ -85,8 +85,6 @@ fn accident_years(earlier: Triangle, later: Triangle) -> List<Int> {
     if row.figures.size > 0 {
       followed.has(max(row.accident_year, later.prior_year() else row.accident_year))
     }
-  } by {
-    prove if row.figures.size > 0 { earlier.has_figures_for(row.accident_year) }
   }
 
   var years = (followed + later.years_with_figures()).sorted()

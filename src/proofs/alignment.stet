@@ -82,6 +82,5 @@ proof fn shared_years_are_one_stretch(
     prove was[0].period.first < earlier[i].period.first
       or now[0].period.first < earlier[i].period.first
     prove i > 0 and j > 0
-    prove was.has(earlier[i - 1]) and now.has(later[j - 1])
   }
 }
