@@ -240,3 +240,9 @@ test "Prior in a title or a corner of a narrow table isn't taken for a heading" 
     == "2021-2022:5/2022:6"
   expect why_refused("Paid prior 2021/2021 5/2022 7").starts_with("line 1 may be a title")
 }
+
+test "#N/A and an amount with a comma isn't skipped where commas seem to separate the cells" {
+  text = "      _  (1,000.00)\n      0.00        0.00\n(1,000.00)        _"
+  choices = Choices { layout: :transposed_left, amounts: :yearly, first_year: 2015 }
+  expect parse(text.replace("_", each("#N/A", " n/a")), choices) fails BadTable { .. }
+}

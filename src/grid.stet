@@ -93,12 +93,15 @@ fn starts_like_na(line: Str) -> Bool { line.trim().first_bytes(4).equals_no_case
 
 // A row with the wrong separator counts too, so that it's refused and not skipped.
 fn is_row(line: Str, separator: csv.Separator?) -> Bool {
+  spaced = spacing.split(line, cell => not is_words(cell))
   first_cell = match separator {
     some(character) => unicode.trim(line.cut(character).0)
-    none => spacing.split(line, cell => not is_words(cell))[0].text
+    none => copy spaced[0].text
   }
 
-  is_blank(first_cell) or not line.split_in(cell_ends).any(cell => is_words(cell))
+  is_blank(first_cell)
+    or not line.split_in(cell_ends).any(cell => is_words(cell))
+    or not spaced.any(piece => is_words(piece.text))
 }
 
 fn is_rule(line: SplitLine) -> Bool { line.text.trim_chars(rule_characters).is_empty() }
