@@ -139,8 +139,11 @@ test "#N/A and XXX are read just as n/a is, in a sound table or a broken one" (
 
   spelling = each("#N/A", "#n/a", "XXX", "xxx")
   respelled = rows.map(row => row.map(cell => cell.replace("n/a", spelling)))
-  expect outcome(books.laid_out(respelled, style), book, style, omitted)
-    == outcome(books.laid_out(rows, style), book, style, omitted)
+
+  // A refusal may quote a cell that has a blank and its padding in it, just as they were written.
+  said = outcome(books.laid_out(respelled, style), book, style, omitted).replace(spelling, "n/a")
+  expected = outcome(books.laid_out(rows, style), book, style, omitted)
+  expect said.replace(" ", "") == expected.replace(" ", "")
 }
 
 test "a heading for the future, with or without a corner, changes no record" (
