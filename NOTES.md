@@ -1,11 +1,9 @@
 # Notes
 
 ## Open questions
-1. What should `compare` say when the earlier edition shows only some of what moved into the Prior row?
-   Its ages may stop before its latest calendar year, or its accident years before the Prior row's
-   do. Adding up what's there would show the missing payments as rewritten, against rule 8. So for
-   those calendar years, a sum that differs is `unseparated` and marked `?`. One that agrees is
-   `unchanged`.
+1. Where should "Total paid" put differences of rounding that don't cancel? They aren't counted under
+   Rewritten, and leaving them out would break rule 5. So they get a column, Rounding, just before
+   Later. It's there only if some accident year's don't add up to 0.
 
 ## Rules that must always hold
 1. A blank future cell is never read as zero, or as any other figure.
@@ -16,10 +14,12 @@
 5. Rewritten history is never reported as a new payment, and the parts of a comparison add up to the
    difference between the editions.
 6. A figure is marked as changed exactly when the earlier edition gives another amount for the same
-   years, in one figure or in several.
+   years, in one figure or in several. The mark is `~` within `--rounding`, and otherwise `*`.
 7. Writing a table's blanks as `#N/A`, `XXX` or `n/a` never changes how it's read.
 8. Moving accident years into the Prior row, with or without a restart, never by itself shows as
    rewritten history or marks a figure as changed.
+9. A change larger than the amount of `--rounding` is never passed over as rounding.
+10. `--rounding 0` gives the same answers as leaving the option out.
 
 ## Other rules
 - The first age is the accident year itself, whether it's headed 0, 1 or 12. Output counts from 1.
@@ -75,6 +75,10 @@
 - Editions of the same calendar year can be compared. Editions in the wrong order are refused.
 - `compare` exits with 0 whether or not anything changed. It won't save records over a file that
   holds either edition's text, even one that was piped in, or a copy.
+- `--rounding` needs a digit on each side of its point, so `.5` and `5.` are refused. It may have
+  leading zeros and be of any size, and `0.00` is 0.
+- With `--rounding` above 0, the key and the sentence for an empty list give the amount, even if
+  nothing was passed over.
 
 ## The Prior row
 - It has to end before the latest calendar year. So one column of figures under `2021 & prior`,
