@@ -1,6 +1,7 @@
 // Aligns one row's figures in two editions by calendar period.
 import ./amounts { Amount }
 import ./columns { Period }
+import ./tolerance { Tolerance }
 import ./triangle { Figure, end_by, follow_one_another, totals_match_payments }
 
 part proofs/alignment
@@ -8,6 +9,7 @@ part proofs/alignment
 pub type Status =
   | unchanged
   | rewritten    // both editions cover these years, and disagree about what was paid
+  | rounding     // they disagree by no more than the tolerance
   | new          // paid after the earlier edition
   | unseparated  // a lump or a partial sum keeps rewritten history from being told from the rest
   | added        // history that only the later edition shows
@@ -62,11 +64,12 @@ pub spec fn is_aligned(
   earlier: [Figure],
   later: [Figure],
   cutoff: Int,
+  tolerance: Tolerance,
 ) -> Bool {
   are_in_order(stretches)
     and cover(stretches, earlier)
     and cover(stretches, later)
-    and every stretch in stretches { stretch.is_true_to(earlier, later, cutoff) }
+    and every stretch in stretches { stretch.is_true_to(earlier, later, cutoff, tolerance) }
 }
 
 spec fn are_in_order(stretches: [Stretch]) -> Bool {
@@ -88,14 +91,20 @@ spec fn precede(stretches: [Stretch], figures: [Figure]) -> Bool {
   }
 }
 
-spec fn Stretch.is_true_to(self, earlier: [Figure], later: [Figure], cutoff: Int) -> Bool {
+spec fn Stretch.is_true_to(
+  self,
+  earlier: [Figure],
+  later: [Figure],
+  cutoff: Int,
+  tolerance: Tolerance,
+) -> Bool {
   opaque
   (was, now) = (within(earlier, @period), within(later, @period))
   splits_none(@period, earlier)
     and splits_none(@period, later)
     and is_shortest(@period, was, now)
     and @sums_up(was, now)
-    and @has_true_status(was, now, cutoff)
+    and @has_true_status(was, now, cutoff, tolerance)
 }
 
 pub spec fn within(figures: [Figure], period: Period) -> [Figure] {
@@ -160,13 +169,21 @@ spec fn ends_in(figures: [Figure], year: Int) -> Bool {
 }
 
 // No two of these cases overlap, so they leave a stretch only one status.
-spec fn Stretch.has_true_status(self, was: [Figure], now: [Figure], cutoff: Int) -> Bool {
+spec fn Stretch.has_true_status(
+  self,
+  was: [Figure],
+  now: [Figure],
+  cutoff: Int,
+  tolerance: Tolerance,
+) -> Bool {
   is_in_both =
     ends_in(was, @period.last) and ends_in(now, @period.last) and starts_in(now, @period.first)
   is_partial = was.last() is some(last) and last.is_partial
+  differs = is_in_both and paid_in(was) != paid_in(now) and not is_partial
   match @status {
     :unchanged => is_in_both and paid_in(was) == paid_in(now)
-    :rewritten => is_in_both and paid_in(was) != paid_in(now) and not is_partial
+    :rewritten => differs and not tolerance.allows(paid_in(now) - paid_in(was))
+    :rounding => differs and tolerance.allows(paid_in(now) - paid_in(was))
     :new => was.size == 0 and now.size == 1 and @period.first > cutoff
     :unseparated => now.last() is some(last)
       and if was.size > 0 {
@@ -180,9 +197,14 @@ spec fn Stretch.has_true_status(self, was: [Figure], now: [Figure], cutoff: Int)
 }
 
 // `cutoff` is the earlier edition's latest calendar year.
-pub fn align(earlier: [Figure], later: [Figure], cutoff: Int) -> List<Stretch> {
+pub fn align(
+  earlier: [Figure],
+  later: [Figure],
+  cutoff: Int,
+  tolerance: Tolerance,
+) -> List<Stretch> {
   proved require are_comparable(earlier, later, cutoff)
-  claim is_aligned(result, earlier, later, cutoff)
+  claim is_aligned(result, earlier, later, cutoff, tolerance)
 
   // Nothing that either edition reports is lost or counted twice.
   claim earlier_paid(result) == paid_in(earlier)
@@ -197,15 +219,15 @@ pub fn align(earlier: [Figure], later: [Figure], cutoff: Int) -> List<Stretch> {
   proof figures_are_in_order(later)
 
   split = later.find_where(figure => figure.period.first > cutoff) else later.size
-  var stretches = align_history(earlier, later[..split], cutoff)
-  prove every stretch in stretches { stretch.is_true_to(earlier, later, cutoff) } by {
-    later_figures_are_ignored(stretch, earlier, later, split, cutoff)
+  var stretches = align_history(earlier, later[..split], cutoff, tolerance)
+  prove every stretch in stretches { stretch.is_true_to(earlier, later, cutoff, tolerance) } by {
+    later_figures_are_ignored(stretch, earlier, later, split, cutoff, tolerance)
   }
 
   for i in split..later.size {
     invariant are_in_order(stretches) and precede(stretches, later[i..])
     invariant cover(stretches, earlier) and cover(stretches, later[..i])
-    invariant every stretch in stretches { stretch.is_true_to(earlier, later, cutoff) }
+    invariant every stretch in stretches { stretch.is_true_to(earlier, later, cutoff, tolerance) }
     invariant earlier_paid(stretches) == paid_in(earlier)
     invariant later_paid(stretches) == paid_in(later[..i])
     invariant new_paid(stretches) == paid_after(later[..i], cutoff)
@@ -227,10 +249,15 @@ pub fn align(earlier: [Figure], later: [Figure], cutoff: Int) -> List<Stretch> {
 }
 
 // A stretch ends wherever both editions have a figure that ends.
-fn align_history(earlier: [Figure], later: [Figure], cutoff: Int) -> List<Stretch> {
+fn align_history(
+  earlier: [Figure],
+  later: [Figure],
+  cutoff: Int,
+  tolerance: Tolerance,
+) -> List<Stretch> {
   proved require are_comparable(earlier, later, cutoff)
   proved require every figure in later { figure.period.first <= cutoff }
-  claim is_aligned(result, earlier, later, cutoff)
+  claim is_aligned(result, earlier, later, cutoff, tolerance)
   claim every stretch in result {
     stretch.period.last <= cutoff
       or (later.last() is some(last) and stretch.period.last <= last.period.last)
@@ -246,7 +273,7 @@ fn align_history(earlier: [Figure], later: [Figure], cutoff: Int) -> List<Stretc
   (dropped, added) = (count_before(earlier, later), count_before(later, earlier))
   var stretches = List<Stretch>(), earlier_done = dropped, later_done = added
   if dropped > 0 or added > 0 {
-    stretch = stretch_of(earlier[..dropped], later[..added], cutoff)
+    stretch = stretch_of(earlier[..dropped], later[..added], cutoff, tolerance)
     proof run_is_within(earlier, 0, dropped, stretch.period)
     proof run_is_within(later, 0, added, stretch.period)
     stretches.push(stretch)
@@ -257,7 +284,7 @@ fn align_history(earlier: [Figure], later: [Figure], cutoff: Int) -> List<Stretc
     invariant earlier_paid(stretches) == paid_in(earlier[..earlier_done])
     invariant later_paid(stretches) == paid_in(later[..later_done])
     invariant new_paid(stretches) == 0
-    invariant every stretch in stretches { stretch.is_true_to(earlier, later, cutoff) }
+    invariant every stretch in stretches { stretch.is_true_to(earlier, later, cutoff, tolerance) }
     invariant are_in_order(stretches)
     invariant cover(stretches, earlier[..earlier_done]) and cover(stretches, later[..later_done])
     invariant precede(stretches, earlier[earlier_done..])
@@ -270,7 +297,7 @@ fn align_history(earlier: [Figure], later: [Figure], cutoff: Int) -> List<Stretc
     offset = earlier[earlier_done..].find_where(each => each.period.last == later[i].period.last)
       else continue
     end = earlier_done + offset + 1
-    stretch = stretch_of(earlier[earlier_done..end], later[later_done..i + 1], cutoff)
+    stretch = stretch_of(earlier[earlier_done..end], later[later_done..i + 1], cutoff, tolerance)
     proof run_is_within(earlier, earlier_done, end, stretch.period)
     proof run_is_within(later, later_done, i + 1, stretch.period)
     stretches.push(stretch)
@@ -279,7 +306,7 @@ fn align_history(earlier: [Figure], later: [Figure], cutoff: Int) -> List<Stretc
   }
 
   if earlier_done < earlier.size or later_done < later.size {
-    stretch = stretch_of(earlier[earlier_done..], later[later_done..], cutoff)
+    stretch = stretch_of(earlier[earlier_done..], later[later_done..], cutoff, tolerance)
     proof run_is_within(earlier, earlier_done, earlier.size, stretch.period)
     proof run_is_within(later, later_done, later.size, stretch.period)
 
@@ -298,10 +325,10 @@ fn count_before(figures: [Figure], others: [Figure]) -> Int {
   figures.find_where(each => each.period.last >= other.period.first) else figures.size
 }
 
-fn stretch_of(earlier: [Figure], later: [Figure], cutoff: Int) -> Stretch {
+fn stretch_of(earlier: [Figure], later: [Figure], cutoff: Int, tolerance: Tolerance) -> Stretch {
   require not earlier.is_empty() or not later.is_empty()
   proved require every figure in later { figure.period.first <= cutoff }
-  claim result.sums_up(earlier, later) and result.has_true_status(earlier, later, cutoff)
+  claim result.sums_up(earlier, later) and result.has_true_status(earlier, later, cutoff, tolerance)
   claim result.status != :new
 
   (was, now) = (sum_of(earlier), sum_of(later))
@@ -314,8 +341,10 @@ fn stretch_of(earlier: [Figure], later: [Figure], cutoff: Int) -> Stretch {
       )
     }
     (some(_), some(both)) if was?.paid == now?.paid => (:unchanged, both)
-    (some(_), some(both)) =>
-      (if earlier[earlier.size - 1].is_partial { :unseparated } else { :rewritten }, both)
+    (some(_), some(both)) if earlier[earlier.size - 1].is_partial => (:unseparated, both)
+    (some(_), some(both))
+      if was is some(a) and now is some(b) and tolerance.covers(a.paid, b.paid) => (:rounding, both)
+    (some(_), some(both)) => (:rewritten, both)
     (some(before), none) => (:dropped, before)
     (none, some(after)) => (if after.last <= cutoff { :added } else { :unseparated }, after)
     (none, none) => panic("one edition has figures")
@@ -391,22 +420,29 @@ pub fn total_of(figures: [Figure], count: Int) -> Amount {
 }
 
 // If both editions have a figure for the same years, and the payments differ, that's reported as
-// rewritten, with both payments.
+// rewritten, or within the tolerance as rounding, with both payments.
 pub proof fn rewritten_history_is_reported(
   stretches: [Stretch],
   earlier: [Figure],
   later: [Figure],
   cutoff: Int,
+  tolerance: Tolerance,
   was: Figure,
   now: Figure,
 ) {
-  require are_comparable(earlier, later, cutoff), is_aligned(stretches, earlier, later, cutoff)
+  require are_comparable(earlier, later, cutoff),
+    is_aligned(stretches, earlier, later, cutoff, tolerance)
   require earlier.has(was), later.has(now), was.period == now.period
   require was.paid.value() != now.paid.value(), not was.is_partial
 
   claim any stretch in stretches {
     stretch.period == was.period
-      and stretch.status == :rewritten
+      and stretch.status
+        == if tolerance.allows(now.paid.value() - was.paid.value()) {
+          :rounding
+        } else {
+          :rewritten
+        }
       and paid_or_nothing(stretch.earlier) == was.paid.value()
       and paid_or_nothing(stretch.later) == now.paid.value()
   }
@@ -416,7 +452,7 @@ pub proof fn rewritten_history_is_reported(
   if stretches.find_where(each => each.period.contains(was.period)) is some(at)
       and earlier.find(was) is some(i)
       and later.find(now) is some(j) {
-    shared_years_are_one_stretch(stretches[at], earlier, i, later, j, cutoff)
+    shared_years_are_one_stretch(stretches[at], earlier, i, later, j, cutoff, tolerance)
     run_is_within(earlier, i, i + 1, was.period)
     run_is_within(later, j, j + 1, was.period)
   }
@@ -428,8 +464,10 @@ pub proof fn only_lumps_are_unseparated(
   earlier: [Figure],
   later: [Figure],
   cutoff: Int,
+  tolerance: Tolerance,
 ) {
-  require are_comparable(earlier, later, cutoff), stretch.is_true_to(earlier, later, cutoff)
+  require are_comparable(earlier, later, cutoff),
+    stretch.is_true_to(earlier, later, cutoff, tolerance)
   require every figure in earlier + later { figure.period.first == figure.period.last }
   require every figure in earlier { not figure.is_partial }
 

@@ -22,8 +22,10 @@ fn statuses(
   later: [(Int, Int)],
   cutoff: Int,
   later_start: Int = 2020,
+  limit: Int = 0,
 ) -> Text {
-  align(figures(earlier), figures(later, later_start), cutoff)
+  tolerance = Tolerance { limit: big.Integer.from_int(limit) }
+  align(figures(earlier), figures(later, later_start), cutoff, tolerance)
     .map(each => "{each.period} {each.status.name}")
     .join(", ")
 }
@@ -77,6 +79,21 @@ test "nothing was paid before the earlier row starts" {
   expect statuses(earlier, [(2021, 8)], 2021, later_start: 0) == "2021 & prior unchanged"
   expect statuses(earlier, [(2018, 1), (2019, 1), (2020, 5), (2021, 4)], 2021, later_start: 0)
     == "2019 & prior added, 2020 unchanged, 2021 rewritten"
+}
+
+test "a change is rounding up to the limit, and a lump is judged whole" {
+  earlier = [(2020, 5), (2021, 5), (2022, 5), (2023, 5)]
+  expect statuses(earlier, [(2020, 7), (2021, 3), (2022, 8), (2023, 2)], 2023, limit: 2)
+    == "2020 rounding, 2021 rounding, 2022 rewritten, 2023 rewritten"
+  expect statuses(earlier, [(2021, 12), (2023, 13)], 2023, limit: 2)
+    == "2020-2021 rounding, 2022-2023 rewritten"
+}
+
+test "no other status becomes rounding, however small the change" {
+  expect statuses([(2020, 5), (2021, 1)], [(2020, 5)], 2021, limit: 2)
+    == "2020 unchanged, 2021 dropped"
+  expect statuses([], [(2020, 1), (2021, 1)], 2020, limit: 2) == "2020 added, 2021 new"
+  expect statuses([(2020, 5)], [(2021, 6)], 2020, limit: 2) == "2020-2021 unseparated"
 }
 
 test "the payments for some years are known only if no lump is cut" {

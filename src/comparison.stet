@@ -7,6 +7,7 @@ import ./amounts { Amount }
 import ./basis { Basis }
 import ./columns { Period }
 import ./prior { is_taken_apart }
+import ./tolerance { Tolerance }
 import ./triangle { row_name, Figure, Triangle, end_by, follow_one_another, totals_match_payments }
 
 // As a Prior row, it holds all older accident years too.
@@ -14,8 +15,14 @@ pub data AccidentYear { year: Int, is_prior: Bool, stretches: List<Stretch> }
 
 pub fn AccidentYear.name(self) -> Text { row_name(@year, @is_prior) }
 
-spec fn AccidentYear.compares(self, earlier: [Figure], later: [Figure], cutoff: Int) -> Bool {
-  is_aligned(@stretches, earlier, later, cutoff)
+spec fn AccidentYear.compares(
+  self,
+  earlier: [Figure],
+  later: [Figure],
+  cutoff: Int,
+  tolerance: Tolerance,
+) -> Bool {
+  is_aligned(@stretches, earlier, later, cutoff, tolerance)
     and earlier_paid(@stretches) == paid_in(earlier)
     and later_paid(@stretches) == paid_in(later)
     and new_paid(@stretches) == paid_after(later, cutoff)
@@ -27,7 +34,7 @@ pub data Backward {}
 
 // Returns each accident year that either edition has figures for, oldest first. Those that the
 // later Prior row holds are one.
-pub fn compare(earlier: Triangle, later: Triangle) -> List<AccidentYear> {
+pub fn compare(earlier: Triangle, later: Triangle, tolerance: Tolerance) -> List<AccidentYear> {
   claim fails == (later.as_of < earlier.as_of or is_taken_apart(earlier, later))
   claim if succeeds {
     every i in 1..result.size { result[i - 1].year < result[i].year }
@@ -42,7 +49,7 @@ pub fn compare(earlier: Triangle, later: Triangle) -> List<AccidentYear> {
   claim if succeeds {
     every each in result {
       was = counterparts(earlier, later, prior.gather(earlier, later), each.year)
-      each.compares(was, later.figures_of(each.year), earlier.as_of)
+      each.compares(was, later.figures_of(each.year), earlier.as_of, tolerance)
     }
   }
 
@@ -53,7 +60,7 @@ pub fn compare(earlier: Triangle, later: Triangle) -> List<AccidentYear> {
   prior_year = later.prior_year() else earlier.prior_year()
   accident_years(earlier, later).map(year => {
     was = counterparts(earlier, later, gathered, year)
-    stretches = alignment.align(was, later.figures_of(year), earlier.as_of)
+    stretches = alignment.align(was, later.figures_of(year), earlier.as_of, tolerance)
     AccidentYear { year, is_prior: year == prior_year, stretches }
   })
 }
@@ -96,6 +103,7 @@ fn accident_years(earlier: Triangle, later: Triangle) -> List<Int> {
 pub data Movement {
   earlier: Amount = amounts.zero(),
   rewritten: Amount = amounts.zero(),
+  rounding: Amount = amounts.zero(),
   new_payments: Amount = amounts.zero(),
   unseparated: Amount = amounts.zero(),
   added_or_dropped: Amount = amounts.zero(),
@@ -106,6 +114,7 @@ spec fn Movement.adds_up(self) -> Bool {
   @later.value()
     == @earlier.value()
       + @rewritten.value()
+      + @rounding.value()
       + @new_payments.value()
       + @unseparated.value()
       + @added_or_dropped.value()
@@ -118,6 +127,7 @@ pub fn movement(stretches: [Stretch]) -> Movement {
   claim result.new_payments.value() == change_in(stretches, :new)
   claim result.rewritten.value()
     == change_in(stretches, :rewritten) + change_in(stretches, :unchanged)
+  claim result.rounding.value() == change_in(stretches, :rounding)
   claim result.unseparated.value() == change_in(stretches, :unseparated)
   claim result.added_or_dropped.value()
     == change_in(stretches, :added) + change_in(stretches, :dropped)
@@ -127,6 +137,7 @@ pub fn movement(stretches: [Stretch]) -> Movement {
     invariant moved.new_payments.value() == change_in(stretches[..i], :new)
     invariant moved.rewritten.value()
       == change_in(stretches[..i], :rewritten) + change_in(stretches[..i], :unchanged)
+    invariant moved.rounding.value() == change_in(stretches[..i], :rounding)
     invariant moved.unseparated.value() == change_in(stretches[..i], :unseparated)
     invariant moved.added_or_dropped.value()
       == change_in(stretches[..i], :added) + change_in(stretches[..i], :dropped)
@@ -137,6 +148,7 @@ pub fn movement(stretches: [Stretch]) -> Movement {
     step = change(stretch)
     match stretch.status {
       :unchanged | :rewritten => moved.rewritten = moved.rewritten.add(step)
+      :rounding => moved.rounding = moved.rounding.add(step)
       :new => moved.new_payments = moved.new_payments.add(step)
       :unseparated => moved.unseparated = moved.unseparated.add(step)
       :added | :dropped => moved.added_or_dropped = moved.added_or_dropped.add(step)
@@ -148,8 +160,13 @@ pub fn movement(stretches: [Stretch]) -> Movement {
 
 // However much history was rewritten, an accident year's new payments are just what the later
 // edition shows for the years after the earlier one, and its totals are the editions' own.
-pub proof fn only_later_years_are_new(earlier: Triangle, later: Triangle, at: Int) {
-  claim if compare(earlier, later) returns years and years.get(at) is some(each) {
+pub proof fn only_later_years_are_new(
+  earlier: Triangle,
+  later: Triangle,
+  tolerance: Tolerance,
+  at: Int,
+) {
+  claim if compare(earlier, later, tolerance) returns years and years.get(at) is some(each) {
     moved = movement(each.stretches)
     moved.new_payments.value() == paid_after(later.figures_of(each.year), earlier.as_of)
       and moved.earlier.value()

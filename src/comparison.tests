@@ -1,6 +1,7 @@
 import big
 import ./books { Book, Style }
-import ./editions { Restatement, next_edition, published }
+import ./editions { Restatement, Rounding, next_edition, published }
+import ./tolerance { exact }
 
 fn whole(n: Int) -> Amount { big.Integer.from_int(n * 100) }
 
@@ -12,7 +13,7 @@ test "a movement is the book's own, however each edition is arranged" (
   new_style: Style,
 ) {
   next = next_edition(book, has_new_year, restatements)
-  years = compare(published(book, old_style), published(next, new_style))
+  years = compare(published(book, old_style), published(next, new_style), exact())
   expect years.map(each => each.year)
     == List.filled_by(next.extra_accident_years + 1, i => books.first_year + i)
 
@@ -73,8 +74,13 @@ test "a mark is the book's own, however each edition is arranged" (
   }
 }
 
-test "rearranging an edition rewrites nothing" (book: Book, one: Style, other: Style) {
-  for year in compare(published(book, one), published(book, other)) {
+test "rearranging an edition rewrites nothing" (
+  book: Book,
+  one: Style,
+  other: Style,
+  rounding: Rounding,
+) {
+  for year in compare(published(book, one), published(book, other), rounding.tolerance()) {
     expect year.stretches.all(stretch => stretch.status == :unchanged)
   }
 }

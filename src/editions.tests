@@ -1,7 +1,9 @@
 // Editions of the model's books, as the program reads them.
+import big
 import ./books { Book, Few, Omissions, Style }
 import ./edition { Choices }
 import ./layout { Layout }
+import ./tolerance { Tolerance }
 import ./triangle { Triangle }
 
 // The layout is given, so that a table with a single figure can be read too.
@@ -17,6 +19,23 @@ pub fn next_edition(book: Book, has_new_year: Bool, restatements: [Restatement])
   for each in restatements { next.payments[each.accident_year][each.year] = each.paid }
   if has_new_year and next.extra_accident_years < 5 { next.extra_accident_years += 1 }
   next
+}
+
+// What `--rounding` is given, in whole units. A small one is often just the size of a change.
+pub type Rounding = left_out | small(Few) | large(u32)
+
+pub fn Rounding.units(self) -> Int {
+  match self {
+    :left_out => 0
+    :small(units) => units
+    :large(units) => units
+  }
+}
+
+pub fn Rounding.passes_over(self, change: Int) -> Bool { change.abs() <= @units() }
+
+pub fn Rounding.tolerance(self) -> Tolerance {
+  Tolerance { limit: big.Integer.from_int(@units() * 100) }
 }
 
 pub fn true_layout(book: Book, style: Style, omitted: Omissions) -> Layout {

@@ -10,6 +10,7 @@ import ./layout { Layout }
 import ./prior
 import ./records
 import ./report
+import ./tolerance { Tolerance, exact }
 
 // Reads triangles of insurance claim payments. For standard input, give - as a file.
 type Command =
@@ -35,6 +36,7 @@ data Hints {
 data Compare {
   records: cli.FileOrDash?,   // also save CSV records, or with - print only them
   show: Basis?,               // which figures to mark (by default, those that LATER holds)
+  rounding: Tolerance?,       // pass over changes of at most this much, in the tables' own units
   earlier_layout: Layout?,    // how EARLIER is arranged
   earlier_amounts: Basis?,    // what EARLIER's figures are
   earlier_first_year: Year?,  // EARLIER's oldest accident year
@@ -58,6 +60,7 @@ Hints is cli.Cli {
 Compare is cli.Cli {
   records as "--records FILE",
   show as "--show",
+  rounding as "--rounding AMOUNT",
   earlier_layout as "--earlier-layout",
   earlier_amounts as "--earlier-amounts",
   earlier_first_year as "--earlier-first-year YEAR",
@@ -92,10 +95,15 @@ fn Compare.later_choices(self) -> Choices {
 
 fn compare(earlier_file: cli.FileOrDash, later_file: cli.FileOrDash, options: Compare) -> Text {
   // The report's marks and its sums come from the same two editions, in the same order.
-  claim before report.write(was, now, years, _) {
-    any comparison.compare(first, second) returned compared {
-      first == was and second == now and compared == years
+  claim before report.write(was, now, years, _, stated) {
+    any comparison.compare(first, second, used) returned compared {
+      first == was and second == now and compared == years and used == stated
     }
+  }
+
+  // No more is passed over than the option says, and without it nothing is.
+  claim before comparison.compare(_, _, used) {
+    used.limit.value() == (options.rounding?.limit.value() else 0)
   }
 
   if earlier_file.path() is none and later_file.path() is none {
@@ -106,7 +114,8 @@ fn compare(earlier_file: cli.FileOrDash, later_file: cli.FileOrDash, options: Co
   earlier = input.load(earlier_source, options.earlier_choices(), "--earlier-").triangle
   later_source = input.read(later_file)
   later = input.load(later_source, options.later_choices(), "--later-")
-  years = comparison.compare(earlier, later.triangle) catch e {
+  tolerance = options.rounding else exact()
+  years = comparison.compare(earlier, later.triangle, tolerance) catch e {
     fail Stop.bad_table(match e {
       comparison.Backward(_) =>
         "give the earlier edition first: these are as of {earlier.as_of} and {later.triangle.as_of}"
@@ -121,7 +130,7 @@ fn compare(earlier_file: cli.FileOrDash, later_file: cli.FileOrDash, options: Co
     }
   }
 
-  report.write(earlier, later.triangle, years, options.show else later.basis)
+  report.write(earlier, later.triangle, years, options.show else later.basis, tolerance)
 }
 
 fn save(path: Path, text: Str, editions: [Source]) {

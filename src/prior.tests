@@ -3,10 +3,11 @@ import ./basis { Basis }
 import ./books { Book, Style }
 import ./comparison
 import ./edition { Choices }
-import ./editions { Restatement, next_edition }
+import ./editions { Restatement, Rounding, next_edition }
 import ./priors { Line, Prior, Printing }
 import ./records
 import ./report
+import ./tolerance { exact }
 
 // Two editions of the same books. The later has a Prior row, unless it has one accident year.
 data Pair {
@@ -15,6 +16,7 @@ data Pair {
   restatements: List<Restatement>,
   style: Style,
   prior: Prior,
+  rounding: Rounding,
 }
 
 fn Pair.now(self) -> Printing {
@@ -65,7 +67,7 @@ fn Pair.is_complete(self, year: Int) -> Bool {
 }
 
 fn Pair.records(self) -> List<Text> {
-  years = comparison.compare(published(@was), published(@now()))
+  years = comparison.compare(published(@was), published(@now()), @rounding.tolerance())
   records.of_comparison(years).lines()[1..].map(line => copy line)
 }
 
@@ -99,7 +101,7 @@ fn Pair.expected_prior_records(self) -> List<Text> {
     } else if was == paid {
       "unchanged"
     } else if @is_complete(last) {
-      "rewritten"
+      if @rounding.passes_over(paid - was) { "rounding" } else { "rewritten" }
     } else {
       "unseparated"
     }
@@ -117,7 +119,8 @@ fn Pair.expected_prior_records(self) -> List<Text> {
 // The report's parts, each as its lines, with one space between words.
 fn Pair.report(self, kind: Basis) -> List<List<Text>> {
   (earlier, later) = (published(@was), published(@now()))
-  report.write(earlier, later, comparison.compare(earlier, later), kind)
+  tolerance = @rounding.tolerance()
+  report.write(earlier, later, comparison.compare(earlier, later, tolerance), kind, tolerance)
     .split_text("\n\n")
     .map(part => part.lines().map(line => line.words().list().join(" ")))
 }
@@ -184,7 +187,8 @@ test "moving accident years into the Prior row rewrites nothing" (any_pair: Pair
   pair = Pair { ..any_pair, restatements: [] }
   if pair.is_refused() { return }
 
-  expect not pair.records().any(record => record.contains("rewritten"))
+  expect not pair.records()
+    .any(record => record.contains("rewritten") or record.contains("rounding"))
   drawn = copy pair.report(kind)[0]
   expect not drawn[..drawn.size - 1].any(line => line.has('*'))
 }
@@ -195,7 +199,7 @@ fn statuses(earlier: Str, later: Str) -> List<Text> {
     edition.parse(text.replace("/", "\n"), Choices { amounts: :yearly, as_of: 2023 }).triangle
   })
 
-  comparison.compare(editions[0], editions[1])[0].stretches
+  comparison.compare(editions[0], editions[1], exact())[0].stretches
     .map(each => "{each.period} {each.status.name}")
 }
 

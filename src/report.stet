@@ -5,9 +5,16 @@ import ./basis { Basis }
 import ./comparison { AccidentYear, counterparts }
 import ./drawing
 import ./prior
+import ./tolerance { Tolerance }
 import ./triangle { Triangle }
 
-pub fn write(earlier: Triangle, later: Triangle, years: [AccidentYear], shown: Basis) -> Text {
+pub fn write(
+  earlier: Triangle,
+  later: Triangle,
+  years: [AccidentYear],
+  shown: Basis,
+  tolerance: Tolerance,
+) -> Text {
   // Each mark is for one of the later figures, against the earlier edition's same accident years.
   claim before comparison.mark(figure, start, against, cutoff, kind) {
     cutoff == earlier.as_of and kind == shown and any row in later.rows {
@@ -17,7 +24,7 @@ pub fn write(earlier: Triangle, later: Triangle, years: [AccidentYear], shown: B
     }
   }
 
-  [marked_triangle(earlier, later, shown), history(years), summary(years)].join("\n")
+  [marked_triangle(earlier, later, shown), history(years, tolerance), summary(years)].join("\n")
 }
 
 fn marked_triangle(earlier: Triangle, later: Triangle, shown: Basis) -> Text {
@@ -35,14 +42,14 @@ fn marked_triangle(earlier: Triangle, later: Triangle, shown: Basis) -> Text {
   "{title}\n{drawing.aligned(rows)}* changed   + new   ? no earlier figure for the same years\n"
 }
 
-// Lists every stretch of the past that the editions don't simply agree on.
-fn history(years: [AccidentYear]) -> Text {
+// Lists every stretch of the past that the editions don't simply agree on, rounding aside.
+fn history(years: [AccidentYear], tolerance: Tolerance) -> Text {
   var rows: List<List<Text>> = [
     ["Accident year", "Paid in", "Earlier", "Later", "Change", "Status"],
   ]
   for year in years {
     for stretch in year.stretches {
-      if stretch.status is :unchanged | :new { continue }
+      if stretch.status is :unchanged | :rounding | :new { continue }
 
       rows.push([
         year.name(),
@@ -55,7 +62,10 @@ fn history(years: [AccidentYear]) -> Text {
     }
   }
 
-  if rows.size == 1 { return "No earlier payment changed.\n" }
+  if rows.size == 1 {
+    margin = if tolerance.is_exact() { "" } else { " by more than {tolerance}" }
+    return "No earlier payment changed{margin}.\n"
+  }
 
   "Earlier payments that differ\n{drawing.aligned(rows)}"
 }
@@ -66,19 +76,23 @@ fn signed(amount: Amount) -> Text {
   if amount.sign() > 0 { "+{format(amount)}" } else { format(amount) }
 }
 
-// The two rarer kinds of movement get a column only if they occur.
-data RareColumns { unseparated: Bool, added_or_dropped: Bool }
+// The rarer kinds of movement get a column only if they occur, and rounding only if a row wouldn't
+// add up without it.
+data RareColumns { unseparated: Bool, added_or_dropped: Bool, rounding: Bool }
 
 fn summary(years: [AccidentYear]) -> Text {
   all = years.flat_map(each => copy each.stretches)
   rare = RareColumns {
     unseparated: all.any(stretch => stretch.status == :unseparated),
     added_or_dropped: all.any(stretch => stretch.status is :added | :dropped),
+    rounding: all.any(stretch => stretch.status == :rounding)
+      and years.any(each => not comparison.movement(each.stretches).rounding.is_zero()),
   }
 
   var headings: List<Text> = ["Accident year", "Earlier", "Rewritten", "New payments"]
   if rare.unseparated { headings.push("Unseparated") }
   if rare.added_or_dropped { headings.push("Added or dropped") }
+  if rare.rounding { headings.push("Rounding") }
   headings.push("Later")
 
   rows = [headings]
@@ -96,6 +110,7 @@ fn summary_row(label: Str, stretches: [Stretch], rare: RareColumns) -> List<Text
   var row: List<Text> = [label, earlier, signed(moved.rewritten), signed(moved.new_payments)]
   if rare.unseparated { row.push(signed(moved.unseparated)) }
   if rare.added_or_dropped { row.push(signed(moved.added_or_dropped)) }
+  if rare.rounding { row.push(signed(moved.rounding)) }
   row.push(later)
   row
 }

@@ -1,14 +1,24 @@
 // What compare prints and saves, against the model's books.
 import ./books { Book, Style }
-import ./editions { Restatement, next_edition, published }
+import ./editions { Restatement, Rounding, next_edition, published }
 import ./records
 
 // Two editions of the same books.
-data Pair { book: Book, has_new_year: Bool, restatements: List<Restatement>, styles: [Style; 2] }
+data Pair {
+  book: Book,
+  has_new_year: Bool,
+  restatements: List<Restatement>,
+  styles: [Style; 2],
+  rounding: Rounding,
+}
 
 fn Pair.next(self) -> Book { next_edition(@book, @has_new_year, @restatements) }
 fn Pair.earlier(self) -> Triangle { published(@book, @styles[0]) }
 fn Pair.later(self) -> Triangle { published(@next(), @styles[1]) }
+
+fn Pair.compared(self) -> List<AccidentYear> {
+  comparison.compare(@earlier(), @later(), @rounding.tolerance())
+}
 
 // What an edition says was paid from `first` to `last`, and in all by then.
 data Payment { paid: Int, total: Int }
@@ -49,7 +59,9 @@ fn Pair.entries(self, year: Int) -> List<Entry> {
       _ if not is_history => "new"
       _ if last > cutoff => "unseparated"
       none => "added"
-      some(known) => if known.paid == now.paid { "unchanged" } else { "rewritten" }
+      some(known) if known.paid == now.paid => "unchanged"
+      some(known) if @rounding.passes_over(now.paid - known.paid) => "rounding"
+      some(_) => "rewritten"
     }
 
     entries.push(Entry { year, first, last, status, was, now })
@@ -72,7 +84,7 @@ test "a comparison's records are the books' own" (pair: Pair) {
     "{place},{each.status},{was},{each.now.paid},{each.now.total},{each.change()}"
   })
 
-  written = records.of_comparison(comparison.compare(pair.earlier(), pair.later()))
+  written = records.of_comparison(pair.compared())
   expect written.lines()[1..].map(line => copy line) == expected
 }
 
@@ -82,35 +94,36 @@ fn with_sign(n: Int) -> Text {
 
 // The report's three parts, each as its lines, with one space between words.
 fn Pair.report(self, kind: Basis) -> List<List<Text>> {
-  years = comparison.compare(@earlier(), @later())
-  write(@earlier(), @later(), years, kind)
+  write(@earlier(), @later(), @compared(), kind, @rounding.tolerance())
     .split_text("\n\n")
     .map(part => part.lines().map(line => line.words().list().join(" ")))
 }
 
 test "the report lists each earlier payment that differs" (pair: Pair) {
-  expected = pair.all_entries().filter(each => each.status is not "unchanged" | "new").map(each => {
+  differing = pair.all_entries().filter(each => each.status is not "unchanged" | "rounding" | "new")
+  expected = differing.map(each => {
     years = if each.first == each.last { "{each.first}" } else { "{each.first}-{each.last}" }
     was = each.was.map(known => " {known.paid}") else ""
     "{each.year} {years}{was} {each.now.paid} {with_sign(each.change())} {each.status}"
   })
 
   listed = pair.report(:running)[1]
-  if expected.is_empty() {
+  if not expected.is_empty() {
+    expect listed[2..] == expected
+  } else if pair.rounding.units() == 0 {
     expect listed == ["No earlier payment changed."]
   } else {
-    expect listed[2..] == expected
+    expect listed == ["No earlier payment changed by more than {pair.rounding.units()}."]
   }
+}
+
+fn net_change(entries: [Entry], status: Str) -> Int {
+  entries.filter(each => each.status == status).sum(each => each.change())
 }
 
 fn total_line(label: Str, entries: [Entry], statuses: [Text]) -> Text {
   was = entries.filter_map(each => each.was?.paid)
-  parts = statuses.map(status => with_sign(entries.sum(each => if each.status == status {
-    each.change()
-  } else {
-    0
-  })))
-
+  parts = statuses.map(status => with_sign(net_change(entries, status)))
   earlier = if was.is_empty() { "" } else { " {was.sum()}" }
   "{label}{earlier} {parts.join(" ")} {entries.sum(each => each.now.paid)}"
 }
@@ -122,8 +135,19 @@ test "the report's totals are the books' own" (pair: Pair) {
     if all.any(each => each.status == rare) { statuses.push(rare) }
   }
 
+  if pair.years().any(year => net_change(pair.entries(year), "rounding") != 0) {
+    statuses.push("rounding")
+  }
+
   expected = pair.years().map(year => total_line("{year}", pair.entries(year), statuses))
   expect pair.report(:running)[2][2..] == expected + [total_line("All", all, statuses)]
+}
+
+test "every row of the totals adds up, whatever is passed over" (pair: Pair) {
+  for line in pair.report(:running)[2][2..] {
+    parts = line.words().list()[1..].map(word => word.to_int() else panic("it's a whole amount"))
+    expect parts[..parts.size - 1].sum() == parts[parts.size - 1]
+  }
 }
 
 test "the marked triangle has the later figures, each with its own mark" (pair: Pair, kind: Basis) {
@@ -153,7 +177,7 @@ test "a payment is marked as changed exactly when it's listed as rewritten" (pai
   (earlier, later) = (pair.earlier(), pair.later())
   for row in later.rows {
     year = row.accident_year
-    rewritten = pair.entries(year).filter(each => each.status == "rewritten")
+    rewritten = pair.entries(year).filter(each => each.status is "rewritten" | "rounding")
     for figure in row.figures {
       mark = comparison.mark(figure, year, earlier.figures_of(year), earlier.as_of, :yearly)
       expect (mark == :changed) == rewritten.any(

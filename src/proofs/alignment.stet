@@ -44,11 +44,12 @@ proof fn later_figures_are_ignored(
   later: [Figure],
   split: Int,
   cutoff: Int,
+  tolerance: Tolerance,
 ) {
-  require 0 <= split <= later.size, stretch.is_true_to(earlier, later[..split], cutoff)
+  require 0 <= split <= later.size, stretch.is_true_to(earlier, later[..split], cutoff, tolerance)
   require every i in split..later.size { later[i].period.first > stretch.period.last }
 
-  claim stretch.is_true_to(earlier, later, cutoff)
+  claim stretch.is_true_to(earlier, later, cutoff, tolerance)
 
   filter_none(later[split..], figure => stretch.period.contains(figure.period))
 }
@@ -68,8 +69,10 @@ proof fn shared_years_are_one_stretch(
   later: [Figure],
   j: Int,
   cutoff: Int,
+  tolerance: Tolerance,
 ) {
-  require are_comparable(earlier, later, cutoff), stretch.is_true_to(earlier, later, cutoff)
+  require are_comparable(earlier, later, cutoff),
+    stretch.is_true_to(earlier, later, cutoff, tolerance)
   require 0 <= i < earlier.size, 0 <= j < later.size, earlier[i].period == later[j].period
   require stretch.period.has(earlier[i].period.last)
 
