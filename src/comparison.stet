@@ -193,13 +193,21 @@ spec fn change_in(stretches: [Stretch], status: Status) -> Int {
 pub table Mark | sign: Str {
   same         | " "
   changed      | "*"
+  rounding     | "~"
   new          | "+"
   unmatched    | "?"
 }
 
 // Marks a figure of the later edition, given the earlier one's for the same row. The later row's
 // running totals count from `start`.
-pub fn mark(figure: Figure, start: Int, earlier: [Figure], cutoff: Int, shown: Basis) -> Mark {
+pub fn mark(
+  figure: Figure,
+  start: Int,
+  earlier: [Figure],
+  cutoff: Int,
+  shown: Basis,
+  tolerance: Tolerance,
+) -> Mark {
   require start <= figure.period.first
   proved require end_by(earlier, cutoff),
     follow_one_another(earlier),
@@ -209,12 +217,17 @@ pub fn mark(figure: Figure, start: Int, earlier: [Figure], cutoff: Int, shown: B
   // years, and is left unmarked exactly if it gives that very amount. A partial sum isn't another
   // amount.
   spec given = amount_given(earlier, figure.period, start, shown)
-  claim (result == :changed)
+  claim (result is :changed | :rounding)
     == (given is some(was)
       and was != figure.amount(shown).value()
       and not any each in earlier { each.is_partial and each.period.last == figure.period.last })
   claim (result == :same) == (given is some(was) and was == figure.amount(shown).value())
   claim (result == :new) == (figure.period.first > cutoff)
+
+  // A change gets the mark of rounding exactly if it's within the tolerance.
+  claim if result is :changed | :rounding and given is some(was) {
+    (result == :rounding) == tolerance.allows(figure.amount(shown).value() - was)
+  }
 
   // Where one earlier figure has the same years, no other affects the mark.
   claim every each in earlier {
@@ -229,6 +242,8 @@ pub fn mark(figure: Figure, start: Int, earlier: [Figure], cutoff: Int, shown: B
           :same
         } else if each.is_partial {
           :unmatched
+        } else if tolerance.allows(figure.amount(shown).value() - each.amount(shown).value()) {
+          :rounding
         } else {
           :changed
         }
@@ -260,7 +275,9 @@ pub fn mark(figure: Figure, start: Int, earlier: [Figure], cutoff: Int, shown: B
   if amount == figure.amount(shown) { return :same }
 
   is_partial = earlier.any(each => each.is_partial and each.period.last == figure.period.last)
-  if is_partial { :unmatched } else { :changed }
+  if is_partial { return :unmatched }
+
+  if tolerance.covers(amount, figure.amount(shown)) { :rounding } else { :changed }
 }
 
 // What the figures give for just these years, in one figure or in several. A running total covers

@@ -43,6 +43,7 @@ test "a mark is the book's own, however each edition is arranged" (
   old_style: Style,
   new_style: Style,
   shown: Basis,
+  rounding: Rounding,
 ) {
   next = next_edition(book, true, restatements)
   earlier = published(book, old_style)
@@ -65,11 +66,20 @@ test "a mark is the book's own, however each edition is arranged" (
         :unmatched
       } else if book.paid(year, from, last) == next.paid(year, from, last) {
         :same
+      } else if rounding.passes_over(next.paid(year, from, last) - book.paid(year, from, last)) {
+        :rounding
       } else {
         :changed
       }
 
-      expect mark(figure, year, earlier.figures_of(year), earlier.as_of, shown) == expected
+      expect mark(
+        figure,
+        year,
+        earlier.figures_of(year),
+        earlier.as_of,
+        shown,
+        rounding.tolerance(),
+      ) == expected
     }
   }
 }

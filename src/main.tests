@@ -1045,3 +1045,79 @@ test "rounding that doesn't cancel has its own column, so each row adds up" with
       == expected
   })
 }
+
+test "a figure within the rounding is marked ~, and isn't listed or rewritten" with scenarios {
+  expected = """
+    Running totals as of 2024, against the edition of 2023
+    Accident year\\Calendar year  2021   2022   2023   2024
+    2020 & prior                  000     44~    60     68+
+    2021                          110    165    190    199+
+    2022                                 120    187*   210+
+    2023                                        130    195+
+    2024                                               140+
+    * changed   ~ changed by 1 or less   + new   ? no earlier figure for the same years
+
+    Earlier payments that differ
+    Accident year    Paid in  Earlier  Later  Change     Status
+    2020 & prior   2020-2021      190           -190    dropped
+    2022                2023       55     67     +12  rewritten
+
+    Total paid
+    Accident year  Earlier  Rewritten  New payments  Added or dropped  Later
+    2020 & prior       250          0            +8              -190     68
+    2021               190          0            +9                 0    199
+    2022               175        +12           +23                 0    210
+    2023               130          0           +65                 0    195
+    2024                            0          +140                 0    140
+    All                745        +12          +245              -190    812
+
+    """
+  expect_comparison(thousands_2023, thousands_2024, "--rounding 1", expected)
+}
+
+test "if rounding is all that changed, the report says so" with scenarios {
+  expected = """
+    Yearly payments as of 2024, against the edition of 2023
+    Accident year\\Age    1    2    3   4
+    2021               100   52~  23~  5+
+    2022               109~  51~  30+
+    2023               120   75+
+    2024               130+
+    * changed   ~ changed by 2 or less   + new   ? no earlier figure for the same years
+
+    No earlier payment changed by more than 2.
+
+    Total paid
+    Accident year  Earlier  Rewritten  New payments  Later
+    2021               175          0            +5    180
+    2022               160          0           +30    190
+    2023               120          0           +75    195
+    2024                            0          +130    130
+    All                455          0          +240    695
+
+    """
+  expect_comparison(paid_2023, nudged_2024, "--rounding 2.00 --show yearly", expected)
+}
+
+test "small changes that pile up mark a running total *, though none is listed" with scenarios {
+  later = "Incremental\nAY,1,2,3\n2021,100.50,50.50,25\n2022,110,50,\n2023,120,,\n"
+  expected = """
+    Running totals as of 2023, against the edition of 2023
+    Accident year\\Age       1     2     3
+    2021               100.50~  151*  176*
+    2022                  110   160
+    2023                  120
+    * changed   ~ changed by 0.50 or less   + new   ? no earlier figure for the same years
+
+    No earlier payment changed by more than 0.50.
+
+    Total paid
+    Accident year  Earlier  Rewritten  New payments  Rounding  Later
+    2021               175          0             0        +1    176
+    2022               160          0             0         0    160
+    2023               120          0             0         0    120
+    All                455          0             0        +1    456
+
+    """
+  expect_comparison(paid_2023, later, "--rounding 0.5 --show running", expected)
+}

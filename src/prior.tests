@@ -158,7 +158,7 @@ test "a Prior row's marks are the books' own" (pair: Pair, kind: Basis) {
     } else if amount == pair.moved_paid(from, last) {
       ""
     } else if pair.is_complete(last) {
-      "*"
+      if pair.rounding.passes_over(amount - pair.moved_paid(from, last)) { "~" } else { "*" }
     } else {
       "?"
     }
@@ -190,17 +190,30 @@ test "moving accident years into the Prior row rewrites nothing" (any_pair: Pair
   expect not pair.records()
     .any(record => record.contains("rewritten") or record.contains("rounding"))
   drawn = copy pair.report(kind)[0]
-  expect not drawn[..drawn.size - 1].any(line => line.has('*'))
+  expect not drawn[..drawn.size - 1].any(line => line.has('*') or line.has('~'))
 }
 
 // A slash ends a line.
-fn statuses(earlier: Str, later: Str) -> List<Text> {
-  editions = [earlier, later].map(text => {
-    edition.parse(text.replace("/", "\n"), Choices { amounts: :yearly, as_of: 2023 }).triangle
-  })
+fn yearly(text: Str) -> Triangle {
+  edition.parse(text.replace("/", "\n"), Choices { amounts: :yearly, as_of: 2023 }).triangle
+}
 
-  comparison.compare(editions[0], editions[1], exact())[0].stretches
+fn statuses(earlier: Str, later: Str) -> List<Text> {
+  comparison.compare(yearly(earlier), yearly(later), exact())[0].stretches
     .map(each => "{each.period} {each.status.name}")
+}
+
+test "a sum that the earlier edition lacks part of isn't rounding, however small the change" {
+  earlier = yearly("AY,1,2,3,4/2020,11,7,2,1")
+  later = yearly("AY,<=2020,2021,2022,2023/Prior,10,8,3,1/2022,,,30,9")
+  tolerance = Rounding.small(5).tolerance()
+  years = comparison.compare(earlier, later, tolerance)
+  expect years[0].stretches.map(each => each.status)
+    == [:rounding, :unseparated, :unseparated, :unchanged]
+
+  drawn =
+    report.write(earlier, later, years, :yearly, tolerance).lines()[2].words().list().join(" ")
+  expect drawn == "2021 & prior 10~ 8? 3? 1"
 }
 
 test "payments that the earlier edition never showed aren't rewritten by moving their year" {

@@ -16,22 +16,26 @@ pub fn write(
   tolerance: Tolerance,
 ) -> Text {
   // Each mark is for one of the later figures, against the earlier edition's same accident years.
-  claim before comparison.mark(figure, start, against, cutoff, kind) {
-    cutoff == earlier.as_of and kind == shown and any row in later.rows {
+  claim before comparison.mark(figure, start, against, cutoff, kind, used) {
+    cutoff == earlier.as_of and kind == shown and used == tolerance and any row in later.rows {
       row.figures.has(figure)
         and start == row.start()
         and against == counterparts(earlier, later, prior.gather(earlier, later), row.accident_year)
     }
   }
 
-  [marked_triangle(earlier, later, shown), history(years, tolerance), summary(years)].join("\n")
+  [
+    marked_triangle(earlier, later, shown, tolerance),
+    history(years, tolerance),
+    summary(years),
+  ].join("\n")
 }
 
-fn marked_triangle(earlier: Triangle, later: Triangle, shown: Basis) -> Text {
+fn marked_triangle(earlier: Triangle, later: Triangle, shown: Basis, tolerance: Tolerance) -> Text {
   gathered = prior.gather(earlier, later)
   var rows = drawing.cells(later, (row, figure) => {
     was = counterparts(earlier, later, gathered, row.accident_year)
-    mark = comparison.mark(figure, row.start(), was, earlier.as_of, shown)
+    mark = comparison.mark(figure, row.start(), was, earlier.as_of, shown, tolerance)
     "{format(figure.amount(shown))}{mark.sign}"
   })
 
@@ -39,7 +43,12 @@ fn marked_triangle(earlier: Triangle, later: Triangle, shown: Basis) -> Text {
   if later.rows[0].restarts() { rows[1][1].add(" ") }
 
   title = "{shown.title} as of {later.as_of}, against the edition of {earlier.as_of}"
-  "{title}\n{drawing.aligned(rows)}* changed   + new   ? no earlier figure for the same years\n"
+  "{title}\n{drawing.aligned(rows)}{key(tolerance)}\n"
+}
+
+fn key(tolerance: Tolerance) -> Text {
+  rounding = if tolerance.is_exact() { "" } else { "   ~ changed by {tolerance} or less" }
+  "* changed{rounding}   + new   ? no earlier figure for the same years"
 }
 
 // Lists every stretch of the past that the editions don't simply agree on, rounding aside.

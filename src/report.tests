@@ -151,14 +151,16 @@ test "every row of the totals adds up, whatever is passed over" (pair: Pair) {
 }
 
 test "the marked triangle has the later figures, each with its own mark" (pair: Pair, kind: Basis) {
-  (earlier, later) = (pair.earlier(), pair.later())
+  (earlier, later, tolerance) = (pair.earlier(), pair.later(), pair.rounding.tolerance())
   expected = later.rows.map(row => {
     year = row.accident_year
     cells = row.figures.map(figure => {
       amounts = payment(pair.next(), year, figure.period.first, figure.period.last)
-      sign = match comparison.mark(figure, year, earlier.figures_of(year), earlier.as_of, kind) {
+      mark = comparison.mark(figure, year, earlier.figures_of(year), earlier.as_of, kind, tolerance)
+      sign = match mark {
         :same => ""
         :changed => "*"
+        :rounding => "~"
         :new => "+"
         :unmatched => "?"
       }
@@ -173,16 +175,19 @@ test "the marked triangle has the later figures, each with its own mark" (pair: 
   expect drawn[2..drawn.size - 1] == expected
 }
 
-test "a payment is marked as changed exactly when it's listed as rewritten" (pair: Pair) {
-  (earlier, later) = (pair.earlier(), pair.later())
+test "a payment is marked as changed exactly when it's rewritten, and ~ when it's rounding" (
+  pair: Pair,
+) {
+  (earlier, later, tolerance) = (pair.earlier(), pair.later(), pair.rounding.tolerance())
   for row in later.rows {
     year = row.accident_year
-    rewritten = pair.entries(year).filter(each => each.status is "rewritten" | "rounding")
+    entries = pair.entries(year)
     for figure in row.figures {
-      mark = comparison.mark(figure, year, earlier.figures_of(year), earlier.as_of, :yearly)
-      expect (mark == :changed) == rewritten.any(
-        each => (each.first, each.last) == (figure.period.first, figure.period.last)
-      )
+      mark =
+        comparison.mark(figure, year, earlier.figures_of(year), earlier.as_of, :yearly, tolerance)
+      years = (figure.period.first, figure.period.last)
+      status = entries.first_where(each => (each.first, each.last) == years)?.status else ""
+      expect (mark == :changed, mark == :rounding) == (status == "rewritten", status == "rounding")
     }
   }
 }
