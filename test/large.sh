@@ -38,6 +38,14 @@ cmp earlier restored
 [ "$(grep -c ',new,' changes)" -eq 401 ]
 [ "$(grep -o '[0-9]\*' out)" = '7*' ]
 
+# The two payments changed by 7, up and down.
+"$PROGRAM" compare yearly later --rounding 7 --records changes > out
+[ "$(grep -c ',rounding,' changes)" -eq 2 ]
+[ "$(grep -o '[0-9][*~]' out)" = '7~' ]
+grep -q '^No earlier payment changed by more than 7\.$' out
+"$PROGRAM" compare yearly later --rounding 6.99 --records - > changes
+[ "$(grep -c ',rewritten,' changes)" -eq 2 ]
+
 # Each accident year's running total as one lump. Only the oldest differs from its payments' sum.
 awk -F, 'NR == 1 { print } NR == 2 { print $1 ",1+" }
   NR > 2 { for (i = NF; $i == ""; i--); print $1 "," $i (NR == 3 ? 1 : "") }' earlier > lumped
