@@ -458,6 +458,22 @@ pub proof fn rewritten_history_is_reported(
   }
 }
 
+// History that the report doesn't list never moved by more than the tolerance. With a tolerance of
+// 0, nothing is rounding.
+pub proof fn no_larger_change_is_passed_over(
+  stretch: Stretch,
+  earlier: [Figure],
+  later: [Figure],
+  cutoff: Int,
+  tolerance: Tolerance,
+) {
+  require stretch.is_true_to(earlier, later, cutoff, tolerance)
+
+  spec size = (paid_or_nothing(stretch.later) - paid_or_nothing(stretch.earlier)).abs()
+  claim if stretch.status is :unchanged | :rounding { size <= tolerance.limit.value() }
+  claim if tolerance.limit.value() == 0 { stretch.status != :rounding }
+}
+
 // Editions that lump no years together leave nothing unseparated, unless a sum is partial.
 pub proof fn only_lumps_are_unseparated(
   stretch: Stretch,
