@@ -44,9 +44,27 @@ record has one of these statuses:
 | Status | Meaning |
 |-|-|
 | `unchanged`, `rewritten` | Both editions cover these years. A lump is compared with the sum of the years in it. |
+| `rounding` | It would be `rewritten`, but the change is within `--rounding`. |
 | `new` | Paid after the earlier edition's latest calendar year. |
 | `unseparated` | A lump such as `5+` holds both history and other payments, so the change can't be split. A Prior row has two more cases, given below. |
 | `added`, `dropped` | History that only the later edition shows, or only the earlier one. |
+
+## Differences of rounding
+
+Tables that are rounded to thousands seldom add up exactly. `compare --rounding AMOUNT` passes over a
+rewritten payment whose change is at most that amount, up or down. The amount is in the tables' own
+units, and is digits with up to two decimal places, such as `2` or `0.50`. With 0, nothing is passed
+over, as without the option.
+
+    triangle compare examples/2023.txt examples/2024.csv --rounding 5
+
+- **The payment's record** has the status `rounding`, and it's left out of "Earlier payments that
+  differ". Each record is judged by itself, so a lump is judged whole. Other statuses stay, however
+  small the change.
+- **"Total paid"** doesn't count it under Rewritten. If some accident year's differences of rounding
+  don't cancel, there's a column Rounding, so that each row still adds up.
+- **A figure** gets `~` in place of `*` if it's within the amount of what it's compared with. Small
+  changes can pile up in a running total, which then gets `*` though no payment is listed.
 
 ## What it reads
 
@@ -128,8 +146,9 @@ Proved, for every input on which the command doesn't crash or run out of memory:
 | **Asking.** If two layouts fit and you chose none, you're asked. A table is read only in your layout or the only one that fits. Nothing is printed or saved before every table has been read. | Which layouts fit, and passing on your options and answers, are only tested. |
 | **Comparing.** Every accident year that has figures is compared once, alone or in the later Prior row. Its records are in order and cover every figure, each with the right years, payments, running totals and status. Years that both editions tell apart are never merged. | Writing the records, and that all that's dropped before a restart is in one of them, are only tested. |
 | **Prior row.** The earlier rows that it holds are added up with no payment lost or put in another year, and lump just the years that one of them lumps. Editions in the right order are refused exactly if a Prior row would be taken apart. | That moving years into it never shows as rewritten or changed, from the text to the report, is only tested. |
-| **New and rewritten.** A payment that differs for the same years is reported as rewritten, and nothing is unseparated without a lump, unless the earlier edition lacks part of a Prior row's sum. An accident year's new payments are exactly its figures that start after the earlier edition, and the parts of its change add up. | Printing the report, and gathering its `All` line, are only tested. |
-| **Marks.** A figure is marked as changed exactly if the earlier edition gives another amount for the same years, in one figure or in several, and lacks no part of it. It's unmarked exactly if that's the same amount, and new exactly if it starts after that edition. | Drawing the triangle and its signs is only tested. |
+| **New and rewritten.** A payment that differs for the same years is reported as rewritten or as rounding, and nothing is unseparated without a lump, unless the earlier edition lacks part of a Prior row's sum. An accident year's new payments are exactly its figures that start after the earlier edition, and the parts of its change add up. | Printing the report, and gathering its `All` line, are only tested. |
+| **Rounding.** A payment that would be rewritten is rounding exactly if its change is within the amount, and a changed figure gets `~` exactly if its own change is. So no larger change is passed over, and with 0 or no option, none is. Rounding is summed apart from what's rewritten. | Reading the amount, leaving those payments out of the list, when the Rounding column is shown, and the report's wording, with 0 too, are only tested. |
+| **Marks.** A figure is marked as changed, by `*` or `~`, exactly if the earlier edition gives another amount for the same years, in one figure or in several, and lacks no part of it. It's unmarked exactly if that's the same amount, and new exactly if it starts after that edition. | Drawing the triangle and its signs is only tested. |
 
 The proofs rely on five things that are checked as the command runs: a period or a heading doesn't
 end before it starts, columns rise, each row has a cell for each column, a marked figure doesn't start
@@ -137,7 +156,7 @@ before its row, and no year overflows.
 
 The tests write generated books in every arrangement and notation, with and without titles,
 headings, a Prior row and a restart. They check the records, conversions, marks, comparisons and
-reports against a plain model. They also try every pattern of blanks up to three rows by four
-columns against a model of the layouts, add titles, stars and future headings, blank out rows and
-headings, write `#N/A` or `XXX` for `n/a`, damage tables, run each command and check its notes, and
-try 400 accident years in the built program.
+reports against a plain model, with and without rounding. They also try every pattern of blanks up
+to three rows by four columns against a model of the layouts, add titles, stars and future headings,
+blank out rows and headings, write `#N/A` or `XXX` for `n/a`, damage tables, run each command and
+check its notes, and try 400 accident years in the built program.
