@@ -136,19 +136,50 @@ or written with 2.
 
 ## What's proved, and what's tested
 
-Proved, for every input on which the command doesn't crash or run out of memory:
+The proofs start once the text has been cut into cells and headings, and end before anything is
+printed. So for every rule below, these jobs are only tested:
 
-| What's proved | Where the proof stops |
-|-|-|
-| **Blanks.** A triangle holds just the amounts in its cells, but for a restart, which is exactly a zero in a Prior row's first cell. Its shape is accepted exactly when every past cell has a figure and every other cell is blank. | Finding the cells in the text, and the latest calendar year if you don't give it, is only tested. |
-| **Years.** Each figure has the calendar years that its headings name, under a lump too, and the first calendar heading also takes any years before it. A Prior row counts every year, or just those after its restart. Transposed and right-aligned tables keep each accident year's figures in order. No year is skipped or counted twice, and calendar headings reach the edition's latest year. | Telling titles, headings and figures apart, reading the headings' words, giving `Prior` its year, and putting them in rising order are only tested. So is refusing yearly payments whose first years are missing. |
-| **Conversion.** Each payment is its running total less the one before. So a row that's read again from either kind of figure has all its amounts back. | Reading and printing amounts and restarts, and working out which kind a table holds, are only tested. |
-| **Asking.** If two layouts fit and you chose none, you're asked. A table is read only in your layout or the only one that fits. Nothing is printed or saved before every table has been read. | Which layouts fit, and passing on your options and answers, are only tested. |
-| **Comparing.** Every accident year that has figures is compared once, alone or in the later Prior row. Its records are in order and cover every figure, each with the right years, payments, running totals and status. Years that both editions tell apart are never merged. | Writing the records, and that all that's dropped before a restart is in one of them, are only tested. |
-| **Prior row.** The earlier rows that it holds are added up with no payment lost or put in another year, and lump just the years that one of them lumps. Editions in the right order are refused exactly if a Prior row would be taken apart. | That moving years into it never shows as rewritten or changed, from the text to the report, is only tested. |
-| **New and rewritten.** A payment that differs for the same years is reported as rewritten or as rounding, and nothing is unseparated without a lump, unless the earlier edition lacks part of a Prior row's sum. An accident year's new payments are exactly its figures that start after the earlier edition, and the parts of its change add up. | Printing the report, and gathering its `All` line, are only tested. |
-| **Rounding.** A payment that would be rewritten is rounding exactly if its change is within the amount, and a changed figure gets `~` exactly if its own change is. So no larger change is passed over, and with 0 or no option, none is. Rounding is summed apart from what's rewritten. | Reading the amount, leaving those payments out of the list, when the Rounding column is shown, and the report's wording, with 0 too, are only tested. |
-| **Marks.** A figure is marked as changed, by `*` or `~`, exactly if the earlier edition gives another amount for the same years, in one figure or in several, and lacks no part of it. It's unmarked exactly if that's the same amount, and new exactly if it starts after that edition. | Drawing the triangle and its signs is only tested. |
+- **Reading the text:** telling titles, headings and figures apart, finding which heading a cell stands
+  under, reading amounts and the words of titles and headings, and putting headings in rising order.
+  A mistake here can put a figure in the wrong year, and REVIEWS.md has such cases.
+- **Working out what you didn't say:** which layouts fit, the latest calendar year, and which kind of
+  figures a table holds. It isn't proved that every sound table is accepted.
+- **Passing on your options and answers, and writing the result:** the records, the triangles and their
+  marks, and the report, with its list of payments, its columns and its `All` line.
+
+The rules are proved for every input on which the command doesn't crash or run out of memory:
+
+- **Blanks.** A table is accepted only if every past cell has a figure and every other cell is blank.
+  Its triangle holds just the amounts in its cells. The one exception is a zero in a Prior row's first
+  cell, which is always a restart.
+- **Years.** Each figure has the calendar years that its headings name, under a lump too. The first
+  calendar heading also takes any years before it. A Prior row counts every year, or just those after
+  its restart. Transposed and right-aligned tables keep each accident year's figures in order. No year
+  is skipped or counted twice, and calendar headings reach the edition's latest year. Giving `Prior` its
+  year, and refusing yearly payments whose first years are missing, are only tested.
+- **Conversion.** Each payment is its running total less the one before. So converting a row to the
+  other kind of figure and back restores every amount.
+- **Asking.** If two layouts fit and you chose none, you're asked. A table is read only in your layout,
+  or in the only one that fits. No result is printed or saved before every table has been read.
+- **Comparing.** Every accident year that has figures is compared once, alone or in the later Prior row.
+  Its records are in order and cover every figure, each with the right years, payments, running totals
+  and status. Years that both editions tell apart are never merged. It's only tested that all that's
+  dropped before a restart goes in one record.
+- **Prior row.** The earlier rows that it holds are added up with no payment lost or put in another
+  year. Their sum lumps years only where one of them does. Editions in the right order are refused
+  exactly if a Prior row would be taken apart. It's only tested that moving years into the row never by
+  itself shows as rewritten or changed.
+- **New and rewritten.** An accident year's new payments are exactly its figures that start after the
+  earlier edition, and the parts of its change add up. A payment that differs for the same years is
+  `rewritten` or `rounding`, and only a lump is `unseparated`. The exception is a Prior row's sum that
+  differs where the earlier edition lacks part of it, which is `unseparated` too.
+- **Rounding.** A record that would be `rewritten` is `rounding` exactly if its change is within the
+  amount, and a changed figure gets `~` exactly if its own change is. So no larger change is called
+  rounding, and with 0 or no option, none is. A lump or a Prior row is judged by its sum, so larger
+  changes inside it can cancel. Rounding is added up apart from what's rewritten.
+- **Marks.** A figure gets `*` or `~` exactly if the earlier edition gives another amount for the same
+  years, in one figure or in several, and lacks no part of it. It's unmarked exactly if that edition
+  gives the same amount, and gets `+` exactly if it starts after that edition.
 
 The proofs rely on five things that are checked as the command runs: a period or a heading doesn't
 end before it starts, columns rise, each row has a cell for each column, a marked figure doesn't start
