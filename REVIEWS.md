@@ -113,3 +113,129 @@ and with no note unless one is mentioned.
   among spaces.
 - **A total at the end of each row** is one more year's payment if there are no headings across the
   top, with only the note on missing headings.
+
+## 2027-01-08, second review, at 3616f0e
+
+I looked where the review above didn't. Its bugs are still there, and the numbers here go on from its.
+
+- **The printed report:** 20,000 pairs of editions of one book, cut with different lumps, last ages,
+  Prior rows and restarts. 4,018 were refused for taking a Prior row apart. In the rest, the figures,
+  the marks other than `?`, the list and the `All` line were right. Moving years into Prior never
+  showed as rewritten.
+- **Ragged spacing:** 20,000 sound tables, with headings and figures set left, right or centred. Of
+  the 18,299 that were read, 4 were wrong (bug 10). Another 394 were refused (see bugs 7 and 11).
+- **Damage:** 40,000 small tables with odd cells and options, and 10,000 comparisons among those that
+  were read. Nothing panicked, and all that was read came back whole through `convert`.
+- **By hand:** R's and Markdown's tables, punctuation in titles, records and reports fed back in,
+  `--records` onto devices, pipes and a full disk, a million empty rows, 16,384 empty columns and 1,500
+  accident years (each under a second).
+
+Again, all the bugs are in reading the text.
+
+### Bugs, worst first
+
+**6. "Not cumulative" is read as cumulative if a dash or a star touches `not`.**
+
+    Paid claims—not cumulative
+    AY,1,2,3
+    2021,100,50,25
+    2022,110,50
+    2023,120
+
+- Right: yearly payments, as with spaces around the dash. NOTES.md says "`Not` or `non` just before a
+  kind of figure means the other kind."
+- Seen: running totals, with exit 0 and no note. `convert --to yearly` gives 100, -50 and -25 for 2021.
+  `compare` with examples/2023.txt, which has the same payments, reports -260 rewritten.
+- So it is with `Paid claims--not cumulative`, `# *Not cumulative`, a no-break space before `not`, and
+  a title that wraps, as `# Figures are non-` above `# cumulative`.
+- The other way round, `All claims, closed or not - cumulative` is read as yearly payments.
+
+**7. Bug 1 happens with a corner too, if the headings are set left and the figures right.**
+
+    Cumulative paid
+    Age  2020     2021     2022     2023
+    12                100      110      120
+    24                150      160
+    36                175
+
+- Right: refuse it, since nothing is under or near 2020. That's what happens once the figures overlap
+  their headings by one character.
+- Seen: 100, 150 and 175 go to accident year 2020, as of 2022, with exit 0 and no note.
+- It also happens where everything lines up but the corner is one space from the first heading:
+  `Age 2020 2021 2022 2023` above `12        100  110  120`, and so on.
+- Sound tables of these forms are refused if their first column is a future one, for a "blank" cell
+  that holds a figure.
+
+**8. A table of calendar years against ages can be read as accident years.** This book is closed to
+new claims. Accident year 2021 paid 100, 60 and 35, down the diagonal.
+
+    Incremental paid
+    Calendar year,1,2,3
+    2021,100,50,25
+    2022,,60,30
+    2023,,,35
+
+- Right: refuse it, as with the corner `Calendar year\Age`, or at least ask. NOTES.md says "A table of
+  calendar years against ages is refused." It also says that one name in the corner doesn't settle the
+  orientation, but here the only reading that's taken is one that the name contradicts.
+- Seen: accident year 2021 gets 100, 50 and 25, and there are accident years 2022 and 2023, with exit 0
+  and no note. `Payment year\Age` does the same.
+- With the one row `2023,120,50,25`, what was paid in 2023 is put in 2023, 2024 and 2025.
+
+**9. A first row or a line of headings is skipped as a title, if it has currency signs or another
+separator.** Each case exits with 0. The note on missing headings does give the first figures.
+
+    Cumulative paid
+    $1,100 $1,150 $1,175
+     1,110  1,160
+     1,120
+
+- Right: refuse it, as happens with two spaces between the cells. NOTES.md says that a currency sign is
+  "refused, not skipped".
+- Seen: with `--layout left --first-year 2021`, the first row is lost and the others are a year early.
+  The column `$100`, `110`, `120` does the same.
+- `2021 100 150 175` above `2022,110,160` and `2023,120` loses accident year 2021.
+- The spaced headings `Accident year  2023  2022  2021` above `2021,25,50,100`, `2022,50,110` and
+  `2023,120` are lost, so each year's payments are read backward. Rows with tabs do the same.
+
+**10. Bug 5 happens with a corner too, and then nothing is asked.**
+
+    Incremental paid
+    Accident year 2021 2022 2023 2024
+    2021           100   50   25
+
+- Right: accident year 2021 paid 100, 50 and 25, as it's read with two spaces after the corner.
+- Seen: `records` writes four accident years, which paid 2021, 100, 50 and 25. It exits with 0, and only
+  the note on missing headings shows it. A dash under 2024 doesn't help.
+
+**11. Some sound spaced tables are refused for their corner,** with exit 1 and a reason that misleads.
+
+    Cumulative as of 2023    1    2    3
+    2021                   100  150  175
+    2022                   110  160
+    2023                   120
+
+- Right: read it, as it is with commas. NOTES.md says "The corner cell counts as a title."
+- Seen: "ages have to be in years from 0 or 1", and "accident year 2 can't follow 3".
+- `Accident year 1` above one column of figures gets "the headings aren't named as ages", even with
+  `--layout left`. With two spaces before the 1, it's read.
+
+### For the owner to decide
+
+As above, these could hurt, though nothing rules them out. Each exits with 0 and no note.
+
+- **"As of 2023" is lost to small changes,** and bug 2's future zeros are then figures for 2024. I saw it
+  with `as of 2023*`, `as of 2023—unaudited`, a no-break space before the year, `as-of 2023`, `as at
+  2023` and `as of year-end 2023`.
+- **Any "as of" is the edition's year** if no blank contradicts it. `In prices as of 2026`, above full
+  rows with a `3+` column, stretches that lump to 2026.
+- **A last calendar year of dashes is the future,** as NOTES.md says. If the dashes meant "nothing paid",
+  `compare` calls a later edition's payments for that year `new`, and says that nothing earlier changed.
+- **Numbered calendar periods are read as ages,** which goes wrong with a lump. `AY,1-2,3,4` above
+  `1,150,175,180`, `2,110,160,190`, `3,,120,170` and `4,,,130`, with `--first-year 2021`, is read as of
+  2025, not 2024. The figures of accident years 2022 to 2024 end a year late.
+- **Three decimal places are refused only after a point.** Among semicolons, `100,500` is 100500.
+- **Units and the kind of claims aren't kept.** `convert` drops a title such as `incurred, in
+  thousands`. `compare` sets paid against incurred, or thousands against dollars, and calls it rewritten.
+- **Payments that count can be accident years with no note at all.** `12,24` above `1200,1500` and `1201`
+  is read as of the year 1200.
