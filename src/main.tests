@@ -1121,3 +1121,40 @@ test "small changes that pile up mark a running total *, though none is listed" 
     """
   expect_comparison(paid_2023, later, "--rounding 0.5 --show running", expected)
 }
+
+const falling = "AY,1,2,3\n2021,100,50,25\n2022,110,50\n2023,120\n"
+const rising = "AY,1,2,3\n2021,100,150,175\n2022,110,160\n2023,120\n"
+
+// Expects that the command writes no records, and that its message has these words.
+fn expect_stop(table: Str, exit_code: u8, words: Str, options: Str = "") {
+  with_tool(() => {
+    stopped = run_command("records - {options}", input: table)
+    expect stopped.exit_code == exit_code and stopped.stdout == ""
+    expect stopped.stderr.contains(words)
+  })
+}
+
+test "a dash, a star, a no-break space or a line break doesn't hide a not" with scenarios {
+  title = each(
+    "Paid claims—not cumulative",
+    "Paid claims--not cumulative",
+    "# *Not cumulative",
+    "Paid claims\u{a0}not cumulative",
+    "# Figures are non-\n# cumulative",
+  )
+  running = "# Running totals as of 2023\nAccident year\\Age,1,2,3\n2021,100,150,175\n2022,110,160,\n2023,120,,\n"
+  with_tool(() => {
+    expect run_command("convert - --to running --csv", input: "{title}\n{falling}")
+      == CommandResult { stdout: running }
+  })
+}
+
+test "figures that go against their title get a question" with scenarios {
+  table = each(
+    "# Cumulative: no, Currency: USD\n{falling}",
+    "Change in cumulative paid claims\n{falling}",
+    "Accumulated yearly payments\n{rising}",
+    "All claims, closed or not - cumulative\n{rising}",
+  )
+  expect_stop(table, 3, "--amounts")
+}
