@@ -96,7 +96,7 @@ pub fn parse(text: Str, choices: Choices) -> Edition {
 
   source = grid.parse(text)
   contents = Sheet(source)
-  captions = source.titles + [contents.corner]
+  captions = source.titles + [contents.corner] + source.footnotes
   reading = choose_reading(contents, choices.layout)
   first_year = find_first_year(reading, choices.first_year)
   staircase = reading.staircase(first_year)

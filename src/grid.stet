@@ -12,7 +12,8 @@ pub data BadTable { reason: Text }
 pub data Line { number: Int, cells: List<Text> }
 
 pub data Grid {
-  titles: List<Text>,
+  titles: List<Text>,  // those above the table, in the order that they were written
+  footnotes: List<Text>,
   lines: List<Line>,
   dropped_blanks: List<Int>,  // the lines that lost blanks from above or left of a figure
 }
@@ -26,12 +27,12 @@ const rule_characters = ascii_set("-=_+|: \t")
 const cell_ends = ascii_set(",;|\t ")
 
 pub fn parse(text: Str) -> Grid {
-  var titles = List<Text>(), numbered = List<(Int, Str)>()
+  var titles = List<(Int, Text)>(), numbered = List<(Int, Str)>()
   plain = text.trim_prefix("\u{feff}").replace("\r\n", "\n").replace("\r", "\n")
   na_rows = rows_starting_with_na(plain.lines())
   for index, line in plain.lines() {
     if line.trim().strip_prefix("#") is some(comment) and not na_rows.has(index) {
-      titles.push(comment)
+      titles.push((index + 1, comment))
     } else {
       numbered.push((index + 1, line))
     }
@@ -46,7 +47,8 @@ pub fn parse(text: Str) -> Grid {
 
   lines = all.filter(line => not is_rule(line) and not filled(line).is_empty())
   title_count = count_titles(lines)
-  titles.append(lines[..title_count].map(line => copy line.text))
+  titles.append(lines[..title_count].map(line => (line.number, copy line.text)))
+  titles.sort_by_int(title => title.0)
   body = lines[title_count..]
   if body.is_empty() { fail BadTable { reason: "there's no table in it" } }
 
@@ -67,8 +69,10 @@ pub fn parse(text: Str) -> Grid {
   table = in_columns(body)
   margin = table.filter_map(line => line.cells.find_where(cell => not is_blank(cell))).min() else 0
   blank_margins = table.filter(line => line.cells[..margin].any(cell => not cell.is_empty()))
+  above_count = titles.count(title => title.0 < body[0].number)
   Grid {
-    titles,
+    titles: titles[..above_count].map(title => copy title.1),
+    footnotes: titles[above_count..].map(title => copy title.1),
     dropped_blanks: blank_rows.map(line => line.number) + blank_margins.map(line => line.number),
     lines: without_margins(table, margin),
   }

@@ -26,7 +26,8 @@ test "dashes and the like are blank" {
 
 test "titles and comments are set aside" {
   grid = parse("Motor, 2021 to 2022\n# Cumulative\nAY,1,2\n2021,5,7\n2022,6\n# In euros\n")
-  expect grid.titles == [" Cumulative", " In euros", "Motor, 2021 to 2022"]
+  expect grid.titles == ["Motor, 2021 to 2022", " Cumulative"]
+  expect grid.footnotes == [" In euros"]
   expect grid.lines.map(line => line.number) == [3, 4, 5]
 }
 

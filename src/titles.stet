@@ -1,14 +1,17 @@
 // What a table's titles say about its figures.
 import ./basis { Basis }
+import ./wording { Word }
 
 const punctuation = ascii_set(" \t,;|:.()[]\"\\/")
-const clause_ends = ascii_set("\t,;|:.()[]")
 
 const basis_names: List<(Text, Basis)> = [
-  (" cumulative ", :running),
-  (" running total", :running),
-  (" incremental ", :yearly),
-  (" yearly payment", :yearly),
+  ("cumulative", :running),
+  ("running total", :running),
+  ("running totals", :running),
+  ("incremental", :yearly),
+  ("yearly payment", :yearly),
+  ("yearly payments", :yearly),
+  ("noncumulative", :yearly),
 ]
 
 // Returns the titles in lower case, with one space before and after each word.
@@ -29,17 +32,13 @@ pub fn mention_basis(titles: [Text]) -> Bool { not mentions(titles).is_empty() }
 // What each name of a kind of figure says that the table holds, or none where that's in doubt.
 fn mentions(titles: [Text]) -> List<Basis?> {
   var said = List<Basis?>()
-  for title in titles {
-    is_answered_no = normalized([title]).words().last() is some("no" | "false")
-    for clause in title.split_in(clause_ends) {
-      text = normalized([clause])
-        .replace(" non-", " non ")
-        .replace(" noncumulative ", " non cumulative ")
-      for (name, kind) in basis_names {
-        parts = text.split_text(name)
-        for before in parts[..parts.size - 1] {
-          said.push(if is_answered_no { none } else { meaning_after(before, kind) })
-        }
+  for title in unwrapped(titles) {
+    words = wording.words(title)
+    is_answered_no = words.last() is some(last) and last.text is "no" | "false"
+    for clause in clauses(words) {
+      for at in 0..clause.size {
+        kind = kind_at(clause[at..]) else continue
+        said.push(if is_answered_no { none } else { meaning_at(clause, at, kind) })
       }
     }
   }
@@ -47,20 +46,66 @@ fn mentions(titles: [Text]) -> List<Basis?> {
   said
 }
 
-// What a name means after these words of its clause. "Non-life cumulative" is still cumulative.
-fn meaning_after(before: Str, named: Basis) -> Basis? {
-  words = before.words().filter(word => word is not "-" | "–")
-  if words.last() is some("not" | "non") {
+// The kind of figure whose name the words start with.
+fn kind_at(words: [Word]) -> Basis? {
+  (try basis_names.first_where(entry => wording.starts_with(words, entry.0))).1
+}
+
+fn is_denial(word: Word) -> Bool { word.text is "not" | "non" }
+
+// A title that ends in `not` or `non` goes on in the next.
+fn unwrapped(titles: [Text]) -> List<Text> {
+  var whole = List<Text>(), goes_on = false
+  for title in titles {
+    if goes_on { whole[whole.size - 1].add("\n{title}") } else { whole.push(title) }
+    goes_on = wording.words(title).last() is some(last) and is_denial(last)
+  }
+
+  whole
+}
+
+fn clauses(words: [Word]) -> List<[Word]> {
+  var found = List<[Word]>(), start = 0
+  for at in 1..words.size {
+    if words[at].starts_clause() and not is_denied_across_gap(words, at) {
+      found.push(words[start..at])
+      start = at
+    }
+  }
+
+  found.push(words[start..])
+  found
+}
+
+// Punctuation doesn't part a denial from the next word, as in "(not) cumulative". But `not` may
+// close a phrase of its own, in "closed or not, cumulative" or at the end of a line.
+fn is_denied_across_gap(words: [Word], at: Int) -> Bool {
+  may_close = words[at].gap.has('\n') or (at >= 2 and words[at - 2].text == "or")
+  words[at - 1].text == "non" or (words[at - 1].text == "not" and not may_close)
+}
+
+// What a name means after the words before it. "Non-life cumulative" is still cumulative.
+fn meaning_at(clause: [Word], at: Int, named: Basis) -> Basis? {
+  if at > 0 and is_denial(clause[at - 1]) {
     return if named == :running { :yearly } else { :running }
   }
 
-  is_in_doubt = words.any(word => {
-    word is "not" | "no" | "never" | "neither" | "nor" | "from" | "than" | "instead"
-      or word.ends_with("n't")
-      or word.ends_with("n’t")
-  })
+  for i in 0..at {
+    if casts_doubt(clause[i], clause[i + 1], is_next_the_name: i + 1 == at) { return none }
+  }
 
-  if is_in_doubt { none } else { named }
+  named
+}
+
+// "No-fault cumulative" is cumulative too, though "de-cumulative" isn't.
+fn casts_doubt(word: Word, next: Word, is_next_the_name: Bool) -> Bool {
+  if next.is_hyphenated() {
+    if not is_next_the_name { return false }
+    if word.text is "de" | "un" { return true }
+  }
+
+  word.text is "not" | "no" | "never" | "neither" | "nor" | "from" | "than" | "instead"
+    or (word.text.ends_with("n") and next.gap is "'" | "’" and next.text == "t")
 }
 
 // Finds the year in "as of 2024". A full date doesn't count, since it may be when the table was
@@ -83,10 +128,13 @@ test "titles say what the figures are" {
       "Non-life cumulative",
       "Cumulative from 2021",
       "Not audited: cumulative",
+      "No-fault cumulative",
+      "Closed or not, cumulative",
       "Cumulative, not incremental",
     ),
   ]) == :running
-  expect basis([each("Paid", "Decumulative", "Cumulative, from incremental")]) is none
+  expect basis([each("Paid", "Decumulative", "De-cumulative", "Cumulative, from incremental")])
+    is none
 }
 
 test "titles give the latest calendar year" {
