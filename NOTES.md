@@ -1,9 +1,7 @@
 # Notes
 
 ## Open questions
-1. Where should "Total paid" put differences of rounding that don't cancel? They aren't counted under
-   Rewritten, and leaving them out would break rule 5. So they get a column, Rounding, just before
-   Later. It's there only if some accident year's don't add up to 0.
+None.
 
 ## Rules that must always hold
 1. A blank future cell is never read as zero, or as any other figure.
@@ -20,6 +18,7 @@
    rewritten history or marks a figure as changed.
 9. A change larger than the amount of `--rounding` is never passed over as rounding.
 10. `--rounding 0` gives the same answers as leaving the option out.
+11. Whatever `convert` writes is read back with no question.
 
 ## Other rules
 - The first age is the accident year itself, whether it's headed 0, 1 or 12. Output counts from 1.
@@ -66,6 +65,10 @@
 - The corner cell counts as a title. "Running totals" and "yearly payments" are understood there too.
 - `Not` or `non` just before a kind of figure means the other kind. Titles that name both, or say
   something like "derived from cumulative", get a question.
+- `Not` at the end of a line, or in `closed or not, cumulative`, doesn't deny the kind after it. But a
+  line that ends in `not` or `non` makes one title with the next.
+- One title that gives the kind and no more is enough to be believed, whatever else the others add. A
+  sign such as `$`, `%` or `∆` adds something, and punctuation doesn't.
 - Only a year alone counts after "as of". A full date may be when the table was printed.
 - An option overrides a title. One that contradicts the headings or the shape is refused, and so is
   a title's year, as when it's after the last calendar heading.

@@ -127,9 +127,18 @@ writes no records, and exits with 3. These options answer in advance. For `compa
 | `--layout LAYOUT` | shape and headings allow two orientations |
 | `--first-year YEAR` | the accident years are only numbered, or have no headings |
 | `--as-of YEAR` | in a table of several ages and accident years, no blank shows where the future starts, and no title says "as of 2024" |
-| `--amounts running\|yearly` | the titles are unclear, or some figures fall and no title says "cumulative" or "incremental" |
+| `--amounts running\|yearly` | the titles are unclear, the figures go against them, or some figures fall and no title says "cumulative" or "incremental" |
 
     triangle records examples/bare.txt --layout left --first-year 2021 --amounts running
+
+Along the accident years, figures go against running totals if more steps fall than rise. They go
+against yearly payments if some rise and none falls. Even so, `--amounts` is believed, and so is a title
+that gives the kind and adds nothing but `paid`, `claims` or an "as of" year.
+
+**This doesn't catch every misleading title.** Yearly payments under `Change in cumulative paid claims`
+are still read as running totals unless more of their steps fall than rise. Running totals under `Accumulated
+yearly payments` are still read as payments if one recovery lowers them. A plain title that's wrong is
+never questioned. `inspect` shows which kind was read.
 
 A table that can't be read or compared exits with 1, and a wrong option or a file that can't be read
 or written with 2.

@@ -109,6 +109,16 @@ pub fn parse(text: Str, choices: Choices) -> Edition {
     fail BadTable { reason: "as of {as_of}, {reading.explain(misfit, first_year)}" }
   }
 
+  // This comes after the shape is checked, or zeros in the future would count as falls.
+  if choices.amounts is none
+      and not titles.state_basis_plainly(captions)
+      and go_against(staircase, basis) {
+    fail Question {
+      topic: :amounts,
+      text: "Its figures go against its titles. Are they running totals or yearly payments?",
+    }
+  }
+
   if basis == :yearly
       and reading.first_calendar_year is some(first)
       and triangle.rows.first_where(row => row.start() < first) is some(late) {
@@ -236,18 +246,34 @@ fn find_as_of(staircase: Staircase, choice: Year?, captions: [Text]) -> Int {
 // Yearly payments tail off, so figures that never fall are taken for running totals. Those that do
 // fall may be either, since a recovery lowers a total. Nothing is assumed against an unclear title.
 fn assumed_basis(staircase: Staircase, captions: [Text]) -> Basis {
-  if titles.mention_basis(captions) or staircase.cells.any(row => has_a_fall(row)) {
+  if titles.mention_basis(captions) or count_steps(staircase).falls > 0 {
     fail Question { topic: :amounts, text: "Are its figures running totals or yearly payments?" }
   }
 
   :running
 }
 
-fn has_a_fall(row: [Amount?]) -> Bool {
-  figures = row.filter_map(cell => copy cell)
-  for i in 1..figures.size {
-    if figures[i].compare(figures[i - 1]) < 0 { return true }
+fn go_against(staircase: Staircase, basis: Basis) -> Bool {
+  steps = count_steps(staircase)
+  match basis {
+    :running => steps.falls > steps.rises
+    :yearly => steps.rises > 0 and steps.falls == 0
+  }
+}
+
+// How often a figure is above or below the one before it in its accident year.
+data Steps { rises: Int = 0, falls: Int = 0 }
+
+fn count_steps(staircase: Staircase) -> Steps {
+  var steps = Steps {}
+  for row in staircase.cells {
+    figures = row.filter_map(cell => copy cell)
+    for i in 1..figures.size {
+      change = figures[i].compare(figures[i - 1])
+      if change > 0 { steps.rises += 1 }
+      if change < 0 { steps.falls += 1 }
+    }
   }
 
-  false
+  steps
 }

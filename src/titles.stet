@@ -37,7 +37,7 @@ fn mentions(titles: [Text]) -> List<Basis?> {
     is_answered_no = words.last() is some(last) and last.text is "no" | "false"
     for clause in clauses(words) {
       for at in 0..clause.size {
-        kind = kind_at(clause[at..]) else continue
+        (kind, _) = name_at(clause[at..]) else continue
         said.push(if is_answered_no { none } else { meaning_at(clause, at, kind) })
       }
     }
@@ -46,9 +46,41 @@ fn mentions(titles: [Text]) -> List<Basis?> {
   said
 }
 
-// The kind of figure whose name the words start with.
-fn kind_at(words: [Word]) -> Basis? {
-  (try basis_names.first_where(entry => wording.starts_with(words, entry.0))).1
+// The kind of figure whose name the words start with, and how many of them it takes.
+fn name_at(words: [Word]) -> (Basis, Int)? {
+  (name, kind) = try basis_names.first_where(entry => wording.starts_with(words, entry.0))
+  (kind, name.words().count())
+}
+
+// Whether one of them gives the kind and adds nothing but `paid`, `claims` or an "as of" year.
+pub fn state_basis_plainly(titles: [Text]) -> Bool {
+  unwrapped(titles).any(title => {
+    basis([title]) is not none and not wording.has_symbol(title) and is_plain(wording.words(title))
+  })
+}
+
+fn is_plain(words: [Word]) -> Bool {
+  var at = 0
+  while at < words.size {
+    if at + 1 < words.size
+        and is_denied_across_gap(words, at + 1)
+        and name_at(words[at + 1..]) is not none {
+      at += 1
+    }
+
+    if name_at(words[at..]) is some((_, size)) {
+      at += size
+    } else if words[at].text is "paid" | "claims" {
+      at += 1
+    } else if wording.starts_with(words[at..], "as of")
+        and words.get(at + 2)?.text.to_int() is not none {
+      at += 3
+    } else {
+      return false
+    }
+  }
+
+  true
 }
 
 fn is_denial(word: Word) -> Bool { word.text is "not" | "non" }

@@ -1,6 +1,7 @@
 // What titles say, tried on whole tables.
 import ./books { Book, Omissions, Style }
 import ./edition { Choices, Question, Year }
+import ./grid { BadTable }
 
 // Spaces, and punctuation from ASCII and beyond.
 fn marks() -> List<Text> {
@@ -92,4 +93,19 @@ test "a title is believed unless it says more than the kind and the figures go a
   }
 
   expect kind_read(text, Choices { ..choices, amounts: kind }) == kind
+}
+
+test "level figures and ties go against no title, and a restart makes no step" {
+  expect kind_read("Motor, cumulative\nAY,1,2,3\n2021,5,{each(5, 7)},5\n2022,6,6") == :running
+  expect kind_read("Motor, incremental\nAY,1,2,3\n2021,5,{each(5, 7)},5\n2022,6,6") == :yearly
+  expect kind_read("Motor, incremental\nAY,2021,2022\nPrior,000,4\n2021,5,5") == :yearly
+}
+
+test "a plain denial is believed, though the figures go against it" {
+  title = each("Paid claims—not cumulative", "Non-\ncumulative", "Incremental, not cumulative")
+  expect kind_read("{title}\nAY,1,2\n2021,5,7\n2022,6") == :yearly
+}
+
+test "zeros after the title's year are refused, however many falls they make" {
+  expect kind_read("Motor, cumulative as of 2021\nAY,1,2\n2021,5,0") fails BadTable { .. }
 }

@@ -35,6 +35,15 @@ pub fn starts_with(words: [Word], phrase: Str) -> Bool {
   words.first_items(wanted.size).map(word => word.text[..]) == wanted
 }
 
+// A sign such as $, % or ∆ says something, where stars, bars and rules only decorate.
+pub fn has_symbol(text: Str) -> Bool {
+  text.char_list().any(character => {
+    character is '$' | '%'
+      or (Int(character) > 127
+        and unicode.category(character) is :currency_symbol | :math_symbol | :other_symbol)
+  })
+}
+
 test "a word keeps what stands before it" {
   expect words("*Not\u{a0}payé—2023.") == [
     Word { text: "not", gap: "*" },
