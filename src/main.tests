@@ -1158,3 +1158,14 @@ test "figures that go against their title get a question" with scenarios {
   )
   expect_stop(table, 3, "--amounts")
 }
+
+test "zeros after a title's year are refused, whatever follows the year" with scenarios {
+  table = "AY,2021,2022,2023,2024\n2021,100,150,175,0\n2022,,110,160,0\n2023,,,120,0\n"
+  text = each(
+    "Cumulative paid as of 2023 (000 omitted)\n{table}",
+    "# Cumulative paid as of 2023\n# 3 accident years\n{table}",
+    "Cumulative paid as of 2023\n{table}# Unaudited as of 2023\n",
+  )
+  expect_stop(text, 1, "as of 2023, line")
+  expect_stop(text, 1, "has a figure, but is in the future")
+}
