@@ -109,3 +109,64 @@ test "a plain denial is believed, though the figures go against it" {
 test "zeros after the title's year are refused, however many falls they make" {
   expect kind_read("Motor, cumulative as of 2021\nAY,1,2\n2021,5,0") fails BadTable { .. }
 }
+
+// Each gives the year 2023. A tilde stands for any mark.
+const datings: List<Text> = [
+  "as of~2023",
+  "AS~AT 2023",
+  "as of year-end~2023",
+  "as at~year end 2023",
+  "as of December 31,~2023",
+  "as at~31 December 2023",
+]
+
+const sequels: List<Text> = [
+  "",
+  "unaudited",
+  "000 omitted",
+  "000",
+  " 3 accident years",
+  " 12 months",
+  " 1,000s",
+  " 2022 restated",
+  "\n# 24",
+  "as of 2023",
+  "\n# Printed as of 15 March 2024",
+]
+
+test "the year counts whatever touches or follows it, and however often it's given" {
+  (dating, sequel) = (each(datings), each(sequels))
+  for inner in marks() {
+    for outer in marks() {
+      title = "Paid{outer}{dating.replace("~", inner)}{outer}{sequel}"
+      expect (title, as_of(title.lines().map(line => copy line))) == (title, 2023)
+    }
+  }
+}
+
+test "a 0 after the titles' year is a figure only if a choice moves the year" (
+  book: Book,
+  any_style: Style,
+  picks: [u8; 3],
+) {
+  // The edition that follows the book's, with nothing paid in its last year.
+  style = Style { ..any_style, is_running: false, lumped_columns: 0, paired_column: none }
+  year = book.last_accident_year()
+  var next = Book { ..book, runs_off: true }
+  for edit row in next.payments { row[year + 1 - books.first_year] = 0 }
+
+  mark = marks()[Int(picks[0]) % marks().size]
+  dating = datings[Int(picks[1]) % datings.size].replace("~", mark)
+  sequel = sequels[Int(picks[2]) % sequels.size]
+  title = "# Incremental {dating}{mark}{sequel}".replace("2023", "{year}")
+  text = "{title}\n{books.written(next, style, Omissions { title: true })}"
+
+  expect edition.parse(text, Choices { amounts: :yearly, as_of: Year(year + 1) }).triangle.as_of
+    == year + 1
+  _ = edition.parse(text, Choices { amounts: :yearly }) catch BadTable(bad) {
+    expect bad.reason.starts_with("as of {year}") and bad.reason.ends_with("is in the future")
+    return
+  }
+
+  panic("the zeros were read")
+}
