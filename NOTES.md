@@ -19,6 +19,7 @@ None.
 9. A change larger than the amount of `--rounding` is never passed over as rounding.
 10. `--rounding 0` gives the same answers as leaving the option out.
 11. Whatever `convert` writes is read back with no question.
+12. A 0 after the titles' year is never a figure, unless `--as-of` moves the year.
 
 ## Other rules
 - The first age is the accident year itself, whether it's headed 0, 1 or 12. Output counts from 1.
@@ -69,7 +70,9 @@ None.
   line that ends in `not` or `non` makes one title with the next.
 - One title that gives the kind and no more is enough to be believed, whatever else the others add. A
   sign such as `$`, `%` or `∆` adds something, and punctuation doesn't.
-- Only a year alone counts after "as of". A full date may be when the table was printed.
+- A date that gives no year, such as `as of 15 March 2024`, doesn't cancel a year that's given elsewhere.
+- A number after the year makes a date or a span of it if it's joined on, as in `2023-6`, or if it could
+  be a month or another year and ends the clause, as in `2023 06` or `2023 to 2024`.
 - An option overrides a title. One that contradicts the headings or the shape is refused, and so is
   a title's year, as when it's after the last calendar heading.
 - `convert` and `compare` draw accident years down and ages across, and keep lumps. Calendar years

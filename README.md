@@ -86,6 +86,10 @@ its first cell is `#N/A`. A title that could pass for part of the table needs it
   has to be blank, and gets no record.
 - **A written 0** is a figure, unless it restarts a Prior row, or a title or `--as-of` puts it in the
   future, where it's refused.
+- **The titles' year** is given by `as of` or `as at`, and then `2023`, `year-end 2023`, `December 31,
+  2023` or `31 December 2023`. Anything may follow it, and it may be repeated. Other dates, even
+  `2023-12-31` or `Dec 31, 2023`, give none, and nor do spans such as `2023/24` or two different years.
+  Zeros in the future can then pass for figures, so give `--as-of`.
 
 Without a corner and headings, a heading can pass for a figure and a figure for a heading. So for a
 table that's read with no headings down the side, or none across the top, every command writes a note
@@ -166,6 +170,8 @@ The rules are proved for every input on which the command doesn't crash or run o
   its restart. Transposed and right-aligned tables keep each accident year's figures in order. No year
   is skipped or counted twice, and calendar headings reach the edition's latest year. Giving `Prior` its
   year, and refusing yearly payments whose first years are missing, are only tested.
+- **The titles' year.** If the titles are found to give a year, and `--as-of` doesn't move it, it's the
+  edition's latest, so no figure is for a later year. Finding it in their words is only tested.
 - **Conversion.** Each payment is its running total less the one before. So converting a row to the
   other kind of figure and back restores every amount.
 - **Asking.** If two layouts fit and you chose none, you're asked. A table is read only in your layout,

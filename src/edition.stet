@@ -69,6 +69,15 @@ pub fn parse(text: Str, choices: Choices) -> Edition {
   claim if succeeds and choices.amounts is some(chosen) { result.basis == chosen }
   claim if succeeds and choices.as_of is some(chosen) { result.triangle.as_of == chosen }
 
+  // Unless the user moves it, the titles' year holds, so no figure is for a later one.
+  claim if succeeds
+      and choices.as_of is none
+      and grid.parse(text) returns lines
+      and Sheet(lines) returns table
+      and titles.as_of(lines.titles + [table.corner] + lines.footnotes) is some(year) {
+    result.triangle.as_of == year
+  }
+
   // With no choice, a table that allows two layouts gets a question, and no triangle.
   claim if choices.layout is none
       and grid.parse(text) returns lines
@@ -224,6 +233,7 @@ fn find_first_year(reading: Reading, choice: Year?) -> Int {
 
 fn find_as_of(staircase: Staircase, choice: Year?, captions: [Text]) -> Int {
   claim if succeeds and choice is some(chosen) { result == chosen }
+  claim if succeeds and choice is none and titles.as_of(captions) is some(year) { result == year }
   claim if succeeds and staircase.columns.axis == :calendar {
     any end in staircase.columns.ends { result <= end }
   }

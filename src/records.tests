@@ -183,7 +183,8 @@ const other_titles: List<Text> = [
   "Motor, 2015",
   "Motor 2015 to 2016",
   "Motor 2016 gross",
-  "Paid as at 2015",
+  "Paid as at YEAR",
+  "Paid ever since 2015",
   "Paid after 12 months",
   "Table 1",
   "Paid claims, class 7",
@@ -201,7 +202,8 @@ test "a title changes no record, though it may have to start with #" (
   style = writable(any_style, omitted)
   if has_lone_heading(book, style, omitted) { return }
 
-  text = "{other_titles[Int(pick) % other_titles.size]}\n{books.written(book, style, omitted)}"
+  title = other_titles[Int(pick) % other_titles.size].replace("YEAR", "{book.as_of()}")
+  text = "{title}\n{books.written(book, style, omitted)}"
   source = read_answering(text, book, style, omitted) catch BadTable(bad) {
     expect bad.reason.starts_with("line 1") and bad.reason.ends_with("start it with #)")
     read_answering("# {text}", book, style, omitted)

@@ -1,8 +1,7 @@
 // What a table's titles say about its figures.
 import ./basis { Basis }
+import ./dating
 import ./wording { Word }
-
-const punctuation = ascii_set(" \t,;|:.()[]\"\\/")
 
 const basis_names: List<(Text, Basis)> = [
   ("cumulative", :running),
@@ -13,12 +12,6 @@ const basis_names: List<(Text, Basis)> = [
   ("yearly payments", :yearly),
   ("noncumulative", :yearly),
 ]
-
-// Returns the titles in lower case, with one space before and after each word.
-fn normalized(titles: [Text]) -> Text {
-  words = titles.join(" ").lower_ascii().split_in(punctuation).map(word => copy word)
-  " {words.filter(word => not word.is_empty()).join(" ")} "
-}
 
 // Returns none unless they name a kind of figure, and leave no doubt about it.
 pub fn basis(titles: [Text]) -> Basis? {
@@ -72,9 +65,8 @@ fn is_plain(words: [Word]) -> Bool {
       at += size
     } else if words[at].text is "paid" | "claims" {
       at += 1
-    } else if wording.starts_with(words[at..], "as of")
-        and words.get(at + 2)?.text.to_int() is not none {
-      at += 3
+    } else if dating.phrase_at(words[at..]) is some(phrase) {
+      at += phrase.size
     } else {
       return false
     }
@@ -140,15 +132,19 @@ fn casts_doubt(word: Word, next: Word, is_next_the_name: Bool) -> Bool {
     or (word.text.ends_with("n") and next.gap is "'" | "’" and next.text == "t")
 }
 
-// Finds the year in "as of 2024". A full date doesn't count, since it may be when the table was
-// printed, and nor do two such years.
+// The year that the titles give, as in "as of 2024". Two different years give none.
 pub fn as_of(titles: [Text]) -> Int? {
-  text = normalized(titles)
-  [_, after] = text.split_text(" as of ") else return none
-  [year, next, ..] = after.split(' ').list() else return none
-  if next.parse_digits(10) is not none { return none }
+  words = wording.words(titles.join("\n"))
+  var years = List<Int>()
+  for at in 0..words.size {
+    // `convert` may write a year after 9999, but nobody else means five digits as one.
+    if dating.phrase_at(words[at..]) is some(phrase) and phrase.year <= 9999 {
+      years.push_unique(phrase.year)
+    }
+  }
 
-  if year.size == 4 { Int(try year.parse_digits(10)) } else { none }
+  [year] = years else return none
+  year
 }
 
 test "titles say what the figures are" {
@@ -178,4 +174,28 @@ test "titles give the latest calendar year" {
 test "a date or a span of years gives no year, whatever joins its parts" {
   date = each("2025_03_31", "2025_3", "31_03_2025", "2024_25", "2024_2025")
   expect as_of(["Paid as of {date.replace("_", each("-", "/", ".", " "))}"]) is none
+}
+
+test "other dates and spans give no year, however they're written" {
+  date = each(
+    "2023–24",
+    "2023 / 24",
+    "2023 - 2024 (gross)",
+    "2023 to 2024",
+    "2023 and 2022",
+    "2023, 2024",
+    "year-end 2023/24",
+    "2023-12-31",
+    "2023 06 30, unaudited",
+    "2023-Jun-30",
+    "2023-Q2",
+    "2023Q2",
+    "20231231",
+    "45291",
+    "31/12/2023",
+    "June 30, 2023",
+    "December 30, 2023",
+    "December 2023",
+  )
+  expect as_of(["Paid as {each("of", "at")} {date}"]) is none
 }

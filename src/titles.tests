@@ -1,5 +1,6 @@
 // What titles say, tried on whole tables.
 import ./books { Book, Omissions, Style }
+import ./drawing
 import ./edition { Choices, Question, Year }
 import ./grid { BadTable }
 
@@ -47,6 +48,7 @@ table Wording | pattern: Str                        | is_plain: Bool {
   bare        | "*"                                 | true
   paid        | "Paid claims (*)"                   | true
   dated       | "* paid, as of 2099"                | true
+  year_end    | "* as at 31 December 2099"          | true
   among       | "Motor\n# * claims\n# In thousands" | true
   change      | "Change in * paid claims"           | false
   symbol      | "∆ * paid"                          | false
@@ -169,4 +171,11 @@ test "a 0 after the titles' year is a figure only if a choice moves the year" (
   }
 
   panic("the zeros were read")
+}
+
+test "what convert writes is read with no question, even after the year 9999" {
+  read = edition.parse("AY,1,2\n{each(2023, 9999)},5,{each(1, 15)}", Choices { amounts: :running })
+  for kind in Basis.all {
+    expect kind_read(drawing.table(read.triangle, kind, each(false, true))) == kind
+  }
 }
