@@ -1169,3 +1169,70 @@ test "zeros after a title's year are refused, whatever follows the year" with sc
   expect_stop(text, 1, "as of 2023, line")
   expect_stop(text, 1, "has a figure, but is in the future")
 }
+
+test "a spaced table is refused if a past column is empty" with scenarios {
+  table = each(
+    """
+      Cumulative paid
+            2020  2021  2022  2023
+      12           100   110   120
+      24           150   160
+      36           175
+      """,
+    """
+      Cumulative paid
+      Age 2020 2021 2022 2023
+      12        100  110  120
+      24        150  160
+      36        175
+      """,
+    """
+      Cumulative paid
+      Age  2020     2021     2022     2023
+      12                100      110      120
+      24                150      160
+      36                175
+      """,
+  )
+  expect_stop(table, 1, "line 3, column 2 is blank")
+}
+
+test "a spaced table is read if its empty column is in the future" with scenarios {
+  table = each(
+    """
+      Cumulative paid
+            2024  2023  2022  2021
+      2021         175   150   100
+      2022         160   110
+      2023         120
+      """,
+    """
+      Cumulative paid
+      AY 2024 2023 2022 2021
+      2021     175  150  100
+      2022     160  110
+      2023     120
+      """,
+    """
+      Cumulative paid
+      AY    2024     2023     2022     2021
+      2021               175      150      100
+      2022               160      110
+      2023               120
+      """,
+  )
+  yearly = "# Yearly payments as of 2023\nAccident year\\Age,1,2,3\n2021,100,50,25\n2022,110,50,\n2023,120,,\n"
+  with_tool(() => {
+    expect run_command("convert - --to yearly --csv", input: table)
+      == CommandResult { stdout: yearly }
+  })
+}
+
+test "a lone accident year beside a future column isn't a payment" with scenarios {
+  top = each("                 1    2    3    4", "Accident year 2021 2022 2023 2024")
+  with_tool(() => {
+    read =
+      run_command("records -", input: "Incremental paid\n{top}\n2021           100   50   25\n")
+    expect (read.stdout.lines(), read.stderr) == (records_2023.lines().first_items(4), "")
+  })
+}
