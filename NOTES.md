@@ -1,7 +1,9 @@
 # Notes
 
 ## Open questions
-None.
+1. Should spaced headings be read if they have no corner and no indent, so that the first is squarely
+   over the side's headings and each figure is under the heading after its own? Reading them in order
+   would break rule 13, so they're refused, unless the table was typed with one or two spaces throughout.
 
 ## Rules that must always hold
 1. A blank future cell is never read as zero, or as any other figure.
@@ -20,6 +22,7 @@ None.
 10. `--rounding 0` gives the same answers as leaving the option out.
 11. Whatever `convert` writes is read back with no question.
 12. A 0 after the titles' year is never a figure, unless `--as-of` moves the year.
+13. A figure that stands under a heading is never given another heading's years.
 
 ## Other rules
 - The first age is the accident year itself, whether it's headed 0, 1 or 12. Output counts from 1.
@@ -46,6 +49,8 @@ None.
   `1,100` and `1,200` is two columns.
 - Among spaces, an empty cell is known by its place. So a table with both empty cells and written
   blanks has to line up, though `#N/A` is wider than `n/a`.
+- Under an empty corner, or a name that's one space from the first heading, first cells are the side's
+  headings if the figures after them stand under the headings. So `2021` alone can be an accident year.
 - Where spaces separate the cells, `#N/A means unknown` starts with a blank cell, so below the table
   it needs a `#` of its own. `#N/A` and figures with the wrong separator are refused, not skipped.
 - A line such as `Paid as of 2024` is a title, however narrow the table is. One that may be a title

@@ -95,6 +95,22 @@ Without a corner and headings, a heading can pass for a figure and a figure for 
 table that's read with no headings down the side, or none across the top, every command writes a note
 on standard error. It gives the oldest accident year's first figures, for you to check.
 
+### Spaced tables
+
+A figure belongs to the heading that it stands under, so an empty column stays empty. Headings may be
+set left and figures right, and the corner may be missing, or one space from the first heading. Where
+the spacing leaves it unclear which heading a figure is under, the table is refused, and commas will
+settle it. Spacing can't show everything:
+
+- **Rows typed with single spaces are read in order,** so they can't show an empty cell. Write a dash.
+- **So are figures that have only drifted from their headings:** rows with no gap wider than two spaces,
+  rows with a figure for every heading, and rows with no wide gap below headings that were just typed.
+  Such a figure can happen to touch another heading. Figures that line up with other headings haven't
+  just drifted, unless the whole table has two spaces between its cells.
+- **A figure between two headings** goes to the one that leaves a heading for every figure. If either
+  does, it goes to the one before it, provided that the headings look set left. Otherwise it's refused.
+- **Without headings across the top,** a column that's empty all the way down can't be seen.
+
 ## The Prior row
 
 The oldest accident year may be headed `Prior` or `2019 & prior`, and then stands for all the years

@@ -3,13 +3,17 @@ import csv
 import unicode
 import ./amounts
 import ./headings
-import ./spacing { Piece }
+import ./spacing { Piece, Span }
 
 // The text can't be read as a triangle.
 pub data BadTable { reason: Text }
 
 // A blank cell is empty, and a line has none at its end.
-pub data Line { number: Int, cells: List<Text> }
+pub data Line {
+  number: Int,
+  cells: List<Text>,
+  pieces: List<Piece> = [],  // what was written and where, if only spaces separate the cells
+}
 
 pub data Grid {
   titles: List<Text>,  // those above the table, in the order that they were written
@@ -66,7 +70,7 @@ pub fn parse(text: Str) -> Grid {
     last_title < line.number < body[body.size - 1].number and is_blank_row(line, body[0].number)
   })
 
-  table = in_columns(body)
+  table = in_columns(body, is_spaced: separator is none)
   margin = table.filter_map(line => line.cells.find_where(cell => not is_blank(cell))).min() else 0
   blank_margins = table.filter(line => line.cells[..margin].any(cell => not cell.is_empty()))
   above_count = titles.count(title => title.0 < body[0].number)
@@ -198,7 +202,10 @@ fn split_at(separator: csv.Separator, number: Int, line: Str) -> List<Piece> {
   }
 
   cells = rows.flat_map(row => row)
-  List.filled_by(cells.size, i => Piece { text: unicode.trim(cells[i]), start: i, end: i + 1 })
+  List.filled_by(cells.size, i => Piece {
+    text: unicode.trim(cells[i]),
+    span: Span { start: i, end: i + 1 },
+  })
 }
 
 // Titles come first and start with words, as the line of headings may too. A wrong guess either way
@@ -311,7 +318,7 @@ fn looks_like_a_row(line: SplitLine, widest: Int) -> Bool {
 fn starts_with_corner(lines: [SplitLine]) -> Bool {
   line = lines.first() else return false
   starts_with_words(line)
-    or (lines.get(1) is some(next) and first_piece(line).start >= first_piece(next).end)
+    or (lines.get(1) is some(next) and first_piece(line).span.start >= first_piece(next).span.end)
 }
 
 fn first_piece(line: SplitLine) -> read Piece {
@@ -324,14 +331,25 @@ fn filled(line: SplitLine) -> List<Text> {
 
 fn starts_with_words(line: SplitLine) -> Bool { is_words(first_piece(line).text) }
 
-fn in_columns(lines: [SplitLine]) -> List<Line> {
+fn in_columns(lines: [SplitLine], is_spaced: Bool) -> List<Line> {
   cells = spacing.line_up(lines.map(line => copy line.pieces))
-  List.filled_by(lines.size, i => Line { number: lines[i].number, cells: cells[i] })
+  List.filled_by(lines.size, i => Line {
+    number: lines[i].number,
+    cells: cells[i],
+    pieces: if is_spaced { copy lines[i].pieces } else { [] },
+  })
 }
 
 // Empties the blanks, and drops those that end a line, and `margin` columns of them on the left.
 fn without_margins(take lines: List<Line>, margin: Int) -> List<Line> {
   for edit line in lines {
+    if not line.pieces.is_empty() {
+      line.pieces.remove_range(0, line.cells[..margin].count(cell => not cell.is_empty()))
+      for edit piece in line.pieces {
+        if is_blank(piece.text) { piece.text.clear() }
+      }
+    }
+
     last =
       line.cells.find_last_where(cell => not is_blank(cell)) else panic("blank lines were dropped")
     line.cells =

@@ -58,6 +58,12 @@ pub fn parse(text: Str) -> Heading? {
   }
 }
 
+// How many characters a heading's name takes at its start, with the space after it.
+pub fn name_size(text: Str) -> Int {
+  name = role_names.first_where(entry => text.lower_ascii().starts_with(entry.0)) else return 0
+  text.size - text[name.0.size..].trim_start().size
+}
+
 pub fn is_prior(text: Str) -> Bool { text.equals_no_case_ascii("prior") }
 
 // Reads one of a run of headings. At either end, `Prior` takes its year from the one beside it.
@@ -100,6 +106,7 @@ fn strip_any(text: Str, suffixes: [Text]) -> Str? {
 pub fn Heading.low(self) -> Int { @first else @last else panic("a heading has a number") }
 pub fn Heading.high(self) -> Int { @last else @low() }
 pub fn Heading.is_year(self) -> Bool { @low() >= 1000 }
+pub fn Heading.may_start_a_run(self) -> Bool { @is_year() or @low() is 0 | 1 | 12 }
 
 pub fn runs_backward(headings: [Heading]) -> Bool {
   headings.size > 1 and headings[0].low() > headings[headings.size - 1].low()

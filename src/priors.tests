@@ -148,7 +148,10 @@ pub fn Printing.text(self) -> Text {
     :named => {}
     :empty => rows[0][0] = ""
     // One plain number can't be told from a figure.
-    :left_out => if rows[0].size > 2 { rows[0].remove(0) }
+    // Among spaces, each heading has to stay over its column.
+    :left_out => if rows[0].size > 2 {
+      if @style.separator == :padding { rows[0][0] = "" } else { rows[0].remove(0) }
+    }
   }
 
   kind = if @style.is_running { "Cumulative" } else { "Incremental" }

@@ -170,7 +170,15 @@ test "a heading for the future, with or without a corner, changes no record" (
   step = if style.across == :months and not style.is_transposed { 12 } else { 1 }
   last = rows[0][rows[0].size - 1].to_int() else panic("it's a plain number")
   rows[0].push("{last + step}")
-  if has_side_headings(style, omitted) and not has_corner { rows[0].remove(0) }
+  if has_side_headings(style, omitted) and not has_corner {
+    rows[0].remove(0)
+
+    // Among spaces, that puts every figure under the next heading, until the line is indented.
+    if style.separator == :padding {
+      expect outcome(books.laid_out(rows, style), book, style, omitted).contains("commas")
+      rows[0].insert(0, "")
+    }
+  }
 
   source = read_answering(books.laid_out(rows, style), book, style, omitted)
   expect of_triangle(source).lines()[1..].map(line => copy line) == expected_records(book, style)

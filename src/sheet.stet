@@ -1,6 +1,7 @@
 // Tells a grid's headings from its figures, without yet deciding what the headings stand for.
 import ./amounts { Amount }
 import ./grid { BadTable, Grid, Line }
+import ./heading_line
 import ./headings { Heading, Role }
 
 // A figure or a blank, and where it was written.
@@ -16,8 +17,15 @@ pub data Sheet { corner: Text, down: Side, across: Side, cells: List<List<Cell>>
 data Frame { corner: Text = "", top: List<Text> = [], has_labels: Bool }
 
 pub fn Sheet.new(source: Grid) -> Sheet {
-  frame = find_frame(source.lines)
-  body = source.lines[if frame.top.is_empty() { 0 } else { 1 }..]
+  var frame = find_frame(source.lines)
+  var body = copy source.lines[if frame.top.is_empty() { 0 } else { 1 }..]
+  if heading_line.find(source.lines, frame.top, frame.has_labels) is some(top) {
+    frame.has_labels = top.has_labels
+    body = heading_line.put_under(top, body) else fail BadTable {
+      reason: "its spacing leaves it unclear which heading of line {source.lines[0].number} each figure is under (put commas between the cells)",
+    }
+  }
+
   margin = if frame.has_labels { 1 } else { 0 }
   if widest(body) <= margin { fail BadTable { reason: "there are no figures in it" } }
 
@@ -76,8 +84,8 @@ fn corner_roles(corner: Str) -> (Role?, Role?) {
 }
 
 fn find_frame(lines: [Line]) -> Frame {
-  (first, rest) = (lines[0].cells, lines[1..])
-  if frame_around_prior(first, rest) is some(frame) { return frame }
+  (first, rest) = (heading_line.closed_up(lines[0]), lines[1..])
+  if frame_around_prior(lines[0], rest) is some(frame) { return frame }
 
   if first[0].is_empty() or grid.is_words(first[0]) {
     return Frame { corner: first[0], top: first[1..], has_labels: true }
@@ -88,21 +96,21 @@ fn find_frame(lines: [Line]) -> Frame {
     has_labels = has_label_column(rest) or widest(rest) == first.size + 1
     width = widest(rest) - if has_labels { 1 } else { 0 }
     has_years = has_labels and headings.parse_at(first_column(rest), 0)?.is_year() == true
-    if first.size == width or has_years or (first.size > width and lists_the_future(lines)) {
-      return Frame { top: first, has_labels }
-    }
+    has_future = first.size > width
+      and (lists_the_future(first, rest) or heading_line.is_indented(lines[0], rest[0]))
+    if first.size == width or has_years or has_future { return Frame { top: first, has_labels } }
   }
 
   Frame { has_labels: has_label_column(lines) }
 }
 
 // `Prior` in the first cell is the corner, or part of it, unless it has to be a heading.
-fn frame_around_prior(first: [Text], rest: [Line]) -> Frame? {
+fn frame_around_prior(line: Line, rest: [Line]) -> Frame? {
+  first = line.cells
   corner = try grid.before_prior(first[0])
   top = [Text("Prior")] + first[1..]
-  if widest(rest) > first.size and looks_like_headings(top) {
-    return Frame { corner, top, has_labels: true }
-  }
+  is_needed = widest(rest) > first.size or heading_line.has_prior_over_a_figure(line, rest)
+  if is_needed and looks_like_headings(top) { return Frame { corner, top, has_labels: true } }
 
   is_row = corner.is_empty() and first.size > 2 and not looks_like_headings(first[1..])
   if is_row { Frame { has_labels: true } } else { none }
@@ -118,9 +126,10 @@ fn starts_the_side(first: [Text], below: Line) -> Bool {
 
 // Whether a first line that's wider than the rest is headings, and not the oldest figures. Among
 // small numbers, as in `1 2 3` above `4 5` and `6`, figures may well happen to count.
-fn lists_the_future(lines: [Line]) -> Bool {
-  looks_like_headings(lines[0].cells, may_be_mistyped: false)
-    and lines.any(line => line.cells.any(cell => cell.size > 2))
+fn lists_the_future(first: [Text], rest: [Line]) -> Bool {
+  looks_like_headings(first, may_be_mistyped: false)
+    and (first.any(cell => cell.size > 2)
+      or rest.any(line => line.cells.any(cell => cell.size > 2)))
 }
 
 fn widest(lines: [Line]) -> Int { lines.map(line => line.cells.size).max() else 0 }
@@ -145,7 +154,7 @@ fn looks_like_headings(cells: [Text], may_be_mistyped: Bool = true) -> Bool {
   if run.size < 2 or headings.parse_at(cells, 0) is none { return false }
 
   lowest = run.min_by(heading => heading.low()) else panic("there are two or more")
-  if not lowest.is_year() and lowest.low() is not 0 | 1 | 12 { return false }
+  if not lowest.may_start_a_run() { return false }
 
   step = if lowest.low() == 12 { 12 } else { 1 }
   steps = List.filled_by(run.size - 1, i => {

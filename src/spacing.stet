@@ -1,10 +1,23 @@
 // Finds the cells and columns of a table that's laid out with spaces.
 import unicode
 
-// A cell that isn't yet in a column, and where it lies on its line.
-pub data Piece { text: Text, start: Int, end: Int }
+// Where something lies on its line.
+pub data Span { start: Int, end: Int }
 
-data Column { start: Int, end: Int }
+pub fn Span.overlaps(self, other: Span) -> Bool { @start < other.end and other.start < @end }
+
+pub fn Span.lines_up_with(self, other: Span) -> Bool { @start == other.start or @end == other.end }
+
+// How many spaces there are between each span and the next.
+pub fn gaps(spans: [Span]) -> List<Int> {
+  List.filled_by(spans.size - 1, i => spans[i + 1].start - spans[i].end)
+}
+
+// A cell that isn't yet in a column.
+pub data Piece { text: Text, span: Span }
+
+// Lines whose pieces stand in columns.
+pub data Table { columns: List<Span>, cells: List<List<Text>> }
 
 const tab_width = 8
 const most_words_in_a_heading = 5  // as in "calendar year 2019 and prior"
@@ -50,11 +63,11 @@ fn longest_value(words: [Piece], is_value: fn(Str) -> Bool) -> (Piece, Int)? {
   longest
 }
 
-fn is_next(left: Piece, right: Piece) -> Bool { right.start == left.end + 1 }
+fn is_next(left: Piece, right: Piece) -> Bool { right.span.start == left.span.end + 1 }
 
 fn Piece.add(edit self, word: Piece) {
   @text.add(" {word.text}")
-  @end = word.end
+  @span.end = word.span.end
 }
 
 fn words_of(line: Str) -> List<Piece> {
@@ -72,10 +85,13 @@ fn words_of(line: Str) -> List<Piece> {
       continue
     }
 
-    if not is_in_word { words.push(Piece { text: "", start, end: start }) }
+    if not is_in_word {
+      words.push(Piece { text: "", span: Span { start, end: start } })
+    }
+
     edit word = words[words.size - 1]
     word.text.push_char(character)
-    word.end = position
+    word.span.end = position
     is_in_word = true
   }
 
@@ -86,26 +102,27 @@ fn words_of(line: Str) -> List<Piece> {
 // their figures, so the first line may be taken in order. If the others don't line up either, they
 // all are.
 pub fn line_up(lines: [List<Piece>]) -> List<List<Text>> {
-  if by_position(lines) is some(cells) { return cells }
+  if by_position(lines) is some(table) { return table.cells }
 
   rest = lines[1..]
-  [in_order(lines[0])] + (by_position(rest) else rest.map(line => in_order(line)))
+  [in_order(lines[0])] + (by_position(rest)?.cells else rest.map(line => in_order(line)))
 }
 
-fn in_order(line: [Piece]) -> List<Text> { line.map(piece => copy piece.text) }
+pub fn in_order(line: [Piece]) -> List<Text> { line.map(piece => copy piece.text) }
 
 // Pieces that overlap share a column. Returns none unless that gives as many columns as the longest
-// line has pieces, and keeps each line's pieces apart.
-fn by_position(lines: [List<Piece>]) -> List<List<Text>>? {
+// line has pieces, and keeps each line's pieces apart, with no column inside a single space.
+pub fn by_position(lines: [List<Piece>]) -> Table? {
   columns = find_columns(lines)
   if columns.size != lines.map(line => line.size).max() { return none }
 
   var rows = List<List<Text>>()
   for line in lines {
     var cells = List<Text>()
-    for piece in line {
-      column = columns.partition_point(each => each.start <= piece.start) - 1
+    for i, piece in line {
+      column = columns.partition_point(each => each.start <= piece.span.start) - 1
       if column < cells.size { return none }
+      if column > cells.size and i > 0 and is_next(line[i - 1], piece) { return none }
 
       cells.grow_to(column, "")
       cells.push(piece.text)
@@ -114,15 +131,14 @@ fn by_position(lines: [List<Piece>]) -> List<List<Text>>? {
     rows.push(cells)
   }
 
-  rows
+  Table { columns, cells: rows }
 }
 
-fn find_columns(lines: [List<Piece>]) -> List<Column> {
-  var spans =
-    lines.flat_map(line => line.map(piece => Column { start: piece.start, end: piece.end }))
+fn find_columns(lines: [List<Piece>]) -> List<Span> {
+  var spans = lines.flat_map(line => line.map(piece => piece.span))
   spans.sort_by_int(span => span.start)
 
-  var columns = List<Column>()
+  var columns = List<Span>()
   for span in spans {
     if edit columns.last() is some(last) and span.start < last.end {
       last.end = max(last.end, span.end)

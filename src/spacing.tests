@@ -1,8 +1,10 @@
 // Spaced tables, set in every way, against the same cells between commas.
+import ./amounts
 import ./books { Book, Few, Omissions, Style }
 import ./edition { Choices, Question, Year }
 import ./grid { BadTable }
 import ./records
+import ./sheet { Sheet }
 
 type Edge = left | middle | right
 type Corner = apart | empty | one_space_off
@@ -43,7 +45,17 @@ fn spaced(rows: [List<Text>], setting: Setting) -> Text {
   lines.join("\n")
 }
 
-// The records, or the start of the question or refusal.
+// If a label and the first two headings happen to start at even steps, figures that are set left of
+// their headings are just where those of the heading before would be, if they were set right.
+fn passes_for_set_left(text: Str, top: [Text]) -> Bool {
+  [_, first, second, ..] = top else return false
+  lines = text.lines()
+  (before, some(rest)) = lines[0].cut_text(first) else panic("the line has its headings")
+  step = first.size + rest.cut_text(second).0.size
+  lines[1..].any(line => line.size - line.trim_start().size + step == before.size)
+}
+
+// The records, the question, or the kind of refusal.
 fn outcome(text: Str, book: Book) -> Text {
   choices = Choices { amounts: :yearly, as_of: Year(book.as_of()) }
   records.of_triangle(edition.parse(text, choices).triangle) catch e {
@@ -88,15 +100,83 @@ test "however a table is spaced, and whichever column is empty, it's read as wit
     for edit row in rows[1..] { row[column + 1] = "" }
   }
 
-  // With no corner, one plain number can't be told from a figure.
-  if rows[0].size == 2 and setting.corner != :apart { return }
+  // With no corner, one plain number can't be told from a figure, and `AY 2015` is one heading.
+  if rows[0].size == 2 and (setting.corner != :apart or setting.gutter == 0) { return }
 
   // Other settings may leave a figure between two headings, with room for it to belong to either.
+  // So may two headings of different widths, since it takes three to show which edge is even.
+  is_left_and_right = setting.top == :left and setting.figures == :right
+  is_uneven_pair = rows[0] is [_, first, second] and first.size != second.size
   is_clear = setting.top == setting.figures
-    or (setting.top == :left and setting.figures == :right and setting.side_padding == 0)
+    or (is_left_and_right and setting.side_padding == 0 and not is_uneven_pair)
   text = spaced(rows, setting)
+  if Int(setting.figures) < Int(setting.top) and passes_for_set_left(text, rows[0]) { return }
+
   read = outcome(text, book)
   if is_clear or read != "unclear" {
-    expect (text, read) == (text, outcome(books.laid_out(rows, style), book))
+    expect "{text}\n{read}" == "{text}\n{outcome(books.laid_out(rows, style), book)}"
   }
+}
+
+// A slash ends a line, both in the table and in its cells, which have their headings rising.
+fn cells_of(text: Str) -> Text {
+  rows = Sheet(grid.parse(text.replace("/", "\n"))).cells
+  rows
+    .map(row => row.map(cell => cell.amount.map(a => amounts.format(a)) else "-").join(","))
+    .join("/")
+}
+
+test "a figure that may belong to either of two headings is refused, and commas are suggested" {
+  text = each(
+    "Age  2020  2021  2022  2023/12      1000  1100  1200/24      1500  1600",
+    "AY           1        2        3/2021             100      150/2022             110",
+    " AY 2016   2015/ 1        0",
+  )
+  expect cells_of(text) fails BadTable {
+    reason: "its spacing leaves it unclear which heading of line 1 each figure is under (put commas between the cells)",
+  }
+}
+
+test "a figure under one heading isn't given another's, though they're as many" {
+  text = each(
+    "AY    2020  2021  2022/12           100   110   120/24           150   160",
+    "AY      1     2     3/2021  100         175   180",
+    "AY            1     2     3/2021    5   100   150",
+    "2021  2022  2023/12    100   110   120/24    150   160",
+  )
+  expect cells_of(text) fails BadTable { .. }
+}
+
+test "typed rows are read in order, wherever their figures happen to fall" {
+  top = each("AY 1 2 3 4", "1 2 3 4", "Accident year   1   2   3   4", "AY  1  2  3  4")
+  expect cells_of("{top}/2021 10 5 20/2022 100 200/2023 7") == "10,5,20,-/100,200,-,-/7,-,-,-"
+  expect cells_of("AY  1  2  3  4/2021  63  64  31/2022  30  19") == "63,64,31,-/30,19,-,-"
+  expect cells_of("AY 2021 2022 2023/100 110 120/150 160") == "100,110,120/150,160,-"
+}
+
+test "typed headings may list the future above rows that line up" {
+  expect cells_of("AY 1 2 3 4/2021   100   150   175/2022    90   160")
+    == "100,150,175,-/90,160,-,-"
+}
+
+test "headings set left and figures right may leave the last column empty" {
+  text = each(
+    "AY    1        2        3/2021       100      150/2022       110",
+    "AY        1         2         3/2021             100       150/2022             110",
+  )
+  expect cells_of(text) == "100,150,-/110,-,-"
+}
+
+test "a wide first heading doesn't hide which edge the headings are set to" {
+  expect cells_of("AY   2016 & prior 2017         2018/2016            5            7") == "5,7,-"
+}
+
+test "Prior over a figure is a heading, though another column is empty" {
+  corner = each("    ", "  AY")
+  expect cells_of("{corner} Prior  2021  2022/2021   300   500/2022   400   700")
+    == "300,500,-/400,700,-"
+}
+
+test "small numbers under an empty corner keep their headings" {
+  expect cells_of("   3  2  1/1     7  5/2        6") == "5,7,-/6,-,-"
 }
