@@ -1236,3 +1236,30 @@ test "a lone accident year beside a future column isn't a payment" with scenario
     expect (read.stdout.lines(), read.stderr) == (records_2023.lines().first_items(4), "")
   })
 }
+
+test "a first row or a line of headings isn't skipped as a title" with scenarios {
+  table = each(
+    "$1,100 $1,150 $1,175\n 1,110  1,160\n 1,120",
+    "$100\n110\n120",
+    "2021 100 150 175\n2022,110,160\n2023,120",
+    "Accident year  2023  2022  2021\n2021,25,50,100\n2022,50,110\n2023,120",
+  )
+  expect_stop(
+    "Cumulative paid\n{table}",
+    1,
+    "line 2 may be a title or part of the table (if it's a title, start it with #)",
+    "--layout left --first-year 2021",
+  )
+}
+
+test "a title that starts with a year is told to start with #" with scenarios {
+  table = paid_2023.replace("Cumulative paid claims", "2023 year-end review: cumulative paid")
+  expect_stop(
+    table,
+    1,
+    "line 1 may be a title or part of the table (if it's a title, start it with #)",
+  )
+  with_tool(() => {
+    expect run_command("records -", input: "# {table}") == CommandResult { stdout: records_2023 }
+  })
+}
