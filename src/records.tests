@@ -1,6 +1,7 @@
 import ./basis { Basis }
 import ./books {
-  Book, Omissions, Style, has_lone_heading, has_side_headings, has_top_headings, writable,
+  Book, Omissions, Separator, Style, has_lone_heading, has_side_headings, has_top_headings,
+  writable,
 }
 import ./drawing
 import ./edition { Choices, Question, Year }
@@ -195,6 +196,8 @@ const other_titles: List<Text> = [
   "Paid ever since 2015",
   "Paid after 12 months",
   "Table 1",
+  "2015 year-end review",
+  "12 months of claims",
   "Paid claims, class 7",
   "Printed on 31 March 2025",
   "Printed March 31, 2025",
@@ -213,7 +216,7 @@ test "a title changes no record, though it may have to start with #" (
   title = other_titles[Int(pick) % other_titles.size].replace("YEAR", "{book.as_of()}")
   text = "{title}\n{books.written(book, style, omitted)}"
   source = read_answering(text, book, style, omitted) catch BadTable(bad) {
-    expect bad.reason.starts_with("line 1") and bad.reason.ends_with("start it with #)")
+    expect is_told_to_start_with_hash(bad.reason, 1)
     read_answering("# {text}", book, style, omitted)
   }
 
@@ -360,4 +363,74 @@ test "a Prior row survives being written one way and then the other" (
   restored = read(drawing.table(converted, if via == :yearly { :running } else { :yearly }, is_csv))
   expect restored.rows == original.rows
   expect restored.as_of == original.as_of
+}
+
+// The star stands for the amount.
+table Currency | pattern: Str {
+  left_out     | "*"
+  dollars      | "$*"
+  set_apart    | "$ *"
+  pounds       | "£*"
+  euros        | "* €"
+  with_country | "US$*"
+}
+
+fn is_told_to_start_with_hash(said: Str, line_number: Int) -> Bool {
+  said.starts_with("line {line_number}") and said.ends_with("start it with #)")
+}
+
+test "a first line is never lost for its separators or its currency signs" (
+  book: Book,
+  any_style: Style,
+  any_omitted: Omissions,
+  separator: Separator,
+  is_typed: Bool,
+  currency: Currency,
+) {
+  omitted = Omissions { ..any_omitted, title: true }
+  style = writable(any_style, omitted)
+  var rows = books.table_of(book, style, omitted)
+  if rows.size < 3 or rows[0].size < 3 { return }
+
+  var first = rows.remove(0)
+  if not has_top_headings(style, omitted) {
+    for edit cell in first[if has_side_headings(style, omitted) { 1 } else { 0 }..] {
+      if cell != style.blank.text { cell = currency.pattern.replace("*", cell) }
+    }
+  }
+
+  line = if is_typed {
+    "{first.join(" ")}\n"
+  } else {
+    books.laid_out([first], Style { ..style, separator })
+  }
+
+  text = "Motor\n{line}{books.laid_out(rows, style)}"
+  source = read_answering(text, book, style, omitted) catch _ { return }
+  expect of_triangle(source).lines()[1..].map(record => copy record)
+    == expected_records(book, style)
+}
+
+test "a line that ends in numbers needs its # above a table with no headings across the top" (
+  book: Book,
+  any_style: Style,
+  any_omitted: Omissions,
+  pick: u8,
+  currency: Currency,
+) {
+  omitted = Omissions { ..any_omitted, title: true }
+  style = writable(any_style, omitted)
+  if has_top_headings(style, omitted) or has_lone_heading(book, style, omitted) { return }
+
+  (gap, amount) = ([" ", "   ", ";", "\t", " | "][pick % 5], currency.pattern.replace("*", "1,750"))
+  line = if pick < 128 or currency == :left_out {
+    "Motor gross{gap}{amount}{gap}{amount}"
+  } else {
+    amount
+  }
+
+  text = "{line}\n{books.written(book, style, omitted)}"
+  expect is_told_to_start_with_hash(outcome("Paid\n{text}", book, style, omitted), 2)
+  expect outcome("#{text}", book, style, omitted).lines()[1..].map(record => copy record)
+    == expected_records(book, style)
 }
