@@ -60,6 +60,11 @@
   or `2023*,120`. Above a line of headings with a corner, it's a title.
 - Just above any table, even one with a corner, a line of only an amount and stars is refused until
   it starts with `#`: `100*`, or `** 2023 **`. With another footnote's mark, it's a title.
+- At the end of a line that may be a row, headings such as `Age 2` count as numbers, and blanks are
+  passed over. Digits with no letters, such as `2023/24`, count as a number alone. Lines that start
+  with `#` don't stand between such a line and the table.
+- Above a spaced table, a title that starts with a number, such as `2023 year-end review`, is refused
+  until it starts with `#`.
 - Names settle the orientation if they're on every heading (`AY1`, `Dev 1`), or if the corner names
   both sides (`Origin\Age`). One name in the corner doesn't.
 - Calendar headings need accident years that are written as years. A table of calendar years against

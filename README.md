@@ -70,7 +70,9 @@ over, as without the option.
 
 A UTF-8 file, or `-` for standard input, with cells separated by spaces, commas, semicolons, tabs or
 bars. Titles may stand above the table, and a line that starts with `#` is a title anywhere, unless
-its first cell is `#N/A`. A title that could pass for part of the table needs its `#`.
+its first cell is `#N/A`. A title that could pass for part of the table needs its `#`. Just above
+a table with no headings across the top, so does any line that ends in two or more numbers, or is one
+number alone, whatever its separators or currency signs.
 
 | Layout | Down | Across |
 |-|-|-|

@@ -3,6 +3,7 @@ import csv
 import unicode
 import ./amounts
 import ./headings
+import ./lookalike
 import ./spacing { Piece, Span }
 
 // The text can't be read as a triangle.
@@ -12,14 +13,23 @@ pub data BadTable { reason: Text }
 pub data Line {
   number: Int,
   cells: List<Text>,
-  pieces: List<Piece> = [],  // what was written and where, if only spaces separate the cells
+  pieces: List<Piece> = [],    // what was written and where, if only spaces separate the cells
+  may_be_title: Bool = false,  // it comes first, and could be a title that ends in numbers
+}
+
+const title_advice = "(if it's a title, start it with #)"
+
+// Why the line can't be read.
+pub fn Line.refusal(self, reason: Str) -> BadTable {
+  BadTable { reason: if @may_be_title { "{reason} {title_advice}" } else { reason } }
 }
 
 pub data Grid {
   titles: List<Text>,  // those above the table, in the order that they were written
   footnotes: List<Text>,
   lines: List<Line>,
-  dropped_blanks: List<Int>,  // the lines that lost blanks from above or left of a figure
+  dropped_blanks: List<Int>,   // the lines that lost blanks from above or left of a figure
+  doubtful_titles: List<Int>,  // the lines just above the table that could be rows or headings
 }
 
 data SplitLine { number: Int, text: Text, pieces: List<Piece> }
@@ -57,12 +67,12 @@ pub fn parse(text: Str) -> Grid {
   if body.is_empty() { fail BadTable { reason: "there's no table in it" } }
 
   if lines[..title_count].last() is some(above) and is_starred_amount(above) {
-    fail unclear_line(above)
+    fail unclear_line(above, lines[..title_count - 1])
   }
 
   // Cut into cells, `100 *` or `(1,000)*` passes for the table's first line. A lone * is a corner.
   if is_starred_amount(body[0]) and has_digit(first_piece(body[0]).text) {
-    fail unclear_line(body[0])
+    fail unclear_line(body[0], lines[..title_count])
   }
 
   last_title = lines[..title_count].last()?.number else 0
@@ -70,7 +80,8 @@ pub fn parse(text: Str) -> Grid {
     last_title < line.number < body[body.size - 1].number and is_blank_row(line, body[0].number)
   })
 
-  table = in_columns(body, is_spaced: separator is none)
+  var table = in_columns(body, is_spaced: separator is none)
+  table[0].may_be_title = lookalike.ends_in_numbers(body[0].text)
   margin = table.filter_map(line => line.cells.find_where(cell => not is_blank(cell))).min() else 0
   blank_margins = table.filter(line => line.cells[..margin].any(cell => not cell.is_empty()))
   above_count = titles.count(title => title.0 < body[0].number)
@@ -78,6 +89,7 @@ pub fn parse(text: Str) -> Grid {
     titles: titles[..above_count].map(title => copy title.1),
     footnotes: titles[above_count..].map(title => copy title.1),
     dropped_blanks: blank_rows.map(line => line.number) + blank_margins.map(line => line.number),
+    doubtful_titles: doubtful_titles(lines[..title_count]),
     lines: without_margins(table, margin),
   }
 }
@@ -123,11 +135,11 @@ fn is_blank_row(line: SplitLine, top: Int) -> Bool {
 }
 
 // These stand for a blank, and never for zero.
-fn is_blank(cell: Str) -> Bool {
+pub fn is_blank(cell: Str) -> Bool {
   cell.lower_ascii() is "" | "-" | "–" | "—" | "." | "na" | "n/a" | "#n/a" | "xxx"
 }
 
-fn has_digit(text: Str) -> Bool { text.bytes.any(byte => byte.is_digit()) }
+pub fn has_digit(text: Str) -> Bool { text.bytes.any(byte => byte.is_digit()) }
 
 // Whether a cell is neither a figure, a heading nor a blank. `Prior` counts as words, since a title
 // or a corner may have it, and only its place makes it a heading.
@@ -213,22 +225,49 @@ fn split_at(separator: csv.Separator, number: Int, line: Str) -> List<Piece> {
 fn count_titles(lines: [SplitLine]) -> Int {
   widest = lines.map(line => line.pieces.count(piece => has_digit(piece.text))).max() else 0
   for i, line in lines {
-    if not starts_with_words(line) { return i }
+    if not starts_with_words(line) {
+      if is_numbered_title(line, lines[i + 1..]) { fail unclear_line(line, lines[..i]) }
+
+      return i
+    }
 
     match judge(line, lines[i + 1..], widest) {
       :title => {}
       :headings => return i
-      :unclear => fail unclear_line(line)
+      :unclear => fail unclear_line(line, lines[..i])
     }
   }
 
   lines.size
 }
 
-fn unclear_line(line: SplitLine) -> BadTable {
-  BadTable {
-    reason: "line {line.number} may be a title or part of the table (if it's a title, start it with #)",
-  }
+// The numbers of the last few of these titles, for as far up as each ends in numbers.
+fn doubtful_titles(titles: [SplitLine]) -> List<Int> {
+  plain = titles.find_last_where(title => not lookalike.ends_in_numbers(title.text)) else -1
+  titles[plain + 1..].map(title => title.number)
+}
+
+fn unclear_line(line: SplitLine, titles: [SplitLine]) -> BadTable {
+  unclear_lines(doubtful_titles(titles) + [line.number])
+}
+
+// The first is named too, since its separators may be why the others couldn't be read.
+pub fn unclear_lines(numbers: [Int]) -> BadTable {
+  more = if numbers is [_, .., last] { ", and so may line {last}" } else { "" }
+  BadTable { reason: "line {numbers[0]} may be a title or part of the table{more} {title_advice}" }
+}
+
+// Whether a line that starts with a number, such as `2023 year-end review`, reads as a title.
+fn is_numbered_title(line: SplitLine, below: [SplitLine]) -> Bool {
+  rest = filled(line)[1..]
+  has_words = rest.any(cell => is_text(cell))
+  is_above_words = below.first() is some(next) and is_text(first_piece(next).text)
+  (has_words and is_prose(line.text)) or ((has_words or rest.is_empty()) and is_above_words)
+}
+
+// Words that can't be a mistyped figure or heading.
+fn is_text(cell: Str) -> Bool {
+  is_words(cell) and not has_digit(cell) and not headings.is_prior(cell)
 }
 
 // A figure with a footnote's mark, such as `100*`. The line may have been cut at its thousands.

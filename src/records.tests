@@ -388,7 +388,9 @@ test "a first line is never lost for its separators or its currency signs" (
   currency: Currency,
 ) {
   omitted = Omissions { ..any_omitted, title: true }
-  style = writable(any_style, omitted)
+
+  // Plain figures that happen to count would be headings in place of the first line.
+  style = Style { ..writable(any_style, omitted), notation: :accounting }
   var rows = books.table_of(book, style, omitted)
   if rows.size < 3 or rows[0].size < 3 { return }
 
@@ -430,7 +432,8 @@ test "a line that ends in numbers needs its # above a table with no headings acr
   }
 
   text = "{line}\n{books.written(book, style, omitted)}"
-  expect is_told_to_start_with_hash(outcome("Paid\n{text}", book, style, omitted), 2)
+  said = outcome("Paid\n{text}", book, style, omitted)
+  expect is_told_to_start_with_hash(said, 2)
   expect outcome("#{text}", book, style, omitted).lines()[1..].map(record => copy record)
     == expected_records(book, style)
 }

@@ -3,6 +3,7 @@ import ./amounts { Amount }
 import ./grid { BadTable, Grid, Line }
 import ./heading_line
 import ./headings { Heading, Role }
+import ./lookalike
 
 // A figure or a blank, and where it was written.
 pub data Cell { amount: Amount?, line: Int, column: Int }
@@ -18,6 +19,15 @@ data Frame { corner: Text = "", top: List<Text> = [], has_labels: Bool }
 
 pub fn Sheet.new(source: Grid) -> Sheet {
   var frame = find_frame(source.lines)
+  if is_a_row_with_currency(frame) {
+    fail grid.unclear_lines(source.doubtful_titles + [source.lines[0].number])
+  }
+
+  if not source.doubtful_titles.is_empty() and not has_headings_on_top(frame) {
+    fail grid.unclear_lines(source.doubtful_titles)
+  }
+
+  var across = List.filled_by(frame.top.size, i => read_heading(frame.top, i, source.lines[0]))
   var body = copy source.lines[if frame.top.is_empty() { 0 } else { 1 }..]
   if heading_line.find(source.lines, frame.top, frame.has_labels) is some(top) {
     frame.has_labels = top.has_labels
@@ -40,7 +50,11 @@ pub fn Sheet.new(source: Grid) -> Sheet {
 
   width = if frame.top.is_empty() { widest(body) - margin } else { frame.top.size }
   labels = if frame.has_labels { first_column(body) } else { List() }
-  var across = List.filled_by(frame.top.size, i => read_heading(frame.top, i, source.lines[0]))
+
+  // A title that was taken for the first row is the fault to report, and not what it does to
+  // others.
+  if body[0].may_be_title { _ = read_cells(body[0], margin, width) }
+
   var down = List.filled_by(labels.size, i => read_heading(labels, i, body[i]))
   var cells = body.map(line => read_cells(line, margin, width))
 
@@ -71,6 +85,20 @@ pub fn Sheet.transposed(self) -> Sheet {
 
   cells = List.filled_by(@cells[0].size, column => @cells.map(row => copy row[column]))
   Sheet { corner: @corner, down: @across, across: @down, cells }
+}
+
+fn has_headings_on_top(frame: Frame) -> Bool {
+  not frame.top.is_empty()
+    and every i in 0..frame.top.size { headings.parse_at(frame.top, i) is not none }
+}
+
+// In `$100  150  175`, the first figure would pass for a corner. `$000` is one, and gives the
+// units.
+fn is_a_row_with_currency(frame: Frame) -> Bool {
+  lookalike.has_currency(frame.corner)
+    and lookalike.ends_in_numbers(frame.corner)
+    and not frame.corner.contains("000")
+    and not looks_like_headings(frame.top)
 }
 
 fn side(take run: List<Heading>, named_in_corner: Role?) -> Side {
@@ -176,7 +204,7 @@ fn read_heading(run: [Text], at: Int, line: Line) -> Heading {
     "isn't a year or an age"
   }
 
-  fail BadTable { reason: "line {line.number}: \"{run[at]}\" {fault}" }
+  fail line.refusal("line {line.number}: \"{run[at]}\" {fault}")
 }
 
 fn read_cells(line: Line, margin: Int, width: Int) -> List<Cell> {
@@ -190,9 +218,9 @@ fn read_cells(line: Line, margin: Int, width: Int) -> List<Cell> {
 fn read_cell(line: Line, at: Int) -> Cell {
   var cell = Cell { amount: none, line: line.number, column: at + 1 }
   if line.cells.get(at) is some(text) and not text.is_empty() {
-    cell.amount = amounts.parse(text) else fail BadTable {
-      reason: "{cell.place()}: \"{text}\" isn't an amount such as 1234, 1,234.50 or (12)",
-    }
+    cell.amount = amounts.parse(text) else fail line.refusal(
+      "{cell.place()}: \"{text}\" isn't an amount such as 1234, 1,234.50 or (12)"
+    )
   }
 
   cell

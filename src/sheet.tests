@@ -94,3 +94,31 @@ test "a row that lacks its heading doesn't replace the headings above it" {
     reason: "line 2: \"\" isn't a year or an age",
   }
 }
+
+test "a first row with currency signs is named, even where it passes for headings or hides the separator" {
+  text = each(
+    "$100  150  175/110  160",
+    "$1,100  $1,150/1,110",
+    "100 €  150 €/110",
+    "$1,750/0.00  0.00/#N-A  1,000.00",
+    "1,750 €/0.00  0.00/      2,000,000,000.00",
+    "Motor gross;1,750;1,750/0.00  0.00/(1,000,000,000.00)  .",
+  )
+  _ = Sheet(grid.parse(text.replace("/", "\n").replace("N-A", "N/A"))) catch BadTable(bad) {
+    expect bad.reason.starts_with("line 1") and bad.reason.ends_with("start it with #)")
+    return
+  }
+
+  panic("it was read")
+}
+
+test "of several rows that would be skipped, the first and the last are named" {
+  expect sheet("Paid/$5 $7 $8/$6 $7/9") fails BadTable {
+    reason: "line 2 may be a title or part of the table, and so may line 3 (if it's a title, start it with #)",
+  }
+}
+
+test "a title may end in numbers above headings, or above another title" {
+  text = each("Motor 2021 2022/AY,1,2", "Motor 2021 2022/1,2", "Motor 2021 2022/Paid", "$000,1,2")
+  expect figures(sheet("{text}/2021,5,7/2022,6")) == "5,7/6,-"
+}
