@@ -1263,3 +1263,8 @@ test "a title that starts with a year is told to start with #" with scenarios {
     expect run_command("records -", input: "# {table}") == CommandResult { stdout: records_2023 }
   })
 }
+
+test "quarters that the corner names aren't read as years" with scenarios {
+  table = "Cumulative\nAccident year\\Development quarter,1,2,3,4\n2023,10,20,30,40\n"
+  expect_stop(table, 1, "only whole years are read")
+}
