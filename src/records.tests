@@ -437,3 +437,44 @@ test "a line that ends in numbers needs its # above a table with no headings acr
   expect outcome("#{text}", book, style, omitted).lines()[1..].map(record => copy record)
     == expected_records(book, style)
 }
+
+const parts_of_a_year: List<Text> = [
+  "quarter",
+  "Quarters",
+  "qtr",
+  "(quarterly)",
+  "half-year",
+  "Half years",
+  "semester",
+  "month",
+  "in months",
+  "(mths)",
+]
+
+test "a corner that names a side in parts of a year is refused, unless its ages are 12, 24 and so on" (
+  book: Book,
+  style: Style,
+  pick: u8,
+  is_about_ages: Bool,
+  names_both: Bool,
+) {
+  part = parts_of_a_year[Int(pick) % parts_of_a_year.size]
+  var names: List<Text> = ["Accident year", "Paid"]
+  at = if is_about_ages { 1 } else { 0 }
+  names[at] = "{if is_about_ages { "Development" } else { "Accident" }} {part}"
+
+  var rows = books.table_of(book, style, Omissions {})
+  both = if style.is_transposed { names.reversed() } else { copy names }
+  rows[0][0] = if names_both { both.join("\\") } else { copy names[at] }
+  said = outcome(books.laid_out(rows, style), book, style, Omissions {})
+  if is_about_ages and style.across == :months and part is "month" | "in months" | "(mths)" {
+    expect said.lines()[1..].map(line => copy line) == expected_records(book, style)
+  } else {
+    expect said.ends_with("only whole years are read")
+  }
+
+  // Any other title may have the same words.
+  titled = "# {rows[0][0]}\n{books.written(book, style)}"
+  expect outcome(titled, book, style, Omissions {}).lines()[1..].map(line => copy line)
+    == expected_records(book, style)
+}
