@@ -27,6 +27,8 @@
 ## Other rules
 - The first age is the accident year itself, whether it's headed 0, 1 or 12. Output counts from 1.
 - Years and ages can't skip. Quarters and other parts of a year are refused.
+- A corner such as `Quarterly report`, `third quarter` or `as of month-end` names no side, so it isn't
+  refused. `Accident month` is, even beside ages of 12, 24 and 36.
 - Old ages and old calendar years can be lumped. The only lump of accident years that's read is a
   Prior row, so `2017-2019` is refused.
 - After age 5, both `5+` and `6+` mean all later ages, and `>` is read as `+` is. A lump ends at the

@@ -82,7 +82,8 @@ number alone, whatever its separators or currency signs.
 | `transposed-right` | calendar years, or columns of ages pushed down | accident years |
 
 - **Headings** run in either direction, and may be missing. Ages count from 0, 1 or 12 months.
-  Old columns can be lumped, as in `4-6`, `7+` or `2019 & prior`.
+  Old columns can be lumped, as in `4-6`, `7+` or `2019 & prior`. Only whole years are read, so a table
+  is refused if its corner names a side as quarters, half-years or months, other than those ages.
 - **Amounts** look like `1234`, `1,234.50`, `-12` or `(12)`, and can be of any size.
 - **Blanks** are empty, a dash, `.`, `NA`, `n/a`, `#N/A` or `XXX`, in capitals or not. A future cell
   has to be blank, and gets no record.

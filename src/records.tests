@@ -466,6 +466,12 @@ test "a corner that names a side in parts of a year is refused, unless its ages 
   var rows = books.table_of(book, style, Omissions {})
   both = if style.is_transposed { names.reversed() } else { copy names }
   rows[0][0] = if names_both { both.join("\\") } else { copy names[at] }
+
+  // A long corner mustn't push the headings off their columns.
+  for edit row in rows {
+    if style.separator == :padding { row[0] = row[0].pad_start(40) }
+  }
+
   said = outcome(books.laid_out(rows, style), book, style, Omissions {})
   if is_about_ages and style.across == :months and part is "month" | "in months" | "(mths)" {
     expect said.lines()[1..].map(line => copy line) == expected_records(book, style)

@@ -1,5 +1,6 @@
 // Tells a grid's headings from its figures, without yet deciding what the headings stand for.
 import ./amounts { Amount }
+import ./corner
 import ./grid { BadTable, Grid, Line }
 import ./heading_line
 import ./headings { Heading, Role }
@@ -19,6 +20,10 @@ data Frame { corner: Text = "", top: List<Text> = [], has_labels: Bool }
 
 pub fn Sheet.new(source: Grid) -> Sheet {
   var frame = find_frame(source.lines)
+  if corner.part_of_a_year(frame.corner, first_column(source.lines[1..]), frame.top) is some(part) {
+    fail BadTable { reason: "its corner names {part.plural}, but only whole years are read" }
+  }
+
   if is_a_row_with_currency(frame) {
     fail grid.unclear_lines(source.doubtful_titles + [source.lines[0].number])
   }
