@@ -62,6 +62,15 @@ awk -F, 'NR == 1 { print } NR > 2 {
 cmp earlier restored
 [ "$(grep -c headings err)" -eq 1 ]
 
+# Spaced with no corner, headings set left and figures right, and an empty column for the future first.
+awk -F, 'NR == 1 { print; next } {
+  printf "%4s  %-32s", NR == 2 ? "" : $1, NR == 2 ? 401 : ""
+  for (i = 401; i >= 2; i--) printf NR == 2 ? "%-32s" : "%30s  ", $i
+  print ""
+}' earlier > spaced
+"$PROGRAM" convert spaced --to running --csv | sed 's/,401$//; 3,$s/,$//' > restored
+cmp earlier restored
+
 # Prints the edition with $1 accident years by calendar year, each paying 1 a year. The oldest $2 are
 # a Prior row, which restarts if $3 is 1.
 with_prior() {
