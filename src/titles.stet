@@ -29,10 +29,7 @@ fn mentions(titles: [Text]) -> List<Basis?> {
     words = wording.words(title)
     is_answered_no = words.last() is some(last) and last.text is "no" | "false"
     for clause in clauses(words) {
-      for at in 0..clause.size {
-        (kind, _) = name_at(clause[at..]) else continue
-        said.push(if is_answered_no { none } else { meaning_at(clause, at, kind) })
-      }
+      said.extend(mentions_in(clause).map(kind => if is_answered_no { none } else { kind }))
     }
   }
 
@@ -108,23 +105,30 @@ fn is_denied_across_gap(words: [Word], at: Int) -> Bool {
   words[at - 1].text == "non" or (words[at - 1].text == "not" and not may_close)
 }
 
-// What a name means after the words before it. "Non-life cumulative" is still cumulative.
-fn meaning_at(clause: [Word], at: Int, named: Basis) -> Basis? {
-  if at > 0 and is_denial(clause[at - 1]) {
-    return if named == :running { :yearly } else { :running }
+// A name's meaning depends on the words before it. "Non-life cumulative" is still cumulative.
+fn mentions_in(clause: [Word]) -> List<Basis?> {
+  var said = List<Basis?>(), is_in_doubt = false
+  for at, word in clause {
+    named = name_at(clause[at..])?.0
+    if at > 0 and casts_doubt(clause[at - 1], word, is_next_a_name: named is not none) {
+      is_in_doubt = true
+    }
+
+    kind = named else continue
+    if at > 0 and is_denial(clause[at - 1]) {
+      said.push(if kind == :running { :yearly } else { :running })
+    } else {
+      said.push(if is_in_doubt { none } else { kind })
+    }
   }
 
-  for i in 0..at {
-    if casts_doubt(clause[i], clause[i + 1], is_next_the_name: i + 1 == at) { return none }
-  }
-
-  named
+  said
 }
 
 // "No-fault cumulative" is cumulative too, though "de-cumulative" isn't.
-fn casts_doubt(word: Word, next: Word, is_next_the_name: Bool) -> Bool {
+fn casts_doubt(word: Word, next: Word, is_next_a_name: Bool) -> Bool {
   if next.is_hyphenated() {
-    if not is_next_the_name { return false }
+    if not is_next_a_name { return false }
     if word.text is "de" | "un" { return true }
   }
 
