@@ -112,6 +112,8 @@ settle it. Spacing can't show everything:
   just drifted, unless the whole table has two spaces between its cells.
 - **A figure between two headings** goes to the one that leaves a heading for every figure. If either
   does, it goes to the one before it, provided that the headings look set left. Otherwise it's refused.
+  So figures that stand wholly left of their own headings can be misread, if the first column is empty
+  and the table looks just like one whose last column is.
 - **Without headings across the top,** a column that's empty all the way down can't be seen.
 
 ## The Prior row
@@ -159,9 +161,9 @@ against yearly payments if some rise and none falls. Even so, `--amounts` is bel
 that gives the kind and adds nothing but `paid`, `claims` or an "as of" year.
 
 **This doesn't catch every misleading title.** Yearly payments under `Change in cumulative paid claims`
-are still read as running totals unless more of their steps fall than rise. Running totals under `Accumulated
-yearly payments` are still read as payments if one recovery lowers them. A plain title that's wrong is
-never questioned. `inspect` shows which kind was read.
+are still read as running totals unless more of their steps fall than rise. Running totals under
+`Accumulated yearly payments` are still read as payments if one recovery lowers them. A plain title
+that's wrong is never questioned. `inspect` shows which kind was read.
 
 A table that can't be read or compared exits with 1, and a wrong option or a file that can't be read
 or written with 2.
@@ -224,4 +226,6 @@ headings, a Prior row and a restart. They check the records, conversions, marks,
 reports against a plain model, with and without rounding. They also try every pattern of blanks up
 to three rows by four columns against a model of the layouts, add titles, stars and future headings,
 blank out rows and headings, write `#N/A` or `XXX` for `n/a`, damage tables, run each command and
-check its notes, and try 400 accident years in the built program.
+check its notes, and try 400 accident years in the built program. They set titles against drawn
+figures, put punctuation around `not` and the titles' year, compare tables that are spaced in many ways
+with the same cells between commas, rewrite first lines, and name parts of a year in the corner.

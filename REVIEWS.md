@@ -1,5 +1,7 @@
 # Reviews
 
+Bugs 8 and 11 below are still open. So are 5 and 10, where the table is typed with no care for columns.
+
 ## 2027-01-08, at d3099c8
 
 I read the code, and ran 5,000 random tables against a model of my own: all four layouts, either

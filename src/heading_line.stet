@@ -5,8 +5,7 @@ import ./headings
 import ./placing { Top }
 import ./spacing { Span }
 
-// `top` is the first line's headings. Returns none if the table isn't spaced, or a heading is
-// missing.
+// `top` is the first line's headings. Returns none unless the table is spaced and has them all.
 pub fn find(lines: [Line], top: [Text], has_labels: Bool) -> Top? {
   (line, body) = (lines[0], lines[1..])
   if line.pieces.is_empty() or body.is_empty() { return none }
@@ -34,8 +33,8 @@ pub fn find(lines: [Line], top: [Text], has_labels: Bool) -> Top? {
   if has_labels or stand_as_labels(lines, with_labels) { with_labels } else { as_written }
 }
 
-// The cells of a table's first line. `Age 1` may stand over the labels, with its figures a column
-// on.
+// The cells of a table's first line. Where `Age 1` stands over the labels, its figures make a
+// column with no heading, and that gap is closed.
 pub fn closed_up(line: Line) -> List<Text> {
   var cells = copy line.cells
   if line.pieces is [first, second, ..]

@@ -24,13 +24,7 @@ pub fn Sheet.new(source: Grid) -> Sheet {
     fail BadTable { reason: "its corner names {part.plural}, but only whole years are read" }
   }
 
-  if is_a_row_with_currency(frame) {
-    fail grid.unclear_lines(source.doubtful_titles + [source.lines[0].number])
-  }
-
-  if not source.doubtful_titles.is_empty() and not has_headings_on_top(frame) {
-    fail grid.unclear_lines(source.doubtful_titles)
-  }
+  require_no_row_skipped(source, frame)
 
   var across = List.filled_by(frame.top.size, i => read_heading(frame.top, i, source.lines[0]))
   var body = copy source.lines[if frame.top.is_empty() { 0 } else { 1 }..]
@@ -56,8 +50,7 @@ pub fn Sheet.new(source: Grid) -> Sheet {
   width = if frame.top.is_empty() { widest(body) - margin } else { frame.top.size }
   labels = if frame.has_labels { first_column(body) } else { List() }
 
-  // A title that was taken for the first row is the fault to report, and not what it does to
-  // others.
+  // A title that was taken for the first row is the fault to report, and not its effects.
   if body[0].may_be_title { _ = read_cells(body[0], margin, width) }
 
   var down = List.filled_by(labels.size, i => read_heading(labels, i, body[i]))
@@ -92,13 +85,23 @@ pub fn Sheet.transposed(self) -> Sheet {
   Sheet { corner: @corner, down: @across, across: @down, cells }
 }
 
+// Refuses a table whose first row may have been taken for headings, or for a title.
+fn require_no_row_skipped(source: Grid, frame: Frame) {
+  if is_a_row_with_currency(frame) {
+    fail grid.unclear_lines(source.doubtful_titles + [source.lines[0].number])
+  }
+
+  if not source.doubtful_titles.is_empty() and not has_headings_on_top(frame) {
+    fail grid.unclear_lines(source.doubtful_titles)
+  }
+}
+
 fn has_headings_on_top(frame: Frame) -> Bool {
   not frame.top.is_empty()
     and every i in 0..frame.top.size { headings.parse_at(frame.top, i) is not none }
 }
 
-// In `$100  150  175`, the first figure would pass for a corner. `$000` is one, and gives the
-// units.
+// In `$100  150  175`, the first figure would pass for a corner. `$000` really is one.
 fn is_a_row_with_currency(frame: Frame) -> Bool {
   lookalike.has_currency(frame.corner)
     and lookalike.ends_in_numbers(frame.corner)
