@@ -24,7 +24,7 @@ pub fn Sheet.new(source: Grid) -> Sheet {
     fail BadTable { reason: "its corner names {part.plural}, but only whole years are read" }
   }
 
-  require_no_row_skipped(source, frame)
+  require_a_clear_start(source, frame)
 
   var across = List.filled_by(frame.top.size, i => read_heading(frame.top, i, source.lines[0]))
   var body = copy source.lines[if frame.top.is_empty() { 0 } else { 1 }..]
@@ -85,15 +85,28 @@ pub fn Sheet.transposed(self) -> Sheet {
   Sheet { corner: @corner, down: @across, across: @down, cells }
 }
 
-// Refuses a table whose first row may have been taken for headings, or for a title.
-fn require_no_row_skipped(source: Grid, frame: Frame) {
-  if is_a_row_with_currency(frame) {
+// Refuses a table whose first row may have been taken for headings or a title, or a title for it.
+fn require_a_clear_start(source: Grid, frame: Frame) {
+  if is_a_row_with_currency(frame) or starts_with_a_stray_number(source.lines, frame) {
     fail grid.unclear_lines(source.doubtful_titles + [source.lines[0].number])
   }
 
   if not source.doubtful_titles.is_empty() and not has_headings_on_top(frame) {
     fail grid.unclear_lines(source.doubtful_titles)
   }
+}
+
+// One number alone can be a first row, but only if the staircase goes on from it.
+fn starts_with_a_stray_number(lines: [Line], frame: Frame) -> Bool {
+  [first, next, ..] = lines else return false
+  if first.cells.size > 1 or not frame.top.is_empty() { return false }
+  if not frame.has_labels { return next.cells.size > 2 }
+
+  (some(lone), some(label)) =
+    (headings.parse(first.cells[0]), headings.parse(next.cells[0])) else return false
+  not [1, 12].any(
+    step => headings.follows(lone, label, step) or headings.follows(label, lone, step)
+  )
 }
 
 fn has_headings_on_top(frame: Frame) -> Bool {

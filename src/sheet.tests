@@ -122,3 +122,12 @@ test "a title may end in numbers above headings, or above another title" {
   text = each("Motor 2021 2022/AY,1,2", "Motor 2021 2022/1,2", "Motor 2021 2022/Paid", "$000,1,2")
   expect figures(sheet("{text}/2021,5,7/2022,6")) == "5,7/6,-"
 }
+
+test "one number alone above a table is told to start with #, unless it can be the first row" {
+  expect sheet("2023/{each("2021,5,7,8/2022,6,7/2023,9", "5 7 8/6 7/9")}") fails BadTable {
+    reason: "line 1 may be a title or part of the table (if it's a title, start it with #)",
+  }
+
+  expect figures(sheet("2023/2022,6/2021,5,7")) == "5,7/6,-/-,-"
+  expect figures(sheet("5/7 6/8 7 9")) == "5,-,-/7,6,-/8,7,9"
+}
