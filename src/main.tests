@@ -1268,3 +1268,128 @@ test "quarters that the corner names aren't read as years" with scenarios {
   table = "Cumulative\nAccident year\\Development quarter,1,2,3,4\n2023,10,20,30,40\n"
   expect_stop(table, 1, "only whole years are read")
 }
+
+test "inspect shows a restart and a lump of calendar years together" with scenarios {
+  table = """
+    Cumulative paid as at 31 December 2023
+    Year;2021;2022;2023
+    Prior;000;300;420
+    2020;800;950;1,000
+    2021;500;900;1,100
+    2022;XXX;550;1,000
+    2023;XXX;XXX;600
+    """
+  expected = """
+    Layout:          right (accident years down, calendar years across)
+    Amounts:         running totals
+    Accident years:  2019 & prior, 2020-2023
+    Restart:         2019 & prior restarts from 000 at the end of 2021
+    As of:           2023
+    Lumped:          calendar years 2021 & prior
+    Figures:         11
+
+    """
+  with_tool(() => {
+    expect run_command("inspect -", input: table) == CommandResult { stdout: expected }
+  })
+}
+
+test "the layout is asked for, though every other choice is made" with scenarios {
+  expect_stop(bare, 3, "--layout", "--first-year 2021 --amounts running")
+}
+
+test "one accident year may have both a difference of rounding and a rewritten payment"
+    with scenarios {
+  earlier = "Incremental paid\nAY,1,2\n2022,100,50\n2023,120,\n"
+  later = "Incremental paid\nAY,1,2,3\n2022,101,60,20\n2023,120,70,\n2024,130,,\n"
+  expected = """
+    Yearly payments as of 2024, against the edition of 2023
+    Accident year\\Age    1    2    3
+    2022               101~  60*  20+
+    2023               120   70+
+    2024               130+
+    * changed   ~ changed by 1 or less   + new   ? no earlier figure for the same years
+
+    Earlier payments that differ
+    Accident year  Paid in  Earlier  Later  Change     Status
+    2022              2023       50     60     +10  rewritten
+
+    Total paid
+    Accident year  Earlier  Rewritten  New payments  Rounding  Later
+    2022               150        +10           +20        +1    181
+    2023               120          0           +70         0    190
+    2024                            0          +130         0    130
+    All                270        +10          +220        +1    501
+
+    """
+  expect_comparison(earlier, later, "--rounding 1", expected)
+}
+
+test "convert reads a Markdown table of months, newest first, and keeps its cents" with scenarios {
+  table = """
+    Incremental paid
+    | Accident year\\Development month | 12 | 24 | 36 |
+    |-|-|-|-|
+    | 2023 | 1,200.50 | | |
+    | 2022 | 1,100 | 500 | |
+    | 2021 | 1,000 | 450.25 | (50) |
+    """
+  expected = """
+    # Running totals as of 2023
+    Accident year\\Age        1        2        3
+    2021                  1000  1450.25  1400.25
+    2022                  1100     1600
+    2023               1200.50
+
+    """
+  with_tool(() => {
+    expect run_command("convert - --to running", input: table) == CommandResult { stdout: expected }
+  })
+}
+
+test "figures set right stay under headings set left, after an empty future column" with scenarios {
+  table = """
+    Cumulative paid
+    AY    2024     2023     2022
+    2022               160      110
+    2023               120
+    """
+  expected = """
+    accident_year,first_age,last_age,first_calendar_year,last_calendar_year,paid,running_total
+    2022,1,1,2022,2022,110,110
+    2022,2,2,2023,2023,50,160
+    2023,1,1,2023,2023,120,120
+
+    """
+  with_tool(() => {
+    expect run_command("records -", input: table) == CommandResult { stdout: expected }
+  })
+}
+
+test "spaced headings with no corner and no indent are refused" with scenarios {
+  table = """
+    Cumulative paid
+    1     2     3
+    2021  100   150   175
+    2022  110   160
+    2023  120
+    """
+  expect_stop(table, 1, "commas")
+}
+
+test "a title that starts with a year is refused above single spaces too" with scenarios {
+  table = "2023 year-end review: cumulative paid\n{rising.replace(",", " ")}"
+  expect_stop(table, 1, "line 1 may be a title")
+}
+
+test "records aren't saved over the earlier edition under its own name" with scenarios {
+  earlier = "Cumulative paid\nAY,1,2\n2022,100,150\n2023,120,\n"
+  with_tool(() => {
+    write_file("a.csv", earlier)
+    write_file("b.csv", "Cumulative paid\nAY,1,2,3\n2022,100,150,170\n2023,120,190,\n2024,130,,\n")
+    stopped = run_command("compare a.csv b.csv --records a.csv")
+    expect (stopped.exit_code, stopped.stdout) == (2, "")
+    expect stopped.stderr.contains("overwrite")
+    expect read_file("a.csv") == earlier
+  })
+}
