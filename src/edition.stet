@@ -1,7 +1,8 @@
 // Reads one edition of a triangle, and asks about whatever its text leaves open.
 import ./amounts { Amount }
+import ./bad_table { BadTable }
 import ./basis { Basis }
-import ./grid { BadTable }
+import ./grid
 import ./layout { Layout, Mismatch, Reading }
 import ./sheet { Sheet }
 import ./titles

@@ -1,13 +1,11 @@
 // Splits a text into its titles and a grid of cells, whatever separates them.
-import csv
-import unicode
 import ./amounts
+import ./bad_table { BadTable }
+import ./cell_text { before_prior, has_digit, is_blank, is_words }
 import ./headings
 import ./lookalike
-import ./spacing { Piece, Span }
-
-// The text can't be read as a triangle.
-pub data BadTable { reason: Text }
+import ./spacing { Piece }
+import ./splitting { SplitLine, is_prose }
 
 // A blank cell is empty, and a line has none at its end.
 pub data Line {
@@ -32,35 +30,16 @@ pub data Grid {
   doubtful_titles: List<Int>,  // the lines just above the table that could be rows or headings
 }
 
-data SplitLine { number: Int, text: Text, pieces: List<Piece> }
-
 // What a line that starts with words is taken for.
 type Verdict = title | headings | unclear
 
 const rule_characters = ascii_set("-=_+|: \t")
-const cell_ends = ascii_set(",;|\t ")
 
 pub fn parse(text: Str) -> Grid {
-  var titles = List<(Int, Text)>(), numbered = List<(Int, Str)>()
-  plain = text.trim_prefix("\u{feff}").replace("\r\n", "\n").replace("\r", "\n")
-  na_rows = rows_starting_with_na(plain.lines())
-  for index, line in plain.lines() {
-    if line.trim().strip_prefix("#") is some(comment) and not na_rows.has(index) {
-      titles.push((index + 1, comment))
-    } else {
-      numbered.push((index + 1, line))
-    }
-  }
-
-  separator = find_separator(numbered.map(entry => entry.1))
-  all = numbered.map(((number, line)) => SplitLine {
-    number,
-    text: line,
-    pieces: split_line(separator, number, line),
-  })
-
-  lines = all.filter(line => not is_rule(line) and not filled(line).is_empty())
+  split = splitting.split(text)
+  lines = split.lines.filter(line => not is_rule(line) and not line.filled().is_empty())
   title_count = count_titles(lines)
+  var titles = split.comments.map(comment => (comment.number, copy comment.text))
   titles.append(lines[..title_count].map(line => (line.number, copy line.text)))
   titles.sort_by_int(title => title.0)
   body = lines[title_count..]
@@ -76,11 +55,11 @@ pub fn parse(text: Str) -> Grid {
   }
 
   last_title = lines[..title_count].last()?.number else 0
-  blank_rows = all.filter(line => {
+  blank_rows = split.lines.filter(line => {
     last_title < line.number < body[body.size - 1].number and is_blank_row(line, body[0].number)
   })
 
-  var table = in_columns(body, is_spaced: separator is none)
+  var table = in_columns(body, is_spaced: split.is_spaced)
   table[0].may_be_title = lookalike.ends_in_numbers(body[0].text)
   margin = table.filter_map(line => line.cells.find_where(cell => not is_blank(cell))).min() else 0
   blank_margins = table.filter(line => line.cells[..margin].any(cell => not cell.is_empty()))
@@ -94,130 +73,14 @@ pub fn parse(text: Str) -> Grid {
   }
 }
 
-// The indexes of the lines whose # starts a blank cell, and not a title.
-fn rows_starting_with_na(lines: [Str]) -> Set<Int> {
-  var rows = Set<Int>()
-  if not lines.any(line => starts_like_na(line)) { return rows }
-
-  // Where the first cell ends depends on the separator, which these lines may be needed to show.
-  separator =
-    find_separator(lines.filter(line => starts_like_na(line) or not line.trim().starts_with("#")))
-  for index, line in lines {
-    if starts_like_na(line) and is_row(line.trim(), separator) { rows.add(index) }
-  }
-
-  rows
-}
-
-fn starts_like_na(line: Str) -> Bool { line.trim().first_bytes(4).equals_no_case_ascii("#n/a") }
-
-// A row with the wrong separator counts too, so that it's refused and not skipped.
-fn is_row(line: Str, separator: csv.Separator?) -> Bool {
-  spaced = spacing.split(line, cell => not is_words(cell))
-  first_cell = match separator {
-    some(character) => unicode.trim(line.cut(character).0)
-    none => copy spaced[0].text
-  }
-
-  is_blank(first_cell)
-    or not line.split_in(cell_ends).any(cell => is_words(cell))
-    or not spaced.any(piece => is_words(piece.text))
-}
-
 fn is_rule(line: SplitLine) -> Bool { line.text.trim_chars(rule_characters).is_empty() }
 
 // Above the table's `top` line, empty cells are only a margin. Just below it, `|-|-|` is a rule.
 fn is_blank_row(line: SplitLine, top: Int) -> Bool {
   is_written = line.pieces.any(piece => not piece.text.is_empty())
-  filled(line).is_empty()
+  line.filled().is_empty()
     and (is_written or (line.number > top and line.pieces.size > 1))
     and not (line.number == top + 1 and line.text.starts_with("|-"))
-}
-
-// These stand for a blank, and never for zero.
-pub fn is_blank(cell: Str) -> Bool {
-  cell.lower_ascii() is "" | "-" | "–" | "—" | "." | "na" | "n/a" | "#n/a" | "xxx"
-}
-
-pub fn has_digit(text: Str) -> Bool { text.bytes.any(byte => byte.is_digit()) }
-
-// Whether a cell is neither a figure, a heading nor a blank. `Prior` counts as words, since a title
-// or a corner may have it, and only its place makes it a heading.
-pub fn is_words(cell: Str) -> Bool {
-  not is_blank(cell) and amounts.parse(cell) is none and headings.parse(cell) is none
-}
-
-// What stands before a cell's last word, if that's `Prior`. One space may have joined it to a
-// corner.
-pub fn before_prior(cell: Str) -> Str? {
-  if headings.is_prior(cell) { return "" }
-
-  (before, some(last)) = cell.cut_last(' ') else return none
-  if headings.is_prior(last) and is_words(cell) { before } else { none }
-}
-
-// Returns none if only spaces separate the cells.
-fn find_separator(lines: [Str]) -> csv.Separator? {
-  with_digits = lines.filter(line => has_digit(line))
-  separators: [csv.Separator; 3] = ['\t', '|', ';']
-  for separator in separators {
-    count = with_digits.count(line => line.has(separator))
-    if count > 0 and count * 2 >= with_digits.size { return separator }
-  }
-
-  // Where spaces separate the numbers, a comma marks thousands.
-  spaced = with_digits.count(line => {
-    has_spaced_numbers(line) or (line.trim().contains("  ") and not line.has(','))
-  })
-
-  with_commas = with_digits.count(line => {
-    is_split_by_commas(line) and not (is_prose(line) and is_words(line.cut(',').0.trim()))
-  })
-
-  if with_commas > spaced { ',' } else { none }
-}
-
-// In `5+  1,000` or `2022  -  1,000`, a cut at the comma would leave two numbers in one cell.
-fn is_split_by_commas(line: Str) -> Bool {
-  line.has(',') and not has_spaced_numbers(line) and line.split(',').all(cell => {
-    cell.words().filter(word => has_digit(word)).size <= 1 or not is_words(cell.trim())
-  })
-}
-
-// Whether a line is spaced as a sentence is, and not set out in columns.
-fn is_prose(line: Str) -> Bool {
-  rest = line.trim().replace(", ", " ").replace("; ", " ")
-  not rest.contains("  ") and rest.find_in(ascii_set("\t|;,")) is none
-}
-
-fn has_spaced_numbers(line: Str) -> Bool {
-  words = line.words().map(word => word.trim_chars(ascii_set("()-")))
-  for i in 1..words.size {
-    is_after_number = has_digit(words[i - 1].cut_last(',').1 else words[i - 1])
-    if is_after_number and has_digit(words[i].first_bytes(1)) { return true }
-  }
-
-  false
-}
-
-fn split_line(separator: csv.Separator?, number: Int, line: Str) -> List<Piece> {
-  if separator is some(character) { return split_at(character, number, line) }
-
-  spacing.split(line, cell => not is_words(cell))
-}
-
-fn split_at(separator: csv.Separator, number: Int, line: Str) -> List<Piece> {
-  repaired =
-    csv.repair(line, separator, csv.Leniency { quotes: :allow_stray, trim_around_quotes: true })
-  rows = csv.rows(repaired, separator) catch e {
-    fail BadTable { reason: "line {number}: {e.kind.message()}" }
-  }
-
-  cells = rows.flat_map(row => row)
-  List.filled_by(cells.size, i => Piece {
-    text: unicode.trim(cells[i]),
-    span: Span { start: i, end: i + 1 },
-  })
 }
 
 // Titles come first and start with words, as the line of headings may too. A wrong guess either way
@@ -259,7 +122,7 @@ pub fn unclear_lines(numbers: [Int]) -> BadTable {
 
 // Whether a line that starts with a number, such as `2023 year-end review`, reads as a title.
 fn is_numbered_title(line: SplitLine, below: [SplitLine]) -> Bool {
-  rest = filled(line)[1..]
+  rest = line.filled()[1..]
   has_words = rest.any(cell => is_text(cell))
   is_above_words = below.first() is some(next) and is_text(first_piece(next).text)
   (has_words and is_prose(line.text)) or ((has_words or rest.is_empty()) and is_above_words)
@@ -272,14 +135,14 @@ fn is_text(cell: Str) -> Bool {
 
 // A figure with a footnote's mark, such as `100*`. The line may have been cut at its thousands.
 fn is_starred_amount(line: SplitLine) -> Bool {
-  text = filled(line).join(",")
+  text = line.filled().join(",")
   text.has('*') and amounts.parse(text.trim_chars(ascii_set("*(), "))) is not none
 }
 
 // A title has few numbers, such as a date, and the headings have one for each column. `widest` is
 // the most numbers on any line.
 fn judge(line: SplitLine, below: [SplitLine], widest: Int) -> Verdict {
-  cells = filled(line)
+  cells = line.filled()
   numbers = cells[1..].count(cell => has_digit(cell))
 
   // Above a narrow table, "Paid as of 2024" would pass for a corner and one heading.
@@ -304,7 +167,7 @@ fn judge(line: SplitLine, below: [SplitLine], widest: Int) -> Verdict {
 // With `Prior` among them, the accident years across the top have one number fewer.
 fn heads_a_prior_column(line: SplitLine, below: [SplitLine], widest: Int) -> Bool {
   next = below.first() else return false
-  cells = filled(line)
+  cells = line.filled()
   labels = cells[1..].filter(cell => not headings.is_prior(cell))
   years = labels.filter_map(cell => year_in(cell))
   if years.is_empty() or years.size < labels.size or starts_with_words(next) { return false }
@@ -328,12 +191,14 @@ fn year_in(cell: Str) -> Int? {
 }
 
 fn is_prior_and_one_figure(line: SplitLine) -> Bool {
-  filled(line) is [label, figure] and headings.is_prior(label) and amounts.parse(figure) is not none
+  line.filled() is [label, figure]
+    and headings.is_prior(label)
+    and amounts.parse(figure) is not none
 }
 
 // "Motor 2016" has as many numbers as the headings of one column would.
 fn judge_headings(line: SplitLine, numbers: Int) -> Verdict {
-  cells = filled(line)
+  cells = line.filled()
   has_named_corner = headings.role_named(cells[0].cut('\\').0) is not none
   if has_named_corner or not is_prose(line.text) { return :headings }
 
@@ -342,7 +207,7 @@ fn judge_headings(line: SplitLine, numbers: Int) -> Verdict {
 
 // Headings in words, such as `AY,First,Later`, span the table. `2023*,120` ends in a figure.
 fn looks_like_a_row(line: SplitLine, widest: Int) -> Bool {
-  cells = filled(line)
+  cells = line.filled()
   if cells.size < 2 { return false }
 
   ends_in_figure = amounts.parse(cells[cells.size - 1]) is not none
@@ -362,10 +227,6 @@ fn starts_with_corner(lines: [SplitLine]) -> Bool {
 
 fn first_piece(line: SplitLine) -> read Piece {
   line.pieces.first_where(piece => not is_blank(piece.text)) else panic("blank lines were dropped")
-}
-
-fn filled(line: SplitLine) -> List<Text> {
-  line.pieces.map(piece => copy piece.text).filter(cell => not is_blank(cell))
 }
 
 fn starts_with_words(line: SplitLine) -> Bool { is_words(first_piece(line).text) }

@@ -2,8 +2,8 @@
 import cli
 import io
 import system
+import ./bad_table { BadTable }
 import ./edition { Choices, Edition, Question, Topic }
-import ./grid { BadTable }
 
 // Why a command stopped, with the message for the user.
 pub type Stop = bad_table(Text) | bad_file(Text) | needs_choice(Text)

@@ -1,7 +1,7 @@
 // Tells whether a line could be a row or headings, though it isn't written as its table is.
 import unicode
 import ./amounts
-import ./grid
+import ./cell_text
 import ./headings
 import ./spacing
 
@@ -10,7 +10,7 @@ import ./spacing
 pub fn ends_in_numbers(line: Str) -> Bool {
   plain = bare_words(line).join(" ")
   if not plain.char_list().any(character => unicode.is_letter(character)) {
-    return grid.has_digit(plain)
+    return cell_text.has_digit(plain)
   }
 
   [before, last] = spacing.split(plain, cell => is_number(cell)).last_items(2) else return false
@@ -19,7 +19,7 @@ pub fn ends_in_numbers(line: Str) -> Bool {
 
 fn is_number(cell: Str) -> Bool {
   headings.parse(cell) is not none
-    or (grid.has_digit(cell)
+    or (cell_text.has_digit(cell)
       and cell.char_list().all(each => each is '0'..='9' | ',' | '.' | '\'' | '’'))
 }
 
@@ -33,7 +33,7 @@ fn bare_words(line: Str) -> List<Text> {
     parts = if amounts.parse(unmarked(chunk)) is none { chunk.split(',').list() } else { [chunk] }
     for part in parts {
       word = if part == "&" { part } else { unmarked(part) }
-      is_blank = grid.is_blank(part.trim_chars("\"")) or word.is_empty()
+      is_blank = cell_text.is_blank(part.trim_chars("\"")) or word.is_empty()
       if not is_blank { words.push(word) }
     }
   }

@@ -1,3 +1,4 @@
+import ./bad_table { BadTable }
 import ./basis { Basis }
 import ./books {
   Book, Omissions, Separator, Style, has_lone_heading, has_side_headings, has_top_headings,
@@ -6,7 +7,6 @@ import ./books {
 import ./drawing
 import ./edition { Choices, Question, Year }
 import ./editions { true_layout }
-import ./grid { BadTable }
 import ./priors { Prior, Printing }
 
 fn expected_records(book: Book, style: Style) -> List<Text> {

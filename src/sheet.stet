@@ -1,7 +1,9 @@
 // Tells a grid's headings from its figures, without yet deciding what the headings stand for.
 import ./amounts { Amount }
+import ./bad_table { BadTable }
+import ./cell_text
 import ./corner
-import ./grid { BadTable, Grid, Line }
+import ./grid { Grid, Line }
 import ./heading_line
 import ./headings { Heading, Role }
 import ./lookalike
@@ -136,7 +138,7 @@ fn find_frame(lines: [Line]) -> Frame {
   (first, rest) = (heading_line.closed_up(lines[0]), lines[1..])
   if frame_around_prior(lines[0], rest) is some(frame) { return frame }
 
-  if first[0].is_empty() or grid.is_words(first[0]) {
+  if first[0].is_empty() or cell_text.is_words(first[0]) {
     return Frame { corner: first[0], top: first[1..], has_labels: true }
   }
 
@@ -156,7 +158,7 @@ fn find_frame(lines: [Line]) -> Frame {
 // `Prior` in the first cell is the corner, or part of it, unless it has to be a heading.
 fn frame_around_prior(line: Line, rest: [Line]) -> Frame? {
   first = line.cells
-  corner = try grid.before_prior(first[0])
+  corner = try cell_text.before_prior(first[0])
   top = [Text("Prior")] + first[1..]
   is_needed = widest(rest) > first.size or heading_line.has_prior_over_a_figure(line, rest)
   if is_needed and looks_like_headings(top) { return Frame { corner, top, has_labels: true } }

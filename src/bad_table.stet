@@ -1,0 +1,2 @@
+// The text can't be read as a triangle.
+pub data BadTable { reason: Text }
