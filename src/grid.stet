@@ -4,22 +4,15 @@ import ./bad_table { BadTable }
 import ./cell_text { before_prior, has_digit, is_blank, is_words }
 import ./headings
 import ./lookalike
-import ./spacing { Piece }
+import ./spacing
 import ./splitting { SplitLine, is_prose }
-
-// A blank cell is empty, and a line has none at its end.
-pub data Line {
-  number: Int,
-  cells: List<Text>,
-  pieces: List<Piece> = [],    // what was written and where, if only spaces separate the cells
-  may_be_title: Bool = false,  // it comes first, and could be a title that ends in numbers
-}
+import ./table_lines { Entry, Line }
 
 const title_advice = "(if it's a title, start it with #)"
 
 // Why the line can't be read.
-pub fn Line.refusal(self, reason: Str) -> BadTable {
-  BadTable { reason: if @may_be_title { "{reason} {title_advice}" } else { reason } }
+pub fn refusal(line: Line, reason: Str) -> BadTable {
+  BadTable { reason: if line.may_be_title { "{reason} {title_advice}" } else { reason } }
 }
 
 pub data Grid {
@@ -50,7 +43,7 @@ pub fn parse(text: Str) -> Grid {
   }
 
   // Cut into cells, `100 *` or `(1,000)*` passes for the table's first line. A lone * is a corner.
-  if is_starred_amount(body[0]) and has_digit(first_piece(body[0]).text) {
+  if is_starred_amount(body[0]) and has_digit(body[0].first_piece().text) {
     fail unclear_line(body[0], lines[..title_count])
   }
 
@@ -59,17 +52,16 @@ pub fn parse(text: Str) -> Grid {
     last_title < line.number < body[body.size - 1].number and is_blank_row(line, body[0].number)
   })
 
-  var table = in_columns(body, is_spaced: split.is_spaced)
+  (kept, blank_margins) = without_margin(body, split.is_spaced)
+  var table = kept
   table[0].may_be_title = lookalike.ends_in_numbers(body[0].text)
-  margin = table.filter_map(line => line.cells.find_where(cell => not is_blank(cell))).min() else 0
-  blank_margins = table.filter(line => line.cells[..margin].any(cell => not cell.is_empty()))
   above_count = titles.count(title => title.0 < body[0].number)
   Grid {
     titles: titles[..above_count].map(title => copy title.1),
     footnotes: titles[above_count..].map(title => copy title.1),
-    dropped_blanks: blank_rows.map(line => line.number) + blank_margins.map(line => line.number),
+    dropped_blanks: blank_rows.map(line => line.number) + blank_margins,
     doubtful_titles: doubtful_titles(lines[..title_count]),
-    lines: without_margins(table, margin),
+    lines: table,
   }
 }
 
@@ -124,7 +116,7 @@ pub fn unclear_lines(numbers: [Int]) -> BadTable {
 fn is_numbered_title(line: SplitLine, below: [SplitLine]) -> Bool {
   rest = line.filled()[1..]
   has_words = rest.any(cell => is_text(cell))
-  is_above_words = below.first() is some(next) and is_text(first_piece(next).text)
+  is_above_words = below.first() is some(next) and is_text(next.first_piece().text)
   (has_words and is_prose(line.text)) or ((has_words or rest.is_empty()) and is_above_words)
 }
 
@@ -181,7 +173,7 @@ fn heads_a_prior_column(line: SplitLine, below: [SplitLine], widest: Int) -> Boo
 
   // "Prior 2023" is still a title, unless calendar years from 2023 on run down the side below it.
   is_above_years =
-    years.size > 1 or (year_in(first_piece(next).text) is some(year) and year >= years[0])
+    years.size > 1 or (year_in(next.first_piece().text) is some(year) and year >= years[0])
   has_prior and (not is_prose(line.text) or (is_above_years and not starts_with_corner(below)))
 }
 
@@ -222,39 +214,34 @@ fn looks_like_a_row(line: SplitLine, widest: Int) -> Bool {
 fn starts_with_corner(lines: [SplitLine]) -> Bool {
   line = lines.first() else return false
   starts_with_words(line)
-    or (lines.get(1) is some(next) and first_piece(line).span.start >= first_piece(next).span.end)
+    or (lines.get(1) is some(next) and line.first_piece().span.start >= next.first_piece().span.end)
 }
 
-fn first_piece(line: SplitLine) -> read Piece {
-  line.pieces.first_where(piece => not is_blank(piece.text)) else panic("blank lines were dropped")
-}
+fn starts_with_words(line: SplitLine) -> Bool { is_words(line.first_piece().text) }
 
-fn starts_with_words(line: SplitLine) -> Bool { is_words(first_piece(line).text) }
+// Gives each piece a column, counting from the first that isn't blank all the way down. Also
+// returns the numbers of the lines that had written blanks left of that.
+fn without_margin(lines: [SplitLine], is_spaced: Bool) -> (List<Line>, List<Int>) {
+  spans = lines.map(line => line.pieces.map(piece => piece.span))
+  columns = if is_spaced { spacing.line_up(spans) } else { spans.map(row => spacing.in_order(row)) }
+  margin = List.filled_by(lines.size, i => columns[i][lines[i].first_filled()]).min()
+    else panic("a table has a line")
 
-fn in_columns(lines: [SplitLine], is_spaced: Bool) -> List<Line> {
-  cells = spacing.line_up(lines.map(line => copy line.pieces))
-  List.filled_by(lines.size, i => Line {
-    number: lines[i].number,
-    cells: cells[i],
-    pieces: if is_spaced { copy lines[i].pieces } else { [] },
-  })
-}
-
-// Empties the blanks, and drops those that end a line, and `margin` columns of them on the left.
-fn without_margins(take lines: List<Line>, margin: Int) -> List<Line> {
-  for edit line in lines {
-    if not line.pieces.is_empty() {
-      line.pieces.remove_range(0, line.cells[..margin].count(cell => not cell.is_empty()))
-      for edit piece in line.pieces {
-        if is_blank(piece.text) { piece.text.clear() }
-      }
+  var kept = List<Line>(), blank_margins = List<Int>()
+  for i, line in lines {
+    skipped = columns[i].count(column => column < margin)
+    if line.pieces[..skipped].any(piece => not piece.text.is_empty()) {
+      blank_margins.push(line.number)
     }
 
-    last =
-      line.cells.find_last_where(cell => not is_blank(cell)) else panic("blank lines were dropped")
-    line.cells =
-      line.cells[margin..last + 1].map(cell => if is_blank(cell) { Text() } else { copy cell })
+    entries = List.filled_by(line.pieces.size - skipped, at => {
+      piece = line.pieces[skipped + at]
+      text = if is_blank(piece.text) { Text() } else { copy piece.text }
+      Entry { text, span: piece.span, column: columns[i][skipped + at] - margin }
+    })
+
+    kept.push(Line { number: line.number, entries, is_spaced })
   }
 
-  lines
+  (kept, blank_margins)
 }

@@ -1,6 +1,6 @@
 // Writes the cells with a comma between them, and a slash between lines.
 fn cells_of(text: Str) -> Text {
-  parse(text).lines.map(line => line.cells.join(",")).join("/")
+  parse(text).lines.map(line => line.cells().join(",")).join("/")
 }
 
 test "reads cells between commas, semicolons, tabs or bars" {
@@ -16,7 +16,9 @@ test "reads a Markdown table" {
 test "reads a spreadsheet's export" {
   grid = parse("\u{feff},Paid claims,,\r\n,,,\r\n,AY,1,2\r\n,2021,\"1,500\",\"1,700\"\r\n")
   expect grid.titles == [",Paid claims,,"]
-  expect grid.lines[1] == Line { number: 4, cells: ["2021", "1,500", "1,700"] }
+  line = grid.lines[1]
+  expect (line.number, line.is_spaced) == (4, false)
+  expect line.cells() == ["2021", "1,500", "1,700"]
 }
 
 test "dashes and the like are blank" {
@@ -91,7 +93,7 @@ test "spaces keep a figure under its heading" {
     2022                    1,100       1,600
     2023            1,200                 (5)
     """
-  expect parse(text).lines.map(line => line.cells.join("|")) == [
+  expect parse(text).lines.map(line => line.cells().join("|")) == [
     "Accident year|Age 1|Age 2|3 and over",
     "2021|1,000|1,500|1,750",
     "2022||1,100|1,600",
@@ -110,18 +112,18 @@ test "cells that don't line up are taken in order" {
 }
 
 test "a comma between spaced figures marks thousands" {
-  expect parse("1,000 1,500\n1,100").lines[0].cells == ["1,000", "1,500"]
-  expect parse("1,100,150\n2,110").lines[0].cells == ["1", "100", "150"]
+  expect parse("1,000 1,500\n1,100").lines[0].cells() == ["1,000", "1,500"]
+  expect parse("1,100,150\n2,110").lines[0].cells() == ["1", "100", "150"]
 }
 
 test "a comma marks thousands after a lump's heading or a blank too" {
   for label in ["1+", "2016 & prior", "12 months"] {
-    expect parse("Paid  2015\n{label}  1,000").lines[1].cells == [label, "1,000"]
+    expect parse("Paid  2015\n{label}  1,000").lines[1].cells() == [label, "1,000"]
   }
 
-  expect parse("AY  2022  2023\n2022  -  1,100\n2023  -  1,200").lines[1].cells
+  expect parse("AY  2022  2023\n2022  -  1,100\n2023  -  1,200").lines[1].cells()
     == ["2022", "", "1,100"]
-  expect parse("Paid,AY 1\n1 to 2,100\n3 to 4,150").lines[1].cells == ["1 to 2", "100"]
+  expect parse("Paid,AY 1\n1 to 2,100\n3 to 4,150").lines[1].cells() == ["1 to 2", "100"]
 }
 
 test "a title above spaced figures may hold a date" {
@@ -136,15 +138,15 @@ test "a dated title may stand above a blank corner" {
 }
 
 test "a footnote's mark doesn't hide the spaces between figures" {
-  expect parse("950*  900\n1,000").lines[1].cells == ["1,000"]
+  expect parse("950*  900\n1,000").lines[1].cells() == ["1,000"]
 }
 
 test "spaced headings show that a comma below them marks thousands" {
-  expect parse("Paid      1\n      1,000").lines[1].cells == ["", "1,000"]
+  expect parse("Paid      1\n      1,000").lines[1].cells() == ["", "1,000"]
 }
 
 test "a title's comma doesn't split thousands" {
-  expect parse("Paid, as of 2022\n1,000  1,500\n1,100").lines[0].cells == ["1,000", "1,500"]
+  expect parse("Paid, as of 2022\n1,000  1,500\n1,100").lines[0].cells() == ["1,000", "1,500"]
 }
 
 test "a dated title above two columns isn't taken for their headings" {

@@ -1,33 +1,30 @@
 // Finds where a spaced table's headings stand, and puts its rows under them.
 import unicode
-import ./grid { Line }
 import ./headings
 import ./placing { Top }
 import ./spacing { Span }
+import ./table_lines { Line }
 
 // `top` is the first line's headings. Returns none unless the table is spaced and has them all.
 pub fn find(lines: [Line], top: [Text], has_labels: Bool) -> Top? {
   (line, body) = (lines[0], lines[1..])
-  if line.pieces.is_empty() or body.is_empty() { return none }
+  if not line.is_spaced or body.is_empty() { return none }
   if top.is_empty() or top.any(cell => cell.is_empty()) { return none }
-  if has_labels and body.any(row => row.cells[0].is_empty()) { return none }
+  if has_labels and body.any(row => row.first_cell().is_empty()) { return none }
 
-  written = line.pieces.filter(piece => not piece.text.is_empty())
-  (corner, pieces) = (written[..written.size - top.size], written.last_items(top.size))
+  written = line.entries.filter(entry => not entry.text.is_empty())
+  (corner, over) = (written[..written.size - top.size], written.last_items(top.size))
   as_written = Top {
-    headings: pieces.map(piece => piece.span),
+    headings: over.map(entry => entry.span),
     corner: corner.last()?.span,
     has_labels,
   }
 
   var with_labels = Top { ..as_written, has_labels: true }
-  joined = if corner.is_empty() { joined_corner_width(top, pieces[0].text) } else { 0 }
+  joined = if corner.is_empty() { joined_corner_width(top, over[0].text) } else { 0 }
   if joined > 0 {
     with_labels.headings[0].start += joined
-    with_labels.corner = Span {
-      start: pieces[0].span.start,
-      end: with_labels.headings[0].start - 1,
-    }
+    with_labels.corner = Span { start: over[0].span.start, end: with_labels.headings[0].start - 1 }
   }
 
   if has_labels or stand_as_labels(lines, with_labels) { with_labels } else { as_written }
@@ -36,8 +33,9 @@ pub fn find(lines: [Line], top: [Text], has_labels: Bool) -> Top? {
 // The cells of a table's first line. Where `Age 1` stands over the labels, its figures make a
 // column with no heading, and that gap is closed.
 pub fn closed_up(line: Line) -> List<Text> {
-  var cells = copy line.cells
-  if line.pieces is [first, second, ..]
+  var cells = line.cells()
+  if line.is_spaced
+      and line.entries is [first, second, ..]
       and not second.text.is_empty()
       and cells[1].is_empty()
       and headings.name_size(cells[0]) > 0
@@ -59,11 +57,11 @@ fn joined_corner_width(top: [Text], written: Str) -> Int {
 fn stand_as_labels(lines: [Line], top: Top) -> Bool {
   (first, body) = (top.headings[0], lines[1..])
   margin_end = if top.corner is none { first.start } else { first.end - 1 }
-  if body.any(row => row.pieces[0].span.end > margin_end) { return false }
+  if body.any(row => row.entries[0].span.end > margin_end) { return false }
 
-  figures = body.flat_map(row => row.pieces[1..].map(piece => piece.span))
+  figures = body.flat_map(row => row.entries[1..].map(entry => entry.span))
   are_typed = body.all(row => is_typed(row))
-  if body is [lone] and headings.parse(lone.pieces[0].text)?.may_start_a_run() == true {
+  if body is [lone] and headings.parse(lone.entries[0].text)?.may_start_a_run() == true {
     is_careless = are_typed and is_typed(lines[0]) and not is_indented(lines[0], lone)
     if not is_careless or figures.all(figure => top.lines_up_with(figure)) { return true }
   }
@@ -73,42 +71,36 @@ fn stand_as_labels(lines: [Line], top: Top) -> Bool {
     and figures.all(figure => top.count_over(figure) == 1)
 }
 
-fn is_typed(line: Line) -> Bool {
-  spacing.gaps(line.pieces.map(piece => piece.span)).all(gap => gap == 1)
-}
+fn is_typed(line: Line) -> Bool { spacing.gaps(line.spans()).all(gap => gap == 1) }
 
 // Whether a spaced line leaves an empty corner above the first cell of the line below.
 pub fn is_indented(line: Line, below: Line) -> Bool {
-  line.pieces.first() is some(first) and first.span.start >= below.pieces[0].span.end
+  line.is_spaced and line.entries[0].span.start >= below.entries[0].span.end
 }
 
 // Whether the `Prior` that ends a line's first cell stands over a figure, as a heading does.
 pub fn has_prior_over_a_figure(line: Line, body: [Line]) -> Bool {
-  end = line.pieces.first()?.span.end else return false
+  if not line.is_spaced { return false }
+
+  end = line.entries[0].span.end
   word = Span { start: end - "Prior".size, end }
   body.any(
-    row => not is_typed(row) and row.pieces[1..].any(piece => piece.span.lines_up_with(word))
+    row => not is_typed(row) and row.entries[1..].any(entry => entry.span.lines_up_with(word))
   )
 }
 
-// Returns none if the spacing leaves it unclear which heading a figure is under.
-pub fn put_under(top: Top, body: [Line]) -> List<Line>? {
+// Moves each entry to its heading's column. Returns none if the spacing leaves that unclear.
+pub fn put_under(top: Top, take body: List<Line>) -> List<Line>? {
   // Written blanks may run on past the last heading.
   width = top.headings.size + if top.has_labels { 1 } else { 0 }
-  rows = body.map(line => {
-    copy line.pieces.first_items(
-      max(without_last_blanks(spacing.in_order(line.pieces)).size, width)
-    )
-  })
+  for edit line in body {
+    line.entries.truncate(max(line.up_to_last_filled().size, width))
+  }
 
-  cells = try placing.under(top, rows)
-  List.filled_by(body.size, i => Line {
-    number: body[i].number,
-    cells: without_last_blanks(cells[i]),
-  })
-}
+  columns = try placing.under(top, body.map(line => line.spans()))
+  for i, edit line in body {
+    for at, edit entry in line.entries { entry.column = columns[i][at] }
+  }
 
-fn without_last_blanks(cells: [Text]) -> [Text] {
-  last = cells.find_last_where(cell => not cell.is_empty()) else panic("blank lines were dropped")
-  cells[..last + 1]
+  body
 }

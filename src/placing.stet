@@ -1,5 +1,5 @@
 // Decides which heading each figure of a spaced table stands under.
-import ./spacing { Piece, Span }
+import ./spacing { Span }
 
 // Where a table's headings stand on their line.
 pub data Top {
@@ -21,8 +21,8 @@ data Reach { first: Int, last: Int }
 // An empty cell takes at least one character, and a space on each side.
 const narrowest_hole = 3
 
-// Returns each row's cells, with empty ones for its gaps, or none if the spacing is unclear.
-pub fn under(top: Top, rows: [List<Piece>]) -> List<List<Text>>? {
+// Returns the column of each span of each row, or none if the spacing is unclear.
+pub fn under(top: Top, rows: [List<Span>]) -> List<List<Int>>? {
   if top.is_typed_with(rows) { return rows.map(row => spacing.in_order(row)) }
 
   margin_end = top.margin_end(rows)
@@ -30,46 +30,32 @@ pub fn under(top: Top, rows: [List<Piece>]) -> List<List<Text>>? {
   // Rows that line up with one another show their own gaps, whatever the headings do.
   if spacing.by_position(rows) is some(table) {
     columns = try top.columns_of(table.columns, margin_end)
-    return table.cells.map(cells => spread(cells, columns))
+    return table.places.map(row => row.map(place => columns[place]))
   }
 
-  var placed = List<List<Text>>()
-  for row in rows {
-    columns = try top.columns_of(row.map(piece => piece.span), margin_end)
-    placed.push(spread(spacing.in_order(row), columns))
-  }
-
+  var placed = List<List<Int>>()
+  for row in rows { placed.push(try top.columns_of(row, margin_end)) }
   placed
 }
 
 // Whether every line starts at the same place, and has two spaces between all of its cells. Cells
 // of one width then line up by chance.
-fn Top.is_typed_with(self, rows: [List<Piece>]) -> Bool {
+fn Top.is_typed_with(self, rows: [List<Span>]) -> Bool {
   first = if @corner is some(corner) { [corner] + @headings } else { copy @headings }
-  lines = [first] + rows.map(row => row.map(piece => piece.span))
+  lines = [first] + rows
   lines.all(spans => spans[0].start == first[0].start and spacing.gaps(spans).all(gap => gap == 2))
 }
 
 // The first place where a figure could start: a space after the labels, and clear of their corner.
-fn Top.margin_end(self, rows: [List<Piece>]) -> Int {
+fn Top.margin_end(self, rows: [List<Span>]) -> Int {
   if not @has_labels { return 0 }
 
-  var ends = rows.map(row => row[0].span.end + 1)
-  if @corner is some(corner) and rows.any(row => corner.start <= row[0].span.start) {
+  var ends = rows.map(row => row[0].end + 1)
+  if @corner is some(corner) and rows.any(row => corner.start <= row[0].start) {
     ends.push(corner.end)
   }
 
   ends.max() else panic("a table has a row")
-}
-
-fn spread(cells: [Text], columns: [Int]) -> List<Text> {
-  var row = List<Text>()
-  for i, cell in cells {
-    row.grow_to(columns[i], "")
-    row.push(cell)
-  }
-
-  row
 }
 
 // The column that each span belongs in, counting that of the labels.
@@ -84,7 +70,7 @@ fn Top.columns_of(self, spans: [Span], margin_end: Int) -> List<Int>? {
 
 // The heading that each figure belongs to.
 fn Top.place(self, run: Run, margin_end: Int) -> List<Int>? {
-  in_order = List.filled_by(run.figures.size, i => i)
+  in_order = spacing.in_order(run.figures)
 
   // More figures than headings are refused later, with their line.
   if run.figures.size > @headings.size or @is_packed(run, widest_gap: 1) { return in_order }

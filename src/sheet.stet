@@ -3,10 +3,11 @@ import ./amounts { Amount }
 import ./bad_table { BadTable }
 import ./cell_text
 import ./corner
-import ./grid { Grid, Line }
+import ./grid { Grid }
 import ./heading_line
 import ./headings { Heading, Role }
 import ./lookalike
+import ./table_lines { Line, first_column, widest }
 
 // A figure or a blank, and where it was written.
 pub data Cell { amount: Amount?, line: Int, column: Int }
@@ -101,11 +102,11 @@ fn require_a_clear_start(source: Grid, frame: Frame) {
 // One number alone can be a first row, but only if the staircase goes on from it.
 fn starts_with_a_stray_number(lines: [Line], frame: Frame) -> Bool {
   [first, next, ..] = lines else return false
-  if first.cells.size > 1 or not frame.top.is_empty() { return false }
-  if not frame.has_labels { return next.cells.size > 2 }
+  if first.width() > 1 or not frame.top.is_empty() { return false }
+  if not frame.has_labels { return next.width() > 2 }
 
   (some(lone), some(label)) =
-    (headings.parse(first.cells[0]), headings.parse(next.cells[0])) else return false
+    (headings.parse(first.first_cell()), headings.parse(next.first_cell())) else return false
   not [1, 12].any(
     step => headings.follows(lone, label, step) or headings.follows(label, lone, step)
   )
@@ -157,7 +158,7 @@ fn find_frame(lines: [Line]) -> Frame {
 
 // `Prior` in the first cell is the corner, or part of it, unless it has to be a heading.
 fn frame_around_prior(line: Line, rest: [Line]) -> Frame? {
-  first = line.cells
+  first = line.cells()
   corner = try cell_text.before_prior(first[0])
   top = [Text("Prior")] + first[1..]
   is_needed = widest(rest) > first.size or heading_line.has_prior_over_a_figure(line, rest)
@@ -169,9 +170,10 @@ fn frame_around_prior(line: Line, rest: [Line]) -> Frame? {
 
 // Whether a lone heading belongs to a row of blanks, as `Age 1` does above `Age 2,500`.
 fn starts_the_side(first: [Text], below: Line) -> Bool {
-  ([lone], [label, _, ..]) = (first, below.cells[..]) else return false
-  heading = headings.parse(lone) else return false
-  next = headings.parse(label) else return false
+  if first.size != 1 or below.width() < 2 { return false }
+
+  heading = headings.parse(first[0]) else return false
+  next = headings.parse(below.first_cell()) else return false
   [1, 12].any(step => headings.follows(heading, next, step))
 }
 
@@ -180,12 +182,8 @@ fn starts_the_side(first: [Text], below: Line) -> Bool {
 fn lists_the_future(first: [Text], rest: [Line]) -> Bool {
   looks_like_headings(first, may_be_mistyped: false)
     and (first.any(cell => cell.size > 2)
-      or rest.any(line => line.cells.any(cell => cell.size > 2)))
+      or rest.any(line => line.entries.any(entry => entry.text.size > 2)))
 }
-
-fn widest(lines: [Line]) -> Int { lines.map(line => line.cells.size).max() else 0 }
-
-fn first_column(lines: [Line]) -> List<Text> { lines.map(line => copy line.cells[0]) }
 
 fn has_label_column(lines: [Line]) -> Bool {
   column = first_column(lines)
@@ -227,26 +225,27 @@ fn read_heading(run: [Text], at: Int, line: Line) -> Heading {
     "isn't a year or an age"
   }
 
-  fail line.refusal("line {line.number}: \"{run[at]}\" {fault}")
+  fail grid.refusal(line, "line {line.number}: \"{run[at]}\" {fault}")
 }
 
 fn read_cells(line: Line, margin: Int, width: Int) -> List<Cell> {
-  if line.cells.size > margin + width {
+  if line.width() > margin + width {
     fail BadTable { reason: "line {line.number}: there are more cells than headings" }
   }
 
-  List.filled_by(width, i => read_cell(line, margin + i))
-}
+  var cells =
+    List.filled_by(width, i => Cell { amount: none, line: line.number, column: margin + i + 1 })
+  for entry in line.entries {
+    if entry.column < margin or entry.text.is_empty() { continue }
 
-fn read_cell(line: Line, at: Int) -> Cell {
-  var cell = Cell { amount: none, line: line.number, column: at + 1 }
-  if line.cells.get(at) is some(text) and not text.is_empty() {
-    cell.amount = amounts.parse(text) else fail line.refusal(
-      "{cell.place()}: \"{text}\" isn't an amount such as 1234, 1,234.50 or (12)"
+    edit cell = cells[entry.column - margin]
+    cell.amount = amounts.parse(entry.text) else fail grid.refusal(
+      line,
+      "{cell.place()}: \"{entry.text}\" isn't an amount such as 1234, 1,234.50 or (12)",
     )
   }
 
-  cell
+  cells
 }
 
 pub fn Cell.place(self) -> Text { "line {@line}, column {@column}" }

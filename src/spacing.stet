@@ -16,8 +16,8 @@ pub fn gaps(spans: [Span]) -> List<Int> {
 // A cell that isn't yet in a column.
 pub data Piece { text: Text, span: Span }
 
-// Lines whose pieces stand in columns.
-pub data Table { columns: List<Span>, cells: List<List<Text>> }
+// The columns that some lines make, and which of them each piece of each line is in.
+pub data Table { columns: List<Span>, places: List<List<Int>> }
 
 const tab_width = 8
 const most_words_in_a_heading = 5  // as in "calendar year 2019 and prior"
@@ -35,7 +35,7 @@ pub fn split(line: Str, is_value: fn(Str) -> Bool) -> List<Piece> {
       continue
     }
 
-    if is_after_text and is_next(words[at - 1], words[at]) {
+    if is_after_text and is_next(words[at - 1].span, words[at].span) {
       pieces[pieces.size - 1].add(words[at])
     } else {
       pieces.push(words[at])
@@ -53,7 +53,7 @@ fn longest_value(words: [Piece], is_value: fn(Str) -> Bool) -> (Piece, Int)? {
   var joined = copy words[0], longest: (Piece, Int)? = none
   for i, word in words.first_items(most_words_in_a_heading) {
     if i > 0 {
-      if not is_next(joined, word) { break }
+      if not is_next(joined.span, word.span) { break }
       joined.add(word)
     }
 
@@ -63,7 +63,7 @@ fn longest_value(words: [Piece], is_value: fn(Str) -> Bool) -> (Piece, Int)? {
   longest
 }
 
-fn is_next(left: Piece, right: Piece) -> Bool { right.span.start == left.span.end + 1 }
+fn is_next(left: Span, right: Span) -> Bool { right.start == left.end + 1 }
 
 fn Piece.add(edit self, word: Piece) {
   @text.add(" {word.text}")
@@ -98,44 +98,44 @@ fn words_of(line: Str) -> List<Piece> {
   words
 }
 
-// Puts each piece in its column, with empty cells for the gaps. Headings often don't line up with
-// their figures, so the first line may be taken in order. If the others don't line up either, they
-// all are.
-pub fn line_up(lines: [List<Piece>]) -> List<List<Text>> {
-  if by_position(lines) is some(table) { return table.cells }
+// Returns each piece's column, from how the lines stand to one another. Headings often don't line
+// up with their figures, so the first line may be taken in order. If the others don't line up
+// either, they all are.
+pub fn line_up(lines: [List<Span>]) -> List<List<Int>> {
+  if by_position(lines) is some(table) { return table.places }
 
   rest = lines[1..]
-  [in_order(lines[0])] + (by_position(rest)?.cells else rest.map(line => in_order(line)))
+  [in_order(lines[0])] + (by_position(rest)?.places else rest.map(line => in_order(line)))
 }
 
-pub fn in_order(line: [Piece]) -> List<Text> { line.map(piece => copy piece.text) }
+pub fn in_order(line: [Span]) -> List<Int> { List.filled_by(line.size, i => i) }
 
 // Pieces that overlap share a column. Returns none unless that gives as many columns as the longest
 // line has pieces, and keeps each line's pieces apart, with no column inside a single space.
-pub fn by_position(lines: [List<Piece>]) -> Table? {
+pub fn by_position(lines: [List<Span>]) -> Table? {
   columns = find_columns(lines)
   if columns.size != lines.map(line => line.size).max() { return none }
 
-  var rows = List<List<Text>>()
+  var rows = List<List<Int>>()
   for line in lines {
-    var cells = List<Text>()
-    for i, piece in line {
-      column = columns.partition_point(each => each.start <= piece.span.start) - 1
-      if column < cells.size { return none }
-      if column > cells.size and i > 0 and is_next(line[i - 1], piece) { return none }
+    var places = List<Int>(), free = 0
+    for i, span in line {
+      column = columns.partition_point(each => each.start <= span.start) - 1
+      if column < free { return none }
+      if column > free and i > 0 and is_next(line[i - 1], span) { return none }
 
-      cells.grow_to(column, "")
-      cells.push(piece.text)
+      places.push(column)
+      free = column + 1
     }
 
-    rows.push(cells)
+    rows.push(places)
   }
 
-  Table { columns, cells: rows }
+  Table { columns, places: rows }
 }
 
-fn find_columns(lines: [List<Piece>]) -> List<Span> {
-  var spans = lines.flat_map(line => line.map(piece => piece.span))
+fn find_columns(lines: [List<Span>]) -> List<Span> {
+  var spans = lines.flat_map(line => copy line)
   spans.sort_by_int(span => span.start)
 
   var columns = List<Span>()

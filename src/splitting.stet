@@ -12,6 +12,13 @@ pub fn SplitLine.filled(self) -> List<Text> {
   @pieces.map(piece => copy piece.text).filter(cell => not is_blank(cell))
 }
 
+// Where the first piece that isn't blank is.
+pub fn SplitLine.first_filled(self) -> Int {
+  @pieces.find_where(piece => not is_blank(piece.text)) else panic("blank lines were dropped")
+}
+
+pub fn SplitLine.first_piece(self) -> read Piece { @pieces[@first_filled()] }
+
 // What follows the # that starts a line.
 pub data Comment { number: Int, text: Text }
 
