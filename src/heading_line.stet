@@ -30,20 +30,20 @@ pub fn find(lines: [Line], top: [Text], has_labels: Bool) -> Top? {
   if has_labels or stand_as_labels(lines, with_labels) { with_labels } else { as_written }
 }
 
-// The cells of a table's first line. Where `Age 1` stands over the labels, its figures make a
-// column with no heading, and that gap is closed.
-pub fn closed_up(line: Line) -> List<Text> {
-  var cells = line.cells()
+// A line's cells, were it the line of headings. Where `Age 1` stands over the labels, its figures
+// make a column with nothing above it, and that gap isn't an empty heading.
+pub fn cells(line: Line) -> List<Text> {
+  var found = line.cells()
   if line.is_spaced
       and line.entries is [first, second, ..]
       and not second.text.is_empty()
-      and cells[1].is_empty()
-      and headings.name_size(cells[0]) > 0
+      and found[1].is_empty()
+      and headings.name_size(found[0]) > 0
       and headings.parse(first.text) is not none {
-    cells.remove(1)
+    found.remove(1)
   }
 
-  cells
+  found
 }
 
 // One space joins a corner to the first heading, in `Paid Prior`, or in `Age 2020` before `2021`.
