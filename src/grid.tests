@@ -1,3 +1,5 @@
+import ./bad_table { BadTable }
+
 // Writes the cells with a comma between them, and a slash between lines.
 fn cells_of(text: Str) -> Text {
   parse(text).lines.map(line => line.cells().join(",")).join("/")

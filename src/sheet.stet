@@ -2,11 +2,11 @@
 import ./amounts { Amount }
 import ./bad_table { BadTable }
 import ./corner
-import ./frame { Frame, looks_like_headings }
+import ./frame { Frame }
 import ./grid { Grid }
 import ./headings { Heading, Role }
-import ./lookalike
 import ./table_lines { Line, first_column, widest }
+import ./title_lines { Boundary }
 
 // A figure or a blank, and where it was written.
 pub data Cell { amount: Amount?, line: Int, column: Int }
@@ -20,15 +20,18 @@ pub data Sheet { corner: Text, down: Side, across: Side, cells: List<List<Cell>>
 pub fn Sheet.new(source: Grid) -> Sheet {
   frame = Frame(source.lines)
   require_whole_years(source, frame)
-  require_a_clear_start(source, frame)
+  source.boundary.confirm(source.lines, frame)
 
-  top = List.filled_by(frame.top.size, i => read_heading(frame.top, i, source.lines[0]))
+  top = List.filled_by(
+    frame.top.size,
+    i => read_heading(frame.top, i, source.lines[0], source.boundary),
+  )
   rows = frame.rows(source.lines)
   if widest(rows) <= frame.margin() { fail BadTable { reason: "there are no figures in it" } }
 
   require_no_lost_blanks(source, frame)
 
-  (labels, cells) = read_rows(rows, frame)
+  (labels, cells) = read_rows(rows, frame, source.boundary)
   (down_role, across_role) = corner_roles(frame.corner)
   rising(Sheet {
     corner: frame.corner,
@@ -81,43 +84,6 @@ fn rising(take sheet: Sheet) -> Sheet {
   sheet
 }
 
-// Refuses a table whose first row may have been taken for headings or a title, or a title for it.
-fn require_a_clear_start(source: Grid, frame: Frame) {
-  if is_a_row_with_currency(frame) or starts_with_a_stray_number(source.lines, frame) {
-    fail grid.unclear_lines(source.doubtful_titles + [source.lines[0].number])
-  }
-
-  if not source.doubtful_titles.is_empty() and not has_headings_on_top(frame) {
-    fail grid.unclear_lines(source.doubtful_titles)
-  }
-}
-
-// One number alone can be a first row, but only if the staircase goes on from it.
-fn starts_with_a_stray_number(lines: [Line], frame: Frame) -> Bool {
-  [first, next, ..] = lines else return false
-  if first.width() > 1 or not frame.top.is_empty() { return false }
-  if not frame.has_labels { return next.width() > 2 }
-
-  (some(lone), some(label)) =
-    (headings.parse(first.first_cell()), headings.parse(next.first_cell())) else return false
-  not [1, 12].any(
-    step => headings.follows(lone, label, step) or headings.follows(label, lone, step)
-  )
-}
-
-fn has_headings_on_top(frame: Frame) -> Bool {
-  not frame.top.is_empty()
-    and every i in 0..frame.top.size { headings.parse_at(frame.top, i) is not none }
-}
-
-// In `$100  150  175`, the first figure would pass for a corner. `$000` really is one.
-fn is_a_row_with_currency(frame: Frame) -> Bool {
-  lookalike.has_currency(frame.corner)
-    and lookalike.ends_in_numbers(frame.corner)
-    and not frame.corner.contains("000")
-    and not looks_like_headings(frame.top)
-}
-
 fn side(take run: List<Heading>, named_in_corner: Role?) -> Side {
   Side { role: headings.shared_role(run) else named_in_corner, headings: run }
 }
@@ -129,20 +95,20 @@ fn corner_roles(corner: Str) -> (Role?, Role?) {
 }
 
 // Returns the headings down the side, and the cells beside them.
-fn read_rows(rows: [Line], frame: Frame) -> (List<Heading>, List<List<Cell>>) {
+fn read_rows(rows: [Line], frame: Frame, boundary: Boundary) -> (List<Heading>, List<List<Cell>>) {
   margin = frame.margin()
   width = if frame.top.is_empty() { widest(rows) - margin } else { frame.top.size }
 
   // A row that may be a title is read first, so that its fault is reported, and not its effects.
-  doubtful = if rows[0].may_be_title { 1 } else { 0 }
-  first_cells = rows[..doubtful].map(row => read_cells(row, margin, width))
+  doubtful = if boundary.may_be_title(rows[0]) { 1 } else { 0 }
+  first_cells = rows[..doubtful].map(row => read_cells(row, margin, width, boundary))
 
   labels = if frame.has_labels { first_column(rows) } else { List() }
-  down = List.filled_by(labels.size, i => read_heading(labels, i, rows[i]))
-  (down, first_cells + rows[doubtful..].map(row => read_cells(row, margin, width)))
+  down = List.filled_by(labels.size, i => read_heading(labels, i, rows[i], boundary))
+  (down, first_cells + rows[doubtful..].map(row => read_cells(row, margin, width, boundary)))
 }
 
-fn read_heading(run: [Text], at: Int, line: Line) -> Heading {
+fn read_heading(run: [Text], at: Int, line: Line, boundary: Boundary) -> Heading {
   if headings.parse_at(run, at) is some(heading) { return heading }
 
   fault = if headings.is_prior(run[at]) {
@@ -151,10 +117,10 @@ fn read_heading(run: [Text], at: Int, line: Line) -> Heading {
     "isn't a year or an age"
   }
 
-  fail grid.refusal(line, "line {line.number}: \"{run[at]}\" {fault}")
+  fail boundary.refusal(line, "line {line.number}: \"{run[at]}\" {fault}")
 }
 
-fn read_cells(line: Line, margin: Int, width: Int) -> List<Cell> {
+fn read_cells(line: Line, margin: Int, width: Int, boundary: Boundary) -> List<Cell> {
   if line.width() > margin + width {
     fail BadTable { reason: "line {line.number}: there are more cells than headings" }
   }
@@ -165,7 +131,7 @@ fn read_cells(line: Line, margin: Int, width: Int) -> List<Cell> {
     if entry.column < margin or entry.text.is_empty() { continue }
 
     edit cell = cells[entry.column - margin]
-    cell.amount = amounts.parse(entry.text) else fail grid.refusal(
+    cell.amount = amounts.parse(entry.text) else fail boundary.refusal(
       line,
       "{cell.place()}: \"{entry.text}\" isn't an amount such as 1234, 1,234.50 or (12)",
     )

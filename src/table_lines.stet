@@ -9,7 +9,6 @@ pub data Line {
   number: Int,
   entries: List<Entry>,
   is_spaced: Bool,  // only spaces separate the entries, so their spans show where they stand
-  may_be_title: Bool = false,  // it comes first, and could be a title that ends in numbers
 }
 
 // The entries, without the blanks that end the line.
