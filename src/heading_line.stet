@@ -60,18 +60,20 @@ fn stand_as_labels(lines: [Line], top: Top) -> Bool {
   if body.any(row => row.entries[0].span.end > margin_end) { return false }
 
   figures = body.flat_map(row => row.entries[1..].map(entry => entry.span))
-  are_typed = body.all(row => is_typed(row))
+  are_single_spaced = body.all(row => is_single_spaced(row))
   if body is [lone] and headings.parse(lone.entries[0].text)?.may_start_a_run() == true {
-    is_careless = are_typed and is_typed(lines[0]) and not is_indented(lines[0], lone)
+    is_careless =
+      are_single_spaced and is_single_spaced(lines[0]) and not is_indented(lines[0], lone)
     if not is_careless or figures.all(figure => top.lines_up_with(figure)) { return true }
   }
 
-  (not are_typed or is_indented(lines[0], body[0]))
+  (not are_single_spaced or is_indented(lines[0], body[0]))
     and figures.any(figure => figure.overlaps(first))
     and figures.all(figure => top.count_over(figure) == 1)
 }
 
-fn is_typed(line: Line) -> Bool { spacing.gaps(line.spans()).all(gap => gap == 1) }
+// Such a line was typed with no care for columns.
+fn is_single_spaced(line: Line) -> Bool { spacing.gaps(line.spans()).all(gap => gap == 1) }
 
 // Whether a spaced line leaves an empty corner above the first cell of the line below.
 pub fn is_indented(line: Line, below: Line) -> Bool {
@@ -85,7 +87,8 @@ pub fn has_prior_over_a_figure(line: Line, body: [Line]) -> Bool {
   end = line.entries[0].span.end
   word = Span { start: end - "Prior".size, end }
   body.any(
-    row => not is_typed(row) and row.entries[1..].any(entry => entry.span.lines_up_with(word))
+    row => not is_single_spaced(row)
+      and row.entries[1..].any(entry => entry.span.lines_up_with(word))
   )
 }
 

@@ -23,7 +23,7 @@ const narrowest_hole = 3
 
 // Returns the column of each span of each row, or none if the spacing is unclear.
 pub fn under(top: Top, rows: [List<Span>]) -> List<List<Int>>? {
-  if top.is_typed_with(rows) { return rows.map(row => spacing.in_order(row)) }
+  if top.is_double_spaced_with(rows) { return rows.map(row => spacing.in_order(row)) }
 
   margin_end = top.margin_end(rows)
 
@@ -40,7 +40,7 @@ pub fn under(top: Top, rows: [List<Span>]) -> List<List<Int>>? {
 
 // Whether every line starts at the same place, and has two spaces between all of its cells. Cells
 // of one width then line up by chance.
-fn Top.is_typed_with(self, rows: [List<Span>]) -> Bool {
+fn Top.is_double_spaced_with(self, rows: [List<Span>]) -> Bool {
   first = if @corner is some(corner) { [corner] + @headings } else { copy @headings }
   lines = [first] + rows
   lines.all(spans => spans[0].start == first[0].start and spacing.gaps(spans).all(gap => gap == 2))
@@ -68,15 +68,27 @@ fn Top.columns_of(self, spans: [Span], margin_end: Int) -> List<Int>? {
   [0] + places.map(place => place + 1)
 }
 
-// The heading that each figure belongs to.
+// The heading that each figure belongs to. The first exits outrank the later ones, so their order
+// matters.
 fn Top.place(self, run: Run, margin_end: Int) -> List<Int>? {
   in_order = spacing.in_order(run.figures)
 
-  // More figures than headings are refused later, with their line.
-  if run.figures.size > @headings.size or @is_packed(run, widest_gap: 1) { return in_order }
+  // Too many figures are refused later, and that message names their line.
+  if run.figures.size > @headings.size { return in_order }
+
+  // Single spaces show no places. Such a row lines up with headings only by chance, which the next
+  // exit would hold against it.
+  if @is_packed(run, widest_gap: 1) { return in_order }
+
+  // Such a row often has a figure for every heading, so the next exit would take it in order, and
+  // give each figure the heading before the one that it's squarely under.
   if @starts_over_the_labels(run) { return none }
+
+  // Figures that have only drifted may touch the wrong headings, so this comes before their places.
   if @must_be_in_order(run) { return in_order }
 
+  // Only now do places decide. Each of the remaining exits refuses, so they could come in any
+  // order.
   reaches = run.figures.map(figure => @reach(figure))
   places = try earliest_places(reaches)
   if @is_passed_by(run.figures[run.figures.size - 1]) { return none }
@@ -110,7 +122,7 @@ fn Top.must_be_in_order(self, run: Run) -> Bool {
     return not is_pushed_on or @is_narrower_than(run.figures)
   }
 
-  // Headings that were just typed say nothing of places, and no gap is as wide as a column.
+  // Headings with no wide gap say nothing of places, and no gap is as wide as a column.
   step = steps(run.figures).min() else return false
   spacing.gaps(@headings).all(gap => gap < narrowest_hole)
     and @is_narrower_than(run.figures)

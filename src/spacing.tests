@@ -155,6 +155,11 @@ test "typed rows are read in order, wherever their figures happen to fall" {
   expect cells_of("AY 2021 2022 2023/100 110 120/150 160") == "100,110,120/150,160,-"
 }
 
+test "under headings that start over the labels, only a row with single spaces is read in order" {
+  expect cells_of("0    1/2020 8 10/2021 4") == "8,10/4,-"
+  expect cells_of("2020  2021/2020  8  84/2021    115") fails BadTable { .. }
+}
+
 test "typed headings may list the future above rows that line up" {
   expect cells_of("AY 1 2 3 4/2021   100   150   175/2022    90   160")
     == "100,150,175,-/90,160,-,-"
