@@ -73,19 +73,19 @@ pub fn parse(text: Str, choices: Choices) -> Edition {
   // Unless the user moves it, the titles' year holds, so no figure is for a later one.
   claim if succeeds
       and choices.as_of is none
-      and grid.parse(text) returns lines
-      and Sheet(lines) returns table
-      and titles.as_of(lines.titles + [table.corner] + lines.footnotes) is some(year) {
+      and grid.parse(text) returns source
+      and Sheet(source) returns contents
+      and titles.as_of(source.titles + [contents.corner] + source.footnotes) is some(year) {
     result.triangle.as_of == year
   }
 
   // With no choice, a table that allows two layouts gets a question, and no triangle.
   claim if choices.layout is none
-      and grid.parse(text) returns lines
-      and Sheet(lines) returns table {
+      and grid.parse(text) returns source
+      and Sheet(source) returns contents {
     every one: Layout {
       every other: Layout {
-        if one != other and allows(table, one) and allows(table, other) {
+        if one != other and allows(contents, one) and allows(contents, other) {
           fails Question { topic: :layout, .. }
         }
       }
@@ -93,8 +93,8 @@ pub fn parse(text: Str, choices: Choices) -> Edition {
   }
 
   // The triangle has the table's figures, in the layout and of the kind that the edition names.
-  claim if succeeds and grid.parse(text) returns lines and Sheet(lines) returns table {
-    reading = layout.read_as(table, result.layout)
+  claim if succeeds and grid.parse(text) returns source and Sheet(source) returns contents {
+    reading = layout.read_as(contents, result.layout)
     cells = reading.staircase(find_first_year(reading, choices.first_year))
     result.triangle.is_read_from(cells, result.basis)
   }
@@ -110,23 +110,11 @@ pub fn parse(text: Str, choices: Choices) -> Edition {
   reading = choose_reading(contents, choices.layout)
   first_year = find_first_year(reading, choices.first_year)
   staircase = reading.staircase(first_year)
-
   as_of = find_as_of(staircase, choices.as_of, captions)
+  (basis, is_basis_assumed) = find_basis(staircase, as_of, choices.amounts, captions)
 
-  stated = choices.amounts else titles.basis(captions)
-  basis = stated else assumed_basis(staircase, captions)
   triangle = Triangle(staircase, as_of, basis) catch misfit {
     fail BadTable { reason: "as of {as_of}, {reading.explain(misfit, first_year)}" }
-  }
-
-  // This comes after the shape is checked, or zeros in the future would count as falls.
-  if choices.amounts is none
-      and not titles.state_basis_plainly(captions)
-      and go_against(staircase, basis) {
-    fail Question {
-      topic: :amounts,
-      text: "Its figures go against its titles. Are they running totals or yearly payments?",
-    }
   }
 
   if basis == :yearly
@@ -141,39 +129,39 @@ pub fn parse(text: Str, choices: Choices) -> Edition {
     triangle,
     layout: reading.layout,
     basis,
-    is_basis_assumed: stated is none,
+    is_basis_assumed,
     has_side_headings: not contents.down.headings.is_empty(),
     has_top_headings: not contents.across.headings.is_empty(),
   }
 }
 
-fn allows(source: Sheet, wanted: Layout) -> Bool {
-  _ = layout.read_as(source, wanted) catch _ { return false }
+fn allows(contents: Sheet, wanted: Layout) -> Bool {
+  _ = layout.read_as(contents, wanted) catch _ { return false }
   true
 }
 
-fn choose_reading(source: Sheet, choice: Layout?) -> Reading {
+fn choose_reading(contents: Sheet, choice: Layout?) -> Reading {
   // The reading is the one that the user chose, or else the only one that the table allows.
   claim if succeeds and choice is some(chosen) { result.layout == chosen }
   claim if succeeds and choice is none {
-    every other: Layout { allows(source, other) == (other == result.layout) }
+    every other: Layout { allows(contents, other) == (other == result.layout) }
   }
 
-  claim if succeeds { result == layout.read_as(source, result.layout) }
+  claim if succeeds { result == layout.read_as(contents, result.layout) }
 
   // It asks exactly when there's a choice to make, and refuses only a table that has no reading.
   claim (fails Question { topic: :layout, .. })
-    == (choice is none and Layout.all.count(each => allows(source, each)) > 1)
+    == (choice is none and Layout.all.count(each => allows(contents, each)) > 1)
   claim (fails BadTable)
-    == every each: Layout { (choice else each) != each or not allows(source, each) }
+    == every each: Layout { (choice else each) != each or not allows(contents, each) }
 
   if choice is some(chosen) {
-    return layout.read_as(source, chosen) catch mismatch { fail refusal([mismatch]) }
+    return layout.read_as(contents, chosen) catch mismatch { fail refusal([mismatch]) }
   }
 
   var readings = List<Reading>(), mismatches = List<Mismatch>()
   for candidate in Layout.all {
-    readings.push(layout.read_as(source, candidate) catch mismatch {
+    readings.push(layout.read_as(contents, candidate) catch mismatch {
       mismatches.push(mismatch)
       continue
     })
@@ -254,26 +242,44 @@ fn find_as_of(staircase: Staircase, choice: Year?, captions: [Text]) -> Int {
   as_of
 }
 
-// Yearly payments tail off, so figures that never fall are taken for running totals. Those that do
-// fall may be either, since a recovery lowers a total. Nothing is assumed against an unclear title.
-fn assumed_basis(staircase: Staircase, captions: [Text]) -> Basis {
+// Returns the kind of figure, and whether it's only assumed.
+fn find_basis(staircase: Staircase, as_of: Int, choice: Basis?, captions: [Text]) -> (Basis, Bool) {
+  claim if choice is some(chosen) { succeeds and result == (chosen, false) }
+
+  if choice is some(chosen) { return (chosen, false) }
+
+  if titles.basis(captions) is some(titled) {
+    // Zeros in the future would count as falls, so a table that doesn't fit is left to be refused.
+    is_disputed = not titles.state_basis_plainly(captions)
+      and count_steps(staircase).go_against(titled)
+      and staircase.fits_year(as_of)
+    if not is_disputed { return (titled, false) }
+
+    fail Question {
+      topic: :amounts,
+      text: "Its figures go against its titles. Are they running totals or yearly payments?",
+    }
+  }
+
+  // Yearly payments tail off, so figures that never fall are taken for running totals. Those that
+  // do fall may be either, since a recovery lowers a total. Nothing is assumed against an unclear
+  // title.
   if titles.mention_basis(captions) or count_steps(staircase).falls > 0 {
     fail Question { topic: :amounts, text: "Are its figures running totals or yearly payments?" }
   }
 
-  :running
-}
-
-fn go_against(staircase: Staircase, basis: Basis) -> Bool {
-  steps = count_steps(staircase)
-  match basis {
-    :running => steps.falls > steps.rises
-    :yearly => steps.rises > 0 and steps.falls == 0
-  }
+  (:running, true)
 }
 
 // How often a figure is above or below the one before it in its accident year.
 data Steps { rises: Int = 0, falls: Int = 0 }
+
+fn Steps.go_against(self, basis: Basis) -> Bool {
+  match basis {
+    :running => @falls > @rises
+    :yearly => @rises > 0 and @falls == 0
+  }
+}
 
 fn count_steps(staircase: Staircase) -> Steps {
   var steps = Steps {}

@@ -140,6 +140,17 @@ fn Staircase.first_years(self, is_blank: Bool) -> List<Int> {
   years
 }
 
+// Whether it makes a Triangle whose latest calendar year is `as_of`.
+pub fn Staircase.fits_year(self, as_of: Int) -> Bool {
+  claim result == every i, cells in @cells { fits(cells, @columns, @start(i), as_of) }
+
+  every i, cells in @cells {
+    every column, cell in cells {
+      (cell is none) == (@columns.period(column, @start(i), as_of) is none)
+    }
+  }
+}
+
 // A cell that breaks the staircase.
 pub data Misfit { accident_year: Int, column: Int, kind: MisfitKind }
 pub type MisfitKind = blank_in_past(Period) | figure_in_future | figure_before_accident
