@@ -1,8 +1,8 @@
 // The comparison of two editions, for a person to read.
-import ./alignment { Stretch, Sum }
+import ./alignment { Status, Stretch, Sum }
 import ./amounts { Amount, format }
 import ./basis { Basis }
-import ./comparison { AccidentYear, counterparts }
+import ./comparison { AccidentYear, Movement, counterparts }
 import ./drawing
 import ./prior
 import ./tolerance { Tolerance }
@@ -39,7 +39,9 @@ fn marked_triangle(earlier: Triangle, later: Triangle, shown: Basis, tolerance: 
     "{format(figure.amount(shown))}{mark.sign}"
   })
 
-  for edit heading in rows[0][1..] { heading.add(" ") }  // to stand over the digits, not the marks
+  // Each figure ends in its mark. The headings have none, and nor has a restart's 000, which is the
+  // oldest row's first cell. A space in the mark's place keeps them in line with the digits.
+  for edit heading in rows[0][1..] { heading.add(" ") }
   if later.rows[0].restarts() { rows[1][1].add(" ") }
 
   title = "{shown.title} as of {later.as_of}, against the edition of {earlier.as_of}"
@@ -85,41 +87,55 @@ fn signed(amount: Amount) -> Text {
   if amount.sign() > 0 { "+{format(amount)}" } else { format(amount) }
 }
 
-// The rarer kinds of movement get a column only if they occur, and rounding only if a row wouldn't
-// add up without it.
-data RareColumns { unseparated: Bool, added_or_dropped: Bool, rounding: Bool }
+// The columns of "Total paid" that lead from the earlier total to the later, in their order.
+table Part         | heading: Str {
+  rewritten        | "Rewritten"
+  new_payments     | "New payments"
+  unseparated      | "Unseparated"
+  added_or_dropped | "Added or dropped"
+  rounding         | "Rounding"
+}
+
+fn Part.amount(self, moved: Movement) -> Amount {
+  match self {
+    :rewritten => moved.rewritten
+    :new_payments => moved.new_payments
+    :unseparated => moved.unseparated
+    :added_or_dropped => moved.added_or_dropped
+    :rounding => moved.rounding
+  }
+}
+
+// The rarer parts get a column only if they occur, and rounding only if a row wouldn't add up
+// without it.
+fn Part.is_shown(self, years: [AccidentYear]) -> Bool {
+  match self {
+    :rewritten | :new_payments => true
+    :unseparated => occurs(:unseparated, years)
+    :added_or_dropped => occurs(:added, years) or occurs(:dropped, years)
+    :rounding => occurs(:rounding, years)
+      and years.any(each => not comparison.movement(each.stretches).rounding.is_zero())
+  }
+}
+
+fn occurs(status: Status, years: [AccidentYear]) -> Bool {
+  years.any(year => year.stretches.any(stretch => stretch.status == status))
+}
 
 fn summary(years: [AccidentYear]) -> Text {
-  all = years.flat_map(each => copy each.stretches)
-  rare = RareColumns {
-    unseparated: all.any(stretch => stretch.status == :unseparated),
-    added_or_dropped: all.any(stretch => stretch.status is :added | :dropped),
-    rounding: all.any(stretch => stretch.status == :rounding)
-      and years.any(each => not comparison.movement(each.stretches).rounding.is_zero()),
-  }
-
-  var headings: List<Text> = ["Accident year", "Earlier", "Rewritten", "New payments"]
-  if rare.unseparated { headings.push("Unseparated") }
-  if rare.added_or_dropped { headings.push("Added or dropped") }
-  if rare.rounding { headings.push("Rounding") }
-  headings.push("Later")
-
+  parts = Part.all.filter(each => each.is_shown(years))
+  headings: List<Text> =
+    ["Accident year", "Earlier"] + parts.map(each => copy each.heading) + ["Later"]
   rows = [headings]
-    + years.map(each => summary_row(each.name(), each.stretches, rare))
-    + [summary_row("All", all, rare)]
+    + years.map(each => summary_row(each.name(), each.stretches, parts))
+    + [summary_row("All", years.flat_map(each => copy each.stretches), parts)]
   "Total paid\n{drawing.aligned(rows)}"
 }
 
 // An edition that has no figures for the year gets a blank, and not a zero.
-fn summary_row(label: Str, stretches: [Stretch], rare: RareColumns) -> List<Text> {
+fn summary_row(label: Str, stretches: [Stretch], parts: [Part]) -> List<Text> {
   moved = comparison.movement(stretches)
   earlier = if stretches.any(each => each.earlier is not none) { format(moved.earlier) } else { "" }
   later = if stretches.any(each => each.later is not none) { format(moved.later) } else { "" }
-
-  var row: List<Text> = [label, earlier, signed(moved.rewritten), signed(moved.new_payments)]
-  if rare.unseparated { row.push(signed(moved.unseparated)) }
-  if rare.added_or_dropped { row.push(signed(moved.added_or_dropped)) }
-  if rare.rounding { row.push(signed(moved.rounding)) }
-  row.push(later)
-  row
+  [Text(label), earlier] + parts.map(each => signed(each.amount(moved))) + [later]
 }
