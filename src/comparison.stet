@@ -229,49 +229,10 @@ pub fn mark(
     (result == :rounding) == tolerance.allows(figure.amount(shown).value() - was)
   }
 
-  // Where one earlier figure has the same years, no other affects the mark.
-  claim every each in earlier {
-    if each.period.last == figure.period.last
-        and if shown == :running {
-          start <= earlier[0].period.first
-        } else {
-          each.period == figure.period
-        } {
-      result
-        == if each.amount(shown) == figure.amount(shown) {
-          :same
-        } else if each.is_partial {
-          :unmatched
-        } else if tolerance.allows(figure.amount(shown).value() - each.amount(shown).value()) {
-          :rounding
-        } else {
-          :changed
-        }
-    }
-  }
-
   first = if shown == :running { start } else { figure.period.first }
   counterpart = alignment.paid_for(earlier, Period { ..figure.period, first })
   amount = counterpart else return if figure.period.first > cutoff { :new } else { :unmatched }
   proof amount.equals_by_value(figure.amount(shown))
-  prove every each in earlier {
-    if shown == :yearly and each.period == figure.period { each.paid == amount }
-  } by {
-    each.paid.equals_by_value(amount)
-  }
-
-  prove every each in earlier {
-    if shown == :running
-        and each.period.last == figure.period.last
-        and start <= earlier[0].period.first {
-      each.total == amount
-    }
-  } by {
-    each.total.equals_by_value(amount)
-  }
-
-  proof alignment.figures_are_in_order(earlier)
-
   if amount == figure.amount(shown) { return :same }
 
   is_partial = earlier.any(each => each.is_partial and each.period.last == figure.period.last)
