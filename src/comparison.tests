@@ -1,6 +1,6 @@
 import big
-import ./books { Book, Style }
-import ./editions { Restatement, Rounding, next_edition, published }
+import ./helpers/editions { Restatement, Rounding, next_edition, published }
+import ./models/books { Book, Style }
 import ./tolerance { exact }
 
 fn whole(n: Int) -> Amount { big.Integer.from_int(n * 100) }

@@ -2,8 +2,8 @@
 import server/scenarios {
   CommandResult, HostProcess, becomes_true, read_file, run_command, start_command, write_file,
 }
-import ./books { Book, Omissions, Style }
-import ./editions
+import ./helpers/editions
+import ./models/books { Book, Omissions, Style }
 
 const paid_2023 = """
   Cumulative paid claims

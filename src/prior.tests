@@ -1,10 +1,10 @@
 // Comparisons with a Prior row, against the model's books.
 import ./basis { Basis }
-import ./books { Book, Style }
 import ./comparison
 import ./edition { Choices }
-import ./editions { Restatement, Rounding, next_edition }
-import ./priors { Line, Prior, Printing }
+import ./helpers/editions { Restatement, Rounding, next_edition }
+import ./models/books { Book, Style }
+import ./models/printings { Line, Prior, Printing }
 import ./records
 import ./report
 import ./tolerance { exact }

@@ -1,13 +1,13 @@
 import ./bad_table { BadTable }
 import ./basis { Basis }
-import ./books {
+import ./drawing
+import ./edition { Choices, Question, Year }
+import ./helpers/editions { true_layout }
+import ./models/books {
   Book, Omissions, Separator, Style, has_lone_heading, has_side_headings, has_top_headings,
   writable,
 }
-import ./drawing
-import ./edition { Choices, Question, Year }
-import ./editions { true_layout }
-import ./priors { Prior, Printing }
+import ./models/printings { Prior, Printing }
 
 fn expected_records(book: Book, style: Style) -> List<Text> {
   var lines = List<Text>()

@@ -1,6 +1,6 @@
 // What compare prints and saves, against the model's books.
-import ./books { Book, Style }
-import ./editions { Restatement, Rounding, next_edition, published }
+import ./helpers/editions { Restatement, Rounding, next_edition, published }
+import ./models/books { Book, Style }
 import ./records
 
 // Two editions of the same books.

@@ -1,9 +1,9 @@
 // Spaced tables, set in every way, against the same cells between commas.
 import ./amounts
 import ./bad_table { BadTable }
-import ./books { Book, Few, Omissions, Style }
 import ./edition { Choices, Question, Year }
 import ./grid
+import ./models/books { Book, Few, Omissions, Style }
 import ./records
 import ./sheet { Sheet }
 

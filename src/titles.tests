@@ -1,8 +1,8 @@
 // What titles say, tried on whole tables.
 import ./bad_table { BadTable }
-import ./books { Book, Omissions, Style }
 import ./drawing
 import ./edition { Choices, Question, Year }
+import ./models/books { Book, Omissions, Style }
 
 // Spaces, and punctuation from ASCII and beyond.
 fn marks() -> List<Text> {

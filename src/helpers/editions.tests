@@ -1,10 +1,10 @@
 // Editions of the model's books, as the program reads them.
 import big
-import ./books { Book, Few, Omissions, Style }
-import ./edition { Choices }
-import ./layout { Layout }
-import ./tolerance { Tolerance }
-import ./triangle { Triangle }
+import ../edition { Choices }
+import ../layout { Layout }
+import ../models/books { Book, Few, Omissions, Style }
+import ../tolerance { Tolerance }
+import ../triangle { Triangle }
 
 // The layout is given, so that a table with a single figure can be read too.
 pub fn published(book: Book, style: Style) -> Triangle {
