@@ -1,42 +1,32 @@
-// A slash ends a line.
-fn edition(text: Str, choices: Choices = Choices {}) -> Edition {
-  parse(text.replace("/", "\n"), choices)
-}
-
-// Each figure's years and running total, with a slash between accident years.
-fn totals(read: Edition) -> Text {
-  read.triangle.rows
-    .map(row => row.figures.map(each => "{each.period}:{amounts.format(each.total)}").join(" "))
-    .join("/")
-}
+import ./helpers/reading { read, totals, why_refused }
 
 test "two orientations need a choice, and each gives its own figures" {
-  expect edition("5,7/6", Choices { first_year: 2021 }) fails Question { topic: :layout, .. }
-  expect totals(edition("5,7/6", Choices { layout: :left, first_year: 2021 }))
+  expect read("5,7\n6", Choices { first_year: 2021 }) fails Question { topic: :layout, .. }
+  expect totals(read("5,7\n6", Choices { layout: :left, first_year: 2021 }))
     == "2021:5 2022:7/2022:6"
-  expect totals(edition("5,7/6", Choices { layout: :transposed_left, first_year: 2021 }))
+  expect totals(read("5,7\n6", Choices { layout: :transposed_left, first_year: 2021 }))
     == "2021:5 2022:6/2022:7"
 }
 
 test "a choice that the table rules out is refused" {
-  expect edition(",1,2/2021,5,7/2022,6", Choices { layout: :transposed_left }) fails BadTable { .. }
-  expect edition(",1,2/2021,5,7/2022,6", Choices { first_year: 2020 }) fails BadTable { .. }
+  expect read(",1,2\n2021,5,7\n2022,6", Choices { layout: :transposed_left }) fails BadTable { .. }
+  expect read(",1,2\n2021,5,7\n2022,6", Choices { first_year: 2020 }) fails BadTable { .. }
 }
 
 test "numbered accident years need their first year" {
-  expect edition(",12,24/1,5,7/2,6") fails Question { topic: :first_year, .. }
+  expect read(",12,24\n1,5,7\n2,6") fails Question { topic: :first_year, .. }
 }
 
 test "figures that fall need to be named" {
-  expect edition(",1,2/2021,5,3/2022,6") fails Question { topic: :amounts, .. }
-  expect totals(edition("Incremental/,1,2/2021,5,3/2022,6")) == "2021:5 2022:8/2022:6"
-  expect totals(edition("Incremental/,1,2/2021,5,3/2022,6", Choices { amounts: :running }))
+  expect read(",1,2\n2021,5,3\n2022,6") fails Question { topic: :amounts, .. }
+  expect totals(read("Incremental\n,1,2\n2021,5,3\n2022,6")) == "2021:5 2022:8/2022:6"
+  expect totals(read("Incremental\n,1,2\n2021,5,3\n2022,6", Choices { amounts: :running }))
     == "2021:5 2022:3/2022:6"
-  expect edition(",1,2/2021,5,7/2022,6").is_basis_assumed
+  expect read(",1,2\n2021,5,7\n2022,6").is_basis_assumed
 }
 
 test "a title that denies running totals doesn't give them" {
-  expect totals(edition("Paid (not running totals)/,1,2/2021,100,50/2022,110"))
+  expect totals(read("Paid (not running totals)\n,1,2\n2021,100,50\n2022,110"))
     == "2021:100 2022:150/2022:110"
 }
 
@@ -59,17 +49,17 @@ test "figures that a title denies or only mentions are never assumed" {
     "Paid instead of _",
     "_: no",
   ).replace("_", name)
-  read = edition("# {title}/,1,2/2021,5,{each(3, 7)}/2022,6") catch Question(question) {
+  found = read("# {title}\n,1,2\n2021,5,{each(3, 7)}\n2022,6") catch Question(question) {
     expect question.topic == :amounts
     return
   }
 
-  expect read.basis != kind and not read.is_basis_assumed
+  expect found.basis != kind and not found.is_basis_assumed
 }
 
 test "zeros in future cells aren't taken for figures" {
-  expect edition(",1,2/2021,5,7/2022,6,0") fails Question { topic: :as_of, .. }
-  expect edition(",1,2/2021,5,7/2022,6,0", Choices {
+  expect read(",1,2\n2021,5,7\n2022,6,0") fails Question { topic: :as_of, .. }
+  expect read(",1,2\n2021,5,7\n2022,6,0", Choices {
     as_of: 2022,
     amounts: :yearly,
   }) fails BadTable { reason: "as of 2022, line 3, column 3 has a figure, but is in the future" }
@@ -77,129 +67,124 @@ test "zeros in future cells aren't taken for figures" {
 
 test "a written 0 is a figure, unless a title or a choice puts it in the future" {
   choices = Choices { layout: :left, amounts: :yearly, first_year: 2021 }
-  expect totals(edition("5,0,0", choices)) == "2021:5 2022:5 2023:5"
-  expect edition("5,0,0", Choices { ..choices, as_of: 2021 }) fails BadTable {
+  expect totals(read("5,0,0", choices)) == "2021:5 2022:5 2023:5"
+  expect read("5,0,0", Choices { ..choices, as_of: 2021 }) fails BadTable {
     reason: "as of 2021, line 1, column 2 has a figure, but is in the future",
   }
 
-  expect edition("# as of 2022/5,0,0", choices) fails BadTable {
+  expect read("# as of 2022\n5,0,0", choices) fails BadTable {
     reason: "as of 2022, line 2, column 3 has a figure, but is in the future",
   }
 }
 
 test "a lump ends with the edition" {
-  expect totals(edition(",1,2+/2020,4,9/2021,5,7/2022,6"))
+  expect totals(read(",1,2+\n2020,4,9\n2021,5,7\n2022,6"))
     == "2020:4 2021-2022:9/2021:5 2022:7/2022:6"
-  expect edition(",1,2+/2020,4,9/2021,5,7") fails Question { topic: :as_of, .. }
-  expect totals(edition("# as of 2023/,1,2+/2020,4,9/2021,5,7"))
+  expect read(",1,2+\n2020,4,9\n2021,5,7") fails Question { topic: :as_of, .. }
+  expect totals(read("# as of 2023\n,1,2+\n2020,4,9\n2021,5,7"))
     == "2020:4 2021-2023:9/2021:5 2022-2023:7"
 }
 
 test "a title's full date isn't taken for the latest calendar year" {
-  expect edition("# as of 2025.03.31/,1,2+/2020,4,9/2021,5,7") fails Question { topic: :as_of, .. }
+  expect read("# as of 2025.03.31\n,1,2+\n2020,4,9\n2021,5,7") fails Question { topic: :as_of, .. }
 }
 
 test "future rows and columns may be listed" {
   expect totals(
-    edition(each(",1,2,3/2021,5,7/2022,6/2023", ",2021,2022,2023/2021,5,7/2022,,6/2023"))
+    read(each(",1,2,3\n2021,5,7\n2022,6\n2023", ",2021,2022,2023\n2021,5,7\n2022,,6\n2023"))
   ) == "2021:5 2022:7/2022:6/"
 }
 
-test "a first edition has one figure" { expect totals(edition("AY,1/2021,5")) == "2021:5" }
+test "a first edition has one figure" { expect totals(read("AY,1\n2021,5")) == "2021:5" }
 
 test "calendar years that start late give totals, but not all payments" {
-  late = ",2021,2022/2020,4,9/2021,5,7/2022,,6"
-  expect totals(edition(late)) == "2020-2021:4 2022:9/2021:5 2022:7/2022:6"
-  expect edition(late, Choices { amounts: :yearly }) fails BadTable { .. }
-  expect totals(edition(",2021 & prior,2022/2020,4,9/2021,5,7/2022,,6", Choices {
+  late = ",2021,2022\n2020,4,9\n2021,5,7\n2022,,6"
+  expect totals(read(late)) == "2020-2021:4 2022:9/2021:5 2022:7/2022:6"
+  expect read(late, Choices { amounts: :yearly }) fails BadTable { .. }
+  expect totals(read(",2021 & prior,2022\n2020,4,9\n2021,5,7\n2022,,6", Choices {
     amounts: :yearly,
   })) == "2020-2021:4 2022:13/2021:5 2022:12/2022:6"
 }
 
-fn why_refused(text: Str, choices: Choices = Choices {}) -> Text {
-  edition(text, choices).layout.word catch BadTable(bad) { bad.reason }
-}
-
 test "a lump of accident years is refused as such, unless it's a Prior row" {
-  expect why_refused(",2021,2022/2019-2020,3,4/2021,5,7/2022,,6")
+  expect why_refused(",2021,2022\n2019-2020,3,4\n2021,5,7\n2022,,6")
     .contains("as right: accident years can't be lumped together")
-  expect totals(edition(",2021,2022/2020 & prior,3,4/2021,5,7/2022,,6"))
+  expect totals(read(",2021,2022\n2020 & prior,3,4\n2021,5,7\n2022,,6"))
     == "2021 & prior:3 2022:4/2021:5 2022:7/2022:6"
 }
 
 test "a Prior row's year has to agree with the next heading, and with a choice" {
-  expect why_refused(",2021,2022/{each(2019, 2021)} & prior,3,4/2021,5,7/2022,,6")
+  expect why_refused(",2021,2022\n{each(2019, 2021)} & prior,3,4\n2021,5,7\n2022,,6")
     .contains("as right: accident year 2021 can't follow")
-  expect why_refused(",2021/2020 & prior,3/2021,5", Choices { first_year: 2021 })
+  expect why_refused(",2021\n2020 & prior,3\n2021,5", Choices { first_year: 2021 })
     == "its oldest accident year is 2020 & prior, and not 2021"
 }
 
 test "a Prior row is refused without calendar headings" {
   text = each(
-    "AY,1,2,3/<=2020,3,4,5/2021,5,7/2022,6",
-    "AY,12,24,36/<=2020,3,4,5/2021,,5,7/2022,,,6",
-    "Age,<=2020,2021,2022/1,3,5,6/2,4,7/3,5",
-    "<=2020,300,400/2021,500,700/2022,,600",
+    "AY,1,2,3\n<=2020,3,4,5\n2021,5,7\n2022,6",
+    "AY,12,24,36\n<=2020,3,4,5\n2021,,5,7\n2022,,,6",
+    "Age,<=2020,2021,2022\n1,3,5,6\n2,4,7\n3,5",
+    "<=2020,300,400\n2021,500,700\n2022,,600",
   ).replace("<=2020", each("<=2020", "Prior"))
   expect why_refused(text).contains("a Prior row has no ages, so it needs calendar headings")
 }
 
 test "a Prior row's yearly payments need a first column that holds all earlier years" {
-  expect why_refused("Incremental/,{each("2021", "2015-2021")},2022/<=2020,3,4/2021,5,7/2022,,6")
-    == "its yearly payments start after accident year 2020 & prior does, so the totals are unknown"
+  expect why_refused(
+    "Incremental\n,{each("2021", "2015-2021")},2022\n<=2020,3,4\n2021,5,7\n2022,,6"
+  ) == "its yearly payments start after accident year 2020 & prior does, so the totals are unknown"
 }
 
 test "one column of lumped calendar years isn't taken for a Prior row" {
-  expect totals(edition(each(",2021 & prior/2020,4/2021,5", ",2021 & prior,2022/2020,4/2021,5")))
+  expect totals(read(each(",2021 & prior\n2020,4\n2021,5", ",2021 & prior,2022\n2020,4\n2021,5")))
     == "2020-2021:4/2021:5"
-  expect totals(edition(",2021 & prior/2020,0")) == "2020-2021:0"
-  expect totals(edition(",2021 & prior/2021,4/2022,5")) == "2021 & prior:4 2022:5"
+  expect totals(read(",2021 & prior\n2020,0")) == "2020-2021:0"
+  expect totals(read(",2021 & prior\n2021,4\n2022,5")) == "2021 & prior:4 2022:5"
 }
 
 test "with no headings, a row or column of blanks isn't skipped" {
-  text = each("100,150|n/a,n/a|120,170|130", "100,150|,|120,170|130", "-  50  70|-  60|-")
-  expect parse(text.replace("|", "\n"), Choices {
-    layout: :left,
-    amounts: :running,
-    first_year: 2021,
-  }) fails BadTable { .. }
+  text = each("100,150\nn/a,n/a\n120,170\n130", "100,150\n,\n120,170\n130", "-  50  70\n-  60\n-")
+  expect read(text, Choices { layout: :left, amounts: :running, first_year: 2021 }) fails BadTable {
+    ..,
+  }
 }
 
 test "the latest calendar year can't be after the last calendar heading" {
-  table = ",2021,2022/2021,5,7/2022,,6"
+  table = ",2021,2022\n2021,5,7\n2022,,6"
   (text, choices) =
-    each(("# as of 2023/{table}", Choices {}), (copy table, Choices { as_of: 2023 }))
-  expect edition(text, choices) fails BadTable {
+    each(("# as of 2023\n{table}", Choices {}), (copy table, Choices { as_of: 2023 }))
+  expect read(text, choices) fails BadTable {
     reason: "it's said to be as of 2023, but its calendar years end with 2022",
   }
 }
 
 test "Prior alone takes its year from the heading beside it, however narrow the table is" {
   text = each(
-    "AY,2021,2022/Prior,300,400/2021,500,700",
-    "AY 2021 2022/2021 500 700/prior 300 400",
-    "AY,CY2021,CY2022/Prior,300,400/AY2021,500,700",
-    "Paid Prior 2021/2021 300 500/2022 400 700",
-    "Paid, 2021, Prior/2021, 500, 300/2022, 700, 400",
-    "2021 & prior,2022/Prior,300,400/2021,500,700",
-    "Prior 2021/2021 300 500/2022 400 700",
-    "Accident year Prior  2021/2021            300   500/2022            400   700",
+    "AY,2021,2022\nPrior,300,400\n2021,500,700",
+    "AY 2021 2022\n2021 500 700\nprior 300 400",
+    "AY,CY2021,CY2022\nPrior,300,400\nAY2021,500,700",
+    "Paid Prior 2021\n2021 300 500\n2022 400 700",
+    "Paid, 2021, Prior\n2021, 500, 300\n2022, 700, 400",
+    "2021 & prior,2022\nPrior,300,400\n2021,500,700",
+    "Prior 2021\n2021 300 500\n2022 400 700",
+    "Accident year Prior  2021\n2021            300   500\n2022            400   700",
   )
-  expect totals(edition(text)) == "2021 & prior:300 2022:400/2021:500 2022:700"
-  expect totals(edition("AY,2021/Prior,1/2021,5")) == "2021 & prior:1/2021:5"
+  expect totals(read(text)) == "2021 & prior:300 2022:400/2021:500 2022:700"
+  expect totals(read("AY,2021\nPrior,1\n2021,5")) == "2021 & prior:1/2021:5"
 }
 
 test "Prior is refused anywhere but beside the oldest accident year" {
-  expect edition(
+  expect read(
     each(
-      "AY,2021,2022/Prior,3,4",
-      "AY,2021,2022/2020,3,4/Prior,3,4/2021,5,7",
-      "AY,2021,2022/2020,3,4/2021,5,7/Prior,3,4",
-      "AY,2021,2022/Prior,3,4/Prior,3,4/2021,5,7",
-      "AY,2021,2022/Prior,3,4/2020 & prior,3,4/2021,5,7",
-      "AY,1,2/Prior,3,4/1,5,7/2,6",
-      "AY,Prior,2022/2020,4,9/2021,5,7/2022,,6",
-      "AY,2021,2022/Prior,3,4/CY2021,5,7/CY2022,,6",
+      "AY,2021,2022\nPrior,3,4",
+      "AY,2021,2022\n2020,3,4\nPrior,3,4\n2021,5,7",
+      "AY,2021,2022\n2020,3,4\n2021,5,7\nPrior,3,4",
+      "AY,2021,2022\nPrior,3,4\nPrior,3,4\n2021,5,7",
+      "AY,2021,2022\nPrior,3,4\n2020 & prior,3,4\n2021,5,7",
+      "AY,1,2\nPrior,3,4\n1,5,7\n2,6",
+      "AY,Prior,2022\n2020,4,9\n2021,5,7\n2022,,6",
+      "AY,2021,2022\nPrior,3,4\nCY2021,5,7\nCY2022,,6",
     )
   ) fails BadTable { .. }
 }
@@ -207,42 +192,42 @@ test "Prior is refused anywhere but beside the oldest accident year" {
 test "a title or a corner may still say Prior" {
   title = each("Prior", "Prior year's claims", "Prior 2023", "Paid prior to 2023", "Motor, prior")
   top = each("AY 1 2 3", "Prior 1 2 3", "Paid prior 1 2 3", "     1 2 3")
-  expect totals(edition("{title}/{top}/2021 5 7 8/2022 6 9/2023 4"))
+  expect totals(read("{title}\n{top}\n2021 5 7 8\n2022 6 9\n2023 4"))
     == "2021:5 2022:7 2023:8/2022:6 2023:9/2023:4"
   expect totals(
-    edition("{title}/{each("Prior", "AY", "    ")}  2021  2022/2021     5     7/2022           6")
+    read("{title}\n{each("Prior", "AY", "    ")}  2021  2022\n2021     5     7\n2022           6")
   ) == "2021:5 2022:7/2022:6"
 }
 
 test "a zero in a Prior row's first cell is a restart, and any other zero is a figure" {
   zero = each("000", "0", "0.00", "(0)", "-0")
-  expect totals(edition(",2021,2022,2023/Prior,{zero},0,4/2021,0,7,8"))
+  expect totals(read(",2021,2022,2023\nPrior,{zero},0,4\n2021,0,7,8"))
     == "2022:0 2023:4/2021:0 2022:7 2023:8"
-  expect edition(",2021,2022/Prior,XXX,4/2021,5,7") fails BadTable { .. }
+  expect read(",2021,2022\nPrior,XXX,4\n2021,5,7") fails BadTable { .. }
 }
 
 test "a restart needs no lumped heading, though the next row's payments may" {
-  expect totals(edition("Incremental/,2021,2022,2023/Prior,000,3,4/2021,5,2,1"))
+  expect totals(read("Incremental\n,2021,2022,2023\nPrior,000,3,4\n2021,5,2,1"))
     == "2022:3 2023:7/2021:5 2022:7 2023:8"
-  expect why_refused("Incremental/,2021,2022/Prior,000,3/2020,4,1/2021,5,2")
+  expect why_refused("Incremental\n,2021,2022\nPrior,000,3\n2020,4,1\n2021,5,2")
     == "its yearly payments start after accident year 2020 does, so the totals are unknown"
 }
 
 test "a recovery just after a restart isn't a fall" {
-  expect edition(",2021,2022/Prior,000,-4/2021,5,7").is_basis_assumed
+  expect read(",2021,2022\nPrior,000,-4\n2021,5,7").is_basis_assumed
 }
 
 test "Prior in a title or a corner of a narrow table isn't taken for a heading" {
   expect totals(
-    edition(each("Prior 2023/AY 2021 2022/1 5 6/2 7 -", "Prior 2023/2021 5 7/2022 6 -"))
+    read(each("Prior 2023\nAY 2021 2022\n1 5 6\n2 7 -", "Prior 2023\n2021 5 7\n2022 6 -"))
   ) == "2021:5 2022:7/2022:6"
-  expect totals(edition("Motor 2016/Prior  <=2022/2021        5/2022        6"))
+  expect totals(read("Motor 2016\nPrior  <=2022\n2021        5\n2022        6"))
     == "2021-2022:5/2022:6"
-  expect why_refused("Paid prior 2021/2021 5/2022 7").starts_with("line 1 may be a title")
+  expect why_refused("Paid prior 2021\n2021 5\n2022 7").starts_with("line 1 may be a title")
 }
 
 test "#N/A and an amount with a comma isn't skipped where commas seem to separate the cells" {
   text = "      _  (1,000.00)\n      0.00        0.00\n(1,000.00)        _"
   choices = Choices { layout: :transposed_left, amounts: :yearly, first_year: 2015 }
-  expect parse(text.replace("_", each("#N/A", " n/a")), choices) fails BadTable { .. }
+  expect read(text.replace("_", each("#N/A", " n/a")), choices) fails BadTable { .. }
 }

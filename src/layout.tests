@@ -1,7 +1,4 @@
-import ./grid
-
-// A slash ends a line.
-fn sheet_of(text: Str) -> Sheet { Sheet(grid.parse(text.replace("/", "\n"))) }
+import ./helpers/reading { sheet_of }
 
 fn allowed(text: Str) -> List<Layout> {
   source = sheet_of(text)
@@ -9,40 +6,45 @@ fn allowed(text: Str) -> List<Layout> {
 }
 
 test "years and ages allow one layout" {
-  expect allowed(",1,2/2021,5,7/2022,6") == [:left]
-  expect allowed(",1,2/2021,5,7/2022,,6") == [:right]
-  expect allowed(",2021,2022/1,5,6/2,7") == [:transposed_left]
-  expect allowed(",2021,2022/1,5,/2,7,6") == [:transposed_right]
+  expect allowed(",1,2\n2021,5,7\n2022,6") == [:left]
+  expect allowed(",1,2\n2021,5,7\n2022,,6") == [:right]
+  expect allowed(",2021,2022\n1,5,6\n2,7") == [:transposed_left]
+  expect allowed(",2021,2022\n1,5,\n2,7,6") == [:transposed_right]
 }
 
 test "the shape tells accident years from calendar years" {
-  expect allowed(",2021,2022/2021,5,7/2022,,6") == [:right]
-  expect allowed(",2021,2022/2021,5,/2022,7,6") == [:transposed_right]
+  expect allowed(",2021,2022\n2021,5,7\n2022,,6") == [:right]
+  expect allowed(",2021,2022\n2021,5,\n2022,7,6") == [:transposed_right]
 }
 
 test "a staircase with numbers or nothing on both sides can be read two ways" {
-  expect allowed(each("5,7/6", ",1,2/1,5,7/2,6", ",0,1/0,5,7/1,6", "5,7,8/6,9"))
+  expect allowed(each("5,7\n6", ",1,2\n1,5,7\n2,6", ",0,1\n0,5,7\n1,6", "5,7,8\n6,9"))
     == [:left, :transposed_left]
 }
 
 test "a name, months or a lump settles it" {
   expect allowed(
-    each("Origin\\Age,1,2/1,5,7/2,6", ",1,2/AY1,5,7/AY2,6", ",12,24/1,5,7/2,6", ",1,2+/1,5,7/2,6")
+    each(
+      "Origin\\Age,1,2\n1,5,7\n2,6",
+      ",1,2\nAY1,5,7\nAY2,6",
+      ",12,24\n1,5,7\n2,6",
+      ",1,2+\n1,5,7\n2,6",
+    )
   ) == [:left]
-  expect allowed(",1,2/Age 1,5,7/Age 2,6") == [:transposed_left]
+  expect allowed(",1,2\nAge 1,5,7\nAge 2,6") == [:transposed_left]
 }
 
 test "ages against calendar years aren't taken for another layout" {
-  expect allowed(each(",1,2/2021,5,/2022,6,7", ",2021,2022/1,5,6/2,,7")) == []
+  expect allowed(each(",1,2\n2021,5,\n2022,6,7", ",2021,2022\n1,5,6\n2,,7")) == []
 }
 
 test "right-aligned rows that may have lost their first years need headings" {
-  expect allowed("2020,4,9/2021,5,7/2022,,6") == []
-  expect allowed(",1,2/2020,4,9/2021,5,7/2022,,6") == [:right]
+  expect allowed("2020,4,9\n2021,5,7\n2022,,6") == []
+  expect allowed(",1,2\n2020,4,9\n2021,5,7\n2022,,6") == [:right]
 }
 
 test "a hole in the staircase is named" {
-  expect read_as(sheet_of(",1,2,3/2021,5,,8/2022,6,7/2023,9"), :left) fails Mismatch {
+  expect read_as(sheet_of(",1,2,3\n2021,5,,8\n2022,6,7\n2023,9"), :left) fails Mismatch {
     reason: "line 2, column 3 is blank, but isn't in the future (write 0 for a zero)",
     ..,
   }
@@ -92,7 +94,9 @@ test "every small shape allows just the layouts that could have drawn it" {
       List.filled_by(height, i => List.filled_by(width, j => ((bits >> (i * width + j)) & 1) == 1))
     var text = "Paid," + List.filled_by(width, j => "{first + j}").join(",")
     for i, row in shape {
-      text.add("/{first + i}," + row.map(is_filled => if is_filled { "500" } else { "" }).join(","))
+      text.add(
+        "\n{first + i}," + row.map(is_filled => if is_filled { "500" } else { "" }).join(",")
+      )
     }
 
     expected = Layout.all.filter(layout => match layout {

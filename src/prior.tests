@@ -193,9 +193,8 @@ test "moving accident years into the Prior row rewrites nothing" (any_pair: Pair
   expect not drawn[..drawn.size - 1].any(line => line.has('*') or line.has('~'))
 }
 
-// A slash ends a line.
 fn yearly(text: Str) -> Triangle {
-  edition.parse(text.replace("/", "\n"), Choices { amounts: :yearly, as_of: 2023 }).triangle
+  edition.parse(text, Choices { amounts: :yearly, as_of: 2023 }).triangle
 }
 
 fn statuses(earlier: Str, later: Str) -> List<Text> {
@@ -204,8 +203,8 @@ fn statuses(earlier: Str, later: Str) -> List<Text> {
 }
 
 test "a sum that the earlier edition lacks part of isn't rounding, however small the change" {
-  earlier = yearly("AY,1,2,3,4/2020,11,7,2,1")
-  later = yearly("AY,<=2020,2021,2022,2023/Prior,10,8,3,1/2022,,,30,9")
+  earlier = yearly("AY,1,2,3,4\n2020,11,7,2,1")
+  later = yearly("AY,<=2020,2021,2022,2023\nPrior,10,8,3,1\n2022,,,30,9")
   tolerance = Rounding.small(5).tolerance()
   years = comparison.compare(earlier, later, tolerance)
   expect years[0].stretches.map(each => each.status)
@@ -217,9 +216,9 @@ test "a sum that the earlier edition lacks part of isn't rounding, however small
 }
 
 test "payments that the earlier edition never showed aren't rewritten by moving their year" {
-  later = "AY,<=2020,2021,2022,2023/Prior,10,27,8,1/2022,,,30,9"
-  expect statuses("AY,1,2/2020,10,7/2021,20,6/2022,30,9", later)
+  later = "AY,<=2020,2021,2022,2023\nPrior,10,27,8,1\n2022,,,30,9"
+  expect statuses("AY,1,2\n2020,10,7\n2021,20,6\n2022,30,9", later)
     == ["2020 & prior unchanged", "2021 unchanged", "2022 unseparated", "2023 added"]
-  expect statuses("AY,1,2,3,4/2020,11,7,2,1", later)
+  expect statuses("AY,1,2,3,4\n2020,11,7,2,1", later)
     == ["2020 & prior rewritten", "2021 unseparated", "2022 unseparated", "2023 unchanged"]
 }

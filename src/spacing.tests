@@ -1,11 +1,9 @@
 // Spaced tables, set in every way, against the same cells between commas.
-import ./amounts
 import ./bad_table { BadTable }
 import ./edition { Choices, Question, Year }
-import ./grid
+import ./helpers/reading { figures, sheet_of }
 import ./models/books { Book, Few, Omissions, Style }
 import ./records
-import ./sheet { Sheet }
 
 type Edge = left | middle | right
 type Corner = apart | empty | one_space_off
@@ -119,70 +117,65 @@ test "however a table is spaced, and whichever column is empty, it's read as wit
   }
 }
 
-// A slash ends a line, both in the table and in its cells, which have their headings rising.
-fn cells_of(text: Str) -> Text {
-  rows = Sheet(grid.parse(text.replace("/", "\n"))).cells
-  rows
-    .map(row => row.map(cell => cell.amount.map(a => amounts.format(a)) else "-").join(","))
-    .join("/")
-}
-
 test "a figure that may belong to either of two headings is refused, and commas are suggested" {
   text = each(
-    "Age  2020  2021  2022  2023/12      1000  1100  1200/24      1500  1600",
-    "AY           1        2        3/2021             100      150/2022             110",
-    " AY 2016   2015/ 1        0",
+    "Age  2020  2021  2022  2023\n12      1000  1100  1200\n24      1500  1600",
+    "AY           1        2        3\n2021             100      150\n2022             110",
+    " AY 2016   2015\n 1        0",
   )
-  expect cells_of(text) fails BadTable {
+  expect sheet_of(text) fails BadTable {
     reason: "its spacing leaves it unclear which heading of line 1 each figure is under (put commas between the cells)",
   }
 }
 
 test "a figure under one heading isn't given another's, though they're as many" {
   text = each(
-    "AY    2020  2021  2022/12           100   110   120/24           150   160",
-    "AY      1     2     3/2021  100         175   180",
-    "AY            1     2     3/2021    5   100   150",
-    "2021  2022  2023/12    100   110   120/24    150   160",
+    "AY    2020  2021  2022\n12           100   110   120\n24           150   160",
+    "AY      1     2     3\n2021  100         175   180",
+    "AY            1     2     3\n2021    5   100   150",
+    "2021  2022  2023\n12    100   110   120\n24    150   160",
   )
-  expect cells_of(text) fails BadTable { .. }
+  expect sheet_of(text) fails BadTable { .. }
 }
 
 test "typed rows are read in order, wherever their figures happen to fall" {
   top = each("AY 1 2 3 4", "1 2 3 4", "Accident year   1   2   3   4", "AY  1  2  3  4")
-  expect cells_of("{top}/2021 10 5 20/2022 100 200/2023 7") == "10,5,20,-/100,200,-,-/7,-,-,-"
-  expect cells_of("AY  1  2  3  4/2021  63  64  31/2022  30  19") == "63,64,31,-/30,19,-,-"
-  expect cells_of("AY 2021 2022 2023/100 110 120/150 160") == "100,110,120/150,160,-"
+  expect figures(sheet_of("{top}\n2021 10 5 20\n2022 100 200\n2023 7"))
+    == "10,5,20,-/100,200,-,-/7,-,-,-"
+  expect figures(sheet_of("AY  1  2  3  4\n2021  63  64  31\n2022  30  19"))
+    == "63,64,31,-/30,19,-,-"
+  expect figures(sheet_of("AY 2021 2022 2023\n100 110 120\n150 160")) == "100,110,120/150,160,-"
 }
 
 test "under headings that start over the labels, only a row with single spaces is read in order" {
-  expect cells_of("0    1/2020 8 10/2021 4") == "8,10/4,-"
-  expect cells_of("2020  2021/2020  8  84/2021    115") fails BadTable { .. }
+  expect figures(sheet_of("0    1\n2020 8 10\n2021 4")) == "8,10/4,-"
+  expect sheet_of("2020  2021\n2020  8  84\n2021    115") fails BadTable { .. }
 }
 
 test "typed headings may list the future above rows that line up" {
-  expect cells_of("AY 1 2 3 4/2021   100   150   175/2022    90   160")
+  expect figures(sheet_of("AY 1 2 3 4\n2021   100   150   175\n2022    90   160"))
     == "100,150,175,-/90,160,-,-"
 }
 
 test "headings set left and figures right may leave the last column empty" {
   text = each(
-    "AY    1        2        3/2021       100      150/2022       110",
-    "AY        1         2         3/2021             100       150/2022             110",
+    "AY    1        2        3\n2021       100      150\n2022       110",
+    "AY        1         2         3\n2021             100       150\n2022             110",
   )
-  expect cells_of(text) == "100,150,-/110,-,-"
+  expect figures(sheet_of(text)) == "100,150,-/110,-,-"
 }
 
 test "a wide first heading doesn't hide which edge the headings are set to" {
-  expect cells_of("AY   2016 & prior 2017         2018/2016            5            7") == "5,7,-"
+  expect figures(sheet_of("AY   2016 & prior 2017         2018\n2016            5            7"))
+    == "5,7,-"
 }
 
 test "Prior over a figure is a heading, though another column is empty" {
   corner = each("    ", "  AY")
-  expect cells_of("{corner} Prior  2021  2022/2021   300   500/2022   400   700")
+  expect figures(sheet_of("{corner} Prior  2021  2022\n2021   300   500\n2022   400   700"))
     == "300,500,-/400,700,-"
 }
 
 test "small numbers under an empty corner keep their headings" {
-  expect cells_of("   3  2  1/1     7  5/2        6") == "5,7,-/6,-,-"
+  expect figures(sheet_of("   3  2  1\n1     7  5\n2        6")) == "5,7,-/6,-,-"
 }
