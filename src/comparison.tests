@@ -1,6 +1,8 @@
 import big
-import ./helpers/editions { Restatement, Rounding, next_edition, published }
+import ./helpers/editions { published }
+import ./helpers/pairs { Restatement, Rounding, next_edition }
 import ./models/books { Book, Style }
+import ./models/printings { Printing }
 import ./tolerance { exact }
 
 fn whole(n: Int) -> Amount { big.Integer.from_int(n * 100) }
@@ -13,7 +15,8 @@ test "a movement is the book's own, however each edition is arranged" (
   new_style: Style,
 ) {
   next = next_edition(book, has_new_year, restatements)
-  years = compare(published(book, old_style), published(next, new_style), exact())
+  earlier = published(Printing { book, style: old_style })
+  years = compare(earlier, published(Printing { book: next, style: new_style }), exact())
   expect years.map(each => each.year)
     == List.filled_by(next.extra_accident_years + 1, i => books.first_year + i)
 
@@ -46,8 +49,8 @@ test "a mark is the book's own, however each edition is arranged" (
   rounding: Rounding,
 ) {
   next = next_edition(book, true, restatements)
-  earlier = published(book, old_style)
-  for row in published(next, new_style).rows {
+  earlier = published(Printing { book, style: old_style })
+  for row in published(Printing { book: next, style: new_style }).rows {
     year = row.accident_year
     old_spans = if year > book.last_accident_year() {
       List()
@@ -90,7 +93,9 @@ test "rearranging an edition rewrites nothing" (
   other: Style,
   rounding: Rounding,
 ) {
-  for year in compare(published(book, one), published(book, other), rounding.tolerance()) {
+  earlier = published(Printing { book, style: one })
+  later = published(Printing { book, style: other })
+  for year in compare(earlier, later, rounding.tolerance()) {
     expect year.stretches.all(stretch => stretch.status == :unchanged)
   }
 }

@@ -2,49 +2,22 @@
 import ./basis { Basis }
 import ./comparison
 import ./edition { Choices }
-import ./helpers/editions { Restatement, Rounding, next_edition }
-import ./models/books { Book, Style }
-import ./models/printings { Line, Prior, Printing }
-import ./records
+import ./helpers/pairs { Pair, Plan, Rounding }
+import ./models/printings { Line, Printing }
 import ./report
 import ./tolerance { exact }
 
-// Two editions of the same books. The later has a Prior row, unless it has one accident year.
-data Pair {
-  was: Printing,
-  has_new_year: Bool,
-  restatements: List<Restatement>,
-  style: Style,
-  prior: Prior,
-  rounding: Rounding,
-}
-
-fn Pair.now(self) -> Printing {
-  Printing {
-    book: next_edition(@was.book, @has_new_year, @restatements),
-    style: @style,
-    prior: @prior,
-  }
-}
-
-fn published(printing: Printing) -> Triangle {
-  is_ambiguous = books.is_ambiguous(printing.book, printing.style)
-  edition.parse(printing.text(), Choices {
-    layout: if is_ambiguous { :right } else { none },
-  }).triangle
-}
-
 fn Pair.is_refused(self) -> Bool {
   year = @was.prior_year() else return false
-  @now().lines().any(line => not line.is_prior and line.newest <= year)
-    or @now().restart_year() < @was.restart_year()
+  @now.lines().any(line => not line.is_prior and line.newest <= year)
+    or @now.restart_year() < @was.restart_year()
 }
 
-fn Pair.has_prior_to_compare(self) -> Bool { @now().prior_year() is not none and not @is_refused() }
+fn Pair.has_prior_to_compare(self) -> Bool { @now.prior_year() is not none and not @is_refused() }
 
 // The earlier edition's rows that moved into the later Prior row.
 fn Pair.moved(self) -> List<Line> {
-  newest = @now().lines()[0].newest
+  newest = @now.lines()[0].newest
   @was.lines().filter(line => line.newest <= newest)
 }
 
@@ -66,14 +39,9 @@ fn Pair.is_complete(self, year: Int) -> Bool {
   @moved().all(line => (line.spans.last()?.1 else year) >= year)
 }
 
-fn Pair.records(self) -> List<Text> {
-  years = comparison.compare(published(@was), published(@now()), @rounding.tolerance())
-  records.of_comparison(years).lines()[1..].map(line => copy line)
-}
-
 // Walks through the calendar years, and stops wherever neither edition is inside a lump.
 fn Pair.expected_prior_records(self) -> List<Text> {
-  (now, restart) = (@now(), @now().restart_year())
+  (now, restart) = (@now, @now.restart_year())
   line = copy now.lines()[0]
   end = @moved_spans().map(span => span.1).max() else 0
   var expected = List<Text>(), first = 0
@@ -116,16 +84,8 @@ fn Pair.expected_prior_records(self) -> List<Text> {
   expected
 }
 
-// The report's parts, each as its lines, with one space between words.
-fn Pair.report(self, kind: Basis) -> List<List<Text>> {
-  (earlier, later) = (published(@was), published(@now()))
-  tolerance = @rounding.tolerance()
-  report.write(earlier, later, comparison.compare(earlier, later, tolerance), kind, tolerance)
-    .split_text("\n\n")
-    .map(part => part.lines().map(line => line.words().list().join(" ")))
-}
-
-test "a comparison is refused just when it would take a Prior row apart" (pair: Pair) {
+test "a comparison is refused just when it would take a Prior row apart" (plan: Plan) {
+  pair = plan.with_prior()
   if pair.is_refused() {
     expect pair.records() fails TakenApart { .. }
   } else {
@@ -133,18 +93,20 @@ test "a comparison is refused just when it would take a Prior row apart" (pair: 
   }
 }
 
-test "a Prior row's records are the books' own, and the years in it have none" (pair: Pair) {
+test "a Prior row's records are the books' own, and the years in it have none" (plan: Plan) {
+  pair = plan.with_prior()
   if not pair.has_prior_to_compare() { return }
 
-  singles = pair.now().lines()[1..].map(line => "{line.newest},")
+  singles = pair.now.lines()[1..].map(line => "{line.newest},")
   expect pair.records().filter(record => not singles.any(year => record.starts_with(year)))
     == pair.expected_prior_records()
 }
 
-test "a Prior row's marks are the books' own" (pair: Pair, kind: Basis) {
+test "a Prior row's marks are the books' own" (plan: Plan, kind: Basis) {
+  pair = plan.with_prior()
   if not pair.has_prior_to_compare() { return }
 
-  now = pair.now()
+  now = pair.now
   line = copy now.lines()[0]
   cells = line.spans.map(((first, last)) => {
     from = if kind == :running { line.spans[0].0 } else { first }
@@ -174,17 +136,18 @@ fn all_paid(printing: Printing) -> Int {
   printing.lines().sum(line => line.spans.sum(span => line.paid(printing.book, span.0, span.1)))
 }
 
-test "the parts of a comparison lead from one edition's total to the other's" (pair: Pair) {
+test "the parts of a comparison lead from one edition's total to the other's" (plan: Plan) {
+  pair = plan.with_prior()
   if pair.is_refused() { return }
 
   totals = copy pair.report(:running)[2]
   parts = totals[totals.size - 1].words().filter_map(word => word.to_int())
-  expect (parts[0], parts[parts.size - 1]) == (all_paid(pair.was), all_paid(pair.now()))
-  expect parts[..parts.size - 1].sum() == all_paid(pair.now())
+  expect (parts[0], parts[parts.size - 1]) == (all_paid(pair.was), all_paid(pair.now))
+  expect parts[..parts.size - 1].sum() == all_paid(pair.now)
 }
 
-test "moving accident years into the Prior row rewrites nothing" (any_pair: Pair, kind: Basis) {
-  pair = Pair { ..any_pair, restatements: [] }
+test "moving accident years into the Prior row rewrites nothing" (plan: Plan, kind: Basis) {
+  pair = Plan { ..plan, restatements: [] }.with_prior()
   if pair.is_refused() { return }
 
   expect not pair.records()

@@ -1,24 +1,8 @@
 // What compare prints and saves, against the model's books.
-import ./helpers/editions { Restatement, Rounding, next_edition, published }
-import ./models/books { Book, Style }
-import ./records
-
-// Two editions of the same books.
-data Pair {
-  book: Book,
-  has_new_year: Bool,
-  restatements: List<Restatement>,
-  styles: [Style; 2],
-  rounding: Rounding,
-}
-
-fn Pair.next(self) -> Book { next_edition(@book, @has_new_year, @restatements) }
-fn Pair.earlier(self) -> Triangle { published(@book, @styles[0]) }
-fn Pair.later(self) -> Triangle { published(@next(), @styles[1]) }
-
-fn Pair.compared(self) -> List<AccidentYear> {
-  comparison.compare(@earlier(), @later(), @rounding.tolerance())
-}
+import ./helpers/editions { published }
+import ./helpers/pairs { Pair, Plan }
+import ./models/books { Book }
+import ./models/printings { Printing }
 
 // What an edition says was paid from `first` to `last`, and in all by then.
 data Payment { paid: Int, total: Int }
@@ -27,10 +11,10 @@ data Entry { year: Int, first: Int, last: Int, status: Text, was: Payment?, now:
 
 fn Entry.change(self) -> Int { @now.paid - (@was?.paid else 0) }
 
-fn last_years(book: Book, style: Style, year: Int) -> List<Int> {
-  if year > book.last_accident_year() { return [] }
+fn last_years(printing: Printing, year: Int) -> List<Int> {
+  if year > printing.book.last_accident_year() { return [] }
 
-  books.spans(book, style, year).filter_map(span => span?.1)
+  books.spans(printing.book, printing.style, year).filter_map(span => span?.1)
 }
 
 fn payment(book: Book, year: Int, first: Int, last: Int) -> Payment {
@@ -39,18 +23,18 @@ fn payment(book: Book, year: Int, first: Int, last: Int) -> Payment {
 
 // Walks through the calendar years, and stops wherever neither edition is inside a lump.
 fn Pair.entries(self, year: Int) -> List<Entry> {
-  cutoff = @book.as_of()
-  old_ends = last_years(@book, @styles[0], year)
+  cutoff = @was.book.as_of()
+  old_ends = last_years(@was, year)
   var entries = List<Entry>(), first = year
-  for last in last_years(@next(), @styles[1], year) {
+  for last in last_years(@now, year) {
     if last <= cutoff and not old_ends.has(last) and (last < cutoff or not old_ends.is_empty()) {
       continue
     }
 
-    now = payment(@next(), year, first, last)
+    now = payment(@now.book, year, first, last)
     is_history = first <= cutoff
     was = if is_history and not old_ends.is_empty() {
-      some(payment(@book, year, first, min(last, cutoff)))
+      some(payment(@was.book, year, first, min(last, cutoff)))
     } else {
       none
     }
@@ -72,34 +56,28 @@ fn Pair.entries(self, year: Int) -> List<Entry> {
 }
 
 fn Pair.years(self) -> List<Int> {
-  List.filled_by(@next().extra_accident_years + 1, i => books.first_year + i)
+  List.filled_by(@now.book.extra_accident_years + 1, i => books.first_year + i)
 }
 
 fn Pair.all_entries(self) -> List<Entry> { @years().flat_map(year => @entries(year)) }
 
-test "a comparison's records are the books' own" (pair: Pair) {
+test "a comparison's records are the books' own" (plan: Plan) {
+  pair = plan.plain()
   expected = pair.all_entries().map(each => {
     place = "{each.year},{each.first - each.year + 1},{each.last - each.year + 1},{each.first},{each.last}"
     was = each.was.map(known => "{known.paid},{known.total}") else ","
     "{place},{each.status},{was},{each.now.paid},{each.now.total},{each.change()}"
   })
 
-  written = records.of_comparison(pair.compared())
-  expect written.lines()[1..].map(line => copy line) == expected
+  expect pair.records() == expected
 }
 
 fn with_sign(n: Int) -> Text {
   if n > 0 { "+{n}" } else { "{n}" }
 }
 
-// The report's three parts, each as its lines, with one space between words.
-fn Pair.report(self, kind: Basis) -> List<List<Text>> {
-  write(@earlier(), @later(), @compared(), kind, @rounding.tolerance())
-    .split_text("\n\n")
-    .map(part => part.lines().map(line => line.words().list().join(" ")))
-}
-
-test "the report lists each earlier payment that differs" (pair: Pair) {
+test "the report lists each earlier payment that differs" (plan: Plan) {
+  pair = plan.plain()
   differing = pair.all_entries().filter(each => each.status is not "unchanged" | "rounding" | "new")
   expected = differing.map(each => {
     years = if each.first == each.last { "{each.first}" } else { "{each.first}-{each.last}" }
@@ -128,7 +106,8 @@ fn total_line(label: Str, entries: [Entry], statuses: [Text]) -> Text {
   "{label}{earlier} {parts.join(" ")} {entries.sum(each => each.now.paid)}"
 }
 
-test "the report's totals are the books' own" (pair: Pair) {
+test "the report's totals are the books' own" (plan: Plan) {
+  pair = plan.plain()
   all = pair.all_entries()
   var statuses: List<Text> = ["rewritten", "new"]
   for rare in ["unseparated", "added"] {
@@ -143,19 +122,22 @@ test "the report's totals are the books' own" (pair: Pair) {
   expect pair.report(:running)[2][2..] == expected + [total_line("All", all, statuses)]
 }
 
-test "every row of the totals adds up, whatever is passed over" (pair: Pair) {
+test "every row of the totals adds up, whatever is passed over" (plan: Plan) {
+  pair = plan.plain()
   for line in pair.report(:running)[2][2..] {
     parts = line.words().list()[1..].map(word => word.to_int() else panic("it's a whole amount"))
     expect parts[..parts.size - 1].sum() == parts[parts.size - 1]
   }
 }
 
-test "the marked triangle has the later figures, each with its own mark" (pair: Pair, kind: Basis) {
-  (earlier, later, tolerance) = (pair.earlier(), pair.later(), pair.rounding.tolerance())
+test "the marked triangle has the later figures, each with its own mark" (plan: Plan, kind: Basis) {
+  pair = plan.plain()
+  (earlier, later, tolerance) =
+    (published(pair.was), published(pair.now), pair.rounding.tolerance())
   expected = later.rows.map(row => {
     year = row.accident_year
     cells = row.figures.map(figure => {
-      amounts = payment(pair.next(), year, figure.period.first, figure.period.last)
+      amounts = payment(pair.now.book, year, figure.period.first, figure.period.last)
       mark = comparison.mark(figure, year, earlier.figures_of(year), earlier.as_of, kind, tolerance)
       sign = match mark {
         :same => ""
@@ -176,9 +158,11 @@ test "the marked triangle has the later figures, each with its own mark" (pair: 
 }
 
 test "a payment is marked as changed exactly when it's rewritten, and ~ when it's rounding" (
-  pair: Pair,
+  plan: Plan,
 ) {
-  (earlier, later, tolerance) = (pair.earlier(), pair.later(), pair.rounding.tolerance())
+  pair = plan.plain()
+  (earlier, later, tolerance) =
+    (published(pair.was), published(pair.now), pair.rounding.tolerance())
   for row in later.rows {
     year = row.accident_year
     entries = pair.entries(year)

@@ -32,7 +32,7 @@ pub data Prior {
 pub data Printing {
   book: Book,
   style: Style,
-  prior: Prior?,
+  prior: Prior? = none,
   ages_shown: Few? = none,  // a left-aligned table stops after this column, counted from 0
 }
 
