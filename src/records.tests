@@ -1,27 +1,14 @@
 import ./bad_table { BadTable }
 import ./basis { Basis }
 import ./drawing
-import ./edition { Choices, Question, Year }
-import ./helpers/editions { true_layout }
+import ./edition { Question }
+import ./helpers/editions { expect_records, outcome, read_answering, records_of }
+import ./helpers/reading { read }
 import ./models/books {
   Book, Omissions, Separator, Style, has_lone_heading, has_side_headings, has_top_headings,
   writable,
 }
 import ./models/printings { Prior, Printing }
-
-fn expected_records(book: Book, style: Style) -> List<Text> {
-  var lines = List<Text>()
-  for year in books.first_year..=book.last_accident_year() {
-    for (from, to) in books.spans(book, style, year).filter_map(span => span) {
-      figures = "{book.paid(year, from, to)},{book.paid(year, year, to)}"
-      lines.push("{year},{from - year + 1},{to - year + 1},{from},{to},{figures}")
-    }
-  }
-
-  lines
-}
-
-fn read(text: Str) -> Triangle { edition.parse(text, Choices {}).triangle }
 
 test "every arrangement gives the book's own figures" (book: Book, style: Style) {
   text = books.written(book, style)
@@ -30,27 +17,7 @@ test "every arrangement gives the book's own figures" (book: Book, style: Style)
     return
   }
 
-  expect of_triangle(read(text)).lines()[1..].map(line => copy line)
-    == expected_records(book, style)
-}
-
-// Reads the text as a user would who knows the book, and says only what's asked.
-fn read_answering(text: Str, book: Book, style: Style, omitted: Omissions) -> Triangle {
-  var choices = Choices { amounts: if style.is_running { :running } else { :yearly } }
-  for _ in 0..3 {
-    return edition.parse(text, choices).triangle catch Question(question) {
-      match question.topic {
-        :layout => choices.layout = true_layout(book, style, omitted)
-        :first_year => choices.first_year = books.first_year
-        :as_of => choices.as_of = Year(book.as_of())
-        :amounts => panic("that was given")
-      }
-
-      continue
-    }
-  }
-
-  edition.parse(text, choices).triangle
+  expect_records(read(text).triangle, book, style)
 }
 
 test "whatever a table leaves out is worked out rightly or asked for" (
@@ -67,7 +34,7 @@ test "whatever a table leaves out is worked out rightly or asked for" (
 
   source = read_answering(text, book, style, omitted)
   expect source.as_of == book.as_of()
-  expect of_triangle(source).lines()[1..].map(line => copy line) == expected_records(book, style)
+  expect_records(source, book, style)
 }
 
 // The latest row or column is left alone, since blanks there may be the future.
@@ -113,16 +80,6 @@ table Filler | text: Str {
   blank      | "n/a"
   empty      | ""
   words      | "to come"
-}
-
-// The records, or why there are none.
-fn outcome(text: Str, book: Book, style: Style, omitted: Omissions) -> Text {
-  of_triangle(read_answering(text, book, style, omitted)) catch e {
-    match e {
-      BadTable(bad) => bad.reason
-      Question(question) => question.text
-    }
-  }
 }
 
 test "#N/A and XXX are read just as n/a is, in a sound table or a broken one" (
@@ -182,7 +139,7 @@ test "a heading for the future, with or without a corner, changes no record" (
   }
 
   source = read_answering(books.laid_out(rows, style), book, style, omitted)
-  expect of_triangle(source).lines()[1..].map(line => copy line) == expected_records(book, style)
+  expect_records(source, book, style)
 }
 
 const other_titles: List<Text> = [
@@ -220,7 +177,7 @@ test "a title changes no record, though it may have to start with #" (
     read_answering("# {text}", book, style, omitted)
   }
 
-  expect of_triangle(source).lines()[1..].map(line => copy line) == expected_records(book, style)
+  expect_records(source, book, style)
 }
 
 test "a first line that can't be read is refused, and never skipped" (
@@ -274,15 +231,14 @@ test "an amount with stars just above any table is refused, and with # changes n
   first[0] = starred
   text = books.laid_out([first] + rows, style)
   expect outcome("Motor\n{text}", book, style, omitted).starts_with("line 2")
-  expect outcome("#{text}", book, style, omitted).lines()[1..].map(line => copy line)
-    == expected_records(book, style)
+  expect_records(read_answering("#{text}", book, style, omitted), book, style)
 }
 
 test "a row that lacks its heading is refused" (book: Book, style: Style, pick: u8) {
   var rows = books.table_of(book, style, Omissions {})
   at = 1 + Int(pick) % (rows.size - 1)
   rows[at][0] = style.blank.text
-  expect edition.parse(books.laid_out(rows, style), Choices {}) fails BadTable { .. }
+  expect read(books.laid_out(rows, style)) fails BadTable { .. }
 }
 
 test "a table survives being written one way and then the other" (
@@ -293,9 +249,10 @@ test "a table survives being written one way and then the other" (
 ) {
   if books.is_ambiguous(book, style) { return }
 
-  original = read(books.written(book, style))
-  converted = read(drawing.table(original, via, is_csv))
-  restored = read(drawing.table(converted, if via == :yearly { :running } else { :yearly }, is_csv))
+  original = read(books.written(book, style)).triangle
+  converted = read(drawing.table(original, via, is_csv)).triangle
+  restored =
+    read(drawing.table(converted, if via == :yearly { :running } else { :yearly }, is_csv)).triangle
   expect restored.rows == original.rows
   expect restored.as_of == original.as_of
 }
@@ -329,8 +286,8 @@ test "a damaged table is read or refused, and never crashes" (
     "\u{301}",
   ][pick % 16]
   damaged = "{text[..at]}{new}{text[if is_added { at } else { at + 1 }..]}"
-  source = read(damaged) catch _ { return }
-  expect read(drawing.table(source, :yearly, is_csv: false)).rows == source.rows
+  source = read(damaged).triangle catch _ { return }
+  expect read(drawing.table(source, :yearly, is_csv: false)).triangle.rows == source.rows
 }
 
 test "every arrangement with a Prior row gives the book's own figures" (
@@ -345,7 +302,7 @@ test "every arrangement with a Prior row gives the book's own figures" (
     "{line.place(from, to)},{line.paid(book, from, to)},{line.total(book, to)}"
   }))
 
-  expect of_triangle(read(printing.text())).lines()[1..].map(line => copy line) == expected
+  expect records_of(read(printing.text()).triangle) == expected
 }
 
 test "a Prior row survives being written one way and then the other" (
@@ -358,9 +315,10 @@ test "a Prior row survives being written one way and then the other" (
   printing = Printing { book, style, prior }
   if printing.prior_year() is none { return }
 
-  original = read(printing.text())
-  converted = read(drawing.table(original, via, is_csv))
-  restored = read(drawing.table(converted, if via == :yearly { :running } else { :yearly }, is_csv))
+  original = read(printing.text()).triangle
+  converted = read(drawing.table(original, via, is_csv)).triangle
+  restored =
+    read(drawing.table(converted, if via == :yearly { :running } else { :yearly }, is_csv)).triangle
   expect restored.rows == original.rows
   expect restored.as_of == original.as_of
 }
@@ -409,8 +367,7 @@ test "a first line is never lost for its separators or its currency signs" (
 
   text = "Motor\n{line}{books.laid_out(rows, style)}"
   source = read_answering(text, book, style, omitted) catch _ { return }
-  expect of_triangle(source).lines()[1..].map(record => copy record)
-    == expected_records(book, style)
+  expect_records(source, book, style)
 }
 
 test "a line that ends in numbers needs its # above a table with no headings across the top" (
@@ -434,8 +391,7 @@ test "a line that ends in numbers needs its # above a table with no headings acr
   text = "{line}\n{books.written(book, style, omitted)}"
   said = outcome("Paid\n{text}", book, style, omitted)
   expect is_told_to_start_with_hash(said, 2)
-  expect outcome("#{text}", book, style, omitted).lines()[1..].map(record => copy record)
-    == expected_records(book, style)
+  expect_records(read_answering("#{text}", book, style, omitted), book, style)
 }
 
 const parts_of_a_year: List<Text> = [
@@ -472,15 +428,14 @@ test "a corner that names a side in parts of a year is refused, unless its ages 
     if style.separator == :padding { row[0] = row[0].pad_start(40) }
   }
 
-  said = outcome(books.laid_out(rows, style), book, style, Omissions {})
+  text = books.laid_out(rows, style)
   if is_about_ages and style.across == :months and part is "month" | "in months" | "(mths)" {
-    expect said.lines()[1..].map(line => copy line) == expected_records(book, style)
+    expect_records(read_answering(text, book, style, Omissions {}), book, style)
   } else {
-    expect said.ends_with("only whole years are read")
+    expect outcome(text, book, style, Omissions {}).ends_with("only whole years are read")
   }
 
   // Any other title may have the same words.
   titled = "# {rows[0][0]}\n{books.written(book, style)}"
-  expect outcome(titled, book, style, Omissions {}).lines()[1..].map(line => copy line)
-    == expected_records(book, style)
+  expect_records(read_answering(titled, book, style, Omissions {}), book, style)
 }

@@ -219,3 +219,16 @@ pub fn has_top_headings(style: Style, omitted: Omissions) -> Bool {
 pub fn has_side_headings(style: Style, omitted: Omissions) -> Bool {
   if style.is_transposed { not omitted.ages } else { omitted.accident_years != :left_out }
 }
+
+// The records that a table in this style should give.
+pub fn records(book: Book, style: Style) -> List<Text> {
+  var lines = List<Text>()
+  for year in first_year..=book.last_accident_year() {
+    for (from, to) in spans(book, style, year).filter_map(span => span) {
+      figures = "{book.paid(year, from, to)},{book.paid(year, year, to)}"
+      lines.push("{year},{from - year + 1},{to - year + 1},{from},{to},{figures}")
+    }
+  }
+
+  lines
+}
