@@ -2,49 +2,14 @@
 import server/scenarios {
   CommandResult, HostProcess, becomes_true, read_file, run_command, start_command, write_file,
 }
+import ./helpers/command {
+  bare, expect_comparison, expect_output, expect_refusal, expect_stop, paid_2023, paid_2024,
+  records_2023, with_tool,
+}
 import ./helpers/editions
 import ./models/books { Book, Omissions, Style }
 
-const paid_2023 = """
-  Cumulative paid claims
-  Accident year    1    2    3
-  2021           100  150  175
-  2022           110  160
-  2023           120
-  """
-
-const records_2023 = """
-  accident_year,first_age,last_age,first_calendar_year,last_calendar_year,paid,running_total
-  2021,1,1,2021,2021,100,100
-  2021,2,2,2022,2022,50,150
-  2021,3,3,2023,2023,25,175
-  2022,1,1,2022,2022,110,110
-  2022,2,2,2023,2023,50,160
-  2023,1,1,2023,2023,120,120
-
-  """
-
-// Transposed, and with 10 of accident year 2021's payments moved from 2023 to 2022, and 5 added to
-// accident year 2023's.
-const paid_2024 = """
-  Incremental,2021,2022,2023,2024
-  12,100,110,125,130
-  24,60,50,70,
-  36,15,30,,
-  48,5,,,
-  """
-
-const bare = "100 150 175\n110 160\n120\n"
 const bare_note = "read with no headings down the side or across the top; the oldest accident year has 100, 150, 175\n"
-
-fn with_tool(scene: fn()) {
-  scenarios.run(
-    main,
-    autostart: false,
-    files: [("2023", paid_2023), ("2024", paid_2024), ("bare", bare)],
-    scene,
-  )
-}
 
 test "records has a line for each figure, and none for the future" with scenarios {
   with_tool(() => {
@@ -179,9 +144,7 @@ test "compare shows what a lump or a dropped year hides" with scenarios {
     All                455          0          +210          +30              -175    520
 
     """
-  with_tool(() => {
-    expect run_command("compare 2023 -", input: lumped_2024) == CommandResult { stdout: expected }
-  })
+  expect_output(lumped_2024, "compare 2023 -", expected)
 }
 
 test "compare needs two editions, in order" with scenarios {
@@ -350,13 +313,12 @@ test "a question about the later edition stops compare too" with scenarios {
 
 test "--as-of refuses a future that's filled with zeros" with scenarios {
   filled = "Incremental\nAY,1,2\n2021,5,7\n2022,6,0\n"
-  with_tool(() => {
-    expect run_command("records -", input: filled).exit_code == 3
-    expect run_command("records - --as-of 2022", input: filled) == CommandResult {
-      exit_code: 1,
-      stderr: "triangle: standard input: as of 2022, line 4, column 3 has a figure, but is in the future\n",
-    }
-  })
+  expect_stop(filled, 3, "--as-of")
+  expect_refusal(
+    filled,
+    "as of 2022, line 4, column 3 has a figure, but is in the future",
+    "--as-of 2022",
+  )
 }
 
 test "records that can't be saved stop the report" with scenarios {
@@ -379,21 +341,18 @@ test "a row that starts with #N/A is read" with scenarios {
       """,
   )
   with_tool(() => {
-    read = run_command("records -", input: table)
-    expect (read.exit_code, read.stdout) == (0, records_2023)
+    ran = run_command("records -", input: table)
+    expect (ran.exit_code, ran.stdout) == (0, records_2023)
   })
 }
 
 test "#N/A in a past year is refused" with scenarios {
   table = "Cumulative paid as of 2023\nAY,1,2,3\n2021,100,#N/A,175\n2022,110,160,#N/A\n2023,120,#N/A,#N/A\n"
   hole = """
-    triangle: standard input: it isn't a claim triangle
+    it isn't a claim triangle
       as left: line 3, column 3 is blank, but isn't in the future (write 0 for a zero)
-
     """
-  with_tool(() => {
-    expect run_command("records -", input: table) == CommandResult { exit_code: 1, stderr: hole }
-  })
+  expect_refusal(table, hole)
 }
 
 test "a lump is marked by the sum of the earlier payments in it" with scenarios {
@@ -439,10 +398,7 @@ test "a lump is marked by the sum of the earlier payments in it" with scenarios 
     All                700         +5          +223          +30    958
 
     """
-  with_tool(() => {
-    write_file("earlier", earlier)
-    expect run_command("compare earlier -", input: later) == CommandResult { stdout: expected }
-  })
+  expect_comparison(earlier, later, "", expected)
 }
 
 test "a figure that starts or ends inside an earlier lump is marked ?" with scenarios {
@@ -492,21 +448,18 @@ test "a figure that starts or ends inside an earlier lump is marked ?" with scen
     All                944         +2          +265           +7   1218
 
     """
-  with_tool(() => {
-    write_file("earlier", earlier)
-    expect run_command("compare earlier -", input: later) == CommandResult { stdout: expected }
-  })
+  expect_comparison(earlier, later, "", expected)
 }
 
 const bare_options = "--layout left --first-year 2021 --amounts running"
 
 test "a first figure with a footnote's star is refused, unless # makes it a title" with scenarios {
+  expect_refusal(
+    "100*\n110\n120\n",
+    "line 1 may be a title or part of the table (if it's a title, start it with #)",
+    bare_options,
+  )
   with_tool(() => {
-    expect run_command("records - {bare_options}", input: "100*\n110\n120\n") == CommandResult {
-      exit_code: 1,
-      stderr: "triangle: standard input: line 1 may be a title or part of the table (if it's a title, start it with #)\n",
-    }
-
     expect run_command("records - {bare_options}", input: "#100*\n110\n120\n").stdout.lines()[1..]
       == ["2021,1,1,2021,2021,110,110", "2022,1,1,2022,2022,120,120"]
   })
@@ -626,20 +579,12 @@ test "a Prior row's records have no ages, and no first year that isn't known" wi
     2023,1,1,2023,2023,640,640
 
     """
-  with_tool(() => {
-    expect run_command("records -", input: prior_2023) == CommandResult { stdout: expected }
-  })
+  expect_output(prior_2023, "records -", expected)
 }
 
 test "a Prior row against ages is refused" with scenarios {
   table = "Cumulative paid\nAY,12,24,36,48\nPrior,900,1400,1600,1700\n2021,550,1000,1230\n2022,600,1080\n2023,640\n"
-  with_tool(() => {
-    refused = run_command("records -", input: table)
-    expect (refused.exit_code, refused.stdout) == (1, "")
-    expect refused.stderr.contains(
-      "as left: a Prior row has no ages, so it needs calendar headings"
-    )
-  })
+  expect_stop(table, 1, "as left: a Prior row has no ages, so it needs calendar headings")
 }
 
 test "a Prior row across the top is drawn down the side" with scenarios {
@@ -738,10 +683,7 @@ test "compare follows an old accident year into the Prior row" with scenarios {
     All               9100        +20         +1650  10770
 
     """
-  with_tool(() => {
-    write_file("earlier", prior_2023)
-    expect run_command("compare earlier -", input: prior_2024) == CommandResult { stdout: expected }
-  })
+  expect_comparison(prior_2023, prior_2024, "", expected)
 }
 
 test "compare drops what was paid before a restart" with scenarios {
@@ -779,10 +721,7 @@ test "compare drops what was paid before a restart" with scenarios {
     All               5000        +20         +1650             -1400   5270
 
     """
-  with_tool(() => {
-    write_file("earlier", statutory_2023)
-    expect run_command("compare earlier -", input: later) == CommandResult { stdout: expected }
-  })
+  expect_comparison(statutory_2023, later, "", expected)
 }
 
 test "years that a row lumps stay together in the Prior row" with scenarios {
@@ -820,11 +759,7 @@ test "years that a row lumps stay together in the Prior row" with scenarios {
     2024,1,1,2024,2024,new,,,150,150,150
 
     """
-  with_tool(() => {
-    write_file("earlier", earlier)
-    expect run_command("compare earlier - --records -", input: later)
-      == CommandResult { stdout: expected }
-  })
+  expect_comparison(earlier, later, "--records -", expected)
 }
 
 test "a Prior row isn't taken apart" with scenarios {
@@ -864,14 +799,6 @@ test "a Prior row that only one edition has is dropped or added whole" with scen
     write_file("with", prior_2023)
     expect run_command("compare - with", input: without_prior).stdout
       .contains("\n2019 & prior   2023 & prior            4950   +4950   added\n")
-  })
-}
-
-fn expect_comparison(earlier: Str, later: Str, options: Str, expected: Str) {
-  with_tool(() => {
-    write_file("earlier", earlier)
-    write_file("later", later)
-    expect run_command("compare earlier later {options}") == CommandResult { stdout: expected }
   })
 }
 
@@ -1125,15 +1052,6 @@ test "small changes that pile up mark a running total *, though none is listed" 
 const falling = "AY,1,2,3\n2021,100,50,25\n2022,110,50\n2023,120\n"
 const rising = "AY,1,2,3\n2021,100,150,175\n2022,110,160\n2023,120\n"
 
-// Expects that the command writes no records, and that its message has these words.
-fn expect_stop(table: Str, exit_code: u8, words: Str, options: Str = "") {
-  with_tool(() => {
-    stopped = run_command("records - {options}", input: table)
-    expect stopped.exit_code == exit_code and stopped.stdout == ""
-    expect stopped.stderr.contains(words)
-  })
-}
-
 test "a dash, a star, a no-break space or a line break doesn't hide a not" with scenarios {
   title = each(
     "Paid claims—not cumulative",
@@ -1143,10 +1061,7 @@ test "a dash, a star, a no-break space or a line break doesn't hide a not" with 
     "# Figures are non-\n# cumulative",
   )
   running = "# Running totals as of 2023\nAccident year\\Age,1,2,3\n2021,100,150,175\n2022,110,160,\n2023,120,,\n"
-  with_tool(() => {
-    expect run_command("convert - --to running --csv", input: "{title}\n{falling}")
-      == CommandResult { stdout: running }
-  })
+  expect_output("{title}\n{falling}", "convert - --to running --csv", running)
 }
 
 test "figures that go against their title get a question" with scenarios {
@@ -1222,18 +1137,14 @@ test "a spaced table is read if its empty column is in the future" with scenario
       """,
   )
   yearly = "# Yearly payments as of 2023\nAccident year\\Age,1,2,3\n2021,100,50,25\n2022,110,50,\n2023,120,,\n"
-  with_tool(() => {
-    expect run_command("convert - --to yearly --csv", input: table)
-      == CommandResult { stdout: yearly }
-  })
+  expect_output(table, "convert - --to yearly --csv", yearly)
 }
 
 test "a lone accident year beside a future column isn't a payment" with scenarios {
   top = each("                 1    2    3    4", "Accident year 2021 2022 2023 2024")
   with_tool(() => {
-    read =
-      run_command("records -", input: "Incremental paid\n{top}\n2021           100   50   25\n")
-    expect (read.stdout.lines(), read.stderr) == (records_2023.lines().first_items(4), "")
+    ran = run_command("records -", input: "Incremental paid\n{top}\n2021           100   50   25\n")
+    expect (ran.stdout.lines(), ran.stderr) == (records_2023.lines().first_items(4), "")
   })
 }
 
@@ -1259,9 +1170,7 @@ test "a title that starts with a year is told to start with #" with scenarios {
     1,
     "line 1 may be a title or part of the table (if it's a title, start it with #)",
   )
-  with_tool(() => {
-    expect run_command("records -", input: "# {table}") == CommandResult { stdout: records_2023 }
-  })
+  expect_output("# {table}", "records -", records_2023)
 }
 
 test "quarters that the corner names aren't read as years" with scenarios {
@@ -1289,9 +1198,7 @@ test "inspect shows a restart and a lump of calendar years together" with scenar
     Figures:         11
 
     """
-  with_tool(() => {
-    expect run_command("inspect -", input: table) == CommandResult { stdout: expected }
-  })
+  expect_output(table, "inspect -", expected)
 }
 
 test "the layout is asked for, though every other choice is made" with scenarios {
@@ -1342,9 +1249,7 @@ test "convert reads a Markdown table of months, newest first, and keeps its cent
     2023               1200.50
 
     """
-  with_tool(() => {
-    expect run_command("convert - --to running", input: table) == CommandResult { stdout: expected }
-  })
+  expect_output(table, "convert - --to running", expected)
 }
 
 test "figures set right stay under headings set left, after an empty future column" with scenarios {
@@ -1361,9 +1266,7 @@ test "figures set right stay under headings set left, after an empty future colu
     2023,1,1,2023,2023,120,120
 
     """
-  with_tool(() => {
-    expect run_command("records -", input: table) == CommandResult { stdout: expected }
-  })
+  expect_output(table, "records -", expected)
 }
 
 test "spaced headings with no corner and no indent are refused" with scenarios {
