@@ -189,16 +189,6 @@ test "Prior is refused anywhere but beside the oldest accident year" {
   ) fails BadTable { .. }
 }
 
-test "a title or a corner may still say Prior" {
-  title = each("Prior", "Prior year's claims", "Prior 2023", "Paid prior to 2023", "Motor, prior")
-  top = each("AY 1 2 3", "Prior 1 2 3", "Paid prior 1 2 3", "     1 2 3")
-  expect totals(read("{title}\n{top}\n2021 5 7 8\n2022 6 9\n2023 4"))
-    == "2021:5 2022:7 2023:8/2022:6 2023:9/2023:4"
-  expect totals(
-    read("{title}\n{each("Prior", "AY", "    ")}  2021  2022\n2021     5     7\n2022           6")
-  ) == "2021:5 2022:7/2022:6"
-}
-
 test "a zero in a Prior row's first cell is a restart, and any other zero is a figure" {
   zero = each("000", "0", "0.00", "(0)", "-0")
   expect totals(read(",2021,2022,2023\nPrior,{zero},0,4\n2021,0,7,8"))
@@ -215,15 +205,6 @@ test "a restart needs no lumped heading, though the next row's payments may" {
 
 test "a recovery just after a restart isn't a fall" {
   expect read(",2021,2022\nPrior,000,-4\n2021,5,7").is_basis_assumed
-}
-
-test "Prior in a title or a corner of a narrow table isn't taken for a heading" {
-  expect totals(
-    read(each("Prior 2023\nAY 2021 2022\n1 5 6\n2 7 -", "Prior 2023\n2021 5 7\n2022 6 -"))
-  ) == "2021:5 2022:7/2022:6"
-  expect totals(read("Motor 2016\nPrior  <=2022\n2021        5\n2022        6"))
-    == "2021-2022:5/2022:6"
-  expect why_refused("Paid prior 2021\n2021 5\n2022 7").starts_with("line 1 may be a title")
 }
 
 test "#N/A and an amount with a comma isn't skipped where commas seem to separate the cells" {

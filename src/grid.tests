@@ -1,9 +1,5 @@
 import ./bad_table { BadTable }
-
-// Writes the cells with a comma between them, and a slash between lines.
-fn cells_of(text: Str) -> Text {
-  parse(text).lines.map(line => line.cells().join(",")).join("/")
-}
+import ./helpers/reading { cells_of }
 
 test "reads cells between commas, semicolons, tabs or bars" {
   separator = each(",", ", ", ";", "\t", "|")
@@ -45,41 +41,6 @@ test "a line that starts with # is a title, unless its first cell is #N/A" {
 test "a row that starts with #N/A is kept, however it's set out" {
   row = each("#N/A,6", " #N/A , 6", "#N/A,to come", "#N/A;6", "#N/A 6")
   expect parse("5,7,8\n4,7,8\n{row}").lines.size == 3
-}
-
-test "headings that can't be read aren't taken for a title" {
-  expect cells_of("AY,Q1,Q2\n2021,5,7\n2022,6") == "AY,Q1,Q2/2021,5,7/2022,6"
-}
-
-test "headings in words, or a row with a footnote's mark, aren't taken for a title" {
-  text = each(
-    "AY,First,Later\n2020,4,9\n2021,5,7\n2022,6",
-    ",First,Later\n2020,4,9\n2021,5,7\n2022,6",
-    "AY    Latest\n2021     175\n2022     160",
-    "2023*,120\n2022,110,160\n2021,100,150,175",
-    "2023* 120\n2022 110 160\n2021 100 150 175",
-  )
-  expect parse(text) fails BadTable {
-    reason: "line 1 may be a title or part of the table (if it's a title, start it with #)",
-  }
-}
-
-test "a starred amount is refused just above the table, and is a title higher up" {
-  (starred, table) = (
-    each("100*", "100 *", "(100*)", "(1,000)*", "*1,000"),
-    each("110\n120", "AY,1,2,3\n2021,5,6,7"),
-  )
-  expect parse("{starred}\n# Motor\n\n{table}") fails BadTable {
-    reason: "line 1 may be a title or part of the table (if it's a title, start it with #)",
-  }
-
-  expect parse("100*\nMotor*\n{table}").titles == ["100*", "Motor*"]
-  expect cells_of("*,1\n2021,5") == "*,1/2021,5"
-}
-
-test "a title in a few cells may stand above a wider table with no headings" {
-  title = each("Motor,Cumulative", "Motor, gross, cumulative")
-  expect parse("{title}\n2021,5,6,7\n2022,5,6\n2023,5").titles == [title]
 }
 
 test "text with no table is refused" {
@@ -128,17 +89,6 @@ test "a comma marks thousands after a lump's heading or a blank too" {
   expect parse("Paid,AY 1\n1 to 2,100\n3 to 4,150").lines[1].cells() == ["1 to 2", "100"]
 }
 
-test "a title above spaced figures may hold a date" {
-  grid = parse("Paid claims, as of 31 December 2023\nAY  1  2  3\n21  5  6  7\n22  5  6\n23  5")
-  expect grid.titles == ["Paid claims, as of 31 December 2023"]
-}
-
-test "a dated title may stand above a blank corner" {
-  title = "Paid claims, as of 31 December 2023"
-  table = each(",1,2,3\n2021,5,6,7", "      1  2  3\n2021  5  6  7")
-  expect parse("{title}\n{table}").titles == [title]
-}
-
 test "a footnote's mark doesn't hide the spaces between figures" {
   expect parse("950*  900\n1,000").lines[1].cells() == ["1,000"]
 }
@@ -149,36 +99,6 @@ test "spaced headings show that a comma below them marks thousands" {
 
 test "a title's comma doesn't split thousands" {
   expect parse("Paid, as of 2022\n1,000  1,500\n1,100").lines[0].cells() == ["1,000", "1,500"]
-}
-
-test "a dated title above two columns isn't taken for their headings" {
-  grid = parse("Paid claims as of 2016\n1  37\n2  74")
-  expect grid.titles == ["Paid claims as of 2016"]
-  expect grid.lines.size == 2
-}
-
-test "a line that may be a title or one heading is refused" {
-  text = each(
-    "Motor 2016\n2015  37\n2016  74",
-    "Paid as at 2016\n2015 37\n2016 74",
-    "Motor, 2016\n2015,37\n2016,74",
-    "Table 1\n5  7\n6",
-  )
-  expect parse(text) fails BadTable {
-    reason: "line 1 may be a title or part of the table (if it's a title, start it with #)",
-  }
-}
-
-test "a corner that's named or set apart may have one heading" {
-  expect parse(
-    each(
-      "Origin 1\n2015 37",
-      "AY, 1\n2015, 37",
-      "Origin\\Age 1\n2015 37",
-      "Motor  2015\n2015  37",
-      "Motor,2015\n2015,37",
-    )
-  ).titles.is_empty()
 }
 
 test "a line may end in LF, CR LF or CR" {

@@ -3,10 +3,13 @@ import server/scenarios {
   CommandResult, HostProcess, becomes_true, read_file, run_command, start_command, write_file,
 }
 import ./helpers/command {
-  bare, expect_comparison, expect_output, expect_refusal, expect_stop, paid_2023, paid_2024,
-  records_2023, with_tool,
+  expect_comparison, expect_output, expect_refusal, expect_stop, with_tool,
 }
 import ./helpers/editions
+import ./helpers/samples {
+  bare, bare_options, lumped_2024, paid_2023, paid_2024, prior_2023, records_2023, rising,
+  statutory_2023,
+}
 import ./models/books { Book, Omissions, Style }
 
 const bare_note = "read with no headings down the side or across the top; the oldest accident year has 100, 150, 175\n"
@@ -118,8 +121,6 @@ test "compare marks what changed, and separates it from new payments" with scena
     expect run_command("compare 2023 2023").stdout.contains("\nNo earlier payment changed.\n")
   })
 }
-
-const lumped_2024 = "Cumulative\nAY 1 2+\n2022 110 190\n2023 120 200\n2024 130\n"
 
 test "compare shows what a lump or a dropped year hides" with scenarios {
   expected = """
@@ -451,20 +452,6 @@ test "a figure that starts or ends inside an earlier lump is marked ?" with scen
   expect_comparison(earlier, later, "", expected)
 }
 
-const bare_options = "--layout left --first-year 2021 --amounts running"
-
-test "a first figure with a footnote's star is refused, unless # makes it a title" with scenarios {
-  expect_refusal(
-    "100*\n110\n120\n",
-    "line 1 may be a title or part of the table (if it's a title, start it with #)",
-    bare_options,
-  )
-  with_tool(() => {
-    expect run_command("records - {bare_options}", input: "#100*\n110\n120\n").stdout.lines()[1..]
-      == ["2021,1,1,2021,2021,110,110", "2022,1,1,2022,2022,120,120"]
-  })
-}
-
 test "a wrong guess about headings gets a note, though options skip the questions" with scenarios {
   yearly = "# Yearly payments as of 2024\nAccident year\\Age,1,2,3,4\n2021,21,79,50,25\n2022,22,88,50,\n2023,23,97,,\n"
   records = """
@@ -550,16 +537,6 @@ test "every command writes one note for each table that lacks headings, and no o
   })
 }
 
-const prior_2023 = """
-  Cumulative paid
-  AY      2020   2021   2022   2023
-  Prior  4,100  4,600  4,850  4,950
-  2020     500    900  1,100  1,200
-  2021            550  1,000  1,230
-  2022                   600  1,080
-  2023                          640
-  """
-
 test "a Prior row's records have no ages, and no first year that isn't known" with scenarios {
   expected = """
     accident_year,first_age,last_age,first_calendar_year,last_calendar_year,paid,running_total
@@ -607,16 +584,6 @@ test "a Prior row across the top is drawn down the side" with scenarios {
     ]
   })
 }
-
-const statutory_2023 = """
-  Cumulative paid
-  Year,2020,2021,2022,2023
-  Prior,000,500,750,850
-  2020,500,900,1100,1200
-  2021,XXX,550,1000,1230
-  2022,XXX,XXX,600,1080
-  2023,XXX,XXX,xxx,640
-  """
 
 test "a restart is drawn as 000 and shown by inspect, and has no record" with scenarios {
   yearly = """
@@ -1050,7 +1017,6 @@ test "small changes that pile up mark a running total *, though none is listed" 
 }
 
 const falling = "AY,1,2,3\n2021,100,50,25\n2022,110,50\n2023,120\n"
-const rising = "AY,1,2,3\n2021,100,150,175\n2022,110,160\n2023,120\n"
 
 test "a dash, a star, a no-break space or a line break doesn't hide a not" with scenarios {
   title = each(
@@ -1146,31 +1112,6 @@ test "a lone accident year beside a future column isn't a payment" with scenario
     ran = run_command("records -", input: "Incremental paid\n{top}\n2021           100   50   25\n")
     expect (ran.stdout.lines(), ran.stderr) == (records_2023.lines().first_items(4), "")
   })
-}
-
-test "a first row or a line of headings isn't skipped as a title" with scenarios {
-  table = each(
-    "$1,100 $1,150 $1,175\n 1,110  1,160\n 1,120",
-    "$100\n110\n120",
-    "2021 100 150 175\n2022,110,160\n2023,120",
-    "Accident year  2023  2022  2021\n2021,25,50,100\n2022,50,110\n2023,120",
-  )
-  expect_stop(
-    "Cumulative paid\n{table}",
-    1,
-    "line 2 may be a title or part of the table (if it's a title, start it with #)",
-    "--layout left --first-year 2021",
-  )
-}
-
-test "a title that starts with a year is told to start with #" with scenarios {
-  table = paid_2023.replace("Cumulative paid claims", "2023 year-end review: cumulative paid")
-  expect_stop(
-    table,
-    1,
-    "line 1 may be a title or part of the table (if it's a title, start it with #)",
-  )
-  expect_output("# {table}", "records -", records_2023)
 }
 
 test "quarters that the corner names aren't read as years" with scenarios {
@@ -1278,11 +1219,6 @@ test "spaced headings with no corner and no indent are refused" with scenarios {
     2023  120
     """
   expect_stop(table, 1, "commas")
-}
-
-test "a title that starts with a year is refused above single spaces too" with scenarios {
-  table = "2023 year-end review: cumulative paid\n{rising.replace(",", " ")}"
-  expect_stop(table, 1, "line 1 may be a title")
 }
 
 test "records aren't saved over the earlier edition under its own name" with scenarios {

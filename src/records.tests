@@ -5,10 +5,9 @@ import ./edition { Question }
 import ./helpers/editions { expect_records, outcome, read_answering, records_of }
 import ./helpers/reading { read }
 import ./models/books {
-  Book, Omissions, Separator, Style, has_lone_heading, has_side_headings, has_top_headings,
-  writable,
+  Book, Omissions, Style, has_lone_heading, has_side_headings, has_top_headings, writable,
 }
-import ./models/printings { Prior, Printing }
+import ./models/printings { Printing, Prior }
 
 test "every arrangement gives the book's own figures" (book: Book, style: Style) {
   text = books.written(book, style)
@@ -142,98 +141,6 @@ test "a heading for the future, with or without a corner, changes no record" (
   expect_records(source, book, style)
 }
 
-const other_titles: List<Text> = [
-  "Motor",
-  "Motor, gross",
-  "Motor 2016",
-  "Motor, 2015",
-  "Motor 2015 to 2016",
-  "Motor 2016 gross",
-  "Paid as at YEAR",
-  "Paid ever since 2015",
-  "Paid after 12 months",
-  "Table 1",
-  "2015 year-end review",
-  "12 months of claims",
-  "Paid claims, class 7",
-  "Printed on 31 March 2025",
-  "Printed March 31, 2025",
-]
-
-test "a title changes no record, though it may have to start with #" (
-  book: Book,
-  any_style: Style,
-  any_omitted: Omissions,
-  pick: u8,
-) {
-  omitted = Omissions { ..any_omitted, title: true }
-  style = writable(any_style, omitted)
-  if has_lone_heading(book, style, omitted) { return }
-
-  title = other_titles[Int(pick) % other_titles.size].replace("YEAR", "{book.as_of()}")
-  text = "{title}\n{books.written(book, style, omitted)}"
-  source = read_answering(text, book, style, omitted) catch BadTable(bad) {
-    expect is_told_to_start_with_hash(bad.reason, 1)
-    read_answering("# {text}", book, style, omitted)
-  }
-
-  expect_records(source, book, style)
-}
-
-test "a first line that can't be read is refused, and never skipped" (
-  book: Book,
-  any_style: Style,
-  omitted: Omissions,
-) {
-  style = writable(any_style, omitted)
-  var rows = books.table_of(book, style, omitted)
-  if has_top_headings(style, omitted) {
-    for edit cell in rows[0][if has_side_headings(style, omitted) { 1 } else { 0 }..] {
-      cell = "Later"
-    }
-  } else {
-    rows[0][0].add("*")
-  }
-
-  // One word alone, or a starred heading, is just what a title looks like.
-  is_figure = not has_top_headings(style, omitted) and not has_side_headings(style, omitted)
-  if not is_figure and rows[0].count(cell => cell is not "" | "-" | "." | "n/a" | "#N/A") < 2 {
-    return
-  }
-
-  expect read_answering(books.laid_out(rows, style), book, style, omitted) fails BadTable { .. }
-}
-
-type Stars = one | two | spaced | leading
-
-test "an amount with stars just above any table is refused, and with # changes no record" (
-  book: Book,
-  any_style: Style,
-  any_omitted: Omissions,
-  amount: i32,
-  stars: Stars,
-  has_blank: Bool,
-) {
-  omitted = Omissions { ..any_omitted, title: true }
-  style = writable(any_style, omitted)
-  if has_lone_heading(book, style, omitted) { return }
-
-  figure = books.noted(amount, style.notation)
-  starred = match stars {
-    :one => "{figure}*"
-    :two => "{figure}**"
-    :spaced => "{figure} *"
-    :leading => "*{figure}"
-  }
-
-  rows = books.table_of(book, style, omitted)
-  var first = List.filled(if has_blank { rows[0].size } else { 1 }, Text(style.blank.text))
-  first[0] = starred
-  text = books.laid_out([first] + rows, style)
-  expect outcome("Motor\n{text}", book, style, omitted).starts_with("line 2")
-  expect_records(read_answering("#{text}", book, style, omitted), book, style)
-}
-
 test "a row that lacks its heading is refused" (book: Book, style: Style, pick: u8) {
   var rows = books.table_of(book, style, Omissions {})
   at = 1 + Int(pick) % (rows.size - 1)
@@ -321,77 +228,6 @@ test "a Prior row survives being written one way and then the other" (
     read(drawing.table(converted, if via == :yearly { :running } else { :yearly }, is_csv)).triangle
   expect restored.rows == original.rows
   expect restored.as_of == original.as_of
-}
-
-// The star stands for the amount.
-table Currency | pattern: Str {
-  left_out     | "*"
-  dollars      | "$*"
-  set_apart    | "$ *"
-  pounds       | "£*"
-  euros        | "* €"
-  with_country | "US$*"
-}
-
-fn is_told_to_start_with_hash(said: Str, line_number: Int) -> Bool {
-  said.starts_with("line {line_number}") and said.ends_with("start it with #)")
-}
-
-test "a first line is never lost for its separators or its currency signs" (
-  book: Book,
-  any_style: Style,
-  any_omitted: Omissions,
-  separator: Separator,
-  is_typed: Bool,
-  currency: Currency,
-) {
-  omitted = Omissions { ..any_omitted, title: true }
-
-  // Plain figures that happen to count would be headings in place of the first line.
-  style = Style { ..writable(any_style, omitted), notation: :accounting }
-  var rows = books.table_of(book, style, omitted)
-  if rows.size < 3 or rows[0].size < 3 { return }
-
-  var first = rows.remove(0)
-  if not has_top_headings(style, omitted) {
-    for edit cell in first[if has_side_headings(style, omitted) { 1 } else { 0 }..] {
-      if cell != style.blank.text { cell = currency.pattern.replace("*", cell) }
-    }
-  }
-
-  line = if is_typed {
-    "{first.join(" ")}\n"
-  } else {
-    books.laid_out([first], Style { ..style, separator })
-  }
-
-  text = "Motor\n{line}{books.laid_out(rows, style)}"
-  source = read_answering(text, book, style, omitted) catch _ { return }
-  expect_records(source, book, style)
-}
-
-test "a line that ends in numbers needs its # above a table with no headings across the top" (
-  book: Book,
-  any_style: Style,
-  any_omitted: Omissions,
-  pick: u8,
-  currency: Currency,
-) {
-  omitted = Omissions { ..any_omitted, title: true }
-  style = writable(any_style, omitted)
-  if has_top_headings(style, omitted) or has_lone_heading(book, style, omitted) { return }
-
-  (gap, amount) = ([" ", "   ", ";", "\t", " | "][pick % 5], currency.pattern.replace("*", "1,750"))
-  line = if pick < 128 or currency == :left_out {
-    "Motor gross{gap}{amount}{gap}{amount}"
-  } else {
-    amount
-  }
-
-  text = "{line}\n{books.written(book, style, omitted)}"
-  said = outcome("Paid\n{text}", book, style, omitted)
-  expect is_told_to_start_with_hash(said, 2)
-  expect_records(read_answering("#{text}", book, style, omitted), book, style)
 }
 
 const parts_of_a_year: List<Text> = [

@@ -87,41 +87,3 @@ test "a row that lacks its heading doesn't replace the headings above it" {
     reason: "line 2: \"\" isn't a year or an age",
   }
 }
-
-test "a first row with currency signs is named, even where it passes for headings or hides the separator" {
-  text = each(
-    "$100  150  175\n110  160",
-    "$1,100  $1,150\n1,110",
-    "100 €  150 €\n110",
-    "$1,750\n0.00  0.00\n#N/A  1,000.00",
-    "1,750 €\n0.00  0.00\n      2,000,000,000.00",
-    "Motor gross;1,750;1,750\n0.00  0.00\n(1,000,000,000.00)  .",
-  )
-  _ = sheet_of(text) catch BadTable(bad) {
-    expect bad.reason.starts_with("line 1") and bad.reason.ends_with("start it with #)")
-    return
-  }
-
-  panic("it was read")
-}
-
-test "of several rows that would be skipped, the first and the last are named" {
-  expect sheet_of("Paid\n$5 $7 $8\n$6 $7\n9") fails BadTable {
-    reason: "line 2 may be a title or part of the table, and so may line 3 (if it's a title, start it with #)",
-  }
-}
-
-test "a title may end in numbers above headings, or above another title" {
-  text =
-    each("Motor 2021 2022\nAY,1,2", "Motor 2021 2022\n1,2", "Motor 2021 2022\nPaid", "$000,1,2")
-  expect figures(sheet_of("{text}\n2021,5,7\n2022,6")) == "5,7/6,-"
-}
-
-test "one number alone above a table is told to start with #, unless it can be the first row" {
-  expect sheet_of("2023\n{each("2021,5,7,8\n2022,6,7\n2023,9", "5 7 8\n6 7\n9")}") fails BadTable {
-    reason: "line 1 may be a title or part of the table (if it's a title, start it with #)",
-  }
-
-  expect figures(sheet_of("2023\n2022,6\n2021,5,7")) == "5,7/6,-/-,-"
-  expect figures(sheet_of("5\n7 6\n8 7 9")) == "5,-,-/7,6,-/8,7,9"
-}

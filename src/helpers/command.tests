@@ -1,37 +1,7 @@
 // Runs the real main on a simulated machine.
 import server/scenarios { CommandResult, run_command, write_file }
 import ../main
-
-pub const paid_2023 = """
-  Cumulative paid claims
-  Accident year    1    2    3
-  2021           100  150  175
-  2022           110  160
-  2023           120
-  """
-
-pub const records_2023 = """
-  accident_year,first_age,last_age,first_calendar_year,last_calendar_year,paid,running_total
-  2021,1,1,2021,2021,100,100
-  2021,2,2,2022,2022,50,150
-  2021,3,3,2023,2023,25,175
-  2022,1,1,2022,2022,110,110
-  2022,2,2,2023,2023,50,160
-  2023,1,1,2023,2023,120,120
-
-  """
-
-// Transposed, and with 10 of accident year 2021's payments moved from 2023 to 2022, and 5 added to
-// accident year 2023's.
-pub const paid_2024 = """
-  Incremental,2021,2022,2023,2024
-  12,100,110,125,130
-  24,60,50,70,
-  36,15,30,,
-  48,5,,,
-  """
-
-pub const bare = "100 150 175\n110 160\n120\n"
+import ./samples { bare, paid_2023, paid_2024 }
 
 pub fn with_tool(scene: fn()) {
   scenarios.run(

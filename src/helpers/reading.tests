@@ -26,3 +26,8 @@ pub fn figures(source: Sheet) -> Text {
     .map(row => row.map(cell => cell.amount.map(a => amounts.format(a)) else "-").join(","))
     .join("/")
 }
+
+// Writes the cells with a comma between them, and a slash between lines.
+pub fn cells_of(text: Str) -> Text {
+  grid.parse(text).lines.map(line => line.cells().join(",")).join("/")
+}
