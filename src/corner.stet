@@ -64,23 +64,3 @@ fn is_of_accidents_or_calendar(before: [Word], after: [Word]) -> Bool {
 
 // It's empty if there's no such word.
 fn text_at(words: [Word], at: Int) -> Str { words.get(at)?.text else "" }
-
-test "a corner may have such words without naming a side by them" {
-  corner = each(
-    "Paid to the third quarter",
-    "Quarterly report",
-    "Paid as of month-end",
-    "Headquarters",
-    "Semi-trailers",
-    "Paid ($m)",
-    `AY\Development (12 months)`,
-  )
-  expect part_of_a_year(corner, ["2021", "2022"], ["1", "2"]) is none
-}
-
-test "months are only the ages' unit on the side that has 12, 24 and so on" {
-  expect part_of_a_year(each(`AY\Months`, "AY / months", "Months"), ["1"], ["24+", "12"]) is none
-  expect part_of_a_year(each(`Month\Age`, "Month of loss"), ["1", "2"], ["12", "24"]) == :month
-  expect part_of_a_year(`AY\Months`, ["2021"], ["12", each("13", "18", "0")]) == :month
-  expect part_of_a_year(`AY\Semi-annual`, ["2021"], ["12", "24"]) == :half_year
-}

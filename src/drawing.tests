@@ -1,4 +1,5 @@
 import ./edition { Choices }
+import ./helpers/reading { read }
 
 // The lines below the title, with a slash between them.
 fn as_yearly(text: Str) -> Text {
@@ -24,4 +25,11 @@ test "a Prior row keeps calendar years, and the first has & prior only above a l
     == `Accident year\Calendar year,2021,2022/2020 & prior,000,4/2021,5,2`
   expect as_yearly(",2021,2022\nPrior,0,4\n2020,5,7")
     == `Accident year\Calendar year,2021 & prior,2022/2019 & prior,000,4/2020,5,2`
+}
+
+test "what convert writes is read with no question, even after the year 9999" {
+  source = read("AY,1,2\n{each(2023, 9999)},5,{each(1, 15)}", Choices { amounts: :running })
+  for kind in Basis.all {
+    expect read(table(source.triangle, kind, each(false, true))).basis == kind
+  }
 }

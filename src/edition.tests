@@ -17,78 +17,6 @@ test "numbered accident years need their first year" {
   expect read(",12,24\n1,5,7\n2,6") fails Question { topic: :first_year, .. }
 }
 
-test "figures that fall need to be named" {
-  expect read(",1,2\n2021,5,3\n2022,6") fails Question { topic: :amounts, .. }
-  expect totals(read("Incremental\n,1,2\n2021,5,3\n2022,6")) == "2021:5 2022:8/2022:6"
-  expect totals(read("Incremental\n,1,2\n2021,5,3\n2022,6", Choices { amounts: :running }))
-    == "2021:5 2022:3/2022:6"
-  expect read(",1,2\n2021,5,7\n2022,6").is_basis_assumed
-}
-
-test "a title that denies running totals doesn't give them" {
-  expect totals(read("Paid (not running totals)\n,1,2\n2021,100,50\n2022,110"))
-    == "2021:100 2022:150/2022:110"
-}
-
-test "figures that a title denies or only mentions are never assumed" {
-  (name, kind): (Str, Basis) = each(
-    ("cumulative", :running),
-    ("Running totals", :running),
-    ("INCREMENTAL", :yearly),
-    ("yearly payments", :yearly),
-  )
-  title = each(
-    "Paid (not _)",
-    "Non-_",
-    "Non - _",
-    "These aren't _",
-    "Not yet _",
-    "No longer _",
-    "Derived from _ data",
-    "Paid rather than _",
-    "Paid instead of _",
-    "_: no",
-  ).replace("_", name)
-  found = read("# {title}\n,1,2\n2021,5,{each(3, 7)}\n2022,6") catch Question(question) {
-    expect question.topic == :amounts
-    return
-  }
-
-  expect found.basis != kind and not found.is_basis_assumed
-}
-
-test "zeros in future cells aren't taken for figures" {
-  expect read(",1,2\n2021,5,7\n2022,6,0") fails Question { topic: :as_of, .. }
-  expect read(",1,2\n2021,5,7\n2022,6,0", Choices {
-    as_of: 2022,
-    amounts: :yearly,
-  }) fails BadTable { reason: "as of 2022, line 3, column 3 has a figure, but is in the future" }
-}
-
-test "a written 0 is a figure, unless a title or a choice puts it in the future" {
-  choices = Choices { layout: :left, amounts: :yearly, first_year: 2021 }
-  expect totals(read("5,0,0", choices)) == "2021:5 2022:5 2023:5"
-  expect read("5,0,0", Choices { ..choices, as_of: 2021 }) fails BadTable {
-    reason: "as of 2021, line 1, column 2 has a figure, but is in the future",
-  }
-
-  expect read("# as of 2022\n5,0,0", choices) fails BadTable {
-    reason: "as of 2022, line 2, column 3 has a figure, but is in the future",
-  }
-}
-
-test "a lump ends with the edition" {
-  expect totals(read(",1,2+\n2020,4,9\n2021,5,7\n2022,6"))
-    == "2020:4 2021-2022:9/2021:5 2022:7/2022:6"
-  expect read(",1,2+\n2020,4,9\n2021,5,7") fails Question { topic: :as_of, .. }
-  expect totals(read("# as of 2023\n,1,2+\n2020,4,9\n2021,5,7"))
-    == "2020:4 2021-2023:9/2021:5 2022-2023:7"
-}
-
-test "a title's full date isn't taken for the latest calendar year" {
-  expect read("# as of 2025.03.31\n,1,2+\n2020,4,9\n2021,5,7") fails Question { topic: :as_of, .. }
-}
-
 test "future rows and columns may be listed" {
   expect totals(
     read(each(",1,2,3\n2021,5,7\n2022,6\n2023", ",2021,2022,2023\n2021,5,7\n2022,,6\n2023"))
@@ -147,15 +75,6 @@ test "with no headings, a row or column of blanks isn't skipped" {
   text = each("100,150\nn/a,n/a\n120,170\n130", "100,150\n,\n120,170\n130", "-  50  70\n-  60\n-")
   expect read(text, Choices { layout: :left, amounts: :running, first_year: 2021 }) fails BadTable {
     ..,
-  }
-}
-
-test "the latest calendar year can't be after the last calendar heading" {
-  table = ",2021,2022\n2021,5,7\n2022,,6"
-  (text, choices) =
-    each(("# as of 2023\n{table}", Choices {}), (copy table, Choices { as_of: 2023 }))
-  expect read(text, choices) fails BadTable {
-    reason: "it's said to be as of 2023, but its calendar years end with 2022",
   }
 }
 

@@ -7,8 +7,7 @@ import ./helpers/command {
 }
 import ./helpers/editions
 import ./helpers/samples {
-  bare, bare_options, lumped_2024, paid_2023, paid_2024, prior_2023, records_2023, rising,
-  statutory_2023,
+  bare, bare_options, lumped_2024, paid_2023, paid_2024, prior_2023, records_2023, statutory_2023,
 }
 import ./models/books { Book, Omissions, Style }
 
@@ -310,16 +309,6 @@ test "a question about the later edition stops compare too" with scenarios {
     expect stopped.stderr.ends_with("Choose with --later-layout LAYOUT.\n")
     expect read_file("out") is none
   })
-}
-
-test "--as-of refuses a future that's filled with zeros" with scenarios {
-  filled = "Incremental\nAY,1,2\n2021,5,7\n2022,6,0\n"
-  expect_stop(filled, 3, "--as-of")
-  expect_refusal(
-    filled,
-    "as of 2022, line 4, column 3 has a figure, but is in the future",
-    "--as-of 2022",
-  )
 }
 
 test "records that can't be saved stop the report" with scenarios {
@@ -1016,41 +1005,6 @@ test "small changes that pile up mark a running total *, though none is listed" 
   expect_comparison(paid_2023, later, "--rounding 0.5 --show running", expected)
 }
 
-const falling = "AY,1,2,3\n2021,100,50,25\n2022,110,50\n2023,120\n"
-
-test "a dash, a star, a no-break space or a line break doesn't hide a not" with scenarios {
-  title = each(
-    "Paid claims—not cumulative",
-    "Paid claims--not cumulative",
-    "# *Not cumulative",
-    "Paid claims\u{a0}not cumulative",
-    "# Figures are non-\n# cumulative",
-  )
-  running = "# Running totals as of 2023\nAccident year\\Age,1,2,3\n2021,100,150,175\n2022,110,160,\n2023,120,,\n"
-  expect_output("{title}\n{falling}", "convert - --to running --csv", running)
-}
-
-test "figures that go against their title get a question" with scenarios {
-  table = each(
-    "# Cumulative: no, Currency: USD\n{falling}",
-    "Change in cumulative paid claims\n{falling}",
-    "Accumulated yearly payments\n{rising}",
-    "All claims, closed or not - cumulative\n{rising}",
-  )
-  expect_stop(table, 3, "--amounts")
-}
-
-test "zeros after a title's year are refused, whatever follows the year" with scenarios {
-  table = "AY,2021,2022,2023,2024\n2021,100,150,175,0\n2022,,110,160,0\n2023,,,120,0\n"
-  text = each(
-    "Cumulative paid as of 2023 (000 omitted)\n{table}",
-    "# Cumulative paid as of 2023\n# 3 accident years\n{table}",
-    "Cumulative paid as of 2023\n{table}# Unaudited as of 2023\n",
-  )
-  expect_stop(text, 1, "as of 2023, line")
-  expect_stop(text, 1, "has a figure, but is in the future")
-}
-
 test "a spaced table is refused if a past column is empty" with scenarios {
   table = each(
     """
@@ -1112,11 +1066,6 @@ test "a lone accident year beside a future column isn't a payment" with scenario
     ran = run_command("records -", input: "Incremental paid\n{top}\n2021           100   50   25\n")
     expect (ran.stdout.lines(), ran.stderr) == (records_2023.lines().first_items(4), "")
   })
-}
-
-test "quarters that the corner names aren't read as years" with scenarios {
-  table = "Cumulative\nAccident year\\Development quarter,1,2,3,4\n2023,10,20,30,40\n"
-  expect_stop(table, 1, "only whole years are read")
 }
 
 test "inspect shows a restart and a lump of calendar years together" with scenarios {

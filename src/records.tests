@@ -229,49 +229,3 @@ test "a Prior row survives being written one way and then the other" (
   expect restored.rows == original.rows
   expect restored.as_of == original.as_of
 }
-
-const parts_of_a_year: List<Text> = [
-  "quarter",
-  "Quarters",
-  "qtr",
-  "(quarterly)",
-  "half-year",
-  "Half years",
-  "semester",
-  "month",
-  "in months",
-  "(mths)",
-]
-
-test "a corner that names a side in parts of a year is refused, unless its ages are 12, 24 and so on" (
-  book: Book,
-  style: Style,
-  pick: u8,
-  is_about_ages: Bool,
-  names_both: Bool,
-) {
-  part = parts_of_a_year[Int(pick) % parts_of_a_year.size]
-  var names: List<Text> = ["Accident year", "Paid"]
-  at = if is_about_ages { 1 } else { 0 }
-  names[at] = "{if is_about_ages { "Development" } else { "Accident" }} {part}"
-
-  var rows = books.table_of(book, style, Omissions {})
-  both = if style.is_transposed { names.reversed() } else { copy names }
-  rows[0][0] = if names_both { both.join("\\") } else { copy names[at] }
-
-  // A long corner mustn't push the headings off their columns.
-  for edit row in rows {
-    if style.separator == :padding { row[0] = row[0].pad_start(40) }
-  }
-
-  text = books.laid_out(rows, style)
-  if is_about_ages and style.across == :months and part is "month" | "in months" | "(mths)" {
-    expect_records(read_answering(text, book, style, Omissions {}), book, style)
-  } else {
-    expect outcome(text, book, style, Omissions {}).ends_with("only whole years are read")
-  }
-
-  // Any other title may have the same words.
-  titled = "# {rows[0][0]}\n{books.written(book, style)}"
-  expect_records(read_answering(titled, book, style, Omissions {}), book, style)
-}

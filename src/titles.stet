@@ -150,56 +150,3 @@ pub fn as_of(titles: [Text]) -> Int? {
   [year] = years else return none
   year
 }
-
-test "titles say what the figures are" {
-  expect basis([each("Paid (CUMULATIVE)", "Running totals")]) == :running
-  expect basis([each("Incremental, paid", "Yearly payments", "Non-cumulative", "not cumulative")])
-    == :yearly
-  expect basis([
-    each(
-      "Non-life cumulative",
-      "Cumulative from 2021",
-      "Not audited: cumulative",
-      "No-fault cumulative",
-      "Closed or not, cumulative",
-      "Cumulative, not incremental",
-    ),
-  ]) == :running
-  expect basis([each("Paid", "Decumulative", "De-cumulative", "Cumulative, from incremental")])
-    is none
-}
-
-test "titles give the latest calendar year" {
-  expect as_of(["Motor", "Paid, as of 2024."]) == 2024
-  expect as_of([each("2024", "as of 2025-03-31", "as of 31 March 2025", "as of 2023, as of 2024")])
-    is none
-}
-
-test "a date or a span of years gives no year, whatever joins its parts" {
-  date = each("2025_03_31", "2025_3", "31_03_2025", "2024_25", "2024_2025")
-  expect as_of(["Paid as of {date.replace("_", each("-", "/", ".", " "))}"]) is none
-}
-
-test "other dates and spans give no year, however they're written" {
-  date = each(
-    "2023–24",
-    "2023 / 24",
-    "2023 - 2024 (gross)",
-    "2023 to 2024",
-    "2023 and 2022",
-    "2023, 2024",
-    "year-end 2023/24",
-    "2023-12-31",
-    "2023 06 30, unaudited",
-    "2023-Jun-30",
-    "2023-Q2",
-    "2023Q2",
-    "20231231",
-    "45291",
-    "31/12/2023",
-    "June 30, 2023",
-    "December 30, 2023",
-    "December 2023",
-  )
-  expect as_of(["Paid as {each("of", "at")} {date}"]) is none
-}

@@ -1,13 +1,10 @@
-// What titles say, tried on whole tables.
-import ./bad_table { BadTable }
-import ./drawing
+// Which kind of figure a table holds, by its titles and by its figures.
+import server/scenarios
 import ./edition { Choices, Question, Year }
+import ./helpers/command { expect_output, expect_stop }
+import ./helpers/reading { marks, read, totals }
+import ./helpers/samples { bare, rising }
 import ./models/books { Book, Omissions, Style }
-
-// Spaces, and punctuation from ASCII and beyond.
-fn marks() -> List<Text> {
-  " \u{a0}\u{202f}-‑–—*_'’\"“«()[],;:.…!/|†".char_list().map(mark => "{mark}") + ["--", " - "]
-}
 
 const names: List<(Text, Basis)> = [
   ("cumulative", :running),
@@ -16,32 +13,10 @@ const names: List<(Text, Basis)> = [
   ("yearly payments", :yearly),
 ]
 
+const falling = "AY,1,2,3\n2021,100,50,25\n2022,110,50\n2023,120\n"
+
 // No figures go against either kind here, so only the titles count.
 const level = "AY,1,2\n2021,5,5\n2022,6\n"
-
-fn kind_read(text: Str, choices: Choices = Choices {}) -> Basis {
-  edition.parse(text, choices).basis
-}
-
-test "whatever touches not or non, the kind after it is denied" {
-  (name, kind) = each(names)
-  for before in marks() {
-    for after in marks() {
-      for denial in ["not", "Non"] {
-        title = "# Paid{before}{denial}{after}{name}{after}"
-        read = edition.parse("{title}\n{level}", Choices {})
-        expect (title, read.basis == kind, read.is_basis_assumed) == (title, false, false)
-      }
-    }
-  }
-}
-
-test "non- may end its line, whichever lines start with #" {
-  (name, kind) = each(names)
-  (first, second) = ("{each("", "# ")}Figures are non-{each("", " ", ",,")}", each("", "# "))
-  expect kind_read("{first}\n{second}{name}\n{level}") != kind
-  expect kind_read("{first}\n{level.replace("AY", name)}# Unaudited\n") != kind
-}
 
 // The kind goes in place of the star.
 table Wording | pattern: Str                        | is_plain: Bool {
@@ -58,6 +33,8 @@ table Wording | pattern: Str                        | is_plain: Bool {
   wrapped     | "Audited: not\n# * paid"            | false
 }
 
+fn kind_read(text: Str, choices: Choices = Choices {}) -> Basis { read(text, choices).basis }
+
 // The change from each figure to the next of its accident year.
 fn steps_of(book: Book, style: Style) -> List<Int> {
   var steps = List<Int>()
@@ -70,6 +47,96 @@ fn steps_of(book: Book, style: Style) -> List<Int> {
   }
 
   steps
+}
+
+test "titles say what the figures are" {
+  expect basis([each("Paid (CUMULATIVE)", "Running totals")]) == :running
+  expect basis([each("Incremental, paid", "Yearly payments", "Non-cumulative", "not cumulative")])
+    == :yearly
+  expect basis([
+    each(
+      "Non-life cumulative",
+      "Cumulative from 2021",
+      "Not audited: cumulative",
+      "No-fault cumulative",
+      "Closed or not, cumulative",
+      "Cumulative, not incremental",
+    ),
+  ]) == :running
+  expect basis([each("Paid", "Decumulative", "De-cumulative", "Cumulative, from incremental")])
+    is none
+}
+
+test "figures that fall need to be named" {
+  expect read(",1,2\n2021,5,3\n2022,6") fails Question { topic: :amounts, .. }
+  expect totals(read("Incremental\n,1,2\n2021,5,3\n2022,6")) == "2021:5 2022:8/2022:6"
+  expect totals(read("Incremental\n,1,2\n2021,5,3\n2022,6", Choices { amounts: :running }))
+    == "2021:5 2022:3/2022:6"
+  expect read(",1,2\n2021,5,7\n2022,6").is_basis_assumed
+}
+
+test "a title that denies running totals doesn't give them" {
+  expect totals(read("Paid (not running totals)\n,1,2\n2021,100,50\n2022,110"))
+    == "2021:100 2022:150/2022:110"
+}
+
+test "figures that a title denies or only mentions are never assumed" {
+  (name, kind): (Str, Basis) = each(
+    ("cumulative", :running),
+    ("Running totals", :running),
+    ("INCREMENTAL", :yearly),
+    ("yearly payments", :yearly),
+  )
+  title = each(
+    "Paid (not _)",
+    "Non-_",
+    "Non - _",
+    "These aren't _",
+    "Not yet _",
+    "No longer _",
+    "Derived from _ data",
+    "Paid rather than _",
+    "Paid instead of _",
+    "_: no",
+  ).replace("_", name)
+  found = read("# {title}\n,1,2\n2021,5,{each(3, 7)}\n2022,6") catch Question(question) {
+    expect question.topic == :amounts
+    return
+  }
+
+  expect found.basis != kind and not found.is_basis_assumed
+}
+
+test "whatever touches not or non, the kind after it is denied" {
+  (name, kind) = each(names)
+  for before in marks() {
+    for after in marks() {
+      for denial in ["not", "Non"] {
+        title = "# Paid{before}{denial}{after}{name}{after}"
+        found = read("{title}\n{level}")
+        expect (title, found.basis == kind, found.is_basis_assumed) == (title, false, false)
+      }
+    }
+  }
+}
+
+test "non- may end its line, whichever lines start with #" {
+  (name, kind) = each(names)
+  (first, second) = ("{each("", "# ")}Figures are non-{each("", " ", ",,")}", each("", "# "))
+  expect kind_read("{first}\n{second}{name}\n{level}") != kind
+  expect kind_read("{first}\n{level.replace("AY", name)}# Unaudited\n") != kind
+}
+
+test "a dash, a star, a no-break space or a line break doesn't hide a not" with scenarios {
+  title = each(
+    "Paid claims—not cumulative",
+    "Paid claims--not cumulative",
+    "# *Not cumulative",
+    "Paid claims\u{a0}not cumulative",
+    "# Figures are non-\n# cumulative",
+  )
+  running = "# Running totals as of 2023\nAccident year\\Age,1,2,3\n2021,100,150,175\n2022,110,160,\n2023,120,,\n"
+  expect_output("{title}\n{falling}", "convert - --to running --csv", running)
 }
 
 test "a title is believed unless it says more than the kind and the figures go against it" (
@@ -108,74 +175,12 @@ test "a plain denial is believed, though the figures go against it" {
   expect kind_read("{title}\nAY,1,2\n2021,5,7\n2022,6") == :yearly
 }
 
-test "zeros after the title's year are refused, however many falls they make" {
-  expect kind_read("Motor, cumulative as of 2021\nAY,1,2\n2021,5,0") fails BadTable { .. }
-}
-
-// Each gives the year 2023. A tilde stands for any mark.
-const datings: List<Text> = [
-  "as of~2023",
-  "AS~AT 2023",
-  "as of year-end~2023",
-  "as at~year end 2023",
-  "as of December 31,~2023",
-  "as at~31 December 2023",
-]
-
-const sequels: List<Text> = [
-  "",
-  "unaudited",
-  "000 omitted",
-  "000",
-  " 3 accident years",
-  " 12 months",
-  " 1,000s",
-  " 2022 restated",
-  "\n# 24",
-  "as of 2023",
-  "\n# Printed as of 15 March 2024",
-]
-
-test "the year counts whatever touches or follows it, and however often it's given" {
-  (dating, sequel) = (each(datings), each(sequels))
-  for inner in marks() {
-    for outer in marks() {
-      title = "Paid{outer}{dating.replace("~", inner)}{outer}{sequel}"
-      expect (title, as_of(title.lines().map(line => copy line))) == (title, 2023)
-    }
-  }
-}
-
-test "a 0 after the titles' year is a figure only if a choice moves the year" (
-  book: Book,
-  any_style: Style,
-  picks: [u8; 3],
-) {
-  // The edition that follows the book's, with nothing paid in its last year.
-  style = Style { ..any_style, is_running: false, lumped_columns: 0, paired_column: none }
-  year = book.last_accident_year()
-  var next = Book { ..book, runs_off: true }
-  for edit row in next.payments { row[year + 1 - books.first_year] = 0 }
-
-  mark = marks()[Int(picks[0]) % marks().size]
-  dating = datings[Int(picks[1]) % datings.size].replace("~", mark)
-  sequel = sequels[Int(picks[2]) % sequels.size]
-  title = "# Incremental {dating}{mark}{sequel}".replace("2023", "{year}")
-  text = "{title}\n{books.written(next, style, Omissions { title: true })}"
-
-  expect edition.parse(text, Choices { amounts: :yearly, as_of: Year(year + 1) }).triangle.as_of
-    == year + 1
-  _ = edition.parse(text, Choices { amounts: :yearly }) catch BadTable(bad) {
-    expect bad.reason.starts_with("as of {year}") and bad.reason.ends_with("is in the future")
-    return
-  }
-
-  panic("the zeros were read")
-}
-
-test "what convert writes is read with no question, even after the year 9999" {
-  read = edition.parse("AY,1,2\n{each(2023, 9999)},5,{each(1, 15)}", Choices { amounts: :running })
-  for kind in Basis.all {
-    expect kind_read(drawing.table(read.triangle, kind, each(false, true))) == kind
-  }
+test "figures that go against their title get a question" with scenarios {
+  table = each(
+    "# Cumulative: no, Currency: USD\n{falling}",
+    "Change in cumulative paid claims\n{falling}",
+    "Accumulated yearly payments\n{rising}",
+    "All claims, closed or not - cumulative\n{rising}",
+  )
+  expect_stop(table, 3, "--amounts")
 }

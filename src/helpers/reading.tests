@@ -31,3 +31,8 @@ pub fn figures(source: Sheet) -> Text {
 pub fn cells_of(text: Str) -> Text {
   grid.parse(text).lines.map(line => line.cells().join(",")).join("/")
 }
+
+// Spaces, and punctuation from ASCII and beyond.
+pub fn marks() -> List<Text> {
+  " \u{a0}\u{202f}-‑–—*_'’\"“«()[],;:.…!/|†".char_list().map(mark => "{mark}") + ["--", " - "]
+}
