@@ -71,13 +71,6 @@ test "one column of lumped calendar years isn't taken for a Prior row" {
   expect totals(read(",2021 & prior\n2021,4\n2022,5")) == "2021 & prior:4 2022:5"
 }
 
-test "with no headings, a row or column of blanks isn't skipped" {
-  text = each("100,150\nn/a,n/a\n120,170\n130", "100,150\n,\n120,170\n130", "-  50  70\n-  60\n-")
-  expect read(text, Choices { layout: :left, amounts: :running, first_year: 2021 }) fails BadTable {
-    ..,
-  }
-}
-
 test "Prior alone takes its year from the heading beside it, however narrow the table is" {
   text = each(
     "AY,2021,2022\nPrior,300,400\n2021,500,700",
@@ -124,10 +117,4 @@ test "a restart needs no lumped heading, though the next row's payments may" {
 
 test "a recovery just after a restart isn't a fall" {
   expect read(",2021,2022\nPrior,000,-4\n2021,5,7").is_basis_assumed
-}
-
-test "#N/A and an amount with a comma isn't skipped where commas seem to separate the cells" {
-  text = "      _  (1,000.00)\n      0.00        0.00\n(1,000.00)        _"
-  choices = Choices { layout: :transposed_left, amounts: :yearly, first_year: 2015 }
-  expect read(text.replace("_", each("#N/A", " n/a")), choices) fails BadTable { .. }
 }

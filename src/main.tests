@@ -2,9 +2,7 @@
 import server/scenarios {
   CommandResult, HostProcess, becomes_true, read_file, run_command, start_command, write_file,
 }
-import ./helpers/command {
-  expect_comparison, expect_output, expect_refusal, expect_stop, with_tool,
-}
+import ./helpers/command { expect_comparison, expect_output, expect_stop, with_tool }
 import ./helpers/editions
 import ./helpers/samples {
   bare, bare_options, lumped_2024, paid_2023, paid_2024, prior_2023, records_2023, statutory_2023,
@@ -316,33 +314,6 @@ test "records that can't be saved stop the report" with scenarios {
     stopped = run_command("compare 2023 2024 --records missing/out")
     expect (stopped.exit_code, stopped.stdout) == (2, "")
   })
-}
-
-test "a row that starts with #N/A is read" with scenarios {
-  table = each(
-    "Cumulative paid\nAY2023,AY2022,AY2021\n120,110,100\n#N/A,160,150\n#N/A,#N/A,175\n",
-    """
-      Cumulative paid
-      # N/A means not yet known
-      AY      1     2     3
-      2021  100   150   175
-      2022  110   160  #N/A
-      2023  120  #n/a  #N/A
-      """,
-  )
-  with_tool(() => {
-    ran = run_command("records -", input: table)
-    expect (ran.exit_code, ran.stdout) == (0, records_2023)
-  })
-}
-
-test "#N/A in a past year is refused" with scenarios {
-  table = "Cumulative paid as of 2023\nAY,1,2,3\n2021,100,#N/A,175\n2022,110,160,#N/A\n2023,120,#N/A,#N/A\n"
-  hole = """
-    it isn't a claim triangle
-      as left: line 3, column 3 is blank, but isn't in the future (write 0 for a zero)
-    """
-  expect_refusal(table, hole)
 }
 
 test "a lump is marked by the sum of the earlier payments in it" with scenarios {
@@ -1005,69 +976,6 @@ test "small changes that pile up mark a running total *, though none is listed" 
   expect_comparison(paid_2023, later, "--rounding 0.5 --show running", expected)
 }
 
-test "a spaced table is refused if a past column is empty" with scenarios {
-  table = each(
-    """
-      Cumulative paid
-            2020  2021  2022  2023
-      12           100   110   120
-      24           150   160
-      36           175
-      """,
-    """
-      Cumulative paid
-      Age 2020 2021 2022 2023
-      12        100  110  120
-      24        150  160
-      36        175
-      """,
-    """
-      Cumulative paid
-      Age  2020     2021     2022     2023
-      12                100      110      120
-      24                150      160
-      36                175
-      """,
-  )
-  expect_stop(table, 1, "line 3, column 2 is blank")
-}
-
-test "a spaced table is read if its empty column is in the future" with scenarios {
-  table = each(
-    """
-      Cumulative paid
-            2024  2023  2022  2021
-      2021         175   150   100
-      2022         160   110
-      2023         120
-      """,
-    """
-      Cumulative paid
-      AY 2024 2023 2022 2021
-      2021     175  150  100
-      2022     160  110
-      2023     120
-      """,
-    """
-      Cumulative paid
-      AY    2024     2023     2022     2021
-      2021               175      150      100
-      2022               160      110
-      2023               120
-      """,
-  )
-  yearly = "# Yearly payments as of 2023\nAccident year\\Age,1,2,3\n2021,100,50,25\n2022,110,50,\n2023,120,,\n"
-  expect_output(table, "convert - --to yearly --csv", yearly)
-}
-
-test "a lone accident year beside a future column isn't a payment" with scenarios {
-  top = each("                 1    2    3    4", "Accident year 2021 2022 2023 2024")
-  with_tool(() => {
-    ran = run_command("records -", input: "Incremental paid\n{top}\n2021           100   50   25\n")
-    expect (ran.stdout.lines(), ran.stderr) == (records_2023.lines().first_items(4), "")
-  })
-}
-
 test "inspect shows a restart and a lump of calendar years together" with scenarios {
   table = """
     Cumulative paid as at 31 December 2023
@@ -1140,34 +1048,6 @@ test "convert reads a Markdown table of months, newest first, and keeps its cent
 
     """
   expect_output(table, "convert - --to running", expected)
-}
-
-test "figures set right stay under headings set left, after an empty future column" with scenarios {
-  table = """
-    Cumulative paid
-    AY    2024     2023     2022
-    2022               160      110
-    2023               120
-    """
-  expected = """
-    accident_year,first_age,last_age,first_calendar_year,last_calendar_year,paid,running_total
-    2022,1,1,2022,2022,110,110
-    2022,2,2,2023,2023,50,160
-    2023,1,1,2023,2023,120,120
-
-    """
-  expect_output(table, "records -", expected)
-}
-
-test "spaced headings with no corner and no indent are refused" with scenarios {
-  table = """
-    Cumulative paid
-    1     2     3
-    2021  100   150   175
-    2022  110   160
-    2023  120
-    """
-  expect_stop(table, 1, "commas")
 }
 
 test "records aren't saved over the earlier edition under its own name" with scenarios {

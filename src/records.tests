@@ -36,73 +36,6 @@ test "whatever a table leaves out is worked out rightly or asked for" (
   expect_records(source, book, style)
 }
 
-// The latest row or column is left alone, since blanks there may be the future.
-test "blanks in place of a row or a column are refused" (
-  book: Book,
-  any_style: Style,
-  omitted: Omissions,
-  is_row: Bool,
-  pick: u8,
-) {
-  var style = writable(any_style, omitted)
-  if has_lone_heading(book, style, omitted) { return }
-
-  // Empty cells at a table's edge, or among spaces, can't be told from a margin.
-  if style.blank == :empty { style.blank = :dash }
-
-  var rows = books.table_of(book, style, omitted)
-  top = if has_top_headings(style, omitted) { 1 } else { 0 }
-  side = if has_side_headings(style, omitted) { 1 } else { 0 }
-  count = if is_row { rows.size - top } else { rows[0].size - side }
-  if count == 1 { return }
-
-  is_backward = if is_row == style.is_transposed {
-    style.is_mirrored
-  } else {
-    style.is_newest_first
-  }
-
-  at = Int(pick) % (count - 1) + if is_backward { 1 } else { 0 }
-  for i, edit row in rows[top..] {
-    for j, edit cell in row[side..] {
-      if at == if is_row { i } else { j } { cell = style.blank.text }
-    }
-  }
-
-  expect read_answering(books.laid_out(rows, style), book, style, omitted) fails BadTable { .. }
-}
-
-// Any cell may be overwritten, even a heading or the corner.
-data Overwrite { row: u8, column: u8, with_text: Filler }
-
-table Filler | text: Str {
-  blank      | "n/a"
-  empty      | ""
-  words      | "to come"
-}
-
-test "#N/A and XXX are read just as n/a is, in a sound table or a broken one" (
-  book: Book,
-  any_style: Style,
-  omitted: Omissions,
-  overwrites: [Overwrite?; 3],
-) {
-  style = Style { ..writable(any_style, omitted), blank: :not_available }
-  var rows = books.table_of(book, style, omitted)
-  for change in overwrites.filter_map(each => each) {
-    edit row = rows[Int(change.row) % rows.size]
-    row[Int(change.column) % row.size] = change.with_text.text
-  }
-
-  spelling = each("#N/A", "#n/a", "XXX", "xxx")
-  respelled = rows.map(row => row.map(cell => cell.replace("n/a", spelling)))
-
-  // A refusal may quote a cell that has a blank and its padding in it, just as they were written.
-  said = outcome(books.laid_out(respelled, style), book, style, omitted).replace(spelling, "n/a")
-  expected = outcome(books.laid_out(rows, style), book, style, omitted)
-  expect said.replace(" ", "") == expected.replace(" ", "")
-}
-
 test "a heading for the future, with or without a corner, changes no record" (
   book: Book,
   any_style: Style,

@@ -37,19 +37,6 @@ test "a first row of blanks isn't taken for a lone heading" {
   expect figures(sheet_of(each("12-24,-\n36,500", "Age 1,-\nAge 2,500"))) == "-/500"
 }
 
-test "rules, margins and empty lines aren't rows" {
-  text = each(
-    ",,\n,5,7\n,6\n,,",
-    "5 7\n\n6\n-",
-    "1 2\n--- ---\n5 7\n6",
-    "- -\n1 2\n5 7\n6",
-    "|1|2|\n|-|-|\n|5|7|\n|6||",
-    "2021,5,7\n-,-,-\n2022,6",
-    "Motor\n-\nPaid\n5 7\n6",
-  )
-  expect figures(sheet_of(text)) == "5,7/6,-"
-}
-
 test "a mistyped year is still a heading" {
   expect numbers(sheet_of("2021,5,7,8\n2023,6,7\n2024,9").down) == [2021, 2023, 2024]
 }

@@ -1,7 +1,11 @@
-// Spaced tables, set in every way, against the same cells between commas.
+// Which heading each figure of a spaced table stands under.
+import server/scenarios { run_command }
 import ./bad_table { BadTable }
 import ./edition { Choices, Question, Year }
-import ./helpers/reading { figures, sheet_of }
+import ./grid
+import ./helpers/command { expect_output, expect_stop, with_tool }
+import ./helpers/reading { cells_of, figures, sheet_of }
+import ./helpers/samples { records_2023 }
 import ./models/books { Book, Few, Omissions, Style }
 import ./records
 
@@ -75,6 +79,7 @@ fn add_future_column(edit rows: List<List<Text>>, style: Style) {
   }
 }
 
+// Spaced tables, set in every way, against the same cells between commas.
 test "however a table is spaced, and whichever column is empty, it's read as with commas" (
   any_book: Book,
   any_style: Style,
@@ -178,4 +183,120 @@ test "Prior over a figure is a heading, though another column is empty" {
 
 test "small numbers under an empty corner keep their headings" {
   expect figures(sheet_of("   3  2  1\n1     7  5\n2        6")) == "5,7,-/6,-,-"
+}
+
+test "spaces keep a figure under its heading" {
+  text = """
+    Accident year   Age 1   Age 2  3 and over
+    2021            1,000   1,500       1,750
+    2022                    1,100       1,600
+    2023            1,200                 (5)
+    """
+  expect grid.parse(text).lines.map(line => line.cells().join("|")) == [
+    "Accident year|Age 1|Age 2|3 and over",
+    "2021|1,000|1,500|1,750",
+    "2022||1,100|1,600",
+    "2023|1,200||(5)",
+  ]
+}
+
+test "headings needn't line up with their figures" {
+  expect cells_of("Origin: 1 2\n2021   100   150\n2022         110")
+    == "Origin:,1,2/2021,100,150/2022,,110"
+}
+
+test "cells that don't line up are taken in order" {
+  expect cells_of("1 2 3\n2021 5 1500 1750\n2022 1100 16\n2023 1")
+    == "1,2,3/2021,5,1500,1750/2022,1100,16/2023,1"
+}
+
+test "a spaced table is refused if a past column is empty" with scenarios {
+  table = each(
+    """
+      Cumulative paid
+            2020  2021  2022  2023
+      12           100   110   120
+      24           150   160
+      36           175
+      """,
+    """
+      Cumulative paid
+      Age 2020 2021 2022 2023
+      12        100  110  120
+      24        150  160
+      36        175
+      """,
+    """
+      Cumulative paid
+      Age  2020     2021     2022     2023
+      12                100      110      120
+      24                150      160
+      36                175
+      """,
+  )
+  expect_stop(table, 1, "line 3, column 2 is blank")
+}
+
+test "a spaced table is read if its empty column is in the future" with scenarios {
+  table = each(
+    """
+      Cumulative paid
+            2024  2023  2022  2021
+      2021         175   150   100
+      2022         160   110
+      2023         120
+      """,
+    """
+      Cumulative paid
+      AY 2024 2023 2022 2021
+      2021     175  150  100
+      2022     160  110
+      2023     120
+      """,
+    """
+      Cumulative paid
+      AY    2024     2023     2022     2021
+      2021               175      150      100
+      2022               160      110
+      2023               120
+      """,
+  )
+  yearly = "# Yearly payments as of 2023\nAccident year\\Age,1,2,3\n2021,100,50,25\n2022,110,50,\n2023,120,,\n"
+  expect_output(table, "convert - --to yearly --csv", yearly)
+}
+
+test "figures set right stay under headings set left, after an empty future column" with scenarios {
+  table = """
+    Cumulative paid
+    AY    2024     2023     2022
+    2022               160      110
+    2023               120
+    """
+  expected = """
+    accident_year,first_age,last_age,first_calendar_year,last_calendar_year,paid,running_total
+    2022,1,1,2022,2022,110,110
+    2022,2,2,2023,2023,50,160
+    2023,1,1,2023,2023,120,120
+
+    """
+  expect_output(table, "records -", expected)
+}
+
+test "spaced headings with no corner and no indent are refused" with scenarios {
+  table = """
+    Cumulative paid
+    1     2     3
+    2021  100   150   175
+    2022  110   160
+    2023  120
+    """
+  expect_stop(table, 1, "commas")
+}
+
+test "a lone accident year beside a future column isn't a payment" with scenarios {
+  top = each("                 1    2    3    4", "Accident year 2021 2022 2023 2024")
+  with_tool(() => {
+    ran = run_command("records -", input: "Incremental paid\n{top}\n2021           100   50   25\n")
+    expect (ran.stdout.lines(), ran.stderr) == (records_2023.lines().first_items(4), "")
+  })
 }
