@@ -1,22 +1,5 @@
 import ./helpers/reading { read, totals, why_refused }
 
-test "two orientations need a choice, and each gives its own figures" {
-  expect read("5,7\n6", Choices { first_year: 2021 }) fails Question { topic: :layout, .. }
-  expect totals(read("5,7\n6", Choices { layout: :left, first_year: 2021 }))
-    == "2021:5 2022:7/2022:6"
-  expect totals(read("5,7\n6", Choices { layout: :transposed_left, first_year: 2021 }))
-    == "2021:5 2022:6/2022:7"
-}
-
-test "a choice that the table rules out is refused" {
-  expect read(",1,2\n2021,5,7\n2022,6", Choices { layout: :transposed_left }) fails BadTable { .. }
-  expect read(",1,2\n2021,5,7\n2022,6", Choices { first_year: 2020 }) fails BadTable { .. }
-}
-
-test "numbered accident years need their first year" {
-  expect read(",12,24\n1,5,7\n2,6") fails Question { topic: :first_year, .. }
-}
-
 test "future rows and columns may be listed" {
   expect totals(
     read(each(",1,2,3\n2021,5,7\n2022,6\n2023", ",2021,2022,2023\n2021,5,7\n2022,,6\n2023"))

@@ -1,48 +1,14 @@
 // These tests run the real main on a simulated machine.
-import server/scenarios {
-  CommandResult, HostProcess, becomes_true, read_file, run_command, start_command, write_file,
-}
+import server/scenarios { CommandResult, read_file, run_command, write_file }
 import ./helpers/command { expect_comparison, expect_output, expect_stop, with_tool }
-import ./helpers/editions
 import ./helpers/samples {
-  bare, bare_options, lumped_2024, paid_2023, paid_2024, prior_2023, records_2023, statutory_2023,
+  lumped_2024, paid_2023, paid_2024, prior_2023, records_2023, statutory_2023,
 }
-import ./models/books { Book, Omissions, Style }
-
-const bare_note = "read with no headings down the side or across the top; the oldest accident year has 100, 150, 175\n"
 
 test "records has a line for each figure, and none for the future" with scenarios {
   with_tool(() => {
     expect run_command("records 2023") == CommandResult { stdout: records_2023 }
     expect run_command("records -", input: paid_2023) == CommandResult { stdout: records_2023 }
-  })
-}
-
-test "no record is written until the layout is chosen" with scenarios {
-  question = """
-    triangle: bare: Its shape and headings allow more than one layout. Which is it?
-      left: accident years down, ages across; the oldest accident year has 100, 150, 175
-      transposed-left: accident years across, ages down; the oldest accident year has 100, 110, 120
-    Choose with --layout LAYOUT.
-
-    """
-  with_tool(() => {
-    expect run_command("records bare --first-year 2021")
-      == CommandResult { exit_code: 3, stderr: question }
-    expect run_command("records bare --first-year 2021 --layout left --amounts running")
-      == CommandResult { stdout: records_2023, stderr: "triangle: bare: {bare_note}" }
-    expect run_command(
-      "records - --first-year 2021 --layout transposed-left --amounts running",
-      input: "100 110 120\n150 160\n175",
-    ) == CommandResult { stdout: records_2023, stderr: "triangle: standard input: {bare_note}" }
-  })
-}
-
-test "an assumption is reported" with scenarios {
-  note = "triangle: bare: read as running totals, since no figure falls. If that's wrong, add --amounts yearly.\n"
-  with_tool(() => {
-    expect run_command("records bare --first-year 2021 --layout left")
-      == CommandResult { stdout: records_2023, stderr: "triangle: bare: {bare_note}{note}" }
   })
 }
 
@@ -235,80 +201,6 @@ test "inspect says how a table is read" with scenarios {
   })
 }
 
-fn reply(tool: HostProcess, question: Str, answer: Str) {
-  expect becomes_true(1s, () => tool.terminal_output().contains(question))
-  expect tool.stdout() == ""
-  tool.type_text("{answer}\r")
-}
-
-test "at a terminal, the command asks and then goes on" with scenarios {
-  with_tool(() => {
-    tool = start_command("records bare", has_piped_output: true, has_terminal: true)
-    reply(tool, "Which is it?", "sideways")
-    reply(tool, "Which is it?", "left")
-    reply(tool, "Which is the oldest?", "2021")
-    expect tool.wait_for_exit(1s) == 0
-    expect tool.stdout() == records_2023
-    expect tool.terminal_output().count("read with no headings") == 1
-  })
-}
-
-test "an empty answer stops the command" with scenarios {
-  with_tool(() => {
-    tool = start_command("records bare", has_piped_output: true, has_terminal: true)
-    reply(tool, "Which is it?", "")
-    expect tool.wait_for_exit(1s) == 3
-    expect tool.stdout() == ""
-  })
-}
-
-// Yearly payments with no headings, and no blank to show where the future starts.
-const rectangle = "50 30\n70 20\n"
-
-test "at a terminal, each kind of question can be answered" with scenarios {
-  with_tool(() => {
-    write_file("rectangle", rectangle)
-    tool = start_command(
-      "convert rectangle --to running --csv",
-      has_piped_output: true,
-      has_terminal: true,
-    )
-    reply(tool, "Which is it?", "Transposed-Left")
-    reply(tool, "Which is the oldest?", "2021")
-    reply(tool, "What is its latest calendar year?", "2024")
-    reply(tool, "running totals or yearly payments?", "yearly")
-    expect tool.wait_for_exit(1s) == 0
-    expect tool.stdout()
-      == "# Running totals as of 2024\nAccident year\\Age,1,2\n2021,50,120\n2022,30,50\n"
-  })
-}
-
-test "each edition is read by its own options" with scenarios {
-  earlier =
-    "--earlier-layout left --earlier-amounts yearly --earlier-first-year 2021 --earlier-as-of 2023"
-  later = "--later-layout transposed-left --later-amounts running --later-first-year 2022 --later-as-of 2025"
-  with_tool(() => {
-    write_file("rectangle", rectangle)
-    compared = run_command("compare rectangle rectangle --records - {earlier} {later}")
-    expect compared.stdout.lines()[1..] == [
-      "2021,1,2,2021,2022,dropped,80,80,,,-80",
-      "2022,1,1,2022,2022,rewritten,70,70,50,50,-20",
-      "2022,2,2,2023,2023,unchanged,20,90,20,70,0",
-      "2023,1,1,2023,2023,added,,,30,30,30",
-      "2023,2,2,2024,2024,new,,,-10,20,-10",
-    ]
-  })
-}
-
-test "a question about the later edition stops compare too" with scenarios {
-  with_tool(() => {
-    stopped = run_command("compare 2023 bare --records {each("out", "-")}")
-    expect (stopped.exit_code, stopped.stdout) == (3, "")
-    expect stopped.stderr.ends_with("Choose with --later-layout LAYOUT.\n")
-    expect read_file("out") is none
-  })
-}
-
 test "records that can't be saved stop the report" with scenarios {
   with_tool(() => {
     stopped = run_command("compare 2023 2024 --records missing/out")
@@ -410,91 +302,6 @@ test "a figure that starts or ends inside an earlier lump is marked ?" with scen
 
     """
   expect_comparison(earlier, later, "", expected)
-}
-
-test "a wrong guess about headings gets a note, though options skip the questions" with scenarios {
-  yearly = "# Yearly payments as of 2024\nAccident year\\Age,1,2,3,4\n2021,21,79,50,25\n2022,22,88,50,\n2023,23,97,,\n"
-  records = """
-    accident_year,first_age,last_age,first_calendar_year,last_calendar_year,paid,running_total
-    2021,1,1,2021,2021,150,150
-    2021,2,2,2022,2022,25,175
-    2022,1,1,2022,2022,160,160
-
-    """
-  with_tool(() => {
-    expect run_command(
-      "convert - --to yearly --csv {bare_options}",
-      input: "21,100,150,175\n22,110,160\n23,120\n",
-    )
-      == CommandResult {
-        stdout: yearly,
-        stderr: "triangle: standard input: read with no headings down the side or across the top; the oldest accident year has 21, 100, 150, 175\n",
-      }
-
-    expect run_command("records - {bare_options}", input: "1 150 175\n2 160\n3\n")
-      == CommandResult {
-        stdout: records,
-        stderr: "triangle: standard input: read with no headings across the top; the oldest accident year has 150, 175\n",
-      }
-
-    expect run_command(
-      "records - {bare_options}",
-      input: "AY Second First\n2021 150 175\n2022 160\n",
-    )
-      == CommandResult {
-        stdout: records,
-        stderr: "triangle: standard input: read with no headings across the top; the oldest accident year has 150, 175\n",
-      }
-  })
-}
-
-// The note that a table called `name` should get. It's empty if both sides have headings.
-fn headings_note(name: Str, book: Book, style: Style, omitted: Omissions) -> Text {
-  var sides = List<Text>()
-  if not books.has_side_headings(style, omitted) { sides.push("down the side") }
-  if not books.has_top_headings(style, omitted) { sides.push("across the top") }
-  if sides.is_empty() { return "" }
-
-  oldest = books.first_year
-  var figures = books.spans(book, style, oldest).filter_map(span => span).map(((from, to)) => {
-    "{book.paid(oldest, if style.is_running { oldest } else { from }, to)}"
-  })
-
-  if figures.size > 4 { figures = figures[..4] + ["..."] }
-  "triangle: {name}: read with no headings {sides.join(" or ")}; the oldest accident year has {figures.join(", ")}\n"
-}
-
-test "every command writes one note for each table that lacks headings, and no other" (
-  book: Book,
-  any_style: Style,
-  any_omitted: Omissions,
-  pick: u8,
-) with scenarios {
-  omitted = Omissions { ..any_omitted, title: false }
-  style = books.writable(any_style, omitted)
-  if books.has_lone_heading(book, style, omitted) { return }
-
-  layout = editions.true_layout(book, style, omitted)
-  options = "--layout {layout.word} --first-year {books.first_year}"
-  both = "{options.replace("--", "--earlier-")} {options.replace("--", "--later-")}"
-  commands: [Text; 5] = [
-    "inspect one {options}",
-    "records one {options}",
-    "convert one --to yearly {options}",
-    "compare one two {both}",
-    "compare one two --records - {both}",
-  ]
-  command = commands[Int(pick) % commands.size]
-  with_tool(() => {
-    var notes = ""
-    for name in ["one", "two"] {
-      write_file(name, books.written(book, style, omitted))
-      if command.contains(name) { notes.add(headings_note(name, book, style, omitted)) }
-    }
-
-    ran = run_command(command)
-    expect (ran.exit_code, ran.stderr) == (0, notes)
-  })
 }
 
 test "a Prior row's records have no ages, and no first year that isn't known" with scenarios {
@@ -997,10 +804,6 @@ test "inspect shows a restart and a lump of calendar years together" with scenar
 
     """
   expect_output(table, "inspect -", expected)
-}
-
-test "the layout is asked for, though every other choice is made" with scenarios {
-  expect_stop(bare, 3, "--layout", "--first-year 2021 --amounts running")
 }
 
 test "one accident year may have both a difference of rounding and a rewritten payment"

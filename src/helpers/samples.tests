@@ -56,3 +56,5 @@ pub const statutory_2023 = """
   2022,XXX,XXX,600,1080
   2023,XXX,XXX,xxx,640
   """
+
+pub const bare_note = "read with no headings down the side or across the top; the oldest accident year has 100, 150, 175\n"
