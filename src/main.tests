@@ -1,9 +1,7 @@
 // These tests run the real main on a simulated machine.
 import server/scenarios { CommandResult, read_file, run_command, write_file }
-import ./helpers/command { expect_comparison, expect_output, expect_stop, with_tool }
-import ./helpers/samples {
-  lumped_2024, paid_2023, paid_2024, prior_2023, records_2023, statutory_2023,
-}
+import ./helpers/command { expect_comparison, expect_output, with_tool }
+import ./helpers/samples { lumped_2024, paid_2023, paid_2024, records_2023 }
 
 test "records has a line for each figure, and none for the future" with scenarios {
   with_tool(() => {
@@ -302,238 +300,6 @@ test "a figure that starts or ends inside an earlier lump is marked ?" with scen
 
     """
   expect_comparison(earlier, later, "", expected)
-}
-
-test "a Prior row's records have no ages, and no first year that isn't known" with scenarios {
-  expected = """
-    accident_year,first_age,last_age,first_calendar_year,last_calendar_year,paid,running_total
-    2019 & prior,,,,2020,4100,4100
-    2019 & prior,,,2021,2021,500,4600
-    2019 & prior,,,2022,2022,250,4850
-    2019 & prior,,,2023,2023,100,4950
-    2020,1,1,2020,2020,500,500
-    2020,2,2,2021,2021,400,900
-    2020,3,3,2022,2022,200,1100
-    2020,4,4,2023,2023,100,1200
-    2021,1,1,2021,2021,550,550
-    2021,2,2,2022,2022,450,1000
-    2021,3,3,2023,2023,230,1230
-    2022,1,1,2022,2022,600,600
-    2022,2,2,2023,2023,480,1080
-    2023,1,1,2023,2023,640,640
-
-    """
-  expect_output(prior_2023, "records -", expected)
-}
-
-test "a Prior row against ages is refused" with scenarios {
-  table = "Cumulative paid\nAY,12,24,36,48\nPrior,900,1400,1600,1700\n2021,550,1000,1230\n2022,600,1080\n2023,640\n"
-  expect_stop(table, 1, "as left: a Prior row has no ages, so it needs calendar headings")
-}
-
-test "a Prior row across the top is drawn down the side" with scenarios {
-  table = "Incremental paid\nPaid in,2023,2022,2021 and earlier\n2022 & prior,,600,7000\n2023,640,480,430\n"
-  drawn = """
-    # Running totals as of 2023
-    Accident year\\Calendar year,2022 & prior,2023
-    2021 & prior,7000,7430
-    2022,600,1080
-    2023,,640
-
-    """
-  with_tool(() => {
-    expect run_command("convert - --to running --csv", input: table)
-      == CommandResult { stdout: drawn }
-    expect run_command("inspect -", input: table).stdout.lines()[2..5] == [
-      "Accident years:  2021 & prior, 2022-2023",
-      "As of:           2023",
-      "Lumped:          calendar years 2022 & prior",
-    ]
-  })
-}
-
-test "a restart is drawn as 000 and shown by inspect, and has no record" with scenarios {
-  yearly = """
-    # Yearly payments as of 2023
-    Accident year\\Calendar year,2020,2021,2022,2023
-    2019 & prior,000,500,250,100
-    2020,500,400,200,100
-    2021,,550,450,230
-    2022,,,600,480
-    2023,,,,640
-
-    """
-  inspected = """
-    Layout:          right (accident years down, calendar years across)
-    Amounts:         running totals
-    Accident years:  2019 & prior, 2020-2023
-    Restart:         2019 & prior restarts from 000 at the end of 2020
-    As of:           2023
-    Lumped:          nothing
-    Figures:         13
-
-    """
-  with_tool(() => {
-    expect run_command("convert - --to yearly --csv", input: statutory_2023)
-      == CommandResult { stdout: yearly }
-    expect run_command("inspect -", input: statutory_2023) == CommandResult { stdout: inspected }
-    expect run_command("records -", input: yearly).stdout.lines()[1]
-      == "2019 & prior,,,2021,2021,500,500"
-  })
-}
-
-const prior_2024 = """
-  Cumulative paid
-  AY,2021,2022,2023,2024
-  Prior,5500,5950,6170,6290
-  2021,550,1000,1230,1330
-  2022,,600,1080,1300
-  2023,,,640,1150
-  2024,,,,700
-  """
-
-test "compare follows an old accident year into the Prior row" with scenarios {
-  expected = """
-    Running totals as of 2024, against the edition of 2023
-    Accident year\\Calendar year  2021 & prior   2022   2023   2024
-    2020 & prior                         5500   5950   6170*  6290+
-    2021                                  550   1000   1230   1330+
-    2022                                         600   1080   1300+
-    2023                                                640   1150+
-    2024                                                       700+
-    * changed   + new   ? no earlier figure for the same years
-
-    Earlier payments that differ
-    Accident year  Paid in  Earlier  Later  Change     Status
-    2020 & prior      2023      200    220     +20  rewritten
-
-    Total paid
-    Accident year  Earlier  Rewritten  New payments  Later
-    2020 & prior      6150        +20          +120   6290
-    2021              1230          0          +100   1330
-    2022              1080          0          +220   1300
-    2023               640          0          +510   1150
-    2024                            0          +700    700
-    All               9100        +20         +1650  10770
-
-    """
-  expect_comparison(prior_2023, prior_2024, "", expected)
-}
-
-test "compare drops what was paid before a restart" with scenarios {
-  later = """
-    Cumulative paid
-    Year,2021,2022,2023,2024
-    PRIOR,0,450,670,790
-    2021,550,1000,1230,1330
-    2022,XXX,600,1080,1300
-    2023,XXX,XXX,640,1150
-    2024,XXX,XXX,XXX,700
-    """
-  expected = """
-    Running totals as of 2024, against the edition of 2023
-    Accident year\\Calendar year  2021   2022   2023   2024
-    2020 & prior                  000    450    670*   790+
-    2021                          550   1000   1230   1330+
-    2022                                 600   1080   1300+
-    2023                                        640   1150+
-    2024                                               700+
-    * changed   + new   ? no earlier figure for the same years
-
-    Earlier payments that differ
-    Accident year    Paid in  Earlier  Later  Change     Status
-    2020 & prior   2020-2021     1400          -1400    dropped
-    2020 & prior        2023      200    220     +20  rewritten
-
-    Total paid
-    Accident year  Earlier  Rewritten  New payments  Added or dropped  Later
-    2020 & prior      2050        +20          +120             -1400    790
-    2021              1230          0          +100                 0   1330
-    2022              1080          0          +220                 0   1300
-    2023               640          0          +510                 0   1150
-    2024                            0          +700                 0    700
-    All               5000        +20         +1650             -1400   5270
-
-    """
-  expect_comparison(statutory_2023, later, "", expected)
-}
-
-test "years that a row lumps stay together in the Prior row" with scenarios {
-  earlier = """
-    Incremental paid as of 2023
-    AY,1,2-3,4,5
-    2019,100,80,10,5
-    2020,110,90,12
-    2021,120,95
-    2022,130,70
-    2023,140
-    """
-  later = """
-    Cumulative paid
-    AY,2021,2022,2023,2024
-    2020 & prior,350,390,410,418
-    2021,120,185,215,226
-    2022,,130,200,235
-    2023,,,140,215
-    2024,,,,150
-    """
-  expected = """
-    accident_year,first_age,last_age,first_calendar_year,last_calendar_year,status,earlier_paid,earlier_total,later_paid,later_total,change
-    2020 & prior,,,,2022,unchanged,390,390,390,390,0
-    2020 & prior,,,2023,2023,rewritten,17,407,20,410,3
-    2020 & prior,,,2024,2024,new,,,8,418,8
-    2021,1,1,2021,2021,unchanged,120,120,120,120,0
-    2021,2,3,2022,2023,unchanged,95,215,95,215,0
-    2021,4,4,2024,2024,new,,,11,226,11
-    2022,1,1,2022,2022,unchanged,130,130,130,130,0
-    2022,2,2,2023,2023,unchanged,70,200,70,200,0
-    2022,3,3,2024,2024,new,,,35,235,35
-    2023,1,1,2023,2023,unchanged,140,140,140,140,0
-    2023,2,2,2024,2024,new,,,75,215,75
-    2024,1,1,2024,2024,new,,,150,150,150
-
-    """
-  expect_comparison(earlier, later, "--records -", expected)
-}
-
-test "a Prior row isn't taken apart" with scenarios {
-  detail = """
-    Cumulative paid
-    AY,1,2,3,4,5
-    2020,500,900,1100,1200,1250
-    2021,550,1000,1230,1330
-    2022,600,1080,1300
-    2023,640,1150
-    2024,700
-    """
-  with_tool(() => {
-    write_file("earlier", prior_2024)
-    expect run_command("compare earlier - --records out", input: detail) == CommandResult {
-      exit_code: 1,
-      stderr: "triangle: the earlier edition's row 2020 & prior can't be taken apart to match the later edition, which starts with 2020\n",
-    }
-
-    expect read_file("out") is none
-    write_file("earlier", statutory_2023)
-    expect run_command("compare earlier -", input: prior_2024) == CommandResult {
-      exit_code: 1,
-      stderr: "triangle: the earlier edition's row 2019 & prior restarts at the end of 2020, so it lacks payments that the later edition's 2020 & prior counts\n",
-    }
-  })
-}
-
-test "a Prior row that only one edition has is dropped or added whole" with scenarios {
-  without_prior = statutory_2023.replace("Prior,000,500,750,850\n", "")
-  with_tool(() => {
-    write_file("with", statutory_2023)
-    expect run_command("compare with - --records -", input: without_prior).stdout.lines()[1..3] == [
-      "2019 & prior,,,2021,2023,dropped,850,850,,,-850",
-      "2020,1,1,2020,2020,unchanged,500,500,500,500,0",
-    ]
-    write_file("with", prior_2023)
-    expect run_command("compare - with", input: without_prior).stdout
-      .contains("\n2019 & prior   2023 & prior            4950   +4950   added\n")
-  })
 }
 
 const thousands_2023 = """

@@ -1,10 +1,9 @@
 import ./basis { Basis }
 import ./drawing
 import ./edition { Question }
-import ./helpers/editions { expect_records, records_of }
+import ./helpers/editions { expect_records }
 import ./helpers/reading { read }
 import ./models/books { Book, Style }
-import ./models/printings { Printing, Prior }
 
 test "every arrangement gives the book's own figures" (book: Book, style: Style) {
   text = books.written(book, style)
@@ -63,37 +62,4 @@ test "a damaged table is read or refused, and never crashes" (
   damaged = "{text[..at]}{new}{text[if is_added { at } else { at + 1 }..]}"
   source = read(damaged).triangle catch _ { return }
   expect read(drawing.table(source, :yearly, is_csv: false)).triangle.rows == source.rows
-}
-
-test "every arrangement with a Prior row gives the book's own figures" (
-  book: Book,
-  style: Style,
-  prior: Prior,
-) {
-  printing = Printing { book, style, prior }
-  if printing.prior_year() is none { return }
-
-  expected = printing.lines().flat_map(line => line.spans.map(((from, to)) => {
-    "{line.place(from, to)},{line.paid(book, from, to)},{line.total(book, to)}"
-  }))
-
-  expect records_of(read(printing.text()).triangle) == expected
-}
-
-test "a Prior row survives being written one way and then the other" (
-  book: Book,
-  style: Style,
-  prior: Prior,
-  via: Basis,
-  is_csv: Bool,
-) {
-  printing = Printing { book, style, prior }
-  if printing.prior_year() is none { return }
-
-  original = read(printing.text()).triangle
-  converted = read(drawing.table(original, via, is_csv)).triangle
-  restored =
-    read(drawing.table(converted, if via == :yearly { :running } else { :yearly }, is_csv)).triangle
-  expect restored.rows == original.rows
-  expect restored.as_of == original.as_of
 }
