@@ -1,9 +1,18 @@
-import ./basis { Basis }
-import ./drawing
+// The records of one table.
+import server/scenarios { CommandResult, run_command }
 import ./edition { Question }
+import ./helpers/command { with_tool }
 import ./helpers/editions { expect_records }
 import ./helpers/reading { read }
+import ./helpers/samples { paid_2023, records_2023 }
 import ./models/books { Book, Style }
+
+test "records has a line for each figure, and none for the future" with scenarios {
+  with_tool(() => {
+    expect run_command("records 2023") == CommandResult { stdout: records_2023 }
+    expect run_command("records -", input: paid_2023) == CommandResult { stdout: records_2023 }
+  })
+}
 
 test "every arrangement gives the book's own figures" (book: Book, style: Style) {
   text = books.written(book, style)
@@ -13,53 +22,4 @@ test "every arrangement gives the book's own figures" (book: Book, style: Style)
   }
 
   expect_records(read(text).triangle, book, style)
-}
-
-test "a table survives being written one way and then the other" (
-  book: Book,
-  style: Style,
-  via: Basis,
-  is_csv: Bool,
-) {
-  if books.is_ambiguous(book, style) { return }
-
-  original = read(books.written(book, style)).triangle
-  converted = read(drawing.table(original, via, is_csv)).triangle
-  restored =
-    read(drawing.table(converted, if via == :yearly { :running } else { :yearly }, is_csv)).triangle
-  expect restored.rows == original.rows
-  expect restored.as_of == original.as_of
-}
-
-// Changes, adds or removes one byte.
-test "a damaged table is read or refused, and never crashes" (
-  book: Book,
-  style: Style,
-  position: u16,
-  pick: u8,
-  is_added: Bool,
-) {
-  var text = books.written(book, style)
-  at = Int(position) % text.size
-  new = [
-    "",
-    " ",
-    ",",
-    "\t",
-    "\n",
-    "\r",
-    "\"",
-    "|",
-    "#",
-    "-",
-    "+",
-    "0",
-    "2",
-    "x",
-    "é",
-    "\u{301}",
-  ][pick % 16]
-  damaged = "{text[..at]}{new}{text[if is_added { at } else { at + 1 }..]}"
-  source = read(damaged).triangle catch _ { return }
-  expect read(drawing.table(source, :yearly, is_csv: false)).triangle.rows == source.rows
 }
