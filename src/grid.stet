@@ -1,7 +1,7 @@
 // Splits a text into its titles and its table's lines, without the rules and margins around them.
 import ./cell_text { is_blank }
 import ./spacing
-import ./splitting { Comment, SplitLine }
+import ./splitting { Caption, SplitLine }
 import ./table_lines { Entry, Line }
 import ./title_lines { Boundary }
 
@@ -24,7 +24,7 @@ pub fn parse(text: Str) -> Grid {
   (above, body) = (filled[..count], filled[count..])
 
   var titles = split.comments.filter(comment => comment.number < top)
-  titles.append(above.map(line => Comment { number: line.number, text: line.text }))
+  titles.append(above.map(line => Caption { number: line.number, text: line.text }))
   titles.sort_by_int(title => title.number)
 
   (last_title, bottom) = (above.last()?.number else 0, body[body.size - 1].number)

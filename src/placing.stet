@@ -80,15 +80,14 @@ fn Top.place(self, run: Run, margin_end: Int) -> List<Int>? {
   // exit would hold against it.
   if @is_packed(run, widest_gap: 1) { return in_order }
 
-  // Such a row often has a figure for every heading, so the next exit would take it in order, and
-  // give each figure the heading before the one that it's squarely under.
+  // If the headings start over the labels, a row may still have a figure for each. The next exit
+  // would take it in order, and give each figure the heading before the one that it's under.
   if @starts_over_the_labels(run) { return none }
 
   // Figures that have only drifted may touch the wrong headings, so this comes before their places.
   if @must_be_in_order(run) { return in_order }
 
-  // Only now do places decide. Each of the remaining exits refuses, so they could come in any
-  // order.
+  // Only now do places decide. The early exits from here on all refuse, so their order is free.
   reaches = run.figures.map(figure => @reach(figure))
   places = try earliest_places(reaches)
   if @is_passed_by(run.figures[run.figures.size - 1]) { return none }

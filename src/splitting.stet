@@ -19,24 +19,24 @@ pub fn SplitLine.first_filled(self) -> Int {
 
 pub fn SplitLine.first_piece(self) -> read Piece { @pieces[@first_filled()] }
 
-// What follows the # that starts a line.
-pub data Comment { number: Int, text: Text }
+// A title or a footnote, and its line.
+pub data Caption { number: Int, text: Text }
 
 pub data SplitText {
-  comments: List<Comment>,
-  lines: List<SplitLine>,  // all the others, even empty ones
-  is_spaced: Bool,         // only spaces separate the pieces
+  comments: List<Caption>,  // what follows the # that starts a line
+  lines: List<SplitLine>,   // all the others, even empty ones
+  is_spaced: Bool,          // only spaces separate the pieces
 }
 
 const cell_ends = ascii_set(",;|\t ")
 
 pub fn split(text: Str) -> SplitText {
-  var comments = List<Comment>(), numbered = List<(Int, Str)>()
+  var comments = List<Caption>(), numbered = List<(Int, Str)>()
   plain = text.trim_prefix("\u{feff}").replace("\r\n", "\n").replace("\r", "\n")
   na_rows = rows_starting_with_na(plain.lines())
   for index, line in plain.lines() {
     if line.trim().strip_prefix("#") is some(comment) and not na_rows.has(index) {
-      comments.push(Comment { number: index + 1, text: comment })
+      comments.push(Caption { number: index + 1, text: comment })
     } else {
       numbered.push((index + 1, line))
     }

@@ -3,7 +3,7 @@ import server/scenarios
 import ./edition { Choices, Question, Year }
 import ./helpers/command { expect_output, expect_stop }
 import ./helpers/reading { marks, read, totals }
-import ./helpers/samples { bare, rising }
+import ./helpers/samples { rising }
 import ./models/books { Book, Omissions, Style }
 
 const names: List<(Text, Basis)> = [
