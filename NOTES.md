@@ -83,7 +83,8 @@
 - Among spaces, an empty cell is known by its place. So a table with both empty cells and written
   blanks has to line up, though `#N/A` is wider than `n/a`.
 - Spaced headings with no corner and no indent are refused if the first is squarely over the side's
-  headings, unless the table has one or two spaces throughout. To read them in order would break rule 13.
+  headings, unless the rows have single spaces or the table has two throughout. To read them in order
+  would break rule 13.
 - Under an empty corner, or a name that's one space from the first heading, first cells are the side's
   headings if the figures after them stand under the headings. So `2021` alone can be an accident year.
 
