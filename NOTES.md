@@ -1,5 +1,12 @@
 # Notes
 
+## Open question
+Does rule 7 cover a spaced row that starts with `#N/A` and has words in it, such as
+`#N/A  1,000  to come` or `#N/A  to come`? Where commas seem to separate the cells, it's skipped as a
+title, though with `n/a` it isn't. To keep it would also refuse footnotes such as `#N/A  unknown`, so
+it's left as it was. A long search, `stet test src/blanks.tests --for 2m`, can find such a table. It's
+then tried first on that machine, except under `--fresh`.
+
 ## Rules that must always hold
 1. A blank future cell is never read as zero, or as any other figure.
 2. Converting to yearly payments and back restores every amount exactly, and a Prior row and its

@@ -70,6 +70,12 @@ test "#N/A and an amount with a comma isn't skipped where commas seem to separat
   expect read(text.replace("_", each("#N/A", " n/a")), choices) fails BadTable { .. }
 }
 
+// The two refusals differ, which is the open question in NOTES.md.
+test "a lone spaced row with a blank, thousands and words is refused" {
+  expect read("{each("#N/A", "n/a")}  (1,000.00)  to come") fails BadTable { .. }
+  expect read("{each("#N/A", "n/a")}  (1,000.00)\n#N/A     to come") fails BadTable { .. }
+}
+
 test "#N/A and XXX are read just as n/a is, in a sound table or a broken one" (
   book: Book,
   any_style: Style,
